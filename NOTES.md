@@ -1,0 +1,14 @@
+# Notes
+
+## Open questions about the spec
+- **What does "choosing" a filter do when its group already has a choice?** Each group says: it narrows (`all_of`), widens (`any_of`) or replaces (`one_of`). A count is always the total after that click. So with "4 stars" chosen in an `any_of` group, "5 stars" counts the hotels with 4 or 5. Many sites show only the 5-star hotels there, but that isn't what choosing it would return.
+- **What happens to a hotel that the chain limit keeps off a page?** Paging may never skip one, so it waits for a later page. Counts therefore ignore the limit, and the last pages are short if only a few chains are left.
+- **How are hotels ranked?** The spec doesn't say. The query picks the caller's score or the price.
+
+## Rules that must always hold
+1. A hotel is counted once and shown once, however many offers it has and whichever shards they're in.
+2. A hotel shows the cheapest of its offers that passes every chosen filter.
+3. The number beside a filter is the number of hotels that I get if I choose it.
+4. No page has more hotels of one chain than the limit.
+5. Paging to the end shows me every hotel that matches, once, and each page has the best that the limit allows.
+6. The number of threads changes no page, count or cursor.
