@@ -1,0 +1,68 @@
+// Lists a site's filters, and works out what a visitor's choices ask of an offer.
+
+import ./problem { Problem }
+
+// Says what choosing a filter does when its group already has a choice.
+pub type Kind =
+  | all_of  // It narrows the search, as "pool" and "parking" do.
+  | any_of  // It widens the search, as "4 stars" and "5 stars" do.
+  | one_of  // It replaces the earlier choice, as a radio button does.
+
+// Filters that a site shows under one heading. A name may be used only once among all the groups.
+pub data Group { kind: Kind, filters: List<Text> }
+
+// Filters are numbered from 0, in the order of their groups.
+pub type Filter = u32
+
+pub type Catalog { numbers: Map<Text, Filter>, groups: List<Span> }
+
+// A group has the filters from `start` up to `end`.
+pub data Span { kind: Kind, start: Filter, end: Filter }
+
+// An offer qualifies if it has all the required filters, and meets every condition. Each list is in
+// the catalog's order, so two ways of making the same choices give equal values.
+pub data Choices { required: List<Filter>, conditions: List<Condition> }
+
+// The choices in one `any_of` or `one_of` group, of which an offer needs at least one. They're kept
+// apart from the required filters because the visitor's next choice could relax them.
+pub data Condition { accepted: List<Filter>, group: Span }
+
+pub fn Catalog.new(groups: [Group]) -> Catalog fails Problem {
+  var catalog = Catalog { numbers: Map(), groups: [] }
+  for group in groups {
+    start = Filter(catalog.size())
+    for name in group.filters {
+      if catalog.numbers.has(name) { fail :duplicate_filter(name) }
+      catalog.numbers[name] = Filter(catalog.size())
+    }
+
+    catalog.groups.push(Span { kind: group.kind, start, end: Filter(catalog.size()) })
+  }
+
+  catalog
+}
+
+pub fn Catalog.size(self) -> Size { @numbers.size }
+
+pub fn Catalog.filter(self, name: Str) -> Filter fails Problem {
+  @numbers.get(name) else fail :unknown_filter(name)
+}
+
+// Takes the names of the chosen filters, in the order that they were chosen.
+pub fn Catalog.choices(self, chosen: [Text]) -> Choices fails Problem {
+  filters = chosen.map(name => @filter(name))
+  var choices = Choices { required: [], conditions: [] }
+  for group in @groups {
+    var picked = filters.filter(filter => group.start <= filter < group.end)
+    latest = picked.last() else continue
+    picked.sort()
+    picked.dedup()
+    match group.kind {
+      :all_of => choices.required.append(picked)
+      :any_of => choices.conditions.push(Condition { accepted: picked, group })
+      :one_of => choices.conditions.push(Condition { accepted: [latest], group })
+    }
+  }
+
+  choices
+}

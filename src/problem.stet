@@ -1,0 +1,12 @@
+// Says why the package refused a call.
+
+pub type Problem = duplicate_filter(Text) | unknown_filter(Text)
+
+pub Problem is Shown {
+  fn text(self) -> Text {
+    match self {
+      :duplicate_filter(name) => "there are two filters named {name}"
+      :unknown_filter(name) => "there's no filter named {name}"
+    }
+  }
+}
