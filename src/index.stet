@@ -1,0 +1,76 @@
+// Collects hotels and their offers, and packs them into an index that searches can share.
+
+import parallel
+import ./catalog { Catalog, Filter, Group }
+import ./lanes { lane_count }
+import ./problem { Problem }
+import ./shard { Hotel, LooseOffer, Price, Shard, Strip }
+
+// A room at a price. `hotel` is its hotel's id.
+pub data Offer { id: Int, hotel: Int, price: Price }
+
+// The size of a shard. It affects speed and memory, and never an answer.
+pub data Layout { hotels_per_shard: Int where 1 <= it <= lane_count = lane_count }
+
+pub type Builder { catalog: Catalog, hotels: Map<Int, LooseHotel> }
+
+type LooseHotel {
+  hotel: Hotel,
+  filters: List<Filter>,
+  offers: List<LooseOffer> = [],
+  offer_filters: List<Filter> = [],
+}
+
+// An index never changes, so any number of searches can read it at once.
+pub type Index { internal readonly catalog: Frozen<Catalog>, internal readonly shards: List<Shard> }
+
+pub fn Builder.new(groups: [Group]) -> Builder fails Problem {
+  Builder { catalog: Catalog.new(groups), hotels: Map() }
+}
+
+// Adds a hotel, with the filters that all of its offers pass. If this fails, nothing is added.
+pub fn Builder.add_hotel(edit self, hotel: Hotel, filters: [Text] = []) fails Problem {
+  if @hotels.has(hotel.id) { fail :duplicate_hotel(hotel.id) }
+  numbers = filters.map(name => @catalog.filter(name))
+  @hotels[hotel.id] = LooseHotel { hotel, filters: numbers }
+}
+
+// Adds an offer, with the filters that it passes besides its hotel's. Offers can come in any order,
+// once their hotel has been added. If this fails, nothing is added.
+pub fn Builder.add_offer(edit self, offer: Offer, filters: [Text] = []) fails Problem {
+  edit owner = @hotels.get(offer.hotel) else fail :unknown_hotel(offer.hotel)
+  filters_start = owner.offer_filters.size
+  for name in filters {
+    filter = @catalog.filter(name) catch e {
+      owner.offer_filters.truncate(filters_start)
+      fail e
+    }
+
+    owner.offer_filters.push(filter)
+  }
+
+  filters_end = owner.offer_filters.size
+  owner.offers.push(LooseOffer { id: offer.id, price: offer.price, filters_start, filters_end })
+}
+
+pub fn Builder.finish(take self, layout: Layout = Layout {}) -> Index {
+  Builder { catalog, hotels } = take self
+  var loose = List<LooseHotel>()
+  for _, hotel in take hotels { loose.push(hotel) }
+  loose.parallel_each((_, edit hotel) => hotel.offers.sort_by(offer => (offer.price, offer.id)))
+
+  // A shard has as many rows as its longest strip, so strips of similar length go together.
+  var strips = List<Strip>()
+  for hotel in loose {
+    if not hotel.offers.is_empty() { strips.push(hotel.strip()) }
+  }
+
+  strips.sort_by_int(strip => -strip.offers.size)
+
+  shards = parallel.map(strips.chunks(layout.hotels_per_shard).list(), Shard.pack)
+  Index { catalog: Frozen.of(catalog), shards }
+}
+
+fn LooseHotel.strip(self) -> Strip {
+  Strip { hotel: @hotel, hotel_filters: @filters, offers: @offers, offer_filters: @offer_filters }
+}

@@ -1,0 +1,37 @@
+fn one_hotel() -> Builder {
+  var builder = Builder.new([Group { kind: :all_of, filters: ["pool"] }])
+  builder.add_hotel(Hotel { id: 1 })
+  builder
+}
+
+test "a hotel or an offer that's refused leaves nothing behind" {
+  var builder = one_hotel()
+  expect builder.add_hotel(Hotel { id: 1, score: 5 }) fails :duplicate_hotel(1)
+  expect builder.add_hotel(Hotel { id: 2 }, ["pool", "moat"]) fails :unknown_filter("moat")
+  expect builder.add_offer(Offer { id: 1, hotel: 2, price: 50 }) fails :unknown_hotel(2)
+
+  offer = Offer { id: 1, hotel: 1, price: 50 }
+  expect builder.add_offer(offer, ["pool", "moat"]) fails :unknown_filter("moat")
+  expect builder == one_hotel()
+}
+
+test "a hotel's offers are packed by price, and then by id" {
+  var builder = one_hotel()
+  for (id, price) in [(7, 90), (9, 50), (8, 50)] {
+    builder.add_offer(Offer { id, hotel: 1, price })
+  }
+
+  index = builder.finish()
+  expect [0, 1, 2].map(row => index.shards[0].offer_id(row, 0)) == [8, 9, 7]
+}
+
+test "hotels with about as many offers share a shard, and one with none is left out" {
+  var builder = Builder.new([])
+  for hotel, offer_count in [1, 9, 0, 2, 8] {
+    builder.add_hotel(Hotel { id: hotel })
+    for id in 0..offer_count { builder.add_offer(Offer { id, hotel, price: 50 }) }
+  }
+
+  index = builder.finish(Layout { hotels_per_shard: 2 })
+  expect index.shards.map(shard => shard.hotels.map(hotel => hotel.id)) == [[1, 4], [3, 0]]
+}
