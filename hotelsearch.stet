@@ -6,7 +6,10 @@ pub module
 import ./src/catalog
 import ./src/index
 import ./src/problem
+import ./src/ranking
+import ./src/search as searching
 import ./src/shard
+import ./src/shortlist
 
 pub type Group = catalog.Group
 pub type Kind = catalog.Kind
@@ -16,4 +19,12 @@ pub type Offer = index.Offer
 pub type Builder = index.Builder
 pub type Layout = index.Layout
 pub type Index = index.Index
+pub type Query = searching.Query
+pub type Count = shortlist.Count
+pub type Order = ranking.Order
+pub type Page = searching.Page
+pub type Hit = ranking.Hit
 pub type Problem = problem.Problem
+
+// Returns the best hotels for a query. It fails if the query names a filter that the index lacks.
+pub fn search(offers: Index, query: Query) -> Page fails Problem { searching.search(offers, query) }

@@ -96,3 +96,18 @@ inline fn Shard.cell(self, row: Size, lane: Size) -> Int { row * @hotels.size + 
 pub inline fn Shard.price(self, row: Size, lane: Size) -> Price { @prices[@cell(row, lane)] }
 
 pub inline fn Shard.offer_id(self, row: Size, lane: Size) -> Int { @offer_ids[@cell(row, lane)] }
+
+// Sets `rows` to the cells that have at least one of the filters. That may include empty cells.
+pub inline fn Shard.offers_with_any(self, filters: [Filter], edit rows: List<Lanes>) {
+  var hotels = Lanes.empty()
+  for filter in filters {
+    if @hotel_filters.get(filter) is some(lanes) { hotels = hotels.union(lanes) }
+  }
+
+  rows.clear()
+  rows.grow_to(@rows(), hotels)
+  for filter in filters {
+    column = @offer_filters.get(filter) else continue
+    for row, lanes in column { rows[row] = rows[row].union(lanes) }
+  }
+}

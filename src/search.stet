@@ -1,0 +1,81 @@
+// Splits a search among threads, and merges what they find into a page.
+
+import parallel
+import ./catalog { Choices }
+import ./index { Index }
+import ./marks { Marks, Selection }
+import ./problem { Problem }
+import ./ranking { Candidate, Hit, Order, rank_of }
+import ./shard { Shard }
+import ./shortlist { Count, Shortlist }
+
+pub data Query {
+  chosen: List<Text> = [],  // The filters that the visitor chose, earliest first.
+  order: Order = :best_score,
+  page_size: Count = 20,
+
+  // The most threads to split the search among. It changes no answer. They take turns if there
+  // aren't that many cores.
+  threads: Count = 16,
+}
+
+pub type Page {
+  pub readonly hits: List<Hit>,  // The best comes first.
+  pub readonly total: Int,       // The number of hotels on all the pages together.
+}
+
+type Search { index: read Index, query: read Query, choices: Choices }
+
+// What one thread found in its shards.
+type Findings { total: Int, best: List<Candidate> }
+
+pub fn search(index: Index, query: Query) -> Page fails Problem {
+  prepared = Search { index, query, choices: index.catalog.choices(query.chosen) }
+  prepared.merge(parallel.filled_by(prepared.thread_count(), thread => prepared.scan(thread)))
+}
+
+fn Search.thread_count(self) -> Size { min(@query.threads, @index.shards.size) }
+
+fn Search.scan(self, thread: Int) -> Findings {
+  var marks = Marks.new(), shortlist = Shortlist.new(@query.page_size), total = 0
+
+  // The largest shards come first, so dealing them out in turn gives each thread similar work.
+  for number in thread..@index.shards.size by @thread_count() {
+    shard = @index.shards[number]
+    marks.note(shard, @choices)
+    total += marks.qualifying.hotels.count()
+    @nominate(shard, marks.qualifying, edit shortlist)
+  }
+
+  Findings { total, best: shortlist.finish() }
+}
+
+// Puts each hotel up for the shortlist, with the first of its offers that qualifies.
+simd fn Search.nominate(self, shard: Shard, qualifying: Selection, edit shortlist: Shortlist) {
+  var waiting = qualifying.hotels
+  for row, lanes in qualifying.rows {
+    if waiting.is_empty() { break }
+    lanes.within(waiting).each(lane => {
+      (hotel, price) = (shard.hotels[lane], shard.price(row, lane))
+      rank = rank_of(hotel, price, @query.order)
+      if shortlist.has_room_for(rank) {
+        shortlist.add(Candidate {
+          rank,
+          hit: Hit { hotel, offer: shard.offer_id(row, lane), price },
+        })
+      }
+    })
+
+    waiting = waiting.without(lanes)
+  }
+}
+
+fn Search.merge(self, findings: [Findings]) -> Page {
+  var shortlist = Shortlist.new(@query.page_size)
+  for found in findings {
+    for candidate in found.best { shortlist.add(candidate) }
+  }
+
+  hits = shortlist.finish().map(candidate => candidate.hit)
+  Page { hits, total: findings.sum(found => found.total) }
+}

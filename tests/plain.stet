@@ -1,0 +1,47 @@
+// A slow, obvious search, written from the spec. It shares only its records with the package.
+
+import hotelsearch { Group, Hit, Hotel, Offer, Query }
+
+pub data Listing { hotel: Hotel, filters: List<Text>, rooms: List<Room> }
+pub data Room { offer: Offer, filters: List<Text> }
+pub data Site { groups: List<Group>, listings: List<Listing> }
+
+// Returns every hotel that matches, best first.
+pub fn Site.results(self, query: Query) -> List<Hit> {
+  wanted = @groups.map(group => {
+    Group { kind: group.kind, filters: query.chosen.filter(name => group.filters.has(name)) }
+  })
+
+  var hits = List<Hit>()
+  for listing in @listings {
+    offers = listing.rooms.filter(room => qualifies(listing, room, wanted)).map(room => room.offer)
+    cheapest = offers.min_by(offer => (offer.price, offer.id)) else continue
+    hits.push(Hit { hotel: listing.hotel, offer: cheapest.id, price: cheapest.price })
+  }
+
+  // Sorts are stable, so ties stay in the order of their ids.
+  hits.sort_by(hit => hit.hotel.id)
+  hits.sort_with((a, b) => match query.order {
+    :best_score => a.hotel.score > b.hotel.score
+    :lowest_price => a.price < b.price
+    :highest_price => a.price > b.price
+  })
+
+  hits
+}
+
+// `wanted` has what was chosen in each group.
+fn qualifies(listing: Listing, room: Room, wanted: [Group]) -> Bool {
+  wanted.all(group => {
+    latest = group.filters.last() else return true
+    match group.kind {
+      :all_of => group.filters.all(name => has(listing, room, name))
+      :any_of => group.filters.any(name => has(listing, room, name))
+      :one_of => has(listing, room, latest)
+    }
+  })
+}
+
+fn has(listing: Listing, room: Room, name: Text) -> Bool {
+  listing.filters.has(name) or room.filters.has(name)
+}

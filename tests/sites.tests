@@ -1,0 +1,67 @@
+// Makes small random sites and queries, in which ties and near misses are common.
+
+import hotelsearch { Builder, Group, Hotel, Index, Layout, Offer, Order, Query }
+import random
+import ./plain { Listing, Room, Site }
+
+pub fn groups() -> List<Group> {
+  [
+    Group { kind: :all_of, filters: ["pool", "parking"] },
+    Group { kind: :any_of, filters: ["breakfast", "half board", "full board"] },
+    Group { kind: :any_of, filters: ["twin", "double"] },
+    Group { kind: :one_of, filters: ["sea view", "city view"] },
+  ]
+}
+
+pub fn filter_names() -> List<Text> { groups().flat_map(group => group.filters) }
+
+// Any filter can be on a hotel, on an offer or on both.
+pub fn random_site(edit rng: random.Rng, hotel_count: Size) -> Site {
+  var ids = List.filled_by(hotel_count, i => i - 3), listings = List<Listing>()
+  rng.shuffle(edit ids)
+  for id in ids {
+    hotel = Hotel {
+      id,
+      chain: if rng.chance(0.8) { rng.below(3) } else { none },
+      score: rng.below(4),
+    }
+
+    rooms = List.filled_by(rng.below(7), i => {
+      offer = Offer { id: 10 * id - i, hotel: id, price: rng.below(8) }
+      Room { offer, filters: some_filters(edit rng, 0.35) }
+    })
+
+    listings.push(Listing { hotel, filters: some_filters(edit rng, 0.15), rooms })
+  }
+
+  Site { groups: groups(), listings }
+}
+
+pub fn random_query(edit rng: random.Rng) -> Query {
+  names = filter_names()
+  Query {
+    chosen: List.filled_by(rng.below(6), _ => names[rng.below(names.size)]),
+    order: Order.all[rng.below(Order.all.size)],
+    page_size: rng.between(1, 6),
+    threads: rng.between(1, 5),
+  }
+}
+
+// Small shards let a small site fill many of them.
+pub fn random_layout(edit rng: random.Rng) -> Layout {
+  Layout { hotels_per_shard: rng.between(1, 8) }
+}
+
+fn some_filters(edit rng: random.Rng, chance: F64) -> List<Text> {
+  filter_names().filter(_ => rng.chance(chance))
+}
+
+pub fn index_of(site: Site, layout: Layout = Layout {}) -> Index {
+  var builder = Builder.new(site.groups)
+  for listing in site.listings {
+    builder.add_hotel(listing.hotel, listing.filters)
+    for room in listing.rooms { builder.add_offer(room.offer, room.filters) }
+  }
+
+  builder.finish(layout)
+}
