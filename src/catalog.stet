@@ -27,6 +27,9 @@ pub data Choices { required: List<Filter>, conditions: List<Condition> }
 // apart from the required filters because the visitor's next choice could relax them.
 pub data Condition { accepted: List<Filter>, group: Span }
 
+// Says whether a further choice in the group is accepted as well as these, and not in their place.
+pub fn Condition.widens(self) -> Bool { @group.kind is :any_of }
+
 pub fn Catalog.new(groups: [Group]) -> Catalog fails Problem {
   var catalog = Catalog { numbers: Map(), groups: [] }
   for group in groups {

@@ -44,6 +44,12 @@ pub inline fn Lanes.without(self, other: Lanes) -> Lanes {
   Lanes { words }
 }
 
+pub inline fn Lanes.others(self) -> Lanes {
+  var words = @words
+  for k in 0..word_count { words[k] = ~words[k] }
+  Lanes { words }
+}
+
 // Visits the lanes in the set, lowest first.
 pub inline fn Lanes.each(self, visit: fn(Lane)) {
   for k in 0..word_count {

@@ -15,6 +15,7 @@ fn in_order(members: [Lane]) -> List<Lane> { Set.of(members).keys().sorted() }
 test "lanes agree with a plain set" (a: List<Lane>, b: List<Lane>, lane: Lane) {
   (left, right) = (lanes_of(a), lanes_of(b))
   expect left.has(lane) == a.has(lane)
+  expect left.others().has(lane) != a.has(lane)
   expect left.is_empty() == a.is_empty()
   expect left.count() == Set.of(a).size
   expect members_of(left.union(right)) == in_order(a + b)

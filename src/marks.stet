@@ -1,4 +1,7 @@
 // Notes which of the visitor's choices each offer in a shard fails.
+//
+// An offer that fails none is a result. One that fails a single condition would be a result if the
+// next choice relaxed that condition, so the counts need it. No one choice can rescue any other.
 
 import ./catalog { Choices }
 import ./lanes { Lanes }
@@ -8,24 +11,80 @@ import ./shard { Shard }
 pub data Selection { rows: List<Lanes> = [], hotels: Lanes = Lanes.empty() }
 
 // A thread uses one of these for shard after shard, so that it allocates only at the start.
-pub type Marks { pub readonly qualifying: Selection = Selection {}, passed: List<Lanes> = [] }
+pub type Marks {
+  // The first has the offers that qualify. Then there's one for each condition, with the offers
+  // that a choice in its group picks from.
+  pub readonly selections: List<Selection>,
+  failures: List<Failures> = [],
+  passed: List<Lanes> = [],
+}
 
-pub fn Marks.new() -> Marks { Marks {} }
+// The cells in one row that have failed at least once, and at least twice. A cell that's empty, or
+// lacks a required filter, counts as failing twice.
+data Failures { once: Lanes, twice: Lanes }
+
+pub fn Marks.new(choices: Choices) -> Marks {
+  Marks { selections: List.filled(1 + choices.conditions.size, Selection {}) }
+}
+
+pub inline fn Marks.qualifying(self) -> read Selection { @selections[0] }
 
 pub simd fn Marks.note(edit self, shard: Shard, choices: Choices) {
-  edit rows = @qualifying.rows
-  rows.clear()
-  rows.extend(shard.occupied)
+  @failures.clear()
+  for occupied in shard.occupied {
+    @failures.push(Failures { once: occupied.others(), twice: occupied.others() })
+  }
+
   for filter in choices.required {
     shard.offers_with_any([filter], edit @passed)
-    for row, passed in @passed { rows[row] = rows[row].within(passed) }
+    for row, passed in @passed { @failures[row].rule_out(passed.others()) }
   }
 
-  for condition in choices.conditions {
-    shard.offers_with_any(condition.accepted, edit @passed)
-    for row, passed in @passed { rows[row] = rows[row].within(passed) }
+  for number, condition in choices.conditions {
+    edit passed = @selections[1 + number].rows
+    shard.offers_with_any(condition.accepted, edit passed)
+    for row, lanes in passed { @failures[row].add(lanes.others()) }
   }
 
-  @qualifying.hotels = Lanes.empty()
-  for row in @qualifying.rows { @qualifying.hotels = @qualifying.hotels.union(row) }
+  @select(choices)
+}
+
+// Each condition's selection starts with the offers that meet it.
+inline fn Marks.select(edit self, choices: Choices) {
+  @selections[0].rows.grow_to(@failures.size, Lanes.empty())
+  @selections[0].rows.truncate(@failures.size)
+  @selections[0].rewrite((row, _) => @failures[row].once.others())
+
+  for number, condition in choices.conditions {
+    // Widening keeps all the hotels that already qualify, so only the others need counting.
+    kept = if condition.widens() { @qualifying().hotels } else { Lanes.empty() }
+    @selections[1 + number].rewrite(
+      (row, met) => @failures[row].none_but(met.others()).without(kept)
+    )
+  }
+}
+
+inline fn Selection.rewrite(edit self, new_row: fn(Size, Lanes) -> Lanes) {
+  var hotels = Lanes.empty()
+  for row, edit lanes in @rows {
+    lanes = new_row(row, lanes)
+    hotels = hotels.union(lanes)
+  }
+
+  @hotels = hotels
+}
+
+inline fn Failures.add(edit self, failed: Lanes) {
+  @twice = @twice.union(@once.within(failed))
+  @once = @once.union(failed)
+}
+
+inline fn Failures.rule_out(edit self, failed: Lanes) {
+  @twice = @twice.union(failed)
+  @once = @once.union(failed)
+}
+
+// Returns the cells that fail nothing, apart from a condition that `failed` failed.
+inline fn Failures.none_but(self, failed: Lanes) -> Lanes {
+  @once.others().union(failed.without(@twice))
 }

@@ -1,7 +1,8 @@
 // Splits a search among threads, and merges what they find into a page.
 
 import parallel
-import ./catalog { Choices }
+import ./catalog { Catalog, Choices }
+import ./counts { Rules, Tally }
 import ./index { Index }
 import ./marks { Marks, Selection }
 import ./problem { Problem }
@@ -22,32 +23,39 @@ pub data Query {
 pub type Page {
   pub readonly hits: List<Hit>,  // The best comes first.
   pub readonly total: Int,       // The number of hotels on all the pages together.
+  counts: List<Int>,
+  catalog: Frozen<Catalog>,
 }
 
-type Search { index: read Index, query: read Query, choices: Choices }
+// Returns the `total` that the search would have if this filter were added to the end of `chosen`.
+pub fn Page.count(self, filter: Str) -> Int fails Problem { @counts[@catalog.filter(filter)] }
+
+type Search { index: read Index, query: read Query, choices: Choices, rules: Rules }
 
 // What one thread found in its shards.
-type Findings { total: Int, best: List<Candidate> }
+type Findings { tally: Tally, best: List<Candidate> }
 
 pub fn search(index: Index, query: Query) -> Page fails Problem {
-  prepared = Search { index, query, choices: index.catalog.choices(query.chosen) }
+  choices = index.catalog.choices(query.chosen)
+  prepared = Search { index, query, rules: Rules.new(index.catalog.size(), choices), choices }
   prepared.merge(parallel.filled_by(prepared.thread_count(), thread => prepared.scan(thread)))
 }
 
 fn Search.thread_count(self) -> Size { min(@query.threads, @index.shards.size) }
 
 fn Search.scan(self, thread: Int) -> Findings {
-  var marks = Marks.new(), shortlist = Shortlist.new(@query.page_size), total = 0
+  var marks = Marks.new(@choices), tally = Tally.new(@rules)
+  var shortlist = Shortlist.new(@query.page_size)
 
   // The largest shards come first, so dealing them out in turn gives each thread similar work.
   for number in thread..@index.shards.size by @thread_count() {
     shard = @index.shards[number]
     marks.note(shard, @choices)
-    total += marks.qualifying.hotels.count()
-    @nominate(shard, marks.qualifying, edit shortlist)
+    tally.add_shard(shard, marks, @rules)
+    @nominate(shard, marks.qualifying(), edit shortlist)
   }
 
-  Findings { total, best: shortlist.finish() }
+  Findings { tally, best: shortlist.finish() }
 }
 
 // Puts each hotel up for the shortlist, with the first of its offers that qualifies.
@@ -71,11 +79,12 @@ simd fn Search.nominate(self, shard: Shard, qualifying: Selection, edit shortlis
 }
 
 fn Search.merge(self, findings: [Findings]) -> Page {
-  var shortlist = Shortlist.new(@query.page_size)
+  var tally = Tally.new(@rules), shortlist = Shortlist.new(@query.page_size)
   for found in findings {
+    tally.merge(found.tally)
     for candidate in found.best { shortlist.add(candidate) }
   }
 
   hits = shortlist.finish().map(candidate => candidate.hit)
-  Page { hits, total: findings.sum(found => found.total) }
+  Page { hits, total: tally.total, counts: tally.counts(@rules), catalog: @index.catalog }
 }

@@ -1,6 +1,6 @@
 // Cases that are small enough to work out by hand.
 
-import hotelsearch { Hotel, Offer, Page, Query, search }
+import hotelsearch { Group, Hotel, Offer, Page, Query, search }
 import ./plain { Listing, Room, Site }
 import ./sites { groups, index_of }
 
@@ -33,11 +33,48 @@ test "one offer has to pass all the filters" {
   expect ids(search(index_of(two_hotels()), Query { chosen: ["breakfast", "twin"] })) == [1]
 }
 
+test "a hotel counts once, however many of its offers pass" {
+  page = search(index_of(two_hotels()), Query {})
+  expect page.total == 2 and page.count("twin") == 2 and page.count("pool") == 0
+}
+
+test "a count in an any_of group includes the hotels that are already shown" {
+  page = search(index_of(two_hotels()), Query { chosen: ["half board"] })
+  expect page.total == 1 and page.count("breakfast") == 2 and page.count("full board") == 1
+
+  // Hotel 2 has a twin room, but not with half board.
+  expect page.count("twin") == 0
+}
+
+test "a count in a one_of group is for that choice alone" {
+  site = site_of([
+    listing(Hotel { id: 1 }, [(90, ["sea view"])]),
+    listing(Hotel { id: 2 }, [(90, ["sea view"]), (70, ["city view"])]),
+    listing(Hotel { id: 3 }, [(90, ["sea view"])]),
+  ])
+
+  page = search(index_of(site), Query { chosen: ["sea view"] })
+  expect page.count("sea view") == 3 and page.count("city view") == 1
+}
+
+test "there can be far more filters than bits in a word" {
+  towns = List.filled_by(1000, town => "town {town}")
+  listings = List.filled_by(1000, id => {
+    Listing { ..listing(Hotel { id }, [(50, [])]), filters: [towns[id / 2]] }
+  })
+
+  index = index_of(Site { groups: [Group { kind: :any_of, filters: towns }], listings })
+  page = search(index, Query { chosen: ["town 400"] })
+  expect ids(page) == [800, 801]
+  expect page.count("town 499") == 4 and page.count("town 999") == 2
+}
+
 test "an empty index gives an empty page" {
   page = search(index_of(site_of([])), Query { chosen: ["pool"] })
-  expect page.hits.is_empty() and page.total == 0
+  expect page.hits.is_empty() and page.total == 0 and page.count("pool") == 0
 }
 
 test "an unknown filter is refused" {
   expect search(index_of(two_hotels()), Query { chosen: ["moat"] }) fails :unknown_filter("moat")
+  expect search(index_of(two_hotels()), Query {}).count("moat") fails :unknown_filter("moat")
 }

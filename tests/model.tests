@@ -3,13 +3,14 @@
 import hotelsearch { Index, Query, search }
 import random
 import ./plain { Site }
-import ./sites { index_of, random_layout, random_query, random_site }
+import ./sites { filter_names, index_of, random_layout, random_query, random_site }
 
 fn expect_plain_answers(site: Site, index: Index, query: Query) {
   results = site.results(query)
   page = search(index, query)
   expect page.total == results.size
   expect page.hits == results.first_items(query.page_size)
+  for name in filter_names() { expect page.count(name) == site.count(query, name) }
 }
 
 test "small shards give the plain search's answers" (seed: u64) {

@@ -30,6 +30,11 @@ pub fn Site.results(self, query: Query) -> List<Hit> {
   hits
 }
 
+// Returns the number of hotels that choosing a filter would return.
+pub fn Site.count(self, query: Query, filter: Text) -> Int {
+  @results(Query { ..query, chosen: query.chosen + [filter] }).size
+}
+
 // `wanted` has what was chosen in each group.
 fn qualifies(listing: Listing, room: Room, wanted: [Group]) -> Bool {
   wanted.all(group => {
