@@ -5,11 +5,11 @@ pub module
 
 import ./src/catalog
 import ./src/index
+import ./src/limits
 import ./src/problem
 import ./src/ranking
 import ./src/search as searching
 import ./src/shard
-import ./src/shortlist
 
 pub type Group = catalog.Group
 pub type Kind = catalog.Kind
@@ -20,7 +20,7 @@ pub type Builder = index.Builder
 pub type Layout = index.Layout
 pub type Index = index.Index
 pub type Query = searching.Query
-pub type Count = shortlist.Count
+pub type Count = limits.Count
 pub type Order = ranking.Order
 pub type Page = searching.Page
 pub type Hit = ranking.Hit

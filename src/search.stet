@@ -4,21 +4,26 @@ import parallel
 import ./catalog { Catalog, Choices }
 import ./counts { Rules, Tally }
 import ./index { Index }
+import ./limits { Count, Limits }
 import ./marks { Marks, Selection }
 import ./problem { Problem }
 import ./ranking { Candidate, Hit, Order, rank_of }
 import ./shard { Shard }
-import ./shortlist { Count, Shortlist }
+import ./shortlist { Shortlist }
 
 pub data Query {
   chosen: List<Text> = [],  // The filters that the visitor chose, earliest first.
   order: Order = :best_score,
   page_size: Count = 20,
+  // The most hotels of one chain on a page. The others wait for later pages.
+  chain_limit: Count = 3,
 
   // The most threads to split the search among. It changes no answer. They take turns if there
   // aren't that many cores.
   threads: Count = 16,
 }
+
+fn Query.limits(self) -> Limits { Limits { page_size: @page_size, chain_limit: @chain_limit } }
 
 pub type Page {
   pub readonly hits: List<Hit>,  // The best comes first.
@@ -45,7 +50,7 @@ fn Search.thread_count(self) -> Size { min(@query.threads, @index.shards.size) }
 
 fn Search.scan(self, thread: Int) -> Findings {
   var marks = Marks.new(@choices), tally = Tally.new(@rules)
-  var shortlist = Shortlist.new(@query.page_size)
+  var shortlist = Shortlist.new(@query.limits())
 
   // The largest shards come first, so dealing them out in turn gives each thread similar work.
   for number in thread..@index.shards.size by @thread_count() {
@@ -55,7 +60,7 @@ fn Search.scan(self, thread: Int) -> Findings {
     @nominate(shard, marks.qualifying(), edit shortlist)
   }
 
-  Findings { tally, best: shortlist.finish() }
+  Findings { tally, best: shortlist.page() }
 }
 
 // Puts each hotel up for the shortlist, with the first of its offers that qualifies.
@@ -66,7 +71,7 @@ simd fn Search.nominate(self, shard: Shard, qualifying: Selection, edit shortlis
     lanes.within(waiting).each(lane => {
       (hotel, price) = (shard.hotels[lane], shard.price(row, lane))
       rank = rank_of(hotel, price, @query.order)
-      if shortlist.has_room_for(rank) {
+      if shortlist.has_room_for(rank, hotel.chain) {
         shortlist.add(Candidate {
           rank,
           hit: Hit { hotel, offer: shard.offer_id(row, lane), price },
@@ -79,12 +84,12 @@ simd fn Search.nominate(self, shard: Shard, qualifying: Selection, edit shortlis
 }
 
 fn Search.merge(self, findings: [Findings]) -> Page {
-  var tally = Tally.new(@rules), shortlist = Shortlist.new(@query.page_size)
+  var tally = Tally.new(@rules), shortlist = Shortlist.new(@query.limits())
   for found in findings {
     tally.merge(found.tally)
     for candidate in found.best { shortlist.add(candidate) }
   }
 
-  hits = shortlist.finish().map(candidate => candidate.hit)
+  hits = shortlist.page().map(candidate => candidate.hit)
   Page { hits, total: tally.total, counts: tally.counts(@rules), catalog: @index.catalog }
 }

@@ -69,6 +69,23 @@ test "there can be far more filters than bits in a word" {
   expect page.count("town 499") == 4 and page.count("town 999") == 2
 }
 
+// Each hotel has one room, and a lower id is cheaper.
+fn chain_site(chains: [Int?]) -> Site {
+  site_of(List.filled_by(chains.size, id => listing(Hotel { id, chain: chains[id] }, [(id, [])])))
+}
+
+test "a full chain gives way to worse hotels, and independent ones have no limit" {
+  index = index_of(chain_site([7, 7, 7, 7, none, 8, none, 7, none]))
+  page = search(index, Query { order: :lowest_price, page_size: 6, chain_limit: 2 })
+  expect ids(page) == [0, 1, 4, 5, 6, 8] and page.total == 9
+}
+
+test "one chain with all the best hotels doesn't crowd the others off a shortlist" {
+  index = index_of(chain_site(List.filled_by(500, id => if id < 498 { 7 } else { id })))
+  query = Query { order: :lowest_price, page_size: 4, chain_limit: 2, threads: each(1, 2) }
+  expect ids(search(index, query)) == [0, 1, 498, 499]
+}
+
 test "an empty index gives an empty page" {
   page = search(index_of(site_of([])), Query { chosen: ["pool"] })
   expect page.hits.is_empty() and page.total == 0 and page.count("pool") == 0

@@ -2,14 +2,14 @@
 
 import hotelsearch { Index, Query, search }
 import random
-import ./plain { Site }
+import ./plain { Site, take_page }
 import ./sites { filter_names, index_of, random_layout, random_query, random_site }
 
 fn expect_plain_answers(site: Site, index: Index, query: Query) {
-  results = site.results(query)
+  var results = site.results(query)
   page = search(index, query)
   expect page.total == results.size
-  expect page.hits == results.first_items(query.page_size)
+  expect page.hits == take_page(edit results, query)
   for name in filter_names() { expect page.count(name) == site.count(query, name) }
 }
 

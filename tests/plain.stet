@@ -30,6 +30,20 @@ pub fn Site.results(self, query: Query) -> List<Hit> {
   hits
 }
 
+// Removes the next page from a list of results, and returns it.
+pub fn take_page(edit results: List<Hit>, query: Query) -> List<Hit> {
+  var page = List<Hit>(), rest = List<Hit>()
+  for hit in results {
+    chain = hit.hotel.chain
+    has_room = page.size < query.page_size
+      and (chain is none or page.count(shown => shown.hotel.chain == chain) < query.chain_limit)
+    if has_room { page.push(hit) } else { rest.push(hit) }
+  }
+
+  results = rest
+  page
+}
+
 // Returns the number of hotels that choosing a filter would return.
 pub fn Site.count(self, query: Query, filter: Text) -> Int {
   @results(Query { ..query, chosen: query.chosen + [filter] }).size

@@ -43,6 +43,7 @@ pub fn random_query(edit rng: random.Rng) -> Query {
     chosen: List.filled_by(rng.below(6), _ => names[rng.below(names.size)]),
     order: Order.all[rng.below(Order.all.size)],
     page_size: rng.between(1, 6),
+    chain_limit: rng.between(1, 3),
     threads: rng.between(1, 5),
   }
 }
