@@ -22,30 +22,17 @@ pub fn Rules.new(filter_count: Size, choices: Choices) -> Rules {
   Rules { by_filter }
 }
 
-// The hotels that have been counted so far.
-pub type Tally { pub readonly total: Int = 0, by_filter: List<Int> }
-
-pub fn Tally.new(rules: Rules) -> Tally {
-  Tally { by_filter: List.filled(rules.by_filter.size, 0) }
-}
-
-pub simd fn Tally.add_shard(edit self, shard: Shard, marks: Marks, rules: Rules) {
-  @total += marks.qualifying().hotels.count()
+// Visits the filters in a shard, each with the lanes that count for it.
+pub inline fn Rules.each_filter(self, shard: Shard, marks: Marks, visit: fn(Filter, Lanes)) {
   for filter, hotels in shard.hotel_filters {
-    selection = marks.selections[rules.by_filter[filter].selection]
-    @add_hotels(filter, hotels.within(selection.hotels))
+    selection = marks.selections[@by_filter[filter].selection]
+    visit(filter, hotels.within(selection.hotels))
   }
 
   for filter, column in shard.offer_filters {
-    selection = marks.selections[rules.by_filter[filter].selection]
-    if not selection.hotels.is_empty() {
-      @add_hotels(filter, hotels_in_both(column, selection.rows))
-    }
+    selection = marks.selections[@by_filter[filter].selection]
+    if not selection.hotels.is_empty() { visit(filter, hotels_in_both(column, selection.rows)) }
   }
-}
-
-inline fn Tally.add_hotels(edit self, filter: Filter, hotels: Lanes) {
-  @by_filter[filter] += hotels.count()
 }
 
 // This is the scan's innermost loop.
@@ -55,6 +42,22 @@ inline fn hotels_in_both(a: [Lanes], b: [Lanes]) -> Lanes {
   var hotels = Lanes.empty()
   for row in 0..a.size { hotels = hotels.union(a[row].within(b[row])) }
   hotels
+}
+
+// The hotels that have been counted so far: those that qualify, and those for each filter.
+pub data Tally { total: Int = 0, by_filter: List<Int> }
+
+pub fn Tally.new(rules: Rules) -> Tally {
+  Tally { by_filter: List.filled(rules.by_filter.size, 0) }
+}
+
+// Counts a hotel that was split, given the filters that any of its parts counted for.
+pub fn Tally.add_joined(edit self, qualifies: Bool, filters: [Filter], rules: Rules) {
+  if qualifies { @total += 1 }
+  for filter in filters {
+    // A part with no qualifying offer couldn't know that the hotel was already in the total.
+    if not (qualifies and rules.by_filter[filter].widens) { @by_filter[filter] += 1 }
+  }
 }
 
 // Adds a tally of other hotels.

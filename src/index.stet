@@ -10,7 +10,13 @@ import ./shard { Hotel, LooseOffer, Price, Shard, Strip }
 pub data Offer { id: Int, hotel: Int, price: Price }
 
 // The size of a shard. It affects speed and memory, and never an answer.
-pub data Layout { hotels_per_shard: Int where 1 <= it <= lane_count = lane_count }
+pub data Layout {
+  hotels_per_shard: Int where 1 <= it <= lane_count = lane_count,
+
+  // A hotel with more offers than this is split, and each part takes the place of a hotel in some
+  // shard. Otherwise one huge hotel would pad out its whole shard, and keep one thread busy.
+  offers_per_hotel: Int where it >= 1 = 1024,
+}
 
 pub type Builder { catalog: Catalog, hotels: Map<Int, LooseHotel> }
 
@@ -62,15 +68,19 @@ pub fn Builder.finish(take self, layout: Layout = Layout {}) -> Index {
   // A shard has as many rows as its longest strip, so strips of similar length go together.
   var strips = List<Strip>()
   for hotel in loose {
-    if not hotel.offers.is_empty() { strips.push(hotel.strip()) }
+    for offers in hotel.offers.chunks(layout.offers_per_hotel) {
+      strips.push(Strip {
+        hotel: hotel.hotel,
+        hotel_filters: hotel.filters,
+        offers,
+        offer_filters: hotel.offer_filters,
+        is_split: offers.size < hotel.offers.size,
+      })
+    }
   }
 
   strips.sort_by_int(strip => -strip.offers.size)
 
   shards = parallel.map(strips.chunks(layout.hotels_per_shard).list(), Shard.pack)
   Index { catalog: Frozen.of(catalog), shards }
-}
-
-fn LooseHotel.strip(self) -> Strip {
-  Strip { hotel: @hotel, hotel_filters: @filters, offers: @offers, offer_filters: @offer_filters }
 }

@@ -4,7 +4,7 @@
 // next choice relaxed that condition, so the counts need it. No one choice can rescue any other.
 
 import ./catalog { Choices }
-import ./lanes { Lanes }
+import ./lanes { Lane, Lanes }
 import ./shard { Shard }
 
 // Some of a shard's offers, a row at a time, and the hotels that have at least one of them.
@@ -61,6 +61,16 @@ inline fn Marks.select(edit self, choices: Choices) {
     @selections[1 + number].rewrite(
       (row, met) => @failures[row].none_but(met.others()).without(kept)
     )
+  }
+}
+
+// Visits each hotel's cheapest offer in the selection, by its row and lane.
+pub inline fn Selection.each_cheapest(self, among: Lanes, visit: fn(Size, Lane)) {
+  var waiting = @hotels.within(among)
+  for row, lanes in @rows {
+    if waiting.is_empty() { break }
+    lanes.within(waiting).each(lane => visit(row, lane))
+    waiting = waiting.without(lanes)
   }
 }
 

@@ -4,8 +4,10 @@ import parallel
 import ./catalog { Catalog, Choices }
 import ./counts { Rules, Tally }
 import ./index { Index }
+import ./lanes { Lane, Lanes }
 import ./limits { Count, Limits }
-import ./marks { Marks, Selection }
+import ./marks { Marks }
+import ./parts { Part, each_whole }
 import ./problem { Problem }
 import ./ranking { Candidate, Hit, Order, rank_of }
 import ./shard { Shard }
@@ -37,8 +39,8 @@ pub fn Page.count(self, filter: Str) -> Int fails Problem { @counts[@catalog.fil
 
 type Search { index: read Index, query: read Query, choices: Choices, rules: Rules }
 
-// What one thread found in its shards.
-type Findings { tally: Tally, best: List<Candidate> }
+// What one thread found in its shards. The tally and the candidates leave out split hotels.
+type Findings { tally: Tally, best: List<Candidate>, parts: List<Part> }
 
 pub fn search(index: Index, query: Query) -> Page fails Problem {
   choices = index.catalog.choices(query.chosen)
@@ -50,45 +52,72 @@ fn Search.thread_count(self) -> Size { min(@query.threads, @index.shards.size) }
 
 fn Search.scan(self, thread: Int) -> Findings {
   var marks = Marks.new(@choices), tally = Tally.new(@rules)
-  var shortlist = Shortlist.new(@query.limits())
+  var shortlist = Shortlist.new(@query.limits()), parts = List<Part>()
 
   // The largest shards come first, so dealing them out in turn gives each thread similar work.
   for number in thread..@index.shards.size by @thread_count() {
     shard = @index.shards[number]
     marks.note(shard, @choices)
-    tally.add_shard(shard, marks, @rules)
-    @nominate(shard, marks.qualifying(), edit shortlist)
+
+    whole = shard.split.others()
+    @count(shard, marks, whole, edit tally)
+    @nominate(shard, marks, whole, edit shortlist)
+    if not shard.split.is_empty() { parts.append(@parts_in(shard, marks)) }
   }
 
-  Findings { tally, best: shortlist.page() }
+  Findings { tally, best: shortlist.page(), parts }
 }
 
-// Puts each hotel up for the shortlist, with the first of its offers that qualifies.
-simd fn Search.nominate(self, shard: Shard, qualifying: Selection, edit shortlist: Shortlist) {
-  var waiting = qualifying.hotels
-  for row, lanes in qualifying.rows {
-    if waiting.is_empty() { break }
-    lanes.within(waiting).each(lane => {
-      (hotel, price) = (shard.hotels[lane], shard.price(row, lane))
-      rank = rank_of(hotel, price, @query.order)
-      if shortlist.has_room_for(rank, hotel.chain) {
-        shortlist.add(Candidate {
-          rank,
-          hit: Hit { hotel, offer: shard.offer_id(row, lane), price },
-        })
-      }
-    })
+simd fn Search.count(self, shard: Shard, marks: Marks, among: Lanes, edit tally: Tally) {
+  tally.total += marks.qualifying().hotels.within(among).count()
+  @rules.each_filter(shard, marks, (filter, hotels) => {
+    tally.by_filter[filter] += hotels.within(among).count()
+  })
+}
 
-    waiting = waiting.without(lanes)
-  }
+simd fn Search.nominate(self, shard: Shard, marks: Marks, among: Lanes, edit shortlist: Shortlist) {
+  marks.qualifying().each_cheapest(among, (row, lane) => {
+    hotel = shard.hotels[lane]
+    rank = rank_of(hotel, shard.price(row, lane), @query.order)
+    if shortlist.has_room_for(rank, hotel.chain) {
+      shortlist.add(Candidate { rank, hit: hit_at(shard, row, lane) })
+    }
+  })
+}
+
+// Reports on the shard's split hotels.
+simd fn Search.parts_in(self, shard: Shard, marks: Marks) -> List<Part> {
+  var parts = shard.hotels.map(hotel => Part { hotel: hotel.id })
+  marks.qualifying()
+    .each_cheapest(shard.split, (row, lane) => { parts[lane].cheapest = hit_at(shard, row, lane) })
+
+  @rules.each_filter(shard, marks, (filter, hotels) => {
+    hotels.within(shard.split).each(lane => parts[lane].filters.push(filter))
+  })
+
+  parts.retain(part => part.cheapest is not none or not part.filters.is_empty())
+  parts
+}
+
+fn hit_at(shard: Shard, row: Size, lane: Lane) -> Hit {
+  Hit { hotel: shard.hotels[lane], offer: shard.offer_id(row, lane), price: shard.price(row, lane) }
 }
 
 fn Search.merge(self, findings: [Findings]) -> Page {
   var tally = Tally.new(@rules), shortlist = Shortlist.new(@query.limits())
+  var parts = List<read Part>()
   for found in findings {
     tally.merge(found.tally)
     for candidate in found.best { shortlist.add(candidate) }
+    for part in found.parts { parts.push(part) }
   }
+
+  each_whole(parts, @index.catalog.size(), (cheapest, filters) => {
+    tally.add_joined(cheapest is not none, filters, @rules)
+    if cheapest is some(hit) {
+      shortlist.add(Candidate { rank: rank_of(hit.hotel, hit.price, @query.order), hit })
+    }
+  })
 
   hits = shortlist.page().map(candidate => candidate.hit)
   Page { hits, total: tally.total, counts: tally.counts(@rules), catalog: @index.catalog }

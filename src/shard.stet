@@ -29,11 +29,13 @@ pub data Strip {
   hotel_filters: [Filter],
   offers: [LooseOffer],
   offer_filters: [Filter],
+  is_split: Bool = false,  // The hotel has more offers, in other lanes.
 }
 
 pub type Shard {
   pub readonly hotels: List<Hotel>,
-  pub readonly occupied: List<Lanes>,  // For each row, the lanes that have an offer in it.
+  pub readonly occupied: List<Lanes>,         // For each row, the lanes that have an offer in it.
+  pub readonly split: Lanes = Lanes.empty(),  // The lanes that have only part of a hotel.
 
   // A filter is in at most one of these maps, and in neither if nothing in the shard has it.
   pub readonly hotel_filters: Map<Filter, Lanes>,
@@ -63,6 +65,7 @@ pub fn Shard.pack(strips: [Strip]) -> Shard {
 }
 
 fn Shard.fill_lane(edit self, lane: lanes.Lane, strip: Strip) {
+  if strip.is_split { @split.add(lane) }
   for filter in strip.hotel_filters {
     @hotel_filters.get_or_insert(filter, Lanes.empty()).add(lane)
   }

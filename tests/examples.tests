@@ -1,6 +1,6 @@
 // Cases that are small enough to work out by hand.
 
-import hotelsearch { Group, Hotel, Offer, Page, Query, search }
+import hotelsearch { Group, Hotel, Layout, Offer, Page, Query, search }
 import ./plain { Listing, Room, Site }
 import ./sites { groups, index_of }
 
@@ -67,6 +67,24 @@ test "there can be far more filters than bits in a word" {
   page = search(index, Query { chosen: ["town 400"] })
   expect ids(page) == [800, 801]
   expect page.count("town 499") == 4 and page.count("town 999") == 2
+}
+
+test "a hotel that spans shards counts once, and shows its cheapest qualifying offer" {
+  index = index_of(two_hotels(), Layout { hotels_per_shard: 1, offers_per_hotel: 1 })
+  page = search(index, Query { chosen: ["breakfast"], order: :highest_price, threads: each(1..7) })
+  expect page.hits.map(hit => (hit.hotel.id, hit.price)) == [(1, 120), (2, 100)]
+
+  // Hotel 2 has breakfast in one shard, and half board in another.
+  expect page.total == 2 and page.count("half board") == 2 and page.count("twin") == 1
+}
+
+test "a hotel with thousands of offers is split by the default layout" {
+  rooms = List.filled_by(
+    2500,
+    i => (9000 - i, if i % 1200 == 0 { List.filled(1, Text("twin")) } else { [] }),
+  )
+  page = search(index_of(site_of([listing(Hotel { id: 1 }, rooms)])), Query { chosen: ["twin"] })
+  expect page.hits.map(hit => hit.offer) == [2400] and page.count("twin") == 1
 }
 
 // Each hotel has one room, and a lower id is cheaper.

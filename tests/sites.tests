@@ -48,9 +48,9 @@ pub fn random_query(edit rng: random.Rng) -> Query {
   }
 }
 
-// Small shards let a small site fill many of them.
+// Small shards let a small site fill many of them, and split its hotels among them.
 pub fn random_layout(edit rng: random.Rng) -> Layout {
-  Layout { hotels_per_shard: rng.between(1, 8) }
+  Layout { hotels_per_shard: rng.between(1, 8), offers_per_hotel: rng.between(1, 6) }
 }
 
 fn some_filters(edit rng: random.Rng, chance: F64) -> List<Text> {
