@@ -26,5 +26,6 @@ pub type Page = searching.Page
 pub type Hit = ranking.Hit
 pub type Problem = problem.Problem
 
-// Returns the best hotels for a query. It fails if the query names a filter that the index lacks.
+// Returns the best hotels for a query. It fails if the query names a filter that the index lacks,
+// or has a cursor from another search.
 pub fn search(offers: Index, query: Query) -> Page fails Problem { searching.search(offers, query) }

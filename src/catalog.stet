@@ -1,5 +1,6 @@
 // Lists a site's filters, and works out what a visitor's choices ask of an offer.
 
+import ./fingerprint { Fingerprint }
 import ./problem { Problem }
 
 // Says what choosing a filter does when its group already has a choice.
@@ -68,4 +69,10 @@ pub fn Catalog.choices(self, chosen: [Text]) -> Choices fails Problem {
   }
 
   choices
+}
+
+// Adds the choices to a search's fingerprint.
+pub fn Choices.add_to(self, edit print: Fingerprint) {
+  print.add_unordered(@required, filter => filter)
+  for condition in @conditions { print.add_unordered(condition.accepted, filter => filter) }
 }

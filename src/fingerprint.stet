@@ -2,7 +2,6 @@
 // It catches accidents, and isn't cryptographic.
 
 import splitmix
-import xxh
 
 pub type Fingerprint { pub readonly value: u64 = 0 }
 
@@ -11,8 +10,6 @@ pub fn Fingerprint.new() -> Fingerprint { Fingerprint {} }
 pub fn Fingerprint.add(edit self, number: Int) {
   @value = splitmix.mix(@value +% splitmix.increment) ^ u64.wrap(number)
 }
-
-pub fn Fingerprint.add_text(edit self, text: Str) { @add(Int.wrap(xxh.xxh64(text))) }
 
 // Adds some numbers in a way that ignores their order.
 pub fn Fingerprint.add_unordered<T>(edit self, items: [T], number_of: fn(T) -> u64) {

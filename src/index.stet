@@ -2,6 +2,7 @@
 
 import parallel
 import ./catalog { Catalog, Filter, Group }
+import ./fingerprint { Fingerprint }
 import ./lanes { lane_count }
 import ./problem { Problem }
 import ./shard { Hotel, LooseOffer, Price, Shard, Strip }
@@ -28,7 +29,11 @@ type LooseHotel {
 }
 
 // An index never changes, so any number of searches can read it at once.
-pub type Index { internal readonly catalog: Frozen<Catalog>, internal readonly shards: List<Shard> }
+pub type Index {
+  internal readonly catalog: Frozen<Catalog>,
+  internal readonly shards: List<Shard>,
+  internal readonly fingerprint: Fingerprint,
+}
 
 pub fn Builder.new(groups: [Group]) -> Builder fails Problem {
   Builder { catalog: Catalog.new(groups), hotels: Map() }
@@ -82,5 +87,27 @@ pub fn Builder.finish(take self, layout: Layout = Layout {}) -> Index {
   strips.sort_by_int(strip => -strip.offers.size)
 
   shards = parallel.map(strips.chunks(layout.hotels_per_shard).list(), Shard.pack)
-  Index { catalog: Frozen.of(catalog), shards }
+
+  // Neither the layout nor the order of the input affects this, so servers that were given the same
+  // offers accept each other's cursors.
+  var print = Fingerprint.new()
+  print.add_unordered(parallel.map(loose, hotel => hotel.fingerprint()), each => each.value)
+  Index { catalog: Frozen.of(catalog), shards, fingerprint: print }
+}
+
+// The offers have to be sorted first.
+fn LooseHotel.fingerprint(self) -> Fingerprint {
+  var print = Fingerprint.new()
+  print.add(@hotel.id)
+  print.add(@hotel.score)
+  print.add(Int(@hotel.chain is none))
+  if @hotel.chain is some(chain) { print.add(chain) }
+  print.add_unordered(@filters, filter => filter)
+  for offer in @offers {
+    print.add(offer.id)
+    print.add(offer.price)
+    print.add_unordered(@offer_filters[offer.filters_start..offer.filters_end], filter => filter)
+  }
+
+  print
 }

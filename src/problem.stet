@@ -5,6 +5,7 @@ pub type Problem =
   | unknown_filter(Text)
   | duplicate_hotel(Int)
   | unknown_hotel(Int)
+  | wrong_cursor
 
 pub Problem is Shown {
   fn text(self) -> Text {
@@ -13,6 +14,7 @@ pub Problem is Shown {
       :unknown_filter(name) => "there's no filter named {name}"
       :duplicate_hotel(id) => "hotel {id} has already been added"
       :unknown_hotel(id) => "hotel {id} has to be added before its offers"
+      :wrong_cursor => "the cursor is damaged, or is for another query or other offers"
     }
   }
 }

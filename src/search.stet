@@ -3,19 +3,23 @@
 import parallel
 import ./catalog { Catalog, Choices }
 import ./counts { Rules, Tally }
+import ./cursor { Cursor }
+import ./fingerprint { Fingerprint }
 import ./index { Index }
 import ./lanes { Lane, Lanes }
 import ./limits { Count, Limits }
 import ./marks { Marks }
 import ./parts { Part, each_whole }
 import ./problem { Problem }
-import ./ranking { Candidate, Hit, Order, rank_of }
+import ./progress { after_page }
+import ./ranking { Candidate, Hit, Order, Rank, rank_of }
 import ./shard { Shard }
 import ./shortlist { Shortlist }
 
 pub data Query {
   chosen: List<Text> = [],  // The filters that the visitor chose, earliest first.
   order: Order = :best_score,
+  after: Text? = none,  // The last page's `next`, or none for the first page.
   page_size: Count = 20,
   // The most hotels of one chain on a page. The others wait for later pages.
   chain_limit: Count = 3,
@@ -30,6 +34,7 @@ fn Query.limits(self) -> Limits { Limits { page_size: @page_size, chain_limit: @
 pub type Page {
   pub readonly hits: List<Hit>,  // The best comes first.
   pub readonly total: Int,       // The number of hotels on all the pages together.
+  pub readonly next: Text?,      // The cursor for the next page, or none if this is the last.
   counts: List<Int>,
   catalog: Frozen<Catalog>,
 }
@@ -37,15 +42,40 @@ pub type Page {
 // Returns the `total` that the search would have if this filter were added to the end of `chosen`.
 pub fn Page.count(self, filter: Str) -> Int fails Problem { @counts[@catalog.filter(filter)] }
 
-type Search { index: read Index, query: read Query, choices: Choices, rules: Rules }
+type Search {
+  index: read Index,
+  query: read Query,
+  choices: Choices,
+  rules: Rules,
+  fingerprint: Fingerprint,
+  cursor: Cursor?,
+}
 
 // What one thread found in its shards. The tally and the candidates leave out split hotels.
 type Findings { tally: Tally, best: List<Candidate>, parts: List<Part> }
 
 pub fn search(index: Index, query: Query) -> Page fails Problem {
-  choices = index.catalog.choices(query.chosen)
-  prepared = Search { index, query, rules: Rules.new(index.catalog.size(), choices), choices }
+  prepared = Search.new(index, query)
   prepared.merge(parallel.filled_by(prepared.thread_count(), thread => prepared.scan(thread)))
+}
+
+fn Search.new(index: Index, query: Query) -> Search fails Problem {
+  choices = index.catalog.choices(query.chosen)
+
+  // The page's limits aren't part of this, so they may change from one page to the next.
+  var print = index.fingerprint
+  print.add(Int(query.order))
+  choices.add_to(edit print)
+
+  var start: Cursor? = none
+  if query.after is some(text) { start = Cursor.decode(text, print) else fail :wrong_cursor }
+
+  rules = Rules.new(index.catalog.size(), choices)
+  Search { index, query, choices, rules, fingerprint: print, cursor: start }
+}
+
+inline fn Search.was_shown(self, rank: Rank, chain: Int?) -> Bool {
+  @cursor is some(start) and start.progress.has_shown(rank, chain)
 }
 
 fn Search.thread_count(self) -> Size { min(@query.threads, @index.shards.size) }
@@ -79,7 +109,7 @@ simd fn Search.nominate(self, shard: Shard, marks: Marks, among: Lanes, edit sho
   marks.qualifying().each_cheapest(among, (row, lane) => {
     hotel = shard.hotels[lane]
     rank = rank_of(hotel, shard.price(row, lane), @query.order)
-    if shortlist.has_room_for(rank, hotel.chain) {
+    if shortlist.has_room_for(rank, hotel.chain) and not @was_shown(rank, hotel.chain) {
       shortlist.add(Candidate { rank, hit: hit_at(shard, row, lane) })
     }
   })
@@ -115,10 +145,24 @@ fn Search.merge(self, findings: [Findings]) -> Page {
   each_whole(parts, @index.catalog.size(), (cheapest, filters) => {
     tally.add_joined(cheapest is not none, filters, @rules)
     if cheapest is some(hit) {
-      shortlist.add(Candidate { rank: rank_of(hit.hotel, hit.price, @query.order), hit })
+      rank = rank_of(hit.hotel, hit.price, @query.order)
+      if not @was_shown(rank, hit.hotel.chain) { shortlist.add(Candidate { rank, hit }) }
     }
   })
 
-  hits = shortlist.page().map(candidate => candidate.hit)
-  Page { hits, total: tally.total, counts: tally.counts(@rules), catalog: @index.catalog }
+  shown = shortlist.page()
+  Page {
+    hits: shown.map(candidate => candidate.hit),
+    total: tally.total,
+    next: @cursor_after(shown, tally.total)?.encode(@fingerprint),
+    counts: tally.counts(@rules),
+    catalog: @index.catalog,
+  }
+}
+
+// Returns none if no hotels are left after this page.
+fn Search.cursor_after(self, shown: [Candidate], total: Int) -> Cursor? {
+  if shown.is_empty() { return none }
+  left = try Count.of((@cursor?.left else total) - shown.size)
+  Cursor { left, progress: after_page(@cursor?.progress, shown, @query.limits()) }
 }

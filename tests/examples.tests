@@ -2,7 +2,7 @@
 
 import hotelsearch { Group, Hotel, Layout, Offer, Page, Query, search }
 import ./plain { Listing, Room, Site }
-import ./sites { groups, index_of }
+import ./sites { all_pages, groups, index_of }
 
 // Each room is a price and its filters. An offer's id is its position.
 fn listing(hotel: Hotel, rooms: [(Int, List<Text>)]) -> Listing {
@@ -96,6 +96,61 @@ test "a full chain gives way to worse hotels, and independent ones have no limit
   index = index_of(chain_site([7, 7, 7, 7, none, 8, none, 7, none]))
   page = search(index, Query { order: :lowest_price, page_size: 6, chain_limit: 2 })
   expect ids(page) == [0, 1, 4, 5, 6, 8] and page.total == 9
+}
+
+test "a hotel that a full chain kept off a page comes on a later one" {
+  index = index_of(chain_site([7, 7, 7, 7, 7, 7, 7, none, 8, none]))
+  query = Query { order: :lowest_price, page_size: 4, chain_limit: 2 }
+  expect all_pages(index, query).map(ids) == [[0, 1, 7, 8], [2, 3, 9], [4, 5], [6]]
+}
+
+test "a hotel that spans shards doesn't come back at a higher price" {
+  index = index_of(two_hotels(), Layout { hotels_per_shard: 1, offers_per_hotel: 1 })
+  query = Query { order: :lowest_price, page_size: 1, threads: each(1..7) }
+  expect all_pages(index, query).map(ids) == [[1], [2]]
+}
+
+test "the most extreme numbers are ranked and paged like any others" {
+  (low, high) = (Int.min_value(), Int.max_value())
+  index = index_of(site_of([
+    listing(Hotel { id: high, chain: low, score: low }, [(high, [])]),
+    listing(Hotel { id: low, chain: low, score: high }, [(high, [])]),
+    listing(Hotel { id: 0, chain: low }, [(0, [])]),
+  ]))
+
+  query = Query { page_size: high, chain_limit: 1, threads: high }
+  expect all_pages(index, query).flat_map(ids) == [low, 0, high]
+  expect all_pages(index, Query { ..query, order: :lowest_price }).flat_map(ids) == [0, low, high]
+  expect all_pages(index, Query { ..query, order: :highest_price }).flat_map(ids) == [low, high, 0]
+}
+
+test "a cursor is refused for another query" {
+  index = index_of(two_hotels())
+  query = Query { chosen: ["twin"], page_size: 1 }
+  second = Query { ..query, after: search(index, query).next }
+  expect ids(search(index, Query { ..second, chosen: ["twin", "twin"] })) == [2]
+  expect search(index, Query { ..second, chosen: [] }) fails :wrong_cursor
+  expect search(index, Query { ..second, chosen: ["twin", "pool"] }) fails :wrong_cursor
+  expect search(index, Query { ..second, order: :lowest_price }) fails :wrong_cursor
+  expect search(index, Query { ..second, after: "" }) fails :wrong_cursor
+}
+
+test "a cursor is refused once the offers have changed" {
+  query = Query { page_size: 1 }
+  second = Query { ..query, after: search(index_of(two_hotels()), query).next }
+  var site = two_hotels()
+  edit changed = site.listings[1]
+  match each(0..7) {
+    0 => changed.hotel.score = 1
+    1 => changed.hotel.chain = 0
+    2 => changed.filters.push("pool")
+    3 => changed.rooms[0].offer.price = 79
+    4 => changed.rooms[0].filters.push("pool")
+    5 => changed.rooms.truncate(2)
+    else => site.listings.truncate(1)
+  }
+
+  expect search(index_of(site), second) fails :wrong_cursor
 }
 
 test "one chain with all the best hotels doesn't crowd the others off a shortlist" {

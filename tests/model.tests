@@ -5,12 +5,19 @@ import random
 import ./plain { Site, take_page }
 import ./sites { filter_names, index_of, random_layout, random_query, random_site }
 
+// Checks every page of a search.
 fn expect_plain_answers(site: Site, index: Index, query: Query) {
   var results = site.results(query)
-  page = search(index, query)
-  expect page.total == results.size
-  expect page.hits == take_page(edit results, query)
-  for name in filter_names() { expect page.count(name) == site.count(query, name) }
+  total = results.size
+  counts = filter_names().map(name => site.count(query, name))
+  var after: Text? = none
+  loop {
+    page = search(index, Query { ..query, after })
+    expect page.hits == take_page(edit results, query)
+    expect page.total == total and filter_names().map(name => page.count(name)) == counts
+    expect (page.next is none) == results.is_empty()
+    after = page.next else break
+  }
 }
 
 test "small shards give the plain search's answers" (seed: u64) {

@@ -1,6 +1,6 @@
 // Makes small random sites and queries, in which ties and near misses are common.
 
-import hotelsearch { Builder, Group, Hotel, Index, Layout, Offer, Order, Query }
+import hotelsearch { Builder, Group, Hotel, Index, Layout, Offer, Order, Page, Query, search }
 import random
 import ./plain { Listing, Room, Site }
 
@@ -65,4 +65,13 @@ pub fn index_of(site: Site, layout: Layout = Layout {}) -> Index {
   }
 
   builder.finish(layout)
+}
+
+pub fn all_pages(index: Index, query: Query) -> List<Page> {
+  var pages: List<Page> = [search(index, query)]
+  while pages[pages.size - 1].next is some(after) {
+    pages.push(search(index, Query { ..query, after }))
+  }
+
+  pages
 }

@@ -1,0 +1,51 @@
+// Checks the rules in NOTES.md from a visitor's side, with no model to compare against.
+
+import hotelsearch { Layout, Query, search }
+import random
+import ./sites { all_pages, filter_names, index_of, random_layout, random_query, random_site }
+
+test "choosing a filter shows as many hotels as its count promised" (seed: u64) {
+  var rng = random.new(seed)
+  index = index_of(random_site(edit rng, 20), random_layout(edit rng))
+  query = random_query(edit rng)
+  page = search(index, query)
+  for name in filter_names() {
+    pages = all_pages(index, Query { ..query, chosen: query.chosen + [name] })
+    expect pages.sum(each => each.hits.size) == page.count(name)
+  }
+}
+
+test "no hotel is skipped or repeated, even if the limits change between pages" (seed: u64) {
+  var rng = random.new(seed)
+  site = random_site(edit rng, 40)
+  index = index_of(site, random_layout(edit rng))
+  order = random_query(edit rng).order
+  var seen = List<Int>(), after: Text? = none
+  loop {
+    query = Query { ..random_query(edit rng), chosen: [], order, after }
+    page = search(index, query)
+    expect 1 <= page.hits.size <= query.page_size
+    for chain in page.hits.filter_map(hit => hit.hotel.chain) {
+      expect page.hits.count(hit => hit.hotel.chain == chain) <= query.chain_limit
+    }
+
+    seen.append(page.hits.map(hit => hit.hotel.id))
+    after = page.next else break
+  }
+
+  bookable = site.listings.filter(listing => not listing.rooms.is_empty())
+  expect seen.sorted() == bookable.map(listing => listing.hotel.id).sorted()
+}
+
+test "threads, layout and the order of the input change no page or cursor" (seed: u64) {
+  var rng = random.new(seed), site = random_site(edit rng, 30)
+  query = Query { ..random_query(edit rng), threads: 1 }
+  expected = all_pages(index_of(site, Layout {}), query)
+
+  rng.shuffle(edit site.listings)
+  for edit listing in site.listings { rng.shuffle(edit listing.rooms) }
+  index = index_of(site, random_layout(edit rng))
+  for threads in [1, 2, 3, 7, 1000] {
+    expect all_pages(index, Query { ..query, threads }) == expected
+  }
+}
