@@ -24,6 +24,8 @@ pub type Count = limits.Count
 pub type Order = ranking.Order
 pub type Page = searching.Page
 pub type Hit = ranking.Hit
+pub type Search = searching.Search
+pub type Findings = searching.Findings
 pub type Problem = problem.Problem
 
 // Returns the best hotels for a query. It fails if the query names a filter that the index lacks,

@@ -42,7 +42,9 @@ pub type Page {
 // Returns the `total` that the search would have if this filter were added to the end of `chosen`.
 pub fn Page.count(self, filter: Str) -> Int fails Problem { @counts[@catalog.filter(filter)] }
 
-type Search {
+// A search whose threads the caller runs: call `scan` for each of `threads()`, and `merge` what
+// they find. A server's request needs this, since `search` gets only one core there.
+pub type Search {
   index: read Index,
   query: read Query,
   choices: Choices,
@@ -52,14 +54,14 @@ type Search {
 }
 
 // What one thread found in its shards. The tally and the candidates leave out split hotels.
-type Findings { tally: Tally, best: List<Candidate>, parts: List<Part> }
+pub type Findings { thread: Int, tally: Tally, best: List<Candidate>, parts: List<Part> }
 
 pub fn search(index: Index, query: Query) -> Page fails Problem {
   prepared = Search.new(index, query)
-  prepared.merge(parallel.filled_by(prepared.thread_count(), thread => prepared.scan(thread)))
+  prepared.merge(parallel.map(prepared.threads(), thread => prepared.scan(thread)))
 }
 
-fn Search.new(index: Index, query: Query) -> Search fails Problem {
+pub fn Search.new(index: Index, query: Query) -> Search fails Problem {
   choices = index.catalog.choices(query.chosen)
 
   // The page's limits aren't part of this, so they may change from one page to the next.
@@ -80,7 +82,13 @@ inline fn Search.was_shown(self, rank: Rank, chain: Int?) -> Bool {
 
 fn Search.thread_count(self) -> Size { min(@query.threads, @index.shards.size) }
 
-fn Search.scan(self, thread: Int) -> Findings {
+// Returns the numbers to call `scan` with.
+pub fn Search.threads(self) -> List<Int> { List.filled_by(@thread_count(), thread => thread) }
+
+// Scans one thread's share of the shards.
+pub fn Search.scan(self, thread: Int) -> Findings {
+  require 0 <= thread < @thread_count()
+
   var marks = Marks.new(@choices), tally = Tally.new(@rules)
   var shortlist = Shortlist.new(@query.limits()), parts = List<Part>()
 
@@ -95,7 +103,7 @@ fn Search.scan(self, thread: Int) -> Findings {
     if not shard.split.is_empty() { parts.append(@parts_in(shard, marks)) }
   }
 
-  Findings { tally, best: shortlist.page(), parts }
+  Findings { thread, tally, best: shortlist.page(), parts }
 }
 
 simd fn Search.count(self, shard: Shard, marks: Marks, among: Lanes, edit tally: Tally) {
@@ -133,7 +141,11 @@ fn hit_at(shard: Shard, row: Size, lane: Lane) -> Hit {
   Hit { hotel: shard.hotels[lane], offer: shard.offer_id(row, lane), price: shard.price(row, lane) }
 }
 
-fn Search.merge(self, findings: [Findings]) -> Page {
+// Takes what this search's `scan` returned for each of `threads()`, in that order.
+pub fn Search.merge(self, findings: [Findings]) -> Page {
+  require findings.size == @thread_count()
+  require every thread in 0..findings.size { findings[thread].thread == thread }
+
   var tally = Tally.new(@rules), shortlist = Shortlist.new(@query.limits())
   var parts = List<read Part>()
   for found in findings {

@@ -1,7 +1,9 @@
 // Checks the rules in NOTES.md from a visitor's side, with no model to compare against.
 
-import hotelsearch { Layout, Query, search }
+import cores
+import hotelsearch { Layout, Query, Search, search }
 import random
+import tasks
 import ./sites { all_pages, filter_names, index_of, random_layout, random_query, random_site }
 
 test "choosing a filter shows as many hotels as its count promised" (seed: u64) {
@@ -48,4 +50,19 @@ test "threads, layout and the order of the input change no page or cursor" (seed
   for threads in [1, 2, 3, 7, 1000] {
     expect all_pages(index, Query { ..query, threads }) == expected
   }
+}
+
+test "visitors who share an index, and run its threads themselves, each get their own page" {
+  var rng = random.new(1)
+  index = index_of(random_site(edit rng, 30), Layout { hotels_per_shard: 4, offers_per_hotel: 2 })
+  queries = List.filled_by(3, _ => random_query(edit rng))
+  expected = queries.map(query => search(index, query))
+  simulate(only: [], () => {
+    pages = tasks.map(queries, query => {
+      prepared = Search.new(index, query)
+      prepared.merge(cores.map(prepared.threads(), thread => prepared.scan(thread)))
+    })
+
+    expect pages == expected
+  })
 }
