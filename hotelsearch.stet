@@ -21,6 +21,7 @@ pub type Layout = index.Layout
 pub type Index = index.Index
 pub type Query = searching.Query
 pub type Count = limits.Count
+pub type PriceRange = shard.PriceRange
 pub type Order = ranking.Order
 pub type Page = searching.Page
 pub type Hit = ranking.Hit

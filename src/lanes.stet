@@ -10,6 +10,23 @@ pub type Lanes { words: [u64; word_count] }
 
 pub inline fn Lanes.empty() -> Lanes { Lanes { words: [0; word_count] } }
 
+// Returns the positions of the numbers from `low` to `high`, inclusive.
+pub inline fn Lanes.of_between<T: Ordered>(numbers: [T], low: T, high: T) -> Lanes {
+  require numbers.size <= lane_count
+
+  var lanes = Lanes.empty()
+  for word in 0..numbers.size / 64 {
+    block = numbers.chunk(word, 64)
+    lanes.words[word] = masks.bitmask_x64(k => (low <= block[k]) & (block[k] <= high))
+  }
+
+  for lane in numbers.size / 64 * 64..numbers.size {
+    if low <= numbers[lane] <= high { lanes.add(lane) }
+  }
+
+  lanes
+}
+
 pub fn Lanes.has(self, lane: Lane) -> Bool { (@words[lane / 64] >> (lane % 64)) & 1 == 1 }
 
 pub fn Lanes.add(edit self, lane: Lane) { @words[lane / 64] |= u64(1) << (lane % 64) }

@@ -27,3 +27,11 @@ test "every lane has a bit of its own" {
   lane = each(0..lane_count)
   expect members_of(lanes_of([lane])) == [lane]
 }
+
+test "a range picks the same numbers from whole words as from the rest" (low: u8, high: u8) {
+  numbers = List.filled_by(each(0, 63, 64, 130, lane_count), lane => u8(lane * 37 % 256))
+  lanes = Lanes.of_between(numbers, low, high)
+  for lane in 0..lane_count {
+    expect lanes.has(lane) == (numbers.get(lane) is some(number) and low <= number <= high)
+  }
+}

@@ -5,7 +5,7 @@
 
 import ./catalog { Choices }
 import ./lanes { Lane, Lanes }
-import ./shard { Shard }
+import ./shard { PriceRange, Shard }
 
 // Some of a shard's offers, a row at a time, and the hotels that have at least one of them.
 pub data Selection { rows: List<Lanes> = [], hotels: Lanes = Lanes.empty() }
@@ -19,8 +19,8 @@ pub type Marks {
   passed: List<Lanes> = [],
 }
 
-// The cells in one row that have failed at least once, and at least twice. A cell that's empty, or
-// lacks a required filter, counts as failing twice.
+// The cells in one row that have failed at least once, and at least twice. A cell counts as failing
+// twice if it's empty, lacks a required filter or is outside the range of prices.
 data Failures { once: Lanes, twice: Lanes }
 
 pub fn Marks.new(choices: Choices) -> Marks {
@@ -29,10 +29,17 @@ pub fn Marks.new(choices: Choices) -> Marks {
 
 pub inline fn Marks.qualifying(self) -> read Selection { @selections[0] }
 
-pub simd fn Marks.note(edit self, shard: Shard, choices: Choices) {
+pub simd fn Marks.note(edit self, shard: Shard, choices: Choices, prices: PriceRange) {
   @failures.clear()
   for occupied in shard.occupied {
     @failures.push(Failures { once: occupied.others(), twice: occupied.others() })
+  }
+
+  // Prices take far more memory than filters, so they're only read if they could matter.
+  if prices != (PriceRange {}) {
+    for row, edit failures in @failures {
+      failures.rule_out(shard.offers_priced(row, prices).others())
+    }
   }
 
   for filter in choices.required {

@@ -13,11 +13,12 @@ import ./parts { Part, each_whole }
 import ./problem { Problem }
 import ./progress { after_page }
 import ./ranking { Candidate, Hit, Order, Rank, rank_of }
-import ./shard { Shard }
+import ./shard { PriceRange, Shard }
 import ./shortlist { Shortlist }
 
 pub data Query {
-  chosen: List<Text> = [],  // The filters that the visitor chose, earliest first.
+  chosen: List<Text> = [],             // The filters that the visitor chose, earliest first.
+  prices: PriceRange = PriceRange {},  // Offers at other prices are neither shown nor counted.
   order: Order = :best_score,
   after: Text? = none,  // The last page's `next`, or none for the first page.
   page_size: Count = 20,
@@ -58,6 +59,8 @@ pub type Findings { thread: Int, tally: Tally, best: List<Candidate>, parts: Lis
 
 pub fn search(index: Index, query: Query) -> Page fails Problem {
   prepared = Search.new(index, query)
+
+  // allow(slow-guard): the check takes one step for each thread.
   prepared.merge(parallel.map(prepared.threads(), thread => prepared.scan(thread)))
 }
 
@@ -67,6 +70,8 @@ pub fn Search.new(index: Index, query: Query) -> Search fails Problem {
   // The page's limits aren't part of this, so they may change from one page to the next.
   var print = index.fingerprint
   print.add(Int(query.order))
+  print.add(query.prices.min)
+  print.add(query.prices.max)
   choices.add_to(edit print)
 
   var start: Cursor? = none
@@ -95,7 +100,7 @@ pub fn Search.scan(self, thread: Int) -> Findings {
   // The largest shards come first, so dealing them out in turn gives each thread similar work.
   for number in thread..@index.shards.size by @thread_count() {
     shard = @index.shards[number]
-    marks.note(shard, @choices)
+    marks.note(shard, @choices, @query.prices)
 
     whole = shard.split.others()
     @count(shard, marks, whole, edit tally)

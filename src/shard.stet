@@ -16,6 +16,9 @@ import ./lanes { Lanes, lane_count }
 // An amount in any unit, such as cents. All the offers in an index have to use the same one.
 pub type Price = Int where it >= 0
 
+// The prices from `min` to `max`, inclusive. By default, that's all of them.
+pub data PriceRange { min: Price = 0, max: Price = Int.max_value() }
+
 // A hotel with no chain is independent. A higher score is better.
 pub data Hotel { id: Int, chain: Int? = none, score: Int = 0 }
 
@@ -113,4 +116,9 @@ pub inline fn Shard.offers_with_any(self, filters: [Filter], edit rows: List<Lan
     column = @offer_filters.get(filter) else continue
     for row, lanes in column { rows[row] = rows[row].union(lanes) }
   }
+}
+
+// Returns the cells in a row whose price is in the range. That may include empty cells.
+pub inline fn Shard.offers_priced(self, row: Size, range: PriceRange) -> Lanes {
+  Lanes.of_between(@prices.chunk(row, @hotels.size), range.min, range.max)
 }

@@ -1,6 +1,6 @@
 // Cases that are small enough to work out by hand.
 
-import hotelsearch { Group, Hotel, Layout, Offer, Page, Query, search }
+import hotelsearch { Group, Hotel, Layout, Offer, Page, PriceRange, Query, search }
 import ./plain { Listing, Room, Site }
 import ./sites { all_pages, groups, index_of }
 
@@ -27,6 +27,13 @@ fn two_hotels() -> Site {
 test "a hotel shows, and is ranked by, its cheapest offer that qualifies" {
   page = search(index_of(two_hotels()), Query { chosen: ["breakfast"], order: :lowest_price })
   expect page.hits.map(hit => (hit.hotel.id, hit.offer, hit.price)) == [(2, 1, 100), (1, 2, 120)]
+}
+
+test "a range of prices includes its ends, and applies to the counts too" {
+  index = index_of(two_hotels())
+  page = search(index, Query { prices: PriceRange { min: 110, max: 120 } })
+  expect page.hits.map(hit => hit.price) == [120, 110] and page.count("twin") == 0
+  expect search(index, Query { prices: PriceRange { min: 120, max: 110 } }).total == 0
 }
 
 test "one offer has to pass all the filters" {
@@ -132,6 +139,8 @@ test "a cursor is refused for another query" {
   expect search(index, Query { ..second, chosen: [] }) fails :wrong_cursor
   expect search(index, Query { ..second, chosen: ["twin", "pool"] }) fails :wrong_cursor
   expect search(index, Query { ..second, order: :lowest_price }) fails :wrong_cursor
+  expect search(index, Query { ..second, prices: PriceRange { min: 1 } }) fails :wrong_cursor
+  expect search(index, Query { ..second, prices: PriceRange { max: 99 } }) fails :wrong_cursor
   expect search(index, Query { ..second, after: "" }) fails :wrong_cursor
 }
 

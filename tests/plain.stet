@@ -14,7 +14,10 @@ pub fn Site.results(self, query: Query) -> List<Hit> {
 
   var hits = List<Hit>()
   for listing in @listings {
-    offers = listing.rooms.filter(room => qualifies(listing, room, wanted)).map(room => room.offer)
+    offers = listing.rooms
+      .filter(room => qualifies(listing, room, wanted))
+      .map(room => room.offer)
+      .filter(offer => query.prices.min <= offer.price <= query.prices.max)
     cheapest = offers.min_by(offer => (offer.price, offer.id)) else continue
     hits.push(Hit { hotel: listing.hotel, offer: cheapest.id, price: cheapest.price })
   }

@@ -1,7 +1,7 @@
 // Checks the rules in NOTES.md from a visitor's side, with no model to compare against.
 
 import cores
-import hotelsearch { Layout, Query, Search, search }
+import hotelsearch { Layout, PriceRange, Query, Search, search }
 import random
 import tasks
 import ./sites { all_pages, filter_names, index_of, random_layout, random_query, random_site }
@@ -24,7 +24,7 @@ test "no hotel is skipped or repeated, even if the limits change between pages" 
   order = random_query(edit rng).order
   var seen = List<Int>(), after: Text? = none
   loop {
-    query = Query { ..random_query(edit rng), chosen: [], order, after }
+    query = Query { ..random_query(edit rng), chosen: [], prices: PriceRange {}, order, after }
     page = search(index, query)
     expect 1 <= page.hits.size <= query.page_size
     for chain in page.hits.filter_map(hit => hit.hotel.chain) {

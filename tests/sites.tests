@@ -1,6 +1,8 @@
 // Makes small random sites and queries, in which ties and near misses are common.
 
-import hotelsearch { Builder, Group, Hotel, Index, Layout, Offer, Order, Page, Query, search }
+import hotelsearch {
+  Builder, Group, Hotel, Index, Layout, Offer, Order, Page, PriceRange, Query, search,
+}
 import random
 import ./plain { Listing, Room, Site }
 
@@ -41,6 +43,11 @@ pub fn random_query(edit rng: random.Rng) -> Query {
   names = filter_names()
   Query {
     chosen: List.filled_by(rng.below(6), _ => names[rng.below(names.size)]),
+    prices: if rng.chance(0.3) {
+      PriceRange { min: rng.below(4), max: rng.between(2, 8) }
+    } else {
+      PriceRange {}
+    },
     order: Order.all[rng.below(Order.all.size)],
     page_size: rng.between(1, 6),
     chain_limit: rng.between(1, 3),

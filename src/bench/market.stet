@@ -1,6 +1,6 @@
 // Makes up a travel site of any size. The same arguments always give the same site.
 
-import hotelsearch { Group, Hotel, Offer, Query }
+import hotelsearch { Group, Hotel, Offer, PriceRange, Query }
 import random
 import /tests/plain { Listing, Room }
 
@@ -58,6 +58,10 @@ pub fn queries() -> List<(Text, Query)> {
     ("nothing chosen, by price", Query { order: :lowest_price }),
     ("5 chosen", Query { chosen: typical, order: :lowest_price }),
     ("5 chosen, and a city", Query { chosen: typical + ["city 3"] }),
+    (
+      "5 chosen, and prices",
+      Query { chosen: typical, prices: PriceRange { min: 9000, max: 20_000 } },
+    ),
     ("10 chosen", Query { chosen: fussy, order: :highest_price }),
   ]
 }
