@@ -31,4 +31,8 @@ pub type Problem = problem.Problem
 
 // Returns the best hotels for a query. It fails if the query names a filter that the index lacks,
 // or has a cursor from another search.
-pub fn search(offers: Index, query: Query) -> Page fails Problem { searching.search(offers, query) }
+pub fn search(offers: Index, query: Query) -> Page fails Problem {
+  claim if succeeds { result.keeps_limits_of(query) }
+
+  searching.search(offers, query)
+}

@@ -14,8 +14,12 @@ pub fn Limits.fill_page(self, ranked: [Candidate]) -> List<Candidate> {
     result.count(shown => shown.hit.hotel.chain == chain) <= @chain_limit
   }
 
+  // The limits never hold back the best candidate, so paging can't stall.
+  claim result.first() == ranked.first()
+
   var page = List<Candidate>(), taken = Map<Int, Int>()
-  for candidate in ranked {
+  for at, candidate in ranked {
+    invariant page.first() == ranked[..at].first()
     invariant page.size <= @page_size
     invariant every chain: Int {
       page.count(shown => shown.hit.hotel.chain == chain)

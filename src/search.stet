@@ -43,6 +43,13 @@ pub type Page {
 // Returns the `total` that the search would have if this filter were added to the end of `chosen`.
 pub fn Page.count(self, filter: Str) -> Int fails Problem { @counts[@catalog.filter(filter)] }
 
+// The page is no longer than the query allows, and has no more hotels of any one chain.
+pub spec fn Page.keeps_limits_of(self, query: Query) -> Bool {
+  @hits.size <= query.page_size and every chain: Int {
+    @hits.count(hit => hit.hotel.chain == chain) <= query.chain_limit
+  }
+}
+
 // A search whose threads the caller runs: call `scan` for each of `threads()`, and `merge` what
 // they find. A server's request needs this, since `search` gets only one core there.
 pub type Search {
@@ -58,6 +65,8 @@ pub type Search {
 pub type Findings { thread: Int, tally: Tally, best: List<Candidate>, parts: List<Part> }
 
 pub fn search(index: Index, query: Query) -> Page fails Problem {
+  claim if succeeds { result.keeps_limits_of(query) }
+
   prepared = Search.new(index, query)
 
   // allow(slow-guard): the check takes one step for each thread.
@@ -150,6 +159,7 @@ fn hit_at(shard: Shard, row: Size, lane: Lane) -> Hit {
 pub fn Search.merge(self, findings: [Findings]) -> Page {
   require findings.size == @thread_count()
   require every thread in 0..findings.size { findings[thread].thread == thread }
+  claim result.keeps_limits_of(@query)
 
   var tally = Tally.new(@rules), shortlist = Shortlist.new(@query.limits())
   var parts = List<read Part>()
