@@ -76,20 +76,20 @@ fn time(index: Index) {
 fn agrees(site: Site, index: Index, query: Query) -> Bool {
   names: List<Text> = ["city 1", "meals 3", "term 2"]
   counts = names.map(name => site.count(query, name))
-  var results = site.results(query), after: Text? = none
+  var results = site.results(query), asked = copy query
   total = results.size
   for _ in 0..5 {
-    hits = take_page(edit results, query)
-    page = search(index, Query { ..query, after, threads: 1 })
-    if page.hits != hits or page.total != total { return false }
+    asked.threads = 1
+    page = search(index, asked)
+    if page.hits != take_page(edit results, query) or page.total != total { return false }
     if names.map(name => page.count(name)) != counts { return false }
-    if [2, 3, 4, 16, 5000].any(
-      threads => search(index, Query { ..query, after, threads }) != page
-    ) {
-      return false
+
+    for threads in [2, 3, 4, 16, 5000] {
+      asked.threads = threads
+      if search(index, asked) != page { return false }
     }
 
-    after = page.next else return results.is_empty()
+    asked.after = page.next else return results.is_empty()
   }
 
   true
