@@ -1,6 +1,7 @@
 // Splits a search among threads, and merges what they find into a page.
 
 import parallel
+import splitmix
 import ./catalog { Catalog, Choices }
 import ./counts { Rules, Tally }
 import ./cursor { Cursor }
@@ -106,8 +107,7 @@ pub fn Search.scan(self, thread: Int) -> Findings {
   var marks = Marks.new(@choices), tally = Tally.new(@rules)
   var shortlist = Shortlist.new(@query.limits()), parts = List<Part>()
 
-  // The largest shards come first, so dealing them out in turn gives each thread similar work.
-  for number in thread..@index.shards.size by @thread_count() {
+  for number in @share_of(thread) {
     shard = @index.shards[number]
     marks.note(shard, @choices, @query.prices)
 
@@ -118,6 +118,17 @@ pub fn Search.scan(self, thread: Int) -> Findings {
   }
 
   Findings { thread, tally, best: shortlist.page(), parts }
+}
+
+// Returns the numbers of a thread's shards, in the order to scan them.
+fn Search.share_of(self, thread: Size) -> List<Size> {
+  // The largest shards come first, so dealing them out in turn gives each thread similar work.
+  var numbers = List<Size>()
+  for number in thread..@index.shards.size by @thread_count() { numbers.push(number) }
+
+  // If the hotels were added worst first, then in that order each would get onto the shortlist.
+  numbers.sort_by(number => splitmix.mix(u64(number)))
+  numbers
 }
 
 simd fn Search.count(self, shard: Shard, marks: Marks, among: Lanes, edit tally: Tally) {
