@@ -12,3 +12,13 @@
 4. No page has more hotels of one chain than the limit.
 5. Paging to the end shows me every hotel that matches, once, and each page has the best that the limit allows.
 6. The number of threads changes no page, count or cursor.
+
+## Other rules
+- Hotels that tie are ranked by the lower id. Of a hotel's offers at the same price, it shows the one with the lower id.
+- A hotel with no offers is never shown or counted.
+- Choosing a filter that's already in force changes nothing, so its count is the total.
+- The total and the counts cover all the pages, and are the same on each.
+- `page_size`, `chain_limit` and `threads` may change between pages.
+- A range of prices whose `min` is above its `max` matches nothing.
+- An unknown filter name is refused wherever it's given. So are a filter or a hotel that's declared twice, and an offer whose hotel hasn't been added. A call that's refused adds nothing.
+- Offer ids are the caller's, and aren't checked for duplicates.
