@@ -69,8 +69,6 @@ pub fn search(index: Index, query: Query) -> Page fails Problem {
   claim if succeeds { result.keeps_limits_of(query) }
 
   prepared = Search.new(index, query)
-
-  // allow(slow-guard): the check takes one step for each thread.
   prepared.merge(parallel.map(prepared.threads(), thread => prepared.scan(thread)))
 }
 
@@ -169,12 +167,12 @@ fn hit_at(shard: Shard, row: Size, lane: Lane) -> Hit {
 // Takes what this search's `scan` returned for each of `threads()`, in that order.
 pub fn Search.merge(self, findings: [Findings]) -> Page {
   require findings.size == @thread_count()
-  require every thread in 0..findings.size { findings[thread].thread == thread }
   claim result.keeps_limits_of(@query)
 
   var tally = Tally.new(@rules), shortlist = Shortlist.new(@query.limits())
   var parts = List<read Part>()
-  for found in findings {
+  for thread, found in findings {
+    if found.thread != thread { panic("merge needs each thread's findings, in order") }
     tally.merge(found.tally)
     for candidate in found.best { shortlist.add(candidate) }
     for part in found.parts { parts.push(part) }
