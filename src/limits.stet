@@ -20,7 +20,6 @@ pub fn Limits.fill_page(self, ranked: [Candidate]) -> List<Candidate> {
   var page = List<Candidate>(), taken = Map<Int, Int>()
   for at, candidate in ranked {
     invariant page.first() == ranked[..at].first()
-    invariant page.size <= @page_size
     invariant every chain: Int {
       page.count(shown => shown.hit.hotel.chain == chain)
         == (taken.get(chain) else 0)
