@@ -1,6 +1,7 @@
 // Lists a site's filters, and works out what a visitor's choices ask of an offer.
 
 import ./fingerprint { Fingerprint }
+import ./names { Names }
 import ./problem { Problem }
 
 // Says what choosing a filter does when its group already has a choice.
@@ -15,7 +16,7 @@ pub data Group { kind: Kind, filters: List<Text> }
 // Filters are numbered from 0, in the order of their groups.
 pub type Filter = u32
 
-pub type Catalog { numbers: Map<Text, Filter>, groups: List<Span> }
+pub type Catalog { names: Names, groups: List<Span> }
 
 // A group has the filters from `start` up to `end`.
 pub data Span { kind: Kind, start: Filter, end: Filter }
@@ -32,24 +33,25 @@ pub data Condition { accepted: List<Filter>, group: Span }
 pub fn Condition.widens(self) -> Bool { @group.kind is :any_of }
 
 pub fn Catalog.new(groups: [Group]) -> Catalog fails Problem {
-  var catalog = Catalog { numbers: Map(), groups: [] }
+  var catalog = Catalog { names: Names.of(groups.flat_map(group => group.filters)), groups: [] }
+  var next: Filter = 0
   for group in groups {
-    start = Filter(catalog.size())
+    start = next
     for name in group.filters {
-      if catalog.numbers.has(name) { fail :duplicate_filter(name) }
-      catalog.numbers[name] = Filter(catalog.size())
+      if catalog.names.find(name) != next { fail :duplicate_filter(name) }
+      next += 1
     }
 
-    catalog.groups.push(Span { kind: group.kind, start, end: Filter(catalog.size()) })
+    catalog.groups.push(Span { kind: group.kind, start, end: next })
   }
 
   catalog
 }
 
-pub fn Catalog.size(self) -> Size { @numbers.size }
+pub fn Catalog.size(self) -> Size { @names.size() }
 
-pub fn Catalog.filter(self, name: Str) -> Filter fails Problem {
-  @numbers.get(name) else fail :unknown_filter(name)
+pub inline fn Catalog.filter(self, name: Str) -> Filter fails Problem {
+  @names.find(name) else fail :unknown_filter(name)
 }
 
 // Takes the names of the chosen filters, in the order that they were chosen.

@@ -7,6 +7,7 @@ import hotelsearch { Builder, Index, Offer, Page, search }
 import random { Rng }
 import splitmix
 import xxh
+import /tests/plain { Room }
 import ./site { Filters }
 
 // Times the indexing and the searches of a made-up travel site.
@@ -27,32 +28,51 @@ fn main() -> u8 {
 }
 
 fn build(load: Load, filters: Filters) -> Index {
-  start = Clock.monotonic()
-  var rng = random.new(1), feed = Feed { builder: Builder.new(filters.groups()) }
-  var later = List<u32>()
+  var rng = random.new(1), builder = Builder.new(filters.groups()), feed = Feed { filters }
+  var owners = List<u32>()
   for id in 0..load.hotels {
-    feed.builder.add_hotel(site.hotel(edit rng, id), filters.of_hotel(edit rng))
-    for _ in 0..site.offer_count(edit rng) {
-      if load.shuffled { later.push(u32(id)) } else { feed.add_offer(id, filters, edit rng) }
-    }
+    hotel = site.hotel(edit rng, id)
+    names = filters.of_hotel(edit rng)
+    start = Clock.monotonic()
+    builder.add_hotel(hotel, names)
+    feed.spent += Clock.monotonic() - start
+
+    owners.grow_by(site.offer_count(edit rng), u32(id))
+    if not load.shuffled { feed.add_offers(owners.take(), edit builder, edit rng) }
   }
 
-  rng.shuffle(edit later)
-  for id in later { feed.add_offer(id, filters, edit rng) }
+  rng.shuffle(edit owners)
+  feed.add_offers(owners.take(), edit builder, edit rng)
+  Log.line("added {feed.offers} offers in {feed.spent.ms()} ms")
 
-  added = Clock.monotonic()
-  Log.line("made and added {feed.offers} offers in {(added - start).ms()} ms")
-  index = (take feed.builder).finish()
-  Log.line("finished the index in {(Clock.monotonic() - added).ms()} ms")
+  start = Clock.monotonic()
+  index = builder.finish()
+  Log.line("finished the index in {(Clock.monotonic() - start).ms()} ms")
   index
 }
 
-type Feed { builder: Builder, offers: Int = 0, names: List<Text> = [] }
+// Makes up offers a batch at a time, so that only adding them is timed.
+type Feed {
+  filters: read Filters,
+  batch: List<Room> =
+    List.filled(64, Room { offer: Offer { id: 0, hotel: 0, price: 0 }, filters: [] }),
+  offers: Int = 0,
+  spent: Duration = 0s,
+}
 
-fn Feed.add_offer(edit self, hotel: Int, filters: Filters, edit rng: Rng) {
-  filters.of_offer(edit rng, edit @names)
-  @builder.add_offer(Offer { id: @offers, hotel, price: rng.between(3000, 60_000) }, @names)
-  @offers += 1
+// Adds an offer to each of these hotels.
+fn Feed.add_offers(edit self, owners: [u32], edit builder: Builder, edit rng: Rng) {
+  for hotels in owners.chunks(@batch.size) {
+    for at, hotel in hotels {
+      @filters.of_offer(edit rng, edit @batch[at].filters)
+      @batch[at].offer = Offer { id: @offers, hotel, price: rng.between(3000, 60_000) }
+      @offers += 1
+    }
+
+    start = Clock.monotonic()
+    for room in @batch[..hotels.size] { builder.add_offer(room.offer, room.filters) }
+    @spent += Clock.monotonic() - start
+  }
 }
 
 fn answer(load: Load, filters: Filters, index: Index) {
