@@ -2,11 +2,11 @@
 
 import masks
 
-const word_count = 4
+pub const word_count = 4
 pub const lane_count = 64 * word_count
 
 pub type Lane = Int where 0 <= it < lane_count
-pub type Lanes { words: [u64; word_count] }
+pub data Lanes { words: [u64; word_count] }
 
 pub inline fn Lanes.empty() -> Lanes { Lanes { words: [0; word_count] } }
 
