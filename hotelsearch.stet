@@ -6,6 +6,7 @@ pub module
 import ./src/catalog
 import ./src/index
 import ./src/limits
+import ./src/prices
 import ./src/problem
 import ./src/ranking
 import ./src/search as searching
@@ -14,14 +15,14 @@ import ./src/shard
 pub type Group = catalog.Group
 pub type Kind = catalog.Kind
 pub type Hotel = shard.Hotel
-pub type Price = shard.Price
+pub type Price = prices.Price
 pub type Offer = index.Offer
 pub type Builder = index.Builder
 pub type Layout = index.Layout
 pub type Index = index.Index
 pub type Query = searching.Query
 pub type Count = limits.Count
-pub type PriceRange = shard.PriceRange
+pub type PriceRange = prices.PriceRange
 pub type Order = ranking.Order
 pub type Page = searching.Page
 pub type Hit = ranking.Hit

@@ -4,8 +4,9 @@ import parallel
 import ./catalog { Catalog, Filter, Group }
 import ./fingerprint { Fingerprint }
 import ./lanes { lane_count }
+import ./prices { Price }
 import ./problem { Problem }
-import ./shard { Hotel, LooseOffer, Price, Shard, Strip }
+import ./shard { Hotel, LooseOffer, Shard, Strip }
 
 // A room at a price. `hotel` is its hotel's id.
 pub data Offer { id: Int, hotel: Int, price: Price }

@@ -5,7 +5,8 @@
 
 import ./catalog { Choices }
 import ./lanes { Lane, Lanes }
-import ./shard { PriceRange, Shard }
+import ./prices { PriceRange }
+import ./shard { Shard }
 
 // Some of a shard's offers, a row at a time, and the hotels that have at least one of them.
 pub data Selection { rows: List<Lanes> = [], hotels: Lanes = Lanes.empty() }

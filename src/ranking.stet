@@ -1,6 +1,7 @@
 // Defines the order of results. No two hotels ever tie, so it can't depend on who found them first.
 
-import ./shard { Hotel, Price }
+import ./prices { Price }
+import ./shard { Hotel }
 
 // An order by price uses the price that each hotel shows, which is its cheapest qualifying offer's.
 pub type Order = best_score | lowest_price | highest_price

@@ -11,10 +11,11 @@ import ./lanes { Lane, Lanes }
 import ./limits { Count, Limits }
 import ./marks { Marks }
 import ./parts { Part, each_whole }
+import ./prices { PriceRange }
 import ./problem { Problem }
 import ./progress { after_page }
 import ./ranking { Candidate, Hit, Order, Rank, rank_of }
-import ./shard { PriceRange, Shard }
+import ./shard { Shard }
 import ./shortlist { Shortlist }
 
 pub data Query {

@@ -12,12 +12,7 @@
 
 import ./catalog { Filter }
 import ./lanes { Lanes, lane_count }
-
-// An amount in any unit, such as cents. All the offers in an index have to use the same one.
-pub type Price = Int where it >= 0
-
-// The prices from `min` to `max`, inclusive. By default, that's all of them.
-pub data PriceRange { min: Price = 0, max: Price = Int.max_value() }
+import ./prices { Price, PriceRange }
 
 // A hotel with no chain is independent. A higher score is better.
 pub data Hotel { id: Int, chain: Int? = none, score: Int = 0 }

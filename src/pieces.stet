@@ -1,0 +1,91 @@
+// Lists the offers that a scan still has to look at.
+//
+// A shard's offers are in blocks of 64, and a piece is some of one hotel's offers in one block. A
+// scan takes a batch of hotels' pieces through one short loop after another. Those have no branch
+// that depends on an offer, so the processor can wait for many blocks at once.
+
+import ./lanes { Lane, lane_count }
+
+pub const block_size = 64
+
+// A hotel's place in its batch, so that a u64 can be a set of the batch's hotels.
+pub const batch_size = 64
+pub type Seat = Int where 0 <= it < batch_size
+
+pub data Piece {
+  offers: u64 = 0,  // A bit for each offer in the block.
+  block: u32 = 0,
+  lane: u16 where it < lane_count = 0,
+  seat: u16 where it < batch_size = 0,
+}
+
+pub inline fn Piece.seat_bit(self) -> u64 { u64(1) << Int(@seat) }
+
+// Returns the number, in its shard, of the piece's cheapest offer.
+pub inline fn Piece.first_offer(self) -> Size {
+  block_size * Int(@block) + @offers.trailing_zeros()
+}
+
+// Only the first `size` items are in use. The rest let a loop write a piece before it knows whether
+// to keep it.
+pub type Pieces { items: List<Piece> = [], size: Size = 0 }
+
+pub fn Pieces.new() -> Pieces { Pieces {} }
+
+pub inline fn Pieces.all(self) -> [Piece] { @items[..@size] }
+
+pub inline fn Pieces.clear(edit self) { @size = 0 }
+
+// Adds a hotel's offers from `start` up to `end`.
+pub inline fn Pieces.add(edit self, lane: Lane, seat: Seat, start: u32, end: u32) {
+  require start < end
+
+  first = start / block_size
+  count = Int((end - 1) / block_size - first) + 1
+  @make_room(@size + count + usual_count)
+  edit added = @items[@size..@size + count + usual_count]
+  whole = Piece { offers: u64.max_value(), lane: u16(lane), seat: u16(seat) }
+  for k in 0..usual_count { added[k] = Piece { ..whole, block: first + u32(k) } }
+  for k in usual_count..count { added[k] = Piece { ..whole, block: first + u32(k) } }
+
+  added[0].offers = u64.max_value() <<% Int(start % block_size)
+  added[count - 1].offers &= u64.max_value() >> Int(block_size - 1 - (end - 1) % block_size)
+  @size += count
+}
+
+// Most hotels have no more pieces than this, and always writing that many saves a branch.
+const usual_count = 4
+
+// Replaces each piece's offers, given its position, and drops the pieces that are left with none.
+pub inline fn Pieces.narrow(edit self, offers_of: fn(Size, Piece) -> u64) {
+  edit items = @items[..@size]
+  var kept: Size = 0
+  for at in 0..items.size {
+    piece = items[at]
+    offers = offers_of(at, piece)
+    items[kept] = piece
+    items[kept].offers = offers
+    kept += Int(offers != 0)
+  }
+
+  @size = kept
+}
+
+// Becomes what narrowing some other pieces would leave.
+pub inline fn Pieces.select(edit self, from: [Piece], offers_of: fn(Size) -> u64) {
+  @make_room(from.size)
+  edit items = @items[..from.size]
+  var kept: Size = 0
+  for at, piece in from {
+    offers = offers_of(at)
+    items[kept] = piece
+    items[kept].offers = offers
+    kept += Int(offers != 0)
+  }
+
+  @size = kept
+}
+
+inline fn Pieces.make_room(edit self, size: Int) {
+  if @items.size < size { @items.grow_to(2 * size + batch_size, Piece {}) }
+}

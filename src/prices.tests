@@ -1,0 +1,29 @@
+// The amounts on each side of where a wider number is needed.
+const edges: List<Price> = [0, 5, 0xffff, 0x1_0000, 0xffff_ffff, 0x1_0000_0000, Int.max_value()]
+
+// Each price is at a hotel of its own, and they cross from one block to the next.
+fn prices_of(given: [Price]) -> Prices {
+  var prices = Prices.new(2)
+  for k, price in given { prices.set(61 + k, 1, _ => price) }
+  prices
+}
+
+test "prices read back, however wide the later ones are" {
+  given = edges[..each(1..=edges.size)]
+  prices = prices_of(given)
+  expect List.filled_by(given.size, k => prices.get(61 + k)) == given
+}
+
+test "a range keeps just the offers that are in it" {
+  given = edges[..each(1..=edges.size)]
+  prices = prices_of(given)
+  for low in edges {
+    for high in edges {
+      var pieces = Pieces.new()
+      for k in 0..given.size { pieces.add(k, k, u32(61 + k), u32(62 + k)) }
+      prices.keep_in(PriceRange { min: low, max: high }, edit pieces)
+      expect pieces.all().map(piece => given[piece.lane])
+        == given.filter(price => low <= price <= high)
+    }
+  }
+}
