@@ -18,8 +18,10 @@ pub type Filter = u32
 
 pub type Catalog { names: Names, groups: List<Span> }
 
-// A group has the filters from `start` up to `end`.
-pub data Span { kind: Kind, start: Filter, end: Filter }
+// A group has the filters from `start` up to `end`. Groups are numbered from 0 too.
+pub data Span { number: Size, kind: Kind, start: Filter, end: Filter }
+
+pub fn Span.size(self) -> Size { @end - @start }
 
 // An offer qualifies if it has all the required filters, and meets every condition. Each list is in
 // the catalog's order, so two ways of making the same choices give equal values.
@@ -35,14 +37,14 @@ pub fn Condition.widens(self) -> Bool { @group.kind is :any_of }
 pub fn Catalog.new(groups: [Group]) -> Catalog fails Problem {
   var catalog = Catalog { names: Names.of(groups.flat_map(group => group.filters)), groups: [] }
   var next: Filter = 0
-  for group in groups {
+  for number, group in groups {
     start = next
     for name in group.filters {
       if catalog.names.find(name) != next { fail :duplicate_filter(name) }
       next += 1
     }
 
-    catalog.groups.push(Span { kind: group.kind, start, end: next })
+    catalog.groups.push(Span { number, kind: group.kind, start, end: next })
   }
 
   catalog
@@ -52,6 +54,10 @@ pub fn Catalog.size(self) -> Size { @names.size() }
 
 pub inline fn Catalog.filter(self, name: Str) -> Filter fails Problem {
   @names.find(name) else fail :unknown_filter(name)
+}
+
+pub fn Catalog.group_of(self, filter: Filter) -> Span {
+  @groups[@groups.partition_point(group => group.end <= filter)]
 }
 
 // Takes the names of the chosen filters, in the order that they were chosen.

@@ -1,0 +1,164 @@
+// Records which of a shard's offers have each filter.
+
+import hint
+import masks
+import ./catalog { Catalog, Filter }
+import ./pieces { Piece, block_size }
+
+// A column is for `size` filters of one group, from `first` on. A filter's slot is its position
+// among those.
+pub type Column {
+  pub readonly first: Filter,
+  pub readonly size: Int where 1 <= it <= codes_per_column,
+  cells: Cells,
+}
+
+type Cells =
+  | flags(List<[u64; flags_per_column]>)  // For each block, the offers that have each filter.
+  | codes(List<u8>)  // For each offer, the slot of the only filter that it has, or `no_code`.
+
+const flags_per_column = 4
+const codes_per_column = 63 * flags_per_column
+const no_code: u8 = 255
+
+pub type Slot = Int where 0 <= it < codes_per_column
+
+// For each slot, a set of a batch's hotels. There's an item for every byte, to save a test.
+pub type SeatsBySlot = [u64; 256]
+
+pub inline fn Column.slot_of(self, filter: Filter) -> Slot? {
+  slot = Int(filter) - Int(@first)
+  if 0 <= slot < @size { slot } else { none }
+}
+
+// For each piece, adds the offers in its block that have a filter to those in `found`.
+pub inline fn Column.find_offers(self, slot: Slot, pieces: [Piece], edit found: [u64]) {
+  require found.size == pieces.size
+
+  match @cells {
+    :flags(blocks) => {
+      for at, piece in pieces { found[at] |= blocks[piece.block][slot] }
+    }
+    :codes(codes) => {
+      code = u8(slot)
+      for at, piece in pieces {
+        block = codes.chunk(piece.block, block_size)
+        found[at] |= masks.bitmask_x64(k => block[k] == code)
+      }
+    }
+  }
+}
+
+// Finds, for each slot, the hotels that have its filter on an offer in the pieces.
+pub inline fn Column.find_hotels(self, pieces: [Piece], edit found: SeatsBySlot) {
+  match @cells {
+    :flags(blocks) => {
+      var seats = [u64(0); flags_per_column]
+      for piece in pieces {
+        (flags, seat) = (blocks[piece.block], piece.seat_bit())
+        for k in 0..flags_per_column {
+          seats[k] |= if flags[k] & piece.offers != 0 { seat } else { 0 }
+        }
+      }
+
+      for k in 0..flags_per_column { found[k] = seats[k] }
+    }
+    :codes(codes) => {
+      found[..@size].fill(0)
+      for piece in pieces {
+        (block, seat) = (codes.chunk(piece.block, block_size), piece.seat_bit())
+        var left = piece.offers
+        while left != 0 {
+          found[block[masks.first_set_bit(left)]] |= seat
+          left = masks.clear_first_set_bit(left)
+        }
+      }
+    }
+  }
+}
+
+// Fills a shard's columns, and makes each one when it's first needed.
+pub type ColumnWriter {
+  catalog: read Catalog,
+  blocks: Size,
+  columns: List<Column> = [],
+  positions: List<u32>,  // For each filter, where its column is in `columns`, or else `no_column`.
+}
+
+const no_column = u32.max_value()
+
+pub fn ColumnWriter.new(catalog: Catalog, blocks: Size) -> ColumnWriter {
+  ColumnWriter { catalog, blocks, positions: List.filled(catalog.size(), no_column) }
+}
+
+pub inline fn ColumnWriter.has_column(self, filter: Filter) -> Bool {
+  @positions[filter] != no_column
+}
+
+pub inline fn ColumnWriter.add(edit self, offer: Size, filter: Filter) {
+  while not @try_add(offer, filter) { @make_room(filter) }
+}
+
+// Returns false if the filter has no column, or another has taken the offer's one code there.
+inline fn ColumnWriter.try_add(edit self, offer: Size, filter: Filter) -> Bool {
+  edit column = @columns.get(@positions[filter]) else return false
+  slot = filter - column.first
+  match edit column.cells {
+    :flags(blocks) => blocks[offer / block_size][slot] |= u64(1) << (offer % block_size)
+    :codes(codes) => {
+      if codes[offer] != no_code { return codes[offer] == slot }
+      codes[offer] = u8(slot)
+    }
+  }
+
+  true
+}
+
+fn ColumnWriter.make_room(edit self, filter: Filter) {
+  hint.no_inline()
+  if @has_column(filter) { return @change_to_flags(@positions[filter]) }
+
+  // In a large group of alternatives, such as dates, an offer probably has only one filter.
+  group = @catalog.group_of(filter)
+  if group.kind is not :all_of and group.size() > 16 {
+    @open(filter, codes_per_column, :codes(List.filled(@blocks * block_size, no_code)))
+  } else {
+    @open_flags(filter)
+  }
+}
+
+fn ColumnWriter.open_flags(edit self, filter: Filter) {
+  @open(filter, flags_per_column, :flags(List.filled(@blocks, [0; flags_per_column])))
+}
+
+// Adds a column for the filter and its neighbors, with its group cut into columns of this width.
+fn ColumnWriter.open(edit self, filter: Filter, width: u32, take cells: Cells) {
+  require 1 <= width <= codes_per_column
+
+  group = @catalog.group_of(filter)
+  first = filter - (filter - group.start) % width
+  @columns.push(Column { first, size: min(width, group.end - first), cells })
+  @point_to(@columns.size - 1)
+}
+
+fn ColumnWriter.point_to(edit self, position: Size) {
+  column = @columns[position]
+  @positions[column.first..column.first + column.size].fill(u32(position))
+}
+
+// Replaces a column of codes with columns of flags, which let an offer have any of the filters.
+fn ColumnWriter.change_to_flags(edit self, position: Size) {
+  coded = @columns.swap_remove(position)
+  if position < @columns.size { @point_to(position) }
+  for slot in 0..coded.size by flags_per_column { @open_flags(coded.first + u32(slot)) }
+
+  :codes(codes) = coded.cells else panic("flags always have room")
+  for offer, code in codes {
+    if code != no_code { _ = @try_add(offer, coded.first + code) }
+  }
+}
+
+// Returns the columns in the catalog's order.
+pub fn ColumnWriter.finish(take self) -> List<Column> {
+  (take @columns).sorted_by(column => column.first)
+}

@@ -1,0 +1,55 @@
+import ./catalog { Group }
+import ./pieces { Pieces }
+
+// Filters 0 to 5 are terms, and the rest are dates, which need two columns of codes.
+fn sample() -> Catalog {
+  Catalog.new([
+    Group { kind: :all_of, filters: List.filled_by(6, n => "term {n}") },
+    Group { kind: :one_of, filters: List.filled_by(300, n => "date {n}") },
+  ])
+}
+
+data Cell { offer: Int where 0 <= it < 100, filter: Filter where it < 306 }
+
+fn columns_of(cells: [Cell]) -> List<Column> {
+  catalog = sample()
+  var writer = ColumnWriter.new(catalog, 2)
+  for cell in cells { writer.add(cell.offer, cell.filter) }
+  writer.finish()
+}
+
+test "dates get codes, unless an offer has two of them" {
+  one_each: List<Cell> = [Cell { offer: 0, filter: 305 }, Cell { offer: 1, filter: 304 }]
+  expect columns_of(one_each + one_each).map(column => (column.first, column.size)) == [(258, 48)]
+  expect columns_of(one_each + [Cell { offer: 0, filter: 304 }])
+    .all(column => column.cells is :flags(_))
+}
+
+// There are ten hotels, with ten offers each.
+test "columns find the offers and the hotels that have each filter" (cells: List<Cell>) {
+  var pieces = Pieces.new(), seats: SeatsBySlot = [0; 256]
+  for hotel in 0..10 {
+    pieces.add(hotel, hotel, u32(10 * hotel), u32(10 * hotel + 10))
+  }
+
+  var offers = Set<(Int, Int)>(), hotels = Set<(Int, Int)>()
+  for column in columns_of(cells) {
+    column.find_hotels(pieces.all(), edit seats)
+    for slot in 0..column.size {
+      var found = [u64(0); 2]
+      column.find_offers(slot, [Piece { block: 0 }, Piece { block: 1 }], edit found)
+      offers.extend(bits_in(found).map(offer => (offer, column.first + slot)))
+      hotels.extend(bits_in([seats[slot]]).map(hotel => (hotel, column.first + slot)))
+    }
+  }
+
+  expect offers == Set.of(cells.map(cell => (Int(cell.offer), Int(cell.filter))))
+  expect hotels == Set.of(cells.map(cell => (cell.offer / 10, Int(cell.filter))))
+}
+
+fn bits_in(words: [u64]) -> List<Int> {
+  if words.all(word => word == 0) { return [] }
+  List
+    .filled_by(64 * words.size, bit => bit)
+    .filter(bit => (words[bit / 64] >> (bit % 64)) & 1 == 1)
+}
