@@ -31,9 +31,6 @@ pub data Choices { required: List<Filter>, conditions: List<Condition> }
 // apart from the required filters because the visitor's next choice could relax them.
 pub data Condition { accepted: List<Filter>, group: Span }
 
-// Says whether a further choice in the group is accepted as well as these, and not in their place.
-pub fn Condition.widens(self) -> Bool { @group.kind is :any_of }
-
 pub fn Catalog.new(groups: [Group]) -> Catalog fails Problem {
   var catalog = Catalog { names: Names.of(groups.flat_map(group => group.filters)), groups: [] }
   var next: Filter = 0
@@ -54,6 +51,16 @@ pub fn Catalog.size(self) -> Size { @names.size() }
 
 pub inline fn Catalog.filter(self, name: Str) -> Filter fails Problem {
   @names.find(name) else fail :unknown_filter(name)
+}
+
+pub fn Catalog.group_count(self) -> Size { @groups.size }
+
+// Returns the one of a hotel's filters that has the most alternatives, which is probably its city.
+pub fn Catalog.home_among(self, filters: [Filter]) -> Filter? {
+  filters.max_by(filter => {
+    group = @group_of(filter)
+    if group.kind is :all_of { 0 } else { group.size() }
+  })
 }
 
 pub fn Catalog.group_of(self, filter: Filter) -> Span {

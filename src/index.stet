@@ -6,7 +6,7 @@ import ./fingerprint { Fingerprint }
 import ./lanes { lane_count }
 import ./prices { Price }
 import ./problem { Problem }
-import ./shard { Hotel, LooseOffer, Shard, Strip }
+import ./shard { Hotel, LooseOffer, Shard, ShardWriter, Strip }
 
 // A room at a price. `hotel` is its hotel's id.
 pub data Offer { id: Int, hotel: Int, price: Price }
@@ -16,8 +16,8 @@ pub data Layout {
   hotels_per_shard: Int where 1 <= it <= lane_count = lane_count,
 
   // A hotel with more offers than this is split, and each part takes the place of a hotel in some
-  // shard. Otherwise one huge hotel would pad out its whole shard, and keep one thread busy.
-  offers_per_hotel: Int where it >= 1 = 1024,
+  // shard. Otherwise one huge hotel would keep one thread busy.
+  offers_per_hotel: Int where it >= 1 = 8192,
 }
 
 pub type Builder { catalog: Catalog, hotels: Map<Int, LooseHotel> }
@@ -71,10 +71,9 @@ pub fn Builder.finish(take self, layout: Layout = Layout {}) -> Index {
   for _, hotel in take hotels { loose.push(hotel) }
   loose.parallel_each((_, edit hotel) => hotel.offers.sort_by(offer => (offer.price, offer.id)))
 
-  // A shard has as many rows as its longest strip, so strips of similar length go together.
   var strips = List<Strip>()
   for hotel in loose {
-    for offers in hotel.offers.chunks(layout.offers_per_hotel) {
+    for offers in hotel.offers.chunks(min(layout.offers_per_hotel, offers_per_shard)) {
       strips.push(Strip {
         hotel: hotel.hotel,
         hotel_filters: hotel.filters,
@@ -85,15 +84,36 @@ pub fn Builder.finish(take self, layout: Layout = Layout {}) -> Index {
     }
   }
 
-  strips.sort_by_int(strip => -strip.offers.size)
+  // A search that chooses a city then finds its hotels in one or two shards.
+  strips.sort_by_int(strip => catalog.home_among(strip.hotel_filters) else 0)
 
-  shards = parallel.map(strips.chunks(layout.hotels_per_shard).list(), Shard.pack)
+  shards = parallel.map(cut_into_shards(strips, layout), lanes => {
+    var writer = ShardWriter.new(catalog, lanes.sum(strip => strip.offers.size))
+    for strip in lanes { writer.add(strip) }
+    writer.finish()
+  })
 
   // Neither the layout nor the order of the input affects this, so servers that were given the same
   // offers accept each other's cursors.
   var print = Fingerprint.new()
   print.add_unordered(parallel.map(loose, hotel => hotel.fingerprint()), each => each.value)
   Index { catalog: Frozen.of(catalog), shards, fingerprint: print }
+}
+
+// A shard takes no more hotels once it has this many offers.
+const offers_per_shard = 1 << 17
+
+fn cut_into_shards(strips: [Strip], layout: Layout) -> List<[Strip]> {
+  var shards = List<[Strip]>(), first = 0, offers = 0
+  for last, strip in strips {
+    offers += strip.offers.size
+    if last + 1 == min(strips.size, first + layout.hotels_per_shard) or offers >= offers_per_shard {
+      shards.push(strips[first..last + 1])
+      (first, offers) = (last + 1, 0)
+    }
+  }
+
+  shards
 }
 
 // The offers have to be sorted first.

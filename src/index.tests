@@ -22,16 +22,16 @@ test "a hotel's offers are packed by price, and then by id" {
   }
 
   index = builder.finish()
-  expect [0, 1, 2].map(row => index.shards[0].offer_id(row, 0)) == [8, 9, 7]
+  expect [0, 1, 2].map(offer => index.shards[0].offer_id(0, offer)) == [8, 9, 7]
 }
 
-test "hotels with about as many offers share a shard, and one with none is left out" {
-  var builder = Builder.new([])
+test "the hotels of a city share a shard, and one with no offers is left out" {
+  var builder = Builder.new([Group { kind: :one_of, filters: ["Lisbon", "Porto"] }])
   for hotel, offer_count in [1, 9, 0, 2, 8] {
-    builder.add_hotel(Hotel { id: hotel })
+    builder.add_hotel(Hotel { id: hotel }, [if hotel % 2 == 0 { "Lisbon" } else { "Porto" }])
     for id in 0..offer_count { builder.add_offer(Offer { id, hotel, price: 50 }) }
   }
 
   index = builder.finish(Layout { hotels_per_shard: 2 })
-  expect index.shards.map(shard => shard.hotels.map(hotel => hotel.id)) == [[1, 4], [3, 0]]
+  expect index.shards.map(shard => shard.hotels.map(hotel => hotel.id)) == [[0, 4], [1, 3]]
 }

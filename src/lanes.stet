@@ -1,8 +1,9 @@
-// A set of lanes, as a row of bits that fills a vector register. Each hotel in a shard has a lane.
+// A set of lanes, as a row of bits that fills a few vector registers. Each hotel in a shard has a
+// lane.
 
 import masks
 
-pub const word_count = 4
+pub const word_count = 16
 pub const lane_count = 64 * word_count
 
 pub type Lane = Int where 0 <= it < lane_count
@@ -10,20 +11,9 @@ pub data Lanes { words: [u64; word_count] }
 
 pub inline fn Lanes.empty() -> Lanes { Lanes { words: [0; word_count] } }
 
-// Returns the positions of the numbers from `low` to `high`, inclusive.
-pub inline fn Lanes.of_between<T: Ordered>(numbers: [T], low: T, high: T) -> Lanes {
-  require numbers.size <= lane_count
-
+pub fn Lanes.only(lane: Lane) -> Lanes {
   var lanes = Lanes.empty()
-  for word in 0..numbers.size / 64 {
-    block = numbers.chunk(word, 64)
-    lanes.words[word] = masks.bitmask_x64(k => (low <= block[k]) & (block[k] <= high))
-  }
-
-  for lane in numbers.size / 64 * 64..numbers.size {
-    if low <= numbers[lane] <= high { lanes.add(lane) }
-  }
-
+  lanes.add(lane)
   lanes
 }
 
@@ -58,12 +48,6 @@ pub inline fn Lanes.within(self, other: Lanes) -> Lanes {
 pub inline fn Lanes.without(self, other: Lanes) -> Lanes {
   var words = @words
   for k in 0..word_count { words[k] &= ~other.words[k] }
-  Lanes { words }
-}
-
-pub inline fn Lanes.others(self) -> Lanes {
-  var words = @words
-  for k in 0..word_count { words[k] = ~words[k] }
   Lanes { words }
 }
 

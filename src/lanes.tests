@@ -15,7 +15,6 @@ fn in_order(members: [Lane]) -> List<Lane> { Set.of(members).keys().sorted() }
 test "lanes agree with a plain set" (a: List<Lane>, b: List<Lane>, lane: Lane) {
   (left, right) = (lanes_of(a), lanes_of(b))
   expect left.has(lane) == a.has(lane)
-  expect left.others().has(lane) != a.has(lane)
   expect left.is_empty() == a.is_empty()
   expect left.count() == Set.of(a).size
   expect members_of(left.union(right)) == in_order(a + b)
@@ -26,12 +25,4 @@ test "lanes agree with a plain set" (a: List<Lane>, b: List<Lane>, lane: Lane) {
 test "every lane has a bit of its own" {
   lane = each(0..lane_count)
   expect members_of(lanes_of([lane])) == [lane]
-}
-
-test "a range picks the same numbers from whole words as from the rest" (low: u8, high: u8) {
-  numbers = List.filled_by(each(0, 63, 64, 130, lane_count), lane => u8(lane * 37 % 256))
-  lanes = Lanes.of_between(numbers, low, high)
-  for lane in 0..lane_count {
-    expect lanes.has(lane) == (numbers.get(lane) is some(number) and low <= number <= high)
-  }
 }

@@ -2,19 +2,22 @@
 
 import parallel
 import splitmix
-import ./catalog { Catalog, Choices }
-import ./counts { Rules, Tally }
+import ./catalog { Catalog, Filter }
+import ./counts { Tally }
 import ./cursor { Cursor }
+import ./demands { Demands }
 import ./fingerprint { Fingerprint }
 import ./index { Index }
 import ./lanes { Lane, Lanes }
 import ./limits { Count, Limits }
-import ./marks { Marks }
+import ./marks { Tester }
+import ./outlook { Outlook }
 import ./parts { Part, each_whole }
 import ./prices { PriceRange }
 import ./problem { Problem }
 import ./progress { after_page }
 import ./ranking { Candidate, Hit, Order, Rank, rank_of }
+import ./scan { Scan }
 import ./shard { Shard }
 import ./shortlist { Shortlist }
 
@@ -57,8 +60,7 @@ pub spec fn Page.keeps_limits_of(self, query: Query) -> Bool {
 pub type Search {
   index: read Index,
   query: read Query,
-  choices: Choices,
-  rules: Rules,
+  demands: Demands,
   fingerprint: Fingerprint,
   cursor: Cursor?,
 }
@@ -86,8 +88,8 @@ pub fn Search.new(index: Index, query: Query) -> Search fails Problem {
   var start: Cursor? = none
   if query.after is some(text) { start = Cursor.decode(text, print) else fail :wrong_cursor }
 
-  rules = Rules.new(index.catalog.size(), choices)
-  Search { index, query, choices, rules, fingerprint: print, cursor: start }
+  demands = Demands.new(index.catalog, choices, query.prices)
+  Search { index, query, demands, fingerprint: print, cursor: start }
 }
 
 inline fn Search.was_shown(self, rank: Rank, chain: Int?) -> Bool {
@@ -103,17 +105,24 @@ pub fn Search.threads(self) -> List<Int> { List.filled_by(@thread_count(), threa
 pub fn Search.scan(self, thread: Int) -> Findings {
   require 0 <= thread < @thread_count()
 
-  var marks = Marks.new(@choices), tally = Tally.new(@rules)
+  var outlook = Outlook.new(@demands), pass = Scan.new(@demands)
+  var tally = Tally.new(@index.catalog.size())
   var shortlist = Shortlist.new(@query.limits()), parts = List<Part>()
 
   for number in @share_of(thread) {
     shard = @index.shards[number]
-    marks.note(shard, @choices, @query.prices)
+    if outlook.survey(shard, @demands, shard.whole) {
+      tester = Tester { shard, demands: @demands, outlook }
+      pass.run(tester, (filter, count) => { tally.by_filter[filter] += count })
+      tally.total += pass.qualifying.count()
+      @nominate(shard, pass, edit shortlist)
+    }
 
-    whole = shard.split.others()
-    @count(shard, marks, whole, edit tally)
-    @nominate(shard, marks, whole, edit shortlist)
-    if not shard.split.is_empty() { parts.append(@parts_in(shard, marks)) }
+    shard.split.each(lane => {
+      if outlook.survey(shard, @demands, Lanes.only(lane)) {
+        parts.push(part_in(lane, Tester { shard, demands: @demands, outlook }, edit pass))
+      }
+    })
   }
 
   Findings { thread, tally, best: shortlist.page(), parts }
@@ -121,7 +130,7 @@ pub fn Search.scan(self, thread: Int) -> Findings {
 
 // Returns the numbers of a thread's shards, in the order to scan them.
 fn Search.share_of(self, thread: Size) -> List<Size> {
-  // The largest shards come first, so dealing them out in turn gives each thread similar work.
+  // A large city's shards are side by side, so dealing them out in turn shares its work.
   var numbers = List<Size>()
   for number in thread..@index.shards.size by @thread_count() { numbers.push(number) }
 
@@ -130,39 +139,36 @@ fn Search.share_of(self, thread: Size) -> List<Size> {
   numbers
 }
 
-simd fn Search.count(self, shard: Shard, marks: Marks, among: Lanes, edit tally: Tally) {
-  tally.total += marks.qualifying().hotels.within(among).count()
-  @rules.each_filter(shard, marks, (filter, hotels) => {
-    tally.by_filter[filter] += hotels.within(among).count()
-  })
-}
-
-simd fn Search.nominate(self, shard: Shard, marks: Marks, among: Lanes, edit shortlist: Shortlist) {
-  marks.qualifying().each_cheapest(among, (row, lane) => {
-    hotel = shard.hotels[lane]
-    rank = rank_of(hotel, shard.price(row, lane), @query.order)
+fn Search.nominate(self, shard: Shard, pass: Scan, edit shortlist: Shortlist) {
+  pass.qualifying.each(lane => {
+    (hotel, offer) = (shard.hotels[lane], pass.cheapest_offer(lane))
+    rank = rank_of(hotel, shard.prices.get(offer), @query.order)
     if shortlist.has_room_for(rank, hotel.chain) and not @was_shown(rank, hotel.chain) {
-      shortlist.add(Candidate { rank, hit: hit_at(shard, row, lane) })
+      shortlist.add(Candidate { rank, hit: hit_at(shard, lane, offer) })
     }
   })
 }
 
-// Reports on the shard's split hotels.
-simd fn Search.parts_in(self, shard: Shard, marks: Marks) -> List<Part> {
-  var parts = shard.hotels.map(hotel => Part { hotel: hotel.id })
-  marks.qualifying()
-    .each_cheapest(shard.split, (row, lane) => { parts[lane].cheapest = hit_at(shard, row, lane) })
-
-  @rules.each_filter(shard, marks, (filter, hotels) => {
-    hotels.within(shard.split).each(lane => parts[lane].filters.push(filter))
+// Reports on a lane of a split hotel, which has to be the only one in the tester's outlook.
+fn part_in(lane: Lane, tester: Tester, edit pass: Scan) -> Part {
+  var part = Part { hotel: tester.shard.hotels[lane].id }
+  pass.run(tester, (filter, count) => {
+    if count > 0 { part.filters.push(filter) }
   })
 
-  parts.retain(part => part.cheapest is not none or not part.filters.is_empty())
-  parts
+  if pass.qualifying.has(lane) {
+    part.cheapest = hit_at(tester.shard, lane, pass.cheapest_offer(lane))
+  }
+
+  part
 }
 
-fn hit_at(shard: Shard, row: Size, lane: Lane) -> Hit {
-  Hit { hotel: shard.hotels[lane], offer: shard.offer_id(row, lane), price: shard.price(row, lane) }
+fn hit_at(shard: Shard, lane: Lane, offer: Size) -> Hit {
+  Hit {
+    hotel: shard.hotels[lane],
+    offer: shard.offer_id(lane, offer),
+    price: shard.prices.get(offer),
+  }
 }
 
 // Takes what this search's `scan` returned for each of `threads()`, in that order.
@@ -170,7 +176,7 @@ pub fn Search.merge(self, findings: [Findings]) -> Page {
   require findings.size == @thread_count()
   claim result.keeps_limits_of(@query)
 
-  var tally = Tally.new(@rules), shortlist = Shortlist.new(@query.limits())
+  var tally = Tally.new(@index.catalog.size()), shortlist = Shortlist.new(@query.limits())
   var parts = List<read Part>()
   for thread, found in findings {
     if found.thread != thread { panic("merge needs each thread's findings, in order") }
@@ -180,7 +186,7 @@ pub fn Search.merge(self, findings: [Findings]) -> Page {
   }
 
   each_whole(parts, @index.catalog.size(), (cheapest, filters) => {
-    tally.add_joined(cheapest is not none, filters, @rules)
+    tally.add_joined(cheapest is not none, filters, @demands)
     if cheapest is some(hit) {
       rank = rank_of(hit.hotel, hit.price, @query.order)
       if not @was_shown(rank, hit.hotel.chain) { shortlist.add(Candidate { rank, hit }) }
@@ -192,7 +198,7 @@ pub fn Search.merge(self, findings: [Findings]) -> Page {
     hits: shown.map(candidate => candidate.hit),
     total: tally.total,
     next: @cursor_after(shown, tally.total)?.encode(@fingerprint),
-    counts: tally.counts(@rules),
+    counts: tally.counts(@demands),
     catalog: @index.catalog,
   }
 }

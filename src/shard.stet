@@ -1,27 +1,61 @@
-// Lays out the offers of a few hundred hotels so that one instruction tests an offer of each.
+// Lays out the offers of up to a thousand or so hotels.
 //
-// A shard is a table with a lane for each hotel. Row 0 has each hotel's cheapest offer, row 1 its
-// next cheapest, and so on. A filter is a bit for each cell, so an OR of its rows gives the hotels
-// that have it, each of them once.
+// Each hotel has a lane, which is its bit in any set of the shard's hotels. Its offers are side by
+// side, cheapest first, so a scan can pass over all those of a hotel that's ruled out.
 //
-//               prices          "breakfast"
-//     hotel     A    B    C     A  B  C
-//     row 0     80   95   60    0  1  0
-//     row 1     99   120        1  1
-//     row 2     140             1
+//     lane          0            1        2
+//     price         80  99  140  95  120  60
+//     "breakfast"   0   1   1    1   1    0
 
-import ./catalog { Filter }
-import ./lanes { Lanes, lane_count }
-import ./prices { Price, PriceRange }
+import ./catalog { Catalog, Filter }
+import ./columns { Column, ColumnWriter }
+import ./hotel_sets { HotelSets }
+import ./lanes { Lane, Lanes }
+import ./offer_ids { OfferIds }
+import ./pieces { block_size }
+import ./prices { Price, Prices }
+import ./summary { Summary }
 
 // A hotel with no chain is independent. A higher score is better.
 pub data Hotel { id: Int, chain: Int? = none, score: Int = 0 }
+
+pub type Shard {
+  pub readonly hotels: List<Hotel>,
+  pub readonly whole: Lanes = Lanes.empty(),  // The lanes that have all of a hotel's offers.
+  pub readonly split: Lanes = Lanes.empty(),  // The lanes that have only part of a hotel.
+  pub readonly starts: List<u32> = [0],  // A lane's offers go from its start up to the next lane's.
+  pub readonly sections: List<Section> = [],  // One for each group in the catalog.
+  pub readonly prices: Prices,
+  offer_ids: OfferIds = OfferIds.new(),
+}
+
+// What a shard has of one group's filters. No filter is both on its hotels and on its offers.
+pub data Section { on_hotels: HotelSets = HotelSets.new(), on_offers: List<OfferFilters> = [] }
+
+pub data OfferFilters { column: Column, summary: Summary }
+
+// Visits the place of each of these filters that has one among the offers.
+pub inline fn Section.each_on_offers(
+  self,
+  filters: [Filter],
+  visit: fn(OfferFilters, columns.Slot),
+) {
+  for filter in filters {
+    for found in @on_offers {
+      if found.column.slot_of(filter) is some(slot) { visit(found, slot) }
+    }
+  }
+}
+
+pub fn Shard.offer_id(self, lane: Lane, offer: Size) -> Int {
+  @offer_ids.get(lane, offer - @starts[lane])
+}
 
 // An offer that's waiting to be packed. Its filters are a range of its hotel's `offer_filters`,
 // which saves making millions of small lists.
 pub data LooseOffer { id: Int, price: Price, filters_start: Size, filters_end: Size }
 
-// What goes in one lane. The offers are in order, cheapest first.
+// What goes in one lane. There's at least one offer, and the cheapest comes first.
 pub data Strip {
   hotel: Hotel,
   hotel_filters: [Filter],
@@ -30,90 +64,65 @@ pub data Strip {
   is_split: Bool = false,  // The hotel has more offers, in other lanes.
 }
 
-pub type Shard {
-  pub readonly hotels: List<Hotel>,
-  pub readonly occupied: List<Lanes>,         // For each row, the lanes that have an offer in it.
-  pub readonly split: Lanes = Lanes.empty(),  // The lanes that have only part of a hotel.
-
-  // A filter is in at most one of these maps, and in neither if nothing in the shard has it.
-  pub readonly hotel_filters: Map<Filter, Lanes>,
-  pub readonly offer_filters: Map<Filter, List<Lanes>>,
-
-  // These have an item for each cell, a row at a time.
-  prices: List<Price>,
-  offer_ids: List<Int>,
+// Makes a shard, a lane at a time.
+pub type ShardWriter {
+  catalog: read Catalog,
+  shard: Shard,
+  hotel_filters: Map<Filter, Lanes> = Map(),
+  offer_filters: ColumnWriter,
 }
 
-pub fn Shard.pack(strips: [Strip]) -> Shard {
-  require strips.size <= lane_count
-
-  rows = strips.map(strip => strip.offers.size).max() else 0
-  var shard = Shard {
-    hotels: strips.map(strip => strip.hotel),
-    occupied: List.filled(rows, Lanes.empty()),
-    hotel_filters: Map(),
-    offer_filters: Map(),
-    prices: List.filled(rows * strips.size, 0),
-    offer_ids: List.filled(rows * strips.size, 0),
+pub fn ShardWriter.new(catalog: Catalog, offer_count: Size) -> ShardWriter {
+  blocks = offer_count.ceil_div(block_size)
+  ShardWriter {
+    catalog,
+    shard: Shard { hotels: [], prices: Prices.new(blocks) },
+    offer_filters: ColumnWriter.new(catalog, blocks),
   }
-
-  for lane, strip in strips { shard.fill_lane(lane, strip) }
-  shard.spread_mixed_filters()
-  shard
 }
 
-fn Shard.fill_lane(edit self, lane: lanes.Lane, strip: Strip) {
-  if strip.is_split { @split.add(lane) }
+pub fn ShardWriter.add(edit self, strip: Strip) {
+  lane = @shard.hotels.size
+  @shard.hotels.push(strip.hotel)
+  if strip.is_split { @shard.split.add(lane) } else { @shard.whole.add(lane) }
   for filter in strip.hotel_filters {
     @hotel_filters.get_or_insert(filter, Lanes.empty()).add(lane)
   }
 
-  rows = @rows()
-  for row, offer in strip.offers {
-    cell = @cell(row, lane)
-    @occupied[row].add(lane)
-    @prices[cell] = offer.price
-    @offer_ids[cell] = offer.id
+  start = Int(@shard.starts[lane])
+  @shard.starts.push(u32(start + strip.offers.size))
+  @shard.prices.set(start, strip.offers.size, k => strip.offers[k].price)
+  @shard.offer_ids.add_hotel(strip.offers.size, k => strip.offers[k].id)
+  for k, offer in strip.offers {
     for filter in strip.offer_filters[offer.filters_start..offer.filters_end] {
-      edit column = @offer_filters.get_or_insert_by(filter, () => List.filled(rows, Lanes.empty()))
-      column[row].add(lane)
+      @offer_filters.add(start + k, filter)
     }
   }
 }
 
-// A filter such as "breakfast" may be on some whole hotels, and on single offers of others. This
-// keeps it only with the offers, so that a scan doesn't count a hotel for both.
-fn Shard.spread_mixed_filters(edit self) {
-  for filter, edit column in @offer_filters {
-    hotels = @hotel_filters.swap_remove(filter) else continue
-    for edit row in column { row = row.union(hotels) }
-  }
-}
+pub fn ShardWriter.finish(take self) -> Shard {
+  var shard = take @shard, offer_filters = take @offer_filters
+  shard.offer_ids.shrink_to_fit()
+  shard.sections = List.filled(@catalog.group_count(), Section {})
+  for filter in @hotel_filters.keys().sorted() {
+    hotels = @hotel_filters.get(filter) else panic("it's one of the keys")
+    if not offer_filters.has_column(filter) {
+      shard.sections[@catalog.group_of(filter).number].on_hotels.add(filter, hotels)
+      continue
+    }
 
-pub inline fn Shard.rows(self) -> Size { @occupied.size }
-
-inline fn Shard.cell(self, row: Size, lane: Size) -> Int { row * @hotels.size + lane }
-
-pub inline fn Shard.price(self, row: Size, lane: Size) -> Price { @prices[@cell(row, lane)] }
-
-pub inline fn Shard.offer_id(self, row: Size, lane: Size) -> Int { @offer_ids[@cell(row, lane)] }
-
-// Sets `rows` to the cells that have at least one of the filters. That may include empty cells.
-pub inline fn Shard.offers_with_any(self, filters: [Filter], edit rows: List<Lanes>) {
-  var hotels = Lanes.empty()
-  for filter in filters {
-    if @hotel_filters.get(filter) is some(lanes) { hotels = hotels.union(lanes) }
+    // A filter such as "breakfast" may be on some whole hotels, and on single offers of others.
+    // It's kept only with the offers, so that a scan doesn't count a hotel for both.
+    hotels.each(lane => {
+      for offer in shard.starts[lane]..shard.starts[lane + 1] { offer_filters.add(offer, filter) }
+    })
   }
 
-  rows.clear()
-  rows.grow_to(@rows(), hotels)
-  for filter in filters {
-    column = @offer_filters.get(filter) else continue
-    for row, lanes in column { rows[row] = rows[row].union(lanes) }
+  for column in take offer_filters.finish() {
+    summary = Summary.of(column, shard.starts)
+    edit section = shard.sections[@catalog.group_of(column.first).number]
+    section.on_offers.push(OfferFilters { column, summary })
   }
-}
 
-// Returns the cells in a row whose price is in the range. That may include empty cells.
-pub inline fn Shard.offers_priced(self, row: Size, range: PriceRange) -> Lanes {
-  Lanes.of_between(@prices.chunk(row, @hotels.size), range.min, range.max)
+  shard
 }

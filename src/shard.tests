@@ -1,3 +1,5 @@
+import ./catalog { Group }
+
 const pool: Filter = 0
 const breakfast: Filter = 1
 
@@ -9,32 +11,42 @@ fn sample() -> Shard {
   ]
   second_offers = [LooseOffer { id: 20, price: 95, filters_start: 0, filters_end: 0 }]
   (only_pool, only_breakfast) = ([pool], [breakfast])
-  Shard.pack([
-    Strip {
-      hotel: Hotel { id: 1 },
-      hotel_filters: only_pool,
-      offers: first_offers,
-      offer_filters: only_breakfast,
-    },
-    Strip {
-      hotel: Hotel { id: 2 },
-      hotel_filters: only_breakfast,
-      offers: second_offers,
-      offer_filters: [],
-    },
+  catalog = Catalog.new([
+    Group { kind: :all_of, filters: ["pool"] },
+    Group { kind: :all_of, filters: ["breakfast"] },
   ])
+
+  var writer = ShardWriter.new(catalog, 3)
+  writer.add(Strip {
+    hotel: Hotel { id: 1 },
+    hotel_filters: only_pool,
+    offers: first_offers,
+    offer_filters: only_breakfast,
+  })
+
+  writer.add(Strip {
+    hotel: Hotel { id: 2 },
+    hotel_filters: only_breakfast,
+    offers: second_offers,
+    offer_filters: [],
+  })
+
+  writer.finish()
 }
 
-test "a hotel's offers go down its lane" {
+test "a hotel's offers are side by side" {
   shard = sample()
-  expect shard.occupied.map(row => row.count()) == [2, 1]
-  expect [shard.price(0, 0), shard.price(1, 0), shard.price(0, 1)] == [80, 99, 95]
-  expect [shard.offer_id(0, 0), shard.offer_id(1, 0), shard.offer_id(0, 1)] == [10, 11, 20]
+  expect shard.starts == [0, 2, 3]
+  expect [0, 1, 2].map(offer => shard.prices.get(offer)) == [80, 99, 95]
+  expect [shard.offer_id(0, 0), shard.offer_id(0, 1), shard.offer_id(1, 2)] == [10, 11, 20]
 }
 
 test "a filter that's on both hotels and offers is kept only with the offers" {
   shard = sample()
-  expect shard.hotel_filters.keys() == [pool]
-  column = shard.offer_filters.get(breakfast) else panic("breakfast has no column")
-  expect not column[0].has(0) and column[1].has(0) and column[0].has(1)
+  expect shard.sections[0].on_hotels.with_any([pool]) == Lanes.only(0)
+  expect shard.sections[1].on_hotels.is_empty()
+
+  var offers = [u64(0)]
+  shard.sections[1].on_offers[0].column.find_offers(0, [pieces.Piece {}], edit offers)
+  expect offers == [0b110]
 }

@@ -6,4 +6,4 @@ stet build src/bench/main.stet -o tmp/millions
 tmp/millions --check
 
 # Here most hotels are split among shards.
-tmp/millions --check --hotels 500 --offers 2000
+tmp/millions --check --hotels 100 --offers 16000

@@ -87,11 +87,11 @@ test "a hotel that spans shards counts once, and shows its cheapest qualifying o
 
 test "a hotel with thousands of offers is split by the default layout" {
   rooms = List.filled_by(
-    2500,
-    i => (9000 - i, if i % 1200 == 0 { List.filled(1, Text("twin")) } else { [] }),
+    20_000,
+    i => (90_000 - i, if i % 9600 == 0 { List.filled(1, Text("twin")) } else { [] }),
   )
   page = search(index_of(site_of([listing(Hotel { id: 1 }, rooms)])), Query { chosen: ["twin"] })
-  expect page.hits.map(hit => hit.offer) == [2400] and page.count("twin") == 1
+  expect page.hits.map(hit => hit.offer) == [19_200] and page.count("twin") == 1
 }
 
 // Each hotel has one room, and a lower id is cheaper.

@@ -1,0 +1,41 @@
+// Lists what a search asks of an offer, in the form that a scan reads.
+
+import ./catalog { Catalog, Choices, Filter, Span }
+import ./prices { PriceRange }
+
+// An offer qualifies if its price is in the range, and it passes every term.
+pub type Demands {
+  pub readonly terms: List<Term>,
+  pub readonly prices: PriceRange,
+  conditions: List<Size?>,  // For each group, the position of its condition among the terms.
+}
+
+// An offer passes a term if it or its hotel has one of the accepted filters.
+pub data Term { accepted: List<Filter>, group: Span }
+
+// A condition is a term that the next choice in its group could relax. Any other is a required
+// filter.
+pub inline fn Term.is_condition(self) -> Bool { @group.kind is not :all_of }
+
+// Says whether a further choice in the group is accepted as well as these, and not in their place.
+pub inline fn Term.widens(self) -> Bool { @group.kind is :any_of }
+
+pub fn Demands.new(catalog: Catalog, take choices: Choices, prices: PriceRange) -> Demands {
+  var terms =
+    choices.required.map(filter => Term { accepted: [filter], group: catalog.group_of(filter) })
+  var conditions = List<Size?>.filled(catalog.group_count(), none)
+  for condition in take choices.conditions {
+    conditions[condition.group.number] = terms.size
+    terms.push(Term { group: condition.group, accepted: condition.accepted })
+  }
+
+  Demands { terms, prices, conditions }
+}
+
+// Returns the position of the term that a choice in a group would relax.
+pub inline fn Demands.condition_of(self, group: Size) -> Size? { @conditions[group] }
+
+// Says whether a choice in a group would keep all the hotels that already qualify.
+pub inline fn Demands.widens(self, group: Size) -> Bool {
+  @conditions[group] is some(term) and @terms[term].widens()
+}
