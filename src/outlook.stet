@@ -3,7 +3,8 @@
 import cpu/simd512
 import ./demands { Demands, Term }
 import ./lanes { Lanes }
-import ./shard { Shard }
+import ./shard { OfferFilters, Shard }
+import ./summary { Layer, all_offers }
 
 // A term is settled by the hotel if the shard's offers have no say in it. Any other is a Test.
 pub type Outlook {
@@ -11,12 +12,21 @@ pub type Outlook {
   pub readonly near: Lanes = Lanes.empty(),  // Those, and the ones that fail only one condition.
   pub readonly tests: List<Test> = [],
   tests_prices: Bool = false,
+  pivot: Pivot? = none,
   // For each term, the hotels that have an accepted filter themselves.
   passed_by_hotel: List<Lanes>,
 }
 
-// `term` is a position in the Demands. No hotel outside `possible` has an offer that passes it.
-pub data Test { term: Size, possible: Lanes }
+// `term` is a position in the Demands.
+pub data Test {
+  term: Size,
+  hotels: Lanes = Lanes.empty(),  // The hotels with an offer that passes it.
+  // Those where that offer also has the pivot, if one is chosen.
+  with_pivot: Lanes = Lanes.empty(),
+}
+
+// A test whose one filter has a layer in the summaries.
+data Pivot { term: Size, layer: Layer }
 
 pub fn Outlook.new(demands: Demands) -> Outlook {
   Outlook { passed_by_hotel: List.filled(demands.terms.size, Lanes.empty()) }
@@ -31,7 +41,7 @@ pub simd fn Outlook.survey(edit self, shard: Shard, demands: Demands, among: Lan
     passed = shard.sections[term.group.number].on_hotels.with_any(term.accepted)
     @passed_by_hotel[number] = passed
     if not is_settled_by_hotel(shard, term) {
-      @tests.push(Test { term: number, possible: passed })
+      @tests.push(Test { term: number })
       continue
     }
 
@@ -41,11 +51,20 @@ pub simd fn Outlook.survey(edit self, shard: Shard, demands: Demands, among: Lan
     if near.is_empty() { return false }
   }
 
-  for edit test in @tests {
+  @pivot = none
+  for test in @tests {
     term = demands.terms[test.term]
     shard.sections[term.group.number].each_on_offers(term.accepted, (filters, slot) => {
-      test.possible = test.possible.union(filters.summary.hotels(slot))
+      if filters.first_layer is some(first) {
+        @pivot = Pivot { term: test.term, layer: first + slot }
+      }
     })
+  }
+
+  for at in 0..@tests.size {
+    term = @tests[at].term
+    @tests[at].hotels = @passing_in(all_offers, term, shard, demands)
+    @tests[at].with_pivot = @passing_in(@layer(), term, shard, demands)
   }
 
   (@eligible, @near) = (eligible, near)
@@ -68,19 +87,78 @@ pub inline fn Outlook.is_tested(self, term: Size) -> Bool { @tests.any(test => t
 pub data Bound { hotels: Lanes, is_exact: Bool }
 
 // Bounds the hotels with an offer in the range of prices that passes the tests, apart from a term
-// that's waived. Two tests can't give an exact bound, since different offers may pass each.
+// that's waived. Two tests besides the pivot can't give an exact bound, since different offers may
+// pass each.
 pub inline fn Outlook.bound(self, waived: Size?) -> Bound {
-  var hotels = @near, count = 0
+  var hotels = @near
   for test in @tests {
     if test.term == waived { continue }
-    hotels = hotels.within(test.possible)
-    count += 1
+    hotels = hotels.within(if @is_pivot(waived) { test.hotels } else { test.with_pivot })
   }
 
-  Bound { hotels, is_exact: count <= 1 and not @tests_prices }
+  Bound { hotels, is_exact: @has_few_tests(1, waived) }
 }
 
-// Says whether every offer of an eligible hotel qualifies, once a term is waived.
-pub inline fn Outlook.takes_any_offer(self, waived: Size?) -> Bool {
-  not @tests_prices and @tests.all(test => test.term == waived)
+// Says whether the summaries can count the filters of a group, given the term that they'd relax.
+pub inline fn Outlook.can_count(self, waived: Size?) -> Bool {
+  @has_few_tests(if @is_pivot(waived) { 1 } else { 0 }, waived)
+}
+
+// Visits each of a column's slots with the hotels that have an offer that counts for it, if their
+// own filters allow. It's only right for a group that the summaries can count.
+pub inline fn Outlook.each_summarized(
+  self,
+  filters: OfferFilters,
+  waived: Size?,
+  shard: Shard,
+  demands: Demands,
+  visit: fn(Size, Lanes),
+) {
+  if not @is_pivot(waived) {
+    for slot, hotels in filters.summary.layer(@layer()) { visit(slot, hotels) }
+    return
+  }
+
+  // Each of these filters would be the pivot if it were chosen.
+  first = filters.first_layer else panic("a pivot's whole group has layers")
+  for slot, with_filter in filters.summary.layer(all_offers) {
+    var hotels = with_filter
+    for test in @tests {
+      if test.term != waived {
+        hotels = hotels.within(@passing_in(first + slot, test.term, shard, demands))
+      }
+    }
+
+    visit(slot, hotels)
+  }
+}
+
+// Returns the hotels that pass a term themselves, or have an offer in a layer that does.
+inline fn Outlook.passing_in(
+  self,
+  layer: Layer,
+  number: Size,
+  shard: Shard,
+  demands: Demands,
+) -> Lanes {
+  term = demands.terms[number]
+  var hotels = @passed_by_hotel[number]
+  shard.sections[term.group.number].each_on_offers(term.accepted, (filters, slot) => {
+    hotels = hotels.union(filters.summary.layer(layer)[slot])
+  })
+
+  hotels
+}
+
+inline fn Outlook.layer(self) -> Layer { @pivot?.layer else all_offers }
+
+inline fn Outlook.is_pivot(self, term: Size?) -> Bool {
+  @pivot is some(pivot) and pivot.term == term
+}
+
+// Says whether prices don't matter, and there are at most so many tests, apart from the pivot and a
+// term that's waived.
+inline fn Outlook.has_few_tests(self, most: Size, waived: Size?) -> Bool {
+  not @tests_prices
+    and @tests.count(test => test.term != waived and not @is_pivot(test.term)) <= most
 }

@@ -53,7 +53,7 @@ inline fn Scan.choose_what_to_mark(edit self, tester: Tester) -> Lanes {
   if tester.outlook.eligible.is_empty() { return hotels }
   for group, section in tester.shard.sections {
     waived = tester.demands.condition_of(group)
-    if section.on_offers.is_empty() or tester.outlook.takes_any_offer(waived) { continue }
+    if section.on_offers.is_empty() or tester.outlook.can_count(waived) { continue }
     @marked_groups.push(group)
     hotels = hotels.union(tester.outlook.bound(waived).hotels)
   }
@@ -97,11 +97,18 @@ inline fn Scan.count_summaries(self, tester: Tester, add: fn(Filter, Int)) {
   if tester.outlook.eligible.is_empty() { return }
   for group, section in tester.shard.sections {
     if section.on_offers.is_empty() or @marked_groups.has(group) { continue }
+    waived = tester.demands.condition_of(group)
     among = @to_count(tester.outlook.eligible, tester.demands, group)
     for filters in section.on_offers {
-      for slot in 0..filters.column.size {
-        add(filters.column.first + u32(slot), filters.summary.hotels(slot).within(among).count())
-      }
+      tester.outlook.each_summarized(
+        filters,
+        waived,
+        tester.shard,
+        tester.demands,
+        (slot, hotels) => {
+          add(filters.column.first + u32(slot), hotels.within(among).count())
+        },
+      )
     }
   }
 }

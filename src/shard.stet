@@ -14,7 +14,7 @@ import ./lanes { Lane, Lanes }
 import ./offer_ids { OfferIds }
 import ./pieces { block_size }
 import ./prices { Price, Prices }
-import ./summary { Summary }
+import ./summary { Layer, Summary, all_offers, summarize }
 
 // A hotel with no chain is independent. A higher score is better.
 pub data Hotel { id: Int, chain: Int? = none, score: Int = 0 }
@@ -32,7 +32,8 @@ pub type Shard {
 // What a shard has of one group's filters. No filter is both on its hotels and on its offers.
 pub data Section { on_hotels: HotelSets = HotelSets.new(), on_offers: List<OfferFilters> = [] }
 
-pub data OfferFilters { column: Column, summary: Summary }
+// If the column's filters are pivots, their layers start at `first_layer`.
+pub data OfferFilters { column: Column, summary: Summary, first_layer: Layer? = none }
 
 // Visits the place of each of these filters that has one among the offers.
 pub inline fn Section.each_on_offers(
@@ -118,11 +119,41 @@ pub fn ShardWriter.finish(take self) -> Shard {
     })
   }
 
-  for column in take offer_filters.finish() {
-    summary = Summary.of(column, shard.starts)
-    edit section = shard.sections[@catalog.group_of(column.first).number]
-    section.on_offers.push(OfferFilters { column, summary })
+  shard.add_columns(offer_filters.finish(), @catalog)
+  shard
+}
+
+fn Shard.add_columns(edit self, take all: List<Column>, catalog: Catalog) {
+  pivots = @choose_pivots(all, catalog)
+  var summaries = summarize(all, pivots, @starts), next_layer = all_offers + 1
+  summaries.reverse()
+  for at, column in take all {
+    var filters = OfferFilters { column, summary: summaries.pop() else panic("each has a summary") }
+    if pivots.has(at) {
+      filters.first_layer = next_layer
+      next_layer += filters.column.size
+    }
+
+    group = catalog.group_of(filters.column.first)
+    @sections[group.number].on_offers.push(filters)
+  }
+}
+
+// Returns the positions of the columns whose filters are to be pivots. It takes whole groups.
+fn Shard.choose_pivots(self, all: [Column], catalog: Catalog) -> List<Size> {
+  // Each pivot costs a pass over the offers to index, and a bit for each filter at each hotel.
+  var room = min(8, 4096 / max(1, all.sum(column => Int(column.size))))
+  var pivots = List<Size>(), latest: Size? = none
+  for at, column in all {
+    group = catalog.group_of(column.first)
+    is_suitable = group.kind is :one_of and @sections[group.number].on_hotels.is_empty()
+    if latest != group.number and is_suitable and group.size() <= room {
+      latest = group.number
+      room -= group.size()
+    }
+
+    if latest == group.number { pivots.push(at) }
   }
 
-  shard
+  pivots
 }
