@@ -1,0 +1,164 @@
+// Holds offers, in about eight bytes each, from when they're added until they're packed into
+// shards.
+//
+// A run is some offers that were added to one hotel in a row. It starts with the place of that
+// hotel's run before it, and ends with a zero byte. Each offer in it has four parts:
+// - A byte with the widths of the next two parts, and the form of the last.
+// - How far its id is from the one after the last offer's.
+// - Its price.
+// - A byte of shorthand for each filter, or failing that each one's number, and then `no_filter`.
+
+import hint
+import ./catalog { Filter }
+import ./loose { LooseOffer, LooseOffers }
+import ./prices { Price }
+import ./shorthand { Brief, Shorthand }
+
+// The pages are separate lists, so that none is copied as the journal grows.
+pub type Journal {
+  full_pages: List<List<u8>> = [],
+  page: List<u8> = [],
+  used: Size = 0,
+  open_run: Place = nowhere,
+  next_id: Int = 0,
+}
+
+// Leads to one hotel's offers.
+pub type Trail { pub readonly offer_count: Size = 0, latest_run: Place = nowhere }
+
+data Place { page: u32, at: u32 }
+
+// No run is here, since page 0 is the empty one that a journal starts with.
+const nowhere = Place { page: 0, at: 0 }
+
+const place_size = 8
+const largest_page = 1 << 16
+const no_filter = Filter.max_value()
+
+// A form from 1 to 9 is one more than the number of bytes of shorthand.
+const longhand = 15
+
+// Each part but the first is written as eight bytes, and the next part overwrites the spare zeros.
+const room_for_offer = 1 + 3 * 8 + 1
+
+pub fn Journal.new() -> Journal { Journal {} }
+
+pub fn Trail.new() -> Trail { Trail {} }
+
+pub inline fn Journal.add(edit self, edit trail: Trail, id: Int, price: Price, filters: Brief) {
+  at = @begin_offer(edit trail, id, price, u8(1 + filters.count), room_for_offer)
+  @page.store_le64(at, filters.codes)
+  @used = at + filters.count
+}
+
+pub fn Journal.add_longhand(
+  edit self,
+  edit trail: Trail,
+  id: Int,
+  price: Price,
+  filters: [Filter],
+) {
+  size = 4 * (filters.size + 1)
+  at = @begin_offer(edit trail, id, price, longhand, room_for_offer + size)
+  for k, filter in filters { @page.store_le32(at + 4 * k, filter) }
+  @page.store_le32(at + size - 4, no_filter)
+  @used = at + size
+}
+
+// Writes all but an offer's filters, and returns where those go.
+inline fn Journal.begin_offer(
+  edit self,
+  edit trail: Trail,
+  id: Int,
+  price: Price,
+  form: u8,
+  room: Size,
+) -> Size {
+  if trail.latest_run != @open_run or @page.size - @used < room { @start_run(edit trail, room) }
+  trail.offer_count += 1
+
+  step = zigzag(id -% @next_id)
+  @next_id = id +% 1
+  (id_width, price_width) = (width_of(step), width_of(u64(price)))
+  edit bytes = @page[@used..@used + room_for_offer]
+  bytes[0] = (form << 4) | (id_width << 2) | price_width
+  bytes.store_le64(1, step)
+  bytes.store_le64(1 + size_of(id_width), u64(price))
+  @used + 1 + size_of(id_width) + size_of(price_width)
+}
+
+fn Journal.start_run(edit self, edit trail: Trail, room: Size) {
+  hint.no_inline()
+  var at = @used + 1
+  if @page.size - at < place_size + room {
+    size = max(min(2 * @page.size, largest_page), place_size + room)
+    @full_pages.push(replace(edit @page, List.filled(size, 0)))
+    at = 0
+  }
+
+  @page.store_le32(at, trail.latest_run.page)
+  @page.store_le32(at + 4, trail.latest_run.at)
+  trail.latest_run = Place { page: u32(@full_pages.size), at: u32(at) }
+  (@open_run, @used, @next_id) = (trail.latest_run, at + place_size, 0)
+}
+
+// Sets `loose` to a hotel's offers, in the order that they were added.
+pub fn Journal.read(self, trail: Trail, shorthand: Shorthand, edit loose: LooseOffers) {
+  loose.offers.clear()
+  loose.filters.clear()
+  var runs = List<[u8]>(), run = trail.latest_run
+  while run != nowhere {
+    page = if run.page < @full_pages.size { @full_pages[run.page][..] } else { @page[..] }
+    runs.push(page[run.at + place_size..])
+    run = Place { page: page.load_le32(run.at), at: page.load_le32(run.at + 4) }
+  }
+
+  for bytes in reverse runs { read_run(bytes, shorthand, edit loose) }
+}
+
+inline fn read_run(bytes: [u8], shorthand: Shorthand, edit loose: LooseOffers) {
+  var at: Size = 0, next_id = 0
+  while bytes[at] != 0 {
+    offer = bytes[at..at + room_for_offer]
+    (form, id_width, price_width) = (offer[0] >> 4, (offer[0] >> 2) & 3, offer[0] & 3)
+    price_at = 1 + size_of(id_width)
+    filters_at = price_at + size_of(price_width)
+    id = next_id +% unzigzag(offer.load_le64(1) & mask_of[id_width])
+    price = Int(offer.load_le64(price_at) & mask_of[price_width])
+    (at, next_id) = (at + filters_at, id +% 1)
+
+    filters_start = loose.filters.size
+    if form == longhand {
+      while bytes.load_le32(at) != no_filter {
+        loose.filters.push(bytes.load_le32(at))
+        at += 4
+      }
+
+      at += 4
+    } else {
+      shorthand.expand(
+        Brief { codes: offer.load_le64(filters_at), count: form - 1 },
+        edit loose.filters,
+      )
+      at += form - 1
+    }
+
+    loose.offers.push(LooseOffer { id, price, filters_start, filters_end: loose.filters.size })
+  }
+}
+
+// A number takes 0, 2, 4 or 8 bytes.
+type Width = u8 where it < 4
+
+const mask_of: [u64; 4] = [0, 0xffff, 0xffff_ffff, u64.max_value()]
+
+inline fn size_of(width: Width) -> Size { (1 << Int(width)) & 14 }
+
+inline fn width_of(number: u64) -> Width {
+  u8(number > mask_of[0]) + u8(number > mask_of[1]) + u8(number > mask_of[2])
+}
+
+// Makes a small number of a small difference in either direction.
+inline fn zigzag(difference: Int) -> u64 { u64.wrap((difference <<% 1) ^ (difference >> 63)) }
+
+inline fn unzigzag(number: u64) -> Int { Int(number >> 1) ^ -Int(number & 1) }
