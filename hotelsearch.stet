@@ -6,6 +6,7 @@ pub module
 import ./src/catalog
 import ./src/index
 import ./src/limits
+import ./src/packing
 import ./src/prices
 import ./src/problem
 import ./src/ranking
@@ -18,7 +19,7 @@ pub type Hotel = shard.Hotel
 pub type Price = prices.Price
 pub type Offer = index.Offer
 pub type Builder = index.Builder
-pub type Layout = index.Layout
+pub type Layout = packing.Layout
 pub type Index = index.Index
 pub type Query = searching.Query
 pub type Count = limits.Count

@@ -11,9 +11,10 @@ import ./catalog { Catalog, Filter }
 import ./columns { Column, ColumnWriter }
 import ./hotel_sets { HotelSets }
 import ./lanes { Lane, Lanes }
+import ./loose { LooseOffer }
 import ./offer_ids { OfferIds }
 import ./pieces { block_size }
-import ./prices { Price, Prices }
+import ./prices { Prices }
 import ./summary { Layer, Summary, all_offers, summarize }
 
 // A hotel with no chain is independent. A higher score is better.
@@ -51,10 +52,6 @@ pub inline fn Section.each_on_offers(
 pub fn Shard.offer_id(self, lane: Lane, offer: Size) -> Int {
   @offer_ids.get(lane, offer - @starts[lane])
 }
-
-// An offer that's waiting to be packed. Its filters are a range of its hotel's `offer_filters`,
-// which saves making millions of small lists.
-pub data LooseOffer { id: Int, price: Price, filters_start: Size, filters_end: Size }
 
 // What goes in one lane. There's at least one offer, and the cheapest comes first.
 pub data Strip {
