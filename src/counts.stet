@@ -1,5 +1,7 @@
 // Adds up, for each filter, the hotels that choosing it would return.
 
+import masks
+import cpu/simd512
 import ./catalog { Filter }
 import ./demands { Demands }
 
@@ -7,7 +9,12 @@ import ./demands { Demands }
 // filter that would widen the search, that's only the hotels that it would add.
 pub data Tally { total: Int = 0, by_filter: List<Int> }
 
-pub fn Tally.new(filter_count: Size) -> Tally { Tally { by_filter: List.filled(filter_count, 0) } }
+// Counts are searched this many at a time, so a tally has a few spare ones at its end.
+const stride = 64
+
+pub fn Tally.new(filter_count: Size) -> Tally {
+  Tally { by_filter: List.filled(filter_count.round_up(stride), 0) }
+}
 
 // Counts a hotel that was split, given the filters that any of its parts counted for.
 pub fn Tally.add_joined(edit self, qualifies: Bool, filters: [Filter], demands: Demands) {
@@ -20,10 +27,30 @@ pub fn Tally.add_joined(edit self, qualifies: Bool, filters: [Filter], demands: 
   }
 }
 
-// Adds a tally of other hotels.
-pub fn Tally.merge(edit self, other: Tally) {
+// A tally without its zeros. Most of a thread's counts are zero, and another core is slow to read
+// them.
+pub type Subtotal { total: Int, by_filter: List<(Filter, Int)> }
+
+pub simd fn Tally.subtotal(self) -> Subtotal {
+  simd512.enable()
+  var found = List<(Filter, Int)>()
+  for number in 0..@by_filter.size / stride {
+    counts = @by_filter.chunk(number, stride)
+    var left = masks.bitmask_x64(k => counts[k] != 0)
+    while left != 0 {
+      k = masks.first_set_bit(left)
+      found.push((Filter(number * stride + k), counts[k]))
+      left = masks.clear_first_set_bit(left)
+    }
+  }
+
+  Subtotal { total: @total, by_filter: found }
+}
+
+// Adds the counts of other hotels.
+pub fn Tally.merge(edit self, other: Subtotal) {
   @total += other.total
-  for filter, count in other.by_filter { @by_filter[filter] += count }
+  for (filter, count) in other.by_filter { @by_filter[filter] += count }
 }
 
 // Returns each filter's count.

@@ -3,7 +3,7 @@
 import parallel
 import splitmix
 import ./catalog { Catalog, Filter }
-import ./counts { Tally }
+import ./counts { Subtotal, Tally }
 import ./cursor { Cursor }
 import ./demands { Demands }
 import ./fingerprint { Fingerprint }
@@ -65,8 +65,8 @@ pub type Search {
   cursor: Cursor?,
 }
 
-// What one thread found in its shards. The tally and the candidates leave out split hotels.
-pub type Findings { thread: Int, tally: Tally, best: List<Candidate>, parts: List<Part> }
+// What one thread found in its shards. The counts and the candidates leave out split hotels.
+pub type Findings { thread: Int, counts: Subtotal, best: List<Candidate>, parts: List<Part> }
 
 pub fn search(index: Index, query: Query) -> Page fails Problem {
   claim if succeeds { result.keeps_limits_of(query) }
@@ -125,7 +125,7 @@ pub fn Search.scan(self, thread: Int) -> Findings {
     })
   }
 
-  Findings { thread, tally, best: shortlist.page(), parts }
+  Findings { thread, counts: tally.subtotal(), best: shortlist.page(), parts }
 }
 
 // Returns the numbers of a thread's shards, in the order to scan them.
@@ -180,7 +180,7 @@ pub fn Search.merge(self, findings: [Findings]) -> Page {
   var parts = List<read Part>()
   for thread, found in findings {
     if found.thread != thread { panic("merge needs each thread's findings, in order") }
-    tally.merge(found.tally)
+    tally.merge(found.counts)
     for candidate in found.best { shortlist.add(candidate) }
     for part in found.parts { parts.push(part) }
   }
