@@ -3,7 +3,7 @@
 import hint
 import masks
 import ./catalog { Catalog, Filter }
-import ./pieces { Piece, block_size }
+import ./pieces { Piece, block_size, each_block }
 
 // A column is for `size` filters of one group, from `first` on. A filter's slot is its position
 // among those.
@@ -15,7 +15,8 @@ pub type Column {
 
 type Cells =
   | flags(List<[u64; flags_per_column]>)  // For each block, the offers that have each filter.
-  | codes(List<u8>)  // For each offer, the slot of the only filter that it has, or `no_code`.
+  // For each offer, the slot of the only filter that it has, or `no_code`.
+  | codes(List<[u8; block_size]>)
 
 const flags_per_column = 4
 const codes_per_column = 63 * flags_per_column
@@ -36,15 +37,12 @@ pub inline fn Column.find_offers(self, slot: Slot, pieces: [Piece], edit found: 
   require found.size == pieces.size
 
   match @cells {
-    :flags(blocks) => {
-      for at, piece in pieces { found[at] |= blocks[piece.block][slot] }
-    }
-    :codes(codes) => {
+    :flags(blocks) => each_block(blocks, pieces, (at, flags) => { found[at] |= flags[slot] })
+    :codes(blocks) => {
       code = u8(slot)
-      for at, piece in pieces {
-        block = codes.chunk(piece.block, block_size)
+      each_block(blocks, pieces, (at, block) => {
         found[at] |= masks.bitmask_x64(k => block[k] == code)
-      }
+      })
     }
   }
 }
@@ -54,25 +52,25 @@ pub inline fn Column.find_hotels(self, pieces: [Piece], edit found: SeatsBySlot)
   match @cells {
     :flags(blocks) => {
       var seats = [u64(0); flags_per_column]
-      for piece in pieces {
-        (flags, seat) = (blocks[piece.block], piece.seat_bit())
+      each_block(blocks, pieces, (at, flags) => {
+        (offers, seat) = (pieces[at].offers, pieces[at].seat_bit())
         for k in 0..flags_per_column {
-          seats[k] |= if flags[k] & piece.offers != 0 { seat } else { 0 }
+          seats[k] |= if flags[k] & offers != 0 { seat } else { 0 }
         }
-      }
+      })
 
       for k in 0..flags_per_column { found[k] = seats[k] }
     }
-    :codes(codes) => {
+    :codes(blocks) => {
       found[..@size].fill(0)
-      for piece in pieces {
-        (block, seat) = (codes.chunk(piece.block, block_size), piece.seat_bit())
-        var left = piece.offers
+      each_block(blocks, pieces, (at, block) => {
+        seat = pieces[at].seat_bit()
+        var left = pieces[at].offers
         while left != 0 {
           found[block[masks.first_set_bit(left)]] |= seat
           left = masks.clear_first_set_bit(left)
         }
-      }
+      })
     }
   }
 }
@@ -105,9 +103,10 @@ inline fn ColumnWriter.try_add(edit self, offer: Size, filter: Filter) -> Bool {
   slot = filter - column.first
   match edit column.cells {
     :flags(blocks) => blocks[offer / block_size][slot] |= u64(1) << (offer % block_size)
-    :codes(codes) => {
-      if codes[offer] != no_code { return codes[offer] == slot }
-      codes[offer] = u8(slot)
+    :codes(blocks) => {
+      edit code = blocks[offer / block_size][offer % block_size]
+      if code != no_code { return code == slot }
+      code = u8(slot)
     }
   }
 
@@ -121,7 +120,7 @@ fn ColumnWriter.make_room(edit self, filter: Filter) {
   // In a large group of alternatives, such as dates, an offer probably has only one filter.
   group = @catalog.group_of(filter)
   if group.kind is not :all_of and group.size() > 16 {
-    @open(filter, codes_per_column, :codes(List.filled(@blocks * block_size, no_code)))
+    @open(filter, codes_per_column, :codes(List.filled(@blocks, [no_code; block_size])))
   } else {
     @open_flags(filter)
   }
@@ -152,8 +151,9 @@ fn ColumnWriter.change_to_flags(edit self, position: Size) {
   if position < @columns.size { @point_to(position) }
   for slot in 0..coded.size by flags_per_column { @open_flags(coded.first + u32(slot)) }
 
-  :codes(codes) = coded.cells else panic("flags always have room")
-  for offer, code in codes {
+  :codes(blocks) = coded.cells else panic("flags always have room")
+  for offer in 0..blocks.size * block_size {
+    code = blocks[offer / block_size][offer % block_size]
     if code != no_code { _ = @try_add(offer, coded.first + code) }
   }
 }

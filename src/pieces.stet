@@ -26,6 +26,19 @@ pub inline fn Piece.first_offer(self) -> Size {
   block_size * Int(@block) + @offers.trailing_zeros()
 }
 
+// Visits each piece's position, with its block. Blocks are seldom in the cache, and the processor
+// doesn't look far enough ahead by itself, so this asks for each some steps before its visit.
+pub inline fn each_block<Block: Plain>(blocks: [Block], pieces: [Piece], visit: fn(Size, Block)) {
+  lead = min(pieces.size, 96)
+  for at in 0..lead { blocks.prefetch(pieces[at].block) }
+  for at in lead..pieces.size {
+    blocks.prefetch(pieces[at].block)
+    visit(at - lead, blocks[pieces[at - lead].block])
+  }
+
+  for at in pieces.size - lead..pieces.size { visit(at, blocks[pieces[at].block]) }
+}
+
 // Only the first `size` items are in use. The rest let a loop write a piece before it knows whether
 // to keep it.
 pub type Pieces { items: List<Piece> = [], size: Size = 0 }
