@@ -1,6 +1,7 @@
 // Works out what a shard's sets of hotels say about a search, before any offer is read.
 
 import cpu/simd512
+import ./bands { BandRange }
 import ./demands { Demands, Term }
 import ./lanes { Lanes }
 import ./shard { OfferFilters, Shard }
@@ -11,7 +12,7 @@ pub type Outlook {
   pub readonly eligible: Lanes = Lanes.empty(),  // The hotels that fail no settled term.
   pub readonly near: Lanes = Lanes.empty(),  // Those, and the ones that fail only one condition.
   pub readonly tests: List<Test> = [],
-  tests_prices: Bool = false,
+  pub readonly bands: BandRange? = none,  // This is none if all the shard's prices are in range.
   pivot: Pivot? = none,
   // For each term, the hotels that have an accepted filter themselves.
   passed_by_hotel: List<Lanes>,
@@ -68,7 +69,12 @@ pub simd fn Outlook.survey(edit self, shard: Shard, demands: Demands, among: Lan
   }
 
   (@eligible, @near) = (eligible, near)
-  @tests_prices = not shard.prices.are_all_in(demands.prices)
+  @bands = if shard.prices.are_all_in(demands.prices) {
+    none
+  } else {
+    shard.bands.around(demands.prices)
+  }
+
   true
 }
 
@@ -159,6 +165,5 @@ inline fn Outlook.is_pivot(self, term: Size?) -> Bool {
 // Says whether prices don't matter, and there are at most so many tests, apart from the pivot and a
 // term that's waived.
 inline fn Outlook.has_few_tests(self, most: Size, waived: Size?) -> Bool {
-  not @tests_prices
-    and @tests.count(test => test.term != waived and not @is_pivot(test.term)) <= most
+  @bands is none and @tests.count(test => test.term != waived and not @is_pivot(test.term)) <= most
 }

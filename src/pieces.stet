@@ -26,6 +26,19 @@ pub inline fn Piece.first_offer(self) -> Size {
   block_size * Int(@block) + @offers.trailing_zeros()
 }
 
+// Returns the piece's offers whose numbers are from `start` up to `end`.
+pub inline fn Piece.offers_between(self, start: u32, end: u32) -> u64 {
+  @offers & @bits_before(end) & ~@bits_before(start)
+}
+
+inline fn Piece.bits_before(self, offer: u32) -> u64 {
+  partial = (u64(1) << Int(offer % block_size)) - 1
+  (partial & all_if(offer / block_size == @block)) | all_if(offer / block_size > @block)
+}
+
+// Returns every bit or none, without a branch.
+pub inline fn all_if(condition: Bool) -> u64 { u64.wrap(-Int(condition)) }
+
 // Visits each piece's position, with its block. Blocks are seldom in the cache, and the processor
 // doesn't look far enough ahead by itself, so this asks for each some steps before its visit.
 pub inline fn each_block<Block: Plain>(blocks: [Block], pieces: [Piece], visit: fn(Size, Block)) {
@@ -45,16 +58,14 @@ pub type Pieces { items: List<Piece> = [], size: Size = 0 }
 
 pub fn Pieces.new() -> Pieces { Pieces {} }
 
-pub inline fn Pieces.all(self) -> [Piece] { @items[..@size] }
+pub inline fn Pieces.all(self) -> edit [Piece] { @items[..@size] }
 
 pub inline fn Pieces.clear(edit self) { @size = 0 }
 
-// Adds a hotel's offers from `start` up to `end`.
+// Adds a hotel's offers from `start` up to `end`. There are none if `end` comes first.
 pub inline fn Pieces.add(edit self, lane: Lane, seat: Seat, start: u32, end: u32) {
-  require start < end
-
   first = start / block_size
-  count = Int((end - 1) / block_size - first) + 1
+  count = Int(start < end) * (Int(end).ceil_div(block_size) - first)
   @make_room(@size + count + usual_count)
   edit added = @items[@size..@size + count + usual_count]
   whole = Piece { offers: u64.max_value(), lane: u16(lane), seat: u16(seat) }
@@ -62,7 +73,7 @@ pub inline fn Pieces.add(edit self, lane: Lane, seat: Seat, start: u32, end: u32
   for k in usual_count..count { added[k] = Piece { ..whole, block: first + u32(k) } }
 
   added[0].offers = u64.max_value() <<% Int(start % block_size)
-  added[count - 1].offers &= u64.max_value() >> Int(block_size - 1 - (end - 1) % block_size)
+  added[max(count, 1) - 1].offers &= u64.max_value() >> (-Int(end) & (block_size - 1))
   @size += count
 }
 

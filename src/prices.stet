@@ -2,7 +2,7 @@
 // prices takes about as long as reading them.
 
 import masks
-import ./pieces { Pieces, block_size }
+import ./pieces { Piece, block_size }
 
 // An amount in any unit, such as cents. All the offers in an index have to use the same one.
 pub type Price = Int where it >= 0
@@ -60,21 +60,58 @@ pub inline fn Prices.are_all_in(self, range: PriceRange) -> Bool {
   range.min <= @lowest and @highest <= range.max
 }
 
-// Drops the offers whose prices are outside a range.
-pub inline fn Prices.keep_in(self, range: PriceRange, edit pieces: Pieces) {
-  if @are_all_in(range) { return }
-  (low, high) = (range.min, min(range.max, @highest))
-  if low > high { return pieces.clear() }
+// For each of some prices, visits its position and the number of cheaper offers among `count` from
+// `start` on, which have to be one hotel's.
+pub inline fn Prices.count_below(
+  self,
+  limits: [Price],
+  start: Size,
+  count: Size,
+  visit: fn(Size, Size),
+) {
   match @amounts {
-    :small(amounts) => keep_between(amounts, u16(low), u16(high), edit pieces)
-    :medium(amounts) => keep_between(amounts, u32(low), u32(high), edit pieces)
-    :large(amounts) => keep_between<Int>(amounts, low, high, edit pieces)
+    :small(amounts) => search(amounts[start..start + count], limits, (a, b) => a < b, visit)
+    :medium(amounts) => search(amounts[start..start + count], limits, (a, b) => a < b, visit)
+    :large(amounts) => search(amounts[start..start + count], limits, (a, b) => a < b, visit)
   }
 }
 
-inline fn keep_between<T: Ordered>(amounts: [T], low: T, high: T, edit pieces: Pieces) {
-  pieces.narrow((_, piece) => {
-    block = amounts.chunk(piece.block, block_size)
-    piece.offers & masks.bitmask_x64(k => (low <= block[k]) & (block[k] <= high))
-  })
+inline fn search<T: Plain>(
+  amounts: [T],
+  limits: [Price],
+  is_below: fn(T, Price) -> Bool,
+  visit: fn(Size, Size),
+) {
+  for at, limit in limits {
+    visit(at, amounts.partition_point(amount => is_below(amount, limit)))
+  }
+}
+
+// Takes the offers whose prices are outside a range out of the pieces at some positions.
+pub inline fn Prices.keep_in(self, range: PriceRange, positions: [u32], edit pieces: [Piece]) {
+  var low = range.min, high = min(range.max, @highest)
+  if low > high { (low, high) = (1, 0) }  // This is as empty, and fits any width.
+  match @amounts {
+    :small(amounts) => keep_between(amounts, u16(low), u16(high), positions, edit pieces)
+    :medium(amounts) => keep_between(amounts, u32(low), u32(high), positions, edit pieces)
+    :large(amounts) => keep_between<Int>(amounts, low, high, positions, edit pieces)
+  }
+}
+
+inline fn keep_between<T: Ordered>(
+  amounts: [T],
+  low: T,
+  high: T,
+  positions: [u32],
+  edit pieces: [Piece],
+) {
+  for at in positions {
+    amounts.prefetch(block_size * Int(pieces[at].block))
+    amounts.prefetch(block_size * Int(pieces[at].block) + block_size / 2)
+  }
+
+  for at in positions {
+    block = amounts.chunk(pieces[at].block, block_size)
+    pieces[at].offers &= masks.bitmask_x64(k => (low <= block[k]) & (block[k] <= high))
+  }
 }

@@ -19,11 +19,13 @@ test "a range keeps just the offers that are in it" {
   prices = prices_of(given)
   for low in edges {
     for high in edges {
-      var pieces = Pieces.new()
-      for k in 0..given.size { pieces.add(k, k, u32(61 + k), u32(62 + k)) }
-      prices.keep_in(PriceRange { min: low, max: high }, edit pieces)
-      expect pieces.all().map(piece => given[piece.lane])
-        == given.filter(price => low <= price <= high)
+      var pieces = List.filled_by(given.size, k => {
+        Piece { offers: u64(1) << ((61 + k) % 64), block: u32((61 + k) / 64) }
+      })
+
+      positions = List.filled_by(given.size, k => u32(k))
+      prices.keep_in(PriceRange { min: low, max: high }, positions, edit pieces)
+      expect pieces.map(piece => piece.offers != 0) == given.map(price => low <= price <= high)
     }
   }
 }

@@ -39,7 +39,8 @@ pub simd fn Scan.run(edit self, tester: Tester, add: fn(Filter, Int)) {
   }
 
   unmarked = outlook.bound(none).hotels.within(outlook.eligible).without(marked)
-  found = @marks.find_first(tester, unmarked, none, pieces => note_cheapest(pieces, edit @cheapest))
+  found =
+    @marks.find_first(tester, unmarked, none, :all, pieces => note_cheapest(pieces, edit @cheapest))
   @qualifying = @qualifying.union(found)
 
   @count_summaries(tester, add)
@@ -148,6 +149,6 @@ simd fn Scan.with_passing_offer(edit self, tester: Tester, among: Lanes, waived:
   if bound.is_exact {
     hotels
   } else {
-    @marks.find_first(tester, hotels, waived, _ => {})
+    @marks.find_first(tester, hotels, waived, :any, _ => {})
   }
 }

@@ -7,6 +7,7 @@
 //     price         80  99  140  95  120  60
 //     "breakfast"   0   1   1    1   1    0
 
+import ./bands { Bands }
 import ./catalog { Catalog, Filter }
 import ./columns { Column, ColumnWriter }
 import ./hotel_sets { HotelSets }
@@ -27,6 +28,7 @@ pub type Shard {
   pub readonly starts: List<u32> = [0],  // A lane's offers go from its start up to the next lane's.
   pub readonly sections: List<Section> = [],  // One for each group in the catalog.
   pub readonly prices: Prices,
+  pub readonly bands: Bands = Bands.new(),
   offer_ids: OfferIds = OfferIds.new(),
 }
 
@@ -101,6 +103,7 @@ pub fn ShardWriter.add(edit self, strip: Strip) {
 pub fn ShardWriter.finish(take self) -> Shard {
   var shard = take @shard, offer_filters = take @offer_filters
   shard.offer_ids.shrink_to_fit()
+  shard.bands = Bands.of(shard.prices, shard.starts)
   shard.sections = List.filled(@catalog.group_count(), Section {})
   for filter in @hotel_filters.keys().sorted() {
     hotels = @hotel_filters.get(filter) else panic("it's one of the keys")
