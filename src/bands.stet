@@ -3,37 +3,52 @@
 // A shard's prices are cut into bands with about as many offers in each. A hotel's offers are in
 // order of price, so one byte can say where each band starts among them.
 
-import ./lanes { Lane }
+import masks
+import cpu/simd512
+import ./lanes { Lane, Lanes }
+import ./pieces { OfferNumber }
 import ./prices { Price, PriceRange, Prices }
 
 const band_count = 32
 
+// The lists by lane are padded with empty lanes, up to a multiple of 64.
 pub type Bands {
   cuts: List<Price> = [],  // The lowest price of each band but the first.
+  starts: List<OfferNumber> = [],
+  shifts: List<Shift> = [],
 
-  // There's a row for each band and one for the end, with each hotel's number of cheaper offers. If
-  // the hotel has over 255 offers, that's without its lowest bits.
+  // There's a row for each band and one for the end, with each lane's number of cheaper offers.
   cheaper: List<u8> = [],
 }
+
+// The number of low bits that a lane's numbers lose, to fit in a byte.
+type Shift = u8 where it < 16
 
 pub fn Bands.new() -> Bands { Bands {} }
 
 // Takes the start of each lane's offers, and then the end of the last one's.
 pub fn Bands.of(prices: Prices, starts: [u32]) -> Bands {
   lanes = starts.size - 1
+  width = lanes.round_up(64)
   cuts = choose_cuts(prices, starts[lanes])
-  var cheaper = List.filled((band_count + 1) * lanes, u8(0))
+  var cheaper = List.filled((band_count + 1) * width, u8(0)), shifts = List<Shift>.filled(width, 0)
   for lane in 0..lanes {
     (start, count) = (starts[lane], starts[lane + 1] - starts[lane])
-    shift = dropped_bits(count)
+    shift = (count >> 8).bit_width()
+    shifts[lane] = u8(shift)
     prices.count_below(cuts, start, count, (k, below) => {
-      cheaper[(k + 1) * lanes + lane] = u8(below >> shift)
+      cheaper[(k + 1) * width + lane] = u8(below >> shift)
     })
 
-    cheaper[band_count * lanes + lane] = u8(count >> shift)
+    cheaper[band_count * width + lane] = u8(count >> shift)
   }
 
-  Bands { cuts, cheaper }
+  Bands {
+    cuts,
+    starts: List<OfferNumber>.filled_by(width + 1, lane => starts[min(lane, lanes)]),
+    shifts,
+    cheaper,
+  }
 }
 
 // Goes by a sample of the offers.
@@ -45,51 +60,69 @@ fn choose_cuts(prices: Prices, offer_count: Size) -> List<Price> {
   List.filled_by(band_count - 1, k => sample[(k + 1) * each_band])
 }
 
-inline fn dropped_bits(count: u32) -> Int { (count >> 8).bit_width() }
+// Says where a range of prices falls among each lane's offers.
+pub type Windows {
+  // No offer outside these is in the range.
+  pub readonly starts: List<u32> = [],
+  pub readonly ends: List<u32> = [],
 
-// The bands that have the two ends of a range.
-pub data BandRange { low: Size, high: Size }
+  // Every offer between these is in the range. The end may come first.
+  sure_starts: List<u32> = [],
+  sure_ends: List<u32> = [],
 
-pub inline fn Bands.around(self, range: PriceRange) -> BandRange {
-  BandRange {
-    low: @cuts.count(cut => cut <= range.min),
-    high: @cuts.count(cut => cut <= range.max),
+  // The lanes that may have an offer in the range, and those that surely have one.
+  pub readonly possible: Lanes = Lanes.empty(),
+  pub readonly sure: Lanes = Lanes.empty(),
+}
+
+pub fn Windows.new() -> Windows { Windows {} }
+
+// Finds the windows of the wanted lanes, and perhaps of others.
+pub simd fn Windows.find(edit self, bands: Bands, range: PriceRange, wanted: Lanes) {
+  simd512.enable()
+  @starts.grow_to(bands.shifts.size, 0)
+  @ends.grow_to(@starts.size, 0)
+  @sure_starts.grow_to(@starts.size, 0)
+  @sure_ends.grow_to(@starts.size, 0)
+
+  (low, high) = (bands.band_of(range.min), bands.band_of(range.max))
+  for word, members in wanted.words {
+    if members == 0 { continue }
+    bands.locate(low, :down, word, edit @starts.chunk(word, 64))
+    bands.locate(low + 1, :up, word, edit @sure_starts.chunk(word, 64))
+    bands.locate(high, :down, word, edit @sure_ends.chunk(word, 64))
+    bands.locate(high + 1, :up, word, edit @ends.chunk(word, 64))
+    @possible.words[word] = lanes_with_offers(@starts.chunk(word, 64), @ends.chunk(word, 64))
+    @sure.words[word] = lanes_with_offers(@sure_starts.chunk(word, 64), @sure_ends.chunk(word, 64))
   }
 }
 
-// Finds, for one lane after another, the offers from the start of one band to that of another.
-pub type Window { starts: [u32], from: [u8], to: [u8] }
-
-// Returns the bands that have any of a range's prices.
-pub inline fn Bands.outer(self, range: BandRange, starts: [u32]) -> Window {
-  @window(range.low, range.high + 1, starts)
+pub inline fn Windows.is_sure(self, lane: Lane, offer: Int) -> Bool {
+  (@sure_starts[lane] <= offer) & (offer < @sure_ends[lane])
 }
 
-// Returns the bands between a range's two ends.
-pub inline fn Bands.inner(self, range: BandRange, starts: [u32]) -> Window {
-  @window(range.low + 1, range.high, starts)
+inline fn Bands.band_of(self, price: Price) -> Size { @cuts.count(cut => cut <= price) }
+
+// Which way to err, where a number has lost its lowest bits.
+type Rounding = down | up
+
+// Sets `found` to the offer where a band starts, for each of a word's lanes.
+inline fn Bands.locate(self, band: Size, rounding: Rounding, word: Size, edit found: [u32]) {
+  require found.size == 64
+
+  cheaper = @cheaper.chunk(band, @shifts.size).chunk(word, 64)
+  (shifts, starts) = (@shifts.chunk(word, 64), @starts[64 * word..64 * word + 65])
+  up = u32(rounding is :up)
+  var offers = [u32(0); 64]
+  for k in 0..64 {
+    offers[k] = min(starts[k] + (((u32(cheaper[k]) + up) << Int(shifts[k])) - up), starts[k + 1])
+  }
+
+  for k in 0..64 { found[k] = offers[k] }
 }
 
-inline fn Bands.window(self, from: Size, to: Size, starts: [u32]) -> Window {
-  lanes = starts.size - 1
-  Window { starts, from: @cheaper.chunk(from, lanes), to: @cheaper.chunk(to, lanes) }
+inline fn lanes_with_offers(starts: [u32], ends: [u32]) -> u64 {
+  require starts.size == 64, ends.size == 64
+
+  masks.bitmask_x64(k => starts[k] < ends[k])
 }
-
-// Returns the start and end of some offers that include all of a lane's in the window.
-pub inline fn Window.at_most(self, lane: Lane) -> (u32, u32) {
-  (start, end) = (@starts[lane], @starts[lane + 1])
-  shift = dropped_bits(end - start)
-  (start + lowest(@from[lane], shift), min(end, start + highest(@to[lane], shift)))
-}
-
-// Returns the start and end of some offers that are all in the window. The end may come first.
-pub inline fn Window.at_least(self, lane: Lane) -> (u32, u32) {
-  start = @starts[lane]
-  shift = dropped_bits(@starts[lane + 1] - start)
-  (start + highest(@from[lane], shift), start + lowest(@to[lane], shift))
-}
-
-// These two return what a number may have been before it lost its lowest bits.
-inline fn lowest(kept: u8, shift: Int) -> u32 { u32(kept) << shift }
-
-inline fn highest(kept: u8, shift: Int) -> u32 { lowest(kept, shift) | ((u32(1) << shift) - 1) }

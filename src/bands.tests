@@ -12,13 +12,19 @@ test "the outer bands have all of a range's offers, and the inner ones no others
 
   bands = Bands.of(prices, starts)
   range = PriceRange { min: rng.below(limit), max: rng.below(2 * limit) }
+  var windows = Windows.new()
   for lane in 0..starts.size - 1 {
-    (start, end) = bands.outer(bands.around(range), starts).at_most(lane)
-    (sure_start, sure_end) = bands.inner(bands.around(range), starts).at_least(lane)
+    windows.find(bands, range, Lanes.only(lane))
+    (start, end) = (windows.starts[lane], windows.ends[lane])
     expect starts[lane] <= start and end <= starts[lane + 1]
+
+    var has_any = false
     for offer in starts[lane]..starts[lane + 1] {
       is_in = range.min <= prices.get(offer) <= range.max
-      expect if is_in { start <= offer < end } else { not (sure_start <= offer < sure_end) }
+      expect if is_in { start <= offer < end } else { not windows.is_sure(lane, offer) }
+      has_any = has_any or is_in
     }
+
+    expect if has_any { windows.possible.has(lane) } else { not windows.sure.has(lane) }
   }
 }

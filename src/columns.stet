@@ -3,7 +3,7 @@
 import hint
 import masks
 import ./catalog { Catalog, Filter }
-import ./pieces { Piece, block_size, each_block }
+import ./pieces { Pieces, Place, block_size, each_block }
 
 // A column is for `size` filters of one group, from `first` on. A filter's slot is its position
 // among those.
@@ -32,15 +32,15 @@ pub inline fn Column.slot_of(self, filter: Filter) -> Slot? {
   if 0 <= slot < @size { slot } else { none }
 }
 
-// For each piece, adds the offers in its block that have a filter to those in `found`.
-pub inline fn Column.find_offers(self, slot: Slot, pieces: [Piece], edit found: [u64]) {
-  require found.size == pieces.size
+// For each place, adds the offers in its block that have a filter to those in `found`.
+pub inline fn Column.find_offers(self, slot: Slot, places: [Place], edit found: [u64]) {
+  require found.size == places.size
 
   match @cells {
-    :flags(blocks) => each_block(blocks, pieces, (at, flags) => { found[at] |= flags[slot] })
+    :flags(blocks) => each_block(blocks, places, (at, flags) => { found[at] |= flags[slot] })
     :codes(blocks) => {
       code = u8(slot)
-      each_block(blocks, pieces, (at, block) => {
+      each_block(blocks, places, (at, block) => {
         found[at] |= masks.bitmask_x64(k => block[k] == code)
       })
     }
@@ -48,14 +48,15 @@ pub inline fn Column.find_offers(self, slot: Slot, pieces: [Piece], edit found: 
 }
 
 // Finds, for each slot, the hotels that have its filter on an offer in the pieces.
-pub inline fn Column.find_hotels(self, pieces: [Piece], edit found: SeatsBySlot) {
+pub inline fn Column.find_hotels(self, pieces: Pieces, edit found: SeatsBySlot) {
+  (places, offers) = (pieces.places(), pieces.offers())
   match @cells {
     :flags(blocks) => {
       var seats = [u64(0); flags_per_column]
-      each_block(blocks, pieces, (at, flags) => {
-        (offers, seat) = (pieces[at].offers, pieces[at].seat_bit())
+      each_block(blocks, places, (at, flags) => {
+        (wanted, seat) = (offers[at], places[at].seat_bit())
         for k in 0..flags_per_column {
-          seats[k] |= if flags[k] & offers != 0 { seat } else { 0 }
+          seats[k] |= if flags[k] & wanted != 0 { seat } else { 0 }
         }
       })
 
@@ -63,9 +64,9 @@ pub inline fn Column.find_hotels(self, pieces: [Piece], edit found: SeatsBySlot)
     }
     :codes(blocks) => {
       found[..@size].fill(0)
-      each_block(blocks, pieces, (at, block) => {
-        seat = pieces[at].seat_bit()
-        var left = pieces[at].offers
+      each_block(blocks, places, (at, block) => {
+        seat = places[at].seat_bit()
+        var left = offers[at]
         while left != 0 {
           found[block[masks.first_set_bit(left)]] |= seat
           left = masks.clear_first_set_bit(left)

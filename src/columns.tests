@@ -1,5 +1,5 @@
 import ./catalog { Group }
-import ./pieces { Pieces }
+import ./lanes { Lane }
 
 // Filters 0 to 5 are terms, and the rest are dates, which need two columns of codes.
 fn sample() -> Catalog {
@@ -28,16 +28,14 @@ test "dates get codes, unless an offer has two of them" {
 // There are ten hotels, with ten offers each.
 test "columns find the offers and the hotels that have each filter" (cells: List<Cell>) {
   var pieces = Pieces.new(), seats: SeatsBySlot = [0; 256]
-  for hotel in 0..10 {
-    pieces.add(hotel, hotel, u32(10 * hotel), u32(10 * hotel + 10))
-  }
+  pieces.cut(List<Lane>.filled_by(10, lane => lane), lane => (u32(10 * lane), u32(10 * lane + 10)))
 
   var offers = Set<(Int, Int)>(), hotels = Set<(Int, Int)>()
   for column in columns_of(cells) {
-    column.find_hotels(pieces.all(), edit seats)
+    column.find_hotels(pieces, edit seats)
     for slot in 0..column.size {
       var found = [u64(0); 2]
-      column.find_offers(slot, [Piece { block: 0 }, Piece { block: 1 }], edit found)
+      column.find_offers(slot, [Place.new(0, 0, 0), Place.new(0, 0, 64)], edit found)
       offers.extend(bits_in(found).map(offer => (offer, column.first + slot)))
       hotels.extend(bits_in([seats[slot]]).map(hotel => (hotel, column.first + slot)))
     }

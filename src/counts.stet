@@ -47,6 +47,8 @@ pub simd fn Tally.subtotal(self) -> Subtotal {
   Subtotal { total: @total, by_filter: found }
 }
 
+pub fn Subtotal.filters(self) -> List<Filter> { @by_filter.map(((filter, _)) => filter) }
+
 // Adds the counts of other hotels.
 pub fn Tally.merge(edit self, other: Subtotal) {
   @total += other.total

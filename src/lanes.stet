@@ -17,9 +17,9 @@ pub fn Lanes.only(lane: Lane) -> Lanes {
   lanes
 }
 
-pub fn Lanes.has(self, lane: Lane) -> Bool { (@words[lane / 64] >> (lane % 64)) & 1 == 1 }
+pub inline fn Lanes.has(self, lane: Lane) -> Bool { (@words[lane / 64] >> (lane % 64)) & 1 == 1 }
 
-pub fn Lanes.add(edit self, lane: Lane) { @words[lane / 64] |= u64(1) << (lane % 64) }
+pub inline fn Lanes.add(edit self, lane: Lane) { @words[lane / 64] |= u64(1) << (lane % 64) }
 
 pub inline fn Lanes.is_empty(self) -> Bool {
   var seen: u64 = 0
@@ -62,4 +62,46 @@ pub inline fn Lanes.each(self, visit: fn(Lane)) {
       left = masks.clear_first_set_bit(left)
     }
   }
+}
+
+// Some lanes in order, for loops that have no branch for each word.
+pub type LaneList { lanes: List<Lane> = [], size: Size = 0 }
+
+pub fn LaneList.new() -> LaneList { LaneList {} }
+
+pub inline fn LaneList.all(self) -> [Lane] { @lanes[..@size] }
+
+pub inline fn LaneList.set(edit self, members: Lanes) {
+  @size = members.count()
+  @lanes.grow_to(@size + step, 0)
+  var start: Size = 0
+  for k, word in members.words {
+    // A step may go past the word's last lane. The next word then overwrites what it wrote.
+    var left = word, at = start
+    loop {
+      for edit lane in @lanes[at..at + step] {
+        lane = 64 * k + masks.first_set_bit(left) % 64
+        left = masks.clear_first_set_bit(left)
+      }
+
+      if left == 0 { break }
+      at += step
+    }
+
+    start += word.count_ones()
+  }
+}
+
+const step = 4
+
+pub inline fn LaneList.retain(edit self, is_kept: fn(Lane) -> Bool) {
+  edit lanes = @lanes[..@size]
+  var size: Size = 0
+  for at in 0..lanes.size {
+    lane = lanes[at]
+    lanes[size] = lane
+    size += Int(is_kept(lane))
+  }
+
+  @size = size
 }

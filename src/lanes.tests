@@ -26,3 +26,17 @@ test "every lane has a bit of its own" {
   lane = each(0..lane_count)
   expect members_of(lanes_of([lane])) == [lane]
 }
+
+test "a list has a set's lanes in order, and keeps those that it's told to" (
+  a: List<Lane>,
+  b: List<Lane>,
+) {
+  var list = LaneList.new()
+  for members in [a, List<Lane>.filled_by(lane_count, lane => lane), b] {
+    list.set(lanes_of(members))
+    expect list.all() == in_order(members)
+  }
+
+  list.retain(lane => lane % 2 == 0)
+  expect list.all() == in_order(b).filter(lane => lane % 2 == 0)
+}

@@ -4,39 +4,29 @@
 // next choice relaxed that condition, so the counts need it. No one choice can rescue any other.
 
 import cpu/simd512
-import ./bands { Window }
 import ./demands { Demands }
-import ./lanes { Lane, Lanes }
+import ./lanes { Lane, LaneList, Lanes }
 import ./outlook { Outlook }
-import ./pieces { Piece, Pieces, all_if, block_size }
+import ./pieces { Pieces, Place, all_if, block_size }
 import ./shard { Shard }
 
 // Tests a shard's offers against the terms that their hotels don't settle.
 pub data Tester { shard: read Shard, demands: read Demands, outlook: read Outlook }
 
-// Returns the start and end of a lane's offers, without most of those outside the range of prices.
-inline fn Tester.offers_of(self, lane: Lane, window: Window?) -> (u32, u32) {
-  if window is some(bands) {
-    bands.at_most(lane)
-  } else {
-    (@shard.starts[lane], @shard.starts[lane + 1])
-  }
-}
-
-inline fn Tester.window(self) -> Window? { @shard.bands.outer(try @outlook.bands, @shard.starts) }
-
-// Sets `passed` to the offers in each piece's block that pass a term.
-inline fn Tester.test(self, number: Size, pieces: [Piece], edit passed: List<u64>) {
+// Sets `passed` to the offers in each place's block that pass a term.
+simd fn Tester.test(self, number: Size, places: [Place], edit passed: List<u64>) {
+  simd512.enable()
   passed.clear()
-  passed.grow_to(pieces.size, 0)
-  hotels = @outlook.hotels_that_pass(number)
-  if not hotels.is_empty() {
-    for at, piece in pieces { passed[at] = all_if(hotels.has(piece.lane)) }
+  passed.grow_to(places.size, 0)
+  term = @demands.terms[number]
+  section = @shard.sections[term.group.number]
+  if not section.on_hotels.is_empty() {
+    hotels = @outlook.hotels_that_pass(number)
+    for at, place in places { passed[at] = all_if(hotels.has(place.lane())) }
   }
 
-  term = @demands.terms[number]
-  @shard.sections[term.group.number].each_on_offers(term.accepted, (filters, slot) => {
-    filters.column.find_offers(slot, pieces, edit passed)
+  section.each_on_offers(term.accepted, (filters, slot) => {
+    filters.column.find_offers(slot, places, edit passed)
   })
 }
 
@@ -44,12 +34,13 @@ inline fn Tester.test(self, number: Size, pieces: [Piece], edit passed: List<u64
 pub type Marks {
   pieces: Pieces = Pieces.new(),  // The offers that fail nothing but conditions.
   pub readonly selected: Pieces = Pieces.new(),
+  waiting: LaneList = LaneList.new(),
   doubtful: List<u32> = [],  // The positions of the pieces whose prices have to be read.
 
-  // These have an item for each of `pieces`.
-  passed: List<List<u64>>,  // For each condition, the offers that pass it.
-  flawless: List<u64> = [],
-  near: List<u64> = [],  // The offers that fail one condition at most.
+  // These have an item for each of `pieces`, with offers in its block.
+  passed: List<List<u64>>,   // For each term, those that pass it.
+  flawless: List<u64> = [],  // Those that fail no condition.
+  near: List<u64> = [],      // Those that fail one at most.
 }
 
 pub fn Marks.new(demands: Demands) -> Marks {
@@ -59,24 +50,18 @@ pub fn Marks.new(demands: Demands) -> Marks {
 // Marks the offers of a batch of hotels.
 pub simd fn Marks.note(edit self, tester: Tester, batch: [Lane]) {
   simd512.enable()
-  window = tester.window()
-  @pieces.clear()
-  for seat, lane in batch {
-    (start, end) = tester.offers_of(lane, window)
-    @pieces.add(lane, seat, start, end)
-  }
-
+  (starts, ends) = tester.outlook.offers_in(tester.shard)
+  @pieces.cut(batch, lane => (starts[lane], ends[lane]))
   @drop_failures(tester, term => not tester.demands.terms[term].is_condition())
   @drop_by_price(tester, :all)
 
-  pieces = @pieces.all()
   @flawless.clear()
-  for piece in pieces { @flawless.push(piece.offers) }
+  @flawless.extend(@pieces.offers())
   @near.clear()
   @near.extend(@flawless)
   for test in tester.outlook.tests {
     if not tester.demands.terms[test.term].is_condition() { continue }
-    tester.test(test.term, pieces, edit @passed[test.term])
+    tester.test(test.term, @pieces.places(), edit @passed[test.term])
     add_condition(@passed[test.term], edit @flawless, edit @near)
   }
 }
@@ -92,79 +77,87 @@ inline fn add_condition(passed: [u64], edit flawless: [u64], edit near: [u64]) {
 
 // Selects the marked offers that fail nothing, apart from a tested condition that's waived.
 pub inline fn Marks.select(edit self, waived: Size?) {
-  (flawless, near) = (@flawless[..], @near[..])
+  (flawless, near) = (@flawless[..@pieces.size], @near[..@pieces.size])
   if waived is some(term) {
-    passed = @passed[term][..]
-    @selected.select(@pieces.all(), at => flawless[at] | (near[at] & ~passed[at]))
+    passed = @passed[term][..@pieces.size]
+    @selected.select(@pieces, at => flawless[at] | (near[at] & ~passed[at]))
   } else {
-    @selected.select(@pieces.all(), at => flawless[at])
+    @selected.select(@pieces, at => flawless[at])
   }
 }
 
-// Finds the hotels with an offer that fails nothing, apart from a term that's waived. It doesn't
-// mark all of their offers, but stops soon after each one's first, and visits the pieces that have
-// those.
+// Finds the hotels with an offer that fails nothing, apart from a term that's waived. It takes each
+// hotel's first block, and then ever more blocks of those that are still waiting. It visits the
+// pieces that it finds in each round.
 pub inline fn Marks.find_first(
   edit self,
   tester: Tester,
   hotels: Lanes,
   waived: Size?,
   needed: Needed,
-  visit: fn([Piece]),
+  visit: fn(Pieces),
 ) -> Lanes {
-  window = tester.window()
-  var found = Lanes.empty(), waiting = hotels, blocks_done: u32 = 0
-  while not waiting.is_empty() {
-    blocks_next = max(1, 4 * blocks_done)
-    var longer = Lanes.empty()
-    @pieces.clear()
-    waiting.each(lane => {
-      (start, end) = tester.offers_of(lane, window)
-      first = start / block_size
-      stop = (first + blocks_next) * block_size
-      @pieces.add(lane, 0, max(start, (first + blocks_done) * block_size), min(end, stop))
-      longer.words[lane / 64] |= u64(stop < end) << (lane % 64)
-    })
+  var found = Lanes.empty(), blocks_done: u32 = 1
+  if hotels.is_empty() { return found }
 
+  (starts, ends) = tester.outlook.offers_in(tester.shard)
+  @waiting.set(hotels)
+  @pieces.cut_first(@waiting.all(), lane => (starts[lane], ends[lane]))
+  while @pieces.size > 0 {
     @drop_failures(tester, term => term != waived)
     @drop_by_price(tester, needed)
-    for piece in @pieces.all() { found.add(piece.lane) }
-    visit(@pieces.all())
-    (waiting, blocks_done) = (longer.without(found), blocks_next)
+    for place in @pieces.places() { found.add(place.lane()) }
+    visit(@pieces)
+
+    @waiting.retain(
+      lane => (not found.has(lane)) & (after_blocks(starts[lane], blocks_done) < ends[lane])
+    )
+    @pieces.cut(@waiting.all(), lane => {
+      (
+        after_blocks(starts[lane], blocks_done),
+        min(ends[lane], after_blocks(starts[lane], 4 * blocks_done)),
+      )
+    })
+
+    blocks_done *= 4
   }
 
   found
+}
+
+// Returns the end of some blocks, of which the first has the offer at `start`.
+inline fn after_blocks(start: u32, blocks: u32) -> u32 {
+  (start / block_size + blocks) * block_size
 }
 
 // Drops the offers that fail a term that applies.
 inline fn Marks.drop_failures(edit self, tester: Tester, applies: fn(Size) -> Bool) {
   for test in tester.outlook.tests {
     if not applies(test.term) { continue }
-    tester.test(test.term, @pieces.all(), edit @passed[test.term])
-    passed = @passed[test.term][..]
-    @pieces.narrow((at, piece) => piece.offers & passed[at])
+    tester.test(test.term, @pieces.places(), edit @passed[test.term])
+    passed = @passed[test.term][..@pieces.size]
+    @pieces.narrow(at => passed[at])
   }
 }
 
-// Says whether a piece has to keep all its offers that pass, or just any of them.
+// Says whether all of a piece's offers have to pass, or it's enough that any of them does.
 pub type Needed = all | any
 
 // Drops the offers that are outside the range of prices. Prices take the most memory, so they're
 // read only for the pieces that the bands leave in doubt.
 inline fn Marks.drop_by_price(edit self, tester: Tester, needed: Needed) {
-  window = tester.shard.bands.inner(tester.outlook.bands else return, tester.shard.starts)
-  edit pieces = @pieces.all()
-  @doubtful.grow_to(pieces.size, 0)
-  edit doubtful = @doubtful[..pieces.size]
+  if not tester.outlook.tests_prices { return }
+  windows = tester.outlook.windows
+  (places, offers) = (@pieces.places(), @pieces.offers())
+  @doubtful.grow_to(places.size, 0)
+  edit doubtful = @doubtful[..places.size]
   var count: Size = 0
-  for at, edit piece in pieces {
-    (start, end) = window.at_least(piece.lane)
-    sure = piece.offers_between(start, end)
-    if needed is :any { piece.offers = sure | (piece.offers & all_if(sure == 0)) }
+  for at, place in places {
+    first = windows.is_sure(place.lane(), place.first_of(offers[at]))
+    last = windows.is_sure(place.lane(), place.last_of(offers[at]))
     doubtful[count] = u32(at)
-    count += Int(sure != piece.offers)
+    count += Int(not if needed is :all { first & last } else { first | last })
   }
 
-  tester.shard.prices.keep_in(tester.demands.prices, doubtful[..count], edit pieces)
-  @pieces.narrow((_, piece) => piece.offers)
+  tester.shard.prices.keep_in(tester.demands.prices, doubtful[..count], edit @pieces)
 }

@@ -1,7 +1,7 @@
 // Works out what a shard's sets of hotels say about a search, before any offer is read.
 
 import cpu/simd512
-import ./bands { BandRange }
+import ./bands { Windows }
 import ./demands { Demands, Term }
 import ./lanes { Lanes }
 import ./shard { OfferFilters, Shard }
@@ -12,7 +12,8 @@ pub type Outlook {
   pub readonly eligible: Lanes = Lanes.empty(),  // The hotels that fail no settled term.
   pub readonly near: Lanes = Lanes.empty(),  // Those, and the ones that fail only one condition.
   pub readonly tests: List<Test> = [],
-  pub readonly bands: BandRange? = none,  // This is none if all the shard's prices are in range.
+  pub readonly tests_prices: Bool = false,  // Some of the shard's prices are outside the range.
+  pub readonly windows: Windows = Windows.new(),  // These are found only if so.
   pivot: Pivot? = none,
   // For each term, the hotels that have an accepted filter themselves.
   passed_by_hotel: List<Lanes>,
@@ -68,13 +69,13 @@ pub simd fn Outlook.survey(edit self, shard: Shard, demands: Demands, among: Lan
     @tests[at].with_pivot = @passing_in(@layer(), term, shard, demands)
   }
 
-  (@eligible, @near) = (eligible, near)
-  @bands = if shard.prices.are_all_in(demands.prices) {
-    none
-  } else {
-    shard.bands.around(demands.prices)
+  @tests_prices = not shard.prices.are_all_in(demands.prices)
+  if @tests_prices {
+    @windows.find(shard.bands, demands.prices, near)
+    near = near.within(@windows.possible)
   }
 
+  (@eligible, @near) = (eligible.within(near), near)
   true
 }
 
@@ -85,12 +86,21 @@ inline fn is_settled_by_hotel(shard: Shard, term: Term) -> Bool {
   })
 }
 
+// Returns the start and the end of each near hotel's offers that may be in the range of prices.
+pub inline fn Outlook.offers_in(self, shard: Shard) -> ([u32], [u32]) {
+  if @tests_prices {
+    (@windows.starts[..], @windows.ends[..])
+  } else {
+    (shard.starts[..], shard.starts[1..])
+  }
+}
+
 pub inline fn Outlook.hotels_that_pass(self, term: Size) -> read Lanes { @passed_by_hotel[term] }
 
 pub inline fn Outlook.is_tested(self, term: Size) -> Bool { @tests.any(test => test.term == term) }
 
-// Some hotels, among which are all those that are wanted. If it's exact, there are no others.
-pub data Bound { hotels: Lanes, is_exact: Bool }
+// The hotels that may have some kind of offer, and those of them that surely do.
+pub data Bound { hotels: Lanes, sure: Lanes = Lanes.empty() }
 
 // Bounds the hotels with an offer in the range of prices that passes the tests, apart from a term
 // that's waived. Two tests besides the pivot can't give an exact bound, since different offers may
@@ -102,7 +112,9 @@ pub inline fn Outlook.bound(self, waived: Size?) -> Bound {
     hotels = hotels.within(if @is_pivot(waived) { test.hotels } else { test.with_pivot })
   }
 
-  Bound { hotels, is_exact: @has_few_tests(1, waived) }
+  if @has_few_tests(1, waived) { return Bound { hotels, sure: hotels } }
+  if @tests.any(test => test.term != waived) { return Bound { hotels } }
+  Bound { hotels, sure: hotels.within(@windows.sure) }
 }
 
 // Says whether the summaries can count the filters of a group, given the term that they'd relax.
@@ -165,5 +177,6 @@ inline fn Outlook.is_pivot(self, term: Size?) -> Bool {
 // Says whether prices don't matter, and there are at most so many tests, apart from the pivot and a
 // term that's waived.
 inline fn Outlook.has_few_tests(self, most: Size, waived: Size?) -> Bool {
-  @bands is none and @tests.count(test => test.term != waived and not @is_pivot(test.term)) <= most
+  not @tests_prices
+    and @tests.count(test => test.term != waived and not @is_pivot(test.term)) <= most
 }

@@ -2,7 +2,7 @@
 // prices takes about as long as reading them.
 
 import masks
-import ./pieces { Piece, block_size }
+import ./pieces { Pieces, block_size }
 
 // An amount in any unit, such as cents. All the offers in an index have to use the same one.
 pub type Price = Int where it >= 0
@@ -87,8 +87,8 @@ inline fn search<T: Plain>(
   }
 }
 
-// Takes the offers whose prices are outside a range out of the pieces at some positions.
-pub inline fn Prices.keep_in(self, range: PriceRange, positions: [u32], edit pieces: [Piece]) {
+// Drops the offers whose prices are outside a range, from the pieces at some positions.
+pub inline fn Prices.keep_in(self, range: PriceRange, positions: [u32], edit pieces: Pieces) {
   var low = range.min, high = min(range.max, @highest)
   if low > high { (low, high) = (1, 0) }  // This is as empty, and fits any width.
   match @amounts {
@@ -96,6 +96,8 @@ pub inline fn Prices.keep_in(self, range: PriceRange, positions: [u32], edit pie
     :medium(amounts) => keep_between(amounts, u32(low), u32(high), positions, edit pieces)
     :large(amounts) => keep_between<Int>(amounts, low, high, positions, edit pieces)
   }
+
+  pieces.narrow(_ => u64.max_value())
 }
 
 inline fn keep_between<T: Ordered>(
@@ -103,15 +105,15 @@ inline fn keep_between<T: Ordered>(
   low: T,
   high: T,
   positions: [u32],
-  edit pieces: [Piece],
+  edit pieces: Pieces,
 ) {
   for at in positions {
-    amounts.prefetch(block_size * Int(pieces[at].block))
-    amounts.prefetch(block_size * Int(pieces[at].block) + block_size / 2)
+    amounts.prefetch(block_size * pieces.places()[at].block())
+    amounts.prefetch(block_size * pieces.places()[at].block() + block_size / 2)
   }
 
   for at in positions {
-    block = amounts.chunk(pieces[at].block, block_size)
-    pieces[at].offers &= masks.bitmask_x64(k => (low <= block[k]) & (block[k] <= high))
+    block = amounts.chunk(pieces.places()[at].block(), block_size)
+    pieces.offers()[at] &= masks.bitmask_x64(k => (low <= block[k]) & (block[k] <= high))
   }
 }

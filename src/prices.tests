@@ -1,3 +1,5 @@
+import ./lanes { Lane }
+
 // The amounts on each side of where a wider number is needed.
 const edges: List<Price> = [0, 5, 0xffff, 0x1_0000, 0xffff_ffff, 0x1_0000_0000, Int.max_value()]
 
@@ -19,13 +21,12 @@ test "a range keeps just the offers that are in it" {
   prices = prices_of(given)
   for low in edges {
     for high in edges {
-      var pieces = List.filled_by(given.size, k => {
-        Piece { offers: u64(1) << ((61 + k) % 64), block: u32((61 + k) / 64) }
-      })
-
+      var pieces = Pieces.new()
+      pieces.cut(List<Lane>.filled_by(given.size, k => k), k => (u32(61 + k), u32(62 + k)))
       positions = List.filled_by(given.size, k => u32(k))
       prices.keep_in(PriceRange { min: low, max: high }, positions, edit pieces)
-      expect pieces.map(piece => piece.offers != 0) == given.map(price => low <= price <= high)
+      expect pieces.places().map(place => given[place.lane()])
+        == given.filter(price => low <= price <= high)
     }
   }
 }

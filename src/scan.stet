@@ -2,12 +2,12 @@
 // hotels for every filter.
 
 import cpu/simd512
-import ./catalog { Filter }
 import ./columns { SeatsBySlot }
+import ./counts { Tally }
 import ./demands { Demands }
-import ./lanes { Lane, Lanes, lane_count }
+import ./lanes { Lane, LaneList, Lanes, lane_count }
 import ./marks { Marks, Tester }
-import ./pieces { Piece, batch_size }
+import ./pieces { Pieces, batch_size }
 
 // A thread uses one of these for shard after shard.
 pub type Scan {
@@ -15,7 +15,7 @@ pub type Scan {
   cheapest: [u32; lane_count] = [0; lane_count],   // For each of those, the first such offer.
   marks: Marks,
   marked_groups: List<Size> = [],  // The groups whose counts need the offers to be marked.
-  marked_lanes: List<Lane> = [],
+  marked_lanes: LaneList = LaneList.new(),
   seats: SeatsBySlot = [0; 256],
 }
 
@@ -23,28 +23,24 @@ pub fn Scan.new(demands: Demands) -> Scan { Scan { marks: Marks.new(demands) } }
 
 pub inline fn Scan.cheapest_offer(self, lane: Lane) -> Size { @cheapest[lane] }
 
-// Scans the hotels in a tester's outlook. It calls `add` with filters and numbers of hotels, which
-// add up to each filter's count. If choosing a filter would widen the search, that covers only the
-// hotels that it would add.
-pub simd fn Scan.run(edit self, tester: Tester, add: fn(Filter, Int)) {
+// Scans the hotels in a tester's outlook, and adds them to a tally.
+pub simd fn Scan.run(edit self, tester: Tester, edit tally: Tally) {
   simd512.enable()
   outlook = tester.outlook
   marked = @choose_what_to_mark(tester)
   @qualifying = Lanes.empty()
-  @marked_lanes.clear()
-  marked.each(lane => @marked_lanes.push(lane))
-  for first in 0..@marked_lanes.size by batch_size {
-    @marks.note(tester, @marked_lanes[first..].first_items(batch_size))
-    @count_marked(tester, add)
+  if not marked.is_empty() { @marked_lanes.set(marked) }
+  for first in 0..marked.count() by batch_size {
+    @marks.note(tester, @marked_lanes.all()[first..].first_items(batch_size))
+    @count_marked(tester, edit tally)
   }
 
   unmarked = outlook.bound(none).hotels.within(outlook.eligible).without(marked)
-  found =
-    @marks.find_first(tester, unmarked, none, :all, pieces => note_cheapest(pieces, edit @cheapest))
-  @qualifying = @qualifying.union(found)
+  @qualifying = @qualifying.union(@find_cheapest(tester, unmarked))
+  tally.total += @qualifying.count()
 
-  @count_summaries(tester, add)
-  @count_hotel_filters(tester, add)
+  @count_summaries(tester, edit tally)
+  @count_hotel_filters(tester, edit tally)
 }
 
 // Lists the groups that the summaries can't count, and returns the hotels that may count for them.
@@ -63,13 +59,13 @@ inline fn Scan.choose_what_to_mark(edit self, tester: Tester) -> Lanes {
 }
 
 // Takes the results and the counts from a batch's marks.
-inline fn Scan.count_marked(edit self, tester: Tester, add: fn(Filter, Int)) {
+inline fn Scan.count_marked(edit self, tester: Tester, edit tally: Tally) {
   var qualifying: u64 = 0
   @marks.select(none)
-  note_cheapest(@marks.selected.all(), edit @cheapest)
-  for piece in @marks.selected.all() {
-    @qualifying.add(piece.lane)
-    qualifying |= piece.seat_bit()
+  note_cheapest(@marks.selected, edit @cheapest)
+  for place in @marks.selected.places() {
+    @qualifying.add(place.lane())
+    qualifying |= place.seat_bit()
   }
 
   var last_waived: Size? = none
@@ -81,20 +77,40 @@ inline fn Scan.count_marked(edit self, tester: Tester, add: fn(Filter, Int)) {
     counted = if tester.demands.widens(group) { ~qualifying } else { u64.max_value() }
     for filters in tester.shard.sections[group].on_offers {
       column = filters.column
-      column.find_hotels(@marks.selected.all(), edit @seats)
-      for slot in 0..column.size {
-        add(column.first + u32(slot), (@seats[slot] & counted).count_ones())
+      column.find_hotels(@marks.selected, edit @seats)
+      for slot, edit count in tally.by_filter[column.first..column.first + column.size] {
+        count += (@seats[slot] & counted).count_ones()
       }
     }
   }
 }
 
-// A hotel's pieces are in order, so going backward leaves its first offer.
-inline fn note_cheapest(pieces: [Piece], edit cheapest: [u32; lane_count]) {
-  for piece in reverse pieces { cheapest[piece.lane] = u32(piece.first_offer()) }
+// Returns those of the hotels that qualify.
+inline fn Scan.find_cheapest(edit self, tester: Tester, hotels: Lanes) -> Lanes {
+  if hotels.is_empty() or tester.outlook.tests_prices or not tester.outlook.tests.is_empty() {
+    return @marks.find_first(
+      tester,
+      hotels,
+      none,
+      :all,
+      found => note_cheapest(found, edit @cheapest),
+    )
+  }
+
+  lanes = tester.shard.hotels.size
+  @cheapest[..lanes].copy_from(tester.shard.starts[..lanes])
+  hotels
 }
 
-inline fn Scan.count_summaries(self, tester: Tester, add: fn(Filter, Int)) {
+// A hotel's pieces are in order, so going backward leaves its first offer.
+inline fn note_cheapest(pieces: Pieces, edit cheapest: [u32; lane_count]) {
+  offers = pieces.offers()
+  for at, place in reverse pieces.places() {
+    cheapest[place.lane()] = u32(place.first_of(offers[at]))
+  }
+}
+
+inline fn Scan.count_summaries(self, tester: Tester, edit tally: Tally) {
   if tester.outlook.eligible.is_empty() { return }
   for group, section in tester.shard.sections {
     if section.on_offers.is_empty() or @marked_groups.has(group) { continue }
@@ -107,14 +123,14 @@ inline fn Scan.count_summaries(self, tester: Tester, add: fn(Filter, Int)) {
         tester.shard,
         tester.demands,
         (slot, hotels) => {
-          add(filters.column.first + u32(slot), hotels.within(among).count())
+          tally.by_filter[filters.column.first + slot] += hotels.within(among).count()
         },
       )
     }
   }
 }
 
-inline fn Scan.count_hotel_filters(edit self, tester: Tester, add: fn(Filter, Int)) {
+inline fn Scan.count_hotel_filters(edit self, tester: Tester, edit tally: Tally) {
   outlook = tester.outlook
 
   // These would qualify, but for the one condition that the hotel itself fails.
@@ -132,7 +148,9 @@ inline fn Scan.count_hotel_filters(edit self, tester: Tester, add: fn(Filter, In
       )
     }
 
-    section.on_hotels.count(@to_count(hotels, tester.demands, group), add)
+    section.on_hotels.count(@to_count(hotels, tester.demands, group), (filter, count) => {
+      tally.by_filter[filter] += count
+    })
   }
 }
 
@@ -145,10 +163,6 @@ inline fn Scan.to_count(self, hotels: Lanes, demands: Demands, group: Size) -> L
 simd fn Scan.with_passing_offer(edit self, tester: Tester, among: Lanes, waived: Size?) -> Lanes {
   simd512.enable()
   bound = tester.outlook.bound(waived)
-  hotels = bound.hotels.within(among)
-  if bound.is_exact {
-    hotels
-  } else {
-    @marks.find_first(tester, hotels, waived, :any, _ => {})
-  }
+  doubtful = bound.hotels.within(among).without(bound.sure)
+  @marks.find_first(tester, doubtful, waived, :any, _ => {}).union(bound.sure.within(among))
 }

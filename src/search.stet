@@ -113,14 +113,13 @@ pub fn Search.scan(self, thread: Int) -> Findings {
     shard = @index.shards[number]
     if outlook.survey(shard, @demands, shard.whole) {
       tester = Tester { shard, demands: @demands, outlook }
-      pass.run(tester, (filter, count) => { tally.by_filter[filter] += count })
-      tally.total += pass.qualifying.count()
+      pass.run(tester, edit tally)
       @nominate(shard, pass, edit shortlist)
     }
 
     shard.split.each(lane => {
       if outlook.survey(shard, @demands, Lanes.only(lane)) {
-        parts.push(part_in(lane, Tester { shard, demands: @demands, outlook }, edit pass))
+        parts.push(@part_in(lane, Tester { shard, demands: @demands, outlook }, edit pass))
       }
     })
   }
@@ -150,12 +149,10 @@ fn Search.nominate(self, shard: Shard, pass: Scan, edit shortlist: Shortlist) {
 }
 
 // Reports on a lane of a split hotel, which has to be the only one in the tester's outlook.
-fn part_in(lane: Lane, tester: Tester, edit pass: Scan) -> Part {
-  var part = Part { hotel: tester.shard.hotels[lane].id }
-  pass.run(tester, (filter, count) => {
-    if count > 0 { part.filters.push(filter) }
-  })
-
+fn Search.part_in(self, lane: Lane, tester: Tester, edit pass: Scan) -> Part {
+  var tally = Tally.new(@index.catalog.size())
+  pass.run(tester, edit tally)
+  var part = Part { hotel: tester.shard.hotels[lane].id, filters: tally.subtotal().filters() }
   if pass.qualifying.has(lane) {
     part.cheapest = hit_at(tester.shard, lane, pass.cheapest_offer(lane))
   }

@@ -47,6 +47,6 @@ test "a filter that's on both hotels and offers is kept only with the offers" {
   expect shard.sections[1].on_hotels.is_empty()
 
   var offers = [u64(0)]
-  shard.sections[1].on_offers[0].column.find_offers(0, [pieces.Piece {}], edit offers)
+  shard.sections[1].on_offers[0].column.find_offers(0, [pieces.Place.new(0, 0, 0)], edit offers)
   expect offers == [0b110]
 }

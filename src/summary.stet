@@ -6,7 +6,7 @@
 
 import cpu/simd512
 import ./columns { Column, SeatsBySlot }
-import ./lanes { Lanes }
+import ./lanes { Lane, Lanes }
 import ./pieces { Pieces, batch_size }
 
 pub type Summary { slots: Size, hotels: List<Lanes> }
@@ -26,19 +26,18 @@ pub simd fn summarize(columns: [Column], pivots: [Size], starts: [u32]) -> List<
 
   var pieces = Pieces.new(), selected = Pieces.new(), passed = List<u64>()
   for word in 0..(starts.size - 1).ceil_div(batch_size) {
-    pieces.clear()
-    for lane in word * batch_size..min((word + 1) * batch_size, starts.size - 1) {
-      pieces.add(lane, lane % batch_size, starts[lane], starts[lane + 1])
-    }
+    first = word * batch_size
+    batch = List<Lane>.filled_by(min(batch_size, starts.size - 1 - first), seat => first + seat)
+    pieces.cut(batch, lane => (starts[lane], starts[lane + 1]))
 
     var layer = all_offers
     record(columns, pieces, layer, word, edit summaries)
     for at in pivots {
       for slot in 0..columns[at].size {
         passed.clear()
-        passed.grow_to(pieces.all().size, 0)
-        columns[at].find_offers(slot, pieces.all(), edit passed)
-        selected.select(pieces.all(), k => pieces.all()[k].offers & passed[k])
+        passed.grow_to(pieces.size, 0)
+        columns[at].find_offers(slot, pieces.places(), edit passed)
+        selected.select(pieces, k => passed[k])
         layer += 1
         record(columns, selected, layer, word, edit summaries)
       }
@@ -58,7 +57,7 @@ inline fn record(
 ) {
   var found: SeatsBySlot = [0; 256]
   for at, column in columns {
-    column.find_hotels(pieces.all(), edit found)
+    column.find_hotels(pieces, edit found)
     for slot, edit hotels in summaries[at].hotels.chunk(layer, column.size) {
       hotels.words[word] = found[slot]
     }
