@@ -11,7 +11,7 @@ pub data Limits { page_size: Count, chain_limit: Count }
 pub fn Limits.fill_page(self, ranked: [Candidate]) -> List<Candidate> {
   claim result.size <= @page_size
   claim every chain: Int {
-    result.count(shown => shown.hit.hotel.chain == chain) <= @chain_limit
+    result.count(shown => shown.hotel.chain == chain) <= @chain_limit
   }
 
   // The limits never hold back the best candidate, so paging can't stall.
@@ -21,13 +21,11 @@ pub fn Limits.fill_page(self, ranked: [Candidate]) -> List<Candidate> {
   for at, candidate in ranked {
     invariant page.first() == ranked[..at].first()
     invariant every chain: Int {
-      page.count(shown => shown.hit.hotel.chain == chain)
-        == (taken.get(chain) else 0)
-        <= @chain_limit
+      page.count(shown => shown.hotel.chain == chain) == (taken.get(chain) else 0) <= @chain_limit
     }
 
     if page.size == @page_size { break }
-    if candidate.hit.hotel.chain is some(chain) {
+    if candidate.hotel.chain is some(chain) {
       if (taken.get(chain) else 0) == @chain_limit { continue }
       taken.increment(chain)
     }
@@ -42,7 +40,7 @@ pub fn Limits.fill_page(self, ranked: [Candidate]) -> List<Candidate> {
 pub fn Limits.full_chains(self, page: [Candidate]) -> Map<Int, Rank> {
   var full = Map<Int, Rank>(), taken = Map<Int, Int>()
   for candidate in page {
-    chain = candidate.hit.hotel.chain else continue
+    chain = candidate.hotel.chain else continue
     taken.increment(chain)
     if taken.get(chain) == @chain_limit { full[chain] = candidate.rank }
   }

@@ -1,4 +1,4 @@
-import ./ranking { Hit }
+import ./ranking { Address }
 import ./shard { Hotel }
 
 const one_each = Limits { page_size: 3, chain_limit: 1 }
@@ -6,7 +6,11 @@ const one_each = Limits { page_size: 3, chain_limit: 1 }
 fn rank(key: Int) -> Rank { Rank { key, hotel: key } }
 
 fn candidate(key: Int, chain: Int?) -> Candidate {
-  Candidate { rank: rank(key), hit: Hit { hotel: Hotel { id: key, chain }, offer: 0, price: 0 } }
+  Candidate {
+    rank: rank(key),
+    hotel: Hotel { id: key, chain },
+    address: Address { shard: 0, offer: 0, lane: 0 },
+  }
 }
 
 fn first_page() -> Progress {

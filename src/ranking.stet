@@ -1,7 +1,8 @@
 // Defines the order of results. No two hotels ever tie, so it can't depend on who found them first.
 
+import ./lanes { Lane }
 import ./prices { Price }
-import ./shard { Hotel }
+import ./shard { Hotel, Shard }
 
 // An order by price uses the price that each hotel shows, which is its cheapest qualifying offer's.
 pub type Order = best_score | lowest_price | highest_price
@@ -16,15 +17,19 @@ pub inline fn Rank.is_before(self, other: Rank) -> Bool {
   @key < other.key or (@key == other.key and @hotel < other.hotel)
 }
 
-pub inline fn rank_of(hotel: Hotel, price: Price, order: Order) -> Rank {
-  key = match order {
-    :best_score => -1 - hotel.score  // Plain negation would overflow on the lowest Int.
-    :lowest_price => price
-    :highest_price => -price
+// Returns the key of a hotel that shows this offer. It reads only what the order needs.
+pub inline fn key_of(shard: Shard, lane: Lane, offer: Size, order: Order) -> Int {
+  match order {
+    :best_score => -1 - shard.scores[lane]  // Plain negation would overflow on the lowest Int.
+    :lowest_price => shard.price(lane, offer)
+    :highest_price => -shard.price(lane, offer)
   }
-
-  Rank { key, hotel: hotel.id }
 }
 
-// A hit that may get onto the page.
-pub data Candidate { rank: Rank, hit: Hit }
+// Where an offer is in the index. Of one hotel's offers, a cheaper one has an earlier address.
+pub data Address { shard: Size, offer: u32, lane: u16 }
+
+pub Address is Ordered
+
+// A hotel that may get onto the page, and the offer that it would show.
+pub data Candidate { rank: Rank, hotel: Hotel, address: Address }

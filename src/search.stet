@@ -8,7 +8,7 @@ import ./cursor { Cursor }
 import ./demands { Demands }
 import ./fingerprint { Fingerprint }
 import ./index { Index }
-import ./lanes { Lane, Lanes }
+import ./lanes { Lane, LaneList, Lanes }
 import ./limits { Count, Limits }
 import ./marks { Tester }
 import ./outlook { Outlook }
@@ -16,9 +16,8 @@ import ./parts { Part, each_whole }
 import ./prices { PriceRange }
 import ./problem { Problem }
 import ./progress { after_page }
-import ./ranking { Candidate, Hit, Order, Rank, rank_of }
+import ./ranking { Address, Candidate, Hit, Order, Rank, key_of }
 import ./scan { Scan }
-import ./shard { Shard }
 import ./shortlist { Shortlist }
 
 pub data Query {
@@ -96,7 +95,12 @@ inline fn Search.was_shown(self, rank: Rank, chain: Int?) -> Bool {
   @cursor is some(start) and start.progress.has_shown(rank, chain)
 }
 
-fn Search.thread_count(self) -> Size { min(@query.threads, @index.shards.size) }
+// Each thread has a tally and a shortlist to set up and merge, so more than eight are only worth
+// having if each gets several shards.
+fn Search.thread_count(self) -> Size {
+  shards = @index.shards.size
+  min(@query.threads, max(min(shards, 8), shards / 24 * 4))
+}
 
 // Returns the numbers to call `scan` with.
 pub fn Search.threads(self) -> List<Int> { List.filled_by(@thread_count(), thread => thread) }
@@ -106,7 +110,7 @@ pub fn Search.scan(self, thread: Int) -> Findings {
   require 0 <= thread < @thread_count()
 
   var outlook = Outlook.new(@demands), pass = Scan.new(@demands)
-  var tally = Tally.new(@index.catalog.size())
+  var tally = Tally.new(@index.catalog.size()), lanes = LaneList.new()
   var shortlist = Shortlist.new(@query.limits()), parts = List<Part>()
 
   for number in @share_of(thread) {
@@ -114,12 +118,12 @@ pub fn Search.scan(self, thread: Int) -> Findings {
     if outlook.survey(shard, @demands, shard.whole) {
       tester = Tester { shard, demands: @demands, outlook }
       pass.run(tester, edit tally)
-      @nominate(shard, pass, edit shortlist)
+      @nominate(number, pass, edit lanes, edit shortlist)
     }
 
     shard.split.each(lane => {
       if outlook.survey(shard, @demands, Lanes.only(lane)) {
-        parts.push(@part_in(lane, Tester { shard, demands: @demands, outlook }, edit pass))
+        parts.push(@part_in(number, lane, Tester { shard, demands: @demands, outlook }, edit pass))
       }
     })
   }
@@ -138,33 +142,57 @@ fn Search.share_of(self, thread: Size) -> List<Size> {
   numbers
 }
 
-fn Search.nominate(self, shard: Shard, pass: Scan, edit shortlist: Shortlist) {
-  pass.qualifying.each(lane => {
-    (hotel, offer) = (shard.hotels[lane], pass.cheapest_offer(lane))
-    rank = rank_of(hotel, shard.prices.get(offer), @query.order)
-    if shortlist.has_room_for(rank, hotel.chain) and not @was_shown(rank, hotel.chain) {
-      shortlist.add(Candidate { rank, hit: hit_at(shard, lane, offer) })
+// Offers the shortlist the hotels that a pass found in a shard. `lanes` is scratch space.
+simd fn Search.nominate(
+  self,
+  number: Size,
+  pass: Scan,
+  edit lanes: LaneList,
+  edit shortlist: Shortlist,
+) {
+  if pass.qualifying.is_empty() { return }
+  (shard, order, highest) = (@index.shards[number], @query.order, shortlist.highest_key())
+  lanes.set(pass.qualifying)
+  if order is :lowest_price { lanes.retain(lane => shard.lowest_prices[lane] <= highest) }
+  lanes.retain(lane => key_of(shard, lane, pass.cheapest_offer(lane), order) <= highest)
+
+  for lane in lanes.all() { shard.hotels.prefetch(lane) }
+  for lane in lanes.all() {
+    candidate = @candidate_at(cheapest_in(number, lane, pass))
+    (rank, chain) = (candidate.rank, candidate.hotel.chain)
+    if shortlist.has_room_for(rank, chain) and not @was_shown(rank, chain) {
+      shortlist.add(candidate)
     }
-  })
+  }
 }
 
 // Reports on a lane of a split hotel, which has to be the only one in the tester's outlook.
-fn Search.part_in(self, lane: Lane, tester: Tester, edit pass: Scan) -> Part {
+fn Search.part_in(self, number: Size, lane: Lane, tester: Tester, edit pass: Scan) -> Part {
   var tally = Tally.new(@index.catalog.size())
   pass.run(tester, edit tally)
   var part = Part { hotel: tester.shard.hotels[lane].id, filters: tally.subtotal().filters() }
-  if pass.qualifying.has(lane) {
-    part.cheapest = hit_at(tester.shard, lane, pass.cheapest_offer(lane))
-  }
+  if pass.qualifying.has(lane) { part.cheapest = cheapest_in(number, lane, pass) }
 
   part
 }
 
-fn hit_at(shard: Shard, lane: Lane, offer: Size) -> Hit {
+inline fn cheapest_in(shard: Size, lane: Lane, pass: Scan) -> Address {
+  Address { shard, offer: u32(pass.cheapest_offer(lane)), lane: u16(lane) }
+}
+
+inline fn Search.candidate_at(self, address: Address) -> Candidate {
+  shard = @index.shards[address.shard]
+  hotel = shard.hotels[address.lane]
+  key = key_of(shard, address.lane, address.offer, @query.order)
+  Candidate { rank: Rank { key, hotel: hotel.id }, hotel, address }
+}
+
+inline fn Search.hit_of(self, candidate: Candidate) -> Hit {
+  Address { shard, offer, lane } = candidate.address
   Hit {
-    hotel: shard.hotels[lane],
-    offer: shard.offer_id(lane, offer),
-    price: shard.prices.get(offer),
+    hotel: candidate.hotel,
+    offer: @index.shards[shard].offer_id(lane, offer),
+    price: @index.shards[shard].prices.get(offer),
   }
 }
 
@@ -184,15 +212,15 @@ pub fn Search.merge(self, findings: [Findings]) -> Page {
 
   each_whole(parts, @index.catalog.size(), (cheapest, filters) => {
     tally.add_joined(cheapest is not none, filters, @demands)
-    if cheapest is some(hit) {
-      rank = rank_of(hit.hotel, hit.price, @query.order)
-      if not @was_shown(rank, hit.hotel.chain) { shortlist.add(Candidate { rank, hit }) }
+    if cheapest is some(address) {
+      candidate = @candidate_at(address)
+      if not @was_shown(candidate.rank, candidate.hotel.chain) { shortlist.add(candidate) }
     }
   })
 
   shown = shortlist.page()
   Page {
-    hits: shown.map(candidate => candidate.hit),
+    hits: shown.map(candidate => @hit_of(candidate)),
     total: tally.total,
     next: @cursor_after(shown, tally.total)?.encode(@fingerprint),
     counts: tally.counts(@demands),

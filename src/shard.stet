@@ -15,7 +15,7 @@ import ./lanes { Lane, Lanes }
 import ./loose { LooseOffer }
 import ./offer_ids { OfferIds }
 import ./pieces { block_size }
-import ./prices { Prices }
+import ./prices { Price, Prices }
 import ./summary { Layer, Summary, all_offers, summarize }
 
 // A hotel with no chain is independent. A higher score is better.
@@ -30,6 +30,10 @@ pub type Shard {
   pub readonly prices: Prices,
   pub readonly bands: Bands = Bands.new(),
   offer_ids: OfferIds = OfferIds.new(),
+
+  // These repeat what ranks each lane, so that most hotels are turned away by reading little.
+  pub readonly scores: List<Int> = [],
+  pub readonly lowest_prices: List<Price> = [],
 }
 
 // What a shard has of one group's filters. No filter is both on its hotels and on its offers.
@@ -49,6 +53,10 @@ pub inline fn Section.each_on_offers(
       if found.column.slot_of(filter) is some(slot) { visit(found, slot) }
     }
   }
+}
+
+pub inline fn Shard.price(self, lane: Lane, offer: Size) -> Price {
+  if offer == @starts[lane] { @lowest_prices[lane] } else { @prices.get(offer) }
 }
 
 pub fn Shard.offer_id(self, lane: Lane, offer: Size) -> Int {
@@ -84,6 +92,8 @@ pub fn ShardWriter.new(catalog: Catalog, offer_count: Size) -> ShardWriter {
 pub fn ShardWriter.add(edit self, strip: Strip) {
   lane = @shard.hotels.size
   @shard.hotels.push(strip.hotel)
+  @shard.scores.push(strip.hotel.score)
+  @shard.lowest_prices.push(strip.offers[0].price)
   if strip.is_split { @shard.split.add(lane) } else { @shard.whole.add(lane) }
   for filter in strip.hotel_filters {
     @hotel_filters.get_or_insert(filter, Lanes.empty()).add(lane)

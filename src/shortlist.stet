@@ -18,6 +18,9 @@ pub type Shortlist {
 
 pub fn Shortlist.new(limits: Limits) -> Shortlist { Shortlist { limits } }
 
+// No hotel with a higher key than this can get onto the page.
+pub inline fn Shortlist.highest_key(self) -> Int { @bar?.key else Int.max_value() }
+
 // Returns false if a hotel with this rank can't get onto the page, whatever is added later.
 pub inline fn Shortlist.has_room_for(self, rank: Rank, chain: Int?) -> Bool {
   if @bar is some(bar) and bar.is_before(rank) { return false }
