@@ -49,8 +49,10 @@ pub fn Catalog.new(groups: [Group]) -> Catalog fails Problem {
 
 pub fn Catalog.size(self) -> Size { @names.size() }
 
+pub inline fn Catalog.find(self, name: Str) -> Filter? { @names.find(name) }
+
 pub inline fn Catalog.filter(self, name: Str) -> Filter fails Problem {
-  @names.find(name) else fail :unknown_filter(name)
+  @find(name) else fail :unknown_filter(name)
 }
 
 pub fn Catalog.group_count(self) -> Size { @groups.size }

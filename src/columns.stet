@@ -94,20 +94,30 @@ pub inline fn ColumnWriter.has_column(self, filter: Filter) -> Bool {
   @positions[filter] != no_column
 }
 
-pub inline fn ColumnWriter.add(edit self, offer: Size, filter: Filter) {
-  while not @try_add(offer, filter) { @make_room(filter) }
+// Gives a filter to some of the offers in a block.
+pub inline fn ColumnWriter.add(edit self, block: Size, offers: u64, filter: Filter) {
+  while not @try_add(block, offers, filter) { @make_room(filter) }
 }
 
-// Returns false if the filter has no column, or another has taken the offer's one code there.
-inline fn ColumnWriter.try_add(edit self, offer: Size, filter: Filter) -> Bool {
+pub fn ColumnWriter.add_one(edit self, offer: Size, filter: Filter) {
+  @add(offer / block_size, u64(1) << (offer % block_size), filter)
+}
+
+// Returns false if the filter has no column, or another has taken an offer's one code there.
+inline fn ColumnWriter.try_add(edit self, block: Size, offers: u64, filter: Filter) -> Bool {
   edit column = @columns.get(@positions[filter]) else return false
-  slot = filter - column.first
+  slot = u8(filter - column.first)
   match edit column.cells {
-    :flags(blocks) => blocks[offer / block_size][slot] |= u64(1) << (offer % block_size)
+    :flags(blocks) => blocks[block][slot] |= offers
     :codes(blocks) => {
-      edit code = blocks[offer / block_size][offer % block_size]
-      if code != no_code { return code == slot }
-      code = u8(slot)
+      edit codes = blocks[block]
+      var left = offers
+      while left != 0 {
+        edit code = codes[masks.first_set_bit(left)]
+        if code != no_code and code != slot { return false }
+        code = slot
+        left = masks.clear_first_set_bit(left)
+      }
     }
   }
 
@@ -153,9 +163,10 @@ fn ColumnWriter.change_to_flags(edit self, position: Size) {
   for slot in 0..coded.size by flags_per_column { @open_flags(coded.first + u32(slot)) }
 
   :codes(blocks) = coded.cells else panic("flags always have room")
-  for offer in 0..blocks.size * block_size {
-    code = blocks[offer / block_size][offer % block_size]
-    if code != no_code { _ = @try_add(offer, coded.first + code) }
+  for block, codes in blocks {
+    for k, code in codes {
+      if code != no_code { _ = @try_add(block, u64(1) << k, coded.first + code) }
+    }
   }
 }
 

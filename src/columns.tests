@@ -14,7 +14,7 @@ data Cell { offer: Int where 0 <= it < 100, filter: Filter where it < 306 }
 fn columns_of(cells: [Cell]) -> List<Column> {
   catalog = sample()
   var writer = ColumnWriter.new(catalog, 2)
-  for cell in cells { writer.add(cell.offer, cell.filter) }
+  for cell in cells { writer.add_one(cell.offer, cell.filter) }
   writer.finish()
 }
 

@@ -14,9 +14,9 @@ pub fn Fingerprint.add(edit self, number: Int) {
 // Adds some numbers in a way that ignores their order.
 pub fn Fingerprint.add_unordered<T>(edit self, items: [T], number_of: fn(T) -> u64) {
   var sum: u64 = 0
-  for item in items {
-    sum = sum +% splitmix.mix(number_of(item) +% splitmix.increment)
-  }
-
+  for item in items { sum = sum +% share_of(number_of(item)) }
   @add(Int.wrap(sum))
 }
+
+// Numbers in no order count as the sum of their shares.
+pub inline fn share_of(number: u64) -> u64 { splitmix.mix(number +% splitmix.increment) }

@@ -61,7 +61,7 @@ inline fn Builder.position_of(self, hotel: Int) -> Size fails Problem {
 fn Builder.add_longhand(edit self, position: Size, offer: Offer, filters: [Text]) fails Problem {
   hint.no_inline()
   numbers = filters.map(name => @draft.catalog.filter(name))
-  for filter in numbers { @draft.shorthand.learn(filter) }
+  for at, name in filters { @draft.shorthand.learn(name, numbers[at]) }
   edit owner = @draft.hotels[position]
   @draft.journals[owner.journal()].add_longhand(edit owner.trail, offer.id, offer.price, numbers)
 }

@@ -12,7 +12,7 @@ import hint
 import ./catalog { Filter }
 import ./loose { LooseOffer, LooseOffers }
 import ./prices { Price }
-import ./shorthand { Brief, Shorthand }
+import ./shorthand { count_codes }
 
 // The pages are separate lists, so that none is copied as the journal grows.
 pub type Journal {
@@ -45,10 +45,10 @@ pub fn Journal.new() -> Journal { Journal {} }
 
 pub fn Trail.new() -> Trail { Trail {} }
 
-pub inline fn Journal.add(edit self, edit trail: Trail, id: Int, price: Price, filters: Brief) {
-  at = @begin_offer(edit trail, id, price, u8(1 + filters.count), room_for_offer)
-  @page.store_le64(at, filters.codes)
-  @used = at + filters.count
+pub inline fn Journal.add(edit self, edit trail: Trail, id: Int, price: Price, codes: u64) {
+  at = @begin_offer(edit trail, id, price, u8(1 + count_codes(codes)), room_for_offer)
+  @page.store_le64(at, codes)
+  @used = at + count_codes(codes)
 }
 
 pub fn Journal.add_longhand(
@@ -103,9 +103,9 @@ fn Journal.start_run(edit self, edit trail: Trail, room: Size) {
 }
 
 // Sets `loose` to a hotel's offers, in the order that they were added.
-pub fn Journal.read(self, trail: Trail, shorthand: Shorthand, edit loose: LooseOffers) {
+pub fn Journal.read(self, trail: Trail, edit loose: LooseOffers) {
   loose.offers.clear()
-  loose.filters.clear()
+  loose.longhand.clear()
   var runs = List<[u8]>(), run = trail.latest_run
   while run != nowhere {
     page = if run.page < @full_pages.size { @full_pages[run.page][..] } else { @page[..] }
@@ -113,10 +113,10 @@ pub fn Journal.read(self, trail: Trail, shorthand: Shorthand, edit loose: LooseO
     run = Place { page: page.load_le32(run.at), at: page.load_le32(run.at + 4) }
   }
 
-  for bytes in reverse runs { read_run(bytes, shorthand, edit loose) }
+  for bytes in reverse runs { read_run(bytes, edit loose) }
 }
 
-inline fn read_run(bytes: [u8], shorthand: Shorthand, edit loose: LooseOffers) {
+inline fn read_run(bytes: [u8], edit loose: LooseOffers) {
   var at: Size = 0, next_id = 0
   while bytes[at] != 0 {
     offer = bytes[at..at + room_for_offer]
@@ -127,25 +127,30 @@ inline fn read_run(bytes: [u8], shorthand: Shorthand, edit loose: LooseOffers) {
     price = Int(offer.load_le64(price_at) & mask_of[price_width])
     (at, next_id) = (at + filters_at, id +% 1)
 
-    filters_start = loose.filters.size
-    if form == longhand {
-      while bytes.load_le32(at) != no_filter {
-        loose.filters.push(bytes.load_le32(at))
-        at += 4
-      }
+    if form != longhand {
+      count = Int(form - 1)
+      loose.offers.push(LooseOffer {
+        id,
+        price,
+        codes: offer.load_le64(filters_at) & low_bytes[count],
+      })
 
-      at += 4
-    } else {
-      shorthand.expand(
-        Brief { codes: offer.load_le64(filters_at), count: form - 1 },
-        edit loose.filters,
-      )
-      at += form - 1
+      at += count
+      continue
     }
 
-    loose.offers.push(LooseOffer { id, price, filters_start, filters_end: loose.filters.size })
+    longhand_start = loose.longhand.size
+    while bytes.load_le32(at) != no_filter {
+      loose.longhand.push(bytes.load_le32(at))
+      at += 4
+    }
+
+    at += 4
+    loose.offers.push(LooseOffer { id, price, longhand_start, longhand_end: loose.longhand.size })
   }
 }
+
+const low_bytes: List<u64> = List.filled_by(9, count => u64((i128(1) << (8 * count)) - 1))
 
 // A number takes 0, 2, 4 or 8 bytes.
 type Width = u8 where it < 4

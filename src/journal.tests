@@ -1,4 +1,5 @@
 import ./catalog { Catalog, Group }
+import ./shorthand { Shorthand, each_code }
 
 data Entry { hotel: Int where 0 <= it < 3, id: Int, price: Price, filters: List<u8> }
 
@@ -9,23 +10,24 @@ fn expect_read_back(entries: [Entry]) {
   var trails = List.filled(3, Trail.new())
   for entry in entries {
     edit trail = trails[entry.hotel]
-    if shorthand.abbreviate(entry.filters.map(k => "{k}"), catalog) is some(brief) {
-      journal.add(edit trail, entry.id, entry.price, brief)
+    if shorthand.abbreviate(entry.filters.map(k => "{k}"), catalog) is some(codes) {
+      journal.add(edit trail, entry.id, entry.price, codes)
     } else {
-      for filter in entry.filters { shorthand.learn(filter) }
+      for filter in entry.filters { shorthand.learn("{filter}", filter) }
       journal.add_longhand(edit trail, entry.id, entry.price, entry.filters.map(k => Filter(k)))
     }
   }
 
   var loose = LooseOffers {}
   for hotel, trail in trails {
-    journal.read(trail, shorthand, edit loose)
+    journal.read(trail, edit loose)
     found = loose.offers.map(offer => {
-      (
-        offer.id,
-        offer.price,
-        loose.filters[offer.filters_start..offer.filters_end].map(k => u8(k)).sorted(),
-      )
+      var filters = offer.filters_in(loose.longhand).map(k => u8(k))
+      each_code(offer.codes, code => {
+        if code != 0 { filters.push(u8(shorthand.filters[code])) }
+      })
+
+      (offer.id, offer.price, filters.sorted())
     })
 
     given = entries.filter(entry => entry.hotel == hotel)

@@ -4,10 +4,20 @@ import sorted/numbers
 import ./catalog { Filter }
 import ./prices { Price }
 
-// An offer's filters are a range of `filters`, which saves making millions of small lists.
-pub data LooseOffers { offers: List<LooseOffer> = [], filters: List<Filter> = [] }
+pub data LooseOffers { offers: List<LooseOffer> = [], longhand: List<Filter> = [] }
 
-pub data LooseOffer { id: Int, price: Price, filters_start: Size, filters_end: Size }
+// An offer's filters are the shorthand in `codes`, and a range of its hotel's `longhand`.
+pub data LooseOffer {
+  id: Int,
+  price: Price,
+  codes: u64 = 0,
+  longhand_start: Size = 0,
+  longhand_end: Size = 0,
+}
+
+pub inline fn LooseOffer.filters_in(self, longhand: [Filter]) -> [Filter] {
+  longhand[@longhand_start..@longhand_end]
+}
 
 // Puts the cheapest first, and those at the same price in the order of their ids.
 pub fn LooseOffers.sort(edit self) {

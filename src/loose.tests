@@ -2,12 +2,7 @@ test "offers are sorted by price and then id, whatever the prices' width" (
   given: List<(Price, Int)>,
 ) {
   shift = each(0, 20, 40, 61)
-  offers = given.map(((price, id)) => LooseOffer {
-    id,
-    price: price >> shift,
-    filters_start: 0,
-    filters_end: 0,
-  })
+  offers = given.map(((price, id)) => LooseOffer { id, price: price >> shift })
 
   var loose = LooseOffers { offers }
   loose.sort()

@@ -1,5 +1,4 @@
-// Numbers a set of names, and looks them up faster than a Map does. Indexing looks up
-// every filter of every offer, so this is much of its time.
+// Numbers a set of names, and looks them up faster than a Map does.
 
 import hint
 import splitmix
@@ -17,10 +16,12 @@ pub type Names {
 data Slot { key: Key, number: u32 }
 
 // Two names of up to `key_bytes` are equal if their keys are. A longer name's key is just a hash.
-data Key { front: u64, back: u64, size: Int }
+pub type Key { front: u64, back: u64, size: Int }
 
-const key_bytes = 16
-const vacant = Slot { key: Key { front: 0, back: 0, size: -1 }, number: 0 }
+pub const key_bytes = 16
+pub const no_key = Key { front: 0, back: 0, size: -1 }
+const vacant = Slot { key: no_key, number: 0 }
+const scrambler: u64 = 0xbf58_476d_1ce4_e5b9
 
 // Numbers the names by their positions. Of equal names, the first is the one that's found.
 pub fn Names.of(take texts: List<Text>) -> Names {
@@ -67,7 +68,7 @@ fn Names.place(edit self, bucket: [Slot]) -> Bool {
 pub fn Names.size(self) -> Size { @texts.size }
 
 pub inline fn Names.find(self, name: Str) -> u32? {
-  if 4 <= name.size <= key_bytes {
+  if name.size <= key_bytes {
     key = key_of(name)
     slot = @slots[@slot_of(key)]
     if slot.key == key { return slot.number }
@@ -90,22 +91,25 @@ inline fn Names.slot_of(self, key: Key) -> Size {
 }
 
 inline fn Key.hash(self) -> u64 {
-  (front, back) = (@front ^ splitmix.increment, @back ^ 0xbf58_476d_1ce4_e5b9)
+  (front, back) = (@front ^ splitmix.increment, @back ^ scrambler)
   (front *% back) ^ front.mul_high(back)
 }
 
-inline fn key_of(name: [u8]) -> Key {
+// This is quicker than `hash`, and weaker.
+pub inline fn Key.short_hash(self) -> u16 {
+  u16(((@front *% splitmix.increment) +% (@back *% scrambler)) >> 48)
+}
+
+// A short name's key is its first and its last few bytes, which may overlap.
+pub inline fn key_of(name: [u8]) -> Key {
   size = name.size
+  if 4 <= size <= 8 {
+    return Key { front: name.load_le32(0), back: name.load_le32(size - 4), size }
+  }
+
   if size < 4 { return Key { front: name.load_le64_padded(), back: 0, size } }
   if size > key_bytes { return long_key_of(name) }
-
-  // Four loads that may overlap cover any of these sizes, with no branch to mispredict.
-  step = size / 8 * 4
-  Key {
-    front: u64(name.load_le32(0)) | (u64(name.load_le32(step)) << 32),
-    back: u64(name.load_le32(size - 4)) | (u64(name.load_le32(size - 4 - step)) << 32),
-    size,
-  }
+  Key { front: name.load_le64(0), back: name.load_le64(size - 8), size }
 }
 
 inline fn long_key_of(name: [u8]) -> Key {

@@ -2,12 +2,12 @@
 
 import parallel
 import ./catalog { Catalog, Filter }
-import ./fingerprint { Fingerprint }
+import ./fingerprint { Fingerprint, share_of }
 import ./journal { Journal, Trail }
 import ./lanes { lane_count }
 import ./loose { LooseOffers }
 import ./shard { Hotel, Shard, ShardWriter, Strip }
-import ./shorthand { Shorthand }
+import ./shorthand { Shorthand, each_code }
 
 // The size of a shard. It affects speed and memory, and never an answer.
 pub data Layout {
@@ -53,7 +53,10 @@ pub fn Draft.pack(edit self, layout: Layout) -> Packed {
   var packed = Packed {}, portions = List<Portion>()
   for number, hotel in @hotels {
     count = hotel.trail.offer_count
-    if count == 0 { packed.fingerprints.push(hotel.fingerprint(LooseOffers {})) }
+    if count == 0 {
+      packed.fingerprints.push(hotel.fingerprint(LooseOffers {}, @shorthand))
+    }
+
     for skipped in 0..count by most {
       portions.push(Portion { hotel: number, skipped, count: min(most, count - skipped) })
     }
@@ -106,19 +109,19 @@ fn Draft.pack_wave(self, plans: [[Portion]]) -> List<Packed> {
 }
 
 fn Draft.pack_shard(self, plan: [Portion], split: Map<Size, LooseOffers>) -> Packed {
-  var writer = ShardWriter.new(@catalog, plan.sum(portion => portion.count))
+  var writer = ShardWriter.new(@catalog, @shorthand, plan.sum(portion => portion.count))
   var fingerprints = List<Fingerprint>(), whole = LooseOffers {}
   for portion in plan {
     hotel = @hotels[portion.hotel]
     is_split = @is_split(portion)
     if not is_split { whole = @offers_of(portion.hotel, whole) }
     loose = split.get(portion.hotel) else whole
-    if portion.skipped == 0 { fingerprints.push(hotel.fingerprint(loose)) }
+    if portion.skipped == 0 { fingerprints.push(hotel.fingerprint(loose, @shorthand)) }
     writer.add(Strip {
       hotel: hotel.hotel,
       hotel_filters: hotel.filters,
       offers: loose.offers[portion.skipped..portion.skipped + portion.count],
-      offer_filters: loose.filters,
+      longhand: loose.longhand,
       is_split,
     })
   }
@@ -133,13 +136,13 @@ fn Draft.is_split(self, portion: Portion) -> Bool {
 // Returns a hotel's offers, cheapest first, in the memory of some that are no longer needed.
 fn Draft.offers_of(self, number: Size, take spare: LooseOffers) -> LooseOffers {
   hotel = @hotels[number]
-  @journals[hotel.journal()].read(hotel.trail, @shorthand, edit spare)
+  @journals[hotel.journal()].read(hotel.trail, edit spare)
   spare.sort()
   spare
 }
 
 // Cursors depend on this, so a change to it would refuse all those that visitors hold.
-fn DraftHotel.fingerprint(self, sorted: LooseOffers) -> Fingerprint {
+fn DraftHotel.fingerprint(self, sorted: LooseOffers, shorthand: Shorthand) -> Fingerprint {
   var print = Fingerprint.new()
   print.add(@hotel.id)
   print.add(@hotel.score)
@@ -149,7 +152,11 @@ fn DraftHotel.fingerprint(self, sorted: LooseOffers) -> Fingerprint {
   for offer in sorted.offers {
     print.add(offer.id)
     print.add(offer.price)
-    print.add_unordered(sorted.filters[offer.filters_start..offer.filters_end], filter => filter)
+
+    var sum: u64 = 0
+    each_code(offer.codes, code => { sum = sum +% shorthand.shares[code] })
+    for filter in offer.filters_in(sorted.longhand) { sum = sum +% share_of(filter) }
+    print.add(Int.wrap(sum))
   }
 
   print

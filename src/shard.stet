@@ -7,6 +7,7 @@
 //     price         80  99  140  95  120  60
 //     "breakfast"   0   1   1    1   1    0
 
+import masks
 import ./bands { Bands }
 import ./catalog { Catalog, Filter }
 import ./columns { Column, ColumnWriter }
@@ -16,6 +17,7 @@ import ./loose { LooseOffer }
 import ./offer_ids { OfferIds }
 import ./pieces { block_size }
 import ./prices { Price, Prices }
+import ./shorthand { Shorthand, each_code }
 import ./summary { Layer, Summary, all_offers, summarize }
 
 // A hotel with no chain is independent. A higher score is better.
@@ -68,22 +70,26 @@ pub data Strip {
   hotel: Hotel,
   hotel_filters: [Filter],
   offers: [LooseOffer],
-  offer_filters: [Filter],
+  longhand: [Filter],
   is_split: Bool = false,  // The hotel has more offers, in other lanes.
 }
 
 // Makes a shard, a lane at a time.
 pub type ShardWriter {
   catalog: read Catalog,
+  shorthand: read Shorthand,
   shard: Shard,
   hotel_filters: Map<Filter, Lanes> = Map(),
   offer_filters: ColumnWriter,
+  // For each code, the offers in the unfinished block that have it.
+  by_code: [u64; 256] = [0; 256],
 }
 
-pub fn ShardWriter.new(catalog: Catalog, offer_count: Size) -> ShardWriter {
+pub fn ShardWriter.new(catalog: Catalog, shorthand: Shorthand, offer_count: Size) -> ShardWriter {
   blocks = offer_count.ceil_div(block_size)
   ShardWriter {
     catalog,
+    shorthand,
     shard: Shard { hotels: [], prices: Prices.new(blocks) },
     offer_filters: ColumnWriter.new(catalog, blocks),
   }
@@ -104,13 +110,27 @@ pub fn ShardWriter.add(edit self, strip: Strip) {
   @shard.prices.set(start, strip.offers.size, k => strip.offers[k].price)
   @shard.offer_ids.add_hotel(strip.offers.size, k => strip.offers[k].id)
   for k, offer in strip.offers {
-    for filter in strip.offer_filters[offer.filters_start..offer.filters_end] {
-      @offer_filters.add(start + k, filter)
+    number = start + k
+    each_code(offer.codes, code => { @by_code[code] |= u64(1) << (number % block_size) })
+    for filter in offer.filters_in(strip.longhand) { @offer_filters.add_one(number, filter) }
+    if number % block_size == block_size - 1 { @finish_block(number / block_size) }
+  }
+}
+
+simd fn ShardWriter.finish_block(edit self, block: Size) {
+  @by_code[0] = 0
+  for first in 0..256 by 64 {
+    var left = masks.bitmask_x64(k => @by_code[first + k] != 0)
+    while left != 0 {
+      code = first + masks.first_set_bit(left)
+      @offer_filters.add(block, replace(edit @by_code[code], 0), @shorthand.filters[code])
+      left = masks.clear_first_set_bit(left)
     }
   }
 }
 
 pub fn ShardWriter.finish(take self) -> Shard {
+  @finish_block(@shard.starts[@shard.hotels.size] / block_size)
   var shard = take @shard, offer_filters = take @offer_filters
   shard.offer_ids.shrink_to_fit()
   shard.bands = Bands.of(shard.prices, shard.starts)
@@ -125,7 +145,9 @@ pub fn ShardWriter.finish(take self) -> Shard {
     // A filter such as "breakfast" may be on some whole hotels, and on single offers of others.
     // It's kept only with the offers, so that a scan doesn't count a hotel for both.
     hotels.each(lane => {
-      for offer in shard.starts[lane]..shard.starts[lane + 1] { offer_filters.add(offer, filter) }
+      for offer in shard.starts[lane]..shard.starts[lane + 1] {
+        offer_filters.add_one(offer, filter)
+      }
     })
   }
 

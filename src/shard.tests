@@ -6,29 +6,30 @@ const breakfast: Filter = 1
 // The first hotel has a pool, and breakfast with its dearer offer. The second always has breakfast.
 fn sample() -> Shard {
   first_offers = [
-    LooseOffer { id: 10, price: 80, filters_start: 0, filters_end: 0 },
-    LooseOffer { id: 11, price: 99, filters_start: 0, filters_end: 1 },
+    LooseOffer { id: 10, price: 80 },
+    LooseOffer { id: 11, price: 99, longhand_end: 1 },
   ]
-  second_offers = [LooseOffer { id: 20, price: 95, filters_start: 0, filters_end: 0 }]
+  second_offers = [LooseOffer { id: 20, price: 95 }]
   (only_pool, only_breakfast) = ([pool], [breakfast])
   catalog = Catalog.new([
     Group { kind: :all_of, filters: ["pool"] },
     Group { kind: :all_of, filters: ["breakfast"] },
   ])
 
-  var writer = ShardWriter.new(catalog, 3)
+  shorthand = Shorthand.new(catalog)
+  var writer = ShardWriter.new(catalog, shorthand, 3)
   writer.add(Strip {
     hotel: Hotel { id: 1 },
     hotel_filters: only_pool,
     offers: first_offers,
-    offer_filters: only_breakfast,
+    longhand: only_breakfast,
   })
 
   writer.add(Strip {
     hotel: Hotel { id: 2 },
     hotel_filters: only_breakfast,
     offers: second_offers,
-    offer_filters: [],
+    longhand: [],
   })
 
   writer.finish()

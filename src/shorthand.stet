@@ -1,47 +1,69 @@
-// Gives a one-byte code to each of the first 256 filters that offers use.
+// Gives a one-byte code to each of the first 255 filters that offers use. Most offers' filters then
+// fit one u64, which has a code in each of its lowest bytes, and zeros above those.
 
+import hint
 import ./catalog { Catalog, Filter }
-import ./problem { Problem }
+import ./fingerprint { share_of }
+import ./names { Key, key_bytes, key_of, no_key }
 
-pub type Shorthand { codes: List<u16>, filters: [Filter; 256] = [0; 256], used: Size = 0 }
+pub type Shorthand {
+  pub readonly filters: [Filter; 256] = [0; 256],  // The filter that each code stands for.
+  pub readonly shares: [u64; 256] = [0; 256],      // That filter's share of a fingerprint.
+  keys: [Key; 256] = [no_key; 256],
+  used: u8 = 0,
 
-// No real code has this bit.
-const no_code: u16 = 256
-
-// The codes of an offer's filters, in the lowest `count` bytes.
-pub data Brief { codes: u64, count: Int where 0 <= it <= 8 }
+  // These have 0 where there's no code. The first is a shortcut, which is so large that few names
+  // lose their place in it to an earlier one.
+  by_hash: List<u8> where it.size == 1 << 16 = List.filled(1 << 16, 0),
+  by_filter: List<u8>,
+}
 
 pub fn Shorthand.new(catalog: Catalog) -> Shorthand {
-  Shorthand { codes: List.filled(catalog.size(), no_code) }
+  Shorthand { by_filter: List.filled(catalog.size(), 0) }
 }
 
 // Returns none if there are too many names, or one of them has no code.
-pub inline fn Shorthand.abbreviate(self, names: [Text], catalog: Catalog) -> Brief? fails Problem {
+pub inline fn Shorthand.abbreviate(self, names: [Text], catalog: Catalog) -> u64? {
   if names.size > 8 { return none }
-  var codes: u64 = 0, seen: u16 = 0
-  for name in names {
-    code = @codes[catalog.filter(name)]
-    codes = (codes <<% 8) | u64(code)
-    seen |= code
+  var codes: u64 = 0
+  for name in names { codes = (codes <<% 8) | u64(try @code_of(name, catalog)) }
+  codes
+}
+
+inline fn Shorthand.code_of(self, name: Str, catalog: Catalog) -> u8? {
+  if name.size <= key_bytes {
+    key = key_of(name)
+    code = @by_hash[key.short_hash()]
+    if @keys[code] == key { return code }
   }
 
-  if seen & no_code == 0 { Brief { codes, count: names.size } } else { none }
+  @look_up(name, catalog)
+}
+
+fn Shorthand.look_up(self, name: Str, catalog: Catalog) -> u8? {
+  hint.no_inline()
+  code = @by_filter[try catalog.find(name)]
+  if code == 0 { none } else { code }
 }
 
 // Gives a filter a code, if it has none and there's one left.
-pub fn Shorthand.learn(edit self, filter: Filter) {
-  if @used >= @filters.size or @codes[filter] != no_code { return }
-  @codes[filter] = u16(@used)
-  @filters[@used] = filter
+pub fn Shorthand.learn(edit self, name: Str, filter: Filter) {
+  if @used == 255 or @by_filter[filter] != 0 { return }
   @used += 1
+  @by_filter[filter] = @used
+  @filters[@used] = filter
+  @shares[@used] = share_of(filter)
+
+  key = key_of(name)
+  @keys[@used] = key
+  if @by_hash[key.short_hash()] == 0 { @by_hash[key.short_hash()] = @used }
 }
 
-// Appends the filters that some codes stand for.
-pub inline fn Shorthand.expand(self, brief: Brief, edit filters: List<Filter>) {
-  // Doing all eight saves a branch that's hard to predict.
-  var all = [Filter(0); 8]
-  for k in 0..8 { all[k] = @filters[u8.wrap(brief.codes >> (8 * k))] }
-  size = filters.size + brief.count
-  filters.extend(all)
-  filters.truncate(size)
+pub inline fn count_codes(codes: u64) -> Size { (codes.bit_width() + 7) / 8 }
+
+// Visits an offer's codes, and perhaps some zeros, which saves a branch that's hard to predict.
+pub inline fn each_code(codes: u64, visit: fn(u8)) {
+  for k in 0..6 { visit(u8.wrap(codes >> (8 * k))) }
+  if codes >> 48 == 0 { return }
+  for k in 6..8 { visit(u8.wrap(codes >> (8 * k))) }
 }
