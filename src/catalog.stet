@@ -90,6 +90,6 @@ pub fn Catalog.choices(self, chosen: [Text]) -> Choices fails Problem {
 
 // Adds the choices to a search's fingerprint.
 pub fn Choices.add_to(self, edit print: Fingerprint) {
-  print.add_unordered(@required, filter => filter)
-  for condition in @conditions { print.add_unordered(condition.accepted, filter => filter) }
+  print.add_unordered(@required)
+  for condition in @conditions { print.add_unordered(condition.accepted) }
 }

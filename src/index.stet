@@ -69,11 +69,6 @@ fn Builder.add_longhand(edit self, position: Size, offer: Offer, filters: [Text]
 pub fn Builder.finish(take self, layout: Layout = Layout {}) -> Index {
   @positions = Map()
   var draft = take @draft
-  Packed { shards, fingerprints } = take draft.pack(layout)
-
-  // Neither the layout nor the order of the input affects this, so servers that were given the same
-  // offers accept each other's cursors.
-  var print = Fingerprint.new()
-  print.add_unordered(fingerprints, each => each.value)
-  Index { catalog: Frozen.of(take draft.catalog), shards, fingerprint: print }
+  Packed { shards, fingerprint } = take draft.pack(layout)
+  Index { catalog: Frozen.of(take draft.catalog), shards, fingerprint }
 }

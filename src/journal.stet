@@ -108,12 +108,22 @@ pub fn Journal.read(self, trail: Trail, edit loose: LooseOffers) {
   loose.longhand.clear()
   var runs = List<[u8]>(), run = trail.latest_run
   while run != nowhere {
-    page = if run.page < @full_pages.size { @full_pages[run.page][..] } else { @page[..] }
+    page = @page_of(run)
     runs.push(page[run.at + place_size..])
     run = Place { page: page.load_le32(run.at), at: page.load_le32(run.at + 4) }
   }
 
   for bytes in reverse runs { read_run(bytes, edit loose) }
+}
+
+// Asks for the start of what `read` will need.
+pub inline fn Journal.prefetch(self, trail: Trail) {
+  page = @page_of(trail.latest_run)
+  for line in 0..12 { page.prefetch(trail.latest_run.at + 64 * line) }
+}
+
+inline fn Journal.page_of(self, run: Place) -> [u8] {
+  if run.page < @full_pages.size { @full_pages[run.page] } else { @page }
 }
 
 inline fn read_run(bytes: [u8], edit loose: LooseOffers) {

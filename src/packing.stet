@@ -2,7 +2,7 @@
 
 import parallel
 import ./catalog { Catalog, Filter }
-import ./fingerprint { Fingerprint, share_of }
+import ./fingerprint { Fingerprint, Fingerprints, shares_of }
 import ./journal { Journal, Trail }
 import ./lanes { lane_count }
 import ./loose { LooseOffers }
@@ -41,82 +41,124 @@ pub data DraftHotel {
 
 pub inline fn DraftHotel.journal(self) -> Size { @home % journal_count }
 
-// Some shards, and a fingerprint of each hotel that starts in them.
-pub data Packed { shards: List<Shard> = [], fingerprints: List<Fingerprint> = [] }
+// `fingerprint` covers all the hotels and their offers. Neither the layout nor the order of the
+// input affects it, so servers that were given the same offers accept each other's cursors.
+pub data Packed { shards: List<Shard>, fingerprint: Fingerprint }
 
 // What's to go in one lane: `count` offers of a hotel, after its `skipped` cheapest.
 data Portion { hotel: Size, skipped: Size, count: Size }
 
+// The making of one shard.
+data Job {
+  portions: List<Portion>,
+  journals: Map<Size, Frozen<Journal>> = Map(),  // A journal is freed when its last job is done.
+  shard: Shard? = none,
+  // The sum of the shares that the hotels which start here have in the fingerprint.
+  shares: u64 = 0,
+}
+
 // This empties the journals as it goes, so the offers are never all in memory twice.
 pub fn Draft.pack(edit self, layout: Layout) -> Packed {
   most = min(layout.offers_per_hotel, offers_per_shard)
-  var packed = Packed {}, portions = List<Portion>()
-  for number, hotel in @hotels {
-    count = hotel.trail.offer_count
-    if count == 0 {
-      packed.fingerprints.push(hotel.fingerprint(LooseOffers {}, @shorthand))
-    }
+  split = @sort_split_hotels(most)
+  var jobs = cut_into_jobs(@portions(most), layout)
+  @hand_out_journals(edit jobs)
+  jobs.parallel_each((_, edit job) => @run(edit job, split))
 
-    for skipped in 0..count by most {
-      portions.push(Portion { hotel: number, skipped, count: min(most, count - skipped) })
+  var prints = Fingerprints.new(), shards = List<Shard>(), fingerprint = Fingerprint.new()
+  for hotel in @hotels {
+    if hotel.trail.offer_count == 0 {
+      prints.add((edit numbers) => @describe(hotel, LooseOffers {}, edit numbers))
     }
   }
 
-  // A search that chooses a city then finds its hotels in one or two shards.
-  portions.sort_by_int(
-    portion => (@hotels[portion.hotel].journal() << 32) | @hotels[portion.hotel].home
-  )
-
-  plans = cut_into_shards(portions, layout)
-  for wave in plans.chunks(max(8, plans.size / 8)) {
-    for each in take @pack_wave(wave) {
-      packed.shards.append(take each.shards)
-      packed.fingerprints.append(take each.fingerprints)
-    }
-
-    last_plan = wave[wave.size - 1]
-    @journals[..@hotels[last_plan[last_plan.size - 1].hotel].journal()].fill(Journal.new())
+  var shares = prints.sum_of_shares()
+  for edit job in jobs {
+    shards.push(job.shard.take() else panic("every job has run"))
+    shares = shares +% job.shares
   }
 
-  packed
+  fingerprint.add(Int.wrap(shares))
+  Packed { shards, fingerprint }
 }
 
-fn cut_into_shards(portions: [Portion], layout: Layout) -> List<[Portion]> {
-  var plans = List<[Portion]>(), first = 0, offers = 0
+// Returns the offers of each hotel that has more than `most`, so that they're sorted just once, and
+// not again for each portion.
+fn Draft.sort_split_hotels(self, most: Size) -> Map<Size, LooseOffers> {
+  var numbers = List<Size>(), split = Map<Size, LooseOffers>()
+  for number, hotel in @hotels {
+    if hotel.trail.offer_count > most { numbers.push(number) }
+  }
+
+  all = parallel.map(numbers, number => {
+    var loose = LooseOffers {}
+    @journals[@hotels[number].journal()].read(@hotels[number].trail, edit loose)
+    loose.sort()
+    loose
+  })
+
+  for at, loose in take all { split[numbers[at]] = loose }
+  split
+}
+
+fn Draft.portions(self, most: Size) -> List<Portion> {
+  require most > 0
+
+  // A search that chooses a city then finds its hotels in one or two shards.
+  var order = List.filled_by(@hotels.size, number => number), portions = List<Portion>()
+  order.sort_by_int(number => (@hotels[number].journal() << 32) | @hotels[number].home)
+  for hotel in order {
+    count = @hotels[hotel].trail.offer_count
+    for skipped in 0..count by most {
+      portions.push(Portion { hotel, skipped, count: min(most, count - skipped) })
+    }
+  }
+
+  portions
+}
+
+fn cut_into_jobs(portions: [Portion], layout: Layout) -> List<Job> {
+  var jobs = List<Job>(), first = 0, offers = 0
   for last, portion in portions {
     offers += portion.count
-    if last + 1 == min(portions.size, first + layout.hotels_per_shard)
-        or offers >= offers_per_shard {
-      plans.push(portions[first..last + 1])
+    is_full = last + 1 - first == layout.hotels_per_shard or offers >= offers_per_shard
+    if is_full or last + 1 == portions.size {
+      jobs.push(Job { portions: portions[first..last + 1] })
       (first, offers) = (last + 1, 0)
     }
   }
 
-  plans
+  jobs
 }
 
-fn Draft.pack_wave(self, plans: [[Portion]]) -> List<Packed> {
-  // A hotel that's split is sorted once here, and not again for each of its portions.
-  var numbers =
-    plans.flat_map(plan => plan.filter(portion => @is_split(portion))).map(portion => portion.hotel)
-  numbers.dedup()
-  var split = Map<Size, LooseOffers>()
-  for at, offers in take parallel.map(numbers, number => @offers_of(number, LooseOffers {})) {
-    split[numbers[at]] = offers
+fn Draft.hand_out_journals(edit self, edit jobs: [Job]) {
+  var shared = List<Frozen<Journal>>()
+  for journal in take @journals.take() { shared.push(Frozen.of(journal)) }
+  for edit job in jobs {
+    (first, last) = (job.portions[0], job.portions[job.portions.size - 1])
+    for number in @hotels[first.hotel].journal()..=@hotels[last.hotel].journal() {
+      job.journals[number] = shared[number]
+    }
   }
-
-  parallel.map(plans, plan => @pack_shard(plan, split))
 }
 
-fn Draft.pack_shard(self, plan: [Portion], split: Map<Size, LooseOffers>) -> Packed {
-  var writer = ShardWriter.new(@catalog, @shorthand, plan.sum(portion => portion.count))
-  var fingerprints = List<Fingerprint>(), whole = LooseOffers {}
-  for portion in plan {
+fn Draft.run(self, edit job: Job, split: Map<Size, LooseOffers>) {
+  var writer = ShardWriter.new(@catalog, @shorthand, job.portions.sum(portion => portion.count))
+  var prints = Fingerprints.new(), whole = LooseOffers {}
+  for at, portion in job.portions {
+    @prefetch(job, at)
     hotel = @hotels[portion.hotel]
-    is_split = @is_split(portion)
-    if not is_split { whole = @offers_of(portion.hotel, whole) }
+    is_split = portion.count < hotel.trail.offer_count
+    if not is_split {
+      job.journal_of(hotel).read(hotel.trail, edit whole)
+      whole.sort()
+    }
+
     loose = split.get(portion.hotel) else whole
-    if portion.skipped == 0 { fingerprints.push(hotel.fingerprint(loose, @shorthand)) }
+    if portion.skipped == 0 {
+      prints.add((edit numbers) => @describe(hotel, loose, edit numbers))
+    }
+
     writer.add(Strip {
       hotel: hotel.hotel,
       hotel_filters: hotel.filters,
@@ -126,38 +168,33 @@ fn Draft.pack_shard(self, plan: [Portion], split: Map<Size, LooseOffers>) -> Pac
     })
   }
 
-  Packed { shards: [writer.finish()], fingerprints }
+  job.journals = Map()
+  job.shard = writer.finish()
+  job.shares = prints.sum_of_shares()
 }
 
-fn Draft.is_split(self, portion: Portion) -> Bool {
-  portion.count < @hotels[portion.hotel].trail.offer_count
+fn Job.journal_of(self, hotel: DraftHotel) -> read Journal {
+  (@journals.get(hotel.journal()) else panic("a job has its hotels' journals")).value
 }
 
-// Returns a hotel's offers, cheapest first, in the memory of some that are no longer needed.
-fn Draft.offers_of(self, number: Size, take spare: LooseOffers) -> LooseOffers {
-  hotel = @hotels[number]
-  @journals[hotel.journal()].read(hotel.trail, edit spare)
-  spare.sort()
-  spare
+// Asks for what the next two portions will read, since a city's hotels are scattered in memory.
+inline fn Draft.prefetch(self, job: Job, at: Size) {
+  if at + 2 >= job.portions.size { return }
+  @hotels.prefetch(job.portions[at + 2].hotel)
+  next = @hotels[job.portions[at + 1].hotel]
+  next.filters.prefetch(0)
+  job.journal_of(next).prefetch(next.trail)
 }
 
-// Cursors depend on this, so a change to it would refuse all those that visitors hold.
-fn DraftHotel.fingerprint(self, sorted: LooseOffers, shorthand: Shorthand) -> Fingerprint {
-  var print = Fingerprint.new()
-  print.add(@hotel.id)
-  print.add(@hotel.score)
-  print.add(Int(@hotel.chain is none))
-  if @hotel.chain is some(chain) { print.add(chain) }
-  print.add_unordered(@filters, filter => filter)
+// Appends the numbers that make a hotel's fingerprint. Cursors depend on them, so any change would
+// refuse all those that visitors hold.
+fn Draft.describe(self, draft: DraftHotel, sorted: LooseOffers, edit numbers: List<Int>) {
+  numbers.extend([draft.hotel.id, draft.hotel.score, Int(draft.hotel.chain is none)])
+  if draft.hotel.chain is some(chain) { numbers.push(chain) }
+  numbers.push(Int.wrap(shares_of(draft.filters)))
   for offer in sorted.offers {
-    print.add(offer.id)
-    print.add(offer.price)
-
-    var sum: u64 = 0
-    each_code(offer.codes, code => { sum = sum +% shorthand.shares[code] })
-    for filter in offer.filters_in(sorted.longhand) { sum = sum +% share_of(filter) }
-    print.add(Int.wrap(sum))
+    var shares = shares_of(offer.filters_in(sorted.longhand))
+    each_code(offer.codes, code => { shares = shares +% @shorthand.shares[code] })
+    numbers.extend([offer.id, offer.price, Int.wrap(shares)])
   }
-
-  print
 }
