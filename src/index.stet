@@ -2,8 +2,9 @@
 
 import hint
 import ./catalog { Catalog, Group }
+import ./district { District, Plot, district_count }
 import ./fingerprint { Fingerprint }
-import ./packing { Draft, DraftHotel, Layout, Packed }
+import ./packing { Layout, Packed, pack }
 import ./prices { Price }
 import ./problem { Problem }
 import ./shard { Hotel, Shard }
@@ -13,9 +14,11 @@ import ./shorthand { Shorthand }
 pub data Offer { id: Int, hotel: Int, price: Price }
 
 pub type Builder {
-  draft: Draft,
-  positions: Map<Int, Size> = Map(),  // For each hotel's id, where it is in the draft.
-  latest: Size = 0,  // The position of the last offer's hotel, which is usually the next one's too.
+  catalog: Catalog,
+  shorthand: Shorthand,
+  districts: List<District> = List.filled(district_count, District {}),
+  plots: Map<Int, Plot> = Map(),  // By the hotel's id.
+  latest: (Int, Plot)? = none,    // The last offer's hotel, which is usually the next one's too.
 }
 
 // An index never changes, so any number of searches can read it at once.
@@ -27,48 +30,52 @@ pub type Index {
 
 pub fn Builder.new(groups: [Group]) -> Builder fails Problem {
   catalog = Catalog.new(groups)
-  Builder { draft: Draft { shorthand: Shorthand.new(catalog), catalog } }
+  Builder { shorthand: Shorthand.new(catalog), catalog }
 }
 
 // Adds a hotel, with the filters that all of its offers pass. If this fails, nothing is added.
 pub fn Builder.add_hotel(edit self, hotel: Hotel, filters: [Text] = []) fails Problem {
-  if @positions.has(hotel.id) { fail :duplicate_hotel(hotel.id) }
-  numbers = filters.map(name => @draft.catalog.filter(name))
-  home = @draft.catalog.home_among(numbers) else 0
-  @positions[hotel.id] = @draft.hotels.size
-  @draft.hotels.push(DraftHotel { hotel, filters: numbers, home })
+  if @plots.has(hotel.id) { fail :duplicate_hotel(hotel.id) }
+  numbers = filters.map(name => @catalog.filter(name))
+  home = @catalog.home_among(numbers) else 0
+  district = home % district_count
+  @plots[hotel.id] = Plot { district, hotel: @districts[district].add_hotel(hotel, home, numbers) }
 }
 
 // Adds an offer, with the filters that it passes besides its hotel's. Offers can come in any order,
 // once their hotel has been added. If this fails, nothing is added.
 pub fn Builder.add_offer(edit self, offer: Offer, filters: [Text] = []) fails Problem {
-  position = @position_of(offer.hotel)
-  if @draft.shorthand.abbreviate(filters, @draft.catalog) is some(brief) {
-    edit owner = @draft.hotels[position]
-    @draft.journals[owner.journal()].add(edit owner.trail, offer.id, offer.price, brief)
+  plot = @plot_of(offer.hotel)
+  if @shorthand.abbreviate(filters, @catalog) is some(codes) {
+    edit district = @districts[plot.district]
+    district.journal.add(edit district.hotels[plot.hotel].trail, offer.id, offer.price, codes)
   } else {
-    @add_longhand(position, offer, filters)
+    @add_longhand(plot, offer, filters)
   }
 
-  @latest = position
+  @latest = (offer.hotel, plot)
 }
 
-inline fn Builder.position_of(self, hotel: Int) -> Size fails Problem {
-  if @latest < @draft.hotels.size and @draft.hotels[@latest].hotel.id == hotel { return @latest }
-  @positions.get(hotel) else fail :unknown_hotel(hotel)
+inline fn Builder.plot_of(self, hotel: Int) -> Plot fails Problem {
+  if @latest is some((id, plot)) and id == hotel { return plot }
+  @plots.get(hotel) else fail :unknown_hotel(hotel)
 }
 
-fn Builder.add_longhand(edit self, position: Size, offer: Offer, filters: [Text]) fails Problem {
+fn Builder.add_longhand(edit self, plot: Plot, offer: Offer, filters: [Text]) fails Problem {
   hint.no_inline()
-  numbers = filters.map(name => @draft.catalog.filter(name))
-  for at, name in filters { @draft.shorthand.learn(name, numbers[at]) }
-  edit owner = @draft.hotels[position]
-  @draft.journals[owner.journal()].add_longhand(edit owner.trail, offer.id, offer.price, numbers)
+  numbers = filters.map(name => @catalog.filter(name))
+  for at, name in filters { @shorthand.learn(name, numbers[at]) }
+  edit district = @districts[plot.district]
+  district.journal.add_longhand(
+    edit district.hotels[plot.hotel].trail,
+    offer.id,
+    offer.price,
+    numbers,
+  )
 }
 
 pub fn Builder.finish(take self, layout: Layout = Layout {}) -> Index {
-  @positions = Map()
-  var draft = take @draft
-  Packed { shards, fingerprint } = take draft.pack(layout)
-  Index { catalog: Frozen.of(take draft.catalog), shards, fingerprint }
+  @plots = Map()
+  Packed { shards, fingerprint } = take pack(@districts.take(), @catalog, @shorthand, layout)
+  Index { catalog: Frozen.of(take @catalog), shards, fingerprint }
 }

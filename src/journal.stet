@@ -32,7 +32,7 @@ data Place { page: u32, at: u32 }
 const nowhere = Place { page: 0, at: 0 }
 
 const place_size = 8
-const largest_page = 1 << 16
+const largest_page = 1 << 17
 const no_filter = Filter.max_value()
 
 // A form from 1 to 9 is one more than the number of bytes of shorthand.
@@ -91,7 +91,7 @@ fn Journal.start_run(edit self, edit trail: Trail, room: Size) {
   hint.no_inline()
   var at = @used + 1
   if @page.size - at < place_size + room {
-    size = max(min(2 * @page.size, largest_page), place_size + room)
+    size = max(min(16 * @page.size, largest_page), place_size + room)
     @full_pages.push(replace(edit @page, List.filled(size, 0)))
     at = 0
   }

@@ -6,7 +6,12 @@ pub type OfferIds { hotels: List<HotelIds> = [], words: List<u64> = [] }
 // Each id is kept as its distance from the hotel's lowest, in `width` bits.
 data HotelIds { lowest: Int, first_word: u32, width: u8 where 1 <= it <= 64 }
 
-pub fn OfferIds.new() -> OfferIds { OfferIds {} }
+// Makes room for ten bits an offer, which is usually enough if a hotel's ids are in a row.
+pub fn OfferIds.new(offer_count: Size) -> OfferIds {
+  var ids = OfferIds {}
+  ids.words.reserve_exact(offer_count * 10 / 64)
+  ids
+}
 
 // Adds the ids of the next hotel's offers.
 pub inline fn OfferIds.add_hotel(edit self, count: Size, id_of: fn(Size) -> Int) {

@@ -1,5 +1,5 @@
 fn expect_read_back(hotels: [List<Int>]) {
-  var ids = OfferIds.new()
+  var ids = OfferIds.new(0)
   for given in hotels { ids.add_hotel(given.size, k => given[k]) }
   for hotel, given in hotels {
     expect List.filled_by(given.size, k => ids.get(hotel, k)) == given

@@ -2,10 +2,10 @@
 
 import parallel
 import ./catalog { Catalog, Filter }
+import ./district { District, Plot }
 import ./fingerprint { Fingerprint, Fingerprints, shares_of }
-import ./journal { Journal, Trail }
 import ./lanes { lane_count }
-import ./loose { LooseOffers }
+import ./loose { LooseOffers, Sorter }
 import ./shard { Hotel, Shard, ShardWriter, Strip }
 import ./shorthand { Shorthand, each_code }
 
@@ -21,26 +21,6 @@ pub data Layout {
 // A shard takes no more hotels once it has this many offers.
 const offers_per_shard = 1 << 17
 
-// Each city's offers are in one journal, so that a journal can be freed once its cities are packed.
-pub data Draft {
-  catalog: Catalog,
-  shorthand: Shorthand,
-  journals: List<Journal> = List.filled(journal_count, Journal.new()),
-  hotels: List<DraftHotel> = [],
-}
-
-const journal_count = 32
-
-// `home` is the filter that hotels are sorted by, which is probably the city.
-pub data DraftHotel {
-  hotel: Hotel,
-  filters: List<Filter>,
-  home: Filter,
-  trail: Trail = Trail.new(),
-}
-
-pub inline fn DraftHotel.journal(self) -> Size { @home % journal_count }
-
 // `fingerprint` covers all the hotels and their offers. Neither the layout nor the order of the
 // input affects it, so servers that were given the same offers accept each other's cursors.
 pub data Packed { shards: List<Shard>, fingerprint: Fingerprint }
@@ -48,31 +28,37 @@ pub data Packed { shards: List<Shard>, fingerprint: Fingerprint }
 // What's to go in one lane: `count` offers of a hotel, after its `skipped` cheapest.
 data Portion { hotel: Size, skipped: Size, count: Size }
 
+// Some lanes that come from one district. The district is freed with the last lot that holds it.
+data Lot { number: Size, district: Frozen<District>, portions: List<Portion> = [] }
+
 // The making of one shard.
 data Job {
-  portions: List<Portion>,
-  journals: Map<Size, Frozen<Journal>> = Map(),  // A journal is freed when its last job is done.
+  lots: List<Lot> = [],
+  lane_count: Size = 0,
+  offer_count: Size = 0,
   shard: Shard? = none,
-  // The sum of the shares that the hotels which start here have in the fingerprint.
-  shares: u64 = 0,
+  shares: u64 = 0,  // What the hotels that start in the shard add to the fingerprint.
 }
 
-// This empties the journals as it goes, so the offers are never all in memory twice.
-pub fn Draft.pack(edit self, layout: Layout) -> Packed {
-  most = min(layout.offers_per_hotel, offers_per_shard)
-  split = @sort_split_hotels(most)
-  var jobs = cut_into_jobs(@portions(most), layout)
-  @hand_out_journals(edit jobs)
-  jobs.parallel_each((_, edit job) => @run(edit job, split))
+// What all the jobs read.
+data Packer {
+  catalog: read Catalog,
+  shorthand: read Shorthand,
+  split: Map<Plot, LooseOffers>,  // These are sorted just once, and not again for each portion.
+}
 
-  var prints = Fingerprints.new(), shards = List<Shard>(), fingerprint = Fingerprint.new()
-  for hotel in @hotels {
-    if hotel.trail.offer_count == 0 {
-      prints.add((edit numbers) => @describe(hotel, LooseOffers {}, edit numbers))
-    }
-  }
+// This frees the districts as it goes, so the offers are never all in memory twice.
+pub fn pack(
+  take districts: List<District>,
+  catalog: Catalog,
+  shorthand: Shorthand,
+  layout: Layout,
+) -> Packed {
+  packer = Packer { catalog, shorthand, split: sort_split_hotels(districts, layout) }
+  var shares = packer.shares_without_offers(districts), jobs = plan_jobs(districts, layout)
+  jobs.parallel_each((_, edit job) => packer.run(edit job))
 
-  var shares = prints.sum_of_shares()
+  var shards = List<Shard>(), fingerprint = Fingerprint.new()
   for edit job in jobs {
     shards.push(job.shard.take() else panic("every job has run"))
     shares = shares +% job.shares
@@ -82,119 +68,132 @@ pub fn Draft.pack(edit self, layout: Layout) -> Packed {
   Packed { shards, fingerprint }
 }
 
-// Returns the offers of each hotel that has more than `most`, so that they're sorted just once, and
-// not again for each portion.
-fn Draft.sort_split_hotels(self, most: Size) -> Map<Size, LooseOffers> {
-  var numbers = List<Size>(), split = Map<Size, LooseOffers>()
-  for number, hotel in @hotels {
-    if hotel.trail.offer_count > most { numbers.push(number) }
-  }
+fn Layout.offers_per_lane(self) -> Int { min(@offers_per_hotel, offers_per_shard) }
 
-  all = parallel.map(numbers, number => {
-    var loose = LooseOffers {}
-    @journals[@hotels[number].journal()].read(@hotels[number].trail, edit loose)
-    loose.sort()
-    loose
-  })
-
-  for at, loose in take all { split[numbers[at]] = loose }
-  split
-}
-
-fn Draft.portions(self, most: Size) -> List<Portion> {
-  require most > 0
-
-  // A search that chooses a city then finds its hotels in one or two shards.
-  var order = List.filled_by(@hotels.size, number => number), portions = List<Portion>()
-  order.sort_by_int(number => (@hotels[number].journal() << 32) | @hotels[number].home)
-  for hotel in order {
-    count = @hotels[hotel].trail.offer_count
-    for skipped in 0..count by most {
-      portions.push(Portion { hotel, skipped, count: min(most, count - skipped) })
+fn sort_split_hotels(districts: [District], layout: Layout) -> Map<Plot, LooseOffers> {
+  var plots = List<Plot>(), split = Map<Plot, LooseOffers>()
+  for number, district in districts {
+    for hotel, draft in district.hotels {
+      if draft.trail.offer_count > layout.offers_per_lane() {
+        plots.push(Plot { district: number, hotel })
+      }
     }
   }
 
-  portions
+  all = parallel.map(plots, plot => {
+    var loose = LooseOffers {}, sorter = Sorter.new()
+    district = districts[plot.district]
+    district.journal.read(district.hotels[plot.hotel].trail, edit loose)
+    sorter.sort(edit loose.offers)
+    loose
+  })
+
+  for at, loose in take all { split[plots[at]] = loose }
+  split
 }
 
-fn cut_into_jobs(portions: [Portion], layout: Layout) -> List<Job> {
-  var jobs = List<Job>(), first = 0, offers = 0
-  for last, portion in portions {
-    offers += portion.count
-    is_full = last + 1 - first == layout.hotels_per_shard or offers >= offers_per_shard
-    if is_full or last + 1 == portions.size {
-      jobs.push(Job { portions: portions[first..last + 1] })
-      (first, offers) = (last + 1, 0)
+// Fills one shard after another, a city at a time, so that a search finds a city's hotels together.
+fn plan_jobs(take districts: List<District>, layout: Layout) -> List<Job> {
+  orders = parallel.map(districts, District.by_home)
+  var jobs = List<Job>()
+  for number, owned in take districts {
+    district = Frozen.of(owned)
+    for hotel in orders[number] {
+      total = district.hotels[hotel].trail.offer_count
+      for skipped in 0..total by layout.offers_per_lane() {
+        if jobs.last()?.is_full(layout) else true { jobs.push(Job {}) }
+        count = min(layout.offers_per_lane(), total - skipped)
+        jobs[jobs.size - 1].add(Portion { hotel, skipped, count }, number, district)
+      }
     }
   }
 
   jobs
 }
 
-fn Draft.hand_out_journals(edit self, edit jobs: [Job]) {
-  var shared = List<Frozen<Journal>>()
-  for journal in take @journals.take() { shared.push(Frozen.of(journal)) }
-  for edit job in jobs {
-    (first, last) = (job.portions[0], job.portions[job.portions.size - 1])
-    for number in @hotels[first.hotel].journal()..=@hotels[last.hotel].journal() {
-      job.journals[number] = shared[number]
-    }
-  }
+fn Job.is_full(self, layout: Layout) -> Bool {
+  @lane_count == layout.hotels_per_shard or @offer_count >= offers_per_shard
 }
 
-fn Draft.run(self, edit job: Job, split: Map<Size, LooseOffers>) {
-  var writer = ShardWriter.new(@catalog, @shorthand, job.portions.sum(portion => portion.count))
-  var prints = Fingerprints.new(), whole = LooseOffers {}
-  for at, portion in job.portions {
-    @prefetch(job, at)
-    hotel = @hotels[portion.hotel]
-    is_split = portion.count < hotel.trail.offer_count
-    if not is_split {
-      job.journal_of(hotel).read(hotel.trail, edit whole)
-      whole.sort()
-    }
+fn Job.add(edit self, portion: Portion, number: Size, district: Frozen<District>) {
+  if @lots.last()?.number != number { @lots.push(Lot { number, district }) }
+  @lots[@lots.size - 1].portions.push(portion)
+  @lane_count += 1
+  @offer_count += portion.count
+}
 
-    loose = split.get(portion.hotel) else whole
-    if portion.skipped == 0 {
-      prints.add((edit numbers) => @describe(hotel, loose, edit numbers))
-    }
+fn Packer.run(self, edit job: Job) {
+  var writer = ShardWriter.new(@catalog, @shorthand, job.offer_count)
+  var prints = Fingerprints.new(), whole = LooseOffers {}, sorter = Sorter.new()
+  for lot in take job.lots.take() {
+    district = lot.district.value
+    for at, portion in lot.portions {
+      lot.prefetch_after(at)
+      draft = district.hotels[portion.hotel]
+      is_split = portion.count < draft.trail.offer_count
+      if not is_split {
+        district.journal.read(draft.trail, edit whole)
+        sorter.sort(edit whole.offers)
+      }
 
-    writer.add(Strip {
-      hotel: hotel.hotel,
-      hotel_filters: hotel.filters,
-      offers: loose.offers[portion.skipped..portion.skipped + portion.count],
-      longhand: loose.longhand,
-      is_split,
-    })
+      loose = @split.get(Plot { district: lot.number, hotel: portion.hotel }) else whole
+      strip = Strip {
+        hotel: draft.hotel,
+        hotel_filters: district.filters_of(portion.hotel),
+        offers: loose.offers[portion.skipped..portion.skipped + portion.count],
+        longhand: loose.longhand,
+        is_split,
+      }
+
+      writer.add(strip)
+      if portion.skipped == 0 {
+        @add_print(strip.hotel, strip.hotel_filters, loose, edit prints)
+      }
+    }
   }
 
-  job.journals = Map()
-  job.shard = writer.finish()
   job.shares = prints.sum_of_shares()
-}
-
-fn Job.journal_of(self, hotel: DraftHotel) -> read Journal {
-  (@journals.get(hotel.journal()) else panic("a job has its hotels' journals")).value
+  job.shard = writer.finish()
 }
 
 // Asks for what the next two portions will read, since a city's hotels are scattered in memory.
-inline fn Draft.prefetch(self, job: Job, at: Size) {
-  if at + 2 >= job.portions.size { return }
-  @hotels.prefetch(job.portions[at + 2].hotel)
-  next = @hotels[job.portions[at + 1].hotel]
-  next.filters.prefetch(0)
-  job.journal_of(next).prefetch(next.trail)
+inline fn Lot.prefetch_after(self, at: Size) {
+  if at + 2 >= @portions.size { return }
+  (next, later) = (@portions[at + 1].hotel, @portions[at + 2].hotel)
+  for hotel in later - 1..=later { @district.hotels.prefetch(hotel) }
+  @district.filters_of(next).prefetch(0)
+  @district.journal.prefetch(@district.hotels[next].trail)
 }
 
-// Appends the numbers that make a hotel's fingerprint. Cursors depend on them, so any change would
-// refuse all those that visitors hold.
-fn Draft.describe(self, draft: DraftHotel, sorted: LooseOffers, edit numbers: List<Int>) {
-  numbers.extend([draft.hotel.id, draft.hotel.score, Int(draft.hotel.chain is none)])
-  if draft.hotel.chain is some(chain) { numbers.push(chain) }
-  numbers.push(Int.wrap(shares_of(draft.filters)))
-  for offer in sorted.offers {
-    var shares = shares_of(offer.filters_in(sorted.longhand))
-    each_code(offer.codes, code => { shares = shares +% @shorthand.shares[code] })
-    numbers.extend([offer.id, offer.price, Int.wrap(shares)])
+// A hotel with no offers is in no shard, but it's still part of the fingerprint.
+fn Packer.shares_without_offers(self, districts: [District]) -> u64 {
+  var prints = Fingerprints.new()
+  for district in districts {
+    for at, draft in district.hotels {
+      if draft.trail.offer_count > 0 { continue }
+      @add_print(draft.hotel, district.filters_of(at), LooseOffers {}, edit prints)
+    }
   }
+
+  prints.sum_of_shares()
+}
+
+// Cursors depend on these numbers, so any change to them would refuse all those that visitors hold.
+fn Packer.add_print(
+  self,
+  hotel: Hotel,
+  filters: [Filter],
+  sorted: LooseOffers,
+  edit prints: Fingerprints,
+) {
+  prints.add((edit numbers) => {
+    numbers.extend([hotel.id, hotel.score, Int(hotel.chain is none)])
+    if hotel.chain is some(chain) { numbers.push(chain) }
+    numbers.push(Int.wrap(shares_of(filters)))
+    for offer in sorted.offers {
+      var shares = shares_of(offer.filters_in(sorted.longhand))
+      each_code(offer.codes, code => { shares = shares +% @shorthand.shares[code] })
+      numbers.extend([offer.id, offer.price, Int.wrap(shares)])
+    }
+  })
 }

@@ -31,7 +31,7 @@ pub type Shard {
   pub readonly sections: List<Section> = [],  // One for each group in the catalog.
   pub readonly prices: Prices,
   pub readonly bands: Bands = Bands.new(),
-  offer_ids: OfferIds = OfferIds.new(),
+  offer_ids: OfferIds,
 
   // These repeat what ranks each lane, so that most hotels are turned away by reading little.
   pub readonly scores: List<Int> = [],
@@ -90,7 +90,7 @@ pub fn ShardWriter.new(catalog: Catalog, shorthand: Shorthand, offer_count: Size
   ShardWriter {
     catalog,
     shorthand,
-    shard: Shard { hotels: [], prices: Prices.new(blocks) },
+    shard: Shard { hotels: [], prices: Prices.new(blocks), offer_ids: OfferIds.new(offer_count) },
     offer_filters: ColumnWriter.new(catalog, blocks),
   }
 }
