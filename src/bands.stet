@@ -88,6 +88,16 @@ pub simd fn Windows.find(edit self, bands: Bands, range: PriceRange, wanted: Lan
   (low, high) = (bands.band_of(range.min), bands.band_of(range.max))
   for word, members in wanted.words {
     if members == 0 { continue }
+    for band in [low, low + 1, high, high + 1] {
+      bands.cheaper.prefetch(band * bands.shifts.size + 64 * word)
+    }
+
+    for line in 0..4 { bands.starts.prefetch(64 * word + 16 * line) }
+  }
+
+  (@possible, @sure) = (Lanes.empty(), Lanes.empty())
+  for word, members in wanted.words {
+    if members == 0 { continue }
     bands.locate(low, :down, word, edit @starts.chunk(word, 64))
     bands.locate(low + 1, :up, word, edit @sure_starts.chunk(word, 64))
     bands.locate(high, :down, word, edit @sure_ends.chunk(word, 64))

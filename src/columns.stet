@@ -3,7 +3,7 @@
 import hint
 import masks
 import ./catalog { Catalog, Filter }
-import ./pieces { Pieces, Place, block_size, each_block }
+import ./pieces { Pieces, Place, block_size }
 
 // A column is for `size` filters of one group, from `first` on. A filter's slot is its position
 // among those.
@@ -32,17 +32,33 @@ pub inline fn Column.slot_of(self, filter: Filter) -> Slot? {
   if 0 <= slot < @size { slot } else { none }
 }
 
+// Asks for some places' blocks. They're seldom in the cache, and in the loops that read them, the
+// processor doesn't look far enough ahead by itself.
+pub inline fn Column.prefetch(self, places: [Place]) {
+  match @cells {
+    :flags(blocks) => {
+      for place in places { blocks[place.block()].prefetch(0) }
+    }
+    :codes(blocks) => {
+      for place in places { blocks[place.block()].prefetch(0) }
+    }
+  }
+}
+
 // For each place, adds the offers in its block that have a filter to those in `found`.
 pub inline fn Column.find_offers(self, slot: Slot, places: [Place], edit found: [u64]) {
   require found.size == places.size
 
   match @cells {
-    :flags(blocks) => each_block(blocks, places, (at, flags) => { found[at] |= flags[slot] })
+    :flags(blocks) => {
+      for at, place in places { found[at] |= blocks[place.block()][slot] }
+    }
     :codes(blocks) => {
       code = u8(slot)
-      each_block(blocks, places, (at, block) => {
-        found[at] |= masks.bitmask_x64(k => block[k] == code)
-      })
+      for at, place in places {
+        codes = blocks[place.block()]
+        found[at] |= masks.bitmask_x64(k => codes[k] == code)
+      }
     }
   }
 }
@@ -53,25 +69,25 @@ pub inline fn Column.find_hotels(self, pieces: Pieces, edit found: SeatsBySlot) 
   match @cells {
     :flags(blocks) => {
       var seats = [u64(0); flags_per_column]
-      each_block(blocks, places, (at, flags) => {
-        (wanted, seat) = (offers[at], places[at].seat_bit())
+      for at, place in places {
+        (flags, wanted, seat) = (blocks[place.block()], offers[at], place.seat_bit())
         for k in 0..flags_per_column {
           seats[k] |= if flags[k] & wanted != 0 { seat } else { 0 }
         }
-      })
+      }
 
       for k in 0..flags_per_column { found[k] = seats[k] }
     }
     :codes(blocks) => {
       found[..@size].fill(0)
-      each_block(blocks, places, (at, block) => {
-        seat = places[at].seat_bit()
+      for at, place in places {
+        (codes, seat) = (blocks[place.block()][..], place.seat_bit())
         var left = offers[at]
         while left != 0 {
-          found[block[masks.first_set_bit(left)]] |= seat
+          found[codes[masks.first_set_bit(left)]] |= seat
           left = masks.clear_first_set_bit(left)
         }
-      })
+      }
     }
   }
 }

@@ -13,6 +13,14 @@ import ./shard { Shard }
 // Tests a shard's offers against the terms that their hotels don't settle.
 pub data Tester { shard: read Shard, demands: read Demands, outlook: read Outlook }
 
+inline fn Tester.prefetch(self, number: Size, places: [Place]) {
+  term = @demands.terms[number]
+  @shard.sections[term.group.number].each_on_offers(
+    term.accepted,
+    (filters, _) => filters.column.prefetch(places),
+  )
+}
+
 // Sets `passed` to the offers in each place's block that pass a term.
 simd fn Tester.test(self, number: Size, places: [Place], edit passed: List<u64>) {
   simd512.enable()
@@ -32,8 +40,9 @@ simd fn Tester.test(self, number: Size, places: [Place], edit passed: List<u64>)
 
 // A thread uses one of these for shard after shard, so that it allocates only at the start.
 pub type Marks {
-  pieces: Pieces = Pieces.new(),  // The offers that fail nothing but conditions.
-  pub readonly selected: Pieces = Pieces.new(),
+  pieces: Pieces = Pieces.new(),                   // The offers that fail nothing but conditions.
+  pub readonly qualifying: Pieces = Pieces.new(),  // Those that fail nothing.
+  pub readonly relaxed: Pieces = Pieces.new(),     // Those that `relax` last chose.
   waiting: LaneList = LaneList.new(),
   doubtful: List<u32> = [],  // The positions of the pieces whose prices have to be read.
 
@@ -53,6 +62,12 @@ pub simd fn Marks.note(edit self, tester: Tester, batch: [Lane]) {
   (starts, ends) = tester.outlook.offers_in(tester.shard)
   @pieces.cut(batch, lane => (starts[lane], ends[lane]))
   @drop_failures(tester, term => not tester.demands.terms[term].is_condition())
+  for test in tester.outlook.tests {
+    if tester.demands.terms[test.term].is_condition() {
+      tester.prefetch(test.term, @pieces.places())
+    }
+  }
+
   @drop_by_price(tester, :all)
 
   @flawless.clear()
@@ -64,6 +79,9 @@ pub simd fn Marks.note(edit self, tester: Tester, batch: [Lane]) {
     tester.test(test.term, @pieces.places(), edit @passed[test.term])
     add_condition(@passed[test.term], edit @flawless, edit @near)
   }
+
+  flawless = @flawless[..@pieces.size]
+  @qualifying.select(@pieces, at => flawless[at])
 }
 
 inline fn add_condition(passed: [u64], edit flawless: [u64], edit near: [u64]) {
@@ -75,15 +93,11 @@ inline fn add_condition(passed: [u64], edit flawless: [u64], edit near: [u64]) {
   }
 }
 
-// Selects the marked offers that fail nothing, apart from a tested condition that's waived.
-pub inline fn Marks.select(edit self, waived: Size?) {
+// Chooses the marked offers that fail nothing, apart from a tested condition that's waived.
+pub inline fn Marks.relax(edit self, waived: Size) {
   (flawless, near) = (@flawless[..@pieces.size], @near[..@pieces.size])
-  if waived is some(term) {
-    passed = @passed[term][..@pieces.size]
-    @selected.select(@pieces, at => flawless[at] | (near[at] & ~passed[at]))
-  } else {
-    @selected.select(@pieces, at => flawless[at])
-  }
+  passed = @passed[waived][..@pieces.size]
+  @relaxed.select(@pieces, at => flawless[at] | (near[at] & ~passed[at]))
 }
 
 // Finds the hotels with an offer that fails nothing, apart from a term that's waived. It takes each
@@ -134,6 +148,7 @@ inline fn after_blocks(start: u32, blocks: u32) -> u32 {
 inline fn Marks.drop_failures(edit self, tester: Tester, applies: fn(Size) -> Bool) {
   for test in tester.outlook.tests {
     if not applies(test.term) { continue }
+    tester.prefetch(test.term, @pieces.places())
     tester.test(test.term, @pieces.places(), edit @passed[test.term])
     passed = @passed[test.term][..@pieces.size]
     @pieces.narrow(at => passed[at])

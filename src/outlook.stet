@@ -53,6 +53,18 @@ pub simd fn Outlook.survey(edit self, shard: Shard, demands: Demands, among: Lan
     if near.is_empty() { return false }
   }
 
+  (@eligible, @near) = (eligible, near)
+  @read_summaries(shard, demands)
+  @tests_prices = not shard.prices.are_all_in(demands.prices)
+  if @tests_prices {
+    @windows.find(shard.bands, demands.prices, @bound(none).hotels.union(eligible))
+    (@eligible, @near) = (eligible.within(@windows.possible), near.within(@windows.possible))
+  }
+
+  true
+}
+
+inline fn Outlook.read_summaries(edit self, shard: Shard, demands: Demands) {
   @pivot = none
   for test in @tests {
     term = demands.terms[test.term]
@@ -65,18 +77,13 @@ pub simd fn Outlook.survey(edit self, shard: Shard, demands: Demands, among: Lan
 
   for at in 0..@tests.size {
     term = @tests[at].term
-    @tests[at].hotels = @passing_in(all_offers, term, shard, demands)
     @tests[at].with_pivot = @passing_in(@layer(), term, shard, demands)
-  }
 
-  @tests_prices = not shard.prices.are_all_in(demands.prices)
-  if @tests_prices {
-    @windows.find(shard.bands, demands.prices, near)
-    near = near.within(@windows.possible)
+    // The pivot is only ever waived for eligible hotels.
+    if not @eligible.is_empty() {
+      @tests[at].hotels = @passing_in(all_offers, term, shard, demands)
+    }
   }
-
-  (@eligible, @near) = (eligible.within(near), near)
-  true
 }
 
 // Offers have a say in a condition if they have any of its group's filters, which could relax it.

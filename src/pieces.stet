@@ -45,19 +45,6 @@ pub inline fn Place.last_of(self, offers: u64) -> Int {
 // Returns every bit or none, without a branch.
 pub inline fn all_if(condition: Bool) -> u64 { u64.wrap(-Int(condition)) }
 
-// Visits each place's position, with its block. Blocks are seldom in the cache, and the processor
-// doesn't look far enough ahead by itself, so this asks for each some steps before its visit.
-pub inline fn each_block<Block: Plain>(blocks: [Block], places: [Place], visit: fn(Size, Block)) {
-  lead = min(places.size, 96)
-  for at in 0..lead { blocks.prefetch(places[at].block()) }
-  for at in lead..places.size {
-    blocks.prefetch(places[at].block())
-    visit(at - lead, blocks[places[at - lead].block()])
-  }
-
-  for at in places.size - lead..places.size { visit(at, blocks[places[at].block()]) }
-}
-
 // Only the first `size` items of each list are in use. The rest let a loop write a piece before it
 // knows whether to keep it.
 pub type Pieces {

@@ -56,6 +56,14 @@ pub inline fn Prices.get(self, offer: Size) -> Price {
   }
 }
 
+pub inline fn Prices.prefetch(self, offer: Size) {
+  match @amounts {
+    :small(amounts) => amounts.prefetch(offer)
+    :medium(amounts) => amounts.prefetch(offer)
+    :large(amounts) => amounts.prefetch(offer)
+  }
+}
+
 pub inline fn Prices.are_all_in(self, range: PriceRange) -> Bool {
   range.min <= @lowest and @highest <= range.max
 }

@@ -8,6 +8,7 @@ import ./demands { Demands }
 import ./lanes { Lane, LaneList, Lanes, lane_count }
 import ./marks { Marks, Tester }
 import ./pieces { Pieces, batch_size }
+import ./shard { Section }
 
 // A thread uses one of these for shard after shard.
 pub type Scan {
@@ -48,9 +49,13 @@ inline fn Scan.choose_what_to_mark(edit self, tester: Tester) -> Lanes {
   var hotels = Lanes.empty()
   @marked_groups.clear()
   if tester.outlook.eligible.is_empty() { return hotels }
+
+  // A few hotels' offers take less reading than the summaries do.
+  has_many = tester.outlook.eligible.count() > tester.shard.hotels.size / 100
   for group, section in tester.shard.sections {
     waived = tester.demands.condition_of(group)
-    if section.on_offers.is_empty() or tester.outlook.can_count(waived) { continue }
+    if section.on_offers.is_empty() { continue }
+    if has_many and tester.outlook.can_count(waived) { continue }
     @marked_groups.push(group)
     hotels = hotels.union(tester.outlook.bound(waived).hotels)
   }
@@ -60,27 +65,53 @@ inline fn Scan.choose_what_to_mark(edit self, tester: Tester) -> Lanes {
 
 // Takes the results and the counts from a batch's marks.
 inline fn Scan.count_marked(edit self, tester: Tester, edit tally: Tally) {
+  // A condition's columns have just been tested, so they're counted while the others are fetched.
+  for group in @marked_groups {
+    if tester.demands.condition_of(group) is not none { continue }
+    for filters in tester.shard.sections[group].on_offers {
+      filters.column.prefetch(@marks.qualifying.places())
+    }
+  }
+
   var qualifying: u64 = 0
-  @marks.select(none)
-  note_cheapest(@marks.selected, edit @cheapest)
-  for place in @marks.selected.places() {
+  note_cheapest(@marks.qualifying, edit @cheapest)
+  for place in @marks.qualifying.places() {
     @qualifying.add(place.lane())
     qualifying |= place.seat_bit()
   }
 
-  var last_waived: Size? = none
   for group in @marked_groups {
-    waived = tester.demands.condition_of(group)
-    if waived != last_waived { @marks.select(waived) }
-    last_waived = waived
+    @marks.relax(tester.demands.condition_of(group) else continue)
+    left_out = if tester.demands.widens(group) { qualifying } else { 0 }
+    count_offer_filters(
+      tester.shard.sections[group],
+      @marks.relaxed,
+      left_out,
+      edit @seats,
+      edit tally,
+    )
+  }
 
-    counted = if tester.demands.widens(group) { ~qualifying } else { u64.max_value() }
-    for filters in tester.shard.sections[group].on_offers {
-      column = filters.column
-      column.find_hotels(@marks.selected, edit @seats)
-      for slot, edit count in tally.by_filter[column.first..column.first + column.size] {
-        count += (@seats[slot] & counted).count_ones()
-      }
+  for group in @marked_groups {
+    if tester.demands.condition_of(group) is not none { continue }
+    count_offer_filters(tester.shard.sections[group], @marks.qualifying, 0, edit @seats, edit tally)
+  }
+}
+
+// Counts the hotels that have each filter among some pieces, apart from the seats in `left_out`.
+inline fn count_offer_filters(
+  section: Section,
+  pieces: Pieces,
+  left_out: u64,
+  edit scratch: SeatsBySlot,
+  edit tally: Tally,
+) {
+  if pieces.size == 0 { return }
+  for filters in section.on_offers {
+    column = filters.column
+    column.find_hotels(pieces, edit scratch)
+    for slot, edit count in tally.by_filter[column.first..column.first + column.size] {
+      count += (scratch[slot] & ~left_out).count_ones()
     }
   }
 }

@@ -154,6 +154,10 @@ simd fn Search.nominate(
   (shard, order, highest) = (@index.shards[number], @query.order, shortlist.highest_key())
   lanes.set(pass.qualifying)
   if order is :lowest_price { lanes.retain(lane => shard.lowest_prices[lane] <= highest) }
+  if order is not :best_score {
+    for lane in lanes.all() { shard.prefetch_price(lane, pass.cheapest_offer(lane)) }
+  }
+
   lanes.retain(lane => key_of(shard, lane, pass.cheapest_offer(lane), order) <= highest)
 
   for lane in lanes.all() { shard.hotels.prefetch(lane) }

@@ -61,6 +61,10 @@ pub inline fn Shard.price(self, lane: Lane, offer: Size) -> Price {
   if offer == @starts[lane] { @lowest_prices[lane] } else { @prices.get(offer) }
 }
 
+pub inline fn Shard.prefetch_price(self, lane: Lane, offer: Size) {
+  if offer != @starts[lane] { @prices.prefetch(offer) }
+}
+
 pub fn Shard.offer_id(self, lane: Lane, offer: Size) -> Int {
   @offer_ids.get(lane, offer - @starts[lane])
 }
