@@ -4,7 +4,6 @@
 // order of price, so one byte can say where each band starts among them.
 
 import masks
-import cpu/simd512
 import ./lanes { Lane, Lanes }
 import ./pieces { OfferNumber }
 import ./prices { Price, PriceRange, Prices }
@@ -79,7 +78,6 @@ pub fn Windows.new() -> Windows { Windows {} }
 
 // Finds the windows of the wanted lanes, and perhaps of others.
 pub simd fn Windows.find(edit self, bands: Bands, range: PriceRange, wanted: Lanes) {
-  simd512.enable()
   @starts.grow_to(bands.shifts.size, 0)
   @ends.grow_to(@starts.size, 0)
   @sure_starts.grow_to(@starts.size, 0)

@@ -1,7 +1,6 @@
 // Adds up, for each filter, the hotels that choosing it would return.
 
 import masks
-import cpu/simd512
 import ./catalog { Filter }
 import ./demands { Demands }
 
@@ -32,7 +31,6 @@ pub fn Tally.add_joined(edit self, qualifies: Bool, filters: [Filter], demands: 
 pub type Subtotal { total: Int, by_filter: List<(Filter, Int)> }
 
 pub simd fn Tally.subtotal(self) -> Subtotal {
-  simd512.enable()
   var found = List<(Filter, Int)>()
   for number in 0..@by_filter.size / stride {
     counts = @by_filter.chunk(number, stride)

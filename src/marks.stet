@@ -3,7 +3,6 @@
 // An offer that fails none is a result. One that fails a single condition would be a result if the
 // next choice relaxed that condition, so the counts need it. No one choice can rescue any other.
 
-import cpu/simd512
 import ./demands { Demands }
 import ./lanes { Lane, LaneList, Lanes }
 import ./outlook { Outlook }
@@ -23,7 +22,6 @@ inline fn Tester.prefetch(self, number: Size, places: [Place]) {
 
 // Sets `passed` to the offers in each place's block that pass a term.
 simd fn Tester.test(self, number: Size, places: [Place], edit passed: List<u64>) {
-  simd512.enable()
   passed.clear()
   passed.grow_to(places.size, 0)
   term = @demands.terms[number]
@@ -58,7 +56,6 @@ pub fn Marks.new(demands: Demands) -> Marks {
 
 // Marks the offers of a batch of hotels.
 pub simd fn Marks.note(edit self, tester: Tester, batch: [Lane]) {
-  simd512.enable()
   (starts, ends) = tester.outlook.offers_in(tester.shard)
   @pieces.cut(batch, lane => (starts[lane], ends[lane]))
   @drop_failures(tester, term => not tester.demands.terms[term].is_condition())

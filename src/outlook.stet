@@ -1,6 +1,5 @@
 // Works out what a shard's sets of hotels say about a search, before any offer is read.
 
-import cpu/simd512
 import ./bands { Windows }
 import ./demands { Demands, Term }
 import ./lanes { Lanes }
@@ -36,7 +35,6 @@ pub fn Outlook.new(demands: Demands) -> Outlook {
 
 // Looks at some of a shard's hotels. It returns false, and stops, if none can count for anything.
 pub simd fn Outlook.survey(edit self, shard: Shard, demands: Demands, among: Lanes) -> Bool {
-  simd512.enable()
   var eligible = among, near = among
   @tests.clear()
   for number, term in demands.terms {

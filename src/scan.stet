@@ -1,7 +1,6 @@
 // Makes one pass over a shard, which finds each hotel's cheapest qualifying offer and counts the
 // hotels for every filter.
 
-import cpu/simd512
 import ./columns { SeatsBySlot }
 import ./counts { Tally }
 import ./demands { Demands }
@@ -26,7 +25,6 @@ pub inline fn Scan.cheapest_offer(self, lane: Lane) -> Size { @cheapest[lane] }
 
 // Scans the hotels in a tester's outlook, and adds them to a tally.
 pub simd fn Scan.run(edit self, tester: Tester, edit tally: Tally) {
-  simd512.enable()
   outlook = tester.outlook
   marked = @choose_what_to_mark(tester)
   @qualifying = Lanes.empty()
@@ -192,7 +190,6 @@ inline fn Scan.to_count(self, hotels: Lanes, demands: Demands, group: Size) -> L
 
 // Returns the hotels with an offer that passes the tests, apart from a term that's waived.
 simd fn Scan.with_passing_offer(edit self, tester: Tester, among: Lanes, waived: Size?) -> Lanes {
-  simd512.enable()
   bound = tester.outlook.bound(waived)
   doubtful = bound.hotels.within(among).without(bound.sure)
   @marks.find_first(tester, doubtful, waived, :any, _ => {}).union(bound.sure.within(among))

@@ -4,7 +4,6 @@
 // Most searches choose from a small `one_of` group, such as the party's size. Those filters are
 // pivots, and the summary has a layer for each, which covers only the offers that have the pivot.
 
-import cpu/simd512
 import ./columns { Column, SeatsBySlot }
 import ./lanes { Lane, Lanes }
 import ./pieces { Pieces, batch_size }
@@ -18,7 +17,6 @@ pub const all_offers: Layer = 0
 // Summarizes each of a shard's columns. `pivots` has the positions of the columns whose filters get
 // layers. `starts` has the start of each lane's offers, and then the end of the last one's.
 pub simd fn summarize(columns: [Column], pivots: [Size], starts: [u32]) -> List<Summary> {
-  simd512.enable()
   layers = 1 + pivots.sum(at => Int(columns[at].size))
   var summaries = columns.map(column => {
     Summary { slots: column.size, hotels: List.filled(layers * column.size, Lanes.empty()) }
