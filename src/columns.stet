@@ -1,6 +1,5 @@
 // Records which of a shard's offers have each filter.
 
-import hint
 import masks
 import ./catalog { Catalog, Filter }
 import ./pieces { Pieces, Place, block_size }
@@ -141,7 +140,6 @@ inline fn ColumnWriter.try_add(edit self, block: Size, offers: u64, filter: Filt
 }
 
 fn ColumnWriter.make_room(edit self, filter: Filter) {
-  hint.no_inline()
   if @has_column(filter) { return @change_to_flags(@positions[filter]) }
 
   // In a large group of alternatives, such as dates, an offer probably has only one filter.

@@ -1,6 +1,5 @@
 // Collects hotels and their offers, and makes an index that searches can share.
 
-import hint
 import ./catalog { Catalog, Group }
 import ./district { District, Plot, district_count }
 import ./fingerprint { Fingerprint }
@@ -62,7 +61,6 @@ inline fn Builder.plot_of(self, hotel: Int) -> Plot fails Problem {
 }
 
 fn Builder.add_longhand(edit self, plot: Plot, offer: Offer, filters: [Text]) fails Problem {
-  hint.no_inline()
   numbers = filters.map(name => @catalog.filter(name))
   for at, name in filters { @shorthand.learn(name, numbers[at]) }
   edit district = @districts[plot.district]

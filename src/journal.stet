@@ -8,7 +8,6 @@
 // - Its price.
 // - A byte of shorthand for each filter, or failing that each one's number, and then `no_filter`.
 
-import hint
 import ./catalog { Filter }
 import ./loose { LooseOffer, LooseOffers }
 import ./prices { Price }
@@ -88,7 +87,6 @@ inline fn Journal.begin_offer(
 }
 
 fn Journal.start_run(edit self, edit trail: Trail, room: Size) {
-  hint.no_inline()
   var at = @used + 1
   if @page.size - at < place_size + room {
     size = max(min(16 * @page.size, largest_page), place_size + room)

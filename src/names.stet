@@ -1,6 +1,5 @@
 // Numbers a set of names, and looks them up faster than a Map does.
 
-import hint
 import splitmix
 
 // This is a perfect hash table, so a lookup has one slot to try, and no branch to mispredict. Half
@@ -78,7 +77,6 @@ pub inline fn Names.find(self, name: Str) -> u32? {
 }
 
 fn Names.find_unusual(self, name: Str) -> u32? {
-  hint.no_inline()
   key = key_of(name)
   slot = @slots[@slot_of(key)]
   if slot.key == key and @texts[slot.number] == name { slot.number } else { @unplaced.get(name) }

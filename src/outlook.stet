@@ -14,16 +14,17 @@ pub type Outlook {
   pub readonly tests_prices: Bool = false,  // Some of the shard's prices are outside the range.
   pub readonly windows: Windows = Windows.new(),  // These are found only if so.
   pivot: Pivot? = none,
-  // For each term, the hotels that have an accepted filter themselves.
-  passed_by_hotel: List<Lanes>,
+  passed_by_hotel: List<Lanes>,  // For each term, the hotels that pass it by their own filters.
 }
 
-// `term` is a position in the Demands.
 pub data Test {
-  term: Size,
-  hotels: Lanes = Lanes.empty(),  // The hotels with an offer that passes it.
-  // Those where that offer also has the pivot, if one is chosen.
+  term: Size,  // Its position in the Demands.
+
+  // The hotels that pass it among the pivot's offers, or among all offers if no pivot is chosen.
   with_pivot: Lanes = Lanes.empty(),
+
+  // Those that pass it once the pivot is waived. That's only asked if some hotel is eligible.
+  without_pivot: Lanes = Lanes.empty(),
 }
 
 // A test whose one filter has a layer in the summaries.
@@ -76,10 +77,8 @@ inline fn Outlook.read_summaries(edit self, shard: Shard, demands: Demands) {
   for at in 0..@tests.size {
     term = @tests[at].term
     @tests[at].with_pivot = @passing_in(@layer(), term, shard, demands)
-
-    // The pivot is only ever waived for eligible hotels.
     if not @eligible.is_empty() {
-      @tests[at].hotels = @passing_in(all_offers, term, shard, demands)
+      @tests[at].without_pivot = @passing_in(all_offers, term, shard, demands)
     }
   }
 }
@@ -114,7 +113,7 @@ pub inline fn Outlook.bound(self, waived: Size?) -> Bound {
   var hotels = @near
   for test in @tests {
     if test.term == waived { continue }
-    hotels = hotels.within(if @is_pivot(waived) { test.hotels } else { test.with_pivot })
+    hotels = hotels.within(if @is_pivot(waived) { test.without_pivot } else { test.with_pivot })
   }
 
   if @has_few_tests(1, waived) { return Bound { hotels, sure: hotels } }

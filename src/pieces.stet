@@ -4,7 +4,6 @@
 // scan takes a batch of hotels' pieces through one short loop after another. Those have no branch
 // that depends on an offer, so the processor can wait for many blocks at once.
 
-import hint
 import ./lanes { Lane, lane_count }
 
 pub const block_size = 64
@@ -141,7 +140,6 @@ inline fn Pieces.make_room(edit self, size: Int) {
 }
 
 fn Pieces.grow_to(edit self, size: Int) {
-  hint.no_inline()
   @all_places.grow_to(size, Place { seat_lane_block: 0 })
   @all_offers.grow_to(size, 0)
 }

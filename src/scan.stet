@@ -14,7 +14,8 @@ pub type Scan {
   pub readonly qualifying: Lanes = Lanes.empty(),  // The hotels with an offer that qualifies.
   cheapest: [u32; lane_count] = [0; lane_count],   // For each of those, the first such offer.
   marks: Marks,
-  marked_groups: List<Size> = [],  // The groups whose counts need the offers to be marked.
+  marked_groups: List<Size> = [],      // The groups whose counts need the offers to be marked.
+  summarized_groups: List<Size> = [],  // The others that have filters on offers.
   marked_lanes: LaneList = LaneList.new(),
   seats: SeatsBySlot = [0; 256],
 }
@@ -42,10 +43,11 @@ pub simd fn Scan.run(edit self, tester: Tester, edit tally: Tally) {
   @count_hotel_filters(tester, edit tally)
 }
 
-// Lists the groups that the summaries can't count, and returns the hotels that may count for them.
+// Decides how to count each group, and returns the hotels that may count for the marked ones.
 inline fn Scan.choose_what_to_mark(edit self, tester: Tester) -> Lanes {
   var hotels = Lanes.empty()
   @marked_groups.clear()
+  @summarized_groups.clear()
   if tester.outlook.eligible.is_empty() { return hotels }
 
   // A few hotels' offers take less reading than the summaries do.
@@ -53,9 +55,12 @@ inline fn Scan.choose_what_to_mark(edit self, tester: Tester) -> Lanes {
   for group, section in tester.shard.sections {
     waived = tester.demands.condition_of(group)
     if section.on_offers.is_empty() { continue }
-    if has_many and tester.outlook.can_count(waived) { continue }
-    @marked_groups.push(group)
-    hotels = hotels.union(tester.outlook.bound(waived).hotels)
+    if has_many and tester.outlook.can_count(waived) {
+      @summarized_groups.push(group)
+    } else {
+      @marked_groups.push(group)
+      hotels = hotels.union(tester.outlook.bound(waived).hotels)
+    }
   }
 
   hotels.within(tester.outlook.eligible)
@@ -81,13 +86,8 @@ inline fn Scan.count_marked(edit self, tester: Tester, edit tally: Tally) {
   for group in @marked_groups {
     @marks.relax(tester.demands.condition_of(group) else continue)
     left_out = if tester.demands.widens(group) { qualifying } else { 0 }
-    count_offer_filters(
-      tester.shard.sections[group],
-      @marks.relaxed,
-      left_out,
-      edit @seats,
-      edit tally,
-    )
+    section = tester.shard.sections[group]
+    count_offer_filters(section, @marks.relaxed, left_out, edit @seats, edit tally)
   }
 
   for group in @marked_groups {
@@ -140,21 +140,14 @@ inline fn note_cheapest(pieces: Pieces, edit cheapest: [u32; lane_count]) {
 }
 
 inline fn Scan.count_summaries(self, tester: Tester, edit tally: Tally) {
-  if tester.outlook.eligible.is_empty() { return }
-  for group, section in tester.shard.sections {
-    if section.on_offers.is_empty() or @marked_groups.has(group) { continue }
-    waived = tester.demands.condition_of(group)
-    among = @to_count(tester.outlook.eligible, tester.demands, group)
-    for filters in section.on_offers {
-      tester.outlook.each_summarized(
-        filters,
-        waived,
-        tester.shard,
-        tester.demands,
-        (slot, hotels) => {
-          tally.by_filter[filters.column.first + slot] += hotels.within(among).count()
-        },
-      )
+  Tester { shard, demands, outlook } = tester
+  for group in @summarized_groups {
+    waived = demands.condition_of(group)
+    among = @to_count(outlook.eligible, demands, group)
+    for filters in shard.sections[group].on_offers {
+      outlook.each_summarized(filters, waived, shard, demands, (slot, hotels) => {
+        tally.by_filter[filters.column.first + slot] += hotels.within(among).count()
+      })
     }
   }
 }

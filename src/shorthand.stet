@@ -1,7 +1,6 @@
 // Gives a one-byte code to each of the first 255 filters that offers use. Most offers' filters then
 // fit one u64, which has a code in each of its lowest bytes, and zeros above those.
 
-import hint
 import ./catalog { Catalog, Filter }
 import ./fingerprint { share_of }
 import ./names { Key, key_bytes, key_of, no_key }
@@ -41,7 +40,6 @@ inline fn Shorthand.code_of(self, name: Str, catalog: Catalog) -> u8? {
 }
 
 fn Shorthand.look_up(self, name: Str, catalog: Catalog) -> u8? {
-  hint.no_inline()
   code = @by_filter[try catalog.find(name)]
   if code == 0 { none } else { code }
 }
