@@ -160,7 +160,7 @@ pub fn ShardWriter.finish(take self) -> Shard {
 }
 
 fn Shard.add_columns(edit self, take all: List<Column>, catalog: Catalog) {
-  pivots = @choose_pivots(all, catalog)
+  pivots = choose_pivots(all, catalog)
   var summaries = summarize(all, pivots, @starts), next_layer = all_offers + 1
   summaries.reverse()
   for at, column in take all {
@@ -176,14 +176,13 @@ fn Shard.add_columns(edit self, take all: List<Column>, catalog: Catalog) {
 }
 
 // Returns the positions of the columns whose filters are to be pivots. It takes whole groups.
-fn Shard.choose_pivots(self, all: [Column], catalog: Catalog) -> List<Size> {
+fn choose_pivots(all: [Column], catalog: Catalog) -> List<Size> {
   // Each pivot costs a pass over the offers to index, and a bit for each filter at each hotel.
   var room = min(8, 4096 / max(1, all.sum(column => Int(column.size))))
   var pivots = List<Size>(), latest: Size? = none
   for at, column in all {
     group = catalog.group_of(column.first)
-    is_suitable = group.kind is :one_of and @sections[group.number].on_hotels.is_empty()
-    if latest != group.number and is_suitable and group.size() <= room {
+    if latest != group.number and group.kind is :one_of and group.size() <= room {
       latest = group.number
       room -= group.size()
     }

@@ -162,6 +162,31 @@ test "a cursor is refused once the offers have changed" {
   expect search(index_of(site), second) fails :wrong_cursor
 }
 
+test "a hotel's one qualifying offer is found, however many cheaper ones it has" {
+  twin = each(0..40) * 37
+  var hotel = listing(Hotel { id: 1 }, List.filled_by(1500, price => (price, List<Text>())))
+  hotel.filters = ["city view"]
+  hotel.rooms[twin].filters = ["twin", "breakfast"]
+  page = search(index_of(site_of([hotel])), Query { chosen: ["sea view", "twin", "breakfast"] })
+  expect page.total == 0 and page.count("city view") == 1
+}
+
+// This cursor was written before the package was tuned. Its site has a hotel with no offers, a
+// filter that's given twice, and two offers that differ only in their filters.
+test "a cursor from an earlier version still works" {
+  var site = two_hotels()
+  site.listings.push(Listing { hotel: Hotel { id: 3, chain: 5 }, filters: ["pool"], rooms: [] })
+  site.listings[0].rooms.push(Room {
+    offer: site.listings[0].rooms[0].offer,
+    filters: ["twin", "twin"],
+  })
+
+  index = index_of(site)
+  cursor = "gD3aCwbJMhsBAAAAAAAAAP__________AQAAAAAAAAA"
+  expect search(index, Query { page_size: 1 }).next == cursor
+  expect ids(search(index, Query { after: cursor })) == [2]
+}
+
 test "one chain with all the best hotels doesn't crowd the others off a shortlist" {
   index = index_of(chain_site(List.filled_by(500, id => if id < 498 { 7 } else { id })))
   query = Query { order: :lowest_price, page_size: 4, chain_limit: 2, threads: each(1, 2) }
