@@ -19,6 +19,7 @@
 - Choosing a filter that's already in force changes nothing, so its count is the total.
 - The total and the counts cover all the pages, and are the same on each.
 - `page_size`, `chain_limit` and `threads` may change between pages.
+- A cursor from an earlier version of the package still works, if the offers and the query are the same.
 - A range of prices whose `min` is above its `max` matches nothing.
 - An unknown filter name is refused wherever it's given. So are a filter or a hotel that's declared twice, and an offer whose hotel hasn't been added. A call that's refused adds nothing.
 - Offer ids are the caller's, and aren't checked for duplicates.

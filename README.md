@@ -51,7 +51,7 @@ A filter is a name that you put on hotels, on offers or on both, and there can b
 | `after` | none | The last page's `next`, which is text that's safe in a URL |
 | `page_size` | 20 | The most hotels on a page |
 | `chain_limit` | 3 | The most from one chain on a page. Hotels with no chain have no limit |
-| `threads` | 16 | The most threads to split the search among. They share the machine's cores |
+| `threads` | 16 | The most threads to split the search among. They share the machine's cores, and a small index uses fewer |
 
 The three counts have the type `Count`, so check one from a visitor with `Count.of(n)`, and a price with `Price.of(n)`.
 
@@ -68,22 +68,33 @@ page = prepared.merge(cores.map(prepared.threads(), thread => prepared.scan(thre
 ```
 
 ## How it works
-A shard is a table of 256 hotels, with each one's offers in a column, cheapest first. Each filter is a bit for each cell, so a vector instruction tests an offer of every hotel at once (src/shard.stet). A thread notes which offers fail no choice and which fail only one (src/marks.stet), counts every filter from that, and keeps the page that its own shards would make. A hotel with over 1,024 offers is split among shards, and the merge puts it together again (src/parts.stet).
+Hotels are sorted by city, or whichever of their filters has the most alternatives, and cut into shards of up to 1,024 (src/packing.stet). In a shard, each hotel's offers are side by side, cheapest first (src/shard.stet). A thread makes one pass over each of its shards (src/scan.stet):
 
-`stet build src/bench/main.stet -o tmp/bench && tmp/bench` times searches of 5 million offers at 250,000 hotels, each counting 561 filters. On a 4-core Xeon with AVX-512:
+1. It rules out most hotels without reading an offer. For that it has a bit for each hotel and filter, and rough positions of prices (src/outlook.stet). Those alone count the simplest searches.
+2. For the hotels that are left, it notes which offers fail no choice and which fail only one, 64 at a time (src/marks.stet), and counts every filter from that.
+3. It keeps the page that its own shards would make (src/shortlist.stet).
 
-| Search | 4 cores | 1 core |
+A hotel with over 8,192 offers is split, perhaps among shards, and the merge puts it together again (src/parts.stet).
+
+## Speed and memory
+`stet build src/load/main.stet -o tmp/load && tmp/load` indexes 5 million offers at 50,000 hotels, and answers 2,000 varied searches (2,446 pages), each counting 3,241 filters. On a shared 4-core Xeon, whose times vary by a third:
+
+| | 4 cores | 1 core |
 |-|-:|-:|
-| Nothing chosen | 1.0 ms | 5 ms |
-| Five filters chosen | 1.7 ms | 7 ms |
-| The same, with a range of prices | 3.1 ms | 13 ms |
-| Page 1,000 | 1.3 ms | 5 ms |
+| Adding the offers | 170 ms | 170 ms |
+| `finish` | 80 ms | 220 ms |
+| A page, on average | 0.2 ms | 0.55 ms |
+| Peak memory | 67 MB | 59 MB |
 
-With 50 million offers, those take 17 to 38 ms on 4 cores. Indexing 5 million takes about a second, and needs 550 MB at its peak.
+The slowest pages take about 1.5 ms on 4 cores. They're those that ask something of offers, and nothing of hotels. Ten times as many hotels take ten times as long, and 530 MB. src/bench times single searches of a site with another shape.
+
+- Add each hotel's offers together if you can. In a random order, indexing takes four times as long and twice the memory.
+- Leave `Layout` as it is. A low `offers_per_hotel` makes searches far slower, since each part of a split hotel is scanned by itself.
+- Thousands of filters cost little on hotels. On offers, each can take a bit of every offer in the shard, unless it's in an `any_of` or `one_of` group of which no offer has two.
 
 ## What's proved, and what's tested
 **Proved:** no page has more than `page_size` hotels, or more than `chain_limit` from one chain.
 
-**Only tested:** the counts, the cheapest offers, the ranking, that a page is as full as the limits allow, that paging neither skips nor repeats a hotel, that threads change no answer, and that a wrong cursor is refused. The tests compare every page and count with a plain search (tests/plain.stet), on random sites in tiny shards. test/millions.sh compares the first pages and some counts on real threads and 5 million offers.
+**Only tested:** the counts, the cheapest offers, the ranking, that a page is as full as the limits allow, that paging neither skips nor repeats a hotel, that threads change no answer, and that a wrong cursor is refused. The tests compare pages and counts with a plain search (tests/plain.stet), on random sites of many shapes, in tiny shards and full ones. test/millions.sh compares the first pages and some counts on real threads and 5 million offers. test/load.sh checks that the load above gives the same hits, counts and cursors as it did before the package was tuned.
 
 **Checked at run time:** list indexes and sums that the compiler couldn't prove safe, and that `merge` gets one result for each thread, in order.
