@@ -67,6 +67,8 @@ prepared = hotelsearch.Search.new(index, query)
 page = prepared.merge(cores.map(prepared.threads(), thread => prepared.scan(thread)))
 ```
 
+`merge` panics unless it gets each thread's findings, in order, from the same query on the same index.
+
 ## How it works
 Hotels are sorted by city, or whichever of their filters has the most alternatives, and cut into shards of up to 1,024 (src/packing.stet). In a shard, each hotel's offers are side by side, cheapest first (src/shard.stet). A thread makes one pass over each of its shards (src/scan.stet):
 

@@ -88,6 +88,14 @@ pub fn Catalog.choices(self, chosen: [Text]) -> Choices fails Problem {
   choices
 }
 
+// Adds each group's kind and size to a fingerprint.
+pub fn Catalog.add_to(self, edit print: Fingerprint) {
+  for group in @groups {
+    print.add(Int(group.kind))
+    print.add(group.size())
+  }
+}
+
 // Adds the choices to a search's fingerprint.
 pub fn Choices.add_to(self, edit print: Fingerprint) {
   print.add_unordered(@required)

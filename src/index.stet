@@ -25,6 +25,10 @@ pub type Index {
   internal readonly catalog: Frozen<Catalog>,
   internal readonly shards: List<Shard>,
   internal readonly fingerprint: Fingerprint,
+
+  // Tells apart indexes that have the same offers, but group their filters or fill their shards
+  // differently.
+  internal readonly arrangement: Fingerprint,
 }
 
 pub fn Builder.new(groups: [Group]) -> Builder fails Problem {
@@ -75,5 +79,8 @@ fn Builder.add_longhand(edit self, plot: Plot, offer: Offer, filters: [Text]) fa
 pub fn Builder.finish(take self, layout: Layout = Layout {}) -> Index {
   @plots = Map()
   Packed { shards, fingerprint } = take pack(@districts.take(), @catalog, @shorthand, layout)
-  Index { catalog: Frozen.of(take @catalog), shards, fingerprint }
+  var arrangement = Fingerprint.new()
+  @catalog.add_to(edit arrangement)
+  for shard in shards { shard.add_to(edit arrangement) }
+  Index { catalog: Frozen.of(take @catalog), shards, fingerprint, arrangement }
 }

@@ -2,6 +2,7 @@
 
 import parallel
 import splitmix
+import xxh
 import ./catalog { Catalog, Filter }
 import ./counts { Subtotal, Tally }
 import ./cursor { Cursor }
@@ -60,12 +61,19 @@ pub type Search {
   index: read Index,
   query: read Query,
   demands: Demands,
-  fingerprint: Fingerprint,
+  fingerprint: Fingerprint,  // Covers what a cursor depends on.
+  stamp: Fingerprint,        // Covers what a thread's findings depend on, which is more.
   cursor: Cursor?,
 }
 
 // What one thread found in its shards. The counts and the candidates leave out split hotels.
-pub type Findings { thread: Int, counts: Subtotal, best: List<Candidate>, parts: List<Part> }
+pub type Findings {
+  stamp: Fingerprint,
+  thread: Int,
+  counts: Subtotal,
+  best: List<Candidate>,
+  parts: List<Part>,
+}
 
 pub fn search(index: Index, query: Query) -> Page fails Problem {
   claim if succeeds { result.keeps_limits_of(query) }
@@ -88,7 +96,23 @@ pub fn Search.new(index: Index, query: Query) -> Search fails Problem {
   if query.after is some(text) { start = Cursor.decode(text, print) else fail :wrong_cursor }
 
   demands = Demands.new(index.catalog, choices, query.prices)
-  Search { index, query, demands, fingerprint: print, cursor: start }
+  Search {
+    index,
+    query,
+    demands,
+    fingerprint: print,
+    stamp: stamp_of(print, index, query),
+    cursor: start,
+  }
+}
+
+// Adds what a search's fingerprint leaves out.
+fn stamp_of(print: Fingerprint, index: Index, query: Query) -> Fingerprint {
+  var stamp = print
+  stamp.add(Int.wrap(index.arrangement.value))
+  for count in [query.page_size, query.chain_limit, query.threads] { stamp.add(count) }
+  if query.after is some(text) { stamp.add(Int.wrap(xxh.xxh64(text))) }
+  stamp
 }
 
 inline fn Search.was_shown(self, rank: Rank, chain: Int?) -> Bool {
@@ -128,7 +152,7 @@ pub fn Search.scan(self, thread: Int) -> Findings {
     })
   }
 
-  Findings { thread, counts: tally.subtotal(), best: shortlist.page(), parts }
+  Findings { stamp: @stamp, thread, counts: tally.subtotal(), best: shortlist.page(), parts }
 }
 
 // Returns the numbers of a thread's shards, in the order to scan them.
@@ -200,7 +224,8 @@ inline fn Search.hit_of(self, candidate: Candidate) -> Hit {
   }
 }
 
-// Takes what this search's `scan` returned for each of `threads()`, in that order.
+// Takes what this search's `scan` returned for each of `threads()`, in that order. It panics if
+// it's given anything else.
 pub fn Search.merge(self, findings: [Findings]) -> Page {
   require findings.size == @thread_count()
   claim result.keeps_limits_of(@query)
@@ -208,6 +233,7 @@ pub fn Search.merge(self, findings: [Findings]) -> Page {
   var tally = Tally.new(@index.catalog.size()), shortlist = Shortlist.new(@query.limits())
   var parts = List<read Part>()
   for thread, found in findings {
+    if found.stamp != @stamp { panic("merge was given the findings of another search") }
     if found.thread != thread { panic("merge needs each thread's findings, in order") }
     tally.merge(found.counts)
     for candidate in found.best { shortlist.add(candidate) }

@@ -11,6 +11,7 @@ import masks
 import ./bands { Bands }
 import ./catalog { Catalog, Filter }
 import ./columns { Column, ColumnWriter }
+import ./fingerprint { Fingerprint }
 import ./hotel_sets { HotelSets }
 import ./lanes { Lane, Lanes }
 import ./loose { LooseOffer }
@@ -67,6 +68,14 @@ pub inline fn Shard.prefetch_price(self, lane: Lane, offer: Size) {
 
 pub fn Shard.offer_id(self, lane: Lane, offer: Size) -> Int {
   @offer_ids.get(lane, offer - @starts[lane])
+}
+
+// Adds each lane's hotel, and where its offers end, to a fingerprint.
+pub fn Shard.add_to(self, edit print: Fingerprint) {
+  for lane, hotel in @hotels {
+    print.add(hotel.id)
+    print.add(@starts[lane + 1])
+  }
 }
 
 // What goes in one lane. There's at least one offer, and the cheapest comes first.
