@@ -33,3 +33,10 @@ pub Address is Ordered
 
 // A hotel that may get onto the page, and the offer that it would show.
 pub data Candidate { rank: Rank, hotel: Hotel, address: Address }
+
+// Says that the best comes first, and that no rank is there twice.
+pub spec fn is_ranked(candidates: [Candidate]) -> Bool {
+  every j in 0..candidates.size {
+    every i in 0..j { candidates[i].rank.is_before(candidates[j].rank) }
+  }
+}
