@@ -21,6 +21,11 @@ pub spec fn Limits.crowds_out(self, page: [Candidate], rank: Rank, chain: Int?) 
     })
 }
 
+// Says that a candidate is on a page, unless better hotels have crowded it out.
+pub spec fn Limits.is_fair_to(self, page: [Candidate], candidate: Candidate) -> Bool {
+  page.has(candidate) or @crowds_out(page, candidate.rank, candidate.hotel.chain)
+}
+
 // Says that a page is in order, and keeps both limits.
 pub spec fn Limits.allow(self, page: [Candidate]) -> Bool {
   is_ranked(page)
@@ -32,9 +37,7 @@ pub spec fn Limits.allow(self, page: [Candidate]) -> Bool {
 pub spec fn Limits.is_page_of(self, page: [Candidate], candidates: [Candidate]) -> Bool {
   @allow(page)
     and (every shown in page { candidates.has(shown) })
-    and every candidate in candidates {
-      page.has(candidate) or @crowds_out(page, candidate.rank, candidate.hotel.chain)
-    }
+    and every candidate in candidates { @is_fair_to(page, candidate) }
 }
 
 // Takes candidates in order until the page is full, and passes over any whose chain is.

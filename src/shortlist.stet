@@ -4,41 +4,83 @@
 // its chain's places or the whole page stay filled by better ones. So a thread only has to keep the
 // page that its own shards would make.
 
-import ./limits { Limits }
+import ./limits { Limits, count_in, is_last_of, stays_fair }
 import ./ranking { Candidate, Rank }
 
 // Candidates are appended until there's a second page's worth, and then cut back to one page. That
 // leaves bars, which turn most of the later ones away at once.
 pub type Shortlist {
-  limits: Limits,
+  pub readonly limits: Limits,
   candidates: List<Candidate> = [],
   bar: Rank? = none,                   // The last rank on a full page.
   chain_bars: Map<Int, Rank> = Map(),  // The last rank of each full chain.
+  last_cut: ProofOnly<List<Candidate>> = proof_only([]),
+}
+  claim @limits.allow(@last_cut) and every kept in @last_cut { @candidates.has(kept) }
+  claim if @bar is some(bar) {
+    @last_cut.size == @limits.page_size and every kept in @last_cut { not bar.is_before(kept.rank) }
+  }
+  claim every chain, bar in @chain_bars {
+    count_in(@last_cut, chain) >= @limits.chain_limit and is_last_of(chain, @last_cut, bar)
+  }
+  claim every method { @limits == old @limits }
+
+pub spec fn Shortlist.holds(self, candidate: Candidate) -> Bool { @candidates.has(candidate) }
+
+// Says that a candidate is on the list, or that those on it are sure to keep it off the page.
+pub spec fn Shortlist.covers(self, candidate: Candidate) -> Bool {
+  @holds(candidate) or @limits.crowds_out(@last_cut, candidate.rank, candidate.hotel.chain)
 }
 
 pub fn Shortlist.new(limits: Limits) -> Shortlist { Shortlist { limits } }
 
 // No hotel with a higher key than this can get onto the page.
-pub inline fn Shortlist.highest_key(self) -> Int { @bar?.key else Int.max_value() }
+pub inline fn Shortlist.highest_key(self) -> Int {
+  claim every other: Candidate {
+    if other.rank.key > result { @covers(other) }
+  }
 
-// Returns false if a hotel with this rank can't get onto the page, whatever is added later.
+  @bar?.key else Int.max_value()
+}
+
+// Returns false if a candidate can't get onto the page, whatever is added later.
 pub inline fn Shortlist.has_room_for(self, rank: Rank, chain: Int?) -> Bool {
+  claim every other: Candidate {
+    if other.rank == rank and other.hotel.chain == chain { result or @covers(other) }
+  }
+
   if @bar is some(bar) and bar.is_before(rank) { return false }
   not (chain is some(id) and @chain_bars.get(id) is some(bar) and bar.is_before(rank))
 }
 
 // Each hotel may be added only once.
 pub fn Shortlist.add(edit self, candidate: Candidate) {
+  claim every other: Candidate {
+    if other == candidate or (old self).covers(other) { @covers(other) }
+  }
+
+  claim every other: Candidate {
+    if @holds(other) { other == candidate or (old self).holds(other) }
+  }
+
   @candidates.push(candidate)
   if @candidates.size / 2 < @limits.page_size { return }
 
   @candidates = @page()
+  @last_cut = proof_only(@candidates)
   @chain_bars = @limits.full_chains(@candidates)
-  if @candidates.size == @limits.page_size { @bar = @candidates[@candidates.size - 1].rank }
+  @bar = if @candidates.size == @limits.page_size { @candidates.last()?.rank } else { none }
 }
 
 // Returns the page that the candidates so far make, best first.
 pub fn Shortlist.page(edit self) -> List<Candidate> {
+  claim @limits.allow(result) and every shown in result { (old self).holds(shown) }
+  claim every other: Candidate {
+    if (old self).covers(other) { @limits.is_fair_to(result, other) }
+  }
+
   @candidates.sort_with((a, b) => a.rank.is_before(b.rank))
-  @limits.fill_page(@candidates)
+  page = @limits.fill_page(@candidates)
+  proof stays_fair(@limits, @last_cut, page)
+  page
 }

@@ -25,8 +25,21 @@ pub proof fn page_is_unique(limits: Limits, a: [Candidate], b: [Candidate], all:
   same_members_sorted(a, b, (x, y) => x.rank.is_before(y.rank))
 }
 
+// A page can stand in for all the candidates that it was made from.
+pub proof fn stays_fair(limits: Limits, earlier: [Candidate], later: [Candidate]) {
+  require limits.allow(earlier), limits.allow(later)
+  require every rival in earlier { limits.is_fair_to(later, rival) }
+  claim every other: Candidate {
+    if limits.is_fair_to(earlier, other) { limits.is_fair_to(later, other) }
+  } by {
+    if not earlier.has(other) {
+      stays_crowded_out(limits, earlier, later, other.rank, other.hotel.chain)
+    }
+  }
+}
+
 // What one page crowds out, so does any that its hotels have competed for.
-pub proof fn stays_crowded_out(
+proof fn stays_crowded_out(
   limits: Limits,
   earlier: [Candidate],
   later: [Candidate],
@@ -34,9 +47,7 @@ pub proof fn stays_crowded_out(
   chain: Int?,
 ) {
   require limits.allow(earlier), limits.allow(later), limits.crowds_out(earlier, rank, chain)
-  require every rival in earlier {
-    later.has(rival) or limits.crowds_out(later, rival.rank, rival.hotel.chain)
-  }
+  require every rival in earlier { limits.is_fair_to(later, rival) }
 
   claim limits.crowds_out(later, rank, chain)
 
@@ -51,9 +62,7 @@ pub proof fn stays_crowded_out(
 // Each hotel that has lost its place has lost it to a better one of its own chain.
 proof fn page_stays_full(limits: Limits, earlier: [Candidate], later: [Candidate], rank: Rank) {
   require limits.allow(earlier), limits.allow(later), limits.crowds_out(earlier, rank, none)
-  require every rival in earlier {
-    later.has(rival) or limits.crowds_out(later, rival.rank, rival.hotel.chain)
-  }
+  require every rival in earlier { limits.is_fair_to(later, rival) }
 
   claim limits.crowds_out(later, rank, none)
 
