@@ -6,12 +6,25 @@
 import codec
 import xxh
 import ./fingerprint { Fingerprint }
-import ./limits { Count }
-import ./progress { Progress }
-import ./ranking { Rank }
+import ./limits { Count, Limits }
+import ./progress { Progress, after_page }
+import ./ranking { Candidate, Rank }
 
 // `left` is the number of hotels that are still to be shown.
 pub data Cursor { left: Count, progress: Progress }
+
+// Returns the cursor that follows a page, or none if no hotels are left. `earlier` is none if that
+// was the first page.
+pub fn cursor_after(
+  take earlier: Cursor?,
+  page: [Candidate],
+  total: Int,
+  limits: Limits,
+) -> Cursor? {
+  if page.is_empty() { return none }
+  left = try Count.of((earlier?.left else total) - page.size)
+  Cursor { left, progress: after_page(earlier?.progress, page, limits) }
+}
 
 pub fn Cursor.encode(self, search: Fingerprint) -> Text {
   var numbers: List<Int> = [@left, @progress.frontier.key, @progress.frontier.hotel]

@@ -5,7 +5,7 @@ import splitmix
 import xxh
 import ./catalog { Catalog, Filter }
 import ./counts { Subtotal, Tally }
-import ./cursor { Cursor }
+import ./cursor { Cursor, cursor_after }
 import ./demands { Demands }
 import ./fingerprint { Fingerprint }
 import ./index { Index }
@@ -16,7 +16,6 @@ import ./outlook { Outlook }
 import ./parts { Part, each_whole }
 import ./prices { PriceRange }
 import ./problem { Problem }
-import ./progress { after_page }
 import ./ranking { Address, Candidate, Hit, Order, Rank, key_of }
 import ./scan { Scan }
 import ./shortlist { Shortlist }
@@ -252,15 +251,8 @@ pub fn Search.merge(self, findings: [Findings]) -> Page {
   Page {
     hits: shown.map(candidate => @hit_of(candidate)),
     total: tally.total,
-    next: @cursor_after(shown, tally.total)?.encode(@fingerprint),
+    next: cursor_after(@cursor, shown, tally.total, @query.limits())?.encode(@fingerprint),
     counts: tally.counts(@demands),
     catalog: @index.catalog,
   }
-}
-
-// Returns none if no hotels are left after this page.
-fn Search.cursor_after(self, shown: [Candidate], total: Int) -> Cursor? {
-  if shown.is_empty() { return none }
-  left = try Count.of((@cursor?.left else total) - shown.size)
-  Cursor { left, progress: after_page(@cursor?.progress, shown, @query.limits()) }
 }
