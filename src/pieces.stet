@@ -4,7 +4,7 @@
 // scan takes a batch of hotels' pieces through one short loop after another. Those have no branch
 // that depends on an offer, so the processor can wait for many blocks at once.
 
-import ./lanes { Lane, lane_count }
+import ./lanes { Lane, is_rising, lane_count }
 
 pub const block_size = 64
 
@@ -28,8 +28,13 @@ pub inline fn Place.block(self) -> Size { @seat_lane_block % max_blocks }
 
 pub inline fn Place.lane(self) -> Lane { @seat_lane_block / max_blocks % lane_count }
 
-pub inline fn Place.seat_bit(self) -> u64 {
-  u64(1) << Int(@seat_lane_block / (max_blocks * lane_count))
+pub inline fn Place.seat(self) -> Seat { @seat_lane_block / (max_blocks * lane_count) }
+
+pub inline fn Place.seat_bit(self) -> u64 { u64(1) << @seat() }
+
+// Says that an offer is among some of those in the block.
+pub spec fn Place.has(self, offers: u64, offer: Int) -> Bool {
+  has_bit(offers, offer - block_size * @block())
 }
 
 // These two return the numbers of the cheapest and the dearest of some offers in the block.
@@ -51,6 +56,34 @@ pub type Pieces {
   all_places: List<Place> = [],
   all_offers: List<u64> = [],
 }
+  claim @size <= @all_places.size and @all_offers.size == @all_places.size
+
+// Says that the piece at a position is a lane's, and has an offer.
+pub spec fn Pieces.has_at(self, at: Int, lane: Int, offer: Int) -> Bool {
+  0 <= at < @size and @all_places[at].lane() == lane and @all_places[at].has(@all_offers[at], offer)
+}
+
+pub spec fn Pieces.has(self, lane: Int, offer: Int) -> Bool {
+  any at in 0..@size { @has_at(at, lane, offer) }
+}
+
+// Says that no piece is empty, and that they're in order of lane and then block.
+pub spec fn Pieces.is_tidy(self) -> Bool {
+  are_in_order(@all_places[..@size]) and every at in 0..@size { @all_offers[at] != 0 }
+}
+
+pub spec fn are_in_order(places: [Place]) -> Bool {
+  every j in 0..places.size {
+    every i in 0..j { places[i].position() < places[j].position() }
+  }
+}
+
+pub spec fn Place.position(self) -> Int { @lane() * max_blocks + @block() }
+
+// Says that each piece has the seat that its lane has in a batch.
+pub spec fn are_seated(places: [Place], batch: [Lane]) -> Bool {
+  every place in places { batch.get(place.seat()) == place.lane() }
+}
 
 pub fn Pieces.new() -> Pieces { Pieces {} }
 
@@ -62,28 +95,93 @@ pub inline fn Pieces.offers(self) -> edit [u64] { @all_offers[..@size] }
 // Becomes the pieces of some hotels, whose seats go by their positions. `offers_of` returns the
 // start and the end of a hotel's offers, of which there has to be at least one.
 pub inline fn Pieces.cut(edit self, lanes: [Lane], offers_of: fn(Lane) -> (u32, u32)) {
+  claim if is_rising(lanes) { @is_tidy() }
+  claim if lanes.size <= batch_size { are_seated(@places(), lanes) }
+  claim every lane: Lane {
+    every offer: Size {
+      @has(lane, offer) == (lanes.has(lane) and offers_of(lane).0 <= offer < offers_of(lane).1)
+    }
+  }
+
   var size: Size = 0
   for at, lane in lanes {
+    invariant size <= @all_places.size == @all_offers.size and @size <= @all_places.size
+    invariant if is_rising(lanes) { are_in_order(@all_places[..size]) }
+    invariant if lanes.size <= batch_size { are_seated(@all_places[..size], lanes) }
+    invariant every k in 0..size {
+      @all_offers[k] != 0 and lanes[..at].has(@all_places[k].lane())
+    }
+
+    invariant every k in 0..size {
+      is_piece_of(offers_of(@all_places[k].lane()), @all_places[k], @all_offers[k])
+    }
+
+    invariant every done in lanes[..at] {
+      every offer in offers_of(done).0..offers_of(done).1 {
+        any k in 0..size {
+          @all_places[k].lane() == done and @all_places[k].block() == offer / block_size
+        }
+      }
+    }
+
     (start, end) = offers_of(lane)
     last = Int((end - 1) / block_size - start / block_size)
     @make_room(size + last + usual_count)
     edit places = @all_places[size..size + last + usual_count]
     edit offers = @all_offers[size..size + last + usual_count]
-
-    first = Place.new(at % batch_size, lane, start).seat_lane_block
-    for k in 0..usual_count { places[k] = Place { seat_lane_block: first + u32(k) } }
-    for k in 1..usual_count { offers[k] = u64.max_value() }
-    for k in usual_count..=last {
-      places[k] = Place { seat_lane_block: first + u32(k) }
-      offers[k] = u64.max_value()
+    write_pieces(Place.new(at % batch_size, lane, start), start, end, edit places, edit offers)
+    prove every offer in start..end {
+      @all_places[size + offer / block_size - start / block_size].block() == offer / block_size
     }
 
-    offers[0] = u64.max_value() <<% Int(start % block_size)
-    offers[last] &= u64.max_value() >> Int(block_size - 1 - (end - 1) % block_size)
     size += last + 1
   }
 
   @size = size
+}
+
+// Says that a piece has just those offers of its block that are in a span.
+spec fn is_piece_of(span: (u32, u32), place: Place, offers: u64) -> Bool {
+  every bit in 0..block_size {
+    has_bit(offers, bit) == (span.0 <= block_size * place.block() + bit < span.1)
+  }
+}
+
+// Writes one hotel's pieces, and perhaps some spare ones after them.
+inline fn write_pieces(
+  first: Place,
+  start: u32,
+  end: OfferNumber,
+  edit places: [Place],
+  edit offers: [u64],
+) {
+  require offers.size == places.size, places.size >= usual_count
+  require start < end
+  proved require first.block() == start / block_size
+  proved require places.size - usual_count == (end - 1) / block_size - start / block_size
+  claim every k in 0..=places.size - usual_count {
+    places[k].seat() == first.seat()
+      and places[k].lane() == first.lane()
+      and places[k].block() == first.block() + k
+  }
+
+  claim every k in 0..=places.size - usual_count {
+    offers[k] != 0 and is_piece_of((start, end), places[k], offers[k])
+  }
+
+  last = places.size - usual_count
+  for k in 0..usual_count {
+    places[k] = Place { seat_lane_block: first.seat_lane_block + u32(k) }
+  }
+
+  for k in 1..usual_count { offers[k] = u64.max_value() }
+  for k in usual_count..last + 1 {
+    places[k] = Place { seat_lane_block: first.seat_lane_block + u32(k) }
+    offers[k] = u64.max_value()
+  }
+
+  offers[0] = u64.max_value() <<% Int(start % block_size)
+  offers[last] &= u64.max_value() >> Int(block_size - 1 - (end - 1) % block_size)
 }
 
 // Most hotels have no more pieces than this, and always writing that many saves a branch.
@@ -91,28 +189,79 @@ const usual_count = 4
 
 // Becomes just the first of the pieces that `cut` would make for each hotel.
 pub inline fn Pieces.cut_first(edit self, lanes: [Lane], offers_of: fn(Lane) -> (u32, u32)) {
+  claim if is_rising(lanes) { @is_tidy() }
+  claim every lane: Lane {
+    every offer: Size {
+      @has(lane, offer)
+        == (lanes.has(lane)
+          and offers_of(lane).0 <= offer < offers_of(lane).1
+          and offer / block_size == offers_of(lane).0 / block_size)
+    }
+  }
+
   @make_room(lanes.size)
   @size = lanes.size
   edit places = @all_places[..lanes.size]
   edit offers = @all_offers[..lanes.size]
   for at, lane in lanes {
+    invariant every k in 0..at {
+      places[k].lane() == lanes[k]
+        and places[k].block() == offers_of(lanes[k]).0 / block_size
+        and offers[k] != 0
+        and is_piece_of(offers_of(lanes[k]), places[k], offers[k])
+    }
+
     (start, end) = offers_of(lane)
     places[at] = Place.new(at % batch_size, lane, start)
-    offers[at] = (u64.max_value() >> Int(block_size - min(end - start, block_size)))
-      <<% Int(start % block_size)
+    offers[at] = in_first_block(start, end)
   }
+}
+
+// Returns the bits of a span's offers in the first block that has any.
+inline fn in_first_block(start: u32, end: u32) -> u64 {
+  require start < end
+  claim result != 0
+  claim every bit in 0..block_size {
+    has_bit(result, bit) == (0 <= bit - start % block_size < end - start)
+  }
+
+  (u64.max_value() >> Int(block_size - min(end - start, block_size))) <<% Int(start % block_size)
 }
 
 // Keeps each piece's offers that are in `kept`, given its position, and drops those left with none.
 pub inline fn Pieces.narrow(edit self, kept: fn(Size) -> u64) {
+  claim if are_in_order((old self).places()) { @is_tidy() }
+  claim every place in @places() { (old self).places().has(place) }
+  claim every lane: Lane {
+    every offer: Size {
+      @has(lane, offer) == any at in 0..old @size {
+        (old self).has_at(at, lane, offer) and has_bit(kept(at), offer % block_size)
+      }
+    }
+  }
+
+  spec from = self
+  spec var sources: [Int] = []
   edit places = @all_places[..@size]
   edit offers = @all_offers[..@size]
   var size: Size = 0
   for at in 0..places.size {
+    invariant size == sources.size <= at
+      and are_sources(sources, at, k => 0 <= k < at and from.all_offers[k] & kept(k) != 0)
+    invariant every k in 0..size {
+      places[k] == from.all_places[sources[k]]
+        and offers[k] == from.all_offers[sources[k]] & kept(sources[k])
+    }
+
+    invariant every k in at..places.size {
+      places[k] == from.all_places[k] and offers[k] == from.all_offers[k]
+    }
+
     left = offers[at] & kept(at)
     places[size] = places[at]
     offers[size] = left
     size += Int(left != 0)
+    spec sources = if left != 0 { sources + [at] } else { sources }
   }
 
   @size = size
@@ -120,19 +269,48 @@ pub inline fn Pieces.narrow(edit self, kept: fn(Size) -> u64) {
 
 // Becomes what narrowing some other pieces would leave.
 pub inline fn Pieces.select(edit self, from: Pieces, kept: fn(Size) -> u64) {
+  claim if are_in_order(from.places()) { @is_tidy() }
+  claim every place in @places() { from.places().has(place) }
+  claim every lane: Lane {
+    every offer: Size {
+      @has(lane, offer) == any at in 0..from.size {
+        from.has_at(at, lane, offer) and has_bit(kept(at), offer % block_size)
+      }
+    }
+  }
+
+  spec var sources: [Int] = []
   @make_room(from.size)
   (from_places, from_offers) = (from.places(), from.offers())
   edit places = @all_places[..from.size]
   edit offers = @all_offers[..from.size]
   var size: Size = 0
   for at in 0..from.size {
+    invariant size == sources.size <= at
+      and are_sources(sources, at, k => 0 <= k < at and from.all_offers[k] & kept(k) != 0)
+    invariant every k in 0..size {
+      places[k] == from.all_places[sources[k]]
+        and offers[k] == from.all_offers[sources[k]] & kept(sources[k])
+    }
+
     left = from_offers[at] & kept(at)
     places[size] = from_places[at]
     offers[size] = left
     size += Int(left != 0)
+    spec sources = if left != 0 { sources + [at] } else { sources }
   }
 
   @size = size
+}
+
+// Says that a list has the positions below `end` that are kept, in order.
+spec fn are_sources(sources: [Int], end: Int, is_kept: fn(Int) -> Bool) -> Bool {
+  (every j in 0..sources.size {
+    0 <= sources[j] < end and is_kept(sources[j]) and every i in 0..j { sources[i] < sources[j] }
+  })
+    and every at in 0..end {
+      if is_kept(at) { sources.has(at) }
+    }
 }
 
 inline fn Pieces.make_room(edit self, size: Int) {
