@@ -1,5 +1,3 @@
-import ./lanes { Lane }
-
 // The amounts on each side of where a wider number is needed.
 const edges: List<Price> = [0, 5, 0xffff, 0x1_0000, 0xffff_ffff, 0x1_0000_0000, Int.max_value()]
 

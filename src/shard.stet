@@ -109,6 +109,8 @@ pub fn ShardWriter.new(catalog: Catalog, shorthand: Shorthand, offer_count: Size
 }
 
 pub fn ShardWriter.add(edit self, strip: Strip) {
+  require every k in 1..strip.offers.size { strip.offers[k - 1].price <= strip.offers[k].price }
+
   lane = @shard.hotels.size
   @shard.hotels.push(strip.hotel)
   @shard.scores.push(strip.hotel.score)
