@@ -76,14 +76,61 @@ inline fn Journal.begin_offer(
   if trail.latest_run != @open_run or @page.size - @used < room { @start_run(edit trail, room) }
   trail.offer_count += 1
 
-  step = zigzag(id -% @next_id)
+  size = write_head(edit @page[@used..@used + room_for_offer], Head { form, id, price }, @next_id)
   @next_id = id +% 1
-  (id_width, price_width) = (width_of(step), width_of(u64(price)))
-  edit bytes = @page[@used..@used + room_for_offer]
-  bytes[0] = (form << 4) | (id_width << 2) | price_width
+  @used + size
+}
+
+// All of an offer but its filters.
+data Head { form: u8, id: Int, price: Price }
+
+// Returns the head's size in bytes.
+inline fn write_head(edit bytes: [u8], head: Head, next_id: Int) -> Size {
+  require bytes.size == room_for_offer, 1 <= head.form <= longhand
+
+  // It can't be taken for the end of a run, and it reads back whatever is written after it.
+  claim bytes[0] != 0
+  claim every later: List<u8> {
+    if later.size == room_for_offer and later[..result] == bytes[..result] {
+      read_head(later, next_id) == (head, result)
+    }
+  }
+
+  step = zigzag(head.id -% next_id)
+  (id_width, price_width) = (width_of(step), width_of(u64(head.price)))
+  bytes[0] = (head.form << 4) | (id_width << 2) | price_width
   bytes.store_le64(1, step)
-  bytes.store_le64(1 + size_of(id_width), u64(price))
-  @used + 1 + size_of(id_width) + size_of(price_width)
+  bytes.store_le64(1 + size_of(id_width), u64(head.price))
+  size = 1 + size_of(id_width) + size_of(price_width)
+  prove bytes[0] >> 4 == head.form
+    and (bytes[0] >> 2) & 3 == id_width
+    and bytes[0] & 3 == price_width
+  prove next_id +% unzigzag(step) == head.id
+  prove spells(bytes, 1, id_width, step)
+    and spells(bytes, 1 + size_of(id_width), price_width, u64(head.price))
+  prove every later: List<u8> {
+    if later.size == room_for_offer and later[..size] == bytes[..size] {
+      later[0] == bytes[0]
+        and number_at(later, 1, id_width) == step
+        and number_at(later, 1 + size_of(id_width), price_width) == head.price
+    }
+  } by {
+    reads_back(later, 1, id_width, step)
+    reads_back(later, 1 + size_of(id_width), price_width, u64(head.price))
+  }
+
+  size
+}
+
+// Returns a head and its size.
+inline fn read_head(bytes: [u8], next_id: Int) -> (Head, Size) {
+  require bytes.size == room_for_offer
+
+  (form, id_width, price_width) = (bytes[0] >> 4, (bytes[0] >> 2) & 3, bytes[0] & 3)
+  price_at = 1 + size_of(id_width)
+  id = next_id +% unzigzag(number_at(bytes, 1, id_width))
+  price = Int(number_at(bytes, price_at, price_width))
+  (Head { form, id, price }, price_at + size_of(price_width))
 }
 
 fn Journal.start_run(edit self, edit trail: Trail, room: Size) {
@@ -128,11 +175,7 @@ inline fn read_run(bytes: [u8], edit loose: LooseOffers) {
   var at: Size = 0, next_id = 0
   while bytes[at] != 0 {
     offer = bytes[at..at + room_for_offer]
-    (form, id_width, price_width) = (offer[0] >> 4, (offer[0] >> 2) & 3, offer[0] & 3)
-    price_at = 1 + size_of(id_width)
-    filters_at = price_at + size_of(price_width)
-    id = next_id +% unzigzag(offer.load_le64(1) & mask_of[id_width])
-    price = Int(offer.load_le64(price_at) & mask_of[price_width])
+    (Head { form, id, price }, filters_at) = read_head(offer, next_id)
     (at, next_id) = (at + filters_at, id +% 1)
 
     if form != longhand {
@@ -171,7 +214,26 @@ inline fn width_of(number: u64) -> Width {
   u8(number > mask_of[0]) + u8(number > mask_of[1]) + u8(number > mask_of[2])
 }
 
+inline fn number_at(bytes: [u8], at: Size, width: Width) -> u64 {
+  bytes.load_le64(at) & mask_of[width]
+}
+
+spec fn spells(bytes: [u8], at: Size, width: Width, number: u64) -> Bool {
+  at + 8 <= bytes.size
+    and number <= mask_of[width]
+    and every k in at..at + size_of(width) { bytes[k] == u8.wrap(number >> (8 * (k - at))) }
+}
+
+proof fn reads_back(bytes: [u8], at: Size, width: Width, number: u64) {
+  require spells(bytes, at, width, number)
+  claim number_at(bytes, at, width) == number by { cases width }
+}
+
 // Makes a small number of a small difference in either direction.
-inline fn zigzag(difference: Int) -> u64 { u64.wrap((difference <<% 1) ^ (difference >> 63)) }
+inline fn zigzag(difference: Int) -> u64 {
+  claim unzigzag(result) == difference
+
+  u64.wrap((difference <<% 1) ^ (difference >> 63))
+}
 
 inline fn unzigzag(number: u64) -> Int { Int(number >> 1) ^ -Int(number & 1) }

@@ -110,6 +110,12 @@ pub inline fn key_of(name: [u8]) -> Key {
   Key { front: name.load_le64(0), back: name.load_le64(size - 8), size }
 }
 
+// A short name is looked up by its key alone, so no other name may have that key.
+pub proof fn keys_tell_short_names_apart(a: [u8], b: [u8]) {
+  require a.size <= key_bytes, key_of(a) == key_of(b)
+  claim a == b
+}
+
 inline fn long_key_of(name: [u8]) -> Key {
   require name.size > key_bytes
 

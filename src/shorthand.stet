@@ -23,9 +23,31 @@ pub fn Shorthand.new(catalog: Catalog) -> Shorthand {
 
 // Returns none if there are too many names, or one of them has no code.
 pub inline fn Shorthand.abbreviate(self, names: [Text], catalog: Catalog) -> u64? {
+  // Each name's code has a byte, and the other bytes are zero.
+  claim if result is some(codes) {
+    names.size <= 8 and every k in 0..8 {
+      if k < names.size {
+        @code_of(names[names.size - 1 - k], catalog) == code_at(codes, k)
+      } else {
+        code_at(codes, k) == 0
+      }
+    }
+  }
+
   if names.size > 8 { return none }
   var codes: u64 = 0
-  for name in names { codes = (codes <<% 8) | u64(try @code_of(name, catalog)) }
+  for at, name in names {
+    invariant every k in 0..8 {
+      if k < at {
+        @code_of(names[at - 1 - k], catalog) == code_at(codes, k)
+      } else {
+        code_at(codes, k) == 0
+      }
+    }
+
+    codes = (codes <<% 8) | u64(try @code_of(name, catalog))
+  }
+
   codes
 }
 
@@ -57,11 +79,17 @@ pub fn Shorthand.learn(edit self, name: Str, filter: Filter) {
   if @by_hash[key.short_hash()] == 0 { @by_hash[key.short_hash()] = @used }
 }
 
-pub inline fn count_codes(codes: u64) -> Size { (codes.bit_width() + 7) / 8 }
+pub inline fn count_codes(codes: u64) -> Size {
+  claim result <= 8 and every k in result..8 { code_at(codes, k) == 0 }
+
+  (codes.bit_width() + 7) / 8
+}
+
+inline fn code_at(codes: u64, k: Int) -> u8 { u8.wrap(codes >> (8 * k)) }
 
 // Visits an offer's codes, and perhaps some zeros, which saves a branch that's hard to predict.
 pub inline fn each_code(codes: u64, visit: fn(u8)) {
-  for k in 0..6 { visit(u8.wrap(codes >> (8 * k))) }
+  for k in 0..6 { visit(code_at(codes, k)) }
   if codes >> 48 == 0 { return }
-  for k in 6..8 { visit(u8.wrap(codes >> (8 * k))) }
+  for k in 6..8 { visit(code_at(codes, k)) }
 }
