@@ -1,5 +1,7 @@
 // Holds one hotel's offers while they're sorted and packed.
 
+part proofs/loose
+
 import sorted/numbers
 import ./catalog { Filter }
 import ./prices { Price }
@@ -29,19 +31,44 @@ pub type Sorter {
 
 pub fn Sorter.new() -> Sorter { Sorter {} }
 
-// Puts the cheapest first, and those at the same price in the order of their ids.
+// Says that the cheapest comes first, and that those at the same price are in order of id.
+pub spec fn are_sorted(offers: [LooseOffer]) -> Bool {
+  offers.sorted((a, b) => a.price < b.price or (a.price == b.price and a.id < b.id))
+}
+
+spec fn are_by_price(offers: [LooseOffer]) -> Bool { offers.sorted((a, b) => a.price < b.price) }
+
 pub fn Sorter.sort(edit self, edit offers: List<LooseOffer>) {
+  claim are_sorted(offers) and is_permutation(offers, old offers)
+
   @sort_by_price(edit offers)
   var first = 0
-  for end in 1..=offers.size {
+  for end in 1..offers.size + 1 {
+    invariant is_permutation(offers, old offers) and are_by_price(offers)
+    invariant 0 <= first < end
+      and are_sorted(offers[..first])
+      and (end <= offers.size or first == offers.size)
+    invariant every at in first..min(end, offers.size) { offers[at].price == offers[first].price }
+    invariant if 0 < first < offers.size { offers[first - 1].price < offers[first].price }
+
     if end < offers.size and offers[end].price == offers[first].price { continue }
-    if end - first > 1 { offers[first..end].sort_by(offer => offer.id) }
+    if end - first > 1 { sort_ties(edit offers[first..end]) }
     first = end
   }
 }
 
+inline fn sort_ties(edit ties: [LooseOffer]) {
+  proved require every tie in ties { tie.price == ties[0].price }
+  claim are_sorted(ties) and is_permutation(ties, old ties)
+  claim every at, tie in ties { tie.price == (old ties)[at].price }
+
+  ties.sort_by(offer => offer.id)
+}
+
 // Plain numbers sort several times faster than records, so each key has a price and a position.
 fn Sorter.sort_by_price(edit self, edit offers: List<LooseOffer>) {
+  claim are_by_price(offers) and is_permutation(offers, old offers)
+
   shift = u64(offers.size).bit_width()
   var all_prices = 0
   for offer in offers { all_prices |= offer.price }
@@ -51,15 +78,37 @@ fn Sorter.sort_by_price(edit self, edit offers: List<LooseOffer>) {
   @spare.clear()
   if width <= 32 {
     @narrow_keys.clear()
-    for at, offer in offers { @narrow_keys.push(u32((offer.price << shift) | at)) }
+    for at in 0..offers.size { @narrow_keys.push(u32(key_at(offers, at, shift))) }
+    spec unsorted = @narrow_keys
     numbers.sort_u32s(edit @narrow_keys)
-    for key in @narrow_keys { @spare.push(offers[Int(key) & ((1 << shift) - 1)]) }
+    for key in @narrow_keys { @spare.push(offers[position_in(key, shift)]) }
+    proof permutation_map(@narrow_keys, unsorted, key => Int(key))
+    proof sorts_by_keys(
+      offers,
+      shift,
+      unsorted.map(key => Int(key)),
+      @narrow_keys.map(key => Int(key)),
+      @spare,
+    )
   } else {
     @wide_keys.clear()
-    for at, offer in offers { @wide_keys.push((offer.price << shift) | at) }
+    for at in 0..offers.size { @wide_keys.push(key_at(offers, at, shift)) }
+    spec unsorted = @wide_keys
     numbers.sort_ints(edit @wide_keys)
-    for key in @wide_keys { @spare.push(offers[key & ((1 << shift) - 1)]) }
+    for key in @wide_keys { @spare.push(offers[position_in(key, shift)]) }
+    proof sorts_by_keys(offers, shift, unsorted, @wide_keys, @spare)
   }
 
   swap(edit offers, edit @spare)
 }
+
+// The number of a key's low bits that hold its position.
+type Shift = Int where 0 <= it < 63
+
+inline fn key_at(offers: [LooseOffer], at: Size, shift: Shift) -> Int {
+  claim if at < 1 << shift { is_key(result, offers, at, shift) }
+
+  (offers[at].price << shift) | at
+}
+
+inline fn position_in(key: Int, shift: Shift) -> Int { key & ((1 << shift) - 1) }
