@@ -121,19 +121,26 @@ pub inline fn Prices.are_all_in(self, range: PriceRange) -> Bool {
   range.min <= @lowest and @highest <= range.max
 }
 
-// For each of some prices, visits its position and the number of cheaper offers among `count` from
-// `start` on, which have to be one hotel's.
+// Sets `found` to the number of offers that are cheaper than each of some prices, among `count`
+// from `start` on, which have to be one hotel's.
 pub inline fn Prices.count_below(
   self,
   limits: [Price],
   start: Size,
   count: Size,
-  visit: fn(Size, Size),
+  edit found: [Size],
 ) {
+  require found.size == limits.size
+  claim if @are_set(start, start + count) {
+    every k, limit in limits {
+      every offer in start..start + count { (@at(offer) < limit) == (offer - start < found[k]) }
+    }
+  }
+
   match @amounts {
-    :small(amounts) => search(amounts[start..start + count], limits, (a, b) => a < b, visit)
-    :medium(amounts) => search(amounts[start..start + count], limits, (a, b) => a < b, visit)
-    :large(amounts) => search(amounts[start..start + count], limits, (a, b) => a < b, visit)
+    :small(amounts) => search(amounts[start..start + count], limits, (a, b) => a < b, edit found)
+    :medium(amounts) => search(amounts[start..start + count], limits, (a, b) => a < b, edit found)
+    :large(amounts) => search(amounts[start..start + count], limits, (a, b) => a < b, edit found)
   }
 }
 
@@ -141,10 +148,10 @@ inline fn search<T: Plain>(
   amounts: [T],
   limits: [Price],
   is_below: fn(T, Price) -> Bool,
-  visit: fn(Size, Size),
+  edit found: [Size],
 ) {
   for at, limit in limits {
-    visit(at, amounts.partition_point(amount => is_below(amount, limit)))
+    found[at] = amounts.partition_point(amount => is_below(amount, limit))
   }
 }
 
