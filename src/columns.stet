@@ -1,8 +1,11 @@
 // Records which of a shard's offers have each filter.
 
+part proofs/columns
+
 import masks
 import ./catalog { Catalog, Filter }
-import ./pieces { Pieces, Place, block_size }
+import ./lanes { Lane, is_rising }
+import ./pieces { Pieces, Place, Seat, are_seated, block_size }
 
 // A column is for `size` filters of one group, from `first` on. A filter's slot is its position
 // among those.
@@ -11,6 +14,7 @@ pub type Column {
   pub readonly size: Int where 1 <= it <= codes_per_column,
   cells: Cells,
 }
+  claim @cells is :codes(_) or @size <= flags_per_column
 
 type Cells =
   | flags(List<[u64; flags_per_column]>)  // For each block, the offers that have each filter.
@@ -31,6 +35,16 @@ pub inline fn Column.slot_of(self, filter: Filter) -> Slot? {
   if 0 <= slot < @size { slot } else { none }
 }
 
+// Says that an offer has the filter in a slot.
+pub spec fn Column.has(self, slot: Int, offer: Int) -> Bool {
+  offer >= 0 and match @cells {
+    :flags(blocks) => has_bit(blocks.get(offer / block_size)?.get(slot) else 0, offer % block_size)
+    :codes(blocks) => slot != no_code
+      and blocks.get(offer / block_size) is some(codes)
+      and codes[offer % block_size] == slot
+  }
+}
+
 // Asks for some places' blocks. They're seldom in the cache, and in the loops that read them, the
 // processor doesn't look far enough ahead by itself.
 pub inline fn Column.prefetch(self, places: [Place]) {
@@ -47,6 +61,12 @@ pub inline fn Column.prefetch(self, places: [Place]) {
 // For each place, adds the offers in its block that have a filter to those in `found`.
 pub inline fn Column.find_offers(self, slot: Slot, places: [Place], edit found: [u64]) {
   require found.size == places.size
+  claim every at, place in places {
+    every bit in 0..block_size {
+      has_bit(found[at], bit)
+        == (has_bit((old found)[at], bit) or @has(slot, block_size * place.block() + bit))
+    }
+  }
 
   match @cells {
     :flags(blocks) => {
@@ -64,12 +84,22 @@ pub inline fn Column.find_offers(self, slot: Slot, places: [Place], edit found: 
 
 // Finds, for each slot, the hotels that have its filter on an offer in the pieces.
 pub inline fn Column.find_hotels(self, pieces: Pieces, edit found: SeatsBySlot) {
+  claim every slot in 0..@size { @are_seats(found[slot], slot, pieces, pieces.size) }
+
   (places, offers) = (pieces.places(), pieces.offers())
   match @cells {
     :flags(blocks) => {
       var seats = [u64(0); flags_per_column]
       for at, place in places {
+        invariant every slot in 0..flags_per_column { @are_seats(seats[slot], slot, pieces, at) }
+
         (flags, wanted, seat) = (blocks[place.block()], offers[at], place.seat_bit())
+        prove every k in 0..flags_per_column {
+          (flags[k] & wanted != 0) == @is_on(k, place, wanted)
+        } by {
+          overlap(flags[k], wanted)
+        }
+
         for k in 0..flags_per_column {
           seats[k] |= if flags[k] & wanted != 0 { seat } else { 0 }
         }
@@ -80,15 +110,92 @@ pub inline fn Column.find_hotels(self, pieces: Pieces, edit found: SeatsBySlot) 
     :codes(blocks) => {
       found[..@size].fill(0)
       for at, place in places {
-        (codes, seat) = (blocks[place.block()][..], place.seat_bit())
-        var left = offers[at]
-        while left != 0 {
-          found[codes[masks.first_set_bit(left)]] |= seat
-          left = masks.clear_first_set_bit(left)
-        }
+        invariant every slot in 0..@size { @are_seats(found[slot], slot, pieces, at) }
+
+        add_seat(place.seat_bit(), blocks[place.block()], offers[at], edit found)
       }
     }
   }
+}
+
+// Adds a seat to the slot of each of some offers' codes.
+inline fn add_seat(seat: u64, codes: [u8], offers: u64, edit found: SeatsBySlot) {
+  require codes.size == block_size
+  claim every slot in 0..256 {
+    found[slot]
+      == if has_code(codes, offers, block_size, slot) {
+        (old found)[slot] | seat
+      } else {
+        (old found)[slot]
+      }
+  }
+
+  var left = offers
+  while left != 0 {
+    spec next = masks.first_set_bit(left)
+
+    invariant every bit in next..block_size { has_bit(left, bit) == has_bit(offers, bit) }
+    invariant every slot in 0..256 {
+      found[slot]
+        == if has_code(codes, offers, next, slot) {
+          (old found)[slot] | seat
+        } else {
+          (old found)[slot]
+        }
+    }
+
+    prove every slot in 0..256 {
+      has_code(codes, offers, masks.first_set_bit(masks.clear_first_set_bit(left)), slot)
+        == (codes[next] == slot or has_code(codes, offers, next, slot))
+    }
+
+    found[codes[masks.first_set_bit(left)]] |= seat
+    left = masks.clear_first_set_bit(left)
+  }
+}
+
+// Gives a slot's filter to some of the offers in a block. It returns false, perhaps partway, if
+// another filter has taken an offer's one code.
+inline fn Column.try_add(edit self, slot: u8, block: Size, offers: u64) -> Bool {
+  require slot < @size
+
+  // No offer loses a filter, or gains one that it wasn't given.
+  claim every other: Slot {
+    every offer: Size {
+      if other == slot and has_bit(offers, offer - block_size * block) {
+        not result or @has(other, offer)
+      } else {
+        @has(other, offer) == (old self).has(other, offer)
+      }
+    }
+  }
+
+  match edit @cells {
+    :flags(blocks) => blocks[block][slot] |= offers
+    :codes(blocks) => {
+      edit codes = blocks[block]
+      spec before = codes
+      var left = offers
+      while left != 0 {
+        invariant every bit in 0..block_size {
+          if has_bit(offers, bit) == has_bit(left, bit) {
+            codes[bit] == before[bit]
+          } else {
+            has_bit(offers, bit)
+              and codes[bit] == slot
+              and (before[bit] == no_code or before[bit] == slot)
+          }
+        }
+
+        edit code = codes[masks.first_set_bit(left)]
+        if code != no_code and code != slot { return false }
+        code = slot
+        left = masks.clear_first_set_bit(left)
+      }
+    }
+  }
+
+  true
 }
 
 // Fills a shard's columns, and makes each one when it's first needed.
@@ -121,22 +228,7 @@ pub fn ColumnWriter.add_one(edit self, offer: Size, filter: Filter) {
 // Returns false if the filter has no column, or another has taken an offer's one code there.
 inline fn ColumnWriter.try_add(edit self, block: Size, offers: u64, filter: Filter) -> Bool {
   edit column = @columns.get(@positions[filter]) else return false
-  slot = u8(filter - column.first)
-  match edit column.cells {
-    :flags(blocks) => blocks[block][slot] |= offers
-    :codes(blocks) => {
-      edit codes = blocks[block]
-      var left = offers
-      while left != 0 {
-        edit code = codes[masks.first_set_bit(left)]
-        if code != no_code and code != slot { return false }
-        code = slot
-        left = masks.clear_first_set_bit(left)
-      }
-    }
-  }
-
-  true
+  column.try_add(u8(filter - column.first), block, offers)
 }
 
 fn ColumnWriter.make_room(edit self, filter: Filter) {
@@ -157,7 +249,7 @@ fn ColumnWriter.open_flags(edit self, filter: Filter) {
 
 // Adds a column for the filter and its neighbors, with its group cut into columns of this width.
 fn ColumnWriter.open(edit self, filter: Filter, width: u32, take cells: Cells) {
-  require 1 <= width <= codes_per_column
+  require 1 <= width <= codes_per_column, cells is :codes(_) or width <= flags_per_column
 
   group = @catalog.group_of(filter)
   first = filter - (filter - group.start) % width

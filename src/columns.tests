@@ -1,5 +1,4 @@
 import ./catalog { Group }
-import ./lanes { Lane }
 
 // Filters 0 to 5 are terms, and the rest are dates, which need two columns of codes.
 fn sample() -> Catalog {

@@ -1,0 +1,55 @@
+// Ties the seats that a column finds to the hotels of a batch.
+
+part of columns
+
+// Says that a slot's filter is on some offer in a piece.
+spec fn Column.is_on(self, slot: Int, place: Place, offers: u64) -> Bool {
+  any bit in 0..block_size {
+    has_bit(offers, bit) and @has(slot, block_size * place.block() + bit)
+  }
+}
+
+// Says that these are the seats with a slot's filter among the first `count` pieces.
+pub spec fn Column.are_seats(self, seats: u64, slot: Int, pieces: Pieces, count: Int) -> Bool {
+  every seat: Seat {
+    has_bit(seats, seat) == any at in 0..min(count, pieces.size) {
+      pieces.places()[at].seat() == seat and @is_on(slot, pieces.places()[at], pieces.offers()[at])
+    }
+  }
+}
+
+// Says that one of some offers has a code, and comes before `end` in its block.
+spec fn has_code(codes: [u8], offers: u64, end: Int, code: Int) -> Bool {
+  any bit in 0..min(end, codes.size) { has_bit(offers, bit) and codes[bit] == code }
+}
+
+proof fn overlap(a: u64, b: u64) {
+  claim (a & b != 0) == any bit in 0..64 { has_bit(a, bit) and has_bit(b, bit) }
+
+  prove a & b == 0 or has_bit(a & b, masks.first_set_bit(a & b))
+}
+
+pub proof fn seats_are_hotels(
+  column: Column,
+  seats: u64,
+  slot: Int,
+  pieces: Pieces,
+  batch: [Lane],
+) {
+  require column.are_seats(seats, slot, pieces, pieces.size),
+    are_seated(pieces.places(), batch),
+    is_rising(batch)
+  claim every seat: Seat {
+    has_bit(seats, seat)
+      == (seat < batch.size
+        and any offer: Size { pieces.has(batch[seat], offer) and column.has(slot, offer) })
+  }
+
+  prove every at in 0..pieces.size {
+    every bit in 0..block_size {
+      if has_bit(pieces.offers()[at], bit) {
+        pieces.has(pieces.places()[at].lane(), block_size * pieces.places()[at].block() + bit)
+      }
+    }
+  }
+}
