@@ -19,7 +19,7 @@ import ./offer_ids { OfferIds }
 import ./pieces { block_size }
 import ./prices { Price, Prices }
 import ./shorthand { Shorthand, each_code }
-import ./summary { Layer, Summary, all_offers, summarize }
+import ./summary { Layer, Pivot, Summary, all_offers, summarize }
 
 // A hotel with no chain is independent. A higher score is better.
 pub data Hotel { id: Int, chain: Int? = none, score: Int = 0 }
@@ -172,13 +172,13 @@ pub fn ShardWriter.finish(take self) -> Shard {
 
 fn Shard.add_columns(edit self, take all: List<Column>, catalog: Catalog) {
   pivots = choose_pivots(all, catalog)
-  var summaries = summarize(all, pivots, @starts), next_layer = all_offers + 1
+  var summaries = summarize(all, pivots, @starts)
   summaries.reverse()
   for at, column in take all {
-    var filters = OfferFilters { column, summary: summaries.pop() else panic("each has a summary") }
-    if pivots.has(at) {
-      filters.first_layer = next_layer
-      next_layer += filters.column.size
+    filters = OfferFilters {
+      column,
+      summary: summaries.pop() else panic("each has a summary"),
+      first_layer: pivots.find(Pivot { column: at, slot: 0 }).map(first => all_offers + 1 + first),
     }
 
     group = catalog.group_of(filters.column.first)
@@ -186,11 +186,11 @@ fn Shard.add_columns(edit self, take all: List<Column>, catalog: Catalog) {
   }
 }
 
-// Returns the positions of the columns whose filters are to be pivots. It takes whole groups.
-fn choose_pivots(all: [Column], catalog: Catalog) -> List<Size> {
+// Returns the filters that are to be pivots. It takes whole groups.
+fn choose_pivots(all: [Column], catalog: Catalog) -> List<Pivot> {
   // Each pivot costs a pass over the offers to index, and a bit for each filter at each hotel.
   var room = min(8, 4096 / max(1, all.sum(column => Int(column.size))))
-  var pivots = List<Size>(), latest: Size? = none
+  var pivots = List<Pivot>(), latest: Size? = none
   for at, column in all {
     group = catalog.group_of(column.first)
     if latest != group.number and group.kind is :one_of and group.size() <= room {
@@ -198,7 +198,8 @@ fn choose_pivots(all: [Column], catalog: Catalog) -> List<Size> {
       room -= group.size()
     }
 
-    if latest == group.number { pivots.push(at) }
+    if latest != group.number { continue }
+    for slot in 0..column.size { pivots.push(Pivot { column: at, slot }) }
   }
 
   pivots
