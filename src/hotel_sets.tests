@@ -1,5 +1,3 @@
-import ./lanes { Lane }
-
 fn lanes_of(members: [Lane]) -> Lanes {
   var hotels = Lanes.empty()
   for lane in members { hotels.add(lane) }
@@ -21,6 +19,6 @@ test "sets give back, and count, the hotels that were added" (
   expect sets.with_any([Filter(members.size)]).is_empty()
 
   var counts = List.filled(members.size, 0)
-  sets.count(lanes_of(among), (filter, count) => { counts[filter] += count })
+  sets.count(lanes_of(among), edit counts)
   expect counts == members.map(hotels => Set.of(hotels).count(lane => among.has(lane)))
 }

@@ -43,6 +43,10 @@ pub inline fn Lanes.is_empty(self) -> Bool {
   seen == 0
 }
 
+pub spec fn count_lanes(is_counted: fn(Lane) -> Bool) -> Int {
+  range_list(0, lane_count).count(lane => 0 <= lane < lane_count and is_counted(lane))
+}
+
 // The number of the set's lanes that are lower than `end`.
 pub spec fn Lanes.below(self, end: Int) -> Int {
   claim 0 <= result <= max(end, 0)
@@ -51,8 +55,9 @@ pub spec fn Lanes.below(self, end: Int) -> Int {
 }
 
 pub inline fn Lanes.count(self) -> Int {
-  claim result == @below(lane_count)
+  claim result == @below(lane_count) == count_lanes(lane => @has(lane))
 
+  proof counts_members(self)
   var count = 0
   for k, word in @words {
     invariant count == @below(64 * k)

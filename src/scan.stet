@@ -170,9 +170,7 @@ inline fn Scan.count_hotel_filters(edit self, tester: Tester, edit tally: Tally)
       )
     }
 
-    section.on_hotels.count(@to_count(hotels, tester.demands, group), (filter, count) => {
-      tally.by_filter[filter] += count
-    })
+    section.on_hotels.count(@to_count(hotels, tester.demands, group), edit tally.by_filter)
   }
 }
 

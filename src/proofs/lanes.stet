@@ -51,3 +51,28 @@ proof fn lists_all(lanes: [Lane], members: Lanes) {
     if members.has(lane) { lanes[members.below(lane)] == lane }
   }
 }
+
+proof fn counts_members(members: Lanes) {
+  claim members.below(lane_count) == count_lanes(lane => members.has(lane))
+
+  prove every end in 0..=lane_count {
+    members.below(end)
+      == range_list(0, end).count(lane => 0 <= lane < lane_count and members.has(lane))
+  }
+}
+
+pub proof fn counts_one_word(members: Lanes, word: Int) {
+  require 0 <= word < word_count, every k in 0..word_count { k == word or members.words[k] == 0 }
+  claim count_lanes(lane => members.has(lane)) == members.words[word].count_ones()
+
+  counts_members(members)
+  prove every k in 0..word_count {
+    members.below(64 * k + 64) == members.below(64 * k) + members.words[k].count_ones()
+  } by {
+    counts_word(members, k)
+  }
+
+  prove every k in 0..=word_count {
+    members.below(64 * k) == if k > word { members.words[word].count_ones() } else { 0 }
+  }
+}
