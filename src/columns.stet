@@ -35,6 +35,14 @@ pub inline fn Column.slot_of(self, filter: Filter) -> Slot? {
   if 0 <= slot < @size { slot } else { none }
 }
 
+pub fn Column.filters(self) -> List<Filter> {
+  claim every filter: Filter {
+    if 0 <= filter - @first < @size { result.get(filter - @first) == filter and result.has(filter) }
+  }
+
+  List.filled_by(@size, slot => @first + u32(slot))
+}
+
 // Says that an offer has the filter in a slot.
 pub spec fn Column.has(self, slot: Int, offer: Int) -> Bool {
   offer >= 0 and match @cells {

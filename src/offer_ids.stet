@@ -12,6 +12,8 @@ pub spec fn OfferIds.hotel_count(self) -> Int { @hotels.size }
 
 // Makes room for ten bits an offer, which is usually enough if a hotel's ids are in a row.
 pub fn OfferIds.new(offer_count: Size) -> OfferIds {
+  claim result.hotel_count() == 0
+
   var ids = OfferIds {}
   ids.words.reserve_exact(offer_count * 10 / 64)
   ids

@@ -7,13 +7,15 @@
 //     price         80  99  140  95  120  60
 //     "breakfast"   0   1   1    1   1    0
 
+part soundness
+
 import masks
-import ./bands { Bands }
+import ./bands { Bands, are_priced }
 import ./catalog { Catalog, Filter }
 import ./columns { Column, ColumnWriter }
 import ./fingerprint { Fingerprint }
 import ./hotel_sets { HotelSets }
-import ./lanes { Lane, Lanes }
+import ./lanes { Lane, Lanes, lane_count }
 import ./loose { LooseOffer }
 import ./offer_ids { OfferIds }
 import ./pieces { block_size }
@@ -97,6 +99,7 @@ pub type ShardWriter {
   // For each code, the offers in the unfinished block that have it.
   by_code: [u64; 256] = [0; 256],
 }
+  claim @shard.has_sound_lanes() and @shard.offer_ids.hotel_count() == @shard.hotels.size
 
 pub fn ShardWriter.new(catalog: Catalog, shorthand: Shorthand, offer_count: Size) -> ShardWriter {
   blocks = offer_count.ceil_div(block_size)
@@ -108,22 +111,38 @@ pub fn ShardWriter.new(catalog: Catalog, shorthand: Shorthand, offer_count: Size
   }
 }
 
-pub fn ShardWriter.add(edit self, strip: Strip) {
+// Adds all of a strip but its filters.
+fn Shard.add_lane(edit self, strip: Strip) {
+  spec new = old @hotels.size
   require every k in 1..strip.offers.size { strip.offers[k - 1].price <= strip.offers[k].price }
+  proved require @has_sound_lanes() and @offer_ids.hotel_count() == @hotels.size
+  claim @has_sound_lanes() and @offer_ids.hotel_count() == @hotels.size
+  claim @hotels == old @hotels + [strip.hotel]
+    and @starts[new + 1] == @starts[new] + strip.offers.size
+  claim every k, offer in strip.offers {
+    @prices.at(@starts[new] + k) == offer.price and @offer_ids.get(new, k) == offer.id
+  }
 
+  lane = @hotels.size
+  @hotels.push(strip.hotel)
+  @scores.push(strip.hotel.score)
+  @lowest_prices.push(strip.offers[0].price)
+  if strip.is_split { @split.add(lane) } else { @whole.add(lane) }
+
+  start = Int(@starts[lane])
+  @starts.push(u32(start + strip.offers.size))
+  @prices.set(start, strip.offers.size, k => strip.offers[k].price)
+  @offer_ids.add_hotel(strip.offers.size, k => strip.offers[k].id)
+}
+
+pub fn ShardWriter.add(edit self, strip: Strip) {
   lane = @shard.hotels.size
-  @shard.hotels.push(strip.hotel)
-  @shard.scores.push(strip.hotel.score)
-  @shard.lowest_prices.push(strip.offers[0].price)
-  if strip.is_split { @shard.split.add(lane) } else { @shard.whole.add(lane) }
+  @shard.add_lane(strip)
   for filter in strip.hotel_filters {
     @hotel_filters.get_or_insert(filter, Lanes.empty()).add(lane)
   }
 
   start = Int(@shard.starts[lane])
-  @shard.starts.push(u32(start + strip.offers.size))
-  @shard.prices.set(start, strip.offers.size, k => strip.offers[k].price)
-  @shard.offer_ids.add_hotel(strip.offers.size, k => strip.offers[k].id)
   for k, offer in strip.offers {
     number = start + k
     each_code(offer.codes, code => { @by_code[code] |= u64(1) << (number % block_size) })
@@ -145,15 +164,17 @@ simd fn ShardWriter.finish_block(edit self, block: Size) {
 }
 
 pub fn ShardWriter.finish(take self) -> Shard {
+  claim result.is_sound()
+
   @finish_block(@shard.starts[@shard.hotels.size] / block_size)
   var shard = take @shard, offer_filters = take @offer_filters
   shard.offer_ids.shrink_to_fit()
   shard.bands = Bands.of(shard.prices, shard.starts)
-  shard.sections = List.filled(@catalog.group_count(), Section {})
+  var on_hotels = List.filled(@catalog.group_count(), HotelSets.new())
   for filter in @hotel_filters.keys().sorted() {
     hotels = @hotel_filters.get(filter) else panic("it's one of the keys")
     if not offer_filters.has_column(filter) {
-      shard.sections[@catalog.group_of(filter).number].on_hotels.add(filter, hotels)
+      on_hotels[@catalog.group_of(filter).number].add(filter, hotels)
       continue
     }
 
@@ -166,32 +187,80 @@ pub fn ShardWriter.finish(take self) -> Shard {
     })
   }
 
-  shard.add_columns(offer_filters.finish(), @catalog)
+  on_offers = with_summaries(offer_filters.finish(), shard.starts, @catalog)
+  spec summarized = on_offers
+  shard.sections = sections_of(on_hotels, on_offers, @catalog)
+  prove every section in shard.sections {
+    every filters in section.on_offers { summarized.has(filters) }
+  }
+
+  if not check_places(shard.sections) { panic("a shard has a filter in two places") }
   shard
 }
 
-fn Shard.add_columns(edit self, take all: List<Column>, catalog: Catalog) {
+fn with_summaries(take all: List<Column>, starts: [u32], catalog: Catalog) -> List<OfferFilters> {
+  claim every filters in result {
+    every other in result { filters.is_summarized_by(other, starts) }
+  }
+
   pivots = choose_pivots(all, catalog)
-  var summaries = summarize(all, pivots, @starts)
+  var summaries = summarize(all, pivots, starts), found = List<OfferFilters>()
+  spec (given, made) = (all, summaries)
   summaries.reverse()
   for at, column in take all {
-    filters = OfferFilters {
+    invariant found.size == at and summaries == made[at..].reversed()
+    invariant every k, filters in found {
+      filters.column == given[k]
+        and filters.summary == made[k]
+        and if filters.first_layer is some(first) {
+          pivots.get(first - 1) == Pivot { column: k, slot: 0 }
+        }
+    }
+
+    found.push(OfferFilters {
       column,
       summary: summaries.pop() else panic("each has a summary"),
       first_layer: pivots.find(Pivot { column: at, slot: 0 }).map(first => all_offers + 1 + first),
+    })
+  }
+
+  found
+}
+
+fn sections_of(
+  take on_hotels: List<HotelSets>,
+  take on_offers: List<OfferFilters>,
+  catalog: Catalog,
+) -> List<Section> {
+  claim every section in result {
+    every filters in section.on_offers { on_offers.has(filters) }
+  }
+
+  spec given = on_offers
+  var sections = List<Section>()
+  for sets in take on_hotels { sections.push(Section { on_hotels: sets }) }
+  for filters in take on_offers {
+    invariant every section in sections {
+      every placed in section.on_offers { given.has(placed) }
     }
 
     group = catalog.group_of(filters.column.first)
-    @sections[group.number].on_offers.push(filters)
+    sections[group.number].on_offers.push(filters)
   }
+
+  sections
 }
 
 // Returns the filters that are to be pivots. It takes whole groups.
 fn choose_pivots(all: [Column], catalog: Catalog) -> List<Pivot> {
+  claim are_whole_columns(result, all)
+
   // Each pivot costs a pass over the offers to index, and a bit for each filter at each hotel.
   var room = min(8, 4096 / max(1, all.sum(column => Int(column.size))))
   var pivots = List<Pivot>(), latest: Size? = none
   for at, column in all {
+    invariant are_whole_columns(pivots, all)
+
     group = catalog.group_of(column.first)
     if latest != group.number and group.kind is :one_of and group.size() <= room {
       latest = group.number
@@ -199,8 +268,17 @@ fn choose_pivots(all: [Column], catalog: Catalog) -> List<Pivot> {
     }
 
     if latest != group.number { continue }
-    for slot in 0..column.size { pivots.push(Pivot { column: at, slot }) }
+    pivots.append(List.filled_by(column.size, slot => Pivot { column: at, slot }))
   }
 
   pivots
+}
+
+// Says that each column's first slot is followed by its others, in order.
+spec fn are_whole_columns(pivots: [Pivot], all: [Column]) -> Bool {
+  every k, pivot in pivots {
+    if pivot.slot == 0 and all.get(pivot.column) is some(column) {
+      every slot in 0..column.size { pivots.get(k + slot) == Pivot { column: pivot.column, slot } }
+    }
+  }
 }

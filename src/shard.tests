@@ -51,3 +51,8 @@ test "a filter that's on both hotels and offers is kept only with the offers" {
   shard.sections[1].on_offers[0].column.find_offers(0, [pieces.Place.new(0, 0, 0)], edit offers)
   expect offers == [0b110]
 }
+
+test "a filter that's in two places is noticed" {
+  sections = sample().sections
+  expect check_places(sections) and not check_places(sections + [sections[each(0, 1)]])
+}

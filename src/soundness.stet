@@ -1,0 +1,132 @@
+// Says what a scan relies on in a shard: that each shortcut agrees with the offers themselves.
+
+part of shard
+
+pub spec fn Shard.is_sound(self) -> Bool {
+  @has_sound_lanes()
+    and @bands.describe(@prices, @starts)
+    and has_sound_summaries(@sections, @starts)
+    and has_one_place_each(@sections)
+}
+
+// Each hotel's offers come cheapest first, and its score and lowest price are repeated correctly.
+pub spec fn Shard.has_sound_lanes(self) -> Bool {
+  @hotels.size <= lane_count
+    and @starts.size == @hotels.size + 1
+    and @scores.size == @hotels.size
+    and @lowest_prices.size == @hotels.size
+    and are_priced(@prices, @starts)
+    and (every lane, hotel in @hotels {
+      @scores[lane] == hotel.score and @lowest_prices[lane] == @prices.at(@starts[lane])
+    })
+    and every lane: Lane {
+      Int(@whole.has(lane)) + Int(@split.has(lane)) == Int(lane < @hotels.size)
+    }
+}
+
+pub spec fn has_sound_summaries(sections: [Section], starts: [u32]) -> Bool {
+  opaque
+
+  every a in sections {
+    every filters in a.on_offers {
+      every b in sections {
+        every other in b.on_offers { filters.is_summarized_by(other, starts) }
+      }
+    }
+  }
+}
+
+// The summary has the right layer for all offers, and for each pivot in another column.
+pub spec fn OfferFilters.is_summarized_by(self, other: OfferFilters, starts: [u32]) -> Bool {
+  @summary.records(all_offers, @column, none, starts)
+    and if other.first_layer is some(first) {
+      every slot in 0..other.column.size {
+        @summary.records(first + slot, @column, (other.column, slot), starts)
+      }
+    }
+}
+
+// Says that a section has a filter in the column at a position, or on its hotels if that's none.
+pub spec fn Section.keeps(self, filter: Filter, column: Size?) -> Bool {
+  if column is some(at) {
+    @on_offers.get(at) is some(filters) and 0 <= filter - filters.column.first < filters.column.size
+  } else {
+    any lane: Lane { @on_hotels.has(filter, lane) }
+  }
+}
+
+// No filter is in two places, where a hotel could be counted for it twice.
+pub spec fn has_one_place_each(sections: [Section]) -> Bool {
+  opaque
+
+  every a, first in sections {
+    every b, second in sections {
+      every filter: Filter {
+        every i: Size? {
+          every j: Size? {
+            if first.keeps(filter, i) and second.keeps(filter, j) { a == b and i == j }
+          }
+        }
+      }
+    }
+  }
+}
+
+fn check_places(sections: [Section]) -> Bool {
+  claim if result { has_one_place_each(sections) }
+
+  var places = Map<Filter, (Size, Size?)>()
+  for group, section in sections {
+    invariant every done in 0..group {
+      are_noted(sections[done], done, sections[done].on_offers.size, places)
+    }
+
+    if not note_place(section.on_hotels.filters(), (group, none), edit places) { return false }
+    for at, filters in section.on_offers {
+      invariant every done in 0..group {
+        are_noted(sections[done], done, sections[done].on_offers.size, places)
+      }
+
+      invariant are_noted(section, group, at, places)
+
+      if not note_place(filters.column.filters(), (group, at), edit places) { return false }
+    }
+  }
+
+  true
+}
+
+// Says that `places` has the filters of a section's hotels, and of its first few columns.
+spec fn are_noted(
+  section: Section,
+  group: Int,
+  count: Int,
+  places: Map<Filter, (Size, Size?)>,
+) -> Bool {
+  every filter: Filter {
+    every column: Size? {
+      if section.keeps(filter, column) and (column is none or column is some(at) and at < count) {
+        places.get(filter) is some(place) and place.0 == group and place.1 == column
+      }
+    }
+  }
+}
+
+// Returns false if one of the filters already has another place.
+fn note_place(
+  filters: [Filter],
+  place: (Size, Size?),
+  edit places: Map<Filter, (Size, Size?)>,
+) -> Bool {
+  claim if result {
+    every filter in filters { places.get(filter) == place }
+  }
+
+  claim every filter, noted in old places { places.get(filter) == noted }
+
+  for filter in filters {
+    if places.get_or_insert(filter, place) != place { return false }
+  }
+
+  true
+}
