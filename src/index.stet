@@ -3,6 +3,7 @@
 import ./catalog { Catalog, Group }
 import ./district { District, Plot, district_count }
 import ./fingerprint { Fingerprint }
+import ./hotel_order { are_hotels_in_order, check_hotels }
 import ./packing { Layout, Packed, pack }
 import ./prices { Price }
 import ./problem { Problem }
@@ -30,6 +31,8 @@ pub type Index {
   // differently.
   internal readonly arrangement: Fingerprint,
 }
+  claim every shard in @shards { shard.is_sound() }
+  claim are_hotels_in_order(@shards)
 
 pub fn Builder.new(groups: [Group]) -> Builder fails Problem {
   catalog = Catalog.new(groups)
@@ -79,6 +82,8 @@ fn Builder.add_longhand(edit self, plot: Plot, offer: Offer, filters: [Text]) fa
 pub fn Builder.finish(take self, layout: Layout = Layout {}) -> Index {
   @plots = Map()
   Packed { shards, fingerprint } = take pack(@districts.take(), @catalog, @shorthand, layout)
+  if not check_hotels(shards) { panic("a hotel's lanes are out of order") }
+
   var arrangement = Fingerprint.new()
   @catalog.add_to(edit arrangement)
   for shard in shards { shard.add_to(edit arrangement) }

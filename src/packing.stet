@@ -5,7 +5,7 @@ import ./catalog { Catalog, Filter }
 import ./district { District, Plot }
 import ./fingerprint { Fingerprint, Fingerprints, shares_of }
 import ./lanes { lane_count }
-import ./loose { LooseOffers, Sorter }
+import ./loose { LooseOffers, Sorter, are_sorted }
 import ./shard { Hotel, Shard, ShardWriter, Strip }
 import ./shorthand { Shorthand, each_code }
 
@@ -32,20 +32,22 @@ data Portion { hotel: Size, skipped: Size, count: Size }
 data Lot { number: Size, district: Frozen<District>, portions: List<Portion> = [] }
 
 // The making of one shard.
-data Job {
+type Job {
   lots: List<Lot> = [],
   lane_count: Size = 0,
   offer_count: Size = 0,
   shard: Shard? = none,
   shares: u64 = 0,  // What the hotels that start in the shard add to the fingerprint.
 }
+  claim if @shard is some(made) { made.is_sound() }
 
 // What all the jobs read.
-data Packer {
+type Packer {
   catalog: read Catalog,
   shorthand: read Shorthand,
   split: Map<Plot, LooseOffers>,  // These are sorted just once, and not again for each portion.
 }
+  claim every _, loose in @split { are_sorted(loose.offers) }
 
 // This frees the districts as it goes, so the offers are never all in memory twice.
 pub fn pack(
@@ -54,6 +56,8 @@ pub fn pack(
   shorthand: Shorthand,
   layout: Layout,
 ) -> Packed {
+  claim every shard in result.shards { shard.is_sound() }
+
   packer = Packer { catalog, shorthand, split: sort_split_hotels(districts, layout) }
   var shares = packer.shares_without_offers(districts), jobs = plan_jobs(districts, layout)
   jobs.parallel_each((_, edit job) => packer.run(edit job))
@@ -71,6 +75,8 @@ pub fn pack(
 fn Layout.offers_per_lane(self) -> Int { min(@offers_per_hotel, offers_per_shard) }
 
 fn sort_split_hotels(districts: [District], layout: Layout) -> Map<Plot, LooseOffers> {
+  claim every _, loose in result { are_sorted(loose.offers) }
+
   var plots = List<Plot>(), split = Map<Plot, LooseOffers>()
   for number, district in districts {
     for hotel, draft in district.hotels {
@@ -126,8 +132,12 @@ fn Packer.run(self, edit job: Job) {
   var writer = ShardWriter.new(@catalog, @shorthand, job.offer_count)
   var prints = Fingerprints.new(), whole = LooseOffers {}, sorter = Sorter.new()
   for lot in take job.lots.take() {
+    invariant are_sorted(whole.offers)
+
     district = lot.district.value
     for at, portion in lot.portions {
+      invariant are_sorted(whole.offers)
+
       lot.prefetch_after(at)
       draft = district.hotels[portion.hotel]
       is_split = portion.count < draft.trail.offer_count

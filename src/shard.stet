@@ -16,7 +16,7 @@ import ./columns { Column, ColumnWriter }
 import ./fingerprint { Fingerprint }
 import ./hotel_sets { HotelSets }
 import ./lanes { Lane, Lanes, lane_count }
-import ./loose { LooseOffer }
+import ./loose { LooseOffer, are_sorted }
 import ./offer_ids { OfferIds }
 import ./pieces { block_size }
 import ./prices { Price, Prices }
@@ -114,7 +114,7 @@ pub fn ShardWriter.new(catalog: Catalog, shorthand: Shorthand, offer_count: Size
 // Adds all of a strip but its filters.
 fn Shard.add_lane(edit self, strip: Strip) {
   spec new = old @hotels.size
-  require every k in 1..strip.offers.size { strip.offers[k - 1].price <= strip.offers[k].price }
+  proved require are_sorted(strip.offers)
   proved require @has_sound_lanes() and @offer_ids.hotel_count() == @hotels.size
   claim @has_sound_lanes() and @offer_ids.hotel_count() == @hotels.size
   claim @hotels == old @hotels + [strip.hotel]
@@ -136,6 +136,8 @@ fn Shard.add_lane(edit self, strip: Strip) {
 }
 
 pub fn ShardWriter.add(edit self, strip: Strip) {
+  proved require are_sorted(strip.offers)
+
   lane = @shard.hotels.size
   @shard.add_lane(strip)
   for filter in strip.hotel_filters {
