@@ -15,6 +15,7 @@ pub type Column {
   cells: Cells,
 }
   claim @cells is :codes(_) or @size <= flags_per_column
+  claim @first + @size <= Filter.max_value()
 
 type Cells =
   | flags(List<[u64; flags_per_column]>)  // For each block, the offers that have each filter.

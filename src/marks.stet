@@ -10,14 +10,25 @@ import ./pieces { Pieces, Place, all_if, block_size }
 import ./shard { Shard }
 
 // Tests a shard's offers against the terms that their hotels don't settle.
-pub data Tester { shard: read Shard, demands: read Demands, outlook: read Outlook }
+pub type Tester {
+  pub readonly shard: read Shard,
+  pub readonly demands: read Demands,
+  pub readonly outlook: read Outlook,
+}
+  claim @outlook.is_of(@shard, @demands)
+
+pub inline fn Tester.new(shard: Shard, demands: Demands, outlook: Outlook) -> Tester {
+  proved require outlook.is_of(shard, demands)
+
+  Tester { shard, demands, outlook }
+}
 
 inline fn Tester.prefetch(self, number: Size, places: [Place]) {
   term = @demands.terms[number]
-  @shard.sections[term.group.number].each_on_offers(
-    term.accepted,
-    (filters, _) => filters.column.prefetch(places),
-  )
+  section = @shard.sections[term.group.number]
+  for filter in term.accepted {
+    section.on_offers[section.column_of(filter) else continue].column.prefetch(places)
+  }
 }
 
 // Sets `passed` to the offers in each place's block that pass a term.
@@ -31,9 +42,10 @@ simd fn Tester.test(self, number: Size, places: [Place], edit passed: List<u64>)
     for at, place in places { passed[at] = all_if(hotels.has(place.lane())) }
   }
 
-  section.each_on_offers(term.accepted, (filters, slot) => {
-    filters.column.find_offers(slot, places, edit passed)
-  })
+  for filter in term.accepted {
+    column = section.on_offers[section.column_of(filter) else continue].column
+    column.find_offers(filter - column.first, places, edit passed)
+  }
 }
 
 // A thread uses one of these for shard after shard, so that it allocates only at the start.

@@ -45,6 +45,10 @@ pub simd fn Scan.run(edit self, tester: Tester, edit tally: Tally) {
 
 // Decides how to count each group, and returns the hotels that may count for the marked ones.
 inline fn Scan.choose_what_to_mark(edit self, tester: Tester) -> Lanes {
+  claim every group in @summarized_groups {
+    tester.outlook.can_count(tester.demands.condition_of(group))
+  }
+
   var hotels = Lanes.empty()
   @marked_groups.clear()
   @summarized_groups.clear()
@@ -140,14 +144,19 @@ inline fn note_cheapest(pieces: Pieces, edit cheapest: [u32; lane_count]) {
 }
 
 inline fn Scan.count_summaries(self, tester: Tester, edit tally: Tally) {
+  proved require every group in @summarized_groups {
+    tester.outlook.can_count(tester.demands.condition_of(group))
+  }
+
   Tester { shard, demands, outlook } = tester
   for group in @summarized_groups {
     waived = demands.condition_of(group)
     among = @to_count(outlook.eligible, demands, group)
-    for filters in shard.sections[group].on_offers {
-      outlook.each_summarized(filters, waived, shard, demands, (slot, hotels) => {
+    for at, filters in shard.sections[group].on_offers {
+      for slot in 0..filters.column.size {
+        hotels = outlook.summarized(shard, demands, group, at, slot, waived)
         tally.by_filter[filters.column.first + slot] += hotels.within(among).count()
-      })
+      }
     }
   }
 }

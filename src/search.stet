@@ -139,16 +139,18 @@ pub fn Search.scan(self, thread: Int) -> Findings {
   for number in @share_of(thread) {
     shard = @index.shards[number]
     if outlook.survey(shard, @demands, shard.whole) {
-      tester = Tester { shard, demands: @demands, outlook }
+      tester = Tester.new(shard, @demands, outlook)
       pass.run(tester, edit tally)
       @nominate(number, pass, edit lanes, edit shortlist)
     }
 
-    shard.split.each(lane => {
+    if shard.split.is_empty() { continue }
+    lanes.set(shard.split)
+    for lane in lanes.all() {
       if outlook.survey(shard, @demands, Lanes.only(lane)) {
-        parts.push(@part_in(number, lane, Tester { shard, demands: @demands, outlook }, edit pass))
+        parts.push(@part_in(number, lane, Tester.new(shard, @demands, outlook), edit pass))
       }
-    })
+    }
   }
 
   Findings { stamp: @stamp, thread, counts: tally.subtotal(), best: shortlist.page(), parts }

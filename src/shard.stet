@@ -47,17 +47,35 @@ pub data Section { on_hotels: HotelSets = HotelSets.new(), on_offers: List<Offer
 // If the column's filters are pivots, their layers start at `first_layer`.
 pub data OfferFilters { column: Column, summary: Summary, first_layer: Layer? = none }
 
-// Visits the place of each of these filters that has one among the offers.
-pub inline fn Section.each_on_offers(
-  self,
-  filters: [Filter],
-  visit: fn(OfferFilters, columns.Slot),
-) {
-  for filter in filters {
-    for found in @on_offers {
-      if found.column.slot_of(filter) is some(slot) { visit(found, slot) }
-    }
-  }
+// Returns the position of the column that has a filter, if one does.
+pub inline fn Section.column_of(self, filter: Filter) -> Size? {
+  claim result == @position_of(filter)
+
+  @on_offers.find_where(filters => filters.column.slot_of(filter) is not none)
+}
+
+pub spec fn Section.position_of(self, filter: Int) -> Int? {
+  @on_offers.find_where(filters => 0 <= filter - filters.column.first < filters.column.size)
+}
+
+// Says that an offer is one of a lane's.
+pub spec fn Shard.owns(self, lane: Lane, offer: Int) -> Bool {
+  lane + 1 < @starts.size and @starts[lane] <= offer < @starts[lane + 1]
+}
+
+// Says that an offer, or the hotel in its lane, has one of a group's filters.
+pub spec fn Shard.has(self, group: Int, filter: Int, lane: Lane, offer: Int) -> Bool {
+  @hotel_has(group, filter, lane) or @offer_has(group, filter, offer)
+}
+
+pub spec fn Shard.hotel_has(self, group: Int, filter: Int, lane: Lane) -> Bool {
+  @sections.get(group) is some(section) and section.on_hotels.has(filter, lane)
+}
+
+pub spec fn Shard.offer_has(self, group: Int, filter: Int, offer: Int) -> Bool {
+  @sections.get(group) is some(section)
+    and section.position_of(filter) is some(at)
+    and section.on_offers[at].column.has(filter - section.on_offers[at].column.first, offer)
 }
 
 pub inline fn Shard.price(self, lane: Lane, offer: Size) -> Price {

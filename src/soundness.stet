@@ -130,3 +130,82 @@ fn note_place(
 
   true
 }
+
+// The offers that a layer covers, which are those with a filter of a group, or all if that's none.
+pub spec fn Shard.is_in(self, scope: (Int, Int)?, lane: Lane, offer: Int) -> Bool {
+  @owns(lane, offer) and if scope is some((group, filter)) { @has(group, filter, lane, offer) }
+}
+
+// Says that every summary has a layer for some offers.
+pub spec fn Shard.has_layer(self, layer: Int, scope: (Int, Int)?) -> Bool {
+  every section in @sections {
+    every filters in section.on_offers {
+      every slot in 0..filters.column.size {
+        every lane: Lane {
+          if lane < @hotels.size {
+            filters.summary.has(layer, slot, lane) == any offer: Size {
+              @is_in(scope, lane, offer) and filters.column.has(slot, offer)
+            }
+          }
+        }
+      }
+    }
+  }
+}
+
+pub proof fn has_layer_for_all(shard: Shard) {
+  require shard.is_sound()
+  claim shard.has_layer(all_offers, none)
+
+  unfold has_sound_summaries(shard.sections, shard.starts)
+  prove every section in shard.sections {
+    every filters in section.on_offers { filters.is_summarized_by(filters, shard.starts) }
+  }
+}
+
+pub proof fn has_layer_for_pivot(shard: Shard, group: Size, at: Size, slot: Size) {
+  require shard.is_sound(), group < shard.sections.size, at < shard.sections[group].on_offers.size
+
+  spec pivot = shard.sections[group].on_offers[at]
+
+  require slot < pivot.column.size
+
+  claim if pivot.first_layer is some(first) {
+    shard.has_layer(first + slot, (group, pivot.column.first + slot))
+  }
+
+  unfold has_sound_summaries(shard.sections, shard.starts)
+  is_only_in_its_column(shard, group, at, slot)
+  prove every section in shard.sections {
+    every filters in section.on_offers { filters.is_summarized_by(pivot, shard.starts) }
+  }
+}
+
+pub proof fn is_only_in_its_column(shard: Shard, group: Size, at: Size, slot: Size) {
+  require has_one_place_each(shard.sections),
+    group < shard.sections.size,
+    at < shard.sections[group].on_offers.size
+
+  spec column = shard.sections[group].on_offers[at].column
+
+  require slot < column.size
+
+  claim every other: Size {
+    every lane: Lane { not shard.hotel_has(other, column.first + slot, lane) }
+  }
+
+  claim every other: Size {
+    every offer: Size {
+      shard.offer_has(other, column.first + slot, offer)
+        == (other == group and column.has(slot, offer))
+    }
+  }
+
+  unfold has_one_place_each(shard.sections)
+  filter = Filter(column.first + slot)
+  prove shard.sections[group].keeps(filter, at)
+  prove every section in shard.sections { not section.keeps(filter, none) }
+  prove every section in shard.sections {
+    if section.position_of(filter) is some(found) { section.keeps(filter, found) }
+  }
+}

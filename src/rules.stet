@@ -1,0 +1,28 @@
+// Says which of a shard's offers qualify, by reading them one at a time. The claims on a scan are
+// stated in these terms, which use no summary, band or other shortcut.
+
+import ./demands { Demands, Term }
+import ./lanes { Lane }
+import ./shard { Shard }
+
+// Says that an offer, or its hotel, has one of the filters that a term accepts.
+pub spec fn passes(shard: Shard, term: Term, lane: Lane, offer: Int) -> Bool {
+  any filter in term.accepted { shard.has(term.group.number, filter, lane, offer) }
+}
+
+// Says that an offer is a lane's, and that its price is in the range.
+pub spec fn is_in_range(shard: Shard, demands: Demands, lane: Lane, offer: Int) -> Bool {
+  shard.owns(lane, offer) and demands.prices.has(shard.prices.at(offer))
+}
+
+// Says that an offer meets all the demands, apart from a term that's waived.
+pub spec fn qualifies(
+  shard: Shard,
+  demands: Demands,
+  lane: Lane,
+  offer: Int,
+  waived: Size?,
+) -> Bool {
+  is_in_range(shard, demands, lane, offer)
+    and every number, term in demands.terms { number == waived or passes(shard, term, lane, offer) }
+}
