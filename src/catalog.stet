@@ -29,7 +29,7 @@ pub data Choices { required: List<Filter>, conditions: List<Condition> }
 
 // The choices in one `any_of` or `one_of` group, of which an offer needs at least one. They're kept
 // apart from the required filters because the visitor's next choice could relax them.
-pub data Condition { accepted: List<Filter>, group: Span }
+pub data Condition { accepted: List<Filter>, group: Span } where group.kind is not :all_of
 
 pub fn Catalog.new(groups: [Group]) -> Catalog fails Problem {
   var catalog = Catalog { names: Names.of(groups.flat_map(group => group.filters)), groups: [] }

@@ -9,6 +9,11 @@ pub type Demands {
   pub readonly prices: PriceRange,
   conditions: List<Size?>,  // For each group, the position of its condition among the terms.
 }
+  claim every group, condition in @conditions {
+    if condition is some(at) {
+      @terms.get(at) is some(term) and term.is_condition() and term.group.number == group
+    }
+  }
 
 // An offer passes a term if it or its hotel has one of the accepted filters.
 pub data Term { accepted: List<Filter>, group: Span }

@@ -4,7 +4,7 @@
 // scan takes a batch of hotels' pieces through one short loop after another. Those have no branch
 // that depends on an offer, so the processor can wait for many blocks at once.
 
-import ./lanes { Lane, is_rising, lane_count }
+import ./lanes { Lane, Lanes, is_rising, lane_count }
 
 pub const block_size = 64
 
@@ -46,6 +46,14 @@ pub inline fn Place.last_of(self, offers: u64) -> Int {
   block_size * @block() + 63 - offers.leading_zeros()
 }
 
+pub proof fn ends_are_offers(place: Place, offers: u64) {
+  require offers != 0
+  claim place.has(offers, place.first_of(offers)) and place.has(offers, place.last_of(offers))
+  claim every offer: Size {
+    if place.has(offers, offer) { place.first_of(offers) <= offer <= place.last_of(offers) }
+  }
+}
+
 // Returns every bit or none, without a branch.
 pub inline fn all_if(condition: Bool) -> u64 { u64.wrap(-Int(condition)) }
 
@@ -65,6 +73,10 @@ pub spec fn Pieces.has_at(self, at: Int, lane: Int, offer: Int) -> Bool {
 
 pub spec fn Pieces.has(self, lane: Int, offer: Int) -> Bool {
   any at in 0..@size { @has_at(at, lane, offer) }
+}
+
+pub spec fn Pieces.has_lane(self, lane: Int) -> Bool {
+  any offer: Size { @has(lane, offer) }
 }
 
 // Says that no piece is empty, and that they're in order of lane and then block.
@@ -92,11 +104,76 @@ pub inline fn Pieces.places(self) -> [Place] { @all_places[..@size] }
 // Each piece has a bit for each offer in its block.
 pub inline fn Pieces.offers(self) -> edit [u64] { @all_offers[..@size] }
 
+pub inline fn Pieces.add_lanes_to(self, edit lanes: Lanes) {
+  proved require @is_tidy()
+  claim every lane: Lane {
+    lanes.has(lane) == ((old lanes).has(lane) or @has_lane(lane))
+  }
+
+  proof places_have_offers(self)
+  for at, place in @places() {
+    invariant every lane: Lane {
+      lanes.has(lane)
+        == ((old lanes).has(lane) or any done in 0..at { @all_places[done].lane() == lane })
+    }
+
+    lanes.add(place.lane())
+  }
+}
+
+// Notes the first offer of each lane that has any.
+pub inline fn Pieces.note_first(self, edit first: [u32; lane_count]) {
+  proved require @is_tidy()
+  claim every lane: Lane {
+    if @has_lane(lane) {
+      @has(lane, first[lane]) and every offer: Size {
+        if @has(lane, offer) { first[lane] <= offer }
+      }
+    } else {
+      first[lane] == (old first)[lane]
+    }
+  }
+
+  // A hotel's pieces are in order, so going backward leaves its first offer.
+  proof places_have_offers(self)
+  offers = @offers()
+  for at, place in reverse @places() {
+    invariant every lane: Lane {
+      if any done in at..@size { @all_places[done].lane() == lane } {
+        @has(lane, first[lane])
+      } else {
+        first[lane] == (old first)[lane]
+      }
+    }
+
+    invariant every done in at..@size {
+      every lane: Lane {
+        every offer: Size {
+          if @has_at(done, lane, offer) { first[lane] <= offer }
+        }
+      }
+    }
+
+    proof ends_are_offers(place, offers[at])
+    first[place.lane()] = u32(place.first_of(offers[at]))
+  }
+}
+
+pub proof fn places_have_offers(pieces: Pieces) {
+  require pieces.is_tidy()
+  claim every at, place in pieces.places() {
+    pieces.has(place.lane(), place.first_of(pieces.offers()[at])) and pieces.has_lane(place.lane())
+  } by {
+    ends_are_offers(place, pieces.offers()[at])
+  }
+}
+
 // Becomes the pieces of some hotels, whose seats go by their positions. `offers_of` returns the
 // start and the end of a hotel's offers, of which there has to be at least one.
 pub inline fn Pieces.cut(edit self, lanes: [Lane], offers_of: fn(Lane) -> (u32, u32)) {
   claim if is_rising(lanes) { @is_tidy() }
   claim if lanes.size <= batch_size { are_seated(@places(), lanes) }
+  claim @size >= lanes.size
   claim every lane: Lane {
     every offer: Size {
       @has(lane, offer) == (lanes.has(lane) and offers_of(lane).0 <= offer < offers_of(lane).1)
@@ -105,7 +182,7 @@ pub inline fn Pieces.cut(edit self, lanes: [Lane], offers_of: fn(Lane) -> (u32, 
 
   var size: Size = 0
   for at, lane in lanes {
-    invariant size <= @all_places.size == @all_offers.size and @size <= @all_places.size
+    invariant at <= size <= @all_places.size == @all_offers.size and @size <= @all_places.size
     invariant if is_rising(lanes) { are_in_order(@all_places[..size]) }
     invariant if lanes.size <= batch_size { are_seated(@all_places[..size], lanes) }
     invariant every k in 0..size {

@@ -4,15 +4,16 @@
 import ./columns { SeatsBySlot }
 import ./counts { Tally }
 import ./demands { Demands }
-import ./lanes { Lane, LaneList, Lanes, lane_count }
-import ./marks { Marks, Tester }
+import ./lanes { Lane, LaneList, Lanes, is_rising, lane_count }
+import ./marks { Marks, OfferByLane, Tester }
+import ./outlook { bound_is_right }
 import ./pieces { Pieces, batch_size }
 import ./shard { Section }
 
 // A thread uses one of these for shard after shard.
 pub type Scan {
   pub readonly qualifying: Lanes = Lanes.empty(),  // The hotels with an offer that qualifies.
-  cheapest: [u32; lane_count] = [0; lane_count],   // For each of those, the first such offer.
+  cheapest: OfferByLane = [0; lane_count],         // For each of those, the first such offer.
   marks: Marks,
   marked_groups: List<Size> = [],      // The groups whose counts need the offers to be marked.
   summarized_groups: List<Size> = [],  // The others that have filters on offers.
@@ -31,8 +32,9 @@ pub simd fn Scan.run(edit self, tester: Tester, edit tally: Tally) {
   @qualifying = Lanes.empty()
   if not marked.is_empty() { @marked_lanes.set(marked) }
   for first in 0..marked.count() by batch_size {
-    @marks.note(tester, @marked_lanes.all()[first..].first_items(batch_size))
-    @count_marked(tester, edit tally)
+    batch = @marked_lanes.all()[first..].first_items(batch_size)
+    @marks.note(tester, batch)
+    @count_marked(tester, proof_only(batch), edit tally)
   }
 
   unmarked = outlook.bound(none).hotels.within(outlook.eligible).without(marked)
@@ -45,6 +47,11 @@ pub simd fn Scan.run(edit self, tester: Tester, edit tally: Tally) {
 
 // Decides how to count each group, and returns the hotels that may count for the marked ones.
 inline fn Scan.choose_what_to_mark(edit self, tester: Tester) -> Lanes {
+  claim every lane: Lane {
+    if result.has(lane) { tester.outlook.eligible.has(lane) }
+  }
+
+  claim every group in @marked_groups { is_on_offers(tester, group) }
   claim every group in @summarized_groups {
     tester.outlook.can_count(tester.demands.condition_of(group))
   }
@@ -71,7 +78,15 @@ inline fn Scan.choose_what_to_mark(edit self, tester: Tester) -> Lanes {
 }
 
 // Takes the results and the counts from a batch's marks.
-inline fn Scan.count_marked(edit self, tester: Tester, edit tally: Tally) {
+inline fn Scan.count_marked(
+  edit self,
+  tester: Tester,
+  batch: ProofOnly<List<Lane>>,
+  edit tally: Tally,
+) {
+  proved require @marks.are_for(tester, batch), @marks.qualifying.is_tidy()
+  proved require every group in @marked_groups { is_on_offers(tester, group) }
+
   // A condition's columns have just been tested, so they're counted while the others are fetched.
   for group in @marked_groups {
     if tester.demands.condition_of(group) is not none { continue }
@@ -81,14 +96,14 @@ inline fn Scan.count_marked(edit self, tester: Tester, edit tally: Tally) {
   }
 
   var qualifying: u64 = 0
-  note_cheapest(@marks.qualifying, edit @cheapest)
+  @marks.qualifying.note_first(edit @cheapest)
   for place in @marks.qualifying.places() {
     @qualifying.add(place.lane())
     qualifying |= place.seat_bit()
   }
 
   for group in @marked_groups {
-    @marks.relax(tester.demands.condition_of(group) else continue)
+    @marks.relax(tester.demands.condition_of(group) else continue, tester, batch)
     left_out = if tester.demands.widens(group) { qualifying } else { 0 }
     section = tester.shard.sections[group]
     count_offer_filters(section, @marks.relaxed, left_out, edit @seats, edit tally)
@@ -120,27 +135,17 @@ inline fn count_offer_filters(
 
 // Returns those of the hotels that qualify.
 inline fn Scan.find_cheapest(edit self, tester: Tester, hotels: Lanes) -> Lanes {
+  proved require every lane: Lane {
+    if hotels.has(lane) { tester.outlook.eligible.has(lane) }
+  }
+
   if hotels.is_empty() or tester.outlook.tests_prices or not tester.outlook.tests.is_empty() {
-    return @marks.find_first(
-      tester,
-      hotels,
-      none,
-      :all,
-      found => note_cheapest(found, edit @cheapest),
-    )
+    return @marks.find_first(tester, hotels, none, :all, edit @cheapest)
   }
 
   lanes = tester.shard.hotels.size
   @cheapest[..lanes].copy_from(tester.shard.starts[..lanes])
   hotels
-}
-
-// A hotel's pieces are in order, so going backward leaves its first offer.
-inline fn note_cheapest(pieces: Pieces, edit cheapest: [u32; lane_count]) {
-  offers = pieces.offers()
-  for at, place in reverse pieces.places() {
-    cheapest[place.lane()] = u32(place.first_of(offers[at]))
-  }
 }
 
 inline fn Scan.count_summaries(self, tester: Tester, edit tally: Tally) {
@@ -190,7 +195,22 @@ inline fn Scan.to_count(self, hotels: Lanes, demands: Demands, group: Size) -> L
 
 // Returns the hotels with an offer that passes the tests, apart from a term that's waived.
 simd fn Scan.with_passing_offer(edit self, tester: Tester, among: Lanes, waived: Size?) -> Lanes {
+  proved require every lane: Lane {
+    if among.has(lane) { tester.outlook.can_bound(lane, waived) }
+  }
+
+  claim every lane: Lane {
+    result.has(lane) == (among.has(lane) and tester.has_open(lane, waived))
+  }
+
+  claim @cheapest == old @cheapest
+
+  proof bound_is_right(tester.outlook, tester.shard, tester.demands, waived)
   bound = tester.outlook.bound(waived)
   doubtful = bound.hotels.within(among).without(bound.sure)
-  @marks.find_first(tester, doubtful, waived, :any, _ => {}).union(bound.sure.within(among))
+  @marks.find_first(tester, doubtful, waived, :any, edit @cheapest).union(bound.sure.within(among))
+}
+
+spec fn is_on_offers(tester: Tester, group: Int) -> Bool {
+  tester.shard.sections.get(group) is some(section) and section.on_offers.size > 0
 }
