@@ -26,3 +26,15 @@ pub spec fn qualifies(
   is_in_range(shard, demands, lane, offer)
     and every number, term in demands.terms { number == waived or passes(shard, term, lane, offer) }
 }
+
+// Says that one of a lane's offers qualifies.
+pub spec fn matches(shard: Shard, demands: Demands, lane: Lane, waived: Size?) -> Bool {
+  any offer: Size { qualifies(shard, demands, lane, offer, waived) }
+}
+
+// Says that an offer is the first in its lane to qualify, and so the cheapest.
+pub spec fn is_first(shard: Shard, demands: Demands, lane: Lane, offer: Int) -> Bool {
+  qualifies(shard, demands, lane, offer, none) and every other: Size {
+    if qualifies(shard, demands, lane, other, none) { offer <= other }
+  }
+}

@@ -338,3 +338,40 @@ proof fn layer_is_exact(
     }
   }
 }
+
+// An offer qualifies just if its hotel is eligible and it passes the tests.
+pub proof fn tests_decide(outlook: Outlook, shard: Shard, demands: Demands, waived: Size?) {
+  require outlook.is_of(shard, demands),
+    waived is none or any test in outlook.tests { test.term == waived }
+  claim every lane: Lane {
+    every offer: Size {
+      (outlook.among.has(lane) and qualifies(shard, demands, lane, offer, waived))
+        == (outlook.eligible.has(lane)
+          and outlook.passes_tests(shard, demands, lane, offer, waived))
+    }
+  } by {
+    splits_terms(outlook, shard, demands, lane, offer, waived)
+  }
+}
+
+proof fn splits_terms(
+  outlook: Outlook,
+  shard: Shard,
+  demands: Demands,
+  lane: Lane,
+  offer: Size,
+  waived: Size?,
+) {
+  require outlook.knows_terms(shard, demands, demands.terms.size)
+  claim qualifies(shard, demands, lane, offer, waived)
+    == (outlook.passes_tests(shard, demands, lane, offer, waived)
+      and every number in 0..demands.terms.size {
+        number == waived or not hotel_fails(shard, demands, number, lane)
+      })
+
+  prove every term in demands.terms {
+    if is_settled(shard, term) {
+      passes(shard, term, lane, offer) == hotel_passes(shard, term, lane)
+    }
+  }
+}

@@ -1,0 +1,32 @@
+// Shows that a scan finds every hotel that matches.
+
+part of scan
+
+spec fn is_on_offers(tester: Tester, group: Int) -> Bool {
+  tester.shard.sections.get(group) is some(section) and section.on_offers.size > 0
+}
+
+// Says that each result so far has its first open offer noted.
+spec fn Scan.knows_cheapest(self, tester: Tester) -> Bool {
+  tester.has_noted(@qualifying, none, :all, @cheapest, @cheapest)
+}
+
+proof fn finds_all(scan: Scan, tester: Tester) {
+  spec outlook = tester.outlook
+
+  require scan.knows_cheapest(tester)
+  require every lane: Lane {
+    if scan.qualifying.has(lane) {
+      outlook.eligible.has(lane)
+    } else {
+      not (outlook.eligible.has(lane)
+        and outlook.bound(none).hotels.has(lane)
+        and tester.has_open(lane, none))
+    }
+  }
+
+  claim scan.has_scanned(tester.shard, tester.demands, outlook.among)
+
+  bound_is_right(outlook, tester.shard, tester.demands, none)
+  tests_decide(outlook, tester.shard, tester.demands, none)
+}
