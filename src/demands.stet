@@ -44,3 +44,10 @@ pub inline fn Demands.condition_of(self, group: Size) -> Size? { @conditions[gro
 pub inline fn Demands.widens(self, group: Size) -> Bool {
   @conditions[group] is some(term) and @terms[term].widens()
 }
+
+// These two are `condition_of` and `widens` for claims, which may ask about any number.
+pub spec fn Demands.relaxed_by(self, group: Int) -> Size? { try @conditions.get(group) }
+
+pub spec fn Demands.is_widened_by(self, group: Int) -> Bool {
+  @relaxed_by(group) is some(term) and @terms.get(term)?.group.kind == :any_of
+}

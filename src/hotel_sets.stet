@@ -142,11 +142,13 @@ inline fn HotelSets.add_hotels_with(self, filter: Filter, edit hotels: Lanes) {
   }
 }
 
+pub spec fn HotelSets.count_with(self, filter: Int, among: Lanes) -> Int {
+  count_lanes(lane => among.has(lane) and @has(filter, lane))
+}
+
 // Adds to each filter's count the number of some hotels that have it.
 pub inline fn HotelSets.count(self, among: Lanes, edit counts: [Int]) {
-  claim every filter, count in counts {
-    count == (old counts)[filter] + count_lanes(lane => among.has(lane) and @has(filter, lane))
-  }
+  claim every filter, count in counts { count == (old counts)[filter] + @count_with(filter, among) }
 
   if among.is_empty() { return }
   for at, filter in @widespread {

@@ -38,3 +38,21 @@ pub spec fn is_first(shard: Shard, demands: Demands, lane: Lane, offer: Int) -> 
     if qualifies(shard, demands, lane, other, none) { offer <= other }
   }
 }
+
+// Says that a lane has an offer with a filter, and that the offer meets every demand but the
+// condition which that filter would relax.
+pub spec fn would_match(shard: Shard, demands: Demands, lane: Lane, filter: Int) -> Bool {
+  shard.group_of(filter) is some(group) and any offer: Size {
+    shard.has(group, filter, lane, offer)
+      and qualifies(shard, demands, lane, offer, demands.relaxed_by(group))
+  }
+}
+
+// Says that a lane belongs in a filter's tally. If the filter would widen the search, that leaves
+// out the lanes which match already.
+pub spec fn counts_for(shard: Shard, demands: Demands, lane: Lane, filter: Int) -> Bool {
+  would_match(shard, demands, lane, filter)
+    and not (shard.group_of(filter) is some(group)
+      and demands.is_widened_by(group)
+      and matches(shard, demands, lane, none))
+}

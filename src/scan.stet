@@ -1,17 +1,17 @@
 // Makes one pass over a shard, which finds each hotel's cheapest qualifying offer and counts the
 // hotels for every filter.
 
-part proofs/scan
+part proofs/scan, proofs/scan_counts
 
-import ./columns { SeatsBySlot }
+import ./columns { SeatsBySlot, seats_are_hotels }
 import ./counts { Tally }
 import ./demands { Demands }
 import ./lanes { Lane, LaneList, Lanes, count_lanes, is_rising, lane_count }
 import ./marks { Marks, OfferByLane, Tester }
-import ./outlook { bound_is_right, tests_decide }
-import ./rules { is_first, matches }
-import ./pieces { Pieces, batch_size }
-import ./shard { Section, Shard }
+import ./outlook { bound_is_right, near_hotels_decide, tests_decide }
+import ./rules { counts_for, is_first, matches }
+import ./pieces { Pieces, Seat, batch_size, places_have_offers }
+import ./shard { Shard, has_its_own_filters, has_one_group, is_only_in_its_column }
 
 // A thread uses one of these for shard after shard.
 pub type Scan {
@@ -35,11 +35,18 @@ pub spec fn Scan.has_scanned(self, shard: Shard, demands: Demands, among: Lanes)
   }
 }
 
+pub spec fn count_among(hotels: Lanes, tester: Tester, filter: Int) -> Int {
+  count_lanes(lane => hotels.has(lane) and counts_for(tester.shard, tester.demands, lane, filter))
+}
+
 // Scans the hotels in a tester's outlook, and adds them to a tally.
 pub simd fn Scan.run(edit self, tester: Tester, edit tally: Tally) {
   // It finds every hotel that matches and no other, each with its cheapest qualifying offer.
   claim @has_scanned(tester.shard, tester.demands, tester.outlook.among)
   claim tally.total == old tally.total + count_lanes(lane => @qualifying.has(lane))
+  claim every filter, count in tally.by_filter {
+    count == (old tally.by_filter)[filter] + count_among(tester.outlook.among, tester, filter)
+  }
 
   outlook = tester.outlook
   marked = @choose_what_to_mark(tester)
@@ -52,6 +59,12 @@ pub simd fn Scan.run(edit self, tester: Tester, edit tally: Tally) {
 
   @count_summaries(tester, edit tally.by_filter)
   @count_hotel_filters(tester, edit tally.by_filter)
+  prove every filter in 0..tally.by_filter.size {
+    tally.by_filter[filter]
+      == (old tally.by_filter)[filter] + count_among(outlook.among, tester, filter)
+  } by {
+    is_counted_once(self, tester, marked, filter)
+  }
 }
 
 // Starts the results with the hotels that are to be marked, and counts those for the marked groups.
@@ -60,7 +73,17 @@ inline fn Scan.scan_marked(edit self, tester: Tester, marked: Lanes, edit counts
     if marked.has(lane) { tester.outlook.eligible.has(lane) }
   }
 
-  proved require every group in @marked_groups { is_on_offers(tester, group) }
+  proved require are_groups(@marked_groups, tester)
+  claim every filter, count in counts {
+    count
+      == (old counts)[filter]
+        + if is_in(@marked_groups, tester, filter) {
+          count_among(marked, tester, filter)
+        } else {
+          0
+        }
+  }
+
   claim every lane: Lane {
     @qualifying.has(lane) == (marked.has(lane) and tester.has_open(lane, none))
   }
@@ -79,12 +102,29 @@ inline fn Scan.scan_marked(edit self, tester: Tester, marked: Lanes, edit counts
         == (@marked_lanes.all()[..done].has(lane) and tester.has_open(lane, none))
     }
 
+    invariant every filter, count in counts {
+      count
+        == (old counts)[filter]
+          + if is_in(@marked_groups, tester, filter) {
+            count_in(@marked_lanes.all()[..done], tester, filter)
+          } else {
+            0
+          }
+    }
+
     batch = @marked_lanes.all()[done..].first_items(batch_size)
+    prove @marked_lanes.all()[..done + batch.size] == @marked_lanes.all()[..done] + batch
     done += batch.size
     spec lanes = batch
     @marks.note(tester, batch)
     @take_results(tester, proof_only(lanes))
     @count_marked(tester, proof_only(lanes), edit counts)
+  }
+
+  prove every filter: Size {
+    count_in(@marked_lanes.all(), tester, filter) == count_among(marked, tester, filter)
+  } by {
+    counts_as_set(@marked_lanes.all(), marked, tester, filter, lane_count)
   }
 }
 
@@ -109,10 +149,7 @@ inline fn Scan.choose_what_to_mark(edit self, tester: Tester) -> Lanes {
     if result.has(lane) { tester.outlook.eligible.has(lane) }
   }
 
-  claim every group in @marked_groups { is_on_offers(tester, group) }
-  claim every group in @summarized_groups {
-    tester.outlook.can_count(tester.demands.condition_of(group))
-  }
+  claim @has_planned(tester, result, tester.shard.sections.size)
 
   var hotels = Lanes.empty()
   @marked_groups.clear()
@@ -122,8 +159,11 @@ inline fn Scan.choose_what_to_mark(edit self, tester: Tester) -> Lanes {
   // A few hotels' offers take less reading than the summaries do.
   has_many = tester.outlook.eligible.count() > tester.shard.hotels.size / 100
   for group, section in tester.shard.sections {
+    invariant @has_planned(tester, hotels, group)
+
     waived = tester.demands.condition_of(group)
     if section.on_offers.is_empty() { continue }
+    proof bound_is_right(tester.outlook, tester.shard, tester.demands, waived)
     if has_many and tester.outlook.can_count(waived) {
       @summarized_groups.push(group)
     } else {
@@ -142,8 +182,15 @@ inline fn Scan.count_marked(
   batch: ProofOnly<List<Lane>>,
   edit counts: [Int],
 ) {
-  proved require @marks.are_for(tester, batch), @marks.qualifying.is_tidy()
-  proved require every group in @marked_groups { is_on_offers(tester, group) }
+  proved require @marks.are_for(tester, batch),
+    @marks.qualifying.is_tidy(),
+    tester.are_open(@marks.qualifying, batch, none)
+  proved require are_groups(@marked_groups, tester), is_batch(batch, tester)
+  claim every filter, count in counts {
+    count
+      == (old counts)[filter]
+        + if is_in(@marked_groups, tester, filter) { count_in(batch, tester, filter) } else { 0 }
+  }
 
   // A condition's columns have just been tested, so they're counted while the others are fetched.
   for group in @marked_groups {
@@ -153,43 +200,117 @@ inline fn Scan.count_marked(
     }
   }
 
-  var qualifying: u64 = 0
-  for place in @marks.qualifying.places() { qualifying |= place.seat_bit() }
+  qualifying = seats_of(@marks.qualifying, tester, batch)
+  for at, group in @marked_groups {
+    invariant @marks.are_for(tester, batch)
+    invariant every filter, count in counts {
+      count
+        == (old counts)[filter]
+          + if relaxes(tester, filter) and is_in(@marked_groups[..at], tester, filter) {
+            count_in(batch, tester, filter)
+          } else {
+            0
+          }
+    }
 
-  for group in @marked_groups {
+    proof takes_group(@marked_groups, at, tester)
     @marks.relax(tester.demands.condition_of(group) else continue, tester, batch)
     left_out = if tester.demands.widens(group) { qualifying } else { 0 }
-    section = tester.shard.sections[group]
-    count_offer_filters(section, @marks.relaxed, left_out, edit @seats, edit counts)
+    count_offer_filters(tester, group, @marks.relaxed, batch, left_out, edit @seats, edit counts)
   }
 
-  for group in @marked_groups {
+  for at, group in @marked_groups {
+    invariant every filter, count in counts {
+      count
+        == (old counts)[filter]
+          + if is_in(
+            if relaxes(tester, filter) { @marked_groups[..] } else { @marked_groups[..at] },
+            tester,
+            filter,
+          ) {
+            count_in(batch, tester, filter)
+          } else {
+            0
+          }
+    }
+
+    proof takes_group(@marked_groups, at, tester)
     if tester.demands.condition_of(group) is not none { continue }
-    count_offer_filters(
-      tester.shard.sections[group],
-      @marks.qualifying,
-      0,
-      edit @seats,
-      edit counts,
-    )
+    count_offer_filters(tester, group, @marks.qualifying, batch, 0, edit @seats, edit counts)
   }
 }
 
-// Counts the hotels that have each filter among some pieces, apart from the seats in `left_out`.
+inline fn seats_of(qualifying: Pieces, _tester: Tester, _batch: ProofOnly<List<Lane>>) -> u64 {
+  proved require qualifying.is_tidy(), _tester.are_open(qualifying, _batch, none), is_rising(_batch)
+  claim every seat: Seat { has_bit(result, seat) == is_taken(seat, _batch, _tester) }
+
+  proof places_have_offers(qualifying)
+  var seats: u64 = 0
+  for at, place in qualifying.places() {
+    invariant every seat: Seat {
+      has_bit(seats, seat) == any done in 0..at { qualifying.places()[done].seat() == seat }
+    }
+
+    seats |= place.seat_bit()
+  }
+
+  seats
+}
+
+// Counts the hotels that have each of a group's filters among some pieces, apart from the seats in
+// `left_out`.
 inline fn count_offer_filters(
-  section: Section,
+  tester: Tester,
+  group: Size,
   pieces: Pieces,
+  _batch: ProofOnly<List<Lane>>,
   left_out: u64,
   edit scratch: SeatsBySlot,
   edit counts: [Int],
 ) {
+  proved require are_ready_to_count(tester, group, pieces, _batch, left_out)
+  claim every filter, count in counts {
+    count
+      == (old counts)[filter]
+        + if tester.shard.is_on_offers(group, filter) {
+          count_in(_batch, tester, filter)
+        } else {
+          0
+        }
+  }
+
+  proof if pieces.size == 0 { counts_none(tester, group, _batch) }
   if pieces.size == 0 { return }
-  for filters in section.on_offers {
+  for at, filters in tester.shard.sections[group].on_offers {
+    invariant every filter, count in counts {
+      count
+        == (old counts)[filter]
+          + if is_before(at, group, tester, filter) { count_in(_batch, tester, filter) } else { 0 }
+    }
+
     column = filters.column
     column.find_hotels(pieces, edit scratch)
-    for slot, edit count in counts[column.first..column.first + column.size] {
-      count += (scratch[slot] & ~left_out).count_ones()
+    proof has_its_own_filters(tester.shard, group, at)
+    prove every slot in 0..column.size {
+      (scratch[slot] & ~left_out).count_ones() == count_in(_batch, tester, column.first + slot)
+    } by {
+      counts_seats(tester, group, at, slot, pieces, _batch, left_out, scratch[slot])
     }
+
+    count_seats(scratch[..column.size], left_out, column.first, edit counts)
+  }
+}
+
+// Adds the number of seats in each of some sets to the counts from `first` on.
+inline fn count_seats(sets: [u64], left_out: u64, first: Size, edit counts: [Int]) {
+  claim every filter, count in counts {
+    count
+      == (old counts)[filter]
+        + if sets.get(filter - first) is some(seats) { (seats & ~left_out).count_ones() } else { 0 }
+  }
+
+  for slot, edit count in counts[first..first + sets.size] {
+    count += (sets[slot] & ~left_out).count_ones()
   }
 }
 
@@ -225,42 +346,132 @@ inline fn Scan.find_cheapest(edit self, tester: Tester, hotels: Lanes) {
 }
 
 inline fn Scan.count_summaries(self, tester: Tester, edit counts: [Int]) {
-  proved require every group in @summarized_groups {
-    tester.outlook.can_count(tester.demands.condition_of(group))
+  proved require @has_scanned(tester.shard, tester.demands, tester.outlook.among),
+    can_summarize(@summarized_groups, tester)
+  claim every filter, count in counts {
+    count
+      == (old counts)[filter]
+        + if is_in(@summarized_groups, tester, filter) { count_all(tester, filter) } else { 0 }
+  }
+
+  for done, group in @summarized_groups {
+    invariant every filter, count in counts {
+      count
+        == (old counts)[filter]
+          + if is_in(@summarized_groups[..done], tester, filter) {
+            count_all(tester, filter)
+          } else {
+            0
+          }
+    }
+
+    proof takes_group(@summarized_groups, done, tester)
+    @count_summarized(tester, group, edit counts)
+  }
+}
+
+inline fn Scan.count_summarized(self, tester: Tester, group: Size, edit counts: [Int]) {
+  proved require @has_scanned(tester.shard, tester.demands, tester.outlook.among),
+    tester.outlook.can_count(tester.demands.relaxed_by(group))
+  claim every filter, count in counts {
+    count
+      == (old counts)[filter]
+        + if tester.shard.is_on_offers(group, filter) { count_all(tester, filter) } else { 0 }
   }
 
   Tester { shard, demands, outlook } = tester
-  for group in @summarized_groups {
-    waived = demands.condition_of(group)
-    among = @to_count(outlook.eligible, demands, group)
-    for at, filters in shard.sections[group].on_offers {
-      for slot in 0..filters.column.size {
-        hotels = outlook.summarized(shard, demands, group, at, slot, waived)
-        counts[filters.column.first + slot] += hotels.within(among).count()
+  waived = demands.condition_of(group)
+  among = @to_count(outlook.eligible, demands, group)
+  for at, filters in shard.sections[group].on_offers {
+    invariant every filter, count in counts {
+      count
+        == (old counts)[filter]
+          + if is_before(at, group, tester, filter) { count_all(tester, filter) } else { 0 }
+    }
+
+    proof has_its_own_filters(shard, group, at)
+    spec before = counts
+    for slot in 0..filters.column.size {
+      invariant every filter, count in counts {
+        count
+          == before[filter]
+            + if 0 <= filter - filters.column.first < slot { count_all(tester, filter) } else { 0 }
       }
+
+      hotels = outlook.summarized(shard, demands, group, at, slot, waived).within(among)
+      proof counts_by_column(tester, group, at, slot)
+      proof counts_all(hotels, tester, filters.column.first + slot)
+      counts[filters.column.first + slot] += hotels.count()
     }
   }
 }
 
 inline fn Scan.count_hotel_filters(edit self, tester: Tester, edit counts: [Int]) {
-  outlook = tester.outlook
+  proved require @has_scanned(tester.shard, tester.demands, tester.outlook.among)
+  claim @cheapest == old @cheapest
+  claim every filter, count in counts {
+    count
+      == (old counts)[filter]
+        + if is_on_hotels(tester.shard.sections.size, tester, filter) {
+          count_all(tester, filter)
+        } else {
+          0
+        }
+  }
 
   // These would qualify, but for the one condition that the hotel itself fails.
-  missed = @with_passing_offer(tester, outlook.near.without(outlook.eligible), none)
+  missed = @with_passing_offer(tester, tester.outlook.near.without(tester.outlook.eligible), none)
   for group, section in tester.shard.sections {
-    if section.on_hotels.is_empty() { continue }
-    var hotels = @qualifying
-    if tester.demands.condition_of(group) is some(term) {
-      hotels = hotels.union(
-        if outlook.is_tested(term) {
-          @with_passing_offer(tester, outlook.eligible.without(hotels), term)
-        } else {
-          missed.without(outlook.hotels_that_pass(term))
-        }
-      )
+    invariant @cheapest == old @cheapest
+    invariant every filter, count in counts {
+      count
+        == (old counts)[filter]
+          + if is_on_hotels(group, tester, filter) { count_all(tester, filter) } else { 0 }
     }
 
-    section.on_hotels.count(@to_count(hotels, tester.demands, group), edit counts)
+    if section.on_hotels.is_empty() { continue }
+    hotels = @to_count(@once_relaxed(tester, group, missed), tester.demands, group)
+    prove every filter: Size {
+      section.on_hotels.count_with(filter, hotels)
+        == if is_on_hotels(group + 1, tester, filter) and not is_on_hotels(group, tester, filter) {
+          count_all(tester, filter)
+        } else {
+          0
+        }
+    } by {
+      counts_by_hotel(tester, group, hotels, filter)
+    }
+
+    section.on_hotels.count(hotels, edit counts)
+  }
+}
+
+// Returns the hotels that would qualify if a group's condition were waived.
+inline fn Scan.once_relaxed(edit self, tester: Tester, group: Size, missed: Lanes) -> Lanes {
+  proved require @has_scanned(tester.shard, tester.demands, tester.outlook.among)
+  proved require every lane: Lane {
+    missed.has(lane)
+      == (tester.outlook.near.has(lane)
+        and not tester.outlook.eligible.has(lane)
+        and tester.has_open(lane, none))
+  }
+
+  claim @cheapest == old @cheapest
+  claim every lane: Lane {
+    result.has(lane)
+      == (tester.outlook.among.has(lane)
+        and matches(tester.shard, tester.demands, lane, tester.demands.relaxed_by(group)))
+  }
+
+  outlook = tester.outlook
+  term = tester.demands.condition_of(group) else return @qualifying
+  proof tests_decide(outlook, tester.shard, tester.demands, none)
+  if outlook.is_tested(term) {
+    proof tests_decide(outlook, tester.shard, tester.demands, term)
+    @with_passing_offer(tester, outlook.eligible.without(@qualifying), term).union(@qualifying)
+  } else {
+    proof near_hotels_decide(outlook, tester.shard, tester.demands, term)
+    missed.without(outlook.hotels_that_pass(term)).union(@qualifying)
   }
 }
 

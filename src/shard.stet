@@ -58,6 +58,14 @@ pub spec fn Section.position_of(self, filter: Int) -> Int? {
   @on_offers.find_where(filters => 0 <= filter - filters.column.first < filters.column.size)
 }
 
+// The group whose section has a filter. It's none if no hotel or column here has it.
+pub spec fn Shard.group_of(self, filter: Int) -> Int? {
+  @sections.find_where(
+    section => section.position_of(filter) is not none
+      or any lane: Lane { section.on_hotels.has(filter, lane) }
+  )
+}
+
 // Says that an offer is one of a lane's.
 pub spec fn Shard.owns(self, lane: Lane, offer: Int) -> Bool {
   lane + 1 < @starts.size and @starts[lane] <= offer < @starts[lane + 1]

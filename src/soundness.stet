@@ -209,3 +209,49 @@ pub proof fn is_only_in_its_column(shard: Shard, group: Size, at: Size, slot: Si
     if section.position_of(filter) is some(found) { section.keeps(filter, found) }
   }
 }
+
+// Says that a filter is in one of a group's columns.
+pub spec fn Shard.is_on_offers(self, group: Int, filter: Int) -> Bool {
+  @sections.get(group) is some(section) and section.position_of(filter) is not none
+}
+
+pub proof fn has_one_group(shard: Shard, group: Size, filter: Size) {
+  require has_one_place_each(shard.sections)
+  claim if shard.is_on_offers(group, filter) { shard.group_of(filter) == group }
+  claim every lane: Lane {
+    if shard.hotel_has(group, filter, lane) {
+      shard.group_of(filter) == group and not shard.is_on_offers(group, filter)
+    }
+  }
+
+  unfold has_one_place_each(shard.sections)
+  if filter <= Filter.max_value() {
+    prove every section in shard.sections {
+      if section.position_of(filter) is some(found) { section.keeps(Filter(filter), found) }
+    }
+
+    prove every section in shard.sections {
+      every lane: Lane {
+        if section.on_hotels.has(filter, lane) { section.keeps(Filter(filter), none) }
+      }
+    }
+  }
+}
+
+pub proof fn has_its_own_filters(shard: Shard, group: Size, at: Size) {
+  spec section = shard.sections[group]
+  spec column = section.on_offers[at].column
+
+  require has_one_place_each(shard.sections),
+    group < shard.sections.size,
+    at < section.on_offers.size
+
+  claim every filter: Size {
+    (section.position_of(filter) == at) == (0 <= filter - column.first < column.size)
+  } by {
+    unfold has_one_place_each(shard.sections)
+    if 0 <= filter - column.first < column.size and section.position_of(filter) is some(found) {
+      prove section.keeps(Filter(filter), at) and section.keeps(Filter(filter), found)
+    }
+  }
+}

@@ -375,3 +375,22 @@ proof fn splits_terms(
     }
   }
 }
+
+// A settled condition can be waived too. That only adds the near hotels which fail it.
+pub proof fn near_hotels_decide(outlook: Outlook, shard: Shard, demands: Demands, waived: Size) {
+  require outlook.is_of(shard, demands), every test in outlook.tests { test.term != waived }
+  require waived < demands.terms.size, demands.terms[waived].is_condition()
+  claim every lane: Lane {
+    every offer: Size {
+      (outlook.among.has(lane) and qualifies(shard, demands, lane, offer, waived))
+        == (outlook.near.has(lane)
+          and outlook.passes_tests(shard, demands, lane, offer, none)
+          and (outlook.eligible.has(lane) or not outlook.hotels_that_pass(waived).has(lane)))
+    }
+  } by {
+    splits_terms(outlook, shard, demands, lane, offer, waived)
+    prove outlook.knows_lane(shard, demands, lane) and outlook.knows_hotels(shard, demands, waived)
+    prove hotel_fails(shard, demands, waived, lane)
+      == not outlook.hotels_that_pass(waived).has(lane)
+  }
+}

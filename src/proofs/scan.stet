@@ -2,10 +2,6 @@
 
 part of scan
 
-spec fn is_on_offers(tester: Tester, group: Int) -> Bool {
-  tester.shard.sections.get(group) is some(section) and section.on_offers.size > 0
-}
-
 // Says that each result so far has its first open offer noted.
 spec fn Scan.knows_cheapest(self, tester: Tester) -> Bool {
   tester.has_noted(@qualifying, none, :all, @cheapest, @cheapest)
