@@ -17,25 +17,72 @@ pub fn Tally.new(filter_count: Size) -> Tally {
 
 // Counts a hotel that was split, given the filters that any of its parts counted for.
 pub fn Tally.add_joined(edit self, qualifies: Bool, filters: [Filter], demands: Demands) {
+  claim @total == old @total + Int(qualifies)
+  claim if filters.all_distinct(filter => filter) {
+    are_added(old @by_filter, @by_filter, qualifies, filters, demands)
+  }
+
   if qualifies { @total += 1 }
-  for filter in filters {
+  for at, filter in filters {
+    invariant if filters.all_distinct(each => each) {
+      are_added(old @by_filter, @by_filter, qualifies, filters[..at], demands)
+    }
+
     // A part with no qualifying offer couldn't know that the hotel was already in the total.
-    widens =
-      demands.terms.any(term => term.widens() and term.group.start <= filter < term.group.end)
+    widens = demands.terms.any(term => term.is_widened_by(filter))
     if not (qualifies and widens) { @by_filter[filter] += 1 }
+  }
+}
+
+spec fn are_added(
+  before: [Int],
+  after: [Int],
+  qualifies: Bool,
+  filters: [Filter],
+  demands: Demands,
+) -> Bool {
+  after.size == before.size and every filter: Filter {
+    if filter < after.size {
+      after[filter]
+        == before[filter] + Int(
+          filters.has(filter)
+            and not (qualifies and any term in demands.terms { term.is_widened_by(filter) })
+        )
+    }
   }
 }
 
 // A tally without its zeros. Most of a thread's counts are zero, and another core is slow to read
 // them.
-pub type Subtotal { total: Int, by_filter: List<(Filter, Int)> }
+pub type Subtotal { pub readonly total: Int, by_filter: List<(Filter, Int)> }
+
+pub spec fn Subtotal.count(self, filter: Int) -> Int { sum_for(filter, @by_filter) }
+
+spec fn sum_for(filter: Int, entries: [(Filter, Int)]) -> Int {
+  entries.sum(entry => if entry.0 == filter { entry.1 } else { 0 })
+}
 
 pub simd fn Tally.subtotal(self) -> Subtotal {
+  require @by_filter.size % stride == 0
+  claim result.total == @total
+    and every filter, count in @by_filter { result.count(filter) == count }
+
   var found = List<(Filter, Int)>()
   for number in 0..@by_filter.size / stride {
+    invariant every filter, count in @by_filter {
+      sum_for(filter, found) == if filter < number * stride { count } else { 0 }
+    }
+
     counts = @by_filter.chunk(number, stride)
     var left = masks.bitmask_x64(k => counts[k] != 0)
     while left != 0 {
+      spec next = masks.first_set_bit(left)
+
+      invariant every k in next..stride { has_bit(left, k) == (counts[k] != 0) }
+      invariant every filter, count in @by_filter {
+        sum_for(filter, found) == if filter < number * stride + next { count } else { 0 }
+      }
+
       k = masks.first_set_bit(left)
       found.push((Filter(number * stride + k), counts[k]))
       left = masks.clear_first_set_bit(left)
@@ -49,8 +96,19 @@ pub fn Subtotal.filters(self) -> List<Filter> { @by_filter.map(((filter, _)) => 
 
 // Adds the counts of other hotels.
 pub fn Tally.merge(edit self, other: Subtotal) {
+  claim @total == old @total + other.total and @by_filter.size == old @by_filter.size
+  claim every filter, count in @by_filter {
+    count == (old @by_filter)[filter] + other.count(filter)
+  }
+
   @total += other.total
-  for (filter, count) in other.by_filter { @by_filter[filter] += count }
+  for at, (filter, count) in other.by_filter {
+    invariant @by_filter.size == old @by_filter.size and every k, sum in @by_filter {
+      sum == (old @by_filter)[k] + sum_for(k, other.by_filter[..at])
+    }
+
+    @by_filter[filter] += count
+  }
 }
 
 // Returns each filter's count.

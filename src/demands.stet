@@ -25,6 +25,10 @@ pub inline fn Term.is_condition(self) -> Bool { @group.kind is not :all_of }
 // Says whether a further choice in the group is accepted as well as these, and not in their place.
 pub inline fn Term.widens(self) -> Bool { @group.kind is :any_of }
 
+pub inline fn Term.is_widened_by(self, filter: Int) -> Bool {
+  @widens() and @group.start <= filter < @group.end
+}
+
 pub fn Demands.new(catalog: Catalog, take choices: Choices, prices: PriceRange) -> Demands {
   var terms =
     choices.required.map(filter => Term { accepted: [filter], group: catalog.group_of(filter) })

@@ -13,7 +13,7 @@ import ./lanes { Lane, LaneList, Lanes }
 import ./limits { Count, Limits }
 import ./marks { Tester }
 import ./outlook { Outlook }
-import ./parts { Part, each_whole }
+import ./parts { Part, join }
 import ./prices { PriceRange }
 import ./problem { Problem }
 import ./ranking { Address, Candidate, Hit, Order, Rank, key_of }
@@ -241,13 +241,13 @@ pub fn Search.merge(self, findings: [Findings]) -> Page {
     for part in found.parts { parts.push(part) }
   }
 
-  each_whole(parts, @index.catalog.size(), (cheapest, filters) => {
-    tally.add_joined(cheapest is not none, filters, @demands)
-    if cheapest is some(address) {
+  for whole in join(parts, @index.catalog.size()) {
+    tally.add_joined(whole.cheapest is not none, whole.filters, @demands)
+    if whole.cheapest is some(address) {
       candidate = @candidate_at(address)
       if not @was_shown(candidate.rank, candidate.hotel.chain) { shortlist.add(candidate) }
     }
-  })
+  }
 
   shown = shortlist.page()
   Page {
