@@ -13,6 +13,8 @@ import ./src/ranking
 import ./src/search as searching
 import ./src/shard
 
+pub type Address = ranking.Address
+
 pub type Group = catalog.Group
 pub type Kind = catalog.Kind
 pub type Hotel = shard.Hotel

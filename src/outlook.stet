@@ -6,7 +6,7 @@ import ./bands { Windows, windows_are_right }
 import ./catalog { Filter }
 import ./demands { Demands, Term }
 import ./lanes { Lane, Lanes }
-import ./rules { is_in_range, passes, qualifies }
+import ./rules { is_in_range, matches, passes, qualifies, would_match }
 import ./shard { Shard, has_layer_for_all, has_layer_for_pivot, is_only_in_its_column }
 import ./summary { Layer, all_offers }
 
@@ -49,11 +49,10 @@ pub simd fn Outlook.survey(edit self, shard: Shard, demands: Demands, among: Lan
   claim if result {
     @is_of(shard, demands) and @among == among
   } else {
-    every lane: Lane {
-      not (among.has(lane) and is_near(shard, demands, demands.terms.size, lane))
-    }
+    are_out(among, shard, demands)
   }
 
+  proof only_near_hotels_count(among, shard, demands)
   if not @read_hotels(shard, demands, among) { return false }
   @choose_pivot(shard, demands)
   @read_summaries(shard, demands)

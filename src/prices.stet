@@ -22,7 +22,7 @@ pub type Prices {
 
 type Amounts = small(List<u16>) | medium(List<u32>) | large(List<Int>)
 
-spec fn Prices.size(self) -> Int {
+pub spec fn Prices.size(self) -> Int {
   match @amounts {
     :small(amounts) => amounts.size
     :medium(amounts) => amounts.size
@@ -42,7 +42,9 @@ pub spec fn Prices.at(self, offer: Int) -> Int {
 // Says that the prices of the offers from `start` up to `end` have been set, cheapest first.
 pub spec fn Prices.are_set(self, start: Int, end: Int) -> Bool {
   every offer in start..end {
-    @lowest <= @at(offer) and every earlier in start..offer { @at(earlier) <= @at(offer) }
+    offer < @size()
+      and @lowest <= @at(offer)
+      and every earlier in start..offer { @at(earlier) <= @at(offer) }
   }
 }
 
@@ -63,7 +65,7 @@ pub inline fn Prices.set(edit self, start: Size, count: Size, price_of: fn(Size)
     start <= offer < start + count or @at(offer) == (old self).at(offer)
   }
 
-  claim @lowest <= old @lowest and @are_set(start, start + count)
+  claim @size() == (old self).size() and @lowest <= old @lowest and @are_set(start, start + count)
 
   @lowest = min(@lowest, price_of(0))
   @highest = max(@highest, price_of(count - 1))

@@ -1,6 +1,6 @@
 // Defines the order of results. No two hotels ever tie, so it can't depend on who found them first.
 
-import ./lanes { Lane }
+import ./lanes { Lane, lane_count }
 import ./prices { Price }
 import ./shard { Hotel, Shard }
 
@@ -27,7 +27,7 @@ pub inline fn key_of(shard: Shard, lane: Lane, offer: Size, order: Order) -> Int
 }
 
 // Where an offer is in the index. Of one hotel's offers, a cheaper one has an earlier address.
-pub data Address { shard: Size, offer: u32, lane: u16 }
+pub data Address { shard: Size, offer: u32, lane: u16 where it < lane_count }
 
 pub Address is Ordered
 

@@ -1,5 +1,7 @@
 // Splits a search among threads, and merges what they find into a page.
 
+part answer, proofs/search
+
 import parallel
 import splitmix
 import xxh
@@ -8,16 +10,20 @@ import ./counts { Subtotal, Tally }
 import ./cursor { Cursor, cursor_after }
 import ./demands { Demands }
 import ./fingerprint { Fingerprint }
+import ./hotel_order { are_hotels_in_order, may_follow }
 import ./index { Index }
 import ./lanes { Lane, LaneList, Lanes }
-import ./limits { Count, Limits }
+import ./limits { Count, Limits, stays_fair }
 import ./marks { Tester }
 import ./outlook { Outlook }
 import ./parts { Part, join }
 import ./prices { PriceRange }
 import ./problem { Problem }
+import ./progress { is_waiting }
 import ./ranking { Address, Candidate, Hit, Order, Rank, key_of }
+import ./rules
 import ./scan { Scan }
+import ./shard { Hotel }
 import ./shortlist { Shortlist }
 
 pub data Query {
@@ -76,6 +82,9 @@ pub type Findings {
 
 pub fn search(index: Index, query: Query) -> Page fails Problem {
   claim if succeeds { result.keeps_limits_of(query) }
+  claim if Search.new(index, query) returns prepared {
+    succeeds and prepared.is_answered_by(result.hits)
+  }
 
   prepared = Search.new(index, query)
   prepared.merge(parallel.map(prepared.threads(), thread => prepared.scan(thread)))
@@ -131,36 +140,96 @@ pub fn Search.threads(self) -> List<Int> { List.filled_by(@thread_count(), threa
 // Scans one thread's share of the shards.
 pub fn Search.scan(self, thread: Int) -> Findings {
   require 0 <= thread < @thread_count()
+  claim @are_findings(thread, result)
 
-  var outlook = Outlook.new(@demands), pass = Scan.new(@demands)
-  var tally = Tally.new(@index.catalog.size()), lanes = LaneList.new()
+  var work = Workspace { outlook: Outlook.new(@demands), pass: Scan.new(@demands) }
+  var tally = Tally.new(@index.catalog.size())
   var shortlist = Shortlist.new(@query.limits()), parts = List<Part>()
 
-  for number in @share_of(thread) {
-    shard = @index.shards[number]
-    if outlook.survey(shard, @demands, shard.whole) {
-      tester = Tester.new(shard, @demands, outlook)
-      pass.run(tester, edit tally)
-      @nominate(number, pass, edit lanes, edit shortlist)
-    }
-
-    if shard.split.is_empty() { continue }
-    lanes.set(shard.split)
-    for lane in lanes.all() {
-      if outlook.survey(shard, @demands, Lanes.only(lane)) {
-        parts.push(@part_in(number, lane, Tester.new(shard, @demands, outlook), edit pass))
+  share = @share_of(thread)
+  for done, number in share {
+    invariant @has_only_due(shortlist) and every part in parts { @is_true(part) }
+    invariant every other: Candidate {
+      if share[..done].has(other.address.shard) and @is_whole(other.address) and @is_due(other) {
+        shortlist.covers(other)
       }
     }
+
+    invariant every address: Address {
+      if share[..done].has(address.shard) and @needs_part(address) {
+        any part in parts { part.cheapest == address }
+      }
+    }
+
+    @scan_whole(number, edit work, edit tally, edit shortlist)
+    @scan_split(number, edit work, edit parts)
   }
 
   Findings { stamp: @stamp, thread, counts: tally.subtotal(), best: shortlist.page(), parts }
 }
 
+// The scratch space that a thread uses for shard after shard.
+data Workspace { outlook: Outlook, pass: Scan, lanes: LaneList = LaneList.new() }
+
+// Counts and ranks the hotels that have all of their offers in a shard.
+fn Search.scan_whole(
+  self,
+  number: Size,
+  edit work: Workspace,
+  edit tally: Tally,
+  edit shortlist: Shortlist,
+) {
+  proved require @has_only_due(shortlist)
+  claim @has_taken_in(number, old shortlist, shortlist)
+
+  shard = @index.shards[number]
+  proof cheapest_is_first(self)
+  if not work.outlook.survey(shard, @demands, shard.whole) { return }
+  work.pass.run(Tester.new(shard, @demands, work.outlook), edit tally)
+  @nominate(number, work.pass, edit work.lanes, edit shortlist)
+}
+
+// Reports on each of a shard's lanes that has part of a split hotel.
+fn Search.scan_split(self, number: Size, edit work: Workspace, edit parts: List<Part>) {
+  claim (old parts).is_prefix_of(parts) and every part in parts[old parts.size..] { @is_true(part) }
+  claim every address: Address {
+    if address.shard == number and @needs_part(address) {
+      any part in parts { part.cheapest == address }
+    }
+  }
+
+  shard = @index.shards[number]
+  proof cheapest_is_first(self)
+  prove shard.has_sound_lanes()
+  if shard.split.is_empty() { return }
+
+  var lanes = LaneList.new()
+  lanes.set(shard.split)
+  for done, lane in lanes.all() {
+    invariant (old parts).is_prefix_of(parts)
+      and every part in parts[old parts.size..] { @is_true(part) }
+    invariant every address: Address {
+      if address.shard == number and lanes.all()[..done].has(address.lane) and @is_first(address) {
+        any part in parts { part.cheapest == address }
+      }
+    }
+
+    if @part_in(number, lane, edit work) is some(part) { parts.push(part) }
+  }
+}
+
 // Returns the numbers of a thread's shards, in the order to scan them.
 fn Search.share_of(self, thread: Size) -> List<Size> {
+  require thread < @thread_count()
+  claim every number: Size {
+    result.has(number) == (number < @index.shards.size and @is_for(thread, number))
+  }
+
   // A large city's shards are side by side, so dealing them out in turn shares its work.
-  var numbers = List<Size>()
-  for number in thread..@index.shards.size by @thread_count() { numbers.push(number) }
+  count = @thread_count()
+  var numbers = List<Size>
+    .filled_by(@index.shards.size, number => number)
+    .filter(number => number % count == thread)
 
   // If the hotels were added worst first, then in that order each would get onto the shortlist.
   numbers.sort_by(number => splitmix.mix(u64(number)))
@@ -175,32 +244,106 @@ simd fn Search.nominate(
   edit lanes: LaneList,
   edit shortlist: Shortlist,
 ) {
+  proved require number < @index.shards.size, @has_only_due(shortlist)
+  proved require pass.has_scanned(@index.shards[number], @demands, @index.shards[number].whole)
+  claim @has_taken_in(number, old shortlist, shortlist)
+
+  proof finds_the_due(self, number, pass)
   if pass.qualifying.is_empty() { return }
-  (shard, order, highest) = (@index.shards[number], @query.order, shortlist.highest_key())
+  @list_contenders(number, pass, shortlist.highest_key(), edit lanes)
+
+  for lane in lanes.all() { @index.shards[number].hotels.prefetch(lane) }
+  for done, lane in lanes.all() {
+    invariant @has_only_due(shortlist)
+    invariant every other: Candidate {
+      if (old shortlist).covers(other)
+          or (other.address.shard == number
+            and lanes.all()[..done].has(other.address.lane)
+            and @is_due(other)) {
+        shortlist.covers(other)
+      }
+    }
+
+    @consider(cheapest_in(number, lane, pass), edit shortlist)
+  }
+}
+
+// Sets `lanes` to those that a pass found, apart from any whose key is above `highest`.
+inline fn Search.list_contenders(
+  self,
+  number: Size,
+  pass: Scan,
+  highest: Int,
+  edit lanes: LaneList,
+) {
+  proved require number < @index.shards.size
+  claim every lane in lanes.all() { pass.qualifying.has(lane) }
+  claim every other: Candidate {
+    if is_found(other.address, number, pass) and @is_due(other) and other.rank.key <= highest {
+      lanes.all().has(other.address.lane)
+    }
+  }
+
+  (shard, order) = (@index.shards[number], @query.order)
+  prove shard.has_sound_lanes()
+  prove every other: Candidate {
+    if is_found(other.address, number, pass) and @is_due(other) {
+      key_of(shard, other.address.lane, other.address.offer, order) == other.rank.key
+        and (order is not :lowest_price
+          or shard.lowest_prices[other.address.lane] <= other.rank.key)
+    }
+  }
+
   lanes.set(pass.qualifying)
   if order is :lowest_price { lanes.retain(lane => shard.lowest_prices[lane] <= highest) }
   if order is not :best_score {
     for lane in lanes.all() { shard.prefetch_price(lane, pass.cheapest_offer(lane)) }
   }
 
-  lanes.retain(lane => key_of(shard, lane, pass.cheapest_offer(lane), order) <= highest)
-
-  for lane in lanes.all() { shard.hotels.prefetch(lane) }
-  for lane in lanes.all() {
-    candidate = @candidate_at(cheapest_in(number, lane, pass))
-    (rank, chain) = (candidate.rank, candidate.hotel.chain)
-    if shortlist.has_room_for(rank, chain) and not @was_shown(rank, chain) {
-      shortlist.add(candidate)
+  prove every other: Candidate {
+    if is_found(other.address, number, pass) and @is_due(other) and other.rank.key <= highest {
+      lanes.all().has(other.address.lane)
     }
+  }
+
+  lanes.retain(lane => key_of(shard, lane, pass.cheapest_offer(lane), order) <= highest)
+}
+
+// Offers the shortlist a hotel with its cheapest qualifying offer, unless it has been shown.
+inline fn Search.consider(self, address: Address, edit shortlist: Shortlist) {
+  claim shortlist.limits == old shortlist.limits
+  claim if @is_cheapest(address) and @has_only_due(old shortlist) { @has_only_due(shortlist) }
+  claim every other: Candidate {
+    if (old shortlist).covers(other) or (other.address == address and @is_due(other)) {
+      shortlist.covers(other)
+    }
+  }
+
+  candidate = @candidate_at(address)
+  (rank, chain) = (candidate.rank, candidate.hotel.chain)
+  if shortlist.has_room_for(rank, chain) and not @was_shown(rank, chain) {
+    shortlist.add(candidate)
   }
 }
 
-// Reports on a lane of a split hotel, which has to be the only one in the tester's outlook.
-fn Search.part_in(self, number: Size, lane: Lane, tester: Tester, edit pass: Scan) -> Part {
+// Reports on a lane of a split hotel. It returns none if the lane can't count for anything.
+fn Search.part_in(self, number: Size, lane: Lane, edit work: Workspace) -> Part? {
+  proved require @index.shards.get(number) is some(shard) and shard.split.has(lane)
+  claim if result is some(part) { @is_true(part) }
+  claim every address: Address {
+    if address.shard == number and address.lane == lane and @is_first(address) {
+      result is some(part) and part.cheapest == address
+    }
+  }
+
+  shard = @index.shards[number]
+  prove shard.has_sound_lanes()
+  if not work.outlook.survey(shard, @demands, Lanes.only(lane)) { return none }
+
   var tally = Tally.new(@index.catalog.size())
-  pass.run(tester, edit tally)
-  var part = Part { hotel: tester.shard.hotels[lane].id, filters: tally.subtotal().filters() }
-  if pass.qualifying.has(lane) { part.cheapest = cheapest_in(number, lane, pass) }
+  work.pass.run(Tester.new(shard, @demands, work.outlook), edit tally)
+  var part = Part { hotel: shard.hotels[lane].id, filters: tally.subtotal().filters() }
+  if work.pass.qualifying.has(lane) { part.cheapest = cheapest_in(number, lane, work.pass) }
 
   part
 }
@@ -210,7 +353,10 @@ inline fn cheapest_in(shard: Size, lane: Lane, pass: Scan) -> Address {
 }
 
 inline fn Search.candidate_at(self, address: Address) -> Candidate {
+  claim result.address == address and @describes(result)
+
   shard = @index.shards[address.shard]
+  prove shard.has_sound_lanes()
   hotel = shard.hotels[address.lane]
   key = key_of(shard, address.lane, address.offer, @query.order)
   Candidate { rank: Rank { key, hotel: hotel.id }, hotel, address }
@@ -230,31 +376,95 @@ inline fn Search.hit_of(self, candidate: Candidate) -> Hit {
 pub fn Search.merge(self, findings: [Findings]) -> Page {
   require findings.size == @thread_count()
   claim result.keeps_limits_of(@query)
+  claim if @are_all_findings(findings) { @is_answered_by(result.hits) }
 
-  var tally = Tally.new(@index.catalog.size()), shortlist = Shortlist.new(@query.limits())
-  var parts = List<read Part>()
   for thread, found in findings {
     if found.stamp != @stamp { panic("merge was given the findings of another search") }
     if found.thread != thread { panic("merge needs each thread's findings, in order") }
-    tally.merge(found.counts)
-    for candidate in found.best { shortlist.add(candidate) }
-    for part in found.parts { parts.push(part) }
   }
 
-  for whole in join(parts, @index.catalog.size()) {
-    tally.add_joined(whole.cheapest is not none, whole.filters, @demands)
-    if whole.cheapest is some(address) {
-      candidate = @candidate_at(address)
-      if not @was_shown(candidate.rank, candidate.hotel.chain) { shortlist.add(candidate) }
-    }
-  }
+  joined = @join_parts(findings)
+  tally = @add_up(findings, joined)
+  shown = @best_of(findings, joined)
+  hits = shown.map(candidate => @hit_of(candidate))
+  prove @shows(shown, hits)
 
-  shown = shortlist.page()
   Page {
-    hits: shown.map(candidate => @hit_of(candidate)),
+    hits,
     total: tally.total,
     next: cursor_after(@cursor, shown, tally.total, @query.limits())?.encode(@fingerprint),
     counts: tally.counts(@demands),
     catalog: @index.catalog,
   }
+}
+
+// Returns one part for each split hotel that any thread reported on.
+fn Search.join_parts(self, findings: [Findings]) -> List<Part> {
+  claim if @are_all_findings(findings) { @are_joined(result) }
+
+  var parts = List<read Part>()
+  for done, found in findings {
+    invariant every part: Part {
+      parts.has(part) == any k in 0..done { findings[k].parts.has(part) }
+    }
+
+    spec before = parts
+    for at, part in found.parts {
+      invariant every other: Part {
+        parts.has(other) == (before.has(other) or found.parts[..at].has(other))
+      }
+
+      parts.push(part)
+    }
+  }
+
+  spec all = parts
+  joined = join(parts, @index.catalog.size())
+  proof if @are_all_findings(findings) { joins_at_cheapest(self, findings, all, joined) }
+  joined
+}
+
+fn Search.add_up(self, findings: [Findings], joined: [Part]) -> Tally {
+  var tally = Tally.new(@index.catalog.size())
+  for found in findings { tally.merge(found.counts) }
+  for whole in joined {
+    tally.add_joined(whole.cheapest is not none, whole.filters, @demands)
+  }
+
+  tally
+}
+
+fn Search.best_of(self, findings: [Findings], joined: [Part]) -> List<Candidate> {
+  spec is_complete = @are_all_findings(findings) and @are_joined(joined)
+  claim @query.limits().allow(result)
+  claim if is_complete { @is_next_page(result) }
+
+  var shortlist = Shortlist.new(@query.limits())
+  for done, found in findings {
+    invariant shortlist.limits == @query.limits() and if is_complete { @has_only_due(shortlist) }
+    invariant every earlier in findings[..done] {
+      every other in earlier.best { shortlist.covers(other) }
+    }
+
+    shortlist.add_all(found.best)
+  }
+
+  for done, whole in joined {
+    invariant shortlist.limits == @query.limits() and if is_complete { @has_only_due(shortlist) }
+    invariant every found in findings {
+      every other in found.best { shortlist.covers(other) }
+    }
+
+    invariant every earlier in joined[..done] {
+      every other: Candidate {
+        if earlier.cheapest == other.address and @is_due(other) { shortlist.covers(other) }
+      }
+    }
+
+    if whole.cheapest is some(address) { @consider(address, edit shortlist) }
+  }
+
+  page = shortlist.page()
+  proof if is_complete { covers_all(self, findings, page) }
+  page
 }

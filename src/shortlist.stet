@@ -72,6 +72,29 @@ pub fn Shortlist.add(edit self, candidate: Candidate) {
   @bar = if @candidates.size == @limits.page_size { @candidates.last()?.rank } else { none }
 }
 
+pub fn Shortlist.add_all(edit self, candidates: [Candidate]) {
+  claim every other: Candidate {
+    if candidates.has(other) or (old self).covers(other) { @covers(other) }
+  }
+
+  claim every other: Candidate {
+    if @holds(other) { candidates.has(other) or (old self).holds(other) }
+  }
+
+  for at, candidate in candidates {
+    invariant @limits == old @limits
+    invariant every other: Candidate {
+      if candidates[..at].has(other) or (old self).covers(other) { @covers(other) }
+    }
+
+    invariant every other: Candidate {
+      if @holds(other) { candidates.has(other) or (old self).holds(other) }
+    }
+
+    @add(candidate)
+  }
+}
+
 // Returns the page that the candidates so far make, best first.
 pub fn Shortlist.page(edit self) -> List<Candidate> {
   claim @limits.allow(result) and every shown in result { (old self).holds(shown) }

@@ -394,3 +394,29 @@ pub proof fn near_hotels_decide(outlook: Outlook, shard: Shard, demands: Demands
       == not outlook.hotels_that_pass(waived).has(lane)
   }
 }
+
+// Says that none of some hotels matches, or would with any one more choice.
+pub spec fn are_out(hotels: Lanes, shard: Shard, demands: Demands) -> Bool {
+  every lane: Lane {
+    if hotels.has(lane) {
+      not matches(shard, demands, lane, none)
+        and every filter: Size { not would_match(shard, demands, lane, filter) }
+    }
+  }
+}
+
+proof fn only_near_hotels_count(hotels: Lanes, shard: Shard, demands: Demands) {
+  claim if every lane: Lane {
+    not (hotels.has(lane) and is_near(shard, demands, demands.terms.size, lane))
+  } {
+    are_out(hotels, shard, demands)
+  }
+
+  prove every number, term in demands.terms {
+    every lane: Lane {
+      every offer: Size {
+        not (hotel_fails(shard, demands, number, lane) and passes(shard, term, lane, offer))
+      }
+    }
+  }
+}

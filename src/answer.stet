@@ -1,0 +1,70 @@
+// Says what a search's hits have to be, in terms of the index's offers. No thread, shortlist or
+// other shortcut comes into it.
+
+part of search
+
+// Says that these are the best of the hotels that match and haven't been shown, as far as the
+// limits allow, in order and each with its cheapest qualifying offer.
+pub spec fn Search.is_answered_by(self, hits: [Hit]) -> Bool {
+  any page: List<Candidate> { @is_next_page(page) and @shows(page, hits) }
+}
+
+spec fn Search.is_next_page(self, page: [Candidate]) -> Bool {
+  @query.limits().allow(page)
+    and (every shown in page { @is_due(shown) })
+    and every other: Candidate {
+      if @is_due(other) { @query.limits().is_fair_to(page, other) }
+    }
+}
+
+spec fn Search.shows(self, page: [Candidate], hits: [Hit]) -> Bool {
+  hits.size == page.size and every at, hit in hits {
+    hit.hotel == page[at].hotel
+      and hit.price == @price_at(page[at].address)
+      and hit.offer == @id_at(page[at].address)
+  }
+}
+
+// Says that this is a hotel with the right offer and rank, and that no earlier page has shown it.
+spec fn Search.is_due(self, candidate: Candidate) -> Bool {
+  @is_cheapest(candidate.address)
+    and @describes(candidate)
+    and is_waiting(@cursor?.progress, candidate)
+}
+
+spec fn Search.describes(self, candidate: Candidate) -> Bool {
+  @hotel_at(candidate.address) == candidate.hotel
+    and candidate.rank.hotel == candidate.hotel.id
+    and candidate.rank.key == match @query.order {
+      :best_score => -1 - candidate.hotel.score
+      :lowest_price => @price_at(candidate.address)
+      :highest_price => -@price_at(candidate.address)
+    }
+}
+
+// Says that an offer is its hotel's first to qualify, in any shard. `comes_in_order` proves
+// proves that none is cheaper.
+spec fn Search.is_cheapest(self, address: Address) -> Bool {
+  @qualifies(address) and every other: Address {
+    if @qualifies(other) and @hotel_at(other)?.id == @hotel_at(address)?.id { address <= other }
+  }
+}
+
+pub spec fn Search.qualifies(self, address: Address) -> Bool {
+  @index.shards.get(address.shard) is some(shard)
+    and rules.qualifies(shard, @demands, address.lane, address.offer, none)
+}
+
+pub spec fn Search.hotel_at(self, address: Address) -> Hotel? {
+  (try @index.shards.get(address.shard)).hotels.get(address.lane)
+}
+
+pub spec fn Search.price_at(self, address: Address) -> Int {
+  @index.shards.get(address.shard)?.prices.at(address.offer) else 0
+}
+
+spec fn Search.id_at(self, address: Address) -> Int? {
+  shard = try @index.shards.get(address.shard)
+  if shard.offer_id(address.lane, address.offer) returns id { return id }
+  none
+}

@@ -1,0 +1,231 @@
+// Shows that the threads' findings add up to the answer.
+
+part of search
+
+spec fn Search.is_first(self, address: Address) -> Bool {
+  @index.shards.get(address.shard) is some(shard)
+    and rules.is_first(shard, @demands, address.lane, address.offer)
+}
+
+spec fn Search.is_whole(self, address: Address) -> Bool {
+  @index.shards.get(address.shard) is some(shard) and shard.whole.has(address.lane)
+}
+
+spec fn Search.has_only_due(self, shortlist: Shortlist) -> Bool {
+  shortlist.limits == @query.limits() and every other: Candidate {
+    if shortlist.holds(other) { @is_due(other) }
+  }
+}
+
+// Says that a shortlist has taken in the whole hotels of a shard, and forgotten nothing.
+spec fn Search.has_taken_in(self, number: Int, before: Shortlist, after: Shortlist) -> Bool {
+  @has_only_due(after) and every other: Candidate {
+    if before.covers(other)
+        or (other.address.shard == number and @is_whole(other.address) and @is_due(other)) {
+      after.covers(other)
+    }
+  }
+}
+
+spec fn Search.is_true(self, part: Part) -> Bool {
+  if part.cheapest is some(address) {
+    @qualifies(address) and not @is_whole(address) and @hotel_at(address)?.id == part.hotel
+  }
+}
+
+// Says that an offer is the one to show for a split hotel, so some part has to report it.
+spec fn Search.needs_part(self, address: Address) -> Bool {
+  @is_cheapest(address) and not @is_whole(address)
+}
+
+spec fn Search.is_for(self, thread: Int, shard: Int) -> Bool {
+  @thread_count() > 0 and shard % @thread_count() == thread
+}
+
+// Says that these are what a thread should find.
+pub spec fn Search.are_findings(self, thread: Int, found: Findings) -> Bool {
+  @query.limits().allow(found.best)
+    and (every shown in found.best { @is_due(shown) })
+    and (every other: Candidate {
+      if @is_for(thread, other.address.shard) and @is_whole(other.address) and @is_due(other) {
+        @query.limits().is_fair_to(found.best, other)
+      }
+    })
+    and (every part in found.parts { @is_true(part) })
+    and every address: Address {
+      if @is_for(thread, address.shard) and @needs_part(address) {
+        any part in found.parts { part.cheapest == address }
+      }
+    }
+}
+
+pub spec fn Search.are_all_findings(self, findings: [Findings]) -> Bool {
+  findings.size == @thread_count()
+    and every thread, found in findings { @are_findings(thread, found) }
+}
+
+// A whole hotel is in no other lane, so its lane's first qualifying offer is its cheapest.
+proof fn cheapest_is_first(prepared: Search) {
+  claim every address: Address {
+    if prepared.is_cheapest(address) { prepared.is_first(address) }
+  } by {
+    no_earlier_offer(prepared, address)
+  }
+
+  claim every address: Address {
+    if prepared.is_first(address) and prepared.is_whole(address) { prepared.is_cheapest(address) }
+  } by {
+    prove every other: Address {
+      if prepared.qualifies(other)
+          and prepared.hotel_at(other)?.id == prepared.hotel_at(address)?.id {
+        address <= other
+      }
+    } by {
+      comes_in_order(prepared, other, address)
+    }
+  }
+}
+
+proof fn no_earlier_offer(prepared: Search, address: Address) {
+  require prepared.is_cheapest(address)
+  claim prepared.is_first(address)
+
+  prove every offer: Size {
+    if rules.qualifies(
+      prepared.index.shards[address.shard],
+      prepared.demands,
+      address.lane,
+      offer,
+      none,
+    ) {
+      address.offer <= offer
+    }
+  } by {
+    prove prepared.qualifies(Address { ..address, offer: u32(offer) })
+  }
+}
+
+// Of two offers at a hotel, the earlier is no dearer, and it's in another lane only if the hotel is
+// split.
+proof fn comes_in_order(prepared: Search, a: Address, b: Address) {
+  require prepared.qualifies(a),
+    prepared.qualifies(b),
+    prepared.hotel_at(a)?.id == prepared.hotel_at(b)?.id,
+    a <= b
+  claim prepared.price_at(a) <= prepared.price_at(b)
+  claim (a.shard == b.shard and a.lane == b.lane)
+    or not (prepared.is_whole(a) or prepared.is_whole(b))
+
+  shards = prepared.index.shards
+  unfold are_hotels_in_order(shards)
+  prove shards[a.shard].has_sound_lanes() and shards[b.shard].has_sound_lanes()
+  prove (a.shard == b.shard and a.lane == b.lane)
+    or may_follow(shards[a.shard], a.lane, shards[b.shard], b.lane)
+}
+
+proof fn covers_all(prepared: Search, findings: [Findings], page: [Candidate]) {
+  spec limits = prepared.query.limits()
+
+  require prepared.are_all_findings(findings), limits.allow(page)
+  require every found in findings {
+    every shown in found.best { limits.is_fair_to(page, shown) }
+  }
+
+  claim every other: Candidate {
+    if prepared.is_due(other) and prepared.is_whole(other.address) {
+      limits.is_fair_to(page, other)
+    }
+  } by {
+    thread = other.address.shard % findings.size
+    prove prepared.are_findings(thread, findings[thread])
+    stays_fair(limits, findings[thread].best, page)
+  }
+}
+
+// Says that a pass over a shard has this offer as the cheapest in its lane.
+spec fn is_found(address: Address, number: Int, pass: Scan) -> Bool {
+  address.shard == number
+    and pass.qualifying.has(address.lane)
+    and address.offer == pass.cheapest_offer(address.lane)
+}
+
+proof fn finds_the_due(prepared: Search, number: Size, pass: Scan) {
+  require prepared.index.shards.get(number) is some(shard)
+    and pass.has_scanned(shard, prepared.demands, shard.whole)
+  claim every address: Address {
+    is_found(address, number, pass)
+      == (address.shard == number and prepared.is_whole(address) and prepared.is_cheapest(address))
+  }
+
+  cheapest_is_first(prepared)
+}
+
+// Says that these have the cheapest qualifying offer of each split hotel, and no other offer.
+spec fn Search.are_joined(self, joined: [Part]) -> Bool {
+  (every whole in joined {
+    if whole.cheapest is some(address) {
+      @needs_part(address) and @hotel_at(address)?.id == whole.hotel
+    }
+  })
+    and every address: Address {
+      if @needs_part(address) {
+        any whole in joined { whole.cheapest == address }
+      }
+    }
+}
+
+proof fn joins_at_cheapest(
+  prepared: Search,
+  findings: [Findings],
+  parts: [read Part],
+  joined: [Part],
+) {
+  require prepared.are_all_findings(findings), every whole in joined { whole.sums_up(parts) }
+  require every part: Part {
+    parts.has(part) == any found in findings { found.parts.has(part) }
+  }
+
+  require every part in parts {
+    any whole in joined { whole.hotel == part.hotel }
+  }
+
+  claim prepared.are_joined(joined)
+
+  prove every part in parts { prepared.is_true(part) }
+  prove every address: Address {
+    if prepared.needs_part(address) {
+      any part in parts { part.cheapest == address }
+    }
+  } by {
+    thread = address.shard % findings.size
+    prove prepared.are_findings(thread, findings[thread])
+  }
+
+  prove every whole in joined {
+    if whole.cheapest is some(address) { prepared.needs_part(address) }
+  } by {
+    if whole.cheapest is some(found) { has_a_cheapest(prepared, found) }
+  }
+}
+
+proof fn has_a_cheapest(prepared: Search, address: Address) {
+  require prepared.qualifies(address), not prepared.is_whole(address)
+  claim any best: Address {
+    prepared.needs_part(best) and prepared.hotel_at(best)?.id == prepared.hotel_at(address)?.id
+  }
+
+  decreases (address.shard, address.offer, address.lane)
+
+  prove every other: Address {
+    if other < address
+        and prepared.qualifies(other)
+        and prepared.hotel_at(other)?.id == prepared.hotel_at(address)?.id {
+      any best: Address {
+        prepared.needs_part(best) and prepared.hotel_at(best)?.id == prepared.hotel_at(address)?.id
+      }
+    }
+  } by {
+    comes_in_order(prepared, other, address)
+    has_a_cheapest(prepared, other)
+  }
+}
