@@ -1,12 +1,38 @@
-// Says what a search's hits have to be, in terms of the index's offers. No thread, shortlist or
-// other shortcut comes into it.
+// Says what a search's hits, total and cursor have to be, in terms of the index's offers. No
+// thread, shortlist or other shortcut comes into it.
 
 part of search
 
-// Says that these are the best of the hotels that match and haven't been shown, as far as the
-// limits allow, in order and each with its cheapest qualifying offer.
-pub spec fn Search.is_answered_by(self, hits: [Hit]) -> Bool {
-  any page: List<Candidate> { @is_next_page(page) and @shows(page, hits) }
+// The hits are the best of the hotels that match and haven't been shown, as far as the limits
+// allow, in order and each with its cheapest qualifying offer. This leaves out the filters' counts.
+pub spec fn Search.is_answered_by(self, page: Page) -> Bool {
+  @is_total(page.total) and any shown: List<Candidate> { @is_made_of(page, shown) }
+}
+
+spec fn Search.is_made_of(self, page: Page, shown: [Candidate]) -> Bool {
+  @is_next_page(shown) and @shows(shown, page.hits) and page.next == @next_after(shown, page.total)
+}
+
+// A whole hotel has just one lane. A split one may match in several, so those are counted by id.
+spec fn Search.is_total(self, total: Int) -> Bool {
+  any ids: List<Int> {
+    @are_split_matches(ids)
+      and total
+        == range_list(0, @index.shards.size).sum(number => @whole_matches(number)) + ids.size
+  }
+}
+
+spec fn Search.whole_matches(self, number: Int) -> Int {
+  shard = @index.shards.get(number) else return 0
+  count_lanes(lane => shard.whole.has(lane) and rules.matches(shard, @demands, lane, none))
+}
+
+spec fn Search.are_split_matches(self, ids: [Int]) -> Bool {
+  ids.strictly_sorted((a, b) => a < b) and every id: Int {
+    ids.has(id) == any address: Address {
+      @qualifies(address) and not @is_whole(address) and @hotel_at(address)?.id == id
+    }
+  }
 }
 
 spec fn Search.is_next_page(self, page: [Candidate]) -> Bool {
@@ -53,6 +79,10 @@ spec fn Search.is_cheapest(self, address: Address) -> Bool {
 pub spec fn Search.qualifies(self, address: Address) -> Bool {
   @index.shards.get(address.shard) is some(shard)
     and rules.qualifies(shard, @demands, address.lane, address.offer, none)
+}
+
+spec fn Search.is_whole(self, address: Address) -> Bool {
+  @index.shards.get(address.shard) is some(shard) and shard.whole.has(address.lane)
 }
 
 pub spec fn Search.hotel_at(self, address: Address) -> Hotel? {

@@ -12,7 +12,7 @@ import ./demands { Demands }
 import ./fingerprint { Fingerprint }
 import ./hotel_order { are_hotels_in_order, may_follow }
 import ./index { Index }
-import ./lanes { Lane, LaneList, Lanes }
+import ./lanes { Lane, LaneList, Lanes, count_lanes }
 import ./limits { Count, Limits, stays_fair }
 import ./marks { Tester }
 import ./outlook { Outlook }
@@ -83,7 +83,7 @@ pub type Findings {
 pub fn search(index: Index, query: Query) -> Page fails Problem {
   claim if succeeds { result.keeps_limits_of(query) }
   claim if Search.new(index, query) returns prepared {
-    succeeds and prepared.is_answered_by(result.hits)
+    succeeds and prepared.is_answered_by(result)
   }
 
   prepared = Search.new(index, query)
@@ -148,6 +148,7 @@ pub fn Search.scan(self, thread: Int) -> Findings {
 
   share = @share_of(thread)
   for done, number in share {
+    invariant tally.total == share[..done].sum(each => @whole_matches(each))
     invariant @has_only_due(shortlist) and every part in parts { @is_true(part) }
     invariant every other: Candidate {
       if share[..done].has(other.address.shard) and @is_whole(other.address) and @is_due(other) {
@@ -181,6 +182,7 @@ fn Search.scan_whole(
 ) {
   proved require @has_only_due(shortlist)
   claim @has_taken_in(number, old shortlist, shortlist)
+  claim tally.total == old tally.total + @whole_matches(number)
 
   shard = @index.shards[number]
   proof cheapest_is_first(self)
@@ -221,6 +223,7 @@ fn Search.scan_split(self, number: Size, edit work: Workspace, edit parts: List<
 // Returns the numbers of a thread's shards, in the order to scan them.
 fn Search.share_of(self, thread: Size) -> List<Size> {
   require thread < @thread_count()
+  claim result.sum(number => @whole_matches(number)) == @matches_for(thread, thread + 1)
   claim every number: Size {
     result.has(number) == (number < @index.shards.size and @is_for(thread, number))
   }
@@ -376,7 +379,7 @@ inline fn Search.hit_of(self, candidate: Candidate) -> Hit {
 pub fn Search.merge(self, findings: [Findings]) -> Page {
   require findings.size == @thread_count()
   claim result.keeps_limits_of(@query)
-  claim if @are_all_findings(findings) { @is_answered_by(result.hits) }
+  claim if @are_all_findings(findings) { @is_answered_by(result) }
 
   for thread, found in findings {
     if found.stamp != @stamp { panic("merge was given the findings of another search") }
@@ -387,15 +390,21 @@ pub fn Search.merge(self, findings: [Findings]) -> Page {
   tally = @add_up(findings, joined)
   shown = @best_of(findings, joined)
   hits = shown.map(candidate => @hit_of(candidate))
-  prove @shows(shown, hits)
-
-  Page {
+  page = Page {
     hits,
     total: tally.total,
-    next: cursor_after(@cursor, shown, tally.total, @query.limits())?.encode(@fingerprint),
+    next: @next_after(shown, tally.total),
     counts: tally.counts(@demands),
     catalog: @index.catalog,
   }
+
+  prove @shows(shown, page.hits)
+  prove if @are_all_findings(findings) { @is_made_of(page, shown) }
+  page
+}
+
+fn Search.next_after(self, shown: [Candidate], total: Int) -> Text? {
+  cursor_after(@cursor, shown, total, @query.limits())?.encode(@fingerprint)
 }
 
 // Returns one part for each split hotel that any thread reported on.
@@ -425,12 +434,24 @@ fn Search.join_parts(self, findings: [Findings]) -> List<Part> {
 }
 
 fn Search.add_up(self, findings: [Findings], joined: [Part]) -> Tally {
+  spec is_complete = @are_all_findings(findings) and @are_joined(joined)
+  claim if is_complete { @is_total(result.total) }
+
   var tally = Tally.new(@index.catalog.size())
-  for found in findings { tally.merge(found.counts) }
-  for whole in joined {
+  for done, found in findings {
+    invariant if is_complete { tally.total == @matches_for(0, done) }
+
+    tally.merge(found.counts)
+  }
+
+  spec unsplit = tally.total
+  for done, whole in joined {
+    invariant tally.total == unsplit + joined[..done].count(each => each.cheapest is not none)
+
     tally.add_joined(whole.cheapest is not none, whole.filters, @demands)
   }
 
+  proof if is_complete { counts_split_hotels(self, joined, tally.total) }
   tally
 }
 

@@ -7,10 +7,6 @@ spec fn Search.is_first(self, address: Address) -> Bool {
     and rules.is_first(shard, @demands, address.lane, address.offer)
 }
 
-spec fn Search.is_whole(self, address: Address) -> Bool {
-  @index.shards.get(address.shard) is some(shard) and shard.whole.has(address.lane)
-}
-
 spec fn Search.has_only_due(self, shortlist: Shortlist) -> Bool {
   shortlist.limits == @query.limits() and every other: Candidate {
     if shortlist.holds(other) { @is_due(other) }
@@ -44,7 +40,8 @@ spec fn Search.is_for(self, thread: Int, shard: Int) -> Bool {
 
 // Says that these are what a thread should find.
 pub spec fn Search.are_findings(self, thread: Int, found: Findings) -> Bool {
-  @query.limits().allow(found.best)
+  found.counts.total == @matches_for(thread, thread + 1)
+    and @query.limits().allow(found.best)
     and (every shown in found.best { @is_due(shown) })
     and (every other: Candidate {
       if @is_for(thread, other.address.shard) and @is_whole(other.address) and @is_due(other) {
@@ -162,6 +159,10 @@ proof fn finds_the_due(prepared: Search, number: Size, pass: Scan) {
 
 // Says that these have the cheapest qualifying offer of each split hotel, and no other offer.
 spec fn Search.are_joined(self, joined: [Part]) -> Bool {
+  joined.strictly_sorted((a, b) => a.hotel < b.hotel) and @have_the_cheapest(joined)
+}
+
+spec fn Search.have_the_cheapest(self, joined: [Part]) -> Bool {
   (every whole in joined {
     if whole.cheapest is some(address) {
       @needs_part(address) and @hotel_at(address)?.id == whole.hotel
@@ -189,7 +190,7 @@ proof fn joins_at_cheapest(
     any whole in joined { whole.hotel == part.hotel }
   }
 
-  claim prepared.are_joined(joined)
+  claim prepared.have_the_cheapest(joined)
 
   prove every part in parts { prepared.is_true(part) }
   prove every address: Address {
@@ -228,4 +229,34 @@ proof fn has_a_cheapest(prepared: Search, address: Address) {
     comes_in_order(prepared, other, address)
     has_a_cheapest(prepared, other)
   }
+}
+
+// The number of whole hotels that match in the shards of the threads from `first` up to `end`.
+spec fn Search.matches_for(self, first: Int, end: Int) -> Int {
+  range_list(0, @index.shards.size)
+    .sum(number => if first <= number % max(1, @thread_count()) < end {
+      @whole_matches(number)
+    } else {
+      0
+    })
+}
+
+proof fn counts_split_hotels(prepared: Search, joined: [Part], total: Int) {
+  spec matching = joined.filter(whole => whole.cheapest is not none)
+
+  require prepared.are_joined(joined)
+  require total == prepared.matches_for(0, prepared.thread_count()) + matching.size
+
+  claim prepared.is_total(total)
+
+  ids = matching.map(whole => whole.hotel)
+  prove every address: Address {
+    if prepared.qualifies(address) and not prepared.is_whole(address) {
+      any id in ids { prepared.hotel_at(address)?.id == id }
+    }
+  } by {
+    has_a_cheapest(prepared, address)
+  }
+
+  prove prepared.are_split_matches(ids)
 }
