@@ -37,6 +37,28 @@ pub type Problem = problem.Problem
 // or has a cursor from another search.
 pub fn search(offers: Index, query: Query) -> Page fails Problem {
   claim if succeeds { result.keeps_limits_of(query) }
+  claim if succeeds {
+    result.has_no_hotel_twice() and result.is_in_order(query.order)
+  }
 
-  searching.search(offers, query)
+  // It fails only if the query is refused. Otherwise the hits, the total and the cursor are right.
+  // - That goes by the index's offers, and the demands that `Search.new` makes of the query.
+  // - The filters' counts are proved only for each shard (`Scan.run`).
+  claim if Search.new(offers, query) returns prepared {
+    succeeds and prepared.is_answered_by(result) and prepared.has_lowest_prices(result)
+  }
+
+  // The first page is empty only if no offer qualifies.
+  claim if query.after is none
+      and Search.new(offers, query) returns prepared
+      and prepared.has_a_match() {
+    succeeds and result.hits.size > 0
+  }
+
+  page = searching.search(offers, query)
+  proof if Search.new(offers, query) returns prepared {
+    searching.answer_keeps_promises(prepared, page)
+  }
+
+  page
 }

@@ -28,10 +28,16 @@ spec fn Search.whole_matches(self, number: Int) -> Int {
 }
 
 spec fn Search.are_split_matches(self, ids: [Int]) -> Bool {
-  ids.strictly_sorted((a, b) => a < b) and every id: Int {
-    ids.has(id) == any address: Address {
-      @qualifies(address) and not @is_whole(address) and @hotel_at(address)?.id == id
+  ids.strictly_sorted((a, b) => a < b)
+    and (every id in ids { @is_split_match(id) })
+    and every id: Int {
+      if @is_split_match(id) { ids.has(id) }
     }
+}
+
+spec fn Search.is_split_match(self, id: Int) -> Bool {
+  any address: Address {
+    @qualifies(address) and not @is_whole(address) and @hotel_at(address)?.id == id
   }
 }
 

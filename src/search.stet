@@ -1,6 +1,6 @@
 // Splits a search among threads, and merges what they find into a page.
 
-part answer, proofs/search
+part answer, promises, proofs/search
 
 import parallel
 import splitmix
@@ -13,7 +13,7 @@ import ./fingerprint { Fingerprint }
 import ./hotel_order { are_hotels_in_order, may_follow }
 import ./index { Index }
 import ./lanes { Lane, LaneList, Lanes, count_lanes }
-import ./limits { Count, Limits, stays_fair }
+import ./limits { Count, Limits, page_is_unique, stays_fair }
 import ./marks { Tester }
 import ./outlook { Outlook }
 import ./parts { Part, join }

@@ -209,21 +209,26 @@ proof fn joins_at_cheapest(
   }
 }
 
-proof fn has_a_cheapest(prepared: Search, address: Address) {
-  require prepared.qualifies(address), not prepared.is_whole(address)
-  claim any best: Address {
-    prepared.needs_part(best) and prepared.hotel_at(best)?.id == prepared.hotel_at(address)?.id
+// Says that the hotel of an offer has a cheapest one, which is in a whole lane just if that offer
+// is.
+spec fn Search.has_cheapest_beside(self, address: Address) -> Bool {
+  any best: Address {
+    @is_cheapest(best)
+      and @hotel_at(best)?.id == @hotel_at(address)?.id
+      and @is_whole(best) == @is_whole(address)
   }
+}
 
+proof fn has_a_cheapest(prepared: Search, address: Address) {
+  require prepared.qualifies(address)
+  claim prepared.has_cheapest_beside(address)
   decreases (address.shard, address.offer, address.lane)
 
   prove every other: Address {
     if other < address
         and prepared.qualifies(other)
         and prepared.hotel_at(other)?.id == prepared.hotel_at(address)?.id {
-      any best: Address {
-        prepared.needs_part(best) and prepared.hotel_at(best)?.id == prepared.hotel_at(address)?.id
-      }
+      prepared.has_cheapest_beside(address)
     }
   } by {
     comes_in_order(prepared, other, address)
@@ -259,4 +264,59 @@ proof fn counts_split_hotels(prepared: Search, joined: [Part], total: Int) {
   }
 
   prove prepared.are_split_matches(ids)
+}
+
+proof fn ignores_threads(a: Search, b: Search, page: Page) {
+  require identical(a.index, b.index),
+    a.demands == b.demands,
+    identical(a.cursor, b.cursor),
+    a.fingerprint == b.fingerprint
+  require a.query.order == b.query.order,
+    a.query.limits() == b.query.limits(),
+    b.is_answered_by(page)
+  claim a.is_answered_by(page)
+
+  prove every address: Address {
+    a.qualifies(address) == b.qualifies(address) and a.hotel_at(address) == b.hotel_at(address)
+  }
+
+  prove every candidate: Candidate { a.is_due(candidate) == b.is_due(candidate) }
+  prove every shown: List<Candidate> {
+    if b.is_made_of(page, shown) { a.is_made_of(page, shown) }
+  }
+
+  prove every ids: List<Int> {
+    if b.are_split_matches(ids) { a.are_split_matches(ids) }
+  }
+}
+
+proof fn has_one_answer(prepared: Search, a: Page, b: Page) {
+  require prepared.is_answered_by(a), prepared.is_answered_by(b)
+  claim a.hits == b.hits and a.total == b.total and a.next == b.next
+
+  prove every x: List<Int> {
+    every y: List<Int> {
+      if prepared.are_split_matches(x) and prepared.are_split_matches(y) { x.size == y.size }
+    }
+  } by {
+    have_one_list(prepared, x, y)
+  }
+
+  prove every x: List<Candidate> {
+    every y: List<Candidate> {
+      if prepared.is_next_page(x) and prepared.is_next_page(y) { x == y }
+    }
+  } by {
+    page_is_unique(prepared.query.limits(), x, y, x + y)
+  }
+}
+
+proof fn have_one_list(prepared: Search, a: [Int], b: [Int]) {
+  require prepared.are_split_matches(a), prepared.are_split_matches(b)
+  claim a == b
+
+  prove every id in a { b.has(id) }
+  prove every id in b { a.has(id) }
+
+  same_members_sorted(a, b, (i, j) => i < j)
 }
