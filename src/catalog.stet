@@ -55,6 +55,10 @@ pub inline fn Catalog.filter(self, name: Str) -> Filter fails Problem {
   @find(name) else fail :unknown_filter(name)
 }
 
+pub spec fn Catalog.has_all(self, names: [Text]) -> Bool {
+  every name in names { @find(name) is not none }
+}
+
 pub fn Catalog.group_count(self) -> Size { @groups.size }
 
 // Returns the one of a hotel's filters that has the most alternatives, which is probably its city.

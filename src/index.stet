@@ -20,6 +20,7 @@ pub type Builder {
   plots: Map<Int, Plot> = Map(),  // By the hotel's id.
   latest: (Int, Plot)? = none,    // The last offer's hotel, which is usually the next one's too.
 }
+  claim if @latest is some((id, plot)) { @plots.get(id) == plot }
 
 // An index never changes, so any number of searches can read it at once.
 pub type Index {
@@ -41,6 +42,12 @@ pub fn Builder.new(groups: [Group]) -> Builder fails Problem {
 
 // Adds a hotel, with the filters that all of its offers pass. If this fails, nothing is added.
 pub fn Builder.add_hotel(edit self, hotel: Hotel, filters: [Text] = []) fails Problem {
+  claim fails == ((old @plots).has(hotel.id) or not @catalog.has_all(filters))
+  claim if fails { identical(self, old self) }
+  claim every id: Int {
+    @plots.has(id) == ((old @plots).has(id) or (succeeds and id == hotel.id))
+  }
+
   if @plots.has(hotel.id) { fail :duplicate_hotel(hotel.id) }
   numbers = filters.map(name => @catalog.filter(name))
   home = @catalog.home_among(numbers) else 0
@@ -51,6 +58,10 @@ pub fn Builder.add_hotel(edit self, hotel: Hotel, filters: [Text] = []) fails Pr
 // Adds an offer, with the filters that it passes besides its hotel's. Offers can come in any order,
 // once their hotel has been added. If this fails, nothing is added.
 pub fn Builder.add_offer(edit self, offer: Offer, filters: [Text] = []) fails Problem {
+  claim if not @plots.has(offer.hotel) { fails :unknown_hotel(_) }
+  claim if @plots.has(offer.hotel) and @catalog.has_all(filters) { succeeds }
+  claim if fails { identical(self, old self) }
+
   plot = @plot_of(offer.hotel)
   if @shorthand.abbreviate(filters, @catalog) is some(codes) {
     edit district = @districts[plot.district]
