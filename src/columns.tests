@@ -50,3 +50,22 @@ fn bits_in(words: [u64]) -> List<Int> {
     .filled_by(64 * words.size, bit => bit)
     .filter(bit => (words[bit / 64] >> (bit % 64)) & 1 == 1)
 }
+
+test "every code is kept when its column changes to flags, whatever the group's size" {
+  size = each(17..=21)
+  catalog = Catalog.new([Group { kind: :any_of, filters: List.filled_by(size, n => "date {n}") }])
+  var writer = ColumnWriter.new(catalog, 1), offers = List<u64>()
+  for filter in 0..size { writer.add_one(filter, Filter(filter)) }
+  writer.add_one(1, 0)
+
+  for column in writer.finish() {
+    for slot in 0..column.size {
+      var found = [u64(0)]
+      column.find_offers(slot, [Place.new(0, 0, 0)], edit found)
+      offers.push(found[0])
+    }
+  }
+
+  expect offers
+    == List.filled_by(size, filter => if filter == 0 { u64(0b11) } else { u64(1) << filter })
+}

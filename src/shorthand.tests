@@ -33,3 +33,14 @@ test "an offer's shorthand holds up to eight filters" {
   expect count_codes(codes) == count and sum == count
   expect shorthand.abbreviate(List<Text>.filled(9, "twin"), catalog) is none
 }
+
+test "a long name isn't taken for another that has the same key" {
+  (name, twin) = ("free cancellation to 6pm", "spsugfjhOkSBPSsTn to 6pm")
+  expect key_of(name) == key_of(twin)
+
+  (shorthand, catalog) = learned([name])
+  expect catalog.find(twin) is none and shorthand.abbreviate([twin], catalog) is none
+
+  (with_twin, both) = learned([name, twin])
+  expect with_twin.abbreviate([name, twin], both) == 0x0102
+}

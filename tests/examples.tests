@@ -85,6 +85,21 @@ test "a hotel that spans shards counts once, and shows its cheapest qualifying o
   expect page.total == 2 and page.count("half board") == 2 and page.count("twin") == 1
 }
 
+test "a hotel that spans shards counts once for each of hundreds of filters" {
+  dates = List.filled_by(300, day => "day {day}")
+  listings = [
+    listing(Hotel { id: 1 }, [(50, dates[..200]), (60, dates[100..])]),
+    listing(Hotel { id: 2 }, [(50, dates[150..]), (60, dates[250..])]),
+  ]
+
+  site = Site { groups: [Group { kind: :any_of, filters: dates }], listings }
+  index = index_of(site, Layout { hotels_per_shard: 1, offers_per_hotel: 1 })
+  page = search(index, Query { chosen: ["day 0"], threads: each(1..5) })
+  for day, name in dates {
+    expect page.count(name) == if day < 150 { 1 } else { 2 }
+  }
+}
+
 test "a hotel with thousands of offers is split by the default layout" {
   rooms = List.filled_by(
     20_000,
@@ -142,6 +157,18 @@ test "a cursor is refused for another query" {
   expect search(index, Query { ..second, prices: PriceRange { min: 1 } }) fails :wrong_cursor
   expect search(index, Query { ..second, prices: PriceRange { max: 99 } }) fails :wrong_cursor
   expect search(index, Query { ..second, after: "" }) fails :wrong_cursor
+}
+
+test "a cursor is refused once any choice in a group has changed" {
+  index = index_of(two_hotels())
+  after = search(index, Query { chosen: ["breakfast", "half board"], page_size: 1 }).next
+  expect ids(search(index, Query { chosen: ["half board", "breakfast"], after })) == [2]
+  expect search(index, Query {
+    chosen: [each("breakfast", "half board")],
+    after,
+  }) fails :wrong_cursor
+
+  expect search(index, Query { chosen: ["breakfast", "full board"], after }) fails :wrong_cursor
 }
 
 test "a cursor is refused once the offers have changed" {

@@ -11,15 +11,16 @@ data Sample {
   ids: List<Int> = [1, 2],
   price: Size = 50,
   kind: Kind = :any_of,
+  filters: List<Text> = ["pool", "spa"],
   layout: Layout = Layout { hotels_per_shard: 1 },
 }
 
 fn Sample.index(self) -> Index {
-  var builder = Builder.new([Group { kind: @kind, filters: ["pool", "spa"] }])
+  var builder = Builder.new([Group { kind: @kind, filters: @filters }])
   for id in @ids {
     filters: List<Text> = if id == 1 { ["pool"] } else { [] }
     builder.add_hotel(Hotel { id }, filters)
-    for number in 0..2 {
+    for number in 0..4 {
       builder.add_offer(Offer { id: number, hotel: id, price: @price })
     }
   }
@@ -63,16 +64,23 @@ test "the findings of another query are refused" {
 
 // All but the first of these indexes would accept the search's cursors.
 test "the findings from another index are refused, even if it has the same offers" {
-  other = match each(0..4) {
+  other = match each(0..5) {
     0 => Sample { price: 60 }
     1 => Sample { ids: [2, 1] }
     2 => Sample { kind: :one_of }
-    else => Sample { layout: Layout { hotels_per_shard: 2, offers_per_hotel: 1 } }
+    3 => Sample { filters: ["pool"] }
+    else => Sample { layout: Layout { hotels_per_shard: 2, offers_per_hotel: 2 } }
   }
 
   query = Query { chosen: ["pool"] }
   findings = findings_of(other.index(), query)
   expect findings.size == 2 and is_refused(Sample {}.index(), query, findings)
+}
+
+test "so are those from an index that splits its hotels at other offers" {
+  halves = Sample { layout: Layout { offers_per_hotel: 2 } }.index()
+  uneven = Sample { layout: Layout { offers_per_hotel: 3 } }.index()
+  expect is_refused(halves, Query {}, findings_of(uneven, Query {}))
 }
 
 test "findings that are missing, repeated, out of order or for more threads are refused" {
