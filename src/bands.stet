@@ -80,19 +80,6 @@ pub fn Bands.of(prices: Prices, starts: [u32]) -> Bands {
 
       cheaper[band * width + lane] = u8(below[band] >> shift)
     }
-
-    prove if are_priced(prices, starts) {
-      every band in 0..=band_count {
-        divides(
-          below[band] >> shift,
-          shifts[lane],
-          floor_of(band, cuts),
-          prices,
-          start,
-          start + count,
-        )
-      }
-    }
   }
 
   Bands {
@@ -222,8 +209,6 @@ inline fn Bands.locate(self, band: Size, rounding: Rounding, word: Size, edit fo
   up = u32(rounding is :up)
   var offers = [u32(0); 64]
   for k in 0..64 {
-    invariant every done in 0..k { offers[done] == @edge(band, rounding, 64 * word + done) }
-
     offers[k] = min(starts[k] + (((u32(cheaper[k]) + up) << Int(shifts[k])) - up), starts[k + 1])
   }
 

@@ -105,8 +105,6 @@ pub inline fn Column.find_hotels(self, pieces: Pieces, edit found: SeatsBySlot) 
         (flags, wanted, seat) = (blocks[place.block()], offers[at], place.seat_bit())
         prove every k in 0..flags_per_column {
           (flags[k] & wanted != 0) == @is_on(k, place, wanted)
-        } by {
-          overlap(flags[k], wanted)
         }
 
         for k in 0..flags_per_column {

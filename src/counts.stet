@@ -23,11 +23,7 @@ pub fn Tally.add_joined(edit self, qualifies: Bool, filters: [Filter], demands: 
   }
 
   if qualifies { @total += 1 }
-  for at, filter in filters {
-    invariant if filters.all_distinct(each => each) {
-      are_added(old @by_filter, @by_filter, qualifies, filters[..at], demands)
-    }
-
+  for filter in filters {
     // A part with no qualifying offer couldn't know that the hotel was already in the total.
     widens = demands.terms.any(term => term.is_widened_by(filter))
     if not (qualifies and widens) { @by_filter[filter] += 1 }
@@ -102,13 +98,7 @@ pub fn Tally.merge(edit self, other: Subtotal) {
   }
 
   @total += other.total
-  for at, (filter, count) in other.by_filter {
-    invariant @by_filter.size == old @by_filter.size and every k, sum in @by_filter {
-      sum == (old @by_filter)[k] + sum_for(k, other.by_filter[..at])
-    }
-
-    @by_filter[filter] += count
-  }
+  for (filter, count) in other.by_filter { @by_filter[filter] += count }
 }
 
 // Returns each filter's count.

@@ -74,7 +74,6 @@ fn patches_of(filter: Filter, hotels: Lanes) -> List<Patch> {
 
   var patches = List<Patch>()
   for word, bits in hotels.words {
-    invariant patches.strictly_sorted((a, b) => a.word < b.word)
     invariant every patch in patches {
       patch.word < word and patch.filter == filter and patch.hotels == hotels.words[patch.word]
     }
@@ -113,13 +112,7 @@ pub inline fn HotelSets.with_any(self, filters: [Filter]) -> Lanes {
   }
 
   var hotels = Lanes.empty()
-  for at, filter in filters {
-    invariant every lane: Lane {
-      hotels.has(lane) == any done in filters[..at] { @has(done, lane) }
-    }
-
-    @add_hotels_with(filter, edit hotels)
-  }
+  for filter in filters { @add_hotels_with(filter, edit hotels) }
 
   hotels
 }

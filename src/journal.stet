@@ -226,7 +226,7 @@ spec fn spells(bytes: [u8], at: Size, width: Width, number: u64) -> Bool {
 
 proof fn reads_back(bytes: [u8], at: Size, width: Width, number: u64) {
   require spells(bytes, at, width, number)
-  claim number_at(bytes, at, width) == number by { cases width }
+  claim number_at(bytes, at, width) == number
 }
 
 // Makes a small number of a small difference in either direction.

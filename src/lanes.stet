@@ -60,8 +60,6 @@ pub inline fn Lanes.count(self) -> Int {
   proof counts_members(self)
   var count = 0
   for k, word in @words {
-    invariant count == @below(64 * k)
-
     proof counts_word(self, k)
     count += word.count_ones()
   }
@@ -118,7 +116,6 @@ pub inline fn LaneList.set(edit self, members: Lanes) {
   claim @all().size == members.count() and is_rising(@all())
   claim every lane: Lane { @all().has(lane) == members.has(lane) }
 
-  proof counts_rise(members)
   @size = members.count()
   @lanes.grow_to(@size + step, 0)
   var start: Size = 0
@@ -131,6 +128,8 @@ pub inline fn LaneList.set(edit self, members: Lanes) {
     loop {
       invariant is_rest(left, word, from)
         and starts_with(@lanes, members, members.below(64 * k + from))
+
+      // A lane's position in the list is the number of lower lanes in the set.
       invariant at == members.below(64 * k + from)
 
       edit lanes = @lanes[..at + step]

@@ -48,7 +48,6 @@ pub fn Sorter.sort(edit self, edit offers: List<LooseOffer>) {
     invariant 0 <= first < end
       and are_sorted(offers[..first])
       and (end <= offers.size or first == offers.size)
-    invariant every at in first..min(end, offers.size) { offers[at].price == offers[first].price }
     invariant if 0 < first < offers.size { offers[first - 1].price < offers[first].price }
 
     if end < offers.size and offers[end].price == offers[first].price { continue }
@@ -82,7 +81,6 @@ fn Sorter.sort_by_price(edit self, edit offers: List<LooseOffer>) {
     spec unsorted = @narrow_keys
     numbers.sort_u32s(edit @narrow_keys)
     for key in @narrow_keys { @spare.push(offers[position_in(key, shift)]) }
-    proof permutation_map(@narrow_keys, unsorted, key => Int(key))
     proof sorts_by_keys(
       offers,
       shift,

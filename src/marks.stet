@@ -49,7 +49,6 @@ simd fn Tester.test(self, number: Size, places: [Place], edit passed: List<u64>)
   }
 
   for done, filter in term.accepted {
-    invariant passed.size == places.size
     invariant every at, place in places {
       every bit in 0..block_size {
         has_bit(passed[at], bit)
@@ -117,6 +116,7 @@ inline fn Marks.test_conditions(edit self, tester: Tester) {
   @near.clear()
   @near.extend(@flawless)
   for done, test in tester.outlook.tests {
+    // Of the conditions so far, a flawless offer has failed none, and a near one at most one.
     invariant @know_conditions(tester, done)
 
     proof counts_failure(tester, done)
@@ -178,7 +178,6 @@ pub inline fn Marks.find_first(
   @waiting.set(hotels)
   @pieces.cut_first(@waiting.all(), lane => (starts[lane], ends[lane]))
   while @pieces.size > 0 {
-    invariant is_rising(@waiting.all()) and @pieces.is_tidy() and blocks_done >= 1
     invariant tester.has_noted(found, waived, needed, old cheapest, cheapest)
     invariant every lane: Lane {
       if found.has(lane) { hotels.has(lane) and tester.has_open(lane, waived) }

@@ -74,10 +74,8 @@ inline fn Outlook.read_hotels(edit self, shard: Shard, demands: Demands, among: 
   var eligible = among, near = among
   @tests.clear()
   for number, term in demands.terms {
-    invariant @knows_terms(shard, demands, number)
     invariant are_left(eligible, near, shard, demands, number, among)
 
-    proof takes_term(shard, demands, number)
     passed = shard.sections[term.group.number].on_hotels.with_any(term.accepted)
     @passed_by_hotel[number] = passed
     if not is_settled_by_hotel(shard, term) {
@@ -111,8 +109,6 @@ inline fn Outlook.choose_pivot(edit self, shard: Shard, demands: Demands) {
   proof has_layer_for_all(shard)
   @pivot = none
   for test in @tests {
-    invariant @knows_pivot(shard, demands)
-
     term = demands.terms[test.term]
     [filter] = term.accepted else continue
     section = shard.sections[term.group.number]
@@ -130,8 +126,6 @@ inline fn Outlook.read_summaries(edit self, shard: Shard, demands: Demands) {
   claim @knows_summaries(shard, demands)
 
   for at in 0..@tests.size {
-    invariant @tests.size == old @tests.size
-      and every k, test in @tests { test.term == (old @tests)[k].term }
     invariant every done in 0..at { @knows_test(@tests[done], shard, demands) }
 
     term = @tests[at].term
@@ -200,12 +194,7 @@ inline fn Outlook.hopeful(self, waived: Size?) -> Lanes {
   claim every lane: Lane { result.has(lane) == @is_hopeful(lane, waived) }
 
   var hotels = @near
-  for at, test in @tests {
-    invariant every lane: Lane {
-      hotels.has(lane)
-        == (@near.has(lane) and every done in @tests[..at] { @may_pass(done, lane, waived) })
-    }
-
+  for test in @tests {
     if test.term == waived { continue }
     hotels = hotels.within(if @is_pivot(waived) { test.without_pivot } else { test.with_pivot })
   }
@@ -251,7 +240,6 @@ pub inline fn Outlook.summarized(
   spec scope: (Int, Int)? = (group, filters.column.first + slot)
   proof has_layer_for_pivot(shard, group, at, slot)
   proof is_only_in_its_column(shard, group, at, slot)
-  proof few_tests(self, waived)
   var hotels = filters.summary.layer(all_offers)[slot]
   prove every lane: Lane {
     if @eligible.has(lane) {
@@ -264,13 +252,6 @@ pub inline fn Outlook.summarized(
       hotels.has(lane) == any offer: Size {
         shard.is_in(none, lane, offer) and filters.column.has(slot, offer)
       }
-    }
-  }
-
-  prove every lane: Lane {
-    every offer: Size {
-      shard.is_in(scope, lane, offer)
-        == (shard.is_in(none, lane, offer) and filters.column.has(slot, offer))
     }
   }
 

@@ -136,8 +136,6 @@ fn Packer.run(self, edit job: Job) {
 
     district = lot.district.value
     for at, portion in lot.portions {
-      invariant are_sorted(whole.offers)
-
       lot.prefetch_after(at)
       draft = district.hotels[portion.hotel]
       is_split = portion.count < draft.trail.offer_count

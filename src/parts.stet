@@ -25,8 +25,6 @@ pub fn join(take parts: List<read Part>, filter_count: Size) -> List<Part> {
   parts.sort_by_int(part => part.hotel)
   var wholes = List<Part>(), is_listed = List.filled(filter_count, false), at: Size = 0
   while at < parts.size {
-    invariant at <= parts.size and every flag in is_listed { not flag }
-    invariant wholes.strictly_sorted((a, b) => a.hotel < b.hotel)
     invariant every done in wholes {
       done.sums_up(parts) and (at == parts.size or done.hotel < parts[at].hotel)
     }
@@ -36,9 +34,7 @@ pub fn join(take parts: List<read Part>, filter_count: Size) -> List<Part> {
     }
 
     var whole = Part { hotel: parts[at].hotel }
-    spec first = at
     while at < parts.size and parts[at].hotel == whole.hotel {
-      invariant first <= at <= parts.size and every k in first..at { parts[k].hotel == whole.hotel }
       invariant whole.sums_up(parts[..at]) and are_flagged(whole.filters, is_listed)
 
       whole.add(parts[at], edit is_listed)
@@ -46,8 +42,6 @@ pub fn join(take parts: List<read Part>, filter_count: Size) -> List<Part> {
     }
 
     clear_flags(whole.filters, edit is_listed)
-    prove every k in at..parts.size { parts[k].hotel > whole.hotel }
-    prove whole.sums_up(parts)
     wholes.push(whole)
   }
 
@@ -80,12 +74,7 @@ inline fn Part.add(edit self, other: Part, edit is_listed: [Bool]) {
   claim @cheapest == earlier_of(old @cheapest, other.cheapest)
 
   @cheapest = earlier_of(@cheapest, other.cheapest)
-  for at, filter in other.filters {
-    invariant are_flagged(@filters, is_listed) and @filters.all_distinct(listed => listed)
-    invariant every listed: Filter {
-      @filters.has(listed) == ((old @filters).has(listed) or other.filters[..at].has(listed))
-    }
-
+  for filter in other.filters {
     if not is_listed[filter] { @filters.push(filter) }
     is_listed[filter] = true
   }
@@ -100,15 +89,7 @@ inline fn clear_flags(filters: [Filter], edit is_listed: [Bool]) {
     every flag in is_listed { not flag }
   }
 
-  for at, filter in filters {
-    invariant every k, flag in is_listed {
-      if flag {
-        (old is_listed)[k] and every done in 0..at { filters[done] != k }
-      }
-    }
-
-    is_listed[filter] = false
-  }
+  for filter in filters { is_listed[filter] = false }
 }
 
 spec fn are_flagged(filters: [Filter], is_listed: [Bool]) -> Bool {

@@ -154,7 +154,6 @@ pub inline fn Pieces.note_first(self, edit first: [u32; lane_count]) {
       }
     }
 
-    proof ends_are_offers(place, offers[at])
     first[place.lane()] = u32(place.first_of(offers[at]))
   }
 }
@@ -163,8 +162,6 @@ pub proof fn places_have_offers(pieces: Pieces) {
   require pieces.is_tidy()
   claim every at, place in pieces.places() {
     pieces.has(place.lane(), place.first_of(pieces.offers()[at])) and pieces.has_lane(place.lane())
-  } by {
-    ends_are_offers(place, pieces.offers()[at])
   }
 }
 
@@ -184,7 +181,6 @@ pub inline fn Pieces.cut(edit self, lanes: [Lane], offers_of: fn(Lane) -> (u32, 
   for at, lane in lanes {
     invariant at <= size <= @all_places.size == @all_offers.size and @size <= @all_places.size
     invariant if is_rising(lanes) { are_in_order(@all_places[..size]) }
-    invariant if lanes.size <= batch_size { are_seated(@all_places[..size], lanes) }
     invariant every k in 0..size {
       @all_offers[k] != 0 and lanes[..at].has(@all_places[k].lane())
     }

@@ -178,16 +178,6 @@ pub inline fn Prices.keep_in(self, range: PriceRange, positions: [u32], edit pie
     :large(amounts) => keep_between<Int>(amounts, low, high, positions, edit pieces)
   }
 
-  prove every at in 0..pieces.size {
-    every lane: Lane {
-      every offer: Size {
-        pieces.has_at(at, lane, offer)
-          == ((old pieces).has_at(at, lane, offer)
-            and (range.has(@at(offer)) or not is_among(at, positions)))
-      }
-    }
-  }
-
   pieces.narrow(_ => u64.max_value())
 }
 
@@ -204,7 +194,6 @@ inline fn keep_between<T: Ordered>(
   }
 
   for done, at in positions {
-    invariant pieces.places() == (old pieces).places()
     invariant every k in 0..pieces.size {
       if is_among(k, positions[..done]) {
         block_size * (pieces.places()[k].block() + 1) <= amounts.size

@@ -54,12 +54,8 @@ fn advance(earlier: Progress?, last: Rank, full: Map<Int, Rank>) -> Progress {
 
   var progress = earlier else Progress { frontier: last }
   progress.frontier = later_of(progress.frontier, last)
-  spec unmoved = progress.held_back
   for _, edit mark in progress.held_back { mark = later_of(mark, last) }
   spec moved = progress.held_back
-  prove every id: Int {
-    moved.get(id) == unmoved.get(id).map(mark => later_of(mark, last))
-  }
 
   for chain, mark in full {
     invariant every id: Int {

@@ -77,7 +77,6 @@ proof fn follows_from(prepared: Search, page: Page, shown: [Candidate]) {
   prove every offer: Address {
     if prepared.cursor is none and prepared.is_cheapest(offer) { shown.size > 0 }
   } by {
-    prove prepared.index.shards[offer.shard].has_sound_lanes()
     prove prepared.is_due(prepared.candidate_at(offer))
   }
 

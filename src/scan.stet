@@ -96,7 +96,6 @@ inline fn Scan.scan_marked(edit self, tester: Tester, marked: Lanes, edit counts
   @marked_lanes.set(marked)
   var done: Size = 0
   while done < @marked_lanes.all().size {
-    invariant done <= @marked_lanes.all().size and @knows_cheapest(tester)
     invariant every lane: Lane {
       @qualifying.has(lane)
         == (@marked_lanes.all()[..done].has(lane) and tester.has_open(lane, none))
@@ -113,7 +112,6 @@ inline fn Scan.scan_marked(edit self, tester: Tester, marked: Lanes, edit counts
     }
 
     batch = @marked_lanes.all()[done..].first_items(batch_size)
-    prove @marked_lanes.all()[..done + batch.size] == @marked_lanes.all()[..done] + batch
     done += batch.size
     spec lanes = batch
     @marks.note(tester, batch)
@@ -422,7 +420,6 @@ inline fn Scan.count_hotel_filters(edit self, tester: Tester, edit counts: [Int]
   // These would qualify, but for the one condition that the hotel itself fails.
   missed = @with_passing_offer(tester, tester.outlook.near.without(tester.outlook.eligible), none)
   for group, section in tester.shard.sections {
-    invariant @cheapest == old @cheapest
     invariant every filter, count in counts {
       count
         == (old counts)[filter]

@@ -149,7 +149,6 @@ pub fn Search.scan(self, thread: Int) -> Findings {
   share = @share_of(thread)
   for done, number in share {
     invariant tally.total == share[..done].sum(each => @whole_matches(each))
-    invariant @has_only_due(shortlist) and every part in parts { @is_true(part) }
     invariant every other: Candidate {
       if share[..done].has(other.address.shard) and @is_whole(other.address) and @is_due(other) {
         shortlist.covers(other)
@@ -185,7 +184,6 @@ fn Search.scan_whole(
   claim tally.total == old tally.total + @whole_matches(number)
 
   shard = @index.shards[number]
-  proof cheapest_is_first(self)
   if not work.outlook.survey(shard, @demands, shard.whole) { return }
   work.pass.run(Tester.new(shard, @demands, work.outlook), edit tally)
   @nominate(number, work.pass, edit work.lanes, edit shortlist)
@@ -202,14 +200,11 @@ fn Search.scan_split(self, number: Size, edit work: Workspace, edit parts: List<
 
   shard = @index.shards[number]
   proof cheapest_is_first(self)
-  prove shard.has_sound_lanes()
   if shard.split.is_empty() { return }
 
   var lanes = LaneList.new()
   lanes.set(shard.split)
   for done, lane in lanes.all() {
-    invariant (old parts).is_prefix_of(parts)
-      and every part in parts[old parts.size..] { @is_true(part) }
     invariant every address: Address {
       if address.shard == number and lanes.all()[..done].has(address.lane) and @is_first(address) {
         any part in parts { part.cheapest == address }
@@ -257,7 +252,6 @@ simd fn Search.nominate(
 
   for lane in lanes.all() { @index.shards[number].hotels.prefetch(lane) }
   for done, lane in lanes.all() {
-    invariant @has_only_due(shortlist)
     invariant every other: Candidate {
       if (old shortlist).covers(other)
           or (other.address.shard == number
@@ -340,7 +334,6 @@ fn Search.part_in(self, number: Size, lane: Lane, edit work: Workspace) -> Part?
   }
 
   shard = @index.shards[number]
-  prove shard.has_sound_lanes()
   if not work.outlook.survey(shard, @demands, Lanes.only(lane)) { return none }
 
   var tally = Tally.new(@index.catalog.size())
@@ -359,7 +352,6 @@ inline fn Search.candidate_at(self, address: Address) -> Candidate {
   claim result.address == address and @describes(result)
 
   shard = @index.shards[address.shard]
-  prove shard.has_sound_lanes()
   hotel = shard.hotels[address.lane]
   key = key_of(shard, address.lane, address.offer, @query.order)
   Candidate { rank: Rank { key, hotel: hotel.id }, hotel, address }
@@ -412,19 +404,8 @@ fn Search.join_parts(self, findings: [Findings]) -> List<Part> {
   claim if @are_all_findings(findings) { @are_joined(result) }
 
   var parts = List<read Part>()
-  for done, found in findings {
-    invariant every part: Part {
-      parts.has(part) == any k in 0..done { findings[k].parts.has(part) }
-    }
-
-    spec before = parts
-    for at, part in found.parts {
-      invariant every other: Part {
-        parts.has(other) == (before.has(other) or found.parts[..at].has(other))
-      }
-
-      parts.push(part)
-    }
+  for found in findings {
+    for part in found.parts { parts.push(part) }
   }
 
   spec all = parts

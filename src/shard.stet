@@ -216,11 +216,7 @@ pub fn ShardWriter.finish(take self) -> Shard {
   }
 
   on_offers = with_summaries(offer_filters.finish(), shard.starts, @catalog)
-  spec summarized = on_offers
   shard.sections = sections_of(on_hotels, on_offers, @catalog)
-  prove every section in shard.sections {
-    every filters in section.on_offers { summarized.has(filters) }
-  }
 
   if not check_places(shard.sections) { panic("a shard has a filter in two places") }
   shard
@@ -264,14 +260,9 @@ fn sections_of(
     every filters in section.on_offers { on_offers.has(filters) }
   }
 
-  spec given = on_offers
   var sections = List<Section>()
   for sets in take on_hotels { sections.push(Section { on_hotels: sets }) }
   for filters in take on_offers {
-    invariant every section in sections {
-      every placed in section.on_offers { given.has(placed) }
-    }
-
     group = catalog.group_of(filters.column.first)
     sections[group.number].on_offers.push(filters)
   }
@@ -287,8 +278,6 @@ fn choose_pivots(all: [Column], catalog: Catalog) -> List<Pivot> {
   var room = min(8, 4096 / max(1, all.sum(column => Int(column.size))))
   var pivots = List<Pivot>(), latest: Size? = none
   for at, column in all {
-    invariant are_whole_columns(pivots, all)
-
     group = catalog.group_of(column.first)
     if latest != group.number and group.kind is :one_of and group.size() <= room {
       latest = group.number

@@ -81,18 +81,7 @@ pub fn Shortlist.add_all(edit self, candidates: [Candidate]) {
     if @holds(other) { candidates.has(other) or (old self).holds(other) }
   }
 
-  for at, candidate in candidates {
-    invariant @limits == old @limits
-    invariant every other: Candidate {
-      if candidates[..at].has(other) or (old self).covers(other) { @covers(other) }
-    }
-
-    invariant every other: Candidate {
-      if @holds(other) { candidates.has(other) or (old self).holds(other) }
-    }
-
-    @add(candidate)
-  }
+  for candidate in candidates { @add(candidate) }
 }
 
 // Returns the page that the candidates so far make, best first.

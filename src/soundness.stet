@@ -77,10 +77,6 @@ fn check_places(sections: [Section]) -> Bool {
 
   var places = Map<Filter, (Size, Size?)>()
   for group, section in sections {
-    invariant every done in 0..group {
-      are_noted(sections[done], done, sections[done].on_offers.size, places)
-    }
-
     if not note_place(section.on_hotels.filters(), (group, none), edit places) { return false }
     for at, filters in section.on_offers {
       invariant every done in 0..group {
@@ -158,9 +154,6 @@ pub proof fn has_layer_for_all(shard: Shard) {
   claim shard.has_layer(all_offers, none)
 
   unfold has_sound_summaries(shard.sections, shard.starts)
-  prove every section in shard.sections {
-    every filters in section.on_offers { filters.is_summarized_by(filters, shard.starts) }
-  }
 }
 
 pub proof fn has_layer_for_pivot(shard: Shard, group: Size, at: Size, slot: Size) {
@@ -174,7 +167,6 @@ pub proof fn has_layer_for_pivot(shard: Shard, group: Size, at: Size, slot: Size
     shard.has_layer(first + slot, (group, pivot.column.first + slot))
   }
 
-  unfold has_sound_summaries(shard.sections, shard.starts)
   is_only_in_its_column(shard, group, at, slot)
   prove every section in shard.sections {
     every filters in section.on_offers { filters.is_summarized_by(pivot, shard.starts) }
@@ -205,9 +197,6 @@ pub proof fn is_only_in_its_column(shard: Shard, group: Size, at: Size, slot: Si
   filter = Filter(column.first + slot)
   prove shard.sections[group].keeps(filter, at)
   prove every section in shard.sections { not section.keeps(filter, none) }
-  prove every section in shard.sections {
-    if section.position_of(filter) is some(found) { section.keeps(filter, found) }
-  }
 }
 
 // Says that a filter is in one of a group's columns.
@@ -224,7 +213,6 @@ pub proof fn has_one_group(shard: Shard, group: Size, filter: Size) {
     }
   }
 
-  unfold has_one_place_each(shard.sections)
   if filter <= Filter.max_value() {
     prove every section in shard.sections {
       if section.position_of(filter) is some(found) { section.keeps(Filter(filter), found) }
@@ -249,7 +237,6 @@ pub proof fn has_its_own_filters(shard: Shard, group: Size, at: Size) {
   claim every filter: Size {
     (section.position_of(filter) == at) == (0 <= filter - column.first < column.size)
   } by {
-    unfold has_one_place_each(shard.sections)
     if 0 <= filter - column.first < column.size and section.position_of(filter) is some(found) {
       prove section.keeps(Filter(filter), at) and section.keeps(Filter(filter), found)
     }

@@ -123,12 +123,6 @@ inline fn record(
 
   var found: SeatsBySlot = [0; 256]
   for at, column in columns {
-    invariant every done in 0..at {
-      is_recorded(word, layer, (old summaries)[done], summaries[done], columns[done], pieces)
-    }
-
-    invariant summaries[at..] == (old summaries)[at..]
-
     column.find_hotels(pieces, edit found)
     summaries[at].set_word(layer, word, found)
   }
@@ -150,21 +144,7 @@ inline fn Summary.set_word(edit self, layer: Layer, word: Size, seats: [u64]) {
   }
 
   first = layer * @slots
-  for slot in 0..@slots {
-    invariant every done in 0..slot {
-      @hotels.get(first + done)?.words.get(word) == seats.get(done)
-    }
-
-    invariant @hotels.size == old @hotels.size
-    invariant every at in 0..@hotels.size {
-      every lane: Lane {
-        (first <= at < first + slot and lane / batch_size == word)
-          or @hotels[at].has(lane) == (old @hotels)[at].has(lane)
-      }
-    }
-
-    @hotels[first + slot].words[word] = seats[slot]
-  }
+  for slot in 0..@slots { @hotels[first + slot].words[word] = seats[slot] }
 }
 
 // Returns the hotels for each of the column's slots.

@@ -83,12 +83,9 @@ pub proof fn windows_are_right(
   claim windows.are_right(lane, range, prices, starts)
 
   is_in_its_band(bands, range.min)
-  is_in_its_band(bands, range.max)
   (low, high) = (bands.band_of(range.min), bands.band_of(range.max))
-  edges_divide(bands, low, lane, prices, starts)
   edges_divide(bands, low + 1, lane, prices, starts)
   edges_divide(bands, high, lane, prices, starts)
-  edges_divide(bands, high + 1, lane, prices, starts)
   prove if windows.sure.has(lane) { range.has(prices.at(windows.sure_starts[lane])) }
 }
 

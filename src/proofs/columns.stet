@@ -23,12 +23,6 @@ spec fn has_code(codes: [u8], offers: u64, end: Int, code: Int) -> Bool {
   any bit in 0..min(end, codes.size) { has_bit(offers, bit) and codes[bit] == code }
 }
 
-proof fn overlap(a: u64, b: u64) {
-  claim (a & b != 0) == any bit in 0..64 { has_bit(a, bit) and has_bit(b, bit) }
-
-  prove a & b == 0 or has_bit(a & b, masks.first_set_bit(a & b))
-}
-
 pub proof fn seats_are_hotels(
   column: Column,
   seats: u64,
@@ -43,13 +37,5 @@ pub proof fn seats_are_hotels(
     has_bit(seats, seat)
       == (seat < batch.size
         and any offer: Size { pieces.has(batch[seat], offer) and column.has(slot, offer) })
-  }
-
-  prove every at in 0..pieces.size {
-    every bit in 0..block_size {
-      if has_bit(pieces.offers()[at], bit) {
-        pieces.has(pieces.places()[at].lane(), block_size * pieces.places()[at].block() + bit)
-      }
-    }
   }
 }

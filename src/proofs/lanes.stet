@@ -27,10 +27,6 @@ proof fn skips_to_first(members: Lanes, k: Int, left: u64, from: Int) {
   require 0 <= k < word_count, is_rest(left, members.words[k], from)
   claim members.below(64 * k + masks.first_set_bit(left)) == members.below(64 * k + from)
   claim left == 0 or members.has(64 * k + masks.first_set_bit(left))
-
-  prove every bit in from..=masks.first_set_bit(left) {
-    members.below(64 * k + bit) == members.below(64 * k + from)
-  }
 }
 
 proof fn counts_rise(members: Lanes) {

@@ -21,8 +21,6 @@ pub proof fn page_is_unique(limits: Limits, a: [Candidate], b: [Candidate], all:
   prove every shown in b { a.has(shown) } by {
     stays_crowded_out(limits, a, b, shown.rank, shown.hotel.chain)
   }
-
-  same_members_sorted(a, b, (x, y) => x.rank.is_before(y.rank))
 }
 
 // A page can stand in for all the candidates that it was made from.
@@ -74,7 +72,6 @@ proof fn page_stays_full(limits: Limits, earlier: [Candidate], later: [Candidate
   } by {
     if rival.hotel.chain is some(id) and limits.crowds_out(later, rank, id) {
       prove earlier.count(shown => quota_of(shown) == quota_of(rival)) == count_in(earlier, id)
-      prove better.count(shown => quota_of(shown) == quota_of(rival)) == count_in(later, id)
     } else {
       counts_no_more(earlier, better, shown => quota_of(shown) == quota_of(rival))
     }

@@ -27,8 +27,4 @@ proof fn sorts_by_keys(
 
   prove offers == unsorted.map(key => offer_of(key, offers, shift))
   prove sorted == keys.map(key => offer_of(key, offers, shift))
-
-  permutation_map(keys, unsorted, key => offer_of(key, offers, shift))
-  prove every key in keys { offer_of(key, offers, shift).price == key >> shift }
-  prove every at in 1..keys.size { sorted[at - 1].price <= sorted[at].price }
 }

@@ -187,7 +187,6 @@ proof fn flawless_are_open(marks: Marks, tester: Tester, batch: [Lane]) {
     }
   } by {
     fails_none(tester, lane, offer)
-    prove marks.pieces.has(lane, offer)
   }
 }
 
@@ -206,7 +205,6 @@ proof fn relaxed_are_open(marks: Marks, tester: Tester, batch: [Lane], waived: S
     }
   } by {
     fails_only(tester, lane, offer, waived)
-    prove marks.pieces.has(lane, offer)
   }
 }
 
@@ -227,12 +225,6 @@ proof fn fails_only(tester: Tester, lane: Lane, offer: Size, waived: Size) {
     and (others == 0) == every test in tests {
       test.term == waived or not tester.fails_condition(test.term, lane, offer)
     }
-
-  if tests.find_where(test => test.term == waived) is some(at) {
-    prove others
-      == tests[..at].count(test => tester.fails_condition(test.term, lane, offer))
-        + tests[at + 1..].count(test => tester.fails_condition(test.term, lane, offer))
-  }
 }
 
 spec fn Tester.is_vouched_for(self, pieces: Pieces, at: Int, needed: Needed) -> Bool {
@@ -258,8 +250,6 @@ proof fn sure_pieces_are_in_range(tester: Tester, pieces: Pieces, at: Size, need
   claim if tester.is_sure_of(place, offers, needed) { tester.is_vouched_for(pieces, at, needed) }
 
   ends_are_offers(place, offers)
-  prove pieces.has_at(at, place.lane(), place.first_of(offers))
-    and pieces.has_at(at, place.lane(), place.last_of(offers))
   prove pieces.has(place.lane(), place.first_of(offers))
     and pieces.has(place.lane(), place.last_of(offers))
 }

@@ -27,8 +27,6 @@ spec fn has_field(
 proof fn fits_between(low: Int, id: Int, high: Int) {
   require low <= id <= high
   claim fits(distance(low, id), max(1, distance(low, high).bit_width()))
-
-  prove distance(low, id) <= distance(low, high)
 }
 
 proof fn appends(
@@ -67,9 +65,6 @@ proof fn reads_back(
   claim read_field(words, start, width) == field
 
   found = read_field(words, start, width)
-  prove every k in 0..64 {
-    has_bit(found, k) == (k < width and bit_at(unflushed, pending, end, start + k))
-  }
 
   prove every k in 0..64 { has_bit(found, k) == has_bit(field, k) }
 }

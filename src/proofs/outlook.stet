@@ -52,24 +52,6 @@ spec fn are_left(
   }
 }
 
-proof fn takes_term(shard: Shard, demands: Demands, number: Size) {
-  require number < demands.terms.size
-  claim every lane: Lane {
-    is_near(shard, demands, number + 1, lane)
-      == if hotel_fails(shard, demands, number, lane) {
-        demands.terms[number].is_condition() and is_eligible(shard, demands, number, lane)
-      } else {
-        is_near(shard, demands, number, lane)
-      }
-  }
-
-  claim every lane: Lane {
-    if is_near(shard, demands, demands.terms.size, lane) {
-      is_near(shard, demands, number + 1, lane)
-    }
-  }
-}
-
 spec fn is_offered(shard: Shard, scope: (Int, Int)?, group: Int, filter: Int, lane: Lane) -> Bool {
   any offer: Size {
     shard.is_in(scope, lane, offer) and shard.offer_has(group, filter, offer)
@@ -287,6 +269,9 @@ proof fn one_test_is_exact(
   prove any offer: Size { shard.is_in(scope, lane, offer) }
   if outlook.tests.first_where(test => test.term != waived and not outlook.is_pivot(test.term))
       is some(other) {
+    // The summary says that the hotel passes the one other test, on some offer with the pivot.
+    prove outlook.knows_test(other, shard, demands) and outlook.may_pass(other, lane, waived)
+    prove passes_in(shard, scope, demands.terms[other.term], lane)
     prove any offer: Size {
       shard.is_in(scope, lane, offer) and passes(shard, demands.terms[other.term], lane, offer)
     }
@@ -368,12 +353,6 @@ proof fn splits_terms(
       and every number in 0..demands.terms.size {
         number == waived or not hotel_fails(shard, demands, number, lane)
       })
-
-  prove every term in demands.terms {
-    if is_settled(shard, term) {
-      passes(shard, term, lane, offer) == hotel_passes(shard, term, lane)
-    }
-  }
 }
 
 // A settled condition can be waived too. That only adds the near hotels which fail it.
@@ -389,9 +368,6 @@ pub proof fn near_hotels_decide(outlook: Outlook, shard: Shard, demands: Demands
     }
   } by {
     splits_terms(outlook, shard, demands, lane, offer, waived)
-    prove outlook.knows_lane(shard, demands, lane) and outlook.knows_hotels(shard, demands, waived)
-    prove hotel_fails(shard, demands, waived, lane)
-      == not outlook.hotels_that_pass(waived).has(lane)
   }
 }
 

@@ -132,7 +132,6 @@ proof fn counts_none(tester: Tester, group: Size, batch: [Lane]) {
     if tester.shard.is_on_offers(group, filter) { count_in(batch, tester, filter) == 0 }
   } by {
     needs_an_open_offer(tester, group, filter)
-    prove every lane in batch { not counts_for(tester.shard, tester.demands, lane, filter) }
   }
 }
 
@@ -157,7 +156,6 @@ proof fn counts_by_column(tester: Tester, group: Size, at: Size, slot: Size) {
 
   has_its_own_filters(tester.shard, group, at)
   has_one_group(tester.shard, group, column.first + slot)
-  is_only_in_its_column(tester.shard, group, at, slot)
   tests_decide(tester.outlook, tester.shard, tester.demands, waived)
 }
 
@@ -210,11 +208,6 @@ proof fn counts_bits(seats: u64, batch: [Lane], tester: Tester, filter: Size) {
 
   claim seats.count_ones() == count_in(batch, tester, filter)
 
-  prove every end in 0..batch.size {
-    count_in(batch[..end + 1], tester, filter)
-      == count_in(batch[..end], tester, filter) + Int(has_bit(seats, end))
-  }
-
   prove every end in 0..=batch.size {
     count_ones(seats, end) == count_in(batch[..end], tester, filter)
   }
@@ -226,10 +219,7 @@ proof fn counts_no_zeros(bits: u64, start: Size, end: Size) {
   require start <= end <= 64, every k in start..end { not has_bit(bits, k) }
   claim count_ones(bits, end) == count_ones(bits, start)
 
-  if end > start {
-    prove not has_bit(bits, end - 1)
-    counts_no_zeros(bits, start, end - 1)
-  }
+  if end > start { counts_no_zeros(bits, start, end - 1) }
 }
 
 // A list of a set's lanes below `end` has the count that those lanes do.

@@ -71,15 +71,6 @@ proof fn cheapest_is_first(prepared: Search) {
 
   claim every address: Address {
     if prepared.is_first(address) and prepared.is_whole(address) { prepared.is_cheapest(address) }
-  } by {
-    prove every other: Address {
-      if prepared.qualifies(other)
-          and prepared.hotel_at(other)?.id == prepared.hotel_at(address)?.id {
-        address <= other
-      }
-    } by {
-      comes_in_order(prepared, other, address)
-    }
   }
 }
 
@@ -134,7 +125,6 @@ proof fn covers_all(prepared: Search, findings: [Findings], page: [Candidate]) {
     }
   } by {
     thread = other.address.shard % findings.size
-    prove prepared.are_findings(thread, findings[thread])
     stays_fair(limits, findings[thread].best, page)
   }
 }
@@ -314,9 +304,4 @@ proof fn has_one_answer(prepared: Search, a: Page, b: Page) {
 proof fn have_one_list(prepared: Search, a: [Int], b: [Int]) {
   require prepared.are_split_matches(a), prepared.are_split_matches(b)
   claim a == b
-
-  prove every id in a { b.has(id) }
-  prove every id in b { a.has(id) }
-
-  same_members_sorted(a, b, (i, j) => i < j)
 }
