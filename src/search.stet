@@ -91,6 +91,14 @@ pub fn search(index: Index, query: Query) -> Page fails Problem {
 }
 
 pub fn Search.new(index: Index, query: Query) -> Search fails Problem {
+  // A first page is refused just if one of its filters is unknown.
+  claim if query.after is none { succeeds == index.catalog.has_all(query.chosen) }
+  claim if succeeds {
+    identical(result.index, index)
+      and result.query == query
+      and result.demands.prices == query.prices
+  }
+
   choices = index.catalog.choices(query.chosen)
 
   // The page's limits aren't part of this, so they may change from one page to the next.
