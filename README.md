@@ -57,7 +57,7 @@ The three counts have the type `Count`, so check one from a visitor with `Count.
 
 A hotel that its chain's limit keeps off a page comes on a later one. So a page can be short without being the last, and only `next` tells you when to stop.
 
-An index never changes, so build a new one when offers do. `search` fails with `:wrong_cursor` if the offers, choices, prices or order aren't those that the cursor was made for, or if it's damaged. Start again from the first page then. Any process that indexed the same groups, hotels and offers accepts it. It isn't signed, so a visitor could forge one, but only to move around their own results.
+An index never changes, so build a new one when offers do. `search` fails with `:wrong_cursor` if the offers, choices, prices or order aren't those that the cursor was made for, or if it's damaged. Start again from the first page then. Any process that indexed the same groups, hotels and offers accepts it, as long as any offers that share a hotel, an id and a price were added in the same order. It isn't signed, so a visitor could forge one, but only to move around their own results.
 
 ## In a server
 Inside a request, `search` gets only one core. To use them all, `import cores` and run the threads yourself:
@@ -95,8 +95,31 @@ The slowest pages take about 1.5 ms on 4 cores. They're those that ask something
 - Thousands of filters cost little on hotels. On offers, each can take a bit of every offer in the shard, unless it's in an `any_of` or `one_of` group of which no offer has two.
 
 ## What's proved, and what's tested
-**Proved:** no page has more than `page_size` hotels, or more than `chain_limit` from one chain.
+The proofs cover the calls that return, so they don't rule out a panic. They start from the offers that an index holds, and from the terms that a query's `chosen` is turned into. src/rules.stet says what it means for an offer to qualify, and src/answer.stet what a page has to be.
 
-**Only tested:** the counts, the cheapest offers, the ranking, that a page is as full as the limits allow, that paging neither skips nor repeats a hotel, that threads change no answer, and that a wrong cursor is refused. The tests compare pages and counts with a plain search (tests/plain.stet), on random sites of many shapes, in tiny shards and full ones. test/millions.sh compares the first pages and some counts on real threads and 5 million offers. test/load.sh checks that the load above gives the same hits, counts and cursors as it did before the package was tuned.
+**Proved of `search`, for any index and layout:**
+- A page has the best hotels that match and that its cursor hasn't passed, in order, and is as full as the limits allow. The first page is empty only if nothing matches.
+- No page has more than `page_size` hotels, more than `chain_limit` from one chain, or a hotel twice.
+- Each hotel shows its cheapest qualifying offer, and `total` counts it once, even if it's split among shards.
+- The number of threads changes no hit, total or cursor.
 
-**Checked at run time:** list indexes and sums that the compiler couldn't prove safe, and that `merge` gets one result for each thread, in order.
+So the summaries, pivots, price bands and shortlists never change any of those.
+
+**Proved in part:**
+
+| | Proved | Only tested |
+|-|-|-|
+| A filter's count | In each shard, a scan counts just the hotels that have the filter on an offer which fails nothing, or only the choice that the filter would widen or replace. It counts each once, and leaves out those that a widened search has already. | Adding those up over shards, threads and split hotels, so also that threads change no count, and that the sum is the `total` after choosing the filter. |
+| Paging | The functions that fill a page and move the cursor, called in a loop, show every match once, even if the limits change between pages (src/proved.stet). `search` makes its cursor with the same function. | That a cursor's text reads back, so also paging through `search` itself, and that a wrong cursor is refused. |
+| Building an index | A hotel or an offer that's refused adds nothing. Sorting loses no offer. An id or a price reads back from its packed form, and a filter from the column that it was put in. | That the index as a whole has the offers and filters it was given, which takes the journal's pages, the shorthand's codes and the choice of columns. That the lower id wins a tie between offers. |
+| Reading a query | A first page is refused only if a filter's name isn't found. | Finding names, and turning `chosen` into terms by each group's `kind`. |
+
+The tests compare pages and counts with a plain search (tests/plain.stet), on random sites of many shapes, in tiny shards and full ones. src/packing.tests reads every offer back from an index. test/millions.sh compares the first pages and some counts on real threads and 5 million offers. test/load.sh checks that the load above gives the same hits, counts and cursors as it did before the package was tuned.
+
+**Checked at run time,** with a panic if it's false:
+- `finish` checks that a shard keeps each filter in one place, and that a hotel is in two places only if it's split, with its cheaper offers first. The proofs rely on both.
+- Every page is filled from candidates that are in order, with no rank twice.
+- `merge` gets one result for each thread, in order, from the same search. It tells searches apart by a 64-bit hash.
+- List indexes, sums and other bounds that the compiler couldn't prove.
+
+Most lemmas are in src/proofs/. `stet doc FILE --code` prints a file without its proofs.
