@@ -214,6 +214,20 @@ test "a cursor from an earlier version still works" {
   expect ids(search(index, Query { after: cursor })) == [2]
 }
 
+// Each hotel has one room, with one id and one price, which is offered with each of the meals.
+fn one_room_site(meals: [Text]) -> Site {
+  site_of(List.filled_by(2, id => {
+    rooms =
+      meals.map(meal => Room { offer: Offer { id: 7, hotel: id, price: 90 }, filters: [meal] })
+    Listing { hotel: Hotel { id }, filters: [], rooms }
+  }))
+}
+
+test "a server that was given a room's offers in another order accepts the cursor" {
+  after = search(index_of(one_room_site(["breakfast", "half board"])), Query { page_size: 1 }).next
+  expect ids(search(index_of(one_room_site(["half board", "breakfast"])), Query { after })) == [1]
+}
+
 test "one chain with all the best hotels doesn't crowd the others off a shortlist" {
   index = index_of(chain_site(List.filled_by(500, id => if id < 498 { 7 } else { id })))
   query = Query { order: :lowest_price, page_size: 4, chain_limit: 2, threads: each(1, 2) }
