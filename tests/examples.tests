@@ -228,6 +228,15 @@ test "a server that was given a room's offers in another order accepts the curso
   expect ids(search(index_of(one_room_site(["half board", "breakfast"])), Query { after })) == [1]
 }
 
+test "a cursor from when that order mattered still works where it did" {
+  (first, second, after) = each(
+    ("breakfast", "half board", "faXmhH3graQBAAAAAAAAAP__________AAAAAAAAAAA"),
+    ("half board", "breakfast", "UidhBTtKncwBAAAAAAAAAP__________AAAAAAAAAAA"),
+  )
+
+  expect ids(search(index_of(one_room_site([first, second])), Query { after })) == [1]
+}
+
 test "one chain with all the best hotels doesn't crowd the others off a shortlist" {
   index = index_of(chain_site(List.filled_by(500, id => if id < 498 { 7 } else { id })))
   query = Query { order: :lowest_price, page_size: 4, chain_limit: 2, threads: each(1, 2) }

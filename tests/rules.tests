@@ -1,9 +1,10 @@
 // Checks the rules in NOTES.md from a visitor's side, with no model to compare against.
 
 import cores
-import hotelsearch { Layout, PriceRange, Query, Search, search }
+import hotelsearch { Builder, Index, Layout, PriceRange, Query, Search, search }
 import random
 import tasks
+import ./plain { Site }
 import ./sites { all_pages, filter_names, index_of, random_layout, random_query, random_site }
 
 test "choosing a filter shows as many hotels as its count promised" (seed: u64) {
@@ -49,6 +50,40 @@ test "threads, layout and the order of the input change no page or cursor" (seed
   index = index_of(site, random_layout(edit rng))
   for threads in [1, 2, 3, 7, 1000] {
     expect all_pages(index, Query { ..query, threads }) == expected
+  }
+}
+
+// Adds the hotels, their offers and the filters of each in a random order.
+fn shuffled_index(site: Site, edit rng: random.Rng) -> Index {
+  var builder = Builder.new(site.groups)
+  for listing in shuffled(site.listings, edit rng) {
+    builder.add_hotel(listing.hotel, shuffled(listing.filters, edit rng))
+  }
+
+  for room in shuffled(site.listings.flat_map(listing => listing.rooms), edit rng) {
+    builder.add_offer(room.offer, shuffled(room.filters, edit rng))
+  }
+
+  builder.finish(random_layout(edit rng))
+}
+
+fn shuffled<T: Copy>(items: [T], edit rng: random.Rng) -> List<T> {
+  var all = copy items
+  rng.shuffle(edit all)
+  all
+}
+
+test "nor does any order of the calls, even if many offers share an id and a price" (seed: u64) {
+  var rng = random.new(seed), site = random_site(edit rng, 12)
+  for edit listing in site.listings {
+    for edit room in listing.rooms {
+      (room.offer.id, room.offer.price) = (rng.below(2), rng.below(2))
+    }
+  }
+
+  (first, second) = (shuffled_index(site, edit rng), shuffled_index(site, edit rng))
+  for query in [Query { page_size: 5 }, random_query(edit rng)] {
+    expect all_pages(first, query) == all_pages(second, query)
   }
 }
 
