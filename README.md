@@ -57,7 +57,7 @@ The three counts have the type `Count`, so check one from a visitor with `Count.
 
 A hotel that its chain's limit keeps off a page comes on a later one. So a page can be short without being the last, and only `next` tells you when to stop.
 
-An index never changes, so build a new one when offers do. `search` fails with `:wrong_cursor` if the offers, choices, prices or order aren't those that the cursor was made for, or if it's damaged. Start again from the first page then. Any process that indexed the same groups, hotels and offers accepts it, as long as any offers that share a hotel, an id and a price were added in the same order. It isn't signed, so a visitor could forge one, but only to move around their own results.
+An index never changes, so build a new one when offers do. `search` fails with `:wrong_cursor` if the offers, choices, prices or order aren't those that the cursor was made for, or if it's damaged. Start again from the first page then. Any process that indexed the same groups, hotels and offers accepts it, in whatever order the hotels and offers were added. It isn't signed, so a visitor could forge one, but only to move around their own results.
 
 ## In a server
 Inside a request, `search` gets only one core. To use them all, `import cores` and run the threads yourself:

@@ -4,6 +4,7 @@ import ./catalog { Catalog, Group }
 import ./district { District, Plot, district_count }
 import ./fingerprint { Fingerprint }
 import ./hotel_order { are_hotels_in_order, check_hotels }
+import ./hotel_prints { fingerprint_of }
 import ./packing { Layout, Packed, pack }
 import ./prices { Price }
 import ./problem { Problem }
@@ -27,6 +28,7 @@ pub type Index {
   internal readonly catalog: Frozen<Catalog>,
   internal readonly shards: List<Shard>,
   internal readonly fingerprint: Fingerprint,
+  internal readonly former_fingerprint: Fingerprint,  // The one that earlier versions gave it.
 
   // Tells apart indexes that have the same offers, but group their filters or fill their shards
   // differently.
@@ -92,11 +94,17 @@ fn Builder.add_longhand(edit self, plot: Plot, offer: Offer, filters: [Text]) fa
 
 pub fn Builder.finish(take self, layout: Layout = Layout {}) -> Index {
   @plots = Map()
-  Packed { shards, fingerprint } = take pack(@districts.take(), @catalog, @shorthand, layout)
+  Packed { shards, shares } = take pack(@districts.take(), @catalog, @shorthand, layout)
   if not check_hotels(shards) { panic("a hotel's lanes are out of order") }
 
   var arrangement = Fingerprint.new()
   @catalog.add_to(edit arrangement)
   for shard in shards { shard.add_to(edit arrangement) }
-  Index { catalog: Frozen.of(take @catalog), shards, fingerprint, arrangement }
+  Index {
+    catalog: Frozen.of(take @catalog),
+    shards,
+    fingerprint: fingerprint_of(shares.current),
+    former_fingerprint: fingerprint_of(shares.former),
+    arrangement,
+  }
 }

@@ -1,13 +1,13 @@
 // Turns the hotels and offers that a builder has collected into shards.
 
 import parallel
-import ./catalog { Catalog, Filter }
+import ./catalog { Catalog }
 import ./district { District, Plot }
-import ./fingerprint { Fingerprint, Fingerprints, shares_of }
+import ./hotel_prints { HotelPrints, Shares }
 import ./lanes { lane_count }
 import ./loose { LooseOffers, Sorter, are_sorted }
 import ./shard { Hotel, Shard, ShardWriter, Strip }
-import ./shorthand { Shorthand, each_code }
+import ./shorthand { Shorthand }
 
 // The size of a shard. It affects speed and memory, and never an answer.
 pub data Layout {
@@ -21,9 +21,9 @@ pub data Layout {
 // A shard takes no more hotels once it has this many offers.
 const offers_per_shard = 1 << 17
 
-// `fingerprint` covers all the hotels and their offers. Neither the layout nor the order of the
+// `shares` covers all the hotels and their offers. Neither the layout nor the order of the
 // input affects it, so servers that were given the same offers accept each other's cursors.
-pub data Packed { shards: List<Shard>, fingerprint: Fingerprint }
+pub data Packed { shards: List<Shard>, shares: Shares }
 
 // What's to go in one lane: `count` offers of a hotel, after its `skipped` cheapest.
 data Portion { hotel: Size, skipped: Size, count: Size }
@@ -37,7 +37,7 @@ type Job {
   lane_count: Size = 0,
   offer_count: Size = 0,
   shard: Shard? = none,
-  shares: u64 = 0,  // What the hotels that start in the shard add to the fingerprint.
+  shares: Shares = Shares {},  // What the hotels that start in the shard add to the fingerprint.
 }
   claim if @shard is some(made) { made.is_sound() }
 
@@ -62,14 +62,13 @@ pub fn pack(
   var shares = packer.shares_without_offers(districts), jobs = plan_jobs(districts, layout)
   jobs.parallel_each((_, edit job) => packer.run(edit job))
 
-  var shards = List<Shard>(), fingerprint = Fingerprint.new()
+  var shards = List<Shard>()
   for edit job in jobs {
     shards.push(job.shard.take() else panic("every job has run"))
-    shares = shares +% job.shares
+    shares.add(job.shares)
   }
 
-  fingerprint.add(Int.wrap(shares))
-  Packed { shards, fingerprint }
+  Packed { shards, shares }
 }
 
 fn Layout.offers_per_lane(self) -> Int { min(@offers_per_hotel, offers_per_shard) }
@@ -130,7 +129,7 @@ fn Job.add(edit self, portion: Portion, number: Size, district: Frozen<District>
 
 fn Packer.run(self, edit job: Job) {
   var writer = ShardWriter.new(@catalog, @shorthand, job.offer_count)
-  var prints = Fingerprints.new(), whole = LooseOffers {}, sorter = Sorter.new()
+  var prints = HotelPrints.new(@shorthand), whole = LooseOffers {}, sorter = Sorter.new()
   for lot in take job.lots.take() {
     invariant are_sorted(whole.offers)
 
@@ -154,13 +153,11 @@ fn Packer.run(self, edit job: Job) {
       }
 
       writer.add(strip)
-      if portion.skipped == 0 {
-        @add_print(strip.hotel, strip.hotel_filters, loose, edit prints)
-      }
+      if portion.skipped == 0 { prints.add(strip.hotel, strip.hotel_filters, loose) }
     }
   }
 
-  job.shares = prints.sum_of_shares()
+  job.shares = prints.shares()
   job.shard = writer.finish()
 }
 
@@ -174,34 +171,14 @@ inline fn Lot.prefetch_after(self, at: Size) {
 }
 
 // A hotel with no offers is in no shard, but it's still part of the fingerprint.
-fn Packer.shares_without_offers(self, districts: [District]) -> u64 {
-  var prints = Fingerprints.new()
+fn Packer.shares_without_offers(self, districts: [District]) -> Shares {
+  var prints = HotelPrints.new(@shorthand)
   for district in districts {
     for at, draft in district.hotels {
       if draft.trail.offer_count > 0 { continue }
-      @add_print(draft.hotel, district.filters_of(at), LooseOffers {}, edit prints)
+      prints.add(draft.hotel, district.filters_of(at), LooseOffers {})
     }
   }
 
-  prints.sum_of_shares()
-}
-
-// Cursors depend on these numbers, so any change to them would refuse all those that visitors hold.
-fn Packer.add_print(
-  self,
-  hotel: Hotel,
-  filters: [Filter],
-  sorted: LooseOffers,
-  edit prints: Fingerprints,
-) {
-  prints.add((edit numbers) => {
-    numbers.extend([hotel.id, hotel.score, Int(hotel.chain is none)])
-    if hotel.chain is some(chain) { numbers.push(chain) }
-    numbers.push(Int.wrap(shares_of(filters)))
-    for offer in sorted.offers {
-      var shares = shares_of(offer.filters_in(sorted.longhand))
-      each_code(offer.codes, code => { shares = shares +% @shorthand.shares[code] })
-      numbers.extend([offer.id, offer.price, Int.wrap(shares)])
-    }
-  })
+  prints.shares()
 }

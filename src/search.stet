@@ -5,7 +5,7 @@ part thread, merge, answer, promises, proofs/search
 import parallel
 import splitmix
 import xxh
-import ./catalog { Catalog, Filter }
+import ./catalog { Catalog, Choices, Filter }
 import ./counts { Subtotal, Tally }
 import ./cursor { Cursor, cursor_after }
 import ./demands { Demands }
@@ -100,16 +100,13 @@ pub fn Search.new(index: Index, query: Query) -> Search fails Problem {
   }
 
   choices = index.catalog.choices(query.chosen)
-
-  // The page's limits aren't part of this, so they may change from one page to the next.
-  var print = index.fingerprint
-  print.add(Int(query.order))
-  print.add(query.prices.min)
-  print.add(query.prices.max)
-  choices.add_to(edit print)
+  print = with_query(index.fingerprint, query, choices)
 
   var start: Cursor? = none
-  if query.after is some(text) { start = Cursor.decode(text, print) else fail :wrong_cursor }
+  if query.after is some(text) {
+    former = with_query(index.former_fingerprint, query, choices)
+    start = Cursor.decode(text, print) else Cursor.decode(text, former) else fail :wrong_cursor
+  }
 
   demands = Demands.new(index.catalog, choices, query.prices)
   Search {
@@ -120,6 +117,16 @@ pub fn Search.new(index: Index, query: Query) -> Search fails Problem {
     stamp: stamp_of(print, index, query),
     cursor: start,
   }
+}
+
+// The page's limits aren't part of this, so they may change from one page to the next.
+fn with_query(offers: Fingerprint, query: Query, choices: Choices) -> Fingerprint {
+  var print = offers
+  print.add(Int(query.order))
+  print.add(query.prices.min)
+  print.add(query.prices.max)
+  choices.add_to(edit print)
+  print
 }
 
 // Adds what a search's fingerprint leaves out.

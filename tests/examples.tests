@@ -210,8 +210,11 @@ test "a cursor from an earlier version still works" {
 
   index = index_of(site)
   cursor = "gD3aCwbJMhsBAAAAAAAAAP__________AQAAAAAAAAA"
-  expect search(index, Query { page_size: 1 }).next == cursor
   expect ids(search(index, Query { after: cursor })) == [2]
+  expect search(index, Query { after: cursor, order: :lowest_price }) fails :wrong_cursor
+
+  // Today's has another checksum, since it doesn't go by which of those two offers came first.
+  expect search(index, Query { page_size: 1 }).next == "CIfkRrRcjT8BAAAAAAAAAP__________AQAAAAAAAAA"
 }
 
 // Each hotel has one room, with one id and one price, which is offered with each of the meals.
@@ -226,6 +229,13 @@ fn one_room_site(meals: [Text]) -> Site {
 test "a server that was given a room's offers in another order accepts the cursor" {
   after = search(index_of(one_room_site(["breakfast", "half board"])), Query { page_size: 1 }).next
   expect ids(search(index_of(one_room_site(["half board", "breakfast"])), Query { after })) == [1]
+}
+
+test "but it's refused if one of those offers has changed, or is there twice" {
+  after = search(index_of(one_room_site(["breakfast", "half board"])), Query { page_size: 1 }).next
+  var meals: List<Text> = ["breakfast", "half board"]
+  if each(true, false) { meals[each(0, 1)] = "full board" } else { meals.push(meals[each(0, 1)]) }
+  expect search(index_of(one_room_site(meals)), Query { after }) fails :wrong_cursor
 }
 
 test "a cursor from when that order mattered still works where it did" {
