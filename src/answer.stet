@@ -10,7 +10,14 @@ pub spec fn Search.is_answered_by(self, page: Page) -> Bool {
 }
 
 spec fn Search.is_made_of(self, page: Page, shown: [Candidate]) -> Bool {
-  @is_next_page(shown) and @shows(shown, page.hits) and page.next == @next_after(shown, page.total)
+  @is_next_page(shown)
+    and @shows(shown, page.hits)
+    and page.next == cursor_after(@cursor, shown, page.total, @asked_limits())?.encode(@fingerprint)
+}
+
+// This doesn't call `Query.limits`, or a slip there would change the claims along with the code.
+spec fn Search.asked_limits(self) -> Limits {
+  Limits { page_size: @query.page_size, chain_limit: @query.chain_limit }
 }
 
 // A whole hotel has just one lane. A split one may match in several, so those are counted by id.
@@ -42,10 +49,10 @@ spec fn Search.is_split_match(self, id: Int) -> Bool {
 }
 
 spec fn Search.is_next_page(self, page: [Candidate]) -> Bool {
-  @query.limits().allow(page)
+  @asked_limits().allow(page)
     and (every shown in page { @is_due(shown) })
     and every other: Candidate {
-      if @is_due(other) { @query.limits().is_fair_to(page, other) }
+      if @is_due(other) { @asked_limits().is_fair_to(page, other) }
     }
 }
 
@@ -74,8 +81,8 @@ spec fn Search.describes(self, candidate: Candidate) -> Bool {
     }
 }
 
-// Says that an offer is its hotel's first to qualify, in any shard. `comes_in_order` proves
-// proves that none is cheaper.
+// Says that an offer is its hotel's first to qualify, in any shard. `comes_in_order` proves that
+// none is cheaper.
 spec fn Search.is_cheapest(self, address: Address) -> Bool {
   @qualifies(address) and every other: Address {
     if @qualifies(other) and @hotel_at(other)?.id == @hotel_at(address)?.id { address <= other }
