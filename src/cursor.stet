@@ -27,11 +27,7 @@ pub fn cursor_after(
 }
 
 pub fn Cursor.encode(self, search: Fingerprint) -> Text {
-  var numbers: List<Int> = [@left, @progress.frontier.key, @progress.frontier.hotel]
-  for chain, mark in @progress.held_back { numbers.extend([chain, mark.key, mark.hotel]) }
-
-  var body = List<u8>()
-  for number in numbers { body.put_le64(u64.wrap(number)) }
+  body = write_body(self)
   codec.base64_url(concat([xxh.xxh64(body, search.value).le_bytes(), body]))
 }
 
@@ -41,19 +37,91 @@ pub fn Cursor.decode(text: Str, search: Fingerprint) -> Cursor? {
   checksum = try bytes.le64(0)
   body = bytes[8..]
   if checksum != xxh.xxh64(body, search.value) { return none }
+  read_body(body)
+}
 
+// A cursor's text reads back, however many chains it holds back.
+pub proof fn text_reads_back(cursor: Cursor, search: Fingerprint) {
+  claim Cursor.decode(cursor.encode(search), search) == cursor
+
+  body = write_body(cursor)
+  codec.base64_round_trip(
+    concat([xxh.xxh64(body, search.value).le_bytes(), body]),
+    codec.base64_url_safe,
+  )
+}
+
+fn write_body(cursor: Cursor) -> List<u8> {
+  claim spells(result, cursor)
+
+  var body = List<u8>()
+  put_entry(edit body, cursor.left, cursor.progress.frontier)
+  for k, entry in cursor.progress.held_back.entry_list() {
+    invariant body.size == entry_size * (k + 1) and starts_spelling(body, cursor, k)
+
+    put_entry(edit body, entry.key, entry.value)
+  }
+
+  body
+}
+
+fn read_body(body: [u8]) -> Cursor? {
+  claim every cursor: Cursor {
+    if spells(body, cursor) { result == cursor }
+  }
+
+  if body.size % entry_size != 0 { return none }
   (left, frontier) = try entry_at(body, 0)
   var progress = Progress { frontier }
-  for at in entry_size..body.size by entry_size {
-    (chain, mark) = try entry_at(body, at)
+  for k in 0..body.size / entry_size - 1 {
+    invariant every cursor: Cursor {
+      if spells(body, cursor) {
+        progress.held_back.entry_list() == cursor.progress.held_back.entry_list()[..k]
+      }
+    }
+
+    (chain, mark) = try entry_at(body, entry_size * (k + 1))
     progress.held_back[chain] = mark
   }
 
   Cursor { left: try Count.of(left), progress }
 }
 
+spec fn spells(body: [u8], cursor: Cursor) -> Bool {
+  body.size == entry_size * (cursor.progress.held_back.size + 1)
+    and starts_spelling(body, cursor, cursor.progress.held_back.size)
+}
+
+// Says that a body starts with a cursor's first entry, and those of its first few chains.
+spec fn starts_spelling(body: [u8], cursor: Cursor, count: Int) -> Bool {
+  has_entry(body, 0, cursor.left, cursor.progress.frontier)
+    and every k, entry in cursor.progress.held_back.entry_list() {
+      if k < count {
+        has_entry(body, entry_size * (k + 1), entry.key, entry.value)
+      }
+    }
+}
+
 // An entry is a number and a rank.
 const entry_size = 24
+
+spec fn has_entry(body: [u8], at: Int, number: Int, rank: Rank) -> Bool {
+  0 <= at <= body.size - entry_size
+    and Int.wrap(body.load_le64(at)) == number
+    and Int.wrap(body.load_le64(at + 8)) == rank.key
+    and Int.wrap(body.load_le64(at + 16)) == rank.hotel
+}
+
+fn put_entry(edit body: List<u8>, number: Int, rank: Rank) {
+  claim body.size == old body.size + entry_size and has_entry(body, old body.size, number, rank)
+  claim every at: Size {
+    if at + 8 <= old body.size { body.load_le64(at) == (old body).load_le64(at) }
+  }
+
+  body.put_le64(u64.wrap(number))
+  body.put_le64(u64.wrap(rank.key))
+  body.put_le64(u64.wrap(rank.hotel))
+}
 
 fn entry_at(body: [u8], at: Size) -> (Int, Rank)? {
   (number, key, hotel) = (try body.le64(at), try body.le64(at + 8), try body.le64(at + 16))
