@@ -10,9 +10,18 @@ pub spec fn Search.is_answered_by(self, page: Page) -> Bool {
 }
 
 spec fn Search.is_made_of(self, page: Page, shown: [Candidate]) -> Bool {
-  @is_next_page(shown)
-    and @shows(shown, page.hits)
-    and page.next == cursor_after(@cursor, shown, page.total, @asked_limits())?.encode(@fingerprint)
+  @is_next_page(shown) and @shows(shown, page.hits) and @has_right_cursor(page, shown)
+}
+
+spec fn Search.has_right_cursor(self, page: Page, shown: [Candidate]) -> Bool {
+  if cursor_after(@cursor, shown, page.total, @asked_limits()) returns next {
+    after = next else return page.next is none
+    return page.next is some(text)
+      and after.is_written_as(text, @fingerprint)
+      and text == after.encode(@fingerprint)
+  }
+
+  false
 }
 
 // This doesn't call `Query.limits`, or a slip there would change the claims along with the code.

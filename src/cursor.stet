@@ -27,12 +27,20 @@ pub fn cursor_after(
 }
 
 pub fn Cursor.encode(self, search: Fingerprint) -> Text {
+  claim @is_written_as(result, search)
+
   body = write_body(self)
-  codec.base64_url(concat([xxh.xxh64(body, search.value).le_bytes(), body]))
+  bytes = concat([xxh.xxh64(body, search.value).le_bytes(), body])
+  proof codec.base64_round_trip(bytes, codec.base64_url_safe)
+  codec.base64_url(bytes)
 }
 
 // Returns none if the text is damaged, or was written for another search.
 pub fn Cursor.decode(text: Str, search: Fingerprint) -> Cursor? {
+  claim every cursor: Cursor {
+    if cursor.is_written_as(text, search) { result == cursor }
+  }
+
   bytes = try codec.from_base64_exact(text, codec.base64_url_safe)
   checksum = try bytes.le64(0)
   body = bytes[8..]
@@ -40,15 +48,14 @@ pub fn Cursor.decode(text: Str, search: Fingerprint) -> Cursor? {
   read_body(body)
 }
 
-// A cursor's text reads back, however many chains it holds back.
-pub proof fn text_reads_back(cursor: Cursor, search: Fingerprint) {
-  claim Cursor.decode(cursor.encode(search), search) == cursor
+// Says that this is a cursor's text. `encode` writes such a text, and `decode` reads it back.
+pub spec fn Cursor.is_written_as(self, text: Str, search: Fingerprint) -> Bool {
+  opaque
 
-  body = write_body(cursor)
-  codec.base64_round_trip(
-    concat([xxh.xxh64(body, search.value).le_bytes(), body]),
-    codec.base64_url_safe,
-  )
+  codec.base64_decoded_strict(text, codec.base64_url_safe) is some(bytes)
+    and bytes.size >= 8
+    and bytes.load_le64(0) == xxh.xxh64_spec(bytes[8..], search.value)
+    and spells(bytes[8..], self)
 }
 
 fn write_body(cursor: Cursor) -> List<u8> {

@@ -1,6 +1,6 @@
 // Splits a search among threads, and merges what they find into a page.
 
-part thread, merge, answer, promises, proofs/search
+part thread, merge, answer, promises, paging, proofs/search, proofs/paging
 
 import parallel
 import splitmix
@@ -12,7 +12,7 @@ import ./demands { Demands }
 import ./fingerprint { Fingerprint }
 import ./hotel_order { are_hotels_in_order, may_follow }
 import ./index { Index }
-import ./lanes { Lane, LaneList, Lanes, count_lanes }
+import ./lanes { Lane, LaneList, Lanes, count_lanes, lane_count }
 import ./limits { Count, Limits, page_is_unique, stays_fair }
 import ./marks { Tester }
 import ./outlook { Outlook }
@@ -97,6 +97,15 @@ pub fn Search.new(index: Index, query: Query) -> Search fails Problem {
     identical(result.index, index)
       and result.query == query
       and result.demands.prices == query.prices
+  }
+
+  // A cursor that was written for this search is accepted, and reads back.
+  claim if query.after is some(text) and index.catalog.choices(query.chosen) returns made {
+    every written: Cursor {
+      if written.is_written_as(text, with_query(index.fingerprint, query, made)) {
+        succeeds and result.cursor == written
+      }
+    }
   }
 
   choices = index.catalog.choices(query.chosen)
