@@ -16,12 +16,36 @@ pub data Group { kind: Kind, filters: List<Text> }
 // Filters are numbered from 0, in the order of their groups.
 pub type Filter = u32
 
-pub type Catalog { names: Names, groups: List<Span> }
+pub type Catalog { names: Names, pub readonly groups: List<Span> }
+  claim are_in_a_row(@groups)
 
 // A group has the filters from `start` up to `end`. Groups are numbered from 0 too.
 pub data Span { number: Size, kind: Kind, start: Filter, end: Filter }
 
 pub fn Span.size(self) -> Size { @end - @start }
+
+pub spec fn Span.has(self, filter: Int) -> Bool { @start <= filter < @end }
+
+// Says that each group starts where the one before it ends, so that no filter is in two.
+spec fn are_in_a_row(groups: [Span]) -> Bool {
+  every k, group in groups {
+    group.number == k
+      and group.start <= group.end
+      and group.start == (groups.get(k - 1)?.end else 0)
+      and every j in 0..k { groups[j].end <= group.start }
+  }
+}
+
+// Says that an offer needs one of the `accepted` filters, because of what's chosen in this group.
+pub spec fn Span.asks_for(self, accepted: [Filter], chosen: [Filter]) -> Bool {
+  accepted.size > 0 and match @kind {
+    :all_of => accepted.size == 1 and @has(accepted[0]) and chosen.has(accepted[0])
+    :any_of => every filter: Filter {
+      accepted.has(filter) == (@has(filter) and chosen.has(filter))
+    }
+    :one_of => accepted.size == 1 and chosen.filter(filter => @has(filter)).last() == accepted[0]
+  }
+}
 
 // An offer qualifies if it has all the required filters, and meets every condition. Each list is in
 // the catalog's order, so two ways of making the same choices give equal values.
@@ -32,19 +56,21 @@ pub data Choices { required: List<Filter>, conditions: List<Condition> }
 pub data Condition { accepted: List<Filter>, group: Span } where group.kind is not :all_of
 
 pub fn Catalog.new(groups: [Group]) -> Catalog fails Problem {
-  var catalog = Catalog { names: Names.of(groups.flat_map(group => group.filters)), groups: [] }
-  var next: Filter = 0
+  names = Names.of(groups.flat_map(group => group.filters))
+  var spans = List<Span>(), next: Filter = 0
   for number, group in groups {
+    invariant spans.size == number and are_in_a_row(spans) and next == (spans.last()?.end else 0)
+
     start = next
     for name in group.filters {
-      if catalog.names.find(name) != next { fail :duplicate_filter(name) }
+      if names.find(name) != next { fail :duplicate_filter(name) }
       next += 1
     }
 
-    catalog.groups.push(Span { number, kind: group.kind, start, end: next })
+    spans.push(Span { number, kind: group.kind, start, end: next })
   }
 
-  catalog
+  Catalog { names, groups: spans }
 }
 
 pub fn Catalog.size(self) -> Size { @names.size() }
@@ -59,6 +85,14 @@ pub spec fn Catalog.has_all(self, names: [Text]) -> Bool {
   every name in names { @find(name) is not none }
 }
 
+pub fn Catalog.numbers_of(self, names: [Text]) -> List<Filter> fails Problem {
+  claim if succeeds {
+    result.size == names.size and every at, name in names { @find(name) == result[at] }
+  }
+
+  names.map(name => @filter(name))
+}
+
 pub fn Catalog.group_count(self) -> Size { @groups.size }
 
 // Returns the one of a hotel's filters that has the most alternatives, which is probably its city.
@@ -70,14 +104,44 @@ pub fn Catalog.home_among(self, filters: [Filter]) -> Filter? {
 }
 
 pub fn Catalog.group_of(self, filter: Filter) -> Span {
+  claim result.has(filter) and @groups.get(result.number) == result
+
   @groups[@groups.partition_point(group => group.end <= filter)]
+}
+
+// Says that these ask for all that was chosen in the first few groups, and for nothing else.
+pub spec fn Choices.follow(self, chosen: [Filter], groups: [Span]) -> Bool {
+  (every filter: Filter {
+    @required.has(filter)
+      == (chosen.has(filter)
+        and any group in groups { group.kind is :all_of and group.has(filter) })
+  })
+    and (every condition in @conditions {
+      groups.get(condition.group.number) == condition.group
+        and condition.group.asks_for(condition.accepted, chosen)
+    })
+    and @conditions.all_distinct(condition => condition.group.number)
+    and every group in groups {
+      if group.kind is not :all_of and any filter in chosen { group.has(filter) } {
+        any condition in @conditions { condition.group == group }
+      }
+    }
 }
 
 // Takes the names of the chosen filters, in the order that they were chosen.
 pub fn Catalog.choices(self, chosen: [Text]) -> Choices fails Problem {
-  filters = chosen.map(name => @filter(name))
+  claim if @numbers_of(chosen) returns filters { succeeds and result.follow(filters, @groups) }
+
+  @choices_of(@numbers_of(chosen))
+}
+
+fn Catalog.choices_of(self, filters: [Filter]) -> Choices {
+  claim result.follow(filters, @groups)
+
   var choices = Choices { required: [], conditions: [] }
-  for group in @groups {
+  for done, group in @groups {
+    invariant choices.follow(filters, @groups[..done])
+
     var picked = filters.filter(filter => group.start <= filter < group.end)
     latest = picked.last() else continue
     picked.sort()

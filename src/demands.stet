@@ -29,7 +29,29 @@ pub inline fn Term.is_widened_by(self, filter: Int) -> Bool {
   @widens() and @group.start <= filter < @group.end
 }
 
+// Says that the terms ask for all that was chosen, and for nothing else.
+pub spec fn Demands.follow(self, chosen: [Filter], groups: [Span]) -> Bool {
+  (every at, term in @terms {
+    groups.get(term.group.number) == term.group
+      and term.group.asks_for(term.accepted, chosen)
+      and if term.group.kind is not :all_of { @relaxed_by(term.group.number) == at }
+  })
+    and every group in groups {
+      every filter in chosen {
+        if group.has(filter) {
+          any term in @terms {
+            term.group == group and (group.kind is not :all_of or term.accepted.has(filter))
+          }
+        }
+      }
+    }
+}
+
 pub fn Demands.new(catalog: Catalog, take choices: Choices, prices: PriceRange) -> Demands {
+  claim every chosen: List<Filter> {
+    if (old choices).follow(chosen, catalog.groups) { result.follow(chosen, catalog.groups) }
+  }
+
   var terms =
     choices.required.map(filter => Term { accepted: [filter], group: catalog.group_of(filter) })
   var conditions = List<Size?>.filled(catalog.group_count(), none)

@@ -1,6 +1,7 @@
 // Says which of a shard's offers qualify, by reading them one at a time. The claims on a scan are
 // stated in these terms, which use no summary, band or other shortcut.
 
+import ./catalog { Catalog, Filter, Span }
 import ./demands { Demands, Term }
 import ./lanes { Lane }
 import ./shard { Shard }
@@ -55,4 +56,62 @@ pub spec fn counts_for(shard: Shard, demands: Demands, lane: Lane, filter: Int) 
     and not (shard.group_of(filter) is some(group)
       and demands.is_widened_by(group)
       and matches(shard, demands, lane, none))
+}
+
+// Says that an offer, with its hotel, has what a visitor chose in a group.
+pub spec fn suits(shard: Shard, group: Span, chosen: [Filter], lane: Lane, offer: Int) -> Bool {
+  latest = chosen.filter(filter => group.has(filter)).last() else return true
+  match group.kind {
+    :all_of => every filter in chosen {
+      if group.has(filter) { shard.has(group.number, filter, lane, offer) }
+    }
+    :any_of => any filter in chosen {
+      group.has(filter) and shard.has(group.number, filter, lane, offer)
+    }
+    :one_of => shard.has(group.number, latest, lane, offer)
+  }
+}
+
+// An offer qualifies just if its price is in the range, and it suits the choices in every group.
+pub proof fn terms_mean_the_choices(
+  shard: Shard,
+  catalog: Catalog,
+  demands: Demands,
+  chosen: [Filter],
+  lane: Lane,
+  offer: Int,
+) {
+  require demands.follow(chosen, catalog.groups)
+  claim qualifies(shard, demands, lane, offer, none)
+    == (is_in_range(shard, demands, lane, offer)
+      and every group in catalog.groups { suits(shard, group, chosen, lane, offer) })
+
+  prove every group in catalog.groups {
+    suits(shard, group, chosen, lane, offer)
+      == passes_group(shard, demands, group.number, lane, offer)
+  } by {
+    terms_mean_one_group(shard, catalog, demands, chosen, group, lane, offer)
+  }
+}
+
+spec fn passes_group(shard: Shard, demands: Demands, group: Int, lane: Lane, offer: Int) -> Bool {
+  every term in demands.terms {
+    if term.group.number == group { passes(shard, term, lane, offer) }
+  }
+}
+
+proof fn terms_mean_one_group(
+  shard: Shard,
+  catalog: Catalog,
+  demands: Demands,
+  chosen: [Filter],
+  group: Span,
+  lane: Lane,
+  offer: Int,
+) {
+  require demands.follow(chosen, catalog.groups), catalog.groups.get(group.number) == group
+  claim suits(shard, group, chosen, lane, offer)
+      == passes_group(shard, demands, group.number, lane, offer) by {
+    cases group.kind
+  }
 }

@@ -99,6 +99,11 @@ pub fn Search.new(index: Index, query: Query) -> Search fails Problem {
       and result.demands.prices == query.prices
   }
 
+  // The terms are those that the choices ask for. `rules.terms_mean_the_choices` spells that out.
+  claim if succeeds and index.catalog.numbers_of(query.chosen) returns filters {
+    result.demands.follow(filters, index.catalog.groups)
+  }
+
   // A cursor that was written for this search is accepted, and reads back.
   claim if query.after is some(text) and index.catalog.choices(query.chosen) returns made {
     every written: Cursor {
