@@ -1,4 +1,4 @@
-// Says what a search's hits, total and cursor have to be, in terms of the index's offers. No
+// Says what a search's hits, counts and cursor have to be, in terms of the index's offers. No
 // thread, shortlist or other shortcut comes into it.
 
 part of search
@@ -55,6 +55,59 @@ spec fn Search.is_split_match(self, id: Int) -> Bool {
   any address: Address {
     @qualifies(address) and not @is_whole(address) and @hotel_at(address)?.id == id
   }
+}
+
+// A filter that would widen the search has the hotels that match already, besides its tally.
+pub spec fn Search.is_counted_by(self, page: Page) -> Bool {
+  identical(page.catalog, @index.catalog) and every filter: Filter {
+    if page.counts.get(filter) is some(count) {
+      @is_tally(filter, count - @demands.kept_by(filter, page.total))
+    }
+  }
+}
+
+spec fn Search.is_tallied(self, filter: Filter) -> Bool {
+  filter < tally_size(@index.catalog.size())
+}
+
+spec fn Search.is_tally(self, filter: Filter, count: Int) -> Bool {
+  opaque
+
+  any ids: List<Int> {
+    @are_split_additions(ids, filter)
+      and count
+        == range_list(0, @index.shards.size).sum(number => @whole_count(number, filter)) + ids.size
+  }
+}
+
+spec fn Search.whole_count(self, number: Int, filter: Filter) -> Int {
+  shard = @index.shards.get(number) else return 0
+  count_lanes(lane => shard.whole.has(lane) and rules.counts_for(shard, @demands, lane, filter))
+}
+
+spec fn Search.are_split_additions(self, ids: [Int], filter: Filter) -> Bool {
+  ids.strictly_sorted((a, b) => a < b)
+    and (every id in ids { @is_split_addition(id, filter) })
+    and every id: Int {
+      if @is_split_addition(id, filter) { ids.has(id) }
+    }
+}
+
+spec fn Search.is_split_addition(self, id: Int, filter: Filter) -> Bool {
+  @is_split_counted(id, filter) and not (@demands.would_widen(filter) and @is_split_match(id))
+}
+
+spec fn Search.is_split_counted(self, id: Int, filter: Filter) -> Bool {
+  any number: Size {
+    any lane: Lane { @counted_at(number, lane, filter) == id }
+  }
+}
+
+// The id of a lane's hotel, if that's split and the lane counts for a filter.
+spec fn Search.counted_at(self, number: Int, lane: Lane, filter: Filter) -> Int? {
+  shard = try @index.shards.get(number)
+  if not (shard.split.has(lane) and rules.counts_for(shard, @demands, lane, filter)) { return none }
+  shard.hotels.get(lane)?.id
 }
 
 spec fn Search.is_next_page(self, page: [Candidate]) -> Bool {

@@ -11,6 +11,8 @@ pub data Tally { total: Int = 0, by_filter: List<Int> }
 // Counts are searched this many at a time, so a tally has a few spare ones at its end.
 const stride = 64
 
+pub spec fn tally_size(filter_count: Int) -> Int { (filter_count + stride - 1) / stride * stride }
+
 pub fn Tally.new(filter_count: Size) -> Tally {
   Tally { by_filter: List.filled(filter_count.round_up(stride), 0) }
 }
@@ -40,10 +42,8 @@ spec fn are_added(
   after.size == before.size and every filter: Filter {
     if filter < after.size {
       after[filter]
-        == before[filter] + Int(
-          filters.has(filter)
-            and not (qualifies and any term in demands.terms { term.is_widened_by(filter) })
-        )
+        == before[filter]
+          + Int(filters.has(filter) and not (qualifies and demands.would_widen(filter)))
     }
   }
 }
@@ -51,6 +51,12 @@ spec fn are_added(
 // A tally without its zeros. Most of a thread's counts are zero, and another core is slow to read
 // them.
 pub type Subtotal { pub readonly total: Int, by_filter: List<(Filter, Int)> }
+
+pub spec fn Subtotal.lists(self, filter: Int) -> Bool { has_entry(filter, @by_filter) }
+
+spec fn has_entry(filter: Int, entries: [(Filter, Int)]) -> Bool {
+  any entry in entries { entry.0 == filter }
+}
 
 pub spec fn Subtotal.count(self, filter: Int) -> Int { sum_for(filter, @by_filter) }
 
@@ -62,9 +68,13 @@ pub simd fn Tally.subtotal(self) -> Subtotal {
   require @by_filter.size % stride == 0
   claim result.total == @total
     and every filter, count in @by_filter { result.count(filter) == count }
+  claim every filter: Filter {
+    result.lists(filter) == ((@by_filter.get(filter) else 0) != 0)
+  }
 
   var found = List<(Filter, Int)>()
   for number in 0..@by_filter.size / stride {
+    invariant every entry in found { (@by_filter.get(entry.0) else 0) != 0 }
     invariant every filter, count in @by_filter {
       sum_for(filter, found) == if filter < number * stride { count } else { 0 }
     }
@@ -74,6 +84,7 @@ pub simd fn Tally.subtotal(self) -> Subtotal {
     while left != 0 {
       spec next = masks.first_set_bit(left)
 
+      invariant every entry in found { (@by_filter.get(entry.0) else 0) != 0 }
       invariant every k in next..stride { has_bit(left, k) == (counts[k] != 0) }
       invariant every filter, count in @by_filter {
         sum_for(filter, found) == if filter < number * stride + next { count } else { 0 }
@@ -88,7 +99,11 @@ pub simd fn Tally.subtotal(self) -> Subtotal {
   Subtotal { total: @total, by_filter: found }
 }
 
-pub fn Subtotal.filters(self) -> List<Filter> { @by_filter.map(((filter, _)) => filter) }
+pub fn Subtotal.filters(self) -> List<Filter> {
+  claim every filter: Filter { result.has(filter) == @lists(filter) }
+
+  @by_filter.map(((filter, _)) => filter)
+}
 
 // Adds the counts of other hotels.
 pub fn Tally.merge(edit self, other: Subtotal) {
@@ -103,8 +118,23 @@ pub fn Tally.merge(edit self, other: Subtotal) {
 
 // Returns each filter's count.
 pub fn Tally.counts(take self, demands: Demands) -> List<Int> {
+  claim result.size == old @by_filter.size and every filter: Filter {
+    if filter < result.size {
+      result[filter] == (old @by_filter)[filter] + demands.kept_by(filter, old @total)
+    }
+  }
+
+  spec (before, total) = (@by_filter, @total)
   var counts = take @by_filter
-  for term in demands.terms {
+  for done, term in demands.terms {
+    invariant counts.size == before.size and every filter: Filter {
+      if filter < counts.size {
+        counts[filter]
+          == before[filter]
+            + demands.terms[..done].sum(each => if each.is_widened_by(filter) { total } else { 0 })
+      }
+    }
+
     if not term.widens() { continue }
     for edit count in counts[term.group.start..term.group.end] { count += @total }
   }

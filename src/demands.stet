@@ -77,3 +77,12 @@ pub spec fn Demands.relaxed_by(self, group: Int) -> Size? { try @conditions.get(
 pub spec fn Demands.is_widened_by(self, group: Int) -> Bool {
   @relaxed_by(group) is some(term) and @terms.get(term)?.group.kind == :any_of
 }
+
+pub spec fn Demands.would_widen(self, filter: Filter) -> Bool {
+  any term in @terms { term.is_widened_by(filter) }
+}
+
+// How many of the `total` hotels that match are in a filter's count without being in its tally.
+pub spec fn Demands.kept_by(self, filter: Filter, total: Int) -> Int {
+  @terms.sum(term => if term.is_widened_by(filter) { total } else { 0 })
+}

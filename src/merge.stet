@@ -8,6 +8,7 @@ pub fn Search.merge(self, findings: [Findings]) -> Page {
   require findings.size == @thread_count()
   claim result.keeps_limits_of(@query)
   claim if @are_all_findings(findings) { @is_answered_by(result) }
+  claim if @are_all_findings(findings) and @have_all_counts(findings) { @is_counted_by(result) }
 
   for thread, found in findings {
     if found.stamp != @stamp { panic("merge was given the findings of another search") }
@@ -38,6 +39,7 @@ fn Search.next_after(self, shown: [Candidate], total: Int) -> Text? {
 // Returns one part for each split hotel that any thread reported on.
 fn Search.join_parts(self, findings: [Findings]) -> List<Part> {
   claim if @are_all_findings(findings) { @are_joined(result) }
+  claim if @have_all_counts(findings) { @have_the_filters(result) }
 
   var parts = List<read Part>()
   for found in findings {
@@ -47,28 +49,53 @@ fn Search.join_parts(self, findings: [Findings]) -> List<Part> {
   spec all = parts
   joined = join(parts, @index.catalog.size())
   proof if @are_all_findings(findings) { joins_at_cheapest(self, findings, all, joined) }
+  proof if @have_all_counts(findings) { joins_the_filters(self, findings, all, joined) }
   joined
 }
 
 fn Search.add_up(self, findings: [Findings], joined: [Part]) -> Tally {
   spec is_complete = @are_all_findings(findings) and @are_joined(joined)
+  spec has_all_counts =
+    @have_all_counts(findings) and @are_joined(joined) and @have_the_filters(joined)
   claim if is_complete { @is_total(result.total) }
+  claim every filter: Filter {
+    if has_all_counts and result.by_filter.get(filter) is some(count) { @is_tally(filter, count) }
+  }
 
   var tally = Tally.new(@index.catalog.size())
   for done, found in findings {
     invariant if is_complete { tally.total == @matches_for(0, done) }
+    invariant tally.by_filter.size == tally_size(@index.catalog.size())
+    invariant every filter: Filter {
+      if has_all_counts and @is_tallied(filter) {
+        tally.by_filter[filter] == @counted_by(0, done, filter)
+      }
+    }
 
     tally.merge(found.counts)
   }
 
-  spec unsplit = tally.total
+  spec unsplit = tally
   for done, whole in joined {
-    invariant tally.total == unsplit + joined[..done].count(each => each.cheapest is not none)
+    invariant tally.total == unsplit.total + joined[..done].count(each => each.cheapest is not none)
+    invariant tally.by_filter.size == unsplit.by_filter.size
+    invariant every filter: Filter {
+      if has_all_counts and @is_tallied(filter) {
+        tally.by_filter[filter]
+          == unsplit.by_filter[filter] + joined[..done].count(each => @adds_to(each, filter))
+      }
+    }
 
     tally.add_joined(whole.cheapest is not none, whole.filters, @demands)
   }
 
   proof if is_complete { counts_split_hotels(self, joined, tally.total) }
+  prove every filter: Filter {
+    if has_all_counts and @is_tallied(filter) { @is_tally(filter, tally.by_filter[filter]) }
+  } by {
+    counts_split_additions(self, joined, filter, tally.by_filter[filter])
+  }
+
   tally
 }
 

@@ -1,18 +1,18 @@
 // Splits a search among threads, and merges what they find into a page.
 
-part thread, merge, answer, promises, paging, proofs/search, proofs/paging
+part thread, merge, answer, promises, paging, proofs/search, proofs/counts, proofs/paging
 
 import parallel
 import splitmix
 import xxh
 import ./catalog { Catalog, Choices, Filter }
-import ./counts { Subtotal, Tally }
+import ./counts { Subtotal, Tally, tally_size }
 import ./cursor { Cursor, cursor_after }
 import ./demands { Demands }
 import ./fingerprint { Fingerprint }
 import ./hotel_order { are_hotels_in_order, may_follow }
 import ./index { Index }
-import ./lanes { Lane, LaneList, Lanes, count_lanes, lane_count }
+import ./lanes { Lane, LaneList, Lanes, count_lanes, counts_one_lane, lane_count }
 import ./limits { Count, Limits, page_is_unique, stays_fair }
 import ./marks { Tester }
 import ./outlook { Outlook }
@@ -83,7 +83,7 @@ pub type Findings {
 pub fn search(index: Index, query: Query) -> Page fails Problem {
   claim if succeeds { result.keeps_limits_of(query) }
   claim if Search.new(index, query) returns prepared {
-    succeeds and prepared.is_answered_by(result)
+    succeeds and prepared.is_answered_by(result) and prepared.is_counted_by(result)
   }
 
   prepared = Search.new(index, query)

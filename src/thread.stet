@@ -6,6 +6,7 @@ part of search
 pub fn Search.scan(self, thread: Int) -> Findings {
   require 0 <= thread < @thread_count()
   claim @are_findings(thread, result)
+  claim @has_counts(thread, result)
 
   var work = Workspace { outlook: Outlook.new(@demands), pass: Scan.new(@demands) }
   var tally = Tally.new(@index.catalog.size())
@@ -24,6 +25,18 @@ pub fn Search.scan(self, thread: Int) -> Findings {
       if share[..done].has(address.shard) and @needs_part(address) {
         any part in parts { part.cheapest == address }
       }
+    }
+
+    invariant tally.by_filter.size == tally_size(@index.catalog.size())
+    invariant every filter: Filter {
+      if @is_tallied(filter) {
+        tally.by_filter[filter] == share[..done].sum(each => @whole_count(each, filter))
+      }
+    }
+
+    invariant every part in parts { @lists_no_others(part) }
+    invariant every each in share[..done] {
+      every lane: Lane { @are_listed(each, lane, parts) }
     }
 
     @scan_whole(number, edit work, edit tally, edit shortlist)
@@ -47,6 +60,11 @@ fn Search.scan_whole(
   proved require @has_only_due(shortlist)
   claim @has_taken_in(number, old shortlist, shortlist)
   claim tally.total == old tally.total + @whole_matches(number)
+  claim tally.by_filter.size == old tally.by_filter.size and every filter: Filter {
+    if filter < tally.by_filter.size {
+      tally.by_filter[filter] == (old tally.by_filter)[filter] + @whole_count(number, filter)
+    }
+  }
 
   shard = @index.shards[number]
   if not work.outlook.survey(shard, @demands, shard.whole) { return }
@@ -63,6 +81,9 @@ fn Search.scan_split(self, number: Size, edit work: Workspace, edit parts: List<
     }
   }
 
+  claim every part in parts[old parts.size..] { @lists_no_others(part) }
+  claim every lane: Lane { @are_listed(number, lane, parts) }
+
   shard = @index.shards[number]
   proof cheapest_is_first(self)
   if shard.split.is_empty() { return }
@@ -76,6 +97,8 @@ fn Search.scan_split(self, number: Size, edit work: Workspace, edit parts: List<
       }
     }
 
+    invariant every earlier in lanes.all()[..done] { @are_listed(number, earlier, parts) }
+
     if @part_in(number, lane, edit work) is some(part) { parts.push(part) }
   }
 }
@@ -84,6 +107,10 @@ fn Search.scan_split(self, number: Size, edit work: Workspace, edit parts: List<
 fn Search.share_of(self, thread: Size) -> List<Size> {
   require thread < @thread_count()
   claim result.sum(number => @whole_matches(number)) == @matches_for(thread, thread + 1)
+  claim every filter: Filter {
+    result.sum(number => @whole_count(number, filter)) == @counted_by(thread, thread + 1, filter)
+  }
+
   claim every number: Size {
     result.has(number) == (number < @index.shards.size and @is_for(thread, number))
   }
@@ -198,11 +225,29 @@ fn Search.part_in(self, number: Size, lane: Lane, edit work: Workspace) -> Part?
     }
   }
 
+  claim if result is some(part) { @lists_no_others(part) }
+  claim every filter: Filter {
+    if @is_tallied(filter) and @counted_at(number, lane, filter) is some(id) {
+      result is some(part) and part.hotel == id and part.filters.has(filter)
+    }
+  }
+
   shard = @index.shards[number]
   if not work.outlook.survey(shard, @demands, Lanes.only(lane)) { return none }
 
   var tally = Tally.new(@index.catalog.size())
   work.pass.run(Tester.new(shard, @demands, work.outlook), edit tally)
+  prove every filter: Filter {
+    if @is_tallied(filter) {
+      (tally.by_filter[filter] != 0) == rules.counts_for(shard, @demands, lane, filter)
+    }
+  } by {
+    counts_one_lane(
+      lane,
+      other => Lanes.only(lane).has(other) and rules.counts_for(shard, @demands, other, filter),
+    )
+  }
+
   var part = Part { hotel: shard.hotels[lane].id, filters: tally.subtotal().filters() }
   if work.pass.qualifying.has(lane) { part.cheapest = cheapest_in(number, lane, work.pass) }
 

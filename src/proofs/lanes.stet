@@ -72,3 +72,9 @@ pub proof fn counts_one_word(members: Lanes, word: Int) {
     members.below(64 * k) == if k > word { members.words[word].count_ones() } else { 0 }
   }
 }
+
+pub proof fn counts_one_lane(lane: Lane, is_counted: fn(Lane) -> Bool) {
+  claim if is_counted(lane) { count_lanes(is_counted) > 0 }
+
+  prove range_list(0, lane_count)[lane] == lane
+}
