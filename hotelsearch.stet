@@ -41,11 +41,13 @@ pub fn search(offers: Index, query: Query) -> Page fails Problem {
     result.has_no_hotel_twice() and result.is_in_order(query.order)
   }
 
-  // It fails only if the query is refused. Otherwise the hits, the total and the cursor are right.
-  // - That goes by the index's offers, and the demands that `Search.new` makes of the query.
-  // - The filters' counts are proved only for each shard (`Scan.run`).
+  // It fails only if the query is refused. Otherwise the page is right for the index's offers.
+  // src/paging.stet and src/choosing.stet prove what follows for its cursor and its counts.
   claim if Search.new(offers, query) returns prepared {
-    succeeds and prepared.is_answered_by(result) and prepared.has_lowest_prices(result)
+    succeeds
+      and prepared.is_answered_by(result)
+      and prepared.is_counted_by(result)
+      and prepared.has_lowest_prices(result)
   }
 
   // The first page is empty only if no offer qualifies.

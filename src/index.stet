@@ -36,6 +36,7 @@ pub type Index {
 }
   claim every shard in @shards { shard.is_sound() }
   claim are_hotels_in_order(@shards)
+  claim every shard in @shards { shard.is_grouped_by(@catalog.groups) }
 
 pub fn Builder.new(groups: [Group]) -> Builder fails Problem {
   catalog = Catalog.new(groups)
@@ -96,6 +97,9 @@ pub fn Builder.finish(take self, layout: Layout = Layout {}) -> Index {
   @plots = Map()
   Packed { shards, shares } = take pack(@districts.take(), @catalog, @shorthand, layout)
   if not check_hotels(shards) { panic("a hotel's lanes are out of order") }
+  for shard in shards {
+    if not shard.check_groups(@catalog.groups) { panic("a shard has a filter in the wrong group") }
+  }
 
   var arrangement = Fingerprint.new()
   @catalog.add_to(edit arrangement)

@@ -1,6 +1,8 @@
 // Says which of a shard's offers qualify, by reading them one at a time. The claims on a scan are
 // stated in these terms, which use no summary, band or other shortcut.
 
+part proofs/rules
+
 import ./catalog { Catalog, Filter, Span }
 import ./demands { Demands, Term }
 import ./lanes { Lane }
@@ -94,24 +96,12 @@ pub proof fn terms_mean_the_choices(
   }
 }
 
-spec fn passes_group(shard: Shard, demands: Demands, group: Int, lane: Lane, offer: Int) -> Bool {
-  every term in demands.terms {
-    if term.group.number == group { passes(shard, term, lane, offer) }
-  }
-}
-
-proof fn terms_mean_one_group(
-  shard: Shard,
-  catalog: Catalog,
-  demands: Demands,
-  chosen: [Filter],
-  group: Span,
-  lane: Lane,
-  offer: Int,
-) {
-  require demands.follow(chosen, catalog.groups), catalog.groups.get(group.number) == group
-  claim suits(shard, group, chosen, lane, offer)
-      == passes_group(shard, demands, group.number, lane, offer) by {
-    cases group.kind
+// Says that the lanes which match `after` a filter is chosen are those that counted for it
+// `before`, along with those that matched already if it widens the search.
+pub spec fn is_foretold(shard: Shard, before: Demands, after: Demands, filter: Filter) -> Bool {
+  every lane: Lane {
+    Int(matches(shard, after, lane, none))
+      == Int(counts_for(shard, before, lane, filter))
+        + Int(before.would_widen(filter) and matches(shard, before, lane, none))
   }
 }

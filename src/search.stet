@@ -1,6 +1,6 @@
 // Splits a search among threads, and merges what they find into a page.
 
-part thread, merge, answer, promises, paging, proofs/search, proofs/counts, proofs/paging
+part thread, merge, answer, promises, paging, choosing, proofs/search, proofs/counts, proofs/paging
 
 import parallel
 import splitmix
@@ -23,7 +23,7 @@ import ./progress { is_waiting }
 import ./ranking { Address, Candidate, Hit, Order, Rank, key_of }
 import ./rules
 import ./scan { Scan }
-import ./shard { Hotel }
+import ./shard { Hotel, Shard }
 import ./shortlist { Shortlist }
 
 pub data Query {

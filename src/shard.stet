@@ -11,7 +11,7 @@ part soundness
 
 import masks
 import ./bands { Bands, are_priced }
-import ./catalog { Catalog, Filter }
+import ./catalog { Catalog, Filter, Span }
 import ./columns { Column, ColumnWriter }
 import ./fingerprint { Fingerprint }
 import ./hotel_sets { HotelSets }

@@ -56,3 +56,13 @@ test "a filter that's in two places is noticed" {
   sections = sample().sections
   expect check_places(sections) and not check_places(sections + [sections[each(0, 1)]])
 }
+
+test "so is one that's in another group's section" {
+  var groups =
+    List.filled_by(2, k => Span { number: k, kind: :all_of, start: u32(k), end: u32(k + 1) })
+  expect sample().check_groups(groups)
+
+  wrong = each(0, 1)
+  groups[wrong] = groups[1 - wrong]
+  expect not sample().check_groups(groups)
+}

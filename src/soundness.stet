@@ -127,6 +127,45 @@ fn note_place(
   true
 }
 
+// Says that each section has only its own group's filters.
+pub spec fn Shard.is_grouped_by(self, groups: [Span]) -> Bool {
+  opaque
+
+  every filter: Filter {
+    if @group_of(filter) is some(number) { groups.get(number) is some(group) and group.has(filter) }
+  }
+}
+
+pub fn Shard.check_groups(self, groups: [Span]) -> Bool {
+  claim if result { @is_grouped_by(groups) }
+
+  for number, section in @sections {
+    invariant every done in 0..number {
+      done < groups.size and @sections[done].is_within(groups[done])
+    }
+
+    if not section.check_group(groups[number]) { return false }
+  }
+
+  true
+}
+
+spec fn Section.is_within(self, group: Span) -> Bool {
+  every filter: Filter {
+    if @position_of(filter) is not none or @keeps(filter, none) { group.has(filter) }
+  }
+}
+
+fn Section.check_group(self, group: Span) -> Bool {
+  claim if result { @is_within(group) }
+
+  @on_hotels.filters().all(filter => group.start <= filter < group.end)
+    and @on_offers.all(
+      each => group.start <= each.column.first
+        and Int(each.column.first) + each.column.size <= group.end
+    )
+}
+
 // The offers that a layer covers, which are those with a filter of a group, or all if that's none.
 pub spec fn Shard.is_in(self, scope: (Int, Int)?, lane: Lane, offer: Int) -> Bool {
   @owns(lane, offer) and if scope is some((group, filter)) { @has(group, filter, lane, offer) }

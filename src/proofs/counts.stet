@@ -121,3 +121,117 @@ proof fn counts_split_additions(prepared: Search, joined: [Part], filter: Filter
 
   prove prepared.are_split_additions(added.map(whole => whole.hotel), filter)
 }
+
+proof fn count_is_the_total(a: Search, b: Search, page: Page, later: Page, filter: Filter) {
+  spec kept = if a.demands.would_widen(filter) { page.total } else { 0 }
+
+  require a.foretells(b, filter), a.demands.kept_by(filter, page.total) == kept
+  require a.is_total(page.total),
+    a.is_counted_by(page),
+    b.is_total(later.total),
+    filter < page.counts.size
+
+  claim page.counts[filter] == later.total
+
+  unfold a.is_tally(filter, page.counts[filter] - kept)
+  foretells_whole_hotels(a, b, filter, a.index.shards.size)
+  prove every before: List<Int> {
+    every added: List<Int> {
+      every after: List<Int> {
+        if a.are_split_matches(before)
+            and a.are_split_additions(added, filter)
+            and b.are_split_matches(after) {
+          after.size == added.size + if a.demands.would_widen(filter) { before.size } else { 0 }
+        }
+      }
+    }
+  } by {
+    foretells_split_hotels(a, b, filter)
+    have_one_size(after, if a.demands.would_widen(filter) { added + before } else { added })
+  }
+}
+
+spec fn Search.foretells(self, next: Search, filter: Filter) -> Bool {
+  identical(@index, next.index)
+    and every shard in @index.shards { rules.is_foretold(shard, @demands, next.demands, filter) }
+}
+
+proof fn foretells_whole_hotels(a: Search, b: Search, filter: Filter, end: Size) {
+  require a.foretells(b, filter), end <= a.index.shards.size
+  claim range_list(0, end).sum(number => b.whole_matches(number))
+    == range_list(0, end).sum(number => a.whole_count(number, filter))
+      + if a.demands.would_widen(filter) {
+        range_list(0, end).sum(number => a.whole_matches(number))
+      } else {
+        0
+      }
+
+  if end == 0 { return }
+  foretells_whole_hotels(a, b, filter, end - 1)
+  foretells_shard(a.index.shards[end - 1], a.demands, b.demands, filter)
+}
+
+proof fn foretells_shard(shard: Shard, before: Demands, after: Demands, filter: Filter) {
+  require rules.is_foretold(shard, before, after, filter)
+  claim count_lanes(lane => shard.whole.has(lane) and rules.matches(shard, after, lane, none))
+    == count_lanes(lane => shard.whole.has(lane) and rules.counts_for(shard, before, lane, filter))
+      + if before.would_widen(filter) {
+        count_lanes(lane => shard.whole.has(lane) and rules.matches(shard, before, lane, none))
+      } else {
+        0
+      }
+}
+
+proof fn foretells_split_hotels(a: Search, b: Search, filter: Filter) {
+  require a.foretells(b, filter)
+  claim every id: Int {
+    b.is_split_match(id)
+      == (a.is_split_counted(id, filter)
+        or (a.demands.would_widen(filter) and a.is_split_match(id)))
+  }
+
+  matches_in_a_lane(a)
+  matches_in_a_lane(b)
+  prove every number: Size {
+    every lane: Lane {
+      b.matched_at(number, lane)
+        == (a.counted_at(number, lane, filter)
+          else if a.demands.would_widen(filter) { a.matched_at(number, lane) } else { none })
+    }
+  }
+}
+
+// The id of a lane's hotel, if that's split and the lane matches.
+spec fn Search.matched_at(self, number: Int, lane: Lane) -> Int? {
+  shard = try @index.shards.get(number)
+  if not (shard.split.has(lane) and rules.matches(shard, @demands, lane, none)) { return none }
+  shard.hotels.get(lane)?.id
+}
+
+proof fn matches_in_a_lane(prepared: Search) {
+  claim every id: Int {
+    prepared.is_split_match(id) == any number: Size {
+      any lane: Lane { prepared.matched_at(number, lane) == id }
+    }
+  }
+
+  prove every address: Address {
+    if prepared.qualifies(address) and not prepared.is_whole(address) {
+      prepared.matched_at(address.shard, address.lane) == prepared.hotel_at(address)?.id
+    }
+  }
+
+  prove every number, shard in prepared.index.shards {
+    every lane: Lane {
+      every offer: Size {
+        if shard.split.has(lane)
+            and rules.qualifies(shard, prepared.demands, lane, offer, none)
+            and shard.hotels.get(lane) is some(hotel) {
+          prepared.is_split_match(hotel.id)
+        }
+      }
+    }
+  } by {
+    prove prepared.qualifies(Address { shard: number, offer: u32(offer), lane: u16(lane) })
+  }
+}
