@@ -278,7 +278,8 @@ fn ColumnWriter.change_to_flags(edit self, position: Size) {
   :codes(blocks) = coded.cells else panic("flags always have room")
   for block, codes in blocks {
     for k, code in codes {
-      if code != no_code { _ = @try_add(block, u64(1) << k, coded.first + code) }
+      if code == no_code { continue }
+      if not @try_add(block, u64(1) << k, coded.first + code) { panic("each filter has flags now") }
     }
   }
 }

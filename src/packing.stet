@@ -143,7 +143,8 @@ fn Packer.run(self, edit job: Job) {
         sorter.sort(edit whole.offers)
       }
 
-      loose = @split.get(Plot { district: lot.number, hotel: portion.hotel }) else whole
+      plot = Plot { district: lot.number, hotel: portion.hotel }
+      loose = if is_split { @split.get(plot) else panic("split hotels are sorted") } else { whole }
       strip = Strip {
         hotel: draft.hotel,
         hotel_filters: district.filters_of(portion.hotel),
