@@ -1,9 +1,9 @@
 // Compares the package with the plain search, on random sites.
 
-import hotelsearch { Index, Query, search }
+import hotelsearch { Group, Hotel, Index, Offer, Query, search }
 import random
-import ./plain { Site, take_page }
-import ./sites { filter_names, index_of, random_layout, random_query, random_site }
+import ./plain { Listing, Room, Site, take_page }
+import ./sites { all_pages, filter_names, index_of, random_layout, random_query, random_site }
 
 // Checks every page of a search.
 fn expect_plain_answers(site: Site, index: Index, query: Query) {
@@ -32,4 +32,25 @@ test "full shards give the plain search's answers" {
   site = random_site(edit rng, 700)
   index = index_of(site)
   for _ in 0..10 { expect_plain_answers(site, index, random_query(edit rng)) }
+}
+
+test "so do many choices and large pages, whose cursors grow only with the full chains" {
+  var rng = random.new(1)
+  dates = List.filled_by(60, day => "day {day}")
+  listings = List.filled_by(900, id => Listing {
+    hotel: Hotel { id, chain: rng.below(200), score: rng.below(50) },
+    filters: [],
+    rooms: [Room { offer: Offer { id, hotel: id, price: 90 }, filters: [dates[rng.below(60)]] }],
+  })
+
+  site = Site { groups: [Group { kind: :any_of, filters: dates }], listings }
+  query = Query { chosen: dates[..40], page_size: 150, chain_limit: each(1, 2) }
+  var results = site.results(query)
+  count = site.count(query, "day 59")
+  for page in all_pages(index_of(site), query) {
+    expect page.hits == take_page(edit results, query) and page.count("day 59") == count
+    expect (page.next?.size else 0) <= 43 + 32 * query.page_size / query.chain_limit
+  }
+
+  expect results.is_empty()
 }
