@@ -84,7 +84,6 @@ pub simd fn Tally.subtotal(self) -> Subtotal {
     while left != 0 {
       spec next = masks.first_set_bit(left)
 
-      invariant every entry in found { (@by_filter.get(entry.0) else 0) != 0 }
       invariant every k in next..stride { has_bit(left, k) == (counts[k] != 0) }
       invariant every filter, count in @by_filter {
         sum_for(filter, found) == if filter < number * stride + next { count } else { 0 }
@@ -124,17 +123,8 @@ pub fn Tally.counts(take self, demands: Demands) -> List<Int> {
     }
   }
 
-  spec (before, total) = (@by_filter, @total)
   var counts = take @by_filter
-  for done, term in demands.terms {
-    invariant counts.size == before.size and every filter: Filter {
-      if filter < counts.size {
-        counts[filter]
-          == before[filter]
-            + demands.terms[..done].sum(each => if each.is_widened_by(filter) { total } else { 0 })
-      }
-    }
-
+  for term in demands.terms {
     if not term.widens() { continue }
     for edit count in counts[term.group.start..term.group.end] { count += @total }
   }

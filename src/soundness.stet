@@ -140,10 +140,6 @@ pub fn Shard.check_groups(self, groups: [Span]) -> Bool {
   claim if result { @is_grouped_by(groups) }
 
   for number, section in @sections {
-    invariant every done in 0..number {
-      done < groups.size and @sections[done].is_within(groups[done])
-    }
-
     if not section.check_group(groups[number]) { return false }
   }
 

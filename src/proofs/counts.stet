@@ -75,12 +75,10 @@ proof fn joins_the_filters(
 
   claim prepared.have_the_filters(joined)
 
-  prove every part in parts { prepared.lists_no_others(part) }
   prove every number in 0..prepared.index.shards.size {
     every lane: Lane { prepared.are_listed(number, lane, joined) }
   } by {
     thread = number % findings.size
-    unfold prepared.has_counts(thread, findings[thread])
     prove prepared.are_listed(number, lane, findings[thread].parts)
   }
 }
@@ -133,7 +131,6 @@ proof fn count_is_the_total(a: Search, b: Search, page: Page, later: Page, filte
 
   claim page.counts[filter] == later.total
 
-  unfold a.is_tally(filter, page.counts[filter] - kept)
   foretells_whole_hotels(a, b, filter, a.index.shards.size)
   prove every before: List<Int> {
     every added: List<Int> {
@@ -212,12 +209,6 @@ proof fn matches_in_a_lane(prepared: Search) {
   claim every id: Int {
     prepared.is_split_match(id) == any number: Size {
       any lane: Lane { prepared.matched_at(number, lane) == id }
-    }
-  }
-
-  prove every address: Address {
-    if prepared.qualifies(address) and not prepared.is_whole(address) {
-      prepared.matched_at(address.shard, address.lane) == prepared.hotel_at(address)?.id
     }
   }
 

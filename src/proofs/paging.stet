@@ -57,7 +57,6 @@ proof fn writes_what_it_left(prepared: Search, page: Page, left: [Int]) {
       written
     ) {
       prove prepared.is_followed_by(page, written)
-      prove prepared.leads_on(page, left, written)
     }
   }
 }
@@ -124,7 +123,6 @@ proof fn counts_shard(prepared: Search, number: Size, end: Int, left: [Int]) {
   lane = end - 1
   counts_shard(prepared, number, lane, left)
   whole_hotels_have_one_lane(prepared)
-  prove shard.has_sound_lanes()
   if shard.whole.has(lane) and rules.matches(shard, prepared.demands, lane, none) {
     found = shard.hotels[lane].id
     prove every offer: Size {
@@ -138,11 +136,6 @@ proof fn counts_shard(prepared: Search, number: Size, end: Int, left: [Int]) {
         Address { shard: number, offer: u32(offer), lane: u16(lane) },
         found,
       )
-    }
-
-    prove every id in left {
-      Int(prepared.is_match_in(number, end, id))
-        == Int(prepared.is_match_in(number, lane, id)) + Int(id == found)
     }
 
     prove left.count(id => id == found) == 1
@@ -197,6 +190,7 @@ proof fn whole_hotels_have_one_lane(prepared: Search) {
       }
     }
   } by {
+    // This is what `finish` checked of each pair of lanes.
     if a <= b { comes_in_order(prepared, a, b) } else { comes_in_order(prepared, b, a) }
   }
 }

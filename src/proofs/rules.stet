@@ -44,12 +44,11 @@ pub proof fn choosing_leaves_the_counted(
     before.kept_by(filter, total) == if before.would_widen(filter) { total } else { 0 }
   }
 
+  // A group has only one condition, so the total is added to a count only once.
   widens_one_term(catalog, before, chosen, group, filter)
   prove every shard: Shard {
     if shard.is_grouped_by(catalog.groups) { is_foretold(shard, before, after, filter) }
   } by {
-    unfold shard.is_grouped_by(catalog.groups)
-    prove shard.group_of(filter) is none or shard.group_of(filter) == group.number
     prove every lane: Lane {
       every offer: Size {
         changes_with(shard, before, after, group.number, filter, lane, offer)
@@ -93,12 +92,6 @@ proof fn lanes_follow_offers(
   }
 
   claim is_foretold(shard, before, after, filter)
-
-  prove every lane: Lane {
-    every offer: Size {
-      if shard.has(group, filter, lane, offer) { shard.group_of(filter) == group }
-    }
-  }
 }
 
 proof fn widens_one_term(
@@ -116,10 +109,6 @@ proof fn widens_one_term(
     == (group.kind is :any_of and any other in chosen { group.has(other) })
   claim every total: Int {
     demands.kept_by(filter, total) == if demands.would_widen(filter) { total } else { 0 }
-  }
-
-  prove every at, term in demands.terms {
-    term.is_widened_by(filter) == (group.kind is :any_of and demands.relaxed_by(group.number) == at)
   }
 }
 
@@ -146,14 +135,12 @@ proof fn changes_one_group(
         == passes_group(shard, before, other.number, lane, offer)
     }
   } by {
-    prove not other.has(filter)
     passes_one_more(shard, catalog, before, after, chosen, other, filter, lane, offer)
   }
 
   passes_one_more(shard, catalog, before, after, chosen, group, filter, lane, offer)
   widens_one_term(catalog, before, chosen, group, filter)
   waives_one_group(shard, catalog, before, chosen, group, lane, offer)
-  waives_one_group(shard, catalog, after, chosen + [filter], group, lane, offer)
 }
 
 spec fn passes_others(
