@@ -57,6 +57,8 @@ The three counts have the type `Count`, so check one from a visitor with `Count.
 
 A hotel that its chain's limit keeps off a page comes on a later one. So a page can be short without being the last, and only `next` tells you when to stop.
 
+A cursor has 43 characters, and 32 more for each chain that has filled its places on a page. That's at most 235 by default, but can be 8,000 for a page of 250 with one hotel from each chain, which is too long for many servers' URLs.
+
 An index never changes, so build a new one when offers do. `search` fails with `:wrong_cursor` if the offers, choices, prices or order aren't those that the cursor was made for, or if it's damaged. Start again from the first page then. Any process that indexed the same groups, hotels and offers accepts it, in whatever order the hotels and offers were added. It isn't signed, so a visitor could forge one, but only to move around their own results.
 
 ## In a server
@@ -92,16 +94,20 @@ The slowest pages take about 1.5 ms on 4 cores. They're those that ask something
 
 - Add each hotel's offers together if you can. In a random order, indexing takes four times as long and twice the memory.
 - Leave `Layout` as it is. A low `offers_per_hotel` makes searches far slower, since each part of a split hotel is scanned by itself.
-- Thousands of filters cost little on hotels. On offers, each can take a bit of every offer in the shard, unless it's in an `any_of` or `one_of` group of which no offer has two.
+- Thousands of filters cost little on hotels. On offers, each can take a bit of every offer in the shard, unless it's in an `any_of` or `one_of` group of which no offer has two. With 3,000 `all_of` filters on 5 million offers, the index takes 2 GB, and a page up to 190 ms.
+- `finish` holds all the split hotels' offers at once, in 40 bytes each. If every hotel is split, 5 million offers peak at 290 MB.
 
 ## What's proved, and what's tested
-The proofs cover the calls that return, so they don't rule out a panic. They start from the offers that an index holds, and from the terms that a query's `chosen` is turned into. src/rules.stet says what it means for an offer to qualify, and src/answer.stet what a page has to be.
+The proofs cover the calls that return, so they don't rule out a panic. They start from the offers that an index holds, and from the numbers that it finds for the filters' names. src/rules.stet says what it means for an offer to qualify, and src/answer.stet what a page has to be.
 
 **Proved of `search`, for any index and layout:**
 - A page has the best hotels that match and that its cursor hasn't passed, in order, and is as full as the limits allow. The first page is empty only if nothing matches.
 - No page has more than `page_size` hotels, more than `chain_limit` from one chain, or a hotel twice.
 - Each hotel shows its cheapest qualifying offer, and `total` counts it once, even if it's split among shards.
-- The number of threads changes no hit, total or cursor.
+- An offer qualifies just if its price is in the range and it has what was chosen in each group, by that group's `kind`.
+- A filter's count is the `total` that you get by choosing it (src/choosing.stet).
+- Paging skips and repeats no hotel, even if the limits change between pages. A page has a cursor just if hotels are left, and it leads to just those (src/paging.stet).
+- The number of threads changes no hit, total, count or cursor.
 
 So the summaries, pivots, price bands and shortlists never change any of those.
 
@@ -109,15 +115,14 @@ So the summaries, pivots, price bands and shortlists never change any of those.
 
 | | Proved | Only tested |
 |-|-|-|
-| A filter's count | In each shard, a scan counts just the hotels that have the filter on an offer which fails nothing, or only the choice that the filter would widen or replace. It counts each once, and leaves out those that a widened search has already. | Adding those up over shards, threads and split hotels, so also that threads change no count, and that the sum is the `total` after choosing the filter. |
-| Paging | The functions that fill a page and move the cursor, called in a loop, show every match once, even if the limits change between pages (src/proved.stet). `search` makes its cursor with the same function. | That a cursor's text reads back, so also paging through `search` itself, and that a wrong cursor is refused. |
+| Cursors | One that a search wrote is accepted by the same search, and reads back. | That a wrong or damaged one is refused. That one from another process or an earlier version is accepted. |
 | Building an index | A hotel or an offer that's refused adds nothing. Sorting loses no offer. An id or a price reads back from its packed form, and a filter from the column that it was put in. | That the index as a whole has the offers and filters it was given, which takes the journal's pages, the shorthand's codes and the choice of columns. That the lower id wins a tie between offers. |
-| Reading a query | A first page is refused only if a filter's name isn't found. | Finding names, and turning `chosen` into terms by each group's `kind`. |
+| Reading a query | A first page is refused only if a filter's name isn't found. | That each name is found, as the right filter in the group that it was declared in. |
 
 The tests compare pages and counts with a plain search (tests/plain.stet), on random sites of many shapes, in tiny shards and full ones. src/packing.tests reads every offer back from an index. test/millions.sh compares the first pages and some counts on real threads and 5 million offers. test/load.sh checks that the load above gives the same hits, counts and cursors as it did before the package was tuned.
 
 **Checked at run time,** with a panic if it's false:
-- `finish` checks that a shard keeps each filter in one place, and that a hotel is in two places only if it's split, with its cheaper offers first. The proofs rely on both.
+- `finish` checks that a shard keeps each filter in one place, under its own group, and that a hotel is in two places only if it's split, with its cheaper offers first. The proofs rely on those.
 - Every page is filled from candidates that are in order, with no rank twice.
 - `merge` gets one result for each thread, in order, from the same search. It tells searches apart by a 64-bit hash.
 - List indexes, sums and other bounds that the compiler couldn't prove.

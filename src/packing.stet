@@ -49,7 +49,7 @@ type Packer {
 }
   claim every _, loose in @split { are_sorted(loose.offers) }
 
-// This frees the districts as it goes, so the offers are never all in memory twice.
+// This frees the districts as it goes, so only split hotels' offers are all in memory twice.
 pub fn pack(
   take districts: List<District>,
   catalog: Catalog,
