@@ -97,6 +97,7 @@ pub fn Search.new(index: Index, query: Query) -> Search fails Problem {
     identical(result.index, index)
       and result.query == query
       and result.demands.prices == query.prices
+      and (result.cursor is none) == (query.after is none)
   }
 
   // The terms are those that the choices ask for. `rules.terms_mean_the_choices` spells that out.
