@@ -5,7 +5,7 @@ part proofs/columns
 import masks
 import ./catalog { Catalog, Filter }
 import ./lanes { Lane, is_rising }
-import ./pieces { Pieces, Place, Seat, are_seated, block_size }
+import ./pieces { Pieces, Place, Seat, are_seated, block_size, each_offer }
 
 // A column is for `size` filters of one group, from `first` on. A filter's slot is its position
 // among those.
@@ -161,6 +161,21 @@ inline fn add_seat(seat: u64, codes: [u8], offers: u64, edit found: SeatsBySlot)
   }
 }
 
+// Visits each of some offers in a block, once with each filter that it has here.
+pub inline fn Column.each_filter(self, block: Size, offers: u64, visit: fn(Size, Filter)) {
+  match @cells {
+    :flags(blocks) => {
+      for slot, flags in blocks[block] {
+        each_offer(block, flags & offers, offer => visit(offer, @first + u32(slot)))
+      }
+    }
+    :codes(blocks) => each_offer(block, offers, offer => {
+      code = blocks[block][offer % block_size]
+      if code != no_code { visit(offer, @first + code) }
+    })
+  }
+}
+
 // Gives a slot's filter to some of the offers in a block. It returns false, perhaps partway, if
 // another filter has taken an offer's one code.
 inline fn Column.try_add(edit self, slot: u8, block: Size, offers: u64) -> Bool {
@@ -221,6 +236,14 @@ pub fn ColumnWriter.new(catalog: Catalog, blocks: Size) -> ColumnWriter {
 
 pub inline fn ColumnWriter.has_column(self, filter: Filter) -> Bool {
   @positions[filter] != no_column
+}
+
+// Returns the offers in a block that have been given a filter, which has to have a column.
+pub fn ColumnWriter.offers_with(self, filter: Filter, block: Size) -> u64 {
+  column = @columns[@positions[filter]]
+  var found = [u64(0)]
+  column.find_offers(filter - column.first, [Place.new(0, 0, u32(block * block_size))], edit found)
+  found[0]
 }
 
 // Gives a filter to some of the offers in a block.

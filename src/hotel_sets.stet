@@ -105,6 +105,17 @@ pub fn HotelSets.filters(self) -> List<Filter> {
   @widespread + @patches.map(patch => patch.filter)
 }
 
+// Visits the filters of one hotel.
+pub inline fn HotelSets.each_filter(self, lane: Lane, visit: fn(Filter)) {
+  for at, filter in @widespread {
+    if @widespread_hotels[at].has(lane) { visit(filter) }
+  }
+
+  for patch in @patches {
+    if (patch.word == lane / 64) & ((patch.hotels >> (lane % 64)) & 1 == 1) { visit(patch.filter) }
+  }
+}
+
 // Returns the hotels that have at least one of the filters.
 pub inline fn HotelSets.with_any(self, filters: [Filter]) -> Lanes {
   claim every lane: Lane {

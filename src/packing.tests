@@ -62,6 +62,29 @@ fn expect_rows(index: Index, given: [Row]) {
     == given.sorted_by(row => (row.hotel.id, row.price, row.id))
 }
 
+// Here a row has only its offer's own filters. `hotels` has those of the hotels.
+fn expect_unpacked(index: Index, hotels: [(Hotel, List<Int>)], given: [Row]) {
+  var rows = List<Row>()
+  for shard in index.shards {
+    for lane, hotel in shard.hotels {
+      (_, shared) = hotels.first_where(each => each.0 == hotel) else panic("it was added")
+      expect numbers_of(shard.hotel_filters(lane)) == Set.of(shared).keys().sorted()
+
+      var loose = LooseOffers {}
+      shard.unpack(lane, edit loose)
+      for offer in loose.offers {
+        filters = numbers_of(offer.filters_in(loose.longhand))
+        rows.push(Row { hotel, price: offer.price, id: offer.id, filters })
+      }
+    }
+  }
+
+  expect rows.sorted_by(row => row.hotel.id)
+    == given.sorted_by(row => (row.hotel.id, row.price, row.id))
+}
+
+fn numbers_of(filters: [u32]) -> List<Int> { filters.map(filter => Int(filter)).sorted() }
+
 fn any_width(edit rng: Rng) -> Int { rng.below(Int.max_value()) >> rng.below(64) }
 
 fn any_filters(edit rng: Rng, most: Int) -> List<Int> {
@@ -73,6 +96,7 @@ fn any_filters(edit rng: Rng, most: Int) -> List<Int> {
 
 fn expect_random_site(edit rng: Rng, offer_count: Size, most_filters: Size, layout: Layout) {
   var builder = new_builder(), hotels = List<(Hotel, List<Int>)>(), rows = List<Row>(), owner = 0
+  var own_rows = List<Row>()
   for _ in 0..offer_count {
     if hotels.is_empty() or rng.chance(0.1) {
       hotel = Hotel {
@@ -95,9 +119,12 @@ fn expect_random_site(edit rng: Rng, offer_count: Size, most_filters: Size, layo
     expect builder.add_offer(offer, names_of(own + [-1])) fails :unknown_filter("-1")
     builder.add_offer(offer, names_of(own))
     rows.push(Row { hotel, price, id, filters: Set.of(own + shared).keys().sorted() })
+    own_rows.push(Row { hotel, price, id, filters: Set.of(own).keys().sorted() })
   }
 
-  expect_rows(builder.finish(layout), rows)
+  index = builder.finish(layout)
+  expect_rows(index, rows)
+  expect_unpacked(index, hotels, own_rows)
 }
 
 test "an index has just the offers that were accepted, in whatever order they came" (seed: u64) {

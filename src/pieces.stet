@@ -4,6 +4,7 @@
 // scan takes a batch of hotels' pieces through one short loop after another. Those have no branch
 // that depends on an offer, so the processor can wait for many blocks at once.
 
+import masks
 import ./lanes { Lane, Lanes, is_rising, lane_count }
 
 pub const block_size = 64
@@ -51,6 +52,24 @@ pub proof fn ends_are_offers(place: Place, offers: u64) {
   claim place.has(offers, place.first_of(offers)) and place.has(offers, place.last_of(offers))
   claim every offer: Size {
     if place.has(offers, offer) { place.first_of(offers) <= offer <= place.last_of(offers) }
+  }
+}
+
+// Visits each block that a span of offers is in, with the bits of those offers.
+pub inline fn each_block(start: u32, end: u32, visit: fn(Size, u64)) {
+  for block in start / block_size..end.ceil_div(block_size) {
+    visit(block, in_first_block(max(start, block * block_size), end))
+  }
+}
+
+// Visits the numbers of some offers in a block.
+pub inline fn each_offer(block: Size, offers: u64, visit: fn(Size)) {
+  var left = offers
+  while left != 0 {
+    decreases left
+
+    visit(block_size * block + masks.first_set_bit(left))
+    left = masks.clear_first_set_bit(left)
   }
 }
 

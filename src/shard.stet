@@ -7,7 +7,7 @@
 //     price         80  99  140  95  120  60
 //     "breakfast"   0   1   1    1   1    0
 
-part soundness
+part soundness, unpacking
 
 import masks
 import ./bands { Bands, are_priced }
@@ -16,9 +16,9 @@ import ./columns { Column, ColumnWriter }
 import ./fingerprint { Fingerprint }
 import ./hotel_sets { HotelSets }
 import ./lanes { Lane, Lanes, lane_count }
-import ./loose { LooseOffer, are_sorted }
+import ./loose { LooseOffer, LooseOffers, are_sorted }
 import ./offer_ids { OfferIds }
-import ./pieces { block_size }
+import ./pieces { block_size, each_block, each_offer }
 import ./prices { Price, Prices }
 import ./shorthand { Shorthand, each_code }
 import ./summary { Layer, Pivot, Summary, all_offers, summarize }
@@ -35,6 +35,7 @@ pub type Shard {
   pub readonly prices: Prices,
   pub readonly bands: Bands = Bands.new(),
   offer_ids: OfferIds,
+  inherited: List<Inherited> = [],
 
   // These repeat what ranks each lane, so that most hotels are turned away by reading little.
   pub readonly scores: List<Int> = [],
@@ -46,6 +47,11 @@ pub data Section { on_hotels: HotelSets = HotelSets.new(), on_offers: List<Offer
 
 // If the column's filters are pivots, their layers start at `first_layer`.
 pub data OfferFilters { column: Column, summary: Summary, first_layer: Layer? = none }
+
+// A filter of some hotels, which is kept in a column as if each of their offers had it. `own` has,
+// by block, those of the offers that have it in their own right, and so keep it if the hotel
+// changes.
+data Inherited { filter: Filter, hotels: Lanes, own: Map<Size, u64> }
 
 // Returns the position of the column that has a filter, if one does.
 pub inline fn Section.column_of(self, filter: Filter) -> Size? {
@@ -208,11 +214,7 @@ pub fn ShardWriter.finish(take self) -> Shard {
 
     // A filter such as "breakfast" may be on some whole hotels, and on single offers of others.
     // It's kept only with the offers, so that a scan doesn't count a hotel for both.
-    hotels.each(lane => {
-      for offer in shard.starts[lane]..shard.starts[lane + 1] {
-        offer_filters.add_one(offer, filter)
-      }
-    })
+    shard.inherited.push(hand_down(filter, hotels, shard.starts, edit offer_filters))
   }
 
   on_offers = with_summaries(offer_filters.finish(), shard.starts, @catalog)
@@ -220,6 +222,18 @@ pub fn ShardWriter.finish(take self) -> Shard {
 
   if not check_places(shard.sections) { panic("a shard has a filter in two places") }
   shard
+}
+
+// Gives a filter to all the offers of some hotels.
+fn hand_down(filter: Filter, hotels: Lanes, starts: [u32], edit writer: ColumnWriter) -> Inherited {
+  var own = Map<Size, u64>()
+  hotels.each(lane => each_block(starts[lane], starts[lane + 1], (block, offers) => {
+    had_it = writer.offers_with(filter, block) & offers
+    if had_it != 0 { own.get_or_insert(block, 0) |= had_it }
+    writer.add(block, offers, filter)
+  }))
+
+  Inherited { filter, hotels, own }
 }
 
 fn with_summaries(take all: List<Column>, starts: [u32], catalog: Catalog) -> List<OfferFilters> {

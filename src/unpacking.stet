@@ -1,0 +1,68 @@
+// Reads a lane back as it was given, so that an index needs no second copy of its offers to change
+// them. A filter that was given twice comes back once.
+
+part of shard
+
+// Returns the filters of a lane's hotel.
+pub fn Shard.hotel_filters(self, lane: Lane) -> List<Filter> {
+  var filters = List<Filter>()
+  for section in @sections {
+    section.on_hotels.each_filter(lane, filter => filters.push(filter))
+  }
+
+  for each in @inherited {
+    if each.hotels.has(lane) { filters.push(each.filter) }
+  }
+
+  filters
+}
+
+// Appends a lane's offers to `loose`, cheapest first, each with just its own filters.
+pub fn Shard.unpack(self, lane: Lane, edit loose: LooseOffers) {
+  (start, first) = (@starts[lane], loose.offers.size)
+  for offer in start..@starts[lane + 1] {
+    loose.offers.push(LooseOffer { id: @offer_id(lane, offer), price: @prices.get(offer) })
+  }
+
+  // The filters come a column at a time, so one pass counts each offer's, and another places them.
+  edit offers = loose.offers[first..]
+  @each_own_filter(lane, (offer, _) => { offers[offer - start].longhand_end += 1 })
+  var size: Size = loose.longhand.size
+  for edit offer in offers {
+    offer.longhand_start = size
+    size += replace(edit offer.longhand_end, size)
+  }
+
+  loose.longhand.grow_to(size, 0)
+  @each_own_filter(lane, (offer, filter) => {
+    edit end = offers[offer - start].longhand_end
+    loose.longhand[end] = filter
+    end += 1
+  })
+}
+
+// Visits each of a lane's offers, once with each filter that it has in its own right.
+inline fn Shard.each_own_filter(self, lane: Lane, visit: fn(Size, Filter)) {
+  (start, end) = (@starts[lane], @starts[lane + 1])
+  var from_hotel = Set<Filter>()
+  for each in @inherited {
+    if not each.hotels.has(lane) { continue }
+    from_hotel.add(each.filter)
+    each_block(start, end, (block, offers) => {
+      if each.own.get(block) is some(own) {
+        each_offer(block, own & offers, offer => visit(offer, each.filter))
+      }
+    })
+  }
+
+  inherits = not from_hotel.is_empty()
+  for section in @sections {
+    for filters in section.on_offers {
+      each_block(start, end, (block, offers) => {
+        filters.column.each_filter(block, offers, (offer, filter) => {
+          if not (inherits and from_hotel.has(filter)) { visit(offer, filter) }
+        })
+      })
+    }
+  }
+}
