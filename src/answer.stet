@@ -40,7 +40,11 @@ spec fn Search.is_total(self, total: Int) -> Bool {
 
 spec fn Search.whole_matches(self, number: Int) -> Int {
   shard = @index.shards.get(number) else return 0
-  count_lanes(lane => shard.whole.has(lane) and rules.matches(shard, @demands, lane, none))
+  count_lanes(
+    lane => shard.whole.has(lane)
+      and @index.is_current(number, lane)
+      and rules.matches(shard, @demands, lane, none)
+  )
 }
 
 spec fn Search.are_split_matches(self, ids: [Int]) -> Bool {
@@ -82,7 +86,11 @@ spec fn Search.is_tally(self, filter: Filter, count: Int) -> Bool {
 
 spec fn Search.whole_count(self, number: Int, filter: Filter) -> Int {
   shard = @index.shards.get(number) else return 0
-  count_lanes(lane => shard.whole.has(lane) and rules.counts_for(shard, @demands, lane, filter))
+  count_lanes(
+    lane => shard.whole.has(lane)
+      and @index.is_current(number, lane)
+      and rules.counts_for(shard, @demands, lane, filter)
+  )
 }
 
 spec fn Search.are_split_additions(self, ids: [Int], filter: Filter) -> Bool {
@@ -106,6 +114,7 @@ spec fn Search.is_split_counted(self, id: Int, filter: Filter) -> Bool {
 // The id of a lane's hotel, if that's split and the lane counts for a filter.
 spec fn Search.counted_at(self, number: Int, lane: Lane, filter: Filter) -> Int? {
   shard = try @index.shards.get(number)
+  if not @index.is_current(number, lane) { return none }
   if not (shard.split.has(lane) and rules.counts_for(shard, @demands, lane, filter)) { return none }
   shard.hotels.get(lane)?.id
 }
@@ -153,6 +162,7 @@ spec fn Search.is_cheapest(self, address: Address) -> Bool {
 
 pub spec fn Search.qualifies(self, address: Address) -> Bool {
   @index.shards.get(address.shard) is some(shard)
+    and @index.is_current(address.shard, address.lane)
     and rules.qualifies(shard, @demands, address.lane, address.offer, none)
 }
 

@@ -1,23 +1,36 @@
 // Checks what a search relies on to show a hotel once, at its lowest price, though it's in several
 // lanes.
 
-import ./lanes { Lane }
+import ./lanes { Lane, Lanes }
 import ./prices { Price }
 import ./shard { Shard }
+import ./stock { is_retired }
 
 // A hotel is in two lanes only if both are marked as split, and the earlier has the cheaper offers.
-pub spec fn are_hotels_in_order(shards: [Shard]) -> Bool {
+// Retired lanes don't count.
+pub spec fn are_hotels_in_order(shards: [Frozen<Shard>], retired: [Lanes]) -> Bool {
   opaque
 
   every number, shard in shards {
-    every lane: Lane { follows_earlier_lanes(shards, number, shard, lane) }
+    every lane: Lane {
+      is_retired(retired, number, lane)
+        or follows_earlier_lanes(shards, retired, number, shard, lane)
+    }
   }
 }
 
-spec fn follows_earlier_lanes(shards: [Shard], number: Int, shard: Shard, lane: Lane) -> Bool {
+spec fn follows_earlier_lanes(
+  shards: [Frozen<Shard>],
+  retired: [Lanes],
+  number: Int,
+  shard: Shard,
+  lane: Lane,
+) -> Bool {
   every k, earlier in shards {
     every other: Lane {
-      if k < number or (k == number and other < lane) { may_follow(earlier, other, shard, lane) }
+      if k < number or (k == number and other < lane) {
+        is_retired(retired, k, other) or may_follow(earlier, other, shard, lane)
+      }
     }
   }
 }
@@ -34,9 +47,9 @@ spec fn highest_price(shard: Shard, lane: Lane) -> Int {
   shard.prices.at(Int(shard.starts.get(lane + 1) else 0) - 1)
 }
 
-pub fn check_hotels(shards: [Shard]) -> Bool {
+pub fn check_hotels(shards: [Frozen<Shard>], retired: [Lanes]) -> Bool {
   proved require every shard in shards { shard.has_sound_lanes() }
-  claim if result { are_hotels_in_order(shards) }
+  claim if result { are_hotels_in_order(shards, retired) }
 
   // For each hotel so far, the lowest price that a further lane may have. It's none if no more may
   // come.
@@ -44,16 +57,17 @@ pub fn check_hotels(shards: [Shard]) -> Bool {
   floors.reserve(shards.sum(shard => shard.hotels.size))
   for number, shard in shards {
     invariant every k in 0..number {
-      every done: Lane { is_checked(shards, k, done, floors) }
+      every done: Lane { is_checked(shards, retired, k, done, floors) }
     }
 
     for lane, hotel in shard.hotels {
       invariant every k in 0..=number {
         every done: Lane {
-          if k < number or done < lane { is_checked(shards, k, done, floors) }
+          if k < number or done < lane { is_checked(shards, retired, k, done, floors) }
         }
       }
 
+      if retired[number].has(lane) { continue }
       is_split = shard.split.has(lane)
       floor: Price? = if is_split { shard.prices.get(shard.starts[lane + 1] - 1) } else { none }
       if floors.put(hotel.id, floor) is some(earlier) {
@@ -67,9 +81,17 @@ pub fn check_hotels(shards: [Shard]) -> Bool {
   true
 }
 
-spec fn is_checked(shards: [Shard], number: Int, lane: Lane, floors: Map<Int, Price?>) -> Bool {
-  if shards.get(number) is some(shard) and shard.hotels.get(lane) is some(hotel) {
-    follows_earlier_lanes(shards, number, shard, lane)
+spec fn is_checked(
+  shards: [Frozen<Shard>],
+  retired: [Lanes],
+  number: Int,
+  lane: Lane,
+  floors: Map<Int, Price?>,
+) -> Bool {
+  if shards.get(number) is some(shard)
+      and shard.hotels.get(lane) is some(hotel)
+      and not is_retired(retired, number, lane) {
+    follows_earlier_lanes(shards, retired, number, shard, lane)
       and floors.get(hotel.id) is some(floor)
       and if floor is some(price) {
         shard.split.has(lane) and highest_price(shard, lane) <= price

@@ -4,12 +4,14 @@ import ./catalog { Catalog, Group }
 import ./district { District, Plot, district_count }
 import ./fingerprint { Fingerprint }
 import ./hotel_order { are_hotels_in_order, check_hotels }
-import ./hotel_prints { fingerprint_of }
+import ./hotel_prints { Shares, fingerprint_of }
+import ./lanes { Lane, Lanes }
 import ./packing { Layout, Packed, pack }
 import ./prices { Price }
 import ./problem { Problem }
 import ./shard { Hotel, Shard }
 import ./shorthand { Shorthand }
+import ./stock { Stock, is_retired }
 
 // A room at a price. `hotel` is its hotel's id.
 pub data Offer { id: Int, hotel: Int, price: Price }
@@ -26,7 +28,8 @@ pub type Builder {
 // An index never changes, so any number of searches can read it at once.
 pub type Index {
   internal readonly catalog: Frozen<Catalog>,
-  internal readonly shards: List<Shard>,
+  internal readonly shards: List<Frozen<Shard>>,
+  internal readonly retired: List<Lanes>,  // For each shard, the lanes that are out of date.
   internal readonly fingerprint: Fingerprint,
   internal readonly former_fingerprint: Fingerprint,  // The one that earlier versions gave it.
 
@@ -34,9 +37,24 @@ pub type Index {
   // differently.
   internal readonly arrangement: Fingerprint,
 }
+  claim @retired.size == @shards.size
   claim every shard in @shards { shard.is_sound() }
-  claim are_hotels_in_order(@shards)
+  claim are_hotels_in_order(@shards, @retired)
   claim every shard in @shards { shard.is_grouped_by(@catalog.groups) }
+
+// These two return the lanes of a shard that a search has to scan.
+internal inline fn Index.whole_in(self, shard: Size) -> Lanes {
+  @shards[shard].whole.without(@retired[shard])
+}
+
+internal inline fn Index.split_in(self, shard: Size) -> Lanes {
+  @shards[shard].split.without(@retired[shard])
+}
+
+// Says that a lane's offers are among the index's.
+internal spec fn Index.is_current(self, shard: Int, lane: Lane) -> Bool {
+  not is_retired(@retired, shard, lane)
+}
 
 pub fn Builder.new(groups: [Group]) -> Builder fails Problem {
   catalog = Catalog.new(groups)
@@ -96,17 +114,27 @@ fn Builder.add_longhand(edit self, plot: Plot, offer: Offer, filters: [Text]) fa
 pub fn Builder.finish(take self, layout: Layout = Layout {}) -> Index {
   @plots = Map()
   Packed { shards, shares } = take pack(@districts.take(), @catalog, @shorthand, layout)
-  if not check_hotels(shards) { panic("a hotel's lanes are out of order") }
+  Index.new(Frozen.of(take @catalog), Stock.of(shards), shares)
+}
+
+fn Index.new(take catalog: Frozen<Catalog>, stock: Stock, shares: Shares) -> Index {
+  (shards, retired) = (stock.shards, stock.retired)
+  if not check_hotels(shards, retired) { panic("a hotel's lanes are out of order") }
   for shard in shards {
-    if not shard.check_groups(@catalog.groups) { panic("a shard has a filter in the wrong group") }
+    if not shard.check_groups(catalog.groups) { panic("a shard has a filter in the wrong group") }
   }
 
   var arrangement = Fingerprint.new()
-  @catalog.add_to(edit arrangement)
-  for shard in shards { shard.add_to(edit arrangement) }
+  catalog.add_to(edit arrangement)
+  for number, shard in shards {
+    shard.add_to(edit arrangement)
+    for word in retired[number].words { arrangement.add(Int.wrap(word)) }
+  }
+
   Index {
-    catalog: Frozen.of(take @catalog),
+    catalog,
     shards,
+    retired,
     fingerprint: fingerprint_of(shares.current),
     former_fingerprint: fingerprint_of(shares.former),
     arrangement,

@@ -1,3 +1,5 @@
+import ./search { Query, search }
+
 fn one_hotel() -> Builder {
   var builder = Builder.new([Group { kind: :all_of, filters: ["pool"] }])
   builder.add_hotel(Hotel { id: 1 })
@@ -34,4 +36,19 @@ test "the hotels of a city share a shard, and one with no offers is left out" {
 
   index = builder.finish(Layout { hotels_per_shard: 2 })
   expect index.shards.map(shard => shard.hotels.map(hotel => hotel.id)) == [[0, 4], [1, 3]]
+}
+
+test "a hotel whose lanes are retired is neither shown nor counted, whether or not it's split" {
+  var builder = one_hotel()
+  builder.add_hotel(Hotel { id: 2 })
+  for id in 0..4 {
+    builder.add_offer(Offer { id, hotel: 1 + id % 2, price: 50 }, ["pool"])
+  }
+
+  index = builder.finish(Layout { offers_per_hotel: each(1, 2) })
+
+  var stock = Stock.of(index.shards.map(shard => shard.value))
+  expect stock.retire(Set.of([1, 3])).keys() == [1]
+  page = search(Index.new(index.catalog, stock, Shares {}), Query {})
+  expect page.hits.map(hit => hit.hotel.id) == [2] and page.total == 1 and page.count("pool") == 1
 }

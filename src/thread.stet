@@ -67,7 +67,7 @@ fn Search.scan_whole(
   }
 
   shard = @index.shards[number]
-  if not work.outlook.survey(shard, @demands, shard.whole) { return }
+  if not work.outlook.survey(shard, @demands, @index.whole_in(number)) { return }
   work.pass.run(Tester.new(shard, @demands, work.outlook), edit tally)
   @nominate(number, work.pass, edit work.lanes, edit shortlist)
 }
@@ -84,12 +84,12 @@ fn Search.scan_split(self, number: Size, edit work: Workspace, edit parts: List<
   claim every part in parts[old parts.size..] { @lists_no_others(part) }
   claim every lane: Lane { @are_listed(number, lane, parts) }
 
-  shard = @index.shards[number]
+  split = @index.split_in(number)
   proof cheapest_is_first(self)
-  if shard.split.is_empty() { return }
+  if split.is_empty() { return }
 
   var lanes = LaneList.new()
-  lanes.set(shard.split)
+  lanes.set(split)
   for done, lane in lanes.all() {
     invariant every address: Address {
       if address.shard == number and lanes.all()[..done].has(address.lane) and @is_first(address) {
@@ -135,7 +135,7 @@ simd fn Search.nominate(
   edit shortlist: Shortlist,
 ) {
   proved require number < @index.shards.size, @has_only_due(shortlist)
-  proved require pass.has_scanned(@index.shards[number], @demands, @index.shards[number].whole)
+  proved require pass.has_scanned(@index.shards[number], @demands, @index.whole_in(number))
   claim @has_taken_in(number, old shortlist, shortlist)
 
   proof finds_the_due(self, number, pass)
@@ -218,6 +218,7 @@ inline fn Search.consider(self, address: Address, edit shortlist: Shortlist) {
 // Reports on a lane of a split hotel. It returns none if the lane can't count for anything.
 fn Search.part_in(self, number: Size, lane: Lane, edit work: Workspace) -> Part? {
   proved require @index.shards.get(number) is some(shard) and shard.split.has(lane)
+  proved require @index.is_current(number, lane)
   claim if result is some(part) { @is_true(part) }
   claim every address: Address {
     if address.shard == number and address.lane == lane and @is_first(address) {

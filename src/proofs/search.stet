@@ -105,7 +105,7 @@ proof fn comes_in_order(prepared: Search, a: Address, b: Address) {
     or not (prepared.is_whole(a) or prepared.is_whole(b))
 
   shards = prepared.index.shards
-  unfold are_hotels_in_order(shards)
+  unfold are_hotels_in_order(shards, prepared.index.retired)
   prove shards[a.shard].has_sound_lanes() and shards[b.shard].has_sound_lanes()
   prove (a.shard == b.shard and a.lane == b.lane)
     or may_follow(shards[a.shard], a.lane, shards[b.shard], b.lane)
