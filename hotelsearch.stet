@@ -4,6 +4,7 @@
 pub module
 
 import ./src/catalog
+import ./src/changes
 import ./src/index
 import ./src/limits
 import ./src/packing
@@ -23,6 +24,7 @@ pub type Offer = index.Offer
 pub type Builder = index.Builder
 pub type Layout = packing.Layout
 pub type Index = index.Index
+pub type Change = changes.Change
 pub type Query = searching.Query
 pub type Count = limits.Count
 pub type PriceRange = prices.PriceRange
@@ -32,6 +34,7 @@ pub type Hit = ranking.Hit
 pub type Search = searching.Search
 pub type Findings = searching.Findings
 pub type Problem = problem.Problem
+pub type Refusal = problem.Refusal
 
 // Returns the best hotels for a query. It fails if the query names a filter that the index lacks,
 // or has a cursor from another search.

@@ -1,7 +1,7 @@
 // Holds the hotels and offers of some cities until they're packed. Each city is in one district, so
 // a district can be freed as soon as a few shards have been made.
 
-import ./catalog { Filter }
+import ./catalog { Catalog, Filter }
 import ./journal { Journal, Trail }
 import ./shard { Hotel }
 
@@ -23,8 +23,20 @@ pub const district_count = 32
 // Says which district a hotel is in, and its position there.
 pub data Plot { district: Size where it < district_count, hotel: Size }
 
+// Adds a hotel to the district that has its home.
+pub fn settle(
+  hotel: Hotel,
+  filters: [Filter],
+  catalog: Catalog,
+  edit districts: [District],
+) -> Plot {
+  home = catalog.home_among(filters) else 0
+  district = home % district_count
+  Plot { district, hotel: districts[district].add_hotel(hotel, home, filters) }
+}
+
 // Returns the hotel's position.
-pub fn District.add_hotel(edit self, hotel: Hotel, home: Filter, filters: [Filter]) -> Size {
+fn District.add_hotel(edit self, hotel: Hotel, home: Filter, filters: [Filter]) -> Size {
   @hotel_filters.extend(filters)
   @hotels.push(DraftHotel { hotel, home, filters_end: @hotel_filters.size })
   @hotels.size - 1

@@ -18,6 +18,10 @@ pub fn Shares.add(edit self, other: Shares) {
   (@current, @former) = (@current +% other.current, @former +% other.former)
 }
 
+pub fn Shares.remove(edit self, other: Shares) {
+  (@current, @former) = (@current -% other.current, @former -% other.former)
+}
+
 pub fn fingerprint_of(shares: u64) -> Fingerprint {
   var print = Fingerprint.new()
   print.add(Int.wrap(shares))

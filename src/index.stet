@@ -1,17 +1,21 @@
 // Collects hotels and their offers, and makes an index that searches can share.
 
+part batches
+
 import ./catalog { Catalog, Group }
-import ./district { District, Plot, district_count }
+import ./changes { Change, Listing, revise }
+import ./district { District, Plot, district_count, settle }
 import ./fingerprint { Fingerprint }
 import ./hotel_order { are_hotels_in_order, check_hotels }
-import ./hotel_prints { Shares, fingerprint_of }
+import ./hotel_prints { HotelPrints, Shares }
 import ./lanes { Lane, Lanes }
-import ./packing { Layout, Packed, pack }
+import ./loose { LooseOffers }
+import ./packing { Layout, Packed, Profile, pack }
 import ./prices { Price }
-import ./problem { Problem }
+import ./problem { Problem, Refusal }
 import ./shard { Hotel, Shard }
 import ./shorthand { Shorthand }
-import ./stock { Stock, is_retired }
+import ./stock { Berth, Stock, is_retired }
 
 // A room at a price. `hotel` is its hotel's id.
 pub data Offer { id: Int, hotel: Int, price: Price }
@@ -25,13 +29,14 @@ pub type Builder {
 }
   claim if @latest is some((id, plot)) { @plots.get(id) == plot }
 
-// An index never changes, so any number of searches can read it at once.
+// An index never changes, so any number of searches can read it at once. `apply` makes a new one.
 pub type Index {
   internal readonly catalog: Frozen<Catalog>,
   internal readonly shards: List<Frozen<Shard>>,
   internal readonly retired: List<Lanes>,  // For each shard, the lanes that are out of date.
-  internal readonly fingerprint: Fingerprint,
-  internal readonly former_fingerprint: Fingerprint,  // The one that earlier versions gave it.
+  internal readonly shares: Shares,        // These make the fingerprint of its hotels and offers.
+  vacant: Frozen<Map<Int, Profile>>,       // The hotels with no offers.
+  layout: Layout,
 
   // Tells apart indexes that have the same offers, but group their filters or fill their shards
   // differently.
@@ -71,9 +76,7 @@ pub fn Builder.add_hotel(edit self, hotel: Hotel, filters: [Text] = []) fails Pr
 
   if @plots.has(hotel.id) { fail :duplicate_hotel(hotel.id) }
   numbers = filters.map(name => @catalog.filter(name))
-  home = @catalog.home_among(numbers) else 0
-  district = home % district_count
-  @plots[hotel.id] = Plot { district, hotel: @districts[district].add_hotel(hotel, home, numbers) }
+  @plots[hotel.id] = settle(hotel, numbers, @catalog, edit @districts)
 }
 
 // Adds an offer, with the filters that it passes besides its hotel's. Offers can come in any order,
@@ -113,11 +116,17 @@ fn Builder.add_longhand(edit self, plot: Plot, offer: Offer, filters: [Text]) fa
 
 pub fn Builder.finish(take self, layout: Layout = Layout {}) -> Index {
   @plots = Map()
-  Packed { shards, shares } = take pack(@districts.take(), @catalog, @shorthand, layout)
-  Index.new(Frozen.of(take @catalog), Stock.of(shards), shares)
+  Packed { shards, vacant, shares } = take pack(@districts.take(), @catalog, @shorthand, layout)
+  Index.new(Frozen.of(take @catalog), layout, Stock.of(shards), Frozen.of(vacant), shares)
 }
 
-fn Index.new(take catalog: Frozen<Catalog>, stock: Stock, shares: Shares) -> Index {
+fn Index.new(
+  take catalog: Frozen<Catalog>,
+  layout: Layout,
+  stock: Stock,
+  take vacant: Frozen<Map<Int, Profile>>,
+  shares: Shares,
+) -> Index {
   (shards, retired) = (stock.shards, stock.retired)
   if not check_hotels(shards, retired) { panic("a hotel's lanes are out of order") }
   for shard in shards {
@@ -131,12 +140,5 @@ fn Index.new(take catalog: Frozen<Catalog>, stock: Stock, shares: Shares) -> Ind
     for word in retired[number].words { arrangement.add(Int.wrap(word)) }
   }
 
-  Index {
-    catalog,
-    shards,
-    retired,
-    fingerprint: fingerprint_of(shares.current),
-    former_fingerprint: fingerprint_of(shares.former),
-    arrangement,
-  }
+  Index { catalog, shards, retired, shares, vacant, layout, arrangement }
 }

@@ -1,7 +1,7 @@
 // Turns the hotels and offers that a builder has collected into shards.
 
 import parallel
-import ./catalog { Catalog }
+import ./catalog { Catalog, Filter }
 import ./district { District, Plot }
 import ./hotel_prints { HotelPrints, Shares }
 import ./lanes { lane_count }
@@ -23,7 +23,11 @@ const offers_per_shard = 1 << 17
 
 // `shares` covers all the hotels and their offers. Neither the layout nor the order of the
 // input affects it, so servers that were given the same offers accept each other's cursors.
-pub data Packed { shards: List<Shard>, shares: Shares }
+// `vacant` has the hotels with no offers, by id, since those are in no shard.
+pub data Packed { shards: List<Shard>, vacant: Map<Int, Profile>, shares: Shares }
+
+// A hotel, apart from its offers.
+pub data Profile { hotel: Hotel, filters: List<Filter> }
 
 // What's to go in one lane: `count` offers of a hotel, after its `skipped` cheapest.
 data Portion { hotel: Size, skipped: Size, count: Size }
@@ -59,7 +63,8 @@ pub fn pack(
   claim every shard in result.shards { shard.is_sound() }
 
   packer = Packer { catalog, shorthand, split: sort_split_hotels(districts, layout) }
-  var shares = packer.shares_without_offers(districts), jobs = plan_jobs(districts, layout)
+  vacant = vacant_hotels(districts)
+  var shares = packer.shares_without_offers(vacant), jobs = plan_jobs(districts, layout)
   jobs.parallel_each((_, edit job) => packer.run(edit job))
 
   var shards = List<Shard>()
@@ -68,7 +73,7 @@ pub fn pack(
     shares.add(job.shares)
   }
 
-  Packed { shards, shares }
+  Packed { shards, vacant, shares }
 }
 
 fn Layout.offers_per_lane(self) -> Int { min(@offers_per_hotel, offers_per_shard) }
@@ -171,15 +176,21 @@ inline fn Lot.prefetch_after(self, at: Size) {
   @district.journal.prefetch(@district.hotels[next].trail)
 }
 
-// A hotel with no offers is in no shard, but it's still part of the fingerprint.
-fn Packer.shares_without_offers(self, districts: [District]) -> Shares {
-  var prints = HotelPrints.new(@shorthand)
+fn vacant_hotels(districts: [District]) -> Map<Int, Profile> {
+  var vacant = Map<Int, Profile>()
   for district in districts {
     for at, draft in district.hotels {
       if draft.trail.offer_count > 0 { continue }
-      prints.add(draft.hotel, district.filters_of(at), LooseOffers {})
+      vacant[draft.hotel.id] = Profile { hotel: draft.hotel, filters: district.filters_of(at) }
     }
   }
 
+  vacant
+}
+
+// A hotel with no offers is in no shard, but it's still part of the fingerprint.
+fn Packer.shares_without_offers(self, vacant: Map<Int, Profile>) -> Shares {
+  var prints = HotelPrints.new(@shorthand)
+  for _, profile in vacant { prints.add(profile.hotel, profile.filters, LooseOffers {}) }
   prints.shares()
 }

@@ -11,6 +11,7 @@ import ./cursor { Cursor, cursor_after }
 import ./demands { Demands }
 import ./fingerprint { Fingerprint }
 import ./hotel_order { are_hotels_in_order, may_follow }
+import ./hotel_prints { fingerprint_of }
 import ./index { Index }
 import ./lanes { Lane, LaneList, Lanes, count_lanes, counts_one_lane, lane_count }
 import ./limits { Count, Limits, page_is_unique, stays_fair }
@@ -108,18 +109,21 @@ pub fn Search.new(index: Index, query: Query) -> Search fails Problem {
   // A cursor that was written for this search is accepted, and reads back.
   claim if query.after is some(text) and index.catalog.choices(query.chosen) returns made {
     every written: Cursor {
-      if written.is_written_as(text, with_query(index.fingerprint, query, made)) {
+      if written.is_written_as(
+        text,
+        with_query(fingerprint_of(index.shares.current), query, made),
+      ) {
         succeeds and result.cursor == written
       }
     }
   }
 
   choices = index.catalog.choices(query.chosen)
-  print = with_query(index.fingerprint, query, choices)
+  print = with_query(fingerprint_of(index.shares.current), query, choices)
 
   var start: Cursor? = none
   if query.after is some(text) {
-    former = with_query(index.former_fingerprint, query, choices)
+    former = with_query(fingerprint_of(index.shares.former), query, choices)
     start = Cursor.decode(text, print) else Cursor.decode(text, former) else fail :wrong_cursor
   }
 

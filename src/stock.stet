@@ -19,6 +19,12 @@ pub spec fn is_retired(retired: [Lanes], shard: Int, lane: Lane) -> Bool {
   retired.get(shard) is some(lanes) and lanes.has(lane)
 }
 
+pub fn Stock.new(take shards: List<Frozen<Shard>>, take retired: List<Lanes>) -> Stock {
+  proved require retired.size == shards.size, every shard in shards { shard.is_sound() }
+
+  Stock { shards, retired }
+}
+
 // Takes the shards of an index that's being built afresh.
 pub fn Stock.of(take shards: List<Shard>) -> Stock {
   proved require every shard in shards { shard.is_sound() }

@@ -76,7 +76,7 @@ proof fn reads_its_cursor(index: Index, query: Query, next: Query, after: Cursor
       and next.after is some(text)
       and after.is_written_as(text, prepared.fingerprint) {
     if index.catalog.choices(query.chosen) returns choices {
-      prove with_query(index.fingerprint, next, choices) == prepared.fingerprint
+      prove with_query(fingerprint_of(index.shares.current), next, choices) == prepared.fingerprint
     }
   }
 }

@@ -1,0 +1,99 @@
+// Applies a batch of changes to an index. The hotels that it names are read back, changed and
+// packed into new shards, and the new index shares all the other shards with the old one.
+
+part of index
+
+// Returns the index that some changes lead to, if they're made in order. This index stays as it is.
+// If any change can't be made, the whole batch is refused for the first such.
+pub fn Index.apply(self, changes: [Change]) -> Index fails Refusal {
+  var stock = Stock.new(@shards, @retired), batch = Batch { index: self, changes }
+  shorthand = Shorthand.new(@catalog)
+  var outdated = HotelPrints.new(shorthand)
+
+  // No change affects two hotels, so only one has to be unpacked at a time.
+  positions = List<Size>.filled_by(changes.size, at => at).group_by(at => changes[at].hotel_id())
+  ids = positions.keys()
+  berths = stock.retire(Set.of(ids))
+  for id, own in positions {
+    batch.revise_hotel(@read_back(id, berths, edit outdated), own)
+  }
+
+  if batch.refusal is some(refusal) { fail refusal }
+  Packed { shards, vacant, shares: added } =
+    take pack(batch.districts.take(), @catalog, shorthand, @layout)
+  stock.append(shards)
+
+  var shares = @shares
+  shares.remove(outdated.shares())
+  shares.add(added)
+  Index.new(@catalog, @layout, stock, @vacant_after(ids, vacant), shares)
+}
+
+// The hotels that a batch has changed so far, and the earliest of their changes that failed.
+type Batch {
+  index: read Index,
+  changes: [Change],
+  districts: List<District> = List.filled(district_count, District {}),
+  refusal: Refusal? = none,
+}
+
+// Makes the changes at some positions, which are all those that are about one hotel.
+fn Batch.revise_hotel(edit self, take slot: Listing?, positions: [Size]) {
+  for position in positions {
+    if @refusal is some(earlier) and earlier.position < position { return }
+    revise(edit slot, @changes[position], @index.catalog) catch problem {
+      @refusal = Refusal { position, problem }
+      return
+    }
+  }
+
+  listing = slot else return
+  plot = settle(listing.hotel, listing.filters, @index.catalog, edit @districts)
+  edit district = @districts[plot.district]
+  for _, offers in listing.offers {
+    for offer in offers {
+      district.journal.add_longhand(
+        edit district.hotels[plot.hotel].trail,
+        offer.id,
+        offer.price,
+        offer.filters_in(listing.longhand),
+      )
+    }
+  }
+}
+
+// Returns a hotel as this index has it, if it does, and adds that to `prints`.
+fn Index.read_back(
+  self,
+  id: Int,
+  berths: Map<Int, List<Berth>>,
+  edit prints: HotelPrints,
+) -> Listing? {
+  var loose = LooseOffers {}
+  Profile { hotel, filters } = if berths.get(id) is some(own) {
+    for berth in own { @shards[berth.shard].unpack(berth.lane, edit loose) }
+    (shard, lane) = (@shards[own[0].shard], own[0].lane)
+    Profile { hotel: shard.hotels[lane], filters: shard.hotel_filters(lane) }
+  } else {
+    try @vacant.get(id)
+  }
+
+  prints.add(hotel, filters, loose)
+  offers = loose.offers.group_by(offer => offer.id)
+  Listing { hotel, filters, offers, longhand: take loose.longhand }
+}
+
+// Returns all the hotels with no offers, given the ids of those that changed, and the ones among
+// them that have none now. Most batches don't affect them, and then they're shared.
+fn Index.vacant_after(
+  self,
+  ids: [Int],
+  take changed: Map<Int, Profile>,
+) -> Frozen<Map<Int, Profile>> {
+  if changed.is_empty() and not ids.any(id => @vacant.has(id)) { return @vacant }
+
+  var vacant = copy @vacant.value
+  for id in ids { vacant.swap_remove(id) }
+  for id, profile in changed { vacant[id] = profile }
+  Frozen.of(vacant)
+}
