@@ -1,9 +1,12 @@
 // Compares the package with the plain search, on random sites.
 
-import hotelsearch { Group, Hotel, Index, Offer, Query, search }
+import hotelsearch { Change, Group, Hotel, Index, Offer, Query, Refusal, search }
 import random
 import ./plain { Listing, Room, Site, take_page }
-import ./sites { all_pages, filter_names, index_of, random_layout, random_query, random_site }
+import ./sites {
+  all_pages, filter_names, index_of, random_batch, random_change, random_layout, random_query,
+  random_site,
+}
 
 // Checks every page of a search.
 fn expect_plain_answers(site: Site, index: Index, query: Query) {
@@ -53,4 +56,66 @@ test "so do many choices and large pages, whose cursors grow only with the full 
   }
 
   expect results.is_empty()
+}
+
+test "after any batches, an index gives the pages and cursors of a fresh one" (seed: u64) {
+  var rng = random.new(seed), site = random_site(edit rng, rng.below(30))
+  var index = index_of(site, random_layout(edit rng))
+  for _ in 0..6 {
+    index = index.apply(random_batch(edit rng, edit site, rng.below(1 << rng.below(6))))
+    fresh = index_of(site)
+    for query in [Query { chain_limit: 9 }, random_query(edit rng)] {
+      expect all_pages(index, query) == all_pages(fresh, query)
+    }
+  }
+
+  expect_plain_answers(site, index, random_query(edit rng))
+}
+
+test "so it does if filters are repeated, though its cursors may differ" (seed: u64) {
+  var rng = random.new(seed), site = random_site(edit rng, 8)
+  for edit listing in site.listings {
+    listing.filters = listing.filters.repeat(2)
+    for edit room in listing.rooms { room.filters = room.filters.repeat(2) }
+  }
+
+  var index = index_of(site, random_layout(edit rng))
+  for _ in 0..3 {
+    index = index.apply(random_batch(edit rng, edit site, 8).map(with_repeats))
+    expect_plain_answers(site, index, random_query(edit rng))
+  }
+}
+
+fn with_repeats(change: Change) -> Change {
+  match change {
+    :add_hotel(hotel, filters) => :add_hotel(hotel, filters.repeat(2))
+    :replace_hotel(hotel, filters) => :replace_hotel(hotel, filters.repeat(2))
+    :add_offer(offer, filters) => :add_offer(offer, filters.repeat(2))
+    else => change
+  }
+}
+
+fn plain_refusal(take site: Site, changes: [Change]) -> Refusal? {
+  for position, change in changes {
+    site.make(change) catch problem { return Refusal { position, problem } }
+  }
+
+  none
+}
+
+fn refusal_of(index: Index, changes: [Change]) -> Refusal? {
+  _ = index.apply(changes) catch refusal { return refusal }
+  none
+}
+
+test "a batch is refused just where the plain site's is, and never affects its index" (seed: u64) {
+  var rng = random.new(seed)
+  site = random_site(edit rng, 5)
+  (index, query) = (index_of(site, random_layout(edit rng)), random_query(edit rng))
+  before = all_pages(index, query)
+  for size in 0..12 {
+    changes = List.filled_by(size, _ => random_change(edit rng, site))
+    expect refusal_of(index, changes) == plain_refusal(site, changes)
+    expect all_pages(index, query) == before
+  }
 }

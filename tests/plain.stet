@@ -1,6 +1,6 @@
 // A slow, obvious search, written from the spec. It shares only its records with the package.
 
-import hotelsearch { Group, Hit, Hotel, Offer, Query }
+import hotelsearch { Change, Group, Hit, Hotel, Offer, Problem, Query }
 
 pub data Listing { hotel: Hotel, filters: List<Text>, rooms: List<Room> }
 pub data Room { offer: Offer, filters: List<Text> }
@@ -66,4 +66,55 @@ fn qualifies(listing: Listing, room: Room, wanted: [Group]) -> Bool {
 
 fn has(listing: Listing, room: Room, name: Text) -> Bool {
   listing.filters.has(name) or room.filters.has(name)
+}
+
+// Makes one change, or fails and leaves the site as it was.
+pub fn Site.make(edit self, change: Change) fails Problem {
+  match change {
+    :add_hotel(hotel, filters) => {
+      if @listings.any(each => each.hotel.id == hotel.id) { fail :duplicate_hotel(hotel.id) }
+      @check_filters(filters)
+      @listings.push(Listing { hotel, filters, rooms: [] })
+    }
+    :replace_hotel(hotel, filters) => {
+      at = @find_hotel(hotel.id)
+      @check_filters(filters)
+      @listings[at] = Listing { ..@listings[at], hotel, filters }
+    }
+    :remove_hotel(id) => _ = @listings.remove(@find_hotel(id))
+    :add_offer(offer, filters) => {
+      at = @find_hotel(offer.hotel)
+      @check_filters(filters)
+      @listings[at].rooms.push(Room { offer, filters })
+    }
+    :reprice_offer(hotel, id, price) => {
+      at = @find_hotel_with(hotel, id)
+      for edit room in @listings[at].rooms {
+        if room.offer.id == id { room.offer.price = price }
+      }
+    }
+    :remove_offer(hotel, id) => {
+      at = @find_hotel_with(hotel, id)
+      @listings[at].rooms.retain(room => room.offer.id != id)
+    }
+  }
+}
+
+fn Site.find_hotel(self, id: Int) -> Size fails Problem {
+  @listings.find_where(listing => listing.hotel.id == id) else fail :unknown_hotel(id)
+}
+
+fn Site.find_hotel_with(self, hotel: Int, offer: Int) -> Size fails Problem {
+  at = @find_hotel(hotel)
+  if not @listings[at].rooms.any(room => room.offer.id == offer) {
+    fail :unknown_offer(hotel, offer)
+  }
+
+  at
+}
+
+fn Site.check_filters(self, names: [Text]) fails Problem {
+  for name in names {
+    if not @groups.any(group => group.filters.has(name)) { fail :unknown_filter(name) }
+  }
 }

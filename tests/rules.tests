@@ -5,7 +5,9 @@ import hotelsearch { Builder, Index, Layout, PriceRange, Query, Search, search }
 import random
 import tasks
 import ./plain { Site }
-import ./sites { all_pages, filter_names, index_of, random_layout, random_query, random_site }
+import ./sites {
+  all_pages, filter_names, index_of, random_batch, random_layout, random_query, random_site,
+}
 
 test "choosing a filter shows as many hotels as its count promised" (seed: u64) {
   var rng = random.new(seed)
@@ -99,5 +101,29 @@ test "visitors who share an index, and run its threads themselves, each get thei
     })
 
     expect pages == expected
+  })
+}
+
+test "batches that are applied to an index during its searches affect neither those nor each other" {
+  var rng = random.new(1)
+  site = random_site(edit rng, 12)
+  index = index_of(site, Layout { hotels_per_shard: 8, offers_per_hotel: 3 })
+  before = search(index, Query {})
+  jobs = List.filled_by(3, _ => {
+    var changed = copy site
+    changes = random_batch(edit rng, edit changed, 4)
+    (changes, search(index_of(changed), Query {}))
+  })
+
+  simulate(only: [], () => {
+    pages = tasks.map(jobs, ((changes, _)) => {
+      query = Query {}
+      prepared = Search.new(index, query)
+      findings = cores.map(prepared.threads(), thread => prepared.scan(thread))
+      next = index.apply(changes)
+      (prepared.merge(findings), search(next, query))
+    })
+
+    expect pages == jobs.map(((_, after)) => (before, after))
   })
 }

@@ -1,7 +1,7 @@
 // Makes small random sites and queries, in which ties and near misses are common.
 
 import hotelsearch {
-  Builder, Group, Hotel, Index, Layout, Offer, Order, Page, PriceRange, Query, search,
+  Builder, Change, Group, Hotel, Index, Layout, Offer, Order, Page, PriceRange, Query, search,
 }
 import random
 import ./plain { Listing, Room, Site }
@@ -53,6 +53,49 @@ pub fn random_query(edit rng: random.Rng) -> Query {
     chain_limit: rng.between(1, 3),
     threads: rng.between(1, 5),
   }
+}
+
+// Returns a change that a site will probably accept. Hotels' ids come back after they're removed,
+// and offers often share an id.
+pub fn random_change(edit rng: random.Rng, site: Site) -> Change {
+  var id = rng.between(-3, 30), offer = rng.below(3)
+  if rng.chance(0.85) and not site.listings.is_empty() {
+    listing = site.listings[rng.below(site.listings.size)]
+    id = listing.hotel.id
+    if rng.chance(0.8) and rng.choice(listing.rooms) is some(room) { offer = room.offer.id }
+  }
+
+  hotel = Hotel {
+    id,
+    chain: if rng.chance(0.8) { rng.below(3) } else { none },
+    score: rng.below(4),
+  }
+
+  var filters = some_filters(edit rng, 0.3)
+  rng.shuffle(edit filters)
+  if rng.chance(0.05) { filters.push("moat") }
+
+  is_new = not site.listings.any(listing => listing.hotel.id == id)
+  match if is_new and rng.chance(0.8) { 0 } else { rng.below(15) } {
+    0 => :add_hotel(hotel, filters)
+    1 | 2 => :replace_hotel(hotel, filters)
+    3 => :remove_hotel(id)
+    4 | 5 => :remove_offer(id, offer)
+    6..=9 => :reprice_offer(id, offer, rng.below(8))
+    else => :add_offer(Offer { id: offer, hotel: id, price: rng.below(8) }, filters)
+  }
+}
+
+// Makes up to `size` changes to a site, and returns them.
+pub fn random_batch(edit rng: random.Rng, edit site: Site, size: Size) -> List<Change> {
+  var changes = List<Change>()
+  for _ in 0..size {
+    change = random_change(edit rng, site)
+    site.make(change) catch _ { continue }
+    changes.push(change)
+  }
+
+  changes
 }
 
 // Small shards let a small site fill many of them, and split its hotels among them.
