@@ -36,6 +36,7 @@ pub type Index {
   internal readonly retired: List<Lanes>,  // For each shard, the lanes that are out of date.
   internal readonly shares: Shares,        // These make the fingerprint of its hotels and offers.
   vacant: Frozen<Map<Int, Profile>>,       // The hotels with no offers.
+  settled: Size,                           // As in a Stock.
   layout: Layout,
 
   // Tells apart indexes that have the same offers, but group their filters or fill their shards
@@ -140,5 +141,5 @@ fn Index.new(
     for word in retired[number].words { arrangement.add(Int.wrap(word)) }
   }
 
-  Index { catalog, shards, retired, shares, vacant, layout, arrangement }
+  Index { catalog, shards, retired, shares, vacant, settled: stock.settled, layout, arrangement }
 }

@@ -78,6 +78,10 @@ pub fn pack(
 
 fn Layout.offers_per_lane(self) -> Int { min(@offers_per_hotel, offers_per_shard) }
 
+internal fn Layout.is_full(self, lanes: Size, offers: Size) -> Bool {
+  lanes >= @hotels_per_shard or offers >= offers_per_shard
+}
+
 fn sort_split_hotels(districts: [District], layout: Layout) -> Map<Plot, LooseOffers> {
   claim every _, loose in result { are_sorted(loose.offers) }
 
@@ -121,9 +125,7 @@ fn plan_jobs(take districts: List<District>, layout: Layout) -> List<Job> {
   jobs
 }
 
-fn Job.is_full(self, layout: Layout) -> Bool {
-  @lane_count == layout.hotels_per_shard or @offer_count >= offers_per_shard
-}
+fn Job.is_full(self, layout: Layout) -> Bool { layout.is_full(@lane_count, @offer_count) }
 
 fn Job.add(edit self, portion: Portion, number: Size, district: Frozen<District>) {
   if @lots.last()?.number != number { @lots.push(Lot { number, district }) }

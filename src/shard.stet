@@ -100,6 +100,8 @@ pub inline fn Shard.prefetch_price(self, lane: Lane, offer: Size) {
   if offer != @starts[lane] { @prices.prefetch(offer) }
 }
 
+pub inline fn Shard.offer_count(self, lane: Lane) -> Size { @starts[lane + 1] - @starts[lane] }
+
 pub fn Shard.offer_id(self, lane: Lane, offer: Size) -> Int {
   @offer_ids.get(lane, offer - @starts[lane])
 }

@@ -3,7 +3,8 @@
 
 part of shard
 
-// Returns the filters of a lane's hotel.
+// Returns the filters of a lane's hotel. They're sorted, so that all of a split hotel's lanes
+// agree on its home, wherever their shards keep each filter.
 pub fn Shard.hotel_filters(self, lane: Lane) -> List<Filter> {
   var filters = List<Filter>()
   for section in @sections {
@@ -14,6 +15,7 @@ pub fn Shard.hotel_filters(self, lane: Lane) -> List<Filter> {
     if each.hotels.has(lane) { filters.push(each.filter) }
   }
 
+  filters.sort()
   filters
 }
 

@@ -1,6 +1,8 @@
 // Batches of changes that are small enough to work out by hand.
 
-import hotelsearch { Change, Hotel, Index, Layout, Offer, Page, Problem, Query, Refusal, search }
+import hotelsearch {
+  Builder, Change, Group, Hotel, Index, Layout, Offer, Page, Problem, Query, Refusal, search,
+}
 import ./sites { five_hotels, index_of, shown }
 
 // Each test runs with whole hotels, and with split ones.
@@ -116,4 +118,21 @@ test "a hotel can grow until it's split, and an offer can move between its parts
 
   later = by_price(split.apply([:reprice_offer(hotel: 9, id: 9192, price: 5)]))
   expect shown(later)[0] == (9, 5) and later.total == 6
+}
+
+// The hotel's filters tie for its home, and only one of its shards keeps one of them in a column.
+test "a split hotel's parts stay in order when they're repacked" {
+  var builder = Builder.new([
+    Group { kind: :all_of, filters: ["pool"] },
+    Group { kind: :all_of, filters: ["spa"] },
+  ])
+
+  builder.add_hotel(Hotel { id: 1 }, ["pool", "spa"])
+  builder.add_offer(Offer { id: 1, hotel: 1, price: 20 })
+  price = each(10, 30)
+  builder.add_offer(Offer { id: 2, hotel: 1, price }, [each("pool", "spa")])
+  index = builder.finish(Layout { hotels_per_shard: 1, offers_per_hotel: 1 })
+    .apply([:add_hotel(Hotel { id: 2 }, []), :add_offer(Offer { id: 1, hotel: 2, price: 40 }, [])])
+
+  expect shown(by_price(index)) == [(1, min(price, 20)), (2, 40)]
 }
