@@ -79,7 +79,8 @@ pub fn Site.make(edit self, change: Change) fails Problem {
     :replace_hotel(hotel, filters) => {
       at = @find_hotel(hotel.id)
       @check_filters(filters)
-      @listings[at] = Listing { ..@listings[at], hotel, filters }
+      @listings[at].hotel = hotel
+      @listings[at].filters = filters
     }
     :remove_hotel(id) => _ = @listings.remove(@find_hotel(id))
     :add_offer(offer, filters) => {

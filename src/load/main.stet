@@ -1,9 +1,9 @@
 // Times a travel site's whole job: it indexes its offers, and then answers one search after
 // another. The times go to standard error. Standard output has a digest of every answer, to compare
-// builds by.
+// builds by. With --batches, it then reprices offers, and searches again.
 
 import cli
-import hotelsearch { Builder, Index, Offer, Page, search }
+import hotelsearch { Builder, Change, Index, Offer, Page, Price, search }
 import random { Rng }
 import splitmix
 import xxh
@@ -14,7 +14,8 @@ import ./site { Filters }
 data Load {
   hotels: Size = 50_000,
   searches: Size = 2000,
-  shuffled: Bool,  // add the offers in a random order, instead of a hotel at a time
+  shuffled: Bool,     // add the offers in a random order, instead of a hotel at a time
+  batches: Size = 0,  // then apply this many batches, each repricing 1,000 offers at 100 hotels
 }
 
 Load is cli.Cli {}
@@ -22,14 +23,67 @@ Load is cli.Cli {}
 fn main() -> u8 {
   load = cli.read<Load>("load") catch e { return cli.report(e) }
   filters = Filters {}
-  index = build(load, filters)
+  if load.batches > 0 and (load.shuffled or load.hotels == 0) {
+    Log.line("--batches needs some hotels, whose offers aren't shuffled")
+    return 2
+  }
+
+  var starts = List<Int>(), index = build(load, filters, Map(), edit starts)
   answer(load, filters, index)
+  if load.batches == 0 { return 0 }
+
+  answer(load, filters, apply_batches(load, starts, index))
+
+  // This should print the same digest again.
+  answer(load, filters, build(load, filters, final_prices(load, starts), edit starts))
   0
 }
 
-fn build(load: Load, filters: Filters) -> Index {
-  var rng = random.new(1), builder = Builder.new(filters.groups()), feed = Feed { filters }
-  var owners = List<u32>()
+// A hotel's offers have the ids from its start up to the next hotel's.
+fn next_batch(edit rng: Rng, starts: [Int]) -> List<Offer> {
+  hotels = List.filled_by(100, _ => rng.below(starts.size - 1))
+  hotels.repeat(10).map(hotel => {
+    id = rng.between(starts[hotel], starts[hotel + 1] - 1)
+    Offer { id, hotel, price: rng.between(3000, 60_000) }
+  })
+}
+
+fn apply_batches(load: Load, starts: [Int], take index: Index) -> Index {
+  var rng = random.new(3), times = List<Int>()
+  for _ in 0..load.batches {
+    changes = next_batch(edit rng, starts)
+      .map(offer => Change.reprice_offer(offer.hotel, offer.id, offer.price))
+    start = Clock.monotonic()
+    index = index.apply(changes)
+    times.push((Clock.monotonic() - start).micros())
+  }
+
+  times.sort()
+  (mean, median, most) = (times.sum() / times.size, times[times.size / 2], times[times.size - 1])
+  Log.line("a batch took {mean} us on average, {median} us at the median and {most} us at most")
+  index
+}
+
+// Returns the prices that the batches end with, by the offer's id.
+fn final_prices(load: Load, starts: [Int]) -> Map<Int, Price> {
+  var rng = random.new(3), prices = Map<Int, Price>()
+  for _ in 0..load.batches {
+    for offer in next_batch(edit rng, starts) { prices[offer.id] = offer.price }
+  }
+
+  prices
+}
+
+// Sets `starts` to the number of offers that came before each hotel, and then the number in all.
+fn build(
+  load: Load,
+  filters: Filters,
+  new_prices: Map<Int, Price>,
+  edit starts: List<Int>,
+) -> Index {
+  var rng = random.new(1), builder = Builder.new(filters.groups()), owners = List<u32>()
+  var feed = Feed { filters, new_prices }
+  starts = [0]
   for id in 0..load.hotels {
     hotel = site.hotel(edit rng, id)
     names = filters.of_hotel(edit rng)
@@ -39,6 +93,7 @@ fn build(load: Load, filters: Filters) -> Index {
 
     owners.grow_by(site.offer_count(edit rng), u32(id))
     if not load.shuffled { feed.add_offers(owners.take(), edit builder, edit rng) }
+    starts.push(feed.offers)
   }
 
   rng.shuffle(edit owners)
@@ -54,6 +109,7 @@ fn build(load: Load, filters: Filters) -> Index {
 // Makes up offers a batch at a time, so that only adding them is timed.
 type Feed {
   filters: read Filters,
+  new_prices: read Map<Int, Price>,  // These replace the prices that are made up.
   batch: List<Room> =
     List.filled(64, Room { offer: Offer { id: 0, hotel: 0, price: 0 }, filters: [] }),
   offers: Int = 0,
@@ -65,7 +121,8 @@ fn Feed.add_offers(edit self, owners: [u32], edit builder: Builder, edit rng: Rn
   for hotels in owners.chunks(@batch.size) {
     for at, hotel in hotels {
       @filters.of_offer(edit rng, edit @batch[at].filters)
-      @batch[at].offer = Offer { id: @offers, hotel, price: rng.between(3000, 60_000) }
+      price = rng.between(3000, 60_000)
+      @batch[at].offer = Offer { id: @offers, hotel, price: @new_prices.get(@offers) else price }
       @offers += 1
     }
 
