@@ -15,7 +15,7 @@ import ./prices { Price }
 import ./problem { Problem, Refusal }
 import ./shard { Hotel, Shard }
 import ./shorthand { Shorthand }
-import ./stock { Berth, Stock, is_retired }
+import ./stock { Berth, Stock, Zones, is_retired }
 
 // A room at a price. `hotel` is its hotel's id.
 pub data Offer { id: Int, hotel: Int, price: Price }
@@ -36,7 +36,7 @@ pub type Index {
   internal readonly retired: List<Lanes>,  // For each shard, the lanes that are out of date.
   internal readonly shares: Shares,        // These make the fingerprint of its hotels and offers.
   vacant: Frozen<Map<Int, Profile>>,       // The hotels with no offers.
-  settled: Size,                           // As in a Stock.
+  zones: Zones,
   layout: Layout,
 
   // Tells apart indexes that have the same offers, but group their filters or fill their shards
@@ -141,5 +141,5 @@ fn Index.new(
     for word in retired[number].words { arrangement.add(Int.wrap(word)) }
   }
 
-  Index { catalog, shards, retired, shares, vacant, settled: stock.settled, layout, arrangement }
+  Index { catalog, shards, retired, shares, vacant, zones: stock.zones, layout, arrangement }
 }

@@ -154,6 +154,7 @@ fn Packer.run(self, edit job: Job) {
       loose = if is_split { @split.get(plot) else panic("split hotels are sorted") } else { whole }
       strip = Strip {
         hotel: draft.hotel,
+        home: draft.home,
         hotel_filters: district.filters_of(portion.hotel),
         offers: loose.offers[portion.skipped..portion.skipped + portion.count],
         longhand: loose.longhand,

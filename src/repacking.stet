@@ -2,6 +2,7 @@
 
 import parallel
 import ./catalog { Catalog }
+import ./district { district_count }
 import ./loose { LooseOffers, Sorter }
 import ./packing { Layout }
 import ./shard { Shard, ShardWriter, Strip }
@@ -9,29 +10,39 @@ import ./shorthand { Shorthand }
 import ./stock { Berth }
 
 // What's to go in one new shard.
-data Load { berths: List<Berth> = [], offer_count: Size = 0 }
+pub data Load { berths: List<Berth> = [], offer_count: Size = 0 }
 
-// Puts a city's hotels together again. The sort is stable, so a split hotel's lanes stay in order.
-pub fn repack(
+// Puts some lanes in the order that a fresh index would have them, and shares the first of them
+// among `most` loads. It takes all of a hotel's lanes or none, even if that needs more loads.
+pub fn plan_loads(
   shards: [Frozen<Shard>],
-  berths: [Berth],
-  catalog: Catalog,
+  take berths: List<Berth>,
+  most: Int,
   layout: Layout,
-) -> List<Shard> {
-  claim every shard in result { shard.is_sound() }
+) -> List<Load> {
+  // The sorts are stable, so a split hotel's lanes stay together and in order.
+  berths.sort_by_int(berth => shards[berth.shard].homes[berth.lane])
+  berths.sort_by_int(berth => shards[berth.shard].homes[berth.lane] % district_count)
 
-  var homes = parallel.map(berths, berth => {
-    (catalog.home_among(shards[berth.shard].hotel_filters(berth.lane)) else 0, berth)
-  })
+  var loads = List<Load>(), latest: Int? = none
+  for berth in berths {
+    (shard, lane) = (shards[berth.shard], berth.lane)
+    if loads.last()?.is_full(layout) else true {
+      if loads.size >= most and latest != shard.hotels[lane].id { break }
+      loads.push(Load {})
+    }
 
-  homes.sort_by_int(((home, _)) => home)
-  var loads = List<Load>()
-  for (_, berth) in homes {
-    if loads.last()?.is_full(layout) else true { loads.push(Load {}) }
     edit load = loads[loads.size - 1]
     load.berths.push(berth)
-    load.offer_count += shards[berth.shard].offer_count(berth.lane)
+    load.offer_count += shard.offer_count(lane)
+    latest = shard.hotels[lane].id
   }
+
+  loads
+}
+
+pub fn repack(shards: [Frozen<Shard>], loads: [Load], catalog: Catalog) -> List<Shard> {
+  claim every shard in result { shard.is_sound() }
 
   shorthand = Shorthand.new(catalog)
   parallel.map(loads, load => load.write(shards, catalog, shorthand))
@@ -53,6 +64,7 @@ fn Load.write(self, shards: [Frozen<Shard>], catalog: Catalog, shorthand: Shorth
     hotel_filters = shard.hotel_filters(lane)
     writer.add(Strip {
       hotel: shard.hotels[lane],
+      home: shard.homes[lane],
       hotel_filters,
       offers: loose.offers,
       longhand: loose.longhand,

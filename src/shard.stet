@@ -35,6 +35,7 @@ pub type Shard {
   pub readonly prices: Prices,
   pub readonly bands: Bands = Bands.new(),
   offer_ids: OfferIds,
+  pub readonly homes: List<Filter> = [],  // What each lane was sorted by.
   inherited: List<Inherited> = [],
 
   // These repeat what ranks each lane, so that most hotels are turned away by reading little.
@@ -117,6 +118,7 @@ pub fn Shard.add_to(self, edit print: Fingerprint) {
 // What goes in one lane. There's at least one offer, and the cheapest comes first.
 pub data Strip {
   hotel: Hotel,
+  home: Filter = 0,
   hotel_filters: [Filter],
   offers: [LooseOffer],
   longhand: [Filter],
@@ -159,6 +161,7 @@ fn Shard.add_lane(edit self, strip: Strip) {
 
   lane = @hotels.size
   @hotels.push(strip.hotel)
+  @homes.push(strip.home)
   @scores.push(strip.hotel.score)
   @lowest_prices.push(strip.offers[0].price)
   if strip.is_split { @split.add(lane) } else { @whole.add(lane) }

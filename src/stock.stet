@@ -6,17 +6,19 @@
 import ./catalog { Catalog }
 import ./lanes { Lane, Lanes }
 import ./packing { Layout }
-import ./repacking { repack }
+import ./repacking { plan_loads, repack }
 import ./shard { Shard }
 
 pub type Stock {
   pub readonly shards: List<Frozen<Shard>>,
   pub readonly retired: List<Lanes>,  // For each shard.
-
-  // How many of the first shards were packed together, and so have each city's hotels side by side.
-  pub readonly settled: Size = 0,
+  pub readonly zones: Zones,
 }
   claim @retired.size == @shards.size and every shard in @shards { shard.is_sound() }
+
+// The shards up to `due` are waiting to be repacked. Those from there up to `settled` have each
+// city's hotels side by side. The rest have strays, which are hotels that changed since.
+pub data Zones { due: Size = 0, settled: Size }
 
 // One lane of one shard.
 pub data Berth { shard: Size, lane: Lane }
@@ -28,18 +30,18 @@ pub spec fn is_retired(retired: [Lanes], shard: Int, lane: Lane) -> Bool {
 pub fn Stock.new(
   take shards: List<Frozen<Shard>>,
   take retired: List<Lanes>,
-  settled: Size,
+  zones: Zones,
 ) -> Stock {
   proved require retired.size == shards.size, every shard in shards { shard.is_sound() }
 
-  Stock { shards, retired, settled }
+  Stock { shards, retired, zones }
 }
 
 // Takes the shards of an index that's being built afresh.
 pub fn Stock.of(take shards: List<Shard>) -> Stock {
   proved require every shard in shards { shard.is_sound() }
 
-  var stock = Stock { shards: [], retired: [], settled: shards.size }
+  var stock = Stock { shards: [], retired: [], zones: Zones { settled: shards.size } }
   stock.append(shards)
   stock
 }
@@ -47,9 +49,15 @@ pub fn Stock.of(take shards: List<Shard>) -> Stock {
 pub fn Stock.append(edit self, take shards: List<Shard>) {
   proved require every shard in shards { shard.is_sound() }
 
-  for shard in take shards {
-    @shards.push(Frozen.of(shard))
-    @retired.push(Lanes.empty())
+  @insert(@shards.size, shards)
+}
+
+fn Stock.insert(edit self, at: Size, take shards: List<Shard>) {
+  proved require every shard in shards { shard.is_sound() }
+
+  for k, shard in take shards {
+    @shards.insert(at + k, Frozen.of(shard))
+    @retired.insert(at + k, Lanes.empty())
   }
 }
 
@@ -67,41 +75,85 @@ pub fn Stock.retire(edit self, ids: Set<Int>) -> Map<Int, List<Berth>> {
   found
 }
 
-// Repacks as much as it takes to keep searches fast and memory low. That's usually a small shard or
-// two, and now and then all of them.
+// Repacks enough to keep searches fast and memory low. Once there's some clutter, every shard is
+// due. Repacking them all at once would double the memory in use, so each batch does an eighth,
+// unless there's so much clutter that it can't wait for more batches.
 pub fn Stock.tidy(edit self, catalog: Catalog, layout: Layout) {
-  first = if @is_cluttered() { 0 } else { @first_to_merge(layout) else return }
+  @drop_empty()
+  is_urgent = @is_cluttered(2)
+  if is_urgent or (@zones.due == 0 and @is_cluttered(1)) {
+    @zones = Zones { due: @shards.size, settled: @shards.size }
+  }
+
+  if @zones.due > 0 {
+    most = if is_urgent { Int.max_value() } else { @shards.size.ceil_div(8) }
+    packed = @move_out(0, @zones.due, most, catalog, layout)
+    at = @zones.settled
+    @zones.settled += packed.size
+    @insert(at, packed)
+  }
+
+  if @first_to_merge(layout) is some(first) {
+    @append(@move_out(first, @shards.size, Int.max_value(), catalog, layout))
+  }
+
+  @drop_empty()
+}
+
+// Fills about `most` new shards from those that go from `first` up to `end`, and retires the lanes
+// that it took.
+fn Stock.move_out(
+  edit self,
+  first: Size,
+  end: Size,
+  most: Int,
+  catalog: Catalog,
+  layout: Layout,
+) -> List<Shard> {
+  claim every shard in result { shard.is_sound() }
+
   var berths = List<Berth>()
-  for shard in first..@shards.size {
+  for shard in first..end {
     @current_in(shard).each(lane => berths.push(Berth { shard, lane }))
   }
 
-  packed = repack(@shards, berths, catalog, layout)
-  @shards.truncate(first)
-  @retired.truncate(first)
-  @append(packed)
-  if first == 0 { @settled = @shards.size }
+  loads = plan_loads(@shards, berths, most, layout)
+  for load in loads {
+    for berth in load.berths { @retired[berth.shard].add(berth.lane) }
+  }
+
+  repack(@shards, loads, catalog)
 }
 
-// A lane that's retired, or away from its city's, costs searches time. A retired offer costs
-// memory.
-fn Stock.is_cluttered(self) -> Bool {
+fn Stock.drop_empty(edit self) {
+  for number in reverse 0..@shards.size {
+    if not @current_in(number).is_empty() { continue }
+    _ = @shards.remove(number)
+    _ = @retired.remove(number)
+    if number < @zones.due { @zones.due -= 1 }
+    if number < @zones.settled { @zones.settled -= 1 }
+  }
+}
+
+// Says whether there's more than some times the clutter that's worth a repack. Retired lanes and
+// strays cost searches time, and retired offers cost memory.
+fn Stock.is_cluttered(self, times: Int) -> Bool {
   var current = Bulk {}, retired = Bulk {}, strays = 0
   for number, shard in @shards {
     bulk = bulk_of(shard, @current_in(number))
     current.add(bulk)
     retired.add(bulk_of(shard, @retired[number]))
-    if number >= @settled { strays += bulk.lanes }
+    if number >= @zones.settled { strays += bulk.lanes }
   }
 
-  retired.lanes + strays > current.lanes / 8 or retired.offers > current.offers / 4
+  retired.lanes + strays > times * current.lanes / 8 or retired.offers > times * current.offers / 4
 }
 
 // Returns the first of the last few shards, if they're small and worth merging. One is left alone
 // until the later ones add up to half its size, so no offer is copied more than a few times.
 fn Stock.first_to_merge(self, layout: Layout) -> Size? {
   var first: Size = @shards.size, offers = 0
-  while first > @settled {
+  while first > @zones.settled {
     bulk = bulk_of(@shards[first - 1], @current_in(first - 1))
     is_half_full = layout.is_full(2 * bulk.lanes, 2 * bulk.offers)
     if is_half_full or (offers > 0 and bulk.offers > 2 * offers) { break }

@@ -3,8 +3,7 @@
 
 part of shard
 
-// Returns the filters of a lane's hotel. They're sorted, so that all of a split hotel's lanes
-// agree on its home, wherever their shards keep each filter.
+// Returns the filters of a lane's hotel.
 pub fn Shard.hotel_filters(self, lane: Lane) -> List<Filter> {
   var filters = List<Filter>()
   for section in @sections {
@@ -15,7 +14,6 @@ pub fn Shard.hotel_filters(self, lane: Lane) -> List<Filter> {
     if each.hotels.has(lane) { filters.push(each.filter) }
   }
 
-  filters.sort()
   filters
 }
 
