@@ -29,10 +29,7 @@ pub fn cursor_after(
 pub fn Cursor.encode(self, search: Fingerprint) -> Text {
   claim @is_written_as(result, search)
 
-  body = write_body(self)
-  bytes = concat([xxh.xxh64(body, search.value).le_bytes(), body])
-  proof codec.base64_round_trip(bytes, codec.base64_url_safe)
-  codec.base64_url(bytes)
+  seal(write_body(self), search)
 }
 
 // Returns none if the text is damaged, or was written for another search.
@@ -41,21 +38,43 @@ pub fn Cursor.decode(text: Str, search: Fingerprint) -> Cursor? {
     if cursor.is_written_as(text, search) { result == cursor }
   }
 
-  bytes = try codec.from_base64_exact(text, codec.base64_url_safe)
-  checksum = try bytes.le64(0)
-  body = bytes[8..]
-  if checksum != xxh.xxh64(body, search.value) { return none }
-  read_body(body)
+  read_body(try unseal(text, search))
 }
 
 // Says that this is a cursor's text. `encode` writes such a text, and `decode` reads it back.
 pub spec fn Cursor.is_written_as(self, text: Str, search: Fingerprint) -> Bool {
   opaque
 
-  codec.base64_decoded_strict(text, codec.base64_url_safe) is some(bytes)
-    and bytes.size >= 8
-    and bytes.load_le64(0) == xxh.xxh64_spec(bytes[8..], search.value)
-    and spells(bytes[8..], self)
+  sealed_in(text, search) is some(body) and spells(body, self)
+}
+
+// Puts a checksum before a cursor's bytes, and makes them text.
+pub fn seal(body: [u8], search: Fingerprint) -> Text {
+  claim sealed_in(result, search) is some(found) and found == body
+
+  bytes = concat([xxh.xxh64(body, search.value).le_bytes(), body])
+  proof codec.base64_round_trip(bytes, codec.base64_url_safe)
+  codec.base64_url(bytes)
+}
+
+pub fn unseal(text: Str, search: Fingerprint) -> List<u8>? {
+  claim if sealed_in(text, search) is some(body) { result is some(found) and found == body }
+
+  bytes = try codec.from_base64_exact(text, codec.base64_url_safe)
+  checksum = try bytes.le64(0)
+  body = bytes[8..]
+  if checksum != xxh.xxh64(body, search.value) { return none }
+  body
+}
+
+// The bytes after a text's checksum, if that's right for a search.
+pub spec fn sealed_in(text: Str, search: Fingerprint) -> List<u8>? {
+  bytes = try codec.base64_decoded_strict(text, codec.base64_url_safe)
+  if bytes.size < 8 or bytes.load_le64(0) != xxh.xxh64_spec(bytes[8..], search.value) {
+    return none
+  }
+
+  bytes[8..]
 }
 
 fn write_body(cursor: Cursor) -> List<u8> {
