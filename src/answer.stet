@@ -140,7 +140,13 @@ spec fn Search.is_due(self, candidate: Candidate) -> Bool {
   @is_cheapest(candidate.address)
     and @describes(candidate)
     and is_waiting(@cursor?.progress, candidate)
+    and not @has_seen(candidate.hotel.id)
 }
+
+// Says that this is a live search, whose cursor names a hotel.
+pub spec fn Search.has_seen(self, id: Int) -> Bool { @seen is some(shown) and shown.ids.has(id) }
+
+pub spec fn Search.is_first_page(self) -> Bool { @cursor is none and (@seen?.ids.size else 0) == 0 }
 
 spec fn Search.describes(self, candidate: Candidate) -> Bool {
   @hotel_at(candidate.address) == candidate.hotel

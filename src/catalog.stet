@@ -1,5 +1,6 @@
 // Lists a site's filters, and works out what a visitor's choices ask of an offer.
 
+import xxh
 import ./fingerprint { Fingerprint }
 import ./names { Names }
 import ./problem { Problem }
@@ -16,7 +17,11 @@ pub data Group { kind: Kind, filters: List<Text> }
 // Filters are numbered from 0, in the order of their groups.
 pub type Filter = u32
 
-pub type Catalog { names: Names, pub readonly groups: List<Span> }
+pub type Catalog {
+  names: Names,
+  pub readonly groups: List<Span>,
+  pub readonly fingerprint: Fingerprint,  // Covers each group's kind and names.
+}
   claim are_in_a_row(@groups)
 
 // A group has the filters from `start` up to `end`. Groups are numbered from 0 too.
@@ -70,7 +75,17 @@ pub fn Catalog.new(groups: [Group]) -> Catalog fails Problem {
     spans.push(Span { number, kind: group.kind, start, end: next })
   }
 
-  Catalog { names, groups: spans }
+  Catalog { names, groups: spans, fingerprint: fingerprint_of(groups) }
+}
+
+fn fingerprint_of(groups: [Group]) -> Fingerprint {
+  var print = Fingerprint.new()
+  for group in groups {
+    print.add(Int(group.kind))
+    for name in group.filters { print.add(Int.wrap(xxh.xxh64(name))) }
+  }
+
+  print
 }
 
 pub fn Catalog.size(self) -> Size { @names.size() }

@@ -17,12 +17,12 @@ pub fn Search.merge(self, findings: [Findings]) -> Page {
 
   joined = @join_parts(findings)
   tally = @add_up(findings, joined)
-  shown = @best_of(findings, joined)
+  (shown, has_more) = @best_of(findings, joined)
   hits = shown.map(candidate => @hit_of(candidate))
   page = Page {
     hits,
     total: tally.total,
-    next: @next_after(shown, tally.total),
+    next: @next_after(shown, tally.total, has_more),
     counts: tally.counts(@demands),
     catalog: @index.catalog,
   }
@@ -32,7 +32,12 @@ pub fn Search.merge(self, findings: [Findings]) -> Page {
   page
 }
 
-fn Search.next_after(self, shown: [Candidate], total: Int) -> Text? {
+fn Search.next_after(self, shown: [Candidate], total: Int, has_more: Bool) -> Text? {
+  if @seen is some(earlier) {
+    if not has_more { return none }
+    return earlier.plus(shown.map(candidate => candidate.hotel.id)).encode(@fingerprint)
+  }
+
   cursor_after(@cursor, shown, total, @query.limits())?.encode(@fingerprint)
 }
 
@@ -99,10 +104,11 @@ fn Search.add_up(self, findings: [Findings], joined: [Part]) -> Tally {
   tally
 }
 
-fn Search.best_of(self, findings: [Findings], joined: [Part]) -> List<Candidate> {
+// Returns the page, and whether it leaves any hotel that matches and hasn't been shown.
+fn Search.best_of(self, findings: [Findings], joined: [Part]) -> (List<Candidate>, Bool) {
   spec is_complete = @are_all_findings(findings) and @are_joined(joined)
-  claim @query.limits().allow(result)
-  claim if is_complete { @is_next_page(result) }
+  claim @query.limits().allow(result.0)
+  claim if is_complete { @is_next_page(result.0) }
 
   var shortlist = Shortlist.new(@query.limits())
   for done, found in findings {
@@ -131,7 +137,7 @@ fn Search.best_of(self, findings: [Findings], joined: [Part]) -> List<Candidate>
 
   page = shortlist.page()
   proof if is_complete { covers_all(self, findings, page) }
-  page
+  (page, shortlist.left_off(page) is not none or findings.any(found => found.left_off is not none))
 }
 
 inline fn Search.hit_of(self, candidate: Candidate) -> Hit {

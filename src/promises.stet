@@ -42,7 +42,7 @@ pub proof fn answer_keeps_promises(prepared: Search, page: Page) {
   require prepared.is_answered_by(page)
   claim page.has_no_hotel_twice() and page.is_in_order(prepared.query.order)
   claim prepared.has_lowest_prices(page)
-  claim if prepared.cursor is none and prepared.has_a_match() { page.hits.size > 0 }
+  claim if prepared.is_first_page() and prepared.has_a_match() { page.hits.size > 0 }
 
   prove every shown: List<Candidate> {
     if prepared.is_made_of(page, shown) { keeps_promises(prepared, page) }
@@ -55,7 +55,7 @@ spec fn keeps_promises(prepared: Search, page: Page) -> Bool {
   page.has_no_hotel_twice()
     and page.is_in_order(prepared.query.order)
     and prepared.has_lowest_prices(page)
-    and if prepared.cursor is none and prepared.has_a_match() { page.hits.size > 0 }
+    and if prepared.is_first_page() and prepared.has_a_match() { page.hits.size > 0 }
 }
 
 proof fn follows_from(prepared: Search, page: Page, shown: [Candidate]) {
@@ -75,13 +75,13 @@ proof fn follows_from(prepared: Search, page: Page, shown: [Candidate]) {
   }
 
   prove every offer: Address {
-    if prepared.cursor is none and prepared.is_cheapest(offer) { shown.size > 0 }
+    if prepared.is_first_page() and prepared.is_cheapest(offer) { shown.size > 0 }
   } by {
     prove prepared.is_due(prepared.candidate_at(offer))
   }
 
   prove every offer: Address {
-    if prepared.cursor is none and prepared.qualifies(offer) { shown.size > 0 }
+    if prepared.is_first_page() and prepared.qualifies(offer) { shown.size > 0 }
   } by {
     has_a_cheapest(prepared, offer)
   }

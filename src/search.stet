@@ -24,6 +24,7 @@ import ./progress { is_waiting }
 import ./ranking { Address, Candidate, Hit, Order, Rank, key_of }
 import ./rules
 import ./scan { Scan }
+import ./seen { Seen }
 import ./shard { Hotel, Shard }
 import ./shortlist { Shortlist }
 
@@ -39,6 +40,10 @@ pub data Query {
   // The most threads to split the search among. It changes no answer. They take turns if there
   // aren't that many cores.
   threads: Count = 16,
+
+  // Asks for a cursor that still works once the hotels and offers have changed. It names every
+  // hotel that has been shown, so it grows with each page.
+  live: Bool = false,
 }
 
 fn Query.limits(self) -> Limits { Limits { page_size: @page_size, chain_limit: @chain_limit } }
@@ -69,7 +74,8 @@ pub type Search {
   demands: Demands,
   fingerprint: Fingerprint,  // Covers what a cursor depends on.
   stamp: Fingerprint,        // Covers what a thread's findings depend on, which is more.
-  cursor: Cursor?,
+  cursor: Cursor?,           // An ordinary search has this after its first page.
+  seen: Seen?,               // A live search always has this instead.
 }
 
 // What one thread found in its shards. The counts and the candidates leave out split hotels.
@@ -78,6 +84,8 @@ pub type Findings {
   thread: Int,
   counts: Subtotal,
   best: List<Candidate>,
+  // A hotel that hasn't been shown, and isn't among the best, if there is one.
+  left_off: Candidate?,
   parts: List<Part>,
 }
 
@@ -98,7 +106,9 @@ pub fn Search.new(index: Index, query: Query) -> Search fails Problem {
     identical(result.index, index)
       and result.query == query
       and result.demands.prices == query.prices
-      and (result.cursor is none) == (query.after is none)
+      and (result.cursor is none) == (query.after is none or query.live)
+      and (result.seen is not none) == query.live
+      and (query.after is not none or result.is_first_page())
   }
 
   // The terms are those that the choices ask for. `rules.terms_mean_the_choices` spells that out.
@@ -109,20 +119,23 @@ pub fn Search.new(index: Index, query: Query) -> Search fails Problem {
   // A cursor that was written for this search is accepted, and reads back.
   claim if query.after is some(text) and index.catalog.choices(query.chosen) returns made {
     every written: Cursor {
-      if written.is_written_as(
-        text,
-        with_query(fingerprint_of(index.shares.current), query, made),
-      ) {
+      if not query.live and written.is_written_as(text, cursor_print(index, query, made)) {
         succeeds and result.cursor == written
       }
     }
   }
 
   choices = index.catalog.choices(query.chosen)
-  print = with_query(fingerprint_of(index.shares.current), query, choices)
+  print = cursor_print(index, query, choices)
 
-  var start: Cursor? = none
-  if query.after is some(text) {
+  var start: Cursor? = none, shown: Seen? = none
+  if query.live {
+    shown = if query.after is some(text) {
+      Seen.decode(text, print) else fail :wrong_cursor
+    } else {
+      Seen.new()
+    }
+  } else if query.after is some(text) {
     former = with_query(fingerprint_of(index.shares.former), query, choices)
     start = Cursor.decode(text, print) else Cursor.decode(text, former) else fail :wrong_cursor
   }
@@ -135,12 +148,19 @@ pub fn Search.new(index: Index, query: Query) -> Search fails Problem {
     fingerprint: print,
     stamp: stamp_of(print, index, query),
     cursor: start,
+    seen: shown,
   }
 }
 
+// A live cursor goes with the groups, and an ordinary one with the hotels and offers.
+fn cursor_print(index: Index, query: Query, choices: Choices) -> Fingerprint {
+  site = if query.live { index.catalog.fingerprint } else { fingerprint_of(index.shares.current) }
+  with_query(site, query, choices)
+}
+
 // The page's limits aren't part of this, so they may change from one page to the next.
-fn with_query(offers: Fingerprint, query: Query, choices: Choices) -> Fingerprint {
-  var print = offers
+fn with_query(site: Fingerprint, query: Query, choices: Choices) -> Fingerprint {
+  var print = site
   print.add(Int(query.order))
   print.add(query.prices.min)
   print.add(query.prices.max)
@@ -151,6 +171,7 @@ fn with_query(offers: Fingerprint, query: Query, choices: Choices) -> Fingerprin
 // Adds what a search's fingerprint leaves out.
 fn stamp_of(print: Fingerprint, index: Index, query: Query) -> Fingerprint {
   var stamp = print
+  stamp.add(Int.wrap(index.shares.current))
   stamp.add(Int.wrap(index.arrangement.value))
   for count in [query.page_size, query.chain_limit, query.threads] { stamp.add(count) }
   if query.after is some(text) { stamp.add(Int.wrap(xxh.xxh64(text))) }
@@ -158,7 +179,8 @@ fn stamp_of(print: Fingerprint, index: Index, query: Query) -> Fingerprint {
 }
 
 inline fn Search.was_shown(self, rank: Rank, chain: Int?) -> Bool {
-  @cursor is some(start) and start.progress.has_shown(rank, chain)
+  (@cursor is some(start) and start.progress.has_shown(rank, chain))
+    or (@seen is some(shown) and shown.has(rank.hotel))
 }
 
 // Each thread has a tally and a shortlist to set up and merge, so more than eight are only worth

@@ -14,6 +14,7 @@ pub type Shortlist {
   candidates: List<Candidate> = [],
   bar: Rank? = none,                   // The last rank on a full page.
   chain_bars: Map<Int, Rank> = Map(),  // The last rank of each full chain.
+  dropped: Candidate? = none,          // One of those that the last cut left out.
   last_cut: ProofOnly<List<Candidate>> = proof_only([]),
 }
   claim @limits.allow(@last_cut) and every kept in @last_cut { @candidates.has(kept) }
@@ -66,7 +67,9 @@ pub fn Shortlist.add(edit self, candidate: Candidate) {
   @candidates.push(candidate)
   if @candidates.size / 2 < @limits.page_size { return }
 
-  @candidates = @page()
+  page = @page()
+  @dropped = @left_off(page)
+  @candidates = page
   @last_cut = proof_only(@candidates)
   @chain_bars = @limits.full_chains(@candidates)
   @bar = if @candidates.size == @limits.page_size { @candidates.last()?.rank } else { none }
@@ -95,4 +98,14 @@ pub fn Shortlist.page(edit self) -> List<Candidate> {
   page = @limits.fill_page(@candidates)
   proof stays_fair(@limits, @last_cut, page)
   page
+}
+
+// Takes what `page` has just returned, and returns a candidate that didn't make it, if any didn't.
+// Bars turn candidates away only after a cut, and every cut drops one.
+pub fn Shortlist.left_off(self, page: [Candidate]) -> Candidate? {
+  for at, candidate in @candidates {
+    if page.get(at) != candidate { return candidate }
+  }
+
+  @dropped
 }

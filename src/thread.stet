@@ -43,7 +43,9 @@ pub fn Search.scan(self, thread: Int) -> Findings {
     @scan_split(number, edit work, edit parts)
   }
 
-  Findings { stamp: @stamp, thread, counts: tally.subtotal(), best: shortlist.page(), parts }
+  best = shortlist.page()
+  left_off = shortlist.left_off(best)
+  Findings { stamp: @stamp, thread, counts: tally.subtotal(), best, left_off, parts }
 }
 
 // The scratch space that a thread uses for shard after shard.

@@ -46,12 +46,13 @@ fn is_refused(index: Index, query: Query, findings: [Findings]) -> Bool {
 
 test "the findings of another query are refused" {
   index = Sample {}.index()
-  other = match each(0..6) {
+  other = match each(0..7) {
     0 => Query { chosen: ["pool"] }
     1 => Query { prices: hotelsearch.PriceRange { max: 10 } }
     2 => Query { order: :lowest_price }
     3 => Query { page_size: 1 }
     4 => Query { chain_limit: 1 }
+    5 => Query { live: true }
     else => Query { after: search(index, Query { page_size: 1 }).next }
   }
 
@@ -81,6 +82,12 @@ test "so are those from an index that splits its hotels at other offers" {
   halves = Sample { layout: Layout { offers_per_hotel: 2 } }.index()
   uneven = Sample { layout: Layout { offers_per_hotel: 3 } }.index()
   expect is_refused(halves, Query {}, findings_of(uneven, Query {}))
+}
+
+test "so are a live search's from before a batch, though its cursor would be accepted" {
+  (before, query) = (Sample { ids: [1] }.index(), Query { live: true })
+  after = before.apply([:reprice_offer(hotel: 1, id: 3, price: 60)])
+  expect is_refused(after, query, findings_of(before, query))
 }
 
 test "findings that are missing, repeated, out of order or for more threads are refused" {
