@@ -8,8 +8,7 @@ part of index
 pub fn Index.apply(self, changes: [Change]) -> Index fails Refusal {
   var stock = Stock.new(copy @shards, copy @retired, @zones)
   var batch = Batch { index: self, changes }
-  shorthand = Shorthand.new(@catalog)
-  var outdated = HotelPrints.new(shorthand)
+  var outdated = HotelPrints.new(@shorthand)
 
   // No change affects two hotels, so only one has to be unpacked at a time.
   positions = List<Size>.filled_by(changes.size, at => at).group_by(at => changes[at].hotel_id())
@@ -21,14 +20,14 @@ pub fn Index.apply(self, changes: [Change]) -> Index fails Refusal {
 
   if batch.refusal is some(refusal) { fail refusal }
   Packed { shards, vacant, shares: added } =
-    take pack(batch.districts.take(), @catalog, shorthand, @layout)
+    take pack(batch.districts.take(), @catalog, @shorthand, @layout)
   stock.append(shards)
-  stock.tidy(@catalog, @layout)
+  stock.tidy(@catalog, @shorthand, @layout)
 
   var shares = @shares
   shares.remove(outdated.shares())
   shares.add(added)
-  Index.new(@catalog, @layout, stock, @vacant_after(ids, vacant), shares)
+  Index.new(@catalog, @shorthand, @layout, stock, @vacant_after(ids, vacant), shares)
 }
 
 // The hotels that a batch has changed so far, and the earliest of their changes that failed.
@@ -52,14 +51,15 @@ fn Batch.revise_hotel(edit self, take slot: Listing?, positions: [Size]) {
   listing = slot else return
   plot = settle(listing.hotel, listing.filters, @index.catalog, edit @districts)
   edit district = @districts[plot.district]
-  for _, offers in listing.offers {
+  edit trail = district.hotels[plot.hotel].trail
+  for id, offers in listing.offers {
     for offer in offers {
-      district.journal.add_longhand(
-        edit district.hotels[plot.hotel].trail,
-        offer.id,
-        offer.price,
-        offer.filters_in(listing.longhand),
-      )
+      filters = offer.filters_in(listing.longhand)
+      if filters.is_empty() {
+        district.journal.add(edit trail, id, offer.price, offer.codes)
+      } else {
+        district.journal.add_longhand(edit trail, id, offer.price, filters)
+      }
     }
   }
 }
@@ -73,7 +73,10 @@ fn Index.read_back(
 ) -> Listing? {
   var loose = LooseOffers {}
   Profile { hotel, filters } = if berths.get(id) is some(own) {
-    for berth in own { @shards[berth.shard].unpack(berth.lane, edit loose) }
+    for berth in own {
+      @shards[berth.shard].unpack(berth.lane, @shorthand, edit loose)
+    }
+
     (shard, lane) = (@shards[own[0].shard], own[0].lane)
     Profile { hotel: shard.hotels[lane], filters: shard.hotel_filters(lane) }
   } else {

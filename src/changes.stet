@@ -25,8 +25,8 @@ pub fn Change.hotel_id(self) -> Int {
   }
 }
 
-// A hotel while it's being changed. Its offers are grouped by id, and their filters are ranges of
-// `longhand`.
+// A hotel while it's being changed. Its offers are grouped by id, and each has its filters either
+// all in shorthand, or all in a range of `longhand`.
 pub data Listing {
   hotel: Hotel,
   filters: List<Filter>,

@@ -37,6 +37,7 @@ pub type Index {
   internal readonly shares: Shares,        // These make the fingerprint of its hotels and offers.
   vacant: Frozen<Map<Int, Profile>>,       // The hotels with no offers.
   zones: Zones,
+  internal readonly shorthand: Frozen<Shorthand>,
   layout: Layout,
 
   // Tells apart indexes that have the same offers, but group their filters or fill their shards
@@ -118,11 +119,13 @@ fn Builder.add_longhand(edit self, plot: Plot, offer: Offer, filters: [Text]) fa
 pub fn Builder.finish(take self, layout: Layout = Layout {}) -> Index {
   @plots = Map()
   Packed { shards, vacant, shares } = take pack(@districts.take(), @catalog, @shorthand, layout)
-  Index.new(Frozen.of(take @catalog), layout, Stock.of(shards), Frozen.of(vacant), shares)
+  (catalog, shorthand) = (Frozen.of(take @catalog), Frozen.of(take @shorthand))
+  Index.new(catalog, shorthand, layout, Stock.of(shards), Frozen.of(vacant), shares)
 }
 
 fn Index.new(
   take catalog: Frozen<Catalog>,
+  take shorthand: Frozen<Shorthand>,
   layout: Layout,
   stock: Stock,
   take vacant: Frozen<Map<Int, Profile>>,
@@ -141,5 +144,15 @@ fn Index.new(
     for word in retired[number].words { arrangement.add(Int.wrap(word)) }
   }
 
-  Index { catalog, shards, retired, shares, vacant, zones: stock.zones, layout, arrangement }
+  Index {
+    catalog,
+    shards,
+    retired,
+    shares,
+    vacant,
+    zones: stock.zones,
+    shorthand,
+    layout,
+    arrangement,
+  }
 }

@@ -49,6 +49,9 @@ test "a hotel whose lanes are retired is neither shown nor counted, whether or n
 
   var stock = Stock.of(index.shards.map(shard => shard.value))
   expect stock.retire(Set.of([1, 3])).keys() == [1]
-  page = search(Index.new(index.catalog, index.layout, stock, index.vacant, index.shares), Query {})
+  page = search(
+    Index.new(index.catalog, index.shorthand, index.layout, stock, index.vacant, index.shares),
+    Query {},
+  )
   expect page.hits.map(hit => hit.hotel.id) == [2] and page.total == 1 and page.count("pool") == 1
 }

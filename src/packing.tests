@@ -71,9 +71,11 @@ fn expect_unpacked(index: Index, hotels: [(Hotel, List<Int>)], given: [Row]) {
       expect numbers_of(shard.hotel_filters(lane)) == Set.of(shared).keys().sorted()
 
       var loose = LooseOffers {}
-      shard.unpack(lane, edit loose)
+      shard.unpack(lane, index.shorthand, edit loose)
       for offer in loose.offers {
-        filters = numbers_of(offer.filters_in(loose.longhand))
+        codes = offer.codes.le_bytes().filter(code => code != 0)
+        short = codes.map(code => index.shorthand.filters[code])
+        filters = numbers_of(short + offer.filters_in(loose.longhand))
         rows.push(Row { hotel, price: offer.price, id: offer.id, filters })
       }
     }

@@ -41,10 +41,14 @@ pub fn plan_loads(
   loads
 }
 
-pub fn repack(shards: [Frozen<Shard>], loads: [Load], catalog: Catalog) -> List<Shard> {
+pub fn repack(
+  shards: [Frozen<Shard>],
+  loads: [Load],
+  catalog: Catalog,
+  shorthand: Shorthand,
+) -> List<Shard> {
   claim every shard in result { shard.is_sound() }
 
-  shorthand = Shorthand.new(catalog)
   parallel.map(loads, load => load.write(shards, catalog, shorthand))
 }
 
@@ -59,7 +63,7 @@ fn Load.write(self, shards: [Frozen<Shard>], catalog: Catalog, shorthand: Shorth
     (shard, lane) = (shards[berth.shard], berth.lane)
     loose.offers.clear()
     loose.longhand.clear()
-    shard.unpack(lane, edit loose)
+    shard.unpack(lane, shorthand, edit loose)
     sorter.sort(edit loose.offers)
     hotel_filters = shard.hotel_filters(lane)
     writer.add(Strip {

@@ -61,8 +61,10 @@ inline fn Shorthand.code_of(self, name: Str, catalog: Catalog) -> u8? {
   @look_up(name, catalog)
 }
 
-fn Shorthand.look_up(self, name: Str, catalog: Catalog) -> u8? {
-  code = @by_filter[try catalog.find(name)]
+fn Shorthand.look_up(self, name: Str, catalog: Catalog) -> u8? { @code_for(try catalog.find(name)) }
+
+pub inline fn Shorthand.code_for(self, filter: Filter) -> u8? {
+  code = @by_filter[filter]
   if code == 0 { none } else { code }
 }
 

@@ -8,6 +8,7 @@ import ./lanes { Lane, Lanes }
 import ./packing { Layout }
 import ./repacking { plan_loads, repack }
 import ./shard { Shard }
+import ./shorthand { Shorthand }
 
 pub type Stock {
   pub readonly shards: List<Frozen<Shard>>,
@@ -78,7 +79,7 @@ pub fn Stock.retire(edit self, ids: Set<Int>) -> Map<Int, List<Berth>> {
 // Repacks enough to keep searches fast and memory low. Once there's some clutter, every shard is
 // due. Repacking them all at once would double the memory in use, so each batch does an eighth,
 // unless there's so much clutter that it can't wait for more batches.
-pub fn Stock.tidy(edit self, catalog: Catalog, layout: Layout) {
+pub fn Stock.tidy(edit self, catalog: Catalog, shorthand: Shorthand, layout: Layout) {
   @drop_empty()
   is_urgent = @is_cluttered(2)
   if is_urgent or (@zones.due == 0 and @is_cluttered(1)) {
@@ -87,14 +88,14 @@ pub fn Stock.tidy(edit self, catalog: Catalog, layout: Layout) {
 
   if @zones.due > 0 {
     most = if is_urgent { Int.max_value() } else { @shards.size.ceil_div(8) }
-    packed = @move_out(0, @zones.due, most, catalog, layout)
+    packed = @move_out(0, @zones.due, most, catalog, shorthand, layout)
     at = @zones.settled
     @zones.settled += packed.size
     @insert(at, packed)
   }
 
   if @first_to_merge(layout) is some(first) {
-    @append(@move_out(first, @shards.size, Int.max_value(), catalog, layout))
+    @append(@move_out(first, @shards.size, Int.max_value(), catalog, shorthand, layout))
   }
 
   @drop_empty()
@@ -108,6 +109,7 @@ fn Stock.move_out(
   end: Size,
   most: Int,
   catalog: Catalog,
+  shorthand: Shorthand,
   layout: Layout,
 ) -> List<Shard> {
   claim every shard in result { shard.is_sound() }
@@ -122,7 +124,7 @@ fn Stock.move_out(
     for berth in load.berths { @retired[berth.shard].add(berth.lane) }
   }
 
-  repack(@shards, loads, catalog)
+  repack(@shards, loads, catalog, shorthand)
 }
 
 fn Stock.drop_empty(edit self) {

@@ -18,25 +18,40 @@ pub fn Shard.hotel_filters(self, lane: Lane) -> List<Filter> {
 }
 
 // Appends a lane's offers to `loose`, cheapest first, each with just its own filters.
-pub fn Shard.unpack(self, lane: Lane, edit loose: LooseOffers) {
+pub fn Shard.unpack(self, lane: Lane, shorthand: Shorthand, edit loose: LooseOffers) {
   (start, first) = (@starts[lane], loose.offers.size)
   for offer in start..@starts[lane + 1] {
     loose.offers.push(LooseOffer { id: @offer_id(lane, offer), price: @prices.get(offer) })
   }
 
-  // The filters come a column at a time, so one pass counts each offer's, and another places them.
   edit offers = loose.offers[first..]
+  var fits = true
+  @each_own_filter(lane, (offer, filter) => {
+    edit codes = offers[offer - start].codes
+    if shorthand.code_for(filter) is some(code) and codes >> 56 == 0 {
+      codes = (codes << 8) | u64(code)
+    } else {
+      fits = false
+    }
+  })
+
+  if not fits { @unpack_longhand(lane, edit offers, edit loose.longhand) }
+}
+
+// The filters come a column at a time, so one pass counts each offer's, and another places them.
+fn Shard.unpack_longhand(self, lane: Lane, edit offers: [LooseOffer], edit longhand: List<Filter>) {
+  start = @starts[lane]
   @each_own_filter(lane, (offer, _) => { offers[offer - start].longhand_end += 1 })
-  var size: Size = loose.longhand.size
+  var size: Size = longhand.size
   for edit offer in offers {
-    offer.longhand_start = size
+    (offer.codes, offer.longhand_start) = (0, size)
     size += replace(edit offer.longhand_end, size)
   }
 
-  loose.longhand.grow_to(size, 0)
+  longhand.grow_to(size, 0)
   @each_own_filter(lane, (offer, filter) => {
     edit end = offers[offer - start].longhand_end
-    loose.longhand[end] = filter
+    longhand[end] = filter
     end += 1
   })
 }

@@ -2,10 +2,10 @@
 // filters, and how a search counts them, depends on the group's kind and size, and on what has
 // them.
 
-import hotelsearch { Group, Hotel, Kind, Layout, Offer, Order, PriceRange, Query, search }
+import hotelsearch { Change, Group, Hotel, Kind, Layout, Offer, Order, PriceRange, Query, search }
 import random { Rng }
 import ./plain { Listing, Room, Site, take_page }
-import ./sites { index_of }
+import ./sites { all_pages, index_of }
 
 // A group, the few of its filters that are in use, and how often a hotel or an offer has one.
 data Usage { group: Group, used: List<Text>, on_hotels: F64, on_offers: F64, has_second: F64 }
@@ -126,4 +126,34 @@ test "so does one with more hotels than a shard holds" {
   var rng = random.new(each(0..12))
   shape = random_shape(edit rng)
   shape.expect_plain_answers(edit rng, shape.site(edit rng, 1100, [1, 1, 1, 3]), Layout {})
+}
+
+// Some offers get more filters than shorthand holds, or ones that it has no code for.
+test "batches leave a site of any shape with the pages and cursors of a fresh index" (seed: u64) {
+  var rng = random.new(seed)
+  shape = random_shape(edit rng)
+  var site = shape.site(edit rng, 8, [0, 1, 2, 5, 70])
+  for edit listing in site.listings {
+    listing.filters = Set.of(listing.filters).keys()
+    for edit room in listing.rooms { room.filters = Set.of(room.filters).keys() }
+  }
+
+  var index = index_of(site, Layout { offers_per_hotel: pick(edit rng, [4, 999]) })
+  for _ in 0..4 {
+    (hotel, price, chance) = (rng.below(8), shape.price(edit rng), rng.float())
+    filters = shape.names().filter(_ => rng.chance(chance))
+    change: Change = match rng.below(3) {
+      0 => :replace_hotel(Hotel { id: hotel }, filters)
+      1 if rng.choice(site.listings[hotel].rooms) is some(room) =>
+        :reprice_offer(hotel, room.offer.id, price)
+      else => :add_offer(Offer { id: 0, hotel, price }, filters)
+    }
+
+    site.make(change)
+    index = index.apply([change])
+    fresh = index_of(site)
+    for query in [Query { page_size: 4 }, shape.query(edit rng)] {
+      expect all_pages(index, query) == all_pages(fresh, query)
+    }
+  }
 }
