@@ -14,6 +14,7 @@ spec fn Search.is_made_of(self, page: Page, shown: [Candidate]) -> Bool {
 }
 
 spec fn Search.has_right_cursor(self, page: Page, shown: [Candidate]) -> Bool {
+  if @seen is not none { return @has_right_live_cursor(page, shown) }
   if cursor_after(@cursor, shown, page.total, @asked_limits()) returns next {
     after = next else return page.next is none
     return page.next is some(text)
@@ -22,6 +23,32 @@ spec fn Search.has_right_cursor(self, page: Page, shown: [Candidate]) -> Bool {
   }
 
   false
+}
+
+// There's a cursor just if the page leaves a hotel, and it names all that have been shown so far.
+spec fn Search.has_right_live_cursor(self, page: Page, shown: [Candidate]) -> Bool {
+  (page.next is not none) == @leaves_any(shown)
+    and if page.next is some(text) {
+      any after: Seen { @is_seen_after(shown, after) and @is_text_of(after, text) }
+    }
+}
+
+spec fn Search.is_text_of(self, after: Seen, text: Text) -> Bool {
+  if after.encode(@fingerprint) returns written {
+    return text == written and after.is_written_as(text, @fingerprint)
+  }
+
+  false
+}
+
+spec fn Search.leaves_any(self, shown: [Candidate]) -> Bool {
+  any other: Candidate { @is_due(other) and not shown.has(other) }
+}
+
+spec fn Search.is_seen_after(self, shown: [Candidate], after: Seen) -> Bool {
+  every id: Int {
+    after.ids.has(id) == (@has_seen(id) or shown.any(each => each.hotel.id == id))
+  }
 }
 
 // This doesn't call `Query.limits`, or a slip there would change the claims along with the code.

@@ -109,6 +109,7 @@ fn Search.best_of(self, findings: [Findings], joined: [Part]) -> (List<Candidate
   spec is_complete = @are_all_findings(findings) and @are_joined(joined)
   claim @query.limits().allow(result.0)
   claim if is_complete { @is_next_page(result.0) }
+  claim if is_complete { result.1 == @leaves_any(result.0) }
 
   var shortlist = Shortlist.new(@query.limits())
   for done, found in findings {
@@ -135,9 +136,10 @@ fn Search.best_of(self, findings: [Findings], joined: [Part]) -> (List<Candidate
     if whole.cheapest is some(address) { @consider(address, edit shortlist) }
   }
 
-  page = shortlist.page()
+  (page, left_off) = shortlist.page()
   proof if is_complete { covers_all(self, findings, page) }
-  (page, shortlist.left_off(page) is not none or findings.any(found => found.left_off is not none))
+  proof if is_complete { knows_what_is_left(self, findings, page) }
+  (page, left_off is not none or findings.any(found => found.left_off is not none))
 }
 
 inline fn Search.hit_of(self, candidate: Candidate) -> Hit {

@@ -1,4 +1,5 @@
-// Proves that paging through `search` skips and repeats no hotel, by way of each cursor's text.
+// Proves that ordinary paging skips and repeats no hotel, by way of `search` and each cursor's
+// text.
 
 part of search
 
@@ -29,6 +30,7 @@ pub spec fn is_refused(index: Index, query: Query) -> Bool {
 // A page has only hotels that were left, and at least one of them. It has a cursor just if it
 // leaves any.
 pub proof fn page_takes_from_the_rest(index: Index, query: Query, left: [Int]) {
+  require not query.live
   claim if Search.new(index, query) returns prepared
       and prepared.has_left(left)
       and search(index, query) returns page {
@@ -48,6 +50,7 @@ pub proof fn page_takes_from_the_rest(index: Index, query: Query, left: [Int]) {
 // threads may change.
 pub proof fn cursor_leads_to_the_rest(index: Index, query: Query, left: [Int], next: Query) {
   require next.chosen == query.chosen, next.prices == query.prices, next.order == query.order
+  require not query.live, not next.live
   claim if Search.new(index, query) returns prepared
       and prepared.has_left(left)
       and search(index, query) returns page

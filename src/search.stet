@@ -14,7 +14,7 @@ import ./hotel_order { are_hotels_in_order, may_follow }
 import ./hotel_prints { fingerprint_of }
 import ./index { Index }
 import ./lanes { Lane, LaneList, Lanes, count_lanes, counts_one_lane, lane_count }
-import ./limits { Count, Limits, page_is_unique, stays_fair }
+import ./limits { Count, Limits, page_is_unique, stays_crowded_out, stays_fair }
 import ./marks { Tester }
 import ./outlook { Outlook }
 import ./parts { Part, join }
@@ -27,6 +27,7 @@ import ./scan { Scan }
 import ./seen { Seen }
 import ./shard { Hotel, Shard }
 import ./shortlist { Shortlist }
+import ./stock { is_retired }
 
 pub data Query {
   chosen: List<Text> = [],             // The filters that the visitor chose, earliest first.
@@ -121,6 +122,16 @@ pub fn Search.new(index: Index, query: Query) -> Search fails Problem {
     every written: Cursor {
       if not query.live and written.is_written_as(text, cursor_print(index, query, made)) {
         succeeds and result.cursor == written
+      }
+    }
+  }
+
+  claim if query.live
+      and query.after is some(text)
+      and index.catalog.choices(query.chosen) returns made {
+    every written: Seen {
+      if written.is_written_as(text, cursor_print(index, query, made)) {
+        succeeds and result.seen == written
       }
     }
   }

@@ -5,7 +5,7 @@
 // page that its own shards would make.
 
 import ./limits { Limits, count_in, is_last_of, stays_fair }
-import ./ranking { Candidate, Rank }
+import ./ranking { Candidate, Rank, is_ranked }
 
 // Candidates are appended until there's a second page's worth, and then cut back to one page. That
 // leaves bars, which turn most of the later ones away at once.
@@ -24,9 +24,16 @@ pub type Shortlist {
   claim every chain, bar in @chain_bars {
     count_in(@last_cut, chain) >= @limits.chain_limit and is_last_of(chain, @last_cut, bar)
   }
+  claim if @dropped is some(loser) {
+    @limits.crowds_out(@last_cut, loser.rank, loser.hotel.chain)
+  } else {
+    @last_cut.size == 0
+  }
   claim every method { @limits == old @limits }
 
-pub spec fn Shortlist.holds(self, candidate: Candidate) -> Bool { @candidates.has(candidate) }
+pub spec fn Shortlist.holds(self, candidate: Candidate) -> Bool {
+  @candidates.has(candidate) or @dropped == candidate
+}
 
 // Says that a candidate is on the list, or that those on it are sure to keep it off the page.
 pub spec fn Shortlist.covers(self, candidate: Candidate) -> Bool {
@@ -67,9 +74,7 @@ pub fn Shortlist.add(edit self, candidate: Candidate) {
   @candidates.push(candidate)
   if @candidates.size / 2 < @limits.page_size { return }
 
-  page = @page()
-  @dropped = @left_off(page)
-  @candidates = page
+  (@candidates, @dropped) = @page()
   @last_cut = proof_only(@candidates)
   @chain_bars = @limits.full_chains(@candidates)
   @bar = if @candidates.size == @limits.page_size { @candidates.last()?.rank } else { none }
@@ -87,25 +92,42 @@ pub fn Shortlist.add_all(edit self, candidates: [Candidate]) {
   for candidate in candidates { @add(candidate) }
 }
 
-// Returns the page that the candidates so far make, best first.
-pub fn Shortlist.page(edit self) -> List<Candidate> {
-  claim @limits.allow(result) and every shown in result { (old self).holds(shown) }
+// Returns the page that the candidates so far make, best first, and a candidate that didn't make
+// it, if any didn't. Bars turn candidates away only after a cut, and every cut drops one.
+pub fn Shortlist.page(edit self) -> (List<Candidate>, Candidate?) {
+  claim @limits.allow(result.0) and every shown in result.0 { (old self).holds(shown) }
   claim every other: Candidate {
-    if (old self).covers(other) { @limits.is_fair_to(result, other) }
+    if (old self).covers(other) { @limits.is_fair_to(result.0, other) }
+  }
+
+  claim if result.1 is some(loser) {
+    (old self).holds(loser) and @limits.crowds_out(result.0, loser.rank, loser.hotel.chain)
+  } else {
+    result.0.size >= old @candidates.size and every other: Candidate {
+      if (old self).covers(other) { result.0.has(other) }
+    }
   }
 
   @candidates.sort_with((a, b) => a.rank.is_before(b.rank))
   page = @limits.fill_page(@candidates)
   proof stays_fair(@limits, @last_cut, page)
-  page
+  loser = first_left_off(page, @candidates) else @dropped
+  (page, loser)
 }
 
-// Takes what `page` has just returned, and returns a candidate that didn't make it, if any didn't.
-// Bars turn candidates away only after a cut, and every cut drops one.
-pub fn Shortlist.left_off(self, page: [Candidate]) -> Candidate? {
-  for at, candidate in @candidates {
+fn first_left_off(page: [Candidate], all: [Candidate]) -> Candidate? {
+  proved require is_ranked(page), is_ranked(all), every shown in page { all.has(shown) }
+  claim if result is some(loser) {
+    all.has(loser) and not page.has(loser)
+  } else {
+    all.is_prefix_of(page)
+  }
+
+  for at, candidate in all {
+    invariant at <= page.size and page[..at] == all[..at]
+
     if page.get(at) != candidate { return candidate }
   }
 
-  @dropped
+  none
 }

@@ -43,8 +43,7 @@ pub fn Search.scan(self, thread: Int) -> Findings {
     @scan_split(number, edit work, edit parts)
   }
 
-  best = shortlist.page()
-  left_off = shortlist.left_off(best)
+  (best, left_off) = shortlist.page()
   Findings { stamp: @stamp, thread, counts: tally.subtotal(), best, left_off, parts }
 }
 

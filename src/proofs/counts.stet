@@ -165,15 +165,34 @@ proof fn foretells_whole_hotels(a: Search, b: Search, filter: Filter, end: Size)
 
   if end == 0 { return }
   foretells_whole_hotels(a, b, filter, end - 1)
-  foretells_shard(a.index.shards[end - 1], a.demands, b.demands, filter)
+  foretells_shard(a.index.shards[end - 1], a.index.retired, end - 1, a.demands, b.demands, filter)
 }
 
-proof fn foretells_shard(shard: Shard, before: Demands, after: Demands, filter: Filter) {
+proof fn foretells_shard(
+  shard: Shard,
+  retired: [Lanes],
+  number: Int,
+  before: Demands,
+  after: Demands,
+  filter: Filter,
+) {
   require rules.is_foretold(shard, before, after, filter)
-  claim count_lanes(lane => shard.whole.has(lane) and rules.matches(shard, after, lane, none))
-    == count_lanes(lane => shard.whole.has(lane) and rules.counts_for(shard, before, lane, filter))
+  claim count_lanes(
+    lane => shard.whole.has(lane)
+      and not is_retired(retired, number, lane)
+      and rules.matches(shard, after, lane, none)
+  )
+    == count_lanes(
+      lane => shard.whole.has(lane)
+        and not is_retired(retired, number, lane)
+        and rules.counts_for(shard, before, lane, filter)
+    )
       + if before.would_widen(filter) {
-        count_lanes(lane => shard.whole.has(lane) and rules.matches(shard, before, lane, none))
+        count_lanes(
+          lane => shard.whole.has(lane)
+            and not is_retired(retired, number, lane)
+            and rules.matches(shard, before, lane, none)
+        )
       } else {
         0
       }
@@ -201,6 +220,7 @@ proof fn foretells_split_hotels(a: Search, b: Search, filter: Filter) {
 // The id of a lane's hotel, if that's split and the lane matches.
 spec fn Search.matched_at(self, number: Int, lane: Lane) -> Int? {
   shard = try @index.shards.get(number)
+  if not @index.is_current(number, lane) { return none }
   if not (shard.split.has(lane) and rules.matches(shard, @demands, lane, none)) { return none }
   shard.hotels.get(lane)?.id
 }
@@ -216,6 +236,7 @@ proof fn matches_in_a_lane(prepared: Search) {
     every lane: Lane {
       every offer: Size {
         if shard.split.has(lane)
+            and prepared.index.is_current(number, lane)
             and rules.qualifies(shard, prepared.demands, lane, offer, none)
             and shard.hotels.get(lane) is some(hotel) {
           prepared.is_split_match(hotel.id)

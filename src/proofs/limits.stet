@@ -37,7 +37,7 @@ pub proof fn stays_fair(limits: Limits, earlier: [Candidate], later: [Candidate]
 }
 
 // What one page crowds out, so does any that its hotels have competed for.
-proof fn stays_crowded_out(
+pub proof fn stays_crowded_out(
   limits: Limits,
   earlier: [Candidate],
   later: [Candidate],

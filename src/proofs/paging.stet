@@ -3,7 +3,7 @@
 part of search
 
 proof fn counts_down(prepared: Search, page: Page, left: [Int]) {
-  require prepared.is_answered_by(page), prepared.has_left(left)
+  require prepared.is_answered_by(page), prepared.has_left(left), prepared.seen is none
   claim every hit in page.hits { left.has(hit.hotel.id) }
   claim (page.hits.size == 0) == (left.size == 0)
   claim page.leaves(left).size == left.size - page.hits.size
@@ -45,6 +45,7 @@ spec fn Search.leads_on(self, page: Page, left: [Int], after: Cursor) -> Bool {
 
 proof fn writes_what_it_left(prepared: Search, page: Page, left: [Int]) {
   require prepared.is_answered_by(page), prepared.has_left(left), page.next is not none
+  require prepared.seen is none
   claim any after: Cursor { prepared.leads_on(page, left, after) }
 
   counts_down(prepared, page, left)
@@ -63,6 +64,7 @@ proof fn writes_what_it_left(prepared: Search, page: Page, left: [Int]) {
 
 proof fn reads_its_cursor(index: Index, query: Query, next: Query, after: Cursor) {
   require next.chosen == query.chosen, next.prices == query.prices, next.order == query.order
+  require not query.live, not next.live
   claim if Search.new(index, query) returns prepared
       and next.after is some(text)
       and after.is_written_as(text, prepared.fingerprint) {
@@ -76,14 +78,14 @@ proof fn reads_its_cursor(index: Index, query: Query, next: Query, after: Cursor
       and next.after is some(text)
       and after.is_written_as(text, prepared.fingerprint) {
     if index.catalog.choices(query.chosen) returns choices {
-      prove with_query(fingerprint_of(index.shares.current), next, choices) == prepared.fingerprint
+      prove cursor_print(index, next, choices) == prepared.fingerprint
     }
   }
 }
 
 proof fn resumes(a: Search, b: Search, page: Page, left: [Int]) {
   require identical(a.index, b.index), a.demands == b.demands, a.query.order == b.query.order
-  require a.has_left(left)
+  require a.has_left(left), a.seen is none, b.seen is none
   require b.cursor is some(after)
     and after.left == page.leaves(left).size
     and a.is_followed_by(page, after)
@@ -116,6 +118,7 @@ proof fn counts_shard(prepared: Search, number: Size, end: Int, left: [Int]) {
   claim left.count(id => prepared.is_match_in(number, end, id)) == range_list(0, end).count(
     lane => 0 <= lane < lane_count
       and shard.whole.has(lane)
+      and prepared.index.is_current(number, lane)
       and rules.matches(shard, prepared.demands, lane, none)
   )
 
@@ -123,7 +126,9 @@ proof fn counts_shard(prepared: Search, number: Size, end: Int, left: [Int]) {
   lane = end - 1
   counts_shard(prepared, number, lane, left)
   whole_hotels_have_one_lane(prepared)
-  if shard.whole.has(lane) and rules.matches(shard, prepared.demands, lane, none) {
+  if shard.whole.has(lane)
+      and prepared.index.is_current(number, lane)
+      and rules.matches(shard, prepared.demands, lane, none) {
     found = shard.hotels[lane].id
     prove every offer: Size {
       if rules.qualifies(shard, prepared.demands, lane, offer, none) {
@@ -190,7 +195,7 @@ proof fn whole_hotels_have_one_lane(prepared: Search) {
       }
     }
   } by {
-    // This is what `finish` checked of each pair of lanes.
+    // This is what `Index.new` checked of each pair of lanes.
     if a <= b { comes_in_order(prepared, a, b) } else { comes_in_order(prepared, b, a) }
   }
 }
@@ -198,7 +203,7 @@ proof fn whole_hotels_have_one_lane(prepared: Search) {
 proof fn total_counts_all(prepared: Search, split: [Int], left: [Int]) {
   spec end = prepared.index.shards.size
 
-  require prepared.cursor is none, prepared.are_split_matches(split), prepared.has_left(left)
+  require prepared.is_first_page(), prepared.are_split_matches(split), prepared.has_left(left)
 
   claim range_list(0, end).sum(number => prepared.whole_matches(number)) + split.size == left.size
 

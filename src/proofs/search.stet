@@ -4,6 +4,7 @@ part of search
 
 spec fn Search.is_first(self, address: Address) -> Bool {
   @index.shards.get(address.shard) is some(shard)
+    and @index.is_current(address.shard, address.lane)
     and rules.is_first(shard, @demands, address.lane, address.offer)
 }
 
@@ -48,12 +49,25 @@ pub spec fn Search.are_findings(self, thread: Int, found: Findings) -> Bool {
         @query.limits().is_fair_to(found.best, other)
       }
     })
+    and @reports_what_is_left(thread, found)
     and (every part in found.parts { @is_true(part) })
     and every address: Address {
       if @is_for(thread, address.shard) and @needs_part(address) {
         any part in found.parts { part.cheapest == address }
       }
     }
+}
+
+spec fn Search.reports_what_is_left(self, thread: Int, found: Findings) -> Bool {
+  if found.left_off is some(loser) {
+    @is_due(loser) and @query.limits().crowds_out(found.best, loser.rank, loser.hotel.chain)
+  } else {
+    every other: Candidate {
+      if @is_for(thread, other.address.shard) and @is_whole(other.address) and @is_due(other) {
+        found.best.has(other)
+      }
+    }
+  }
 }
 
 pub spec fn Search.are_all_findings(self, findings: [Findings]) -> Bool {
@@ -129,6 +143,33 @@ proof fn covers_all(prepared: Search, findings: [Findings], page: [Candidate]) {
   }
 }
 
+// What a thread left off its own page is left off the merged one too.
+proof fn knows_what_is_left(prepared: Search, findings: [Findings], page: [Candidate]) {
+  spec limits = prepared.query.limits()
+
+  require prepared.are_all_findings(findings), limits.allow(page)
+  require every found in findings {
+    every shown in found.best { limits.is_fair_to(page, shown) }
+  }
+
+  claim every found in findings {
+    if found.left_off is some(loser) { prepared.is_due(loser) and not page.has(loser) }
+  } by {
+    if found.left_off is some(other) {
+      stays_crowded_out(limits, found.best, page, other.rank, other.hotel.chain)
+    }
+  }
+
+  claim every other: Candidate {
+    if prepared.is_due(other) and prepared.is_whole(other.address) {
+      any found in findings { found.left_off is not none or found.best.has(other) }
+    }
+  } by {
+    thread = other.address.shard % findings.size
+    prove prepared.reports_what_is_left(thread, findings[thread])
+  }
+}
+
 // Says that a pass over a shard has this offer as the cheapest in its lane.
 spec fn is_found(address: Address, number: Int, pass: Scan) -> Bool {
   address.shard == number
@@ -138,7 +179,7 @@ spec fn is_found(address: Address, number: Int, pass: Scan) -> Bool {
 
 proof fn finds_the_due(prepared: Search, number: Size, pass: Scan) {
   require prepared.index.shards.get(number) is some(shard)
-    and pass.has_scanned(shard, prepared.demands, shard.whole)
+    and pass.has_scanned(shard, prepared.demands, prepared.index.whole_in(number))
   claim every address: Address {
     is_found(address, number, pass)
       == (address.shard == number and prepared.is_whole(address) and prepared.is_cheapest(address))
@@ -260,6 +301,7 @@ proof fn ignores_threads(a: Search, b: Search, page: Page) {
   require identical(a.index, b.index),
     a.demands == b.demands,
     identical(a.cursor, b.cursor),
+    a.seen == b.seen,
     a.fingerprint == b.fingerprint
   require a.query.order == b.query.order,
     a.query.limits() == b.query.limits(),
@@ -298,6 +340,16 @@ proof fn has_one_answer(prepared: Search, a: Page, b: Page) {
     }
   } by {
     page_is_unique(prepared.query.limits(), x, y, x + y)
+  }
+
+  prove every shown: List<Candidate> {
+    every x: Seen {
+      every y: Seen {
+        if prepared.is_seen_after(shown, x) and prepared.is_seen_after(shown, y) { x == y }
+      }
+    }
+  } by {
+    same_members_sorted(x.ids, y.ids, (i, j) => i < j)
   }
 }
 
