@@ -6,6 +6,8 @@ part of index
 // Returns the index that some changes lead to, if they're made in order. This index stays as it is.
 // If any change can't be made, the whole batch is refused for the first such.
 pub fn Index.apply(self, changes: [Change]) -> Index fails Refusal {
+  claim if succeeds { identical(result.catalog, @catalog) }
+
   var stock = Stock.new(copy @shards, copy @retired, @zones)
   var batch = Batch { index: self, changes }
   var outdated = HotelPrints.new(@shorthand)

@@ -1,6 +1,7 @@
 // Splits a search among threads, and merges what they find into a page.
 
-part thread, merge, answer, promises, paging, choosing, proofs/search, proofs/counts, proofs/paging
+part thread, merge, answer, promises, paging, live_paging, choosing
+part proofs/search, proofs/counts, proofs/paging, proofs/live_paging
 
 import parallel
 import splitmix
