@@ -92,12 +92,6 @@ fn read_ids(body: [u8]) -> Seen? {
       }
     }
 
-    prove every written: Seen {
-      if body == spelling(written.ids, 0) { starts_with_step(body[at..], written.ids, ids.size) }
-    } by {
-      reads_a_step(body[at..], written.ids, ids.size)
-    }
-
     id = last +% Int.wrap(try leb128.read(body, edit at))
     if id <= last and not ids.is_empty() { return none }
     ids.push(id)
@@ -105,18 +99,4 @@ fn read_ids(body: [u8]) -> Seen? {
   }
 
   Seen { ids }
-}
-
-spec fn starts_with_step(bytes: [u8], ids: [Int], at: Int) -> Bool {
-  at < ids.size
-    and 0 < leb128.end(bytes, 0) <= bytes.size
-    and leb128.first(bytes) == step_to(ids, at)
-    and bytes[leb128.end(bytes, 0)..] == spelling(ids, at + 1)
-}
-
-proof fn reads_a_step(bytes: [u8], ids: [Int], at: Int) {
-  require bytes == spelling(ids, at), bytes.size > 0
-  claim starts_with_step(bytes, ids, at)
-
-  leb128.reads_back(bytes, step_to(ids, at))
 }

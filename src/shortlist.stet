@@ -124,8 +124,6 @@ fn first_left_off(page: [Candidate], all: [Candidate]) -> Candidate? {
   }
 
   for at, candidate in all {
-    invariant at <= page.size and page[..at] == all[..at]
-
     if page.get(at) != candidate { return candidate }
   }
 

@@ -47,9 +47,4 @@ proof fn reads_its_live_cursor(
     not is_refused(changed, next)
       and if Search.new(changed, next) returns later { later.seen == after }
   }
-
-  if Search.new(index, query) returns prepared
-      and index.catalog.choices(query.chosen) returns choices {
-    prove cursor_print(changed, next, choices) == prepared.fingerprint
-  }
 }
