@@ -24,7 +24,7 @@
 - The total and the counts cover all the pages, and are the same on each page from one index.
 - `page_size`, `chain_limit` and `threads` may change between pages.
 - A cursor from an earlier version of the package still works, if the offers and the query are the same.
-- Cursors go by the order of the groups and their filters, and by how often a filter is repeated on a hotel or an offer. An index that differs in those may refuse them. So may a fresh index refuse a changed one's, and the other way round, if a filter was ever repeated. Repeats don't affect live cursors.
+- Ordinary cursors go by the order of the groups and their filters, and by how often a filter is repeated on a hotel or an offer. An index that differs in those may refuse them. So may a fresh index refuse a changed one's, and the other way round, if a filter was ever repeated.
 - A live cursor is refused by an index whose groups differ in any kind, name or order.
 - A range of prices whose `min` is above its `max` matches nothing.
 - An unknown filter name is refused wherever it's given. So are a filter or a hotel that's declared twice, and an offer whose hotel hasn't been added. A call that's refused adds nothing.

@@ -1,5 +1,5 @@
 # hotelsearch
-A Stet package that searches millions of room offers on several threads. One pass returns a ranked page of hotels, the number that each filter would find, and a cursor for the next page. Each hotel shows its cheapest qualifying offer, and a page has only so many hotels from any one chain.
+A Stet package that searches millions of room offers on several threads. One pass returns a ranked page of hotels, the number that each filter would find, and a cursor for the next page. Each hotel shows its cheapest qualifying offer, and a page has only so many hotels from any one chain. Offers can change in batches, even while visitors are paging.
 
 Add it to a project with `stet add PATH travel/hotelsearch`, and then:
 
@@ -52,14 +52,52 @@ A filter is a name that you put on hotels, on offers or on both, and there can b
 | `page_size` | 20 | The most hotels on a page |
 | `chain_limit` | 3 | The most from one chain on a page. Hotels with no chain have no limit |
 | `threads` | 16 | The most threads to split the search among. They share the machine's cores, and a small index uses fewer |
+| `live` | `false` | Asks for live paging, whose cursors outlast changes to the offers |
 
 The three counts have the type `Count`, so check one from a visitor with `Count.of(n)`, and a price with `Price.of(n)`.
 
 A hotel that its chain's limit keeps off a page comes on a later one. So a page can be short without being the last, and only `next` tells you when to stop.
 
-A cursor has 43 characters, and 32 more for each chain that has filled its places on a page. That's at most 235 by default, but can be 8,000 for a page of 250 with one hotel from each chain, which is too long for many servers' URLs.
+An ordinary cursor has 43 characters, and 32 more for each chain that has filled its places on a page. That's at most 235 by default, but can be 8,000 for a page of 250 with one hotel from each chain, which is too long for many servers' URLs.
 
-An index never changes, so build a new one when offers do. `search` fails with `:wrong_cursor` if the offers, choices, prices or order aren't those that the cursor was made for, or if it's damaged. Start again from the first page then. Any process that indexed the same groups, hotels and offers accepts it, in whatever order the hotels and offers were added. It isn't signed, so a visitor could forge one, but only to move around their own results.
+`search` fails with `:wrong_cursor` if the offers, choices, prices or order aren't those that an ordinary cursor was made for, or if it's damaged. Start again from the first page then. Any process that indexed the same groups, hotels and offers accepts it, in whatever order the hotels and offers were added. It isn't signed, so a visitor could forge one, but only to move around their own results.
+
+## Changing offers
+`apply` returns a new index, and the old one answers as before. They share most of their memory.
+
+```stet
+changed = index.apply([
+  :reprice_offer(hotel: 1, id: 11, price: 95),
+  :add_offer(Offer { id: 13, hotel: 2, price: 180 }, ["breakfast"]),
+])
+```
+
+| A `Change` | What it does |
+|-|-|
+| `:add_hotel(hotel, filters)`, `:add_offer(offer, filters)` | The same as the builder's methods |
+| `:replace_hotel(hotel, filters)` | Sets a hotel's chain, score and filters. Its offers keep their own filters |
+| `:remove_hotel(id)` | Removes a hotel with its offers |
+| `:reprice_offer(hotel, id, price)`, `:remove_offer(hotel, id)` | Acts on all of that hotel's offers with the id. A hotel that's left with none stays known |
+
+Changes take effect in order. An unknown hotel, offer or filter, or a hotel that's already there, refuses the whole batch. `apply` then fails with `Refusal { position, problem }` for the first such change, counting from 0. To change the groups or their filters, build a new index.
+
+A changed index and a fresh one with the same contents accept each other's ordinary cursors, unless a filter was ever given twice to one hotel or offer.
+
+## Live paging
+With `live: true`, any index with the same groups accepts the cursor, whatever its hotels and offers, and in any process.
+
+- Each page has the best hotels that match now and that the visitor hasn't been shown. So one that's new, or has moved up, still comes.
+- A hotel's id is never shown twice, even if it's removed and added again.
+- `total` and the counts are those of the index that's searched, and include the hotels already shown.
+- A page has a cursor just if it leaves unseen hotels that match. If they've gone by the next page, that's empty.
+- `search` fails with `:wrong_cursor` if the cursor is damaged, or the choices, prices or order differ. Live and ordinary queries refuse each other's cursors.
+
+A live cursor lists every hotel that has been shown, so its size, and the time to read it, grow with each page. It has 11 characters, and for each hotel from 1.3 (for ids that are close together) to 13.3. Ten pages of twenty, with ids up to ten million, take about 810 at most. Many servers limit a URL to 8,000 characters, so send a deep cursor in the request's body, where you can also bound its size. With 50,000 hotels, numbered in a row, and nothing chosen:
+
+| Page | 1 | 10 | 100 | 1,000 | 2,400 |
+|-|-:|-:|-:|-:|-:|
+| Its cursor's characters | 59 | 431 | 2,690 | 26,678 | 64,011 |
+| Its time | 0.16 ms | 0.16 ms | 0.2 ms | 0.55 ms | 0.9 ms |
 
 ## In a server
 Inside a request, `search` gets only one core. To use them all, `import cores` and run the threads yourself:
@@ -80,6 +118,8 @@ Hotels are sorted by city, or whichever of their filters has the most alternativ
 
 A hotel with over 8,192 offers is split, perhaps among shards, and the merge puts it together again (src/parts.stet).
 
+A batch reads back the hotels that it names, and packs them into a new shard (src/batches.stet). The new index shares the other shards, and passes over those hotels' old places. Once about a sixteenth of the hotels have changed, the next eight batches each repack an eighth of the index (src/stock.stet).
+
 ## Speed and memory
 `stet build src/load/main.stet -o tmp/load && tmp/load` indexes 5 million offers at 50,000 hotels, and answers 2,000 varied searches (2,446 pages), each counting 3,241 filters. On a shared 4-core Xeon, whose times vary by a third:
 
@@ -97,16 +137,33 @@ The slowest pages take about 1.5 ms on 4 cores. They're those that ask something
 - Thousands of filters cost little on hotels. On offers, each can take a bit of every offer in the shard, unless it's in an `any_of` or `one_of` group of which no offer has two. With 3,000 `all_of` filters on 5 million offers, the index takes 2 GB, and a page up to 190 ms.
 - `finish` holds all the split hotels' offers at once, in 40 bytes each. If every hotel is split, 5 million offers peak at 290 MB.
 
+`tmp/load --batches 1000` goes on to apply 1,000 batches, each repricing 1,000 offers at 100 scattered hotels, and then repeats the searches. These are from a slower day than the table above:
+
+| | 4 cores | 1 core |
+|-|-:|-:|
+| Building afresh | 350 ms | 570 ms |
+| A batch, on average | 8.7 ms | 15 ms |
+| The median batch | 5.7 ms | 6 ms |
+| The slowest batch | 37 ms | 70 ms |
+| A page, before and after the batches | 0.20 and 0.20 ms | 0.69 and 0.66 ms |
+| Peak memory, before and after | 70 and 87 MB | 60 and 75 MB |
+
+- That peak includes holding both indexes during every batch. A single batch raised it by under 1 MB. About one in four repacks an eighth of the index, and the two indexes don't share that eighth.
+- Just before a repack, the quickest searches, such as for one small city, take about 1.6 times as long as on a fresh index.
+- A batch rewrites all the offers of each hotel that it names, and checks the list of all the hotels, so even one change takes 1 ms here. If it affects a hotel that has no offers, or is left with none, it copies the list of those too.
+- If most hotels change, build afresh. A batch that names every hotel takes 0.7 s and peaks at 160 MB. One that reprices all 5 million offers takes 0.8 s, and 450 MB with its own list.
+
 ## What's proved, and what's tested
 The proofs cover the calls that return, so they don't rule out a panic. They start from the offers that an index holds, and from the numbers that it finds for the filters' names. src/rules.stet says what it means for an offer to qualify, and src/answer.stet what a page has to be.
 
-**Proved of `search`, for any index and layout:**
+**Proved of `search`, for any index and layout, whether fresh or changed:**
 - A page has the best hotels that match and that its cursor hasn't passed, in order, and is as full as the limits allow. The first page is empty only if nothing matches.
 - No page has more than `page_size` hotels, more than `chain_limit` from one chain, or a hotel twice.
 - Each hotel shows its cheapest qualifying offer, and `total` counts it once, even if it's split among shards.
 - An offer qualifies just if its price is in the range and it has what was chosen in each group, by that group's `kind`.
 - A filter's count is the `total` that you get by choosing it (src/choosing.stet).
-- Paging skips and repeats no hotel, even if the limits change between pages. A page has a cursor just if hotels are left, and it leads to just those (src/paging.stet).
+- Ordinary paging skips and repeats no hotel, even if the limits change between pages. A page has a cursor just if hotels are left, and it leads to just those (src/paging.stet).
+- A live page has no hotel that its cursor names, and has a cursor just if it leaves a match that hasn't been shown. Any index with the same groups accepts that cursor, and reads from it just the hotels shown so far. So live paging repeats no hotel, and by its last page has shown all that then match (src/live_paging.stet).
 - The number of threads changes no hit, total, count or cursor.
 
 So the summaries, pivots, price bands and shortlists never change any of those.
@@ -115,14 +172,17 @@ So the summaries, pivots, price bands and shortlists never change any of those.
 
 | | Proved | Only tested |
 |-|-|-|
-| Cursors | One that a search wrote is accepted by the same search, and reads back. | That a wrong or damaged one is refused. That one from another process or an earlier version is accepted. |
+| Cursors | One that a search wrote is accepted by the same search, and reads back. | That a wrong or damaged one is refused. That one from another process or an earlier version is accepted. How long one is. |
 | Building an index | A hotel or an offer that's refused adds nothing. Sorting loses no offer. An id or a price reads back from its packed form, and a filter from the column that it was put in. | That the index as a whole has the offers and filters it was given, which takes the journal's pages, the shorthand's codes and the choice of columns. That the lower id wins a tie between offers. |
+| Applying a batch | The new index has the same groups, and all that's proved of `search` holds for the offers that it has. | That those are the right hotels and offers, so that it answers as a fresh index does and accepts its ordinary cursors. Which change is refused, and why. |
 | Reading a query | A first page is refused only if a filter's name isn't found. | That each name is found, as the right filter in the group that it was declared in. |
 
 The tests compare pages and counts with a plain search (tests/plain.stet), on random sites of many shapes, in tiny shards and full ones. src/packing.tests reads every offer back from an index. test/millions.sh compares the first pages and some counts on real threads and 5 million offers. test/load.sh checks that the load above gives the same hits, counts and cursors as it did before the package was tuned.
 
+Random batches are compared with the plain site and with fresh indexes, and test/batches.sh compares 1,000 batches on 5 million offers with a fresh index. `apply` only reads its index, so the compiler doesn't let it change the old one's answers.
+
 **Checked at run time,** with a panic if it's false:
-- `finish` checks that a shard keeps each filter in one place, under its own group, and that a hotel is in two places only if it's split, with its cheaper offers first. The proofs rely on those.
+- `finish` and `apply` check that a shard keeps each filter in one place, under its own group, and that a hotel is in two places only if it's split, with its cheaper offers first. The proofs rely on those.
 - Every page is filled from candidates that are in order, with no rank twice.
 - `merge` gets one result for each thread, in order, from the same search. It tells searches apart by a 64-bit hash.
 - List indexes, sums and other bounds that the compiler couldn't prove.

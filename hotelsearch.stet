@@ -45,7 +45,8 @@ pub fn search(offers: Index, query: Query) -> Page fails Problem {
   }
 
   // It fails only if the query is refused. Otherwise the page is right for the index's offers.
-  // src/paging.stet and src/choosing.stet prove what follows for its cursor and its counts.
+  // src/paging.stet, src/live_paging.stet and src/choosing.stet prove what follows for its cursor
+  // and its counts.
   claim if Search.new(offers, query) returns prepared {
     succeeds
       and prepared.is_answered_by(result)
