@@ -163,7 +163,7 @@ The proofs cover the calls that return, so they don't rule out a panic. They sta
 - An offer qualifies just if its price is in the range and it has what was chosen in each group, by that group's `kind`.
 - A filter's count is the `total` that you get by choosing it (src/choosing.stet).
 - Ordinary paging skips and repeats no hotel, even if the limits change between pages. A page has a cursor just if hotels are left, and it leads to just those (src/paging.stet).
-- A live page has no hotel that its cursor names, and has a cursor just if it leaves a match that hasn't been shown. Any index with the same groups accepts that cursor, and reads from it just the hotels shown so far. So live paging repeats no hotel, and by its last page has shown all that then match (src/live_paging.stet).
+- A live page has no hotel that the query's `after` names, and has a cursor just if it leaves a match that hasn't been shown. Any index with the same groups accepts that cursor, and reads from it just the hotels shown so far. So live paging repeats no hotel, and by its last page has shown all that then match (src/live_paging.stet).
 - The number of threads changes no hit, total, count or cursor.
 
 So the summaries, pivots, price bands and shortlists never change any of those.
@@ -172,7 +172,7 @@ So the summaries, pivots, price bands and shortlists never change any of those.
 
 | | Proved | Only tested |
 |-|-|-|
-| Cursors | One that a search wrote is accepted by the same search, and reads back. | That a wrong or damaged one is refused. That one from another process or an earlier version is accepted. How long one is. |
+| Cursors | One that a search wrote is accepted by the same search, and reads back. | That a wrong or damaged one is refused. That one from another process or an earlier version is accepted. That a fresh build from the same groups counts as having the same groups. How long one is. |
 | Building an index | A hotel or an offer that's refused adds nothing. Sorting loses no offer. An id or a price reads back from its packed form, and a filter from the column that it was put in. | That the index as a whole has the offers and filters it was given, which takes the journal's pages, the shorthand's codes and the choice of columns. That the lower id wins a tie between offers. |
 | Applying a batch | The new index has the same groups, and all that's proved of `search` holds for the offers that it has. | That those are the right hotels and offers, so that it answers as a fresh index does and accepts its ordinary cursors. Which change is refused, and why. |
 | Reading a query | A first page is refused only if a filter's name isn't found. | That each name is found, as the right filter in the group that it was declared in. |
