@@ -1,0 +1,24 @@
+// Looks up where a hotel is in a query's list of sponsored ones.
+
+import ./fingerprint { Fingerprint }
+
+// The place of every hotel that isn't on the list, which is after all those that are.
+pub const unsponsored = Int.max_value()
+
+// A Set keeps each id where it first came, so a list's repeats leave no trace.
+pub type Sponsors { ids: Set<Int> }
+
+pub fn Sponsors.new(listed: [Int]) -> Sponsors { Sponsors { ids: Set.of(listed) } }
+
+pub inline fn Sponsors.is_empty(self) -> Bool { @ids.is_empty() }
+
+pub inline fn Sponsors.has(self, hotel: Int) -> Bool { @place_of(hotel) != unsponsored }
+
+pub inline fn Sponsors.place_of(self, hotel: Int) -> Int { @ids.position(hotel) else unsponsored }
+
+// An empty list adds nothing, so that cursors from before there were sponsors stay good.
+pub fn Sponsors.add_to(self, edit print: Fingerprint) {
+  if @is_empty() { return }
+  for id in @ids { print.add(id) }
+  print.add(@ids.size)
+}
