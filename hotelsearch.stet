@@ -40,9 +40,7 @@ pub type Refusal = problem.Refusal
 // or has a cursor from another search.
 pub fn search(offers: Index, query: Query) -> Page fails Problem {
   claim if succeeds { result.keeps_limits_of(query) }
-  claim if succeeds {
-    result.has_no_hotel_twice() and result.is_in_order(query.order)
-  }
+  claim if succeeds { result.has_no_hotel_twice() and result.is_in_order(query) }
 
   // It fails only if the query is refused. Otherwise the page is right for the index's offers.
   // src/paging.stet, src/live_paging.stet and src/choosing.stet prove what follows for its cursor

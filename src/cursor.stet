@@ -2,6 +2,7 @@
 //
 // The text is base64 of 64-bit numbers: a checksum, the number of hotels left, the frontier, and
 // each chain that's held back with its rank. The checksum is seeded with the search's fingerprint.
+// A rank's place isn't written, since the search's sponsors give it again.
 
 import codec
 import xxh
@@ -9,6 +10,7 @@ import ./fingerprint { Fingerprint }
 import ./limits { Count, Limits }
 import ./progress { Progress, after_page }
 import ./ranking { Candidate, Rank }
+import ./sponsors { Sponsors }
 
 // `left` is the number of hotels that are still to be shown.
 pub data Cursor { left: Count, progress: Progress }
@@ -33,12 +35,12 @@ pub fn Cursor.encode(self, search: Fingerprint) -> Text {
 }
 
 // Returns none if the text is damaged, or was written for another search.
-pub fn Cursor.decode(text: Str, search: Fingerprint) -> Cursor? {
+pub fn Cursor.decode(text: Str, search: Fingerprint, sponsors: Sponsors) -> Cursor? {
   claim every cursor: Cursor {
     if cursor.is_written_as(text, search) { result == cursor }
   }
 
-  read_body(try unseal(text, search))
+  read_body(try unseal(text, search), sponsors)
 }
 
 // Says that this is a cursor's text. `encode` writes such a text, and `decode` reads it back.
@@ -91,13 +93,13 @@ fn write_body(cursor: Cursor) -> List<u8> {
   body
 }
 
-fn read_body(body: [u8]) -> Cursor? {
+fn read_body(body: [u8], sponsors: Sponsors) -> Cursor? {
   claim every cursor: Cursor {
     if spells(body, cursor) { result == cursor }
   }
 
   if body.size % entry_size != 0 { return none }
-  (left, frontier) = try entry_at(body, 0)
+  (left, frontier) = try entry_at(body, 0, sponsors)
   var progress = Progress { frontier }
   for k in 0..body.size / entry_size - 1 {
     invariant every cursor: Cursor {
@@ -106,7 +108,7 @@ fn read_body(body: [u8]) -> Cursor? {
       }
     }
 
-    (chain, mark) = try entry_at(body, entry_size * (k + 1))
+    (chain, mark) = try entry_at(body, entry_size * (k + 1), sponsors)
     progress.held_back[chain] = mark
   }
 
@@ -149,7 +151,8 @@ fn put_entry(edit body: List<u8>, number: Int, rank: Rank) {
   body.put_le64(u64.wrap(rank.hotel))
 }
 
-fn entry_at(body: [u8], at: Size) -> (Int, Rank)? {
+fn entry_at(body: [u8], at: Size, sponsors: Sponsors) -> (Int, Rank)? {
   (number, key, hotel) = (try body.le64(at), try body.le64(at + 8), try body.le64(at + 16))
-  (Int.wrap(number), Rank { key: Int.wrap(key), hotel: Int.wrap(hotel) })
+  id = Int.wrap(hotel)
+  (Int.wrap(number), Rank { place: sponsors.place_of(id), key: Int.wrap(key), hotel: id })
 }

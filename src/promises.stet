@@ -4,9 +4,19 @@ part of search
 
 pub spec fn Page.has_no_hotel_twice(self) -> Bool { @hits.all_distinct(hit => hit.hotel.id) }
 
-pub spec fn Page.is_in_order(self, order: Order) -> Bool {
+pub spec fn Page.is_in_order(self, query: Query) -> Bool {
   every j, later in @hits {
-    every i in 0..j { is_better(@hits[i], later, order) }
+    every i in 0..j { belongs_above(@hits[i], later, query) }
+  }
+}
+
+// Sponsored hotels are above all the others, in the order that they were first listed.
+spec fn belongs_above(a: Hit, b: Hit, query: Query) -> Bool {
+  match (query.sponsored.find(a.hotel.id), query.sponsored.find(b.hotel.id)) {
+    (some(i), some(j)) => i < j
+    (some(_), none) => true
+    (none, some(_)) => false
+    (none, none) => is_better(a, b, query.order)
   }
 }
 
@@ -40,7 +50,7 @@ pub spec fn Search.has_a_match(self) -> Bool {
 
 pub proof fn answer_keeps_promises(prepared: Search, page: Page) {
   require prepared.is_answered_by(page)
-  claim page.has_no_hotel_twice() and page.is_in_order(prepared.query.order)
+  claim page.has_no_hotel_twice() and page.is_in_order(prepared.query)
   claim prepared.has_lowest_prices(page)
   claim if prepared.is_first_page() and prepared.has_a_match() { page.hits.size > 0 }
 
@@ -53,7 +63,7 @@ pub proof fn answer_keeps_promises(prepared: Search, page: Page) {
 
 spec fn keeps_promises(prepared: Search, page: Page) -> Bool {
   page.has_no_hotel_twice()
-    and page.is_in_order(prepared.query.order)
+    and page.is_in_order(prepared.query)
     and prepared.has_lowest_prices(page)
     and if prepared.is_first_page() and prepared.has_a_match() { page.hits.size > 0 }
 }
@@ -63,7 +73,7 @@ proof fn follows_from(prepared: Search, page: Page, shown: [Candidate]) {
   claim keeps_promises(prepared, page)
 
   prove page.has_no_hotel_twice()
-  prove page.is_in_order(prepared.query.order)
+  prove page.is_in_order(prepared.query)
   prove every each in shown {
     every offer: Address {
       if prepared.qualifies(offer) and prepared.hotel_at(offer)?.id == each.hotel.id {

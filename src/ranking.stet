@@ -3,6 +3,7 @@
 import ./lanes { Lane, lane_count }
 import ./prices { Price }
 import ./shard { Hotel, Shard }
+import ./sponsors { unsponsored }
 
 // An order by price uses the price that each hotel shows, which is its cheapest qualifying offer's.
 pub type Order = best_score | lowest_price | highest_price
@@ -10,10 +11,12 @@ pub type Order = best_score | lowest_price | highest_price
 // A hotel, with its cheapest offer that passes every chosen filter. `offer` is that offer's id.
 pub data Hit { hotel: Hotel, offer: Int, price: Price }
 
-// A place in the order. A lower key comes first, and then a lower hotel id.
-pub data Rank { key: Int, hotel: Int }
+// Where a hotel is in the order. An earlier place among the sponsors comes first, then a lower key,
+// and then a lower hotel id. Scores can take every key, so no key could stand for a place.
+pub data Rank { place: Int = unsponsored, key: Int, hotel: Int }
 
 pub inline fn Rank.is_before(self, other: Rank) -> Bool {
+  if @place != other.place { return @place < other.place }
   @key < other.key or (@key == other.key and @hotel < other.hotel)
 }
 

@@ -28,6 +28,7 @@ import ./scan { Scan }
 import ./seen { Seen }
 import ./shard { Hotel, Shard }
 import ./shortlist { Shortlist }
+import ./sponsors { Sponsors }
 import ./stock { is_retired }
 
 pub data Query {
@@ -46,6 +47,10 @@ pub data Query {
   // Asks for a cursor that still works once the hotels and offers have changed. It names every
   // hotel that has been shown, so it grows with each page.
   live: Bool = false,
+
+  // The ids of hotels to put before the others, in this order. They still have to match, and keep
+  // to the page's limits.
+  sponsored: List<Int> = [],
 }
 
 fn Query.limits(self) -> Limits { Limits { page_size: @page_size, chain_limit: @chain_limit } }
@@ -74,6 +79,7 @@ pub type Search {
   index: read Index,
   query: read Query,
   demands: Demands,
+  sponsors: Sponsors,
   fingerprint: Fingerprint,  // Covers what a cursor depends on.
   stamp: Fingerprint,        // Covers what a thread's findings depend on, which is more.
   cursor: Cursor?,           // An ordinary search has this after its first page.
@@ -121,7 +127,11 @@ pub fn Search.new(index: Index, query: Query) -> Search fails Problem {
   // A cursor that was written for this search is accepted, and reads back.
   claim if query.after is some(text) and index.catalog.choices(query.chosen) returns made {
     every written: Cursor {
-      if not query.live and written.is_written_as(text, cursor_print(index, query, made)) {
+      if not query.live
+          and written.is_written_as(
+            text,
+            cursor_print(index, query, made, Sponsors.new(query.sponsored)),
+          ) {
         succeeds and result.cursor == written
       }
     }
@@ -131,14 +141,18 @@ pub fn Search.new(index: Index, query: Query) -> Search fails Problem {
       and query.after is some(text)
       and index.catalog.choices(query.chosen) returns made {
     every written: Seen {
-      if written.is_written_as(text, cursor_print(index, query, made)) {
+      if written.is_written_as(
+        text,
+        cursor_print(index, query, made, Sponsors.new(query.sponsored)),
+      ) {
         succeeds and result.seen == written
       }
     }
   }
 
   choices = index.catalog.choices(query.chosen)
-  print = cursor_print(index, query, choices)
+  sponsors = Sponsors.new(query.sponsored)
+  print = cursor_print(index, query, choices, sponsors)
 
   var start: Cursor? = none, shown: Seen? = none
   if query.live {
@@ -148,45 +162,48 @@ pub fn Search.new(index: Index, query: Query) -> Search fails Problem {
       Seen.new()
     }
   } else if query.after is some(text) {
-    former = with_query(fingerprint_of(index.shares.former), query, choices)
-    start = Cursor.decode(text, print) else Cursor.decode(text, former) else fail :wrong_cursor
+    former = with_query(fingerprint_of(index.shares.former), query, choices, sponsors)
+    start = Cursor.decode(text, print, sponsors)
+      else Cursor.decode(text, former, sponsors)
+      else fail :wrong_cursor
   }
 
   demands = Demands.new(index.catalog, choices, query.prices)
-  Search {
-    index,
-    query,
-    demands,
-    fingerprint: print,
-    stamp: stamp_of(print, index, query),
-    cursor: start,
-    seen: shown,
-  }
+  stamp = stamp_of(print, index, query, sponsors)
+  Search { index, query, demands, sponsors, fingerprint: print, stamp, cursor: start, seen: shown }
 }
 
 // A live cursor goes with the groups, and an ordinary one with the hotels and offers.
-fn cursor_print(index: Index, query: Query, choices: Choices) -> Fingerprint {
+fn cursor_print(index: Index, query: Query, choices: Choices, sponsors: Sponsors) -> Fingerprint {
   site = if query.live { index.catalog.fingerprint } else { fingerprint_of(index.shares.current) }
-  with_query(site, query, choices)
+  with_query(site, query, choices, sponsors)
 }
 
-// The page's limits aren't part of this, so they may change from one page to the next.
-fn with_query(site: Fingerprint, query: Query, choices: Choices) -> Fingerprint {
+// The page's limits aren't part of this, so they may change from one page to the next. So may a
+// live query's sponsors.
+fn with_query(
+  site: Fingerprint,
+  query: Query,
+  choices: Choices,
+  sponsors: Sponsors,
+) -> Fingerprint {
   var print = site
   print.add(Int(query.order))
   print.add(query.prices.min)
   print.add(query.prices.max)
   choices.add_to(edit print)
+  if not query.live { sponsors.add_to(edit print) }
   print
 }
 
 // Adds what a search's fingerprint leaves out.
-fn stamp_of(print: Fingerprint, index: Index, query: Query) -> Fingerprint {
+fn stamp_of(print: Fingerprint, index: Index, query: Query, sponsors: Sponsors) -> Fingerprint {
   var stamp = print
   stamp.add(Int.wrap(index.shares.current))
   stamp.add(Int.wrap(index.arrangement.value))
   for count in [query.page_size, query.chain_limit, query.threads] { stamp.add(count) }
   if query.after is some(text) { stamp.add(Int.wrap(xxh.xxh64(text))) }
+  if query.live { sponsors.add_to(edit stamp) }
   stamp
 }
 

@@ -6,6 +6,7 @@
 
 import ./limits { Limits, count_in, is_last_of, stays_fair }
 import ./ranking { Candidate, Rank, is_ranked }
+import ./sponsors { unsponsored }
 
 // Candidates are appended until there's a second page's worth, and then cut back to one page. That
 // leaves bars, which turn most of the later ones away at once.
@@ -42,13 +43,14 @@ pub spec fn Shortlist.covers(self, candidate: Candidate) -> Bool {
 
 pub fn Shortlist.new(limits: Limits) -> Shortlist { Shortlist { limits } }
 
-// No hotel with a higher key than this can get onto the page.
+// No hotel with a higher key than this can get onto the page, unless it's sponsored.
 pub inline fn Shortlist.highest_key(self) -> Int {
   claim every other: Candidate {
-    if other.rank.key > result { @covers(other) }
+    if other.rank.place == unsponsored and other.rank.key > result { @covers(other) }
   }
 
-  @bar?.key else Int.max_value()
+  bar = @bar else return Int.max_value()
+  if bar.place == unsponsored { bar.key } else { Int.min_value() }
 }
 
 // Returns false if a candidate can't get onto the page, whatever is added later.

@@ -158,7 +158,8 @@ simd fn Search.nominate(
   }
 }
 
-// Sets `lanes` to those that a pass found, apart from any whose key is above `highest`.
+// Sets `lanes` to those that a pass found, apart from unsponsored ones whose key is above
+// `highest`.
 inline fn Search.list_contenders(
   self,
   number: Size,
@@ -169,7 +170,7 @@ inline fn Search.list_contenders(
   proved require number < @index.shards.size
   claim every lane in lanes.all() { pass.qualifying.has(lane) }
   claim every other: Candidate {
-    if is_found(other.address, number, pass) and @is_due(other) and other.rank.key <= highest {
+    if is_found(other.address, number, pass) and @is_due(other) and @contends(other, highest) {
       lanes.all().has(other.address.lane)
     }
   }
@@ -185,18 +186,37 @@ inline fn Search.list_contenders(
   }
 
   lanes.set(pass.qualifying)
-  if order is :lowest_price { lanes.retain(lane => shard.lowest_prices[lane] <= highest) }
+  if order is :lowest_price {
+    @narrow(shard, edit lanes, lane => shard.lowest_prices[lane] <= highest)
+  }
+
   if order is not :best_score {
     for lane in lanes.all() { shard.prefetch_price(lane, pass.cheapest_offer(lane)) }
   }
 
   prove every other: Candidate {
-    if is_found(other.address, number, pass) and @is_due(other) and other.rank.key <= highest {
+    if is_found(other.address, number, pass) and @is_due(other) and @contends(other, highest) {
       lanes.all().has(other.address.lane)
     }
   }
 
-  lanes.retain(lane => key_of(shard, lane, pass.cheapest_offer(lane), order) <= highest)
+  @narrow(shard, edit lanes, lane => {
+    key_of(shard, lane, pass.cheapest_offer(lane), order) <= highest
+  })
+}
+
+spec fn Search.contends(self, candidate: Candidate, highest: Int) -> Bool {
+  candidate.rank.key <= highest or @sponsors.has(candidate.hotel.id)
+}
+
+// Keeps the lanes that pass a test, and those of sponsored hotels. A search with no sponsors has
+// its own loop, which doesn't branch or read a hotel.
+inline fn Search.narrow(self, shard: Shard, edit lanes: LaneList, passes: fn(Lane) -> Bool) {
+  if @sponsors.is_empty() {
+    lanes.retain(passes)
+  } else {
+    lanes.retain(lane => passes(lane) or @sponsors.has(shard.hotels[lane].id))
+  }
 }
 
 // Offers the shortlist a hotel with its cheapest qualifying offer, unless it has been shown.
@@ -266,5 +286,6 @@ inline fn Search.candidate_at(self, address: Address) -> Candidate {
   shard = @index.shards[address.shard]
   hotel = shard.hotels[address.lane]
   key = key_of(shard, address.lane, address.offer, @query.order)
-  Candidate { rank: Rank { key, hotel: hotel.id }, hotel, address }
+  rank = Rank { place: @sponsors.place_of(hotel.id), key, hotel: hotel.id }
+  Candidate { rank, hotel, address }
 }

@@ -212,6 +212,7 @@ test "a cursor from an earlier version still works" {
   cursor = "gD3aCwbJMhsBAAAAAAAAAP__________AQAAAAAAAAA"
   expect ids(search(index, Query { after: cursor })) == [2]
   expect search(index, Query { after: cursor, order: :lowest_price }) fails :wrong_cursor
+  expect search(index, Query { after: cursor, sponsored: [2] }) fails :wrong_cursor
 
   // Today's has another checksum, since it doesn't go by which of those two offers came first.
   expect search(index, Query { page_size: 1 }).next == "CIfkRrRcjT8BAAAAAAAAAP__________AQAAAAAAAAA"

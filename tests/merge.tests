@@ -46,13 +46,14 @@ fn is_refused(index: Index, query: Query, findings: [Findings]) -> Bool {
 
 test "the findings of another query are refused" {
   index = Sample {}.index()
-  other = match each(0..7) {
+  other = match each(0..8) {
     0 => Query { chosen: ["pool"] }
     1 => Query { prices: hotelsearch.PriceRange { max: 10 } }
     2 => Query { order: :lowest_price }
     3 => Query { page_size: 1 }
     4 => Query { chain_limit: 1 }
     5 => Query { live: true }
+    6 => Query { sponsored: [2] }
     else => Query { after: search(index, Query { page_size: 1 }).next }
   }
 
@@ -88,6 +89,12 @@ test "so are a live search's from before a batch, though its cursor would be acc
   (before, query) = (Sample { ids: [1] }.index(), Query { live: true })
   after = before.apply([:reprice_offer(hotel: 1, id: 3, price: 60)])
   expect is_refused(after, query, findings_of(before, query))
+}
+
+test "so are a live search's with other sponsors" {
+  (index, query) = (Sample {}.index(), Query { live: true, sponsored: [1, 2] })
+  other = Query { live: true, sponsored: [2, 1][..each(0..=2)] }
+  expect is_refused(index, query, findings_of(index, other))
 }
 
 test "findings that are missing, repeated, out of order or for more threads are refused" {

@@ -78,7 +78,7 @@ proof fn reads_its_cursor(index: Index, query: Query, next: Query, after: Cursor
       and next.after is some(text)
       and after.is_written_as(text, prepared.fingerprint) {
     if index.catalog.choices(query.chosen) returns choices {
-      prove cursor_print(index, next, choices) == prepared.fingerprint
+      prove cursor_print(index, next, choices, prepared.sponsors) == prepared.fingerprint
     }
   }
 }
