@@ -138,8 +138,8 @@ test "each page has the best unseen hotels, and a cursor just if it leaves any" 
 
     seen.append(page.hits.map(hit => hit.hotel.id))
     query.after = page.next else break
-    Query { page_size, chain_limit, threads, .. } = random_query(edit rng)
-    query = Query { ..query, page_size, chain_limit, threads }
+    Query { page_size, chain_limit, threads, sponsored, .. } = random_query(edit rng)
+    query = Query { ..query, page_size, chain_limit, threads, sponsored }
     batch = random_batch(edit rng, edit site, rng.below(8))
     index = if rng.chance(0.2) { index_of(site) } else { index.apply(batch) }
   }

@@ -6,7 +6,7 @@ pub data Listing { hotel: Hotel, filters: List<Text>, rooms: List<Room> }
 pub data Room { offer: Offer, filters: List<Text> }
 pub data Site { groups: List<Group>, listings: List<Listing> }
 
-// Returns every hotel that matches, best first.
+// Returns every hotel that matches: the sponsored ones as listed, and then the rest, best first.
 pub fn Site.results(self, query: Query) -> List<Hit> {
   wanted = @groups.map(group => {
     Group { kind: group.kind, filters: query.chosen.filter(name => group.filters.has(name)) }
@@ -30,7 +30,12 @@ pub fn Site.results(self, query: Query) -> List<Hit> {
     :highest_price => a.price > b.price
   })
 
-  hits
+  var leaders = List<Hit>()
+  for id in query.sponsored {
+    if hits.find_where(hit => hit.hotel.id == id) is some(at) { leaders.push(hits.remove(at)) }
+  }
+
+  leaders + hits
 }
 
 // Removes the next page from a list of results, and returns it.

@@ -1,7 +1,7 @@
 // Checks the rules in NOTES.md from a visitor's side, with no model to compare against.
 
 import cores
-import hotelsearch { Builder, Index, Layout, PriceRange, Query, Search, search }
+import hotelsearch { Builder, Index, Layout, Query, Search, search }
 import random
 import tasks
 import ./plain { Site }
@@ -24,10 +24,11 @@ test "no hotel is skipped or repeated, even if the limits change between pages" 
   var rng = random.new(seed)
   site = random_site(edit rng, 40)
   index = index_of(site, random_layout(edit rng))
-  order = random_query(edit rng).order
+  Query { order, sponsored, .. } = random_query(edit rng)
   var seen = List<Int>(), after: Text? = none
   loop {
-    query = Query { ..random_query(edit rng), chosen: [], prices: PriceRange {}, order, after }
+    Query { page_size, chain_limit, threads, .. } = random_query(edit rng)
+    query = Query { order, sponsored, after, page_size, chain_limit, threads }
     page = search(index, query)
     expect 1 <= page.hits.size <= query.page_size
     for chain in page.hits.filter_map(hit => hit.hotel.chain) {
@@ -40,6 +41,23 @@ test "no hotel is skipped or repeated, even if the limits change between pages" 
 
   bookable = site.listings.filter(listing => not listing.rooms.is_empty())
   expect seen.sorted() == bookable.map(listing => listing.hotel.id).sorted()
+}
+
+test "sponsored hotels lead every page as listed, and change no offer, total or count" (seed: u64) {
+  var rng = random.new(seed)
+  index = index_of(random_site(edit rng, 30), random_layout(edit rng))
+  usual = Query { ..random_query(edit rng), sponsored: [], live: rng.chance(0.5) }
+  sponsored = List.filled_by(rng.between(1, 20), _ => rng.between(-4, 30))
+  (before, pages) = (all_pages(index, usual), all_pages(index, Query { ..usual, sponsored }))
+  for page in pages {
+    ids = page.hits.map(hit => hit.hotel.id)
+    leaders = Set.of(sponsored).keys().filter(id => ids.has(id))
+    expect ids[..leaders.size] == leaders and page.total == before[0].total
+    for name in filter_names() { expect page.count(name) == before[0].count(name) }
+  }
+
+  expect pages.flat_map(page => page.hits).sorted_by(hit => hit.hotel.id)
+    == before.flat_map(page => page.hits).sorted_by(hit => hit.hotel.id)
 }
 
 test "threads, layout and the order of the input change no page or cursor" (seed: u64) {
@@ -92,7 +110,8 @@ test "nor does any order of the calls, even if many offers share an id and a pri
 test "visitors who share an index, and run its threads themselves, each get their own page" {
   var rng = random.new(1)
   index = index_of(random_site(edit rng, 30), Layout { hotels_per_shard: 4, offers_per_hotel: 2 })
-  queries = List.filled_by(3, _ => random_query(edit rng))
+  var queries = List.filled_by(3, _ => random_query(edit rng))
+  queries.append([Query { sponsored: [1, 2, 3] }, Query { sponsored: [9, 3, 2] }])
   expected = queries.map(query => search(index, query))
   simulate(only: [], () => {
     pages = tasks.map(queries, query => {

@@ -5,7 +5,7 @@
 import hotelsearch { Change, Group, Hotel, Kind, Layout, Offer, Order, PriceRange, Query, search }
 import random { Rng }
 import ./plain { Listing, Room, Site, take_page }
-import ./sites { all_pages, index_of }
+import ./sites { all_pages, index_of, random_sponsored }
 
 // A group, the few of its filters that are in use, and how often a hotel or an offer has one.
 data Usage { group: Group, used: List<Text>, on_hotels: F64, on_offers: F64, has_second: F64 }
@@ -73,6 +73,7 @@ fn Shape.names(self) -> List<Text> {
 fn Shape.query(self, edit rng: Rng) -> Query {
   names = @names()
   (a, b) = (@price(edit rng), @price(edit rng))
+  highest_id = pick(edit rng, [12, 1100])
   Query {
     chosen: List.filled_by(rng.below(5), _ => pick(edit rng, names)),
     prices: if rng.chance(0.3) {
@@ -84,6 +85,7 @@ fn Shape.query(self, edit rng: Rng) -> Query {
     page_size: pick(edit rng, [1, 3, 20, 100]),
     chain_limit: pick(edit rng, [1, 3, 100]),
     threads: rng.between(1, 5),
+    sponsored: random_sponsored(edit rng, highest_id),
   }
 }
 

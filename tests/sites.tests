@@ -52,7 +52,14 @@ pub fn random_query(edit rng: random.Rng) -> Query {
     page_size: rng.between(1, 6),
     chain_limit: rng.between(1, 3),
     threads: rng.between(1, 5),
+    sponsored: random_sponsored(edit rng, 40),
   }
+}
+
+// Half of these are empty. The others often have repeats, and ids that a site lacks.
+pub fn random_sponsored(edit rng: random.Rng, highest_id: Int) -> List<Int> {
+  if rng.chance(0.5) { return [] }
+  List.filled_by(1 << rng.below(7), _ => rng.between(-4, highest_id))
 }
 
 // Returns a change that a site will probably accept. Hotels' ids come back after they're removed,
