@@ -62,6 +62,7 @@ fn time(index: Index) {
   var queries = market.queries(), deep = copy by_price
   for _ in 1..1000 { deep.after = search(index, deep).next else break }
   queries.push(("page 1,000, by price", deep))
+  queries.push(("a million sponsored", Query { sponsored: market.scattered_ids(1_000_000) }))
 
   report = timing.run((edit bench) => {
     for (name, query) in queries {

@@ -63,5 +63,17 @@ pub fn queries() -> List<(Text, Query)> {
       Query { chosen: typical, prices: PriceRange { min: 9000, max: 20_000 } },
     ),
     ("10 chosen", Query { chosen: fussy, order: :highest_price }),
+    ("10 sponsored, by score", Query { sponsored: scattered_ids(10) }),
+    ("10 sponsored, by price", Query { sponsored: scattered_ids(10), order: :lowest_price }),
+    (
+      "5 chosen, 500 sponsored",
+      Query { chosen: typical, order: :lowest_price, sponsored: scattered_ids(500) },
+    ),
   ]
+}
+
+// Returns ids below 250,000. Every fifth is below 100, so that a small site has some of them.
+pub fn scattered_ids(count: Size) -> List<Int> {
+  var rng = random.new(1)
+  List.filled_by(count, at => rng.below(if at % 5 == 0 { 100 } else { 250_000 }))
 }
