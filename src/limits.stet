@@ -54,6 +54,7 @@ pub fn Limits.fill_page(self, ranked: [Candidate]) -> List<Candidate> {
 
   proof ranked_by_neighbors(ranked)
   var page = List<Candidate>(), taken = Map<Int, Int>()
+  page.reserve(min(@page_size, ranked.size))
   for at, candidate in ranked {
     invariant page.first() == ranked[..at].first()
     invariant every chain: Int { count_in(page, chain) == (taken.get(chain) else 0) }
