@@ -178,7 +178,7 @@ pub spec fn Search.is_first_page(self) -> Bool { @cursor is none and (@seen?.ids
 spec fn Search.describes(self, candidate: Candidate) -> Bool {
   @hotel_at(candidate.address) == candidate.hotel
     and candidate.rank.hotel == candidate.hotel.id
-    and candidate.rank.place == @sponsors.place_of(candidate.hotel.id)
+    and candidate.rank.is_placed_by(@sponsors)
     and candidate.rank.key == match @query.order {
       :best_score => -1 - candidate.hotel.score
       :lowest_price => @price_at(candidate.address)

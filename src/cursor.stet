@@ -36,8 +36,11 @@ pub fn Cursor.encode(self, search: Fingerprint) -> Text {
 
 // Returns none if the text is damaged, or was written for another search.
 pub fn Cursor.decode(text: Str, search: Fingerprint, sponsors: Sponsors) -> Cursor? {
+  claim if result is some(cursor) { cursor.progress.is_placed_by(sponsors) }
   claim every cursor: Cursor {
-    if cursor.is_written_as(text, search) { result == cursor }
+    if cursor.is_written_as(text, search) and cursor.progress.is_placed_by(sponsors) {
+      result == cursor
+    }
   }
 
   read_body(try unseal(text, search), sponsors)
@@ -94,8 +97,9 @@ fn write_body(cursor: Cursor) -> List<u8> {
 }
 
 fn read_body(body: [u8], sponsors: Sponsors) -> Cursor? {
+  claim if result is some(cursor) { cursor.progress.is_placed_by(sponsors) }
   claim every cursor: Cursor {
-    if spells(body, cursor) { result == cursor }
+    if spells(body, cursor) and cursor.progress.is_placed_by(sponsors) { result == cursor }
   }
 
   if body.size % entry_size != 0 { return none }
@@ -103,7 +107,7 @@ fn read_body(body: [u8], sponsors: Sponsors) -> Cursor? {
   var progress = Progress { frontier }
   for k in 0..body.size / entry_size - 1 {
     invariant every cursor: Cursor {
-      if spells(body, cursor) {
+      if spells(body, cursor) and cursor.progress.is_placed_by(sponsors) {
         progress.held_back.entry_list() == cursor.progress.held_back.entry_list()[..k]
       }
     }

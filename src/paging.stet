@@ -50,7 +50,7 @@ pub proof fn page_takes_from_the_rest(index: Index, query: Query, left: [Int]) {
 // threads may change.
 pub proof fn cursor_leads_to_the_rest(index: Index, query: Query, left: [Int], next: Query) {
   require next.chosen == query.chosen, next.prices == query.prices, next.order == query.order
-  require not query.live, not next.live
+  require next.sponsored == query.sponsored, not query.live, not next.live
   claim if Search.new(index, query) returns prepared
       and prepared.has_left(left)
       and search(index, query) returns page

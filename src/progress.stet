@@ -5,6 +5,7 @@
 
 import ./limits { Limits }
 import ./ranking { Candidate, Rank }
+import ./sponsors { Sponsors }
 
 pub data Progress {
   frontier: Rank,                     // The furthest rank that has been shown.
@@ -17,6 +18,10 @@ pub inline fn Progress.has_shown(self, rank: Rank, chain: Int?) -> Bool {
 
 inline fn Progress.mark_of(self, chain: Int?) -> Rank {
   if chain is some(id) and @held_back.get(id) is some(mark) { mark } else { @frontier }
+}
+
+pub spec fn Progress.is_placed_by(self, sponsors: Sponsors) -> Bool {
+  @frontier.is_placed_by(sponsors) and every _, mark in @held_back { mark.is_placed_by(sponsors) }
 }
 
 // Says that no page has shown a candidate yet. `progress` is none before the first page.
@@ -34,6 +39,14 @@ pub fn after_page(earlier: Progress?, page: [Candidate], limits: Limits) -> Prog
       if not is_waiting(earlier, other) or limits.is_fair_to(page, other) {
         is_waiting(result, other) == (is_waiting(earlier, other) and not page.has(other))
       }
+    }
+  }
+
+  claim every sponsors: Sponsors {
+    if limits.allow(page)
+        and (earlier?.is_placed_by(sponsors) else true)
+        and page.all(shown => shown.rank.is_placed_by(sponsors)) {
+      result.is_placed_by(sponsors)
     }
   }
 

@@ -3,7 +3,7 @@
 import ./lanes { Lane, lane_count }
 import ./prices { Price }
 import ./shard { Hotel, Shard }
-import ./sponsors { unsponsored }
+import ./sponsors { Sponsors, unsponsored }
 
 // An order by price uses the price that each hotel shows, which is its cheapest qualifying offer's.
 pub type Order = best_score | lowest_price | highest_price
@@ -18,6 +18,10 @@ pub data Rank { place: Int = unsponsored, key: Int, hotel: Int }
 pub inline fn Rank.is_before(self, other: Rank) -> Bool {
   if @place != other.place { return @place < other.place }
   @key < other.key or (@key == other.key and @hotel < other.hotel)
+}
+
+pub spec fn Rank.is_placed_by(self, sponsors: Sponsors) -> Bool {
+  @place == sponsors.place_of(@hotel)
 }
 
 // Returns the key of a hotel that shows this offer. It reads only what the order needs.

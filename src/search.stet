@@ -85,6 +85,8 @@ pub type Search {
   cursor: Cursor?,           // An ordinary search has this after its first page.
   seen: Seen?,               // A live search always has this instead.
 }
+  claim @sponsors.follow(@query.sponsored)
+  claim if @cursor is some(start) { start.progress.is_placed_by(@sponsors) }
 
 // What one thread found in its shards. The counts and the candidates leave out split hotels.
 pub type Findings {
@@ -125,13 +127,13 @@ pub fn Search.new(index: Index, query: Query) -> Search fails Problem {
   }
 
   // A cursor that was written for this search is accepted, and reads back.
-  claim if query.after is some(text) and index.catalog.choices(query.chosen) returns made {
+  claim if query.after is some(text)
+      and index.catalog.choices(query.chosen) returns made
+      and Sponsors.new(query.sponsored) returns listed {
     every written: Cursor {
       if not query.live
-          and written.is_written_as(
-            text,
-            cursor_print(index, query, made, Sponsors.new(query.sponsored)),
-          ) {
+          and written.is_written_as(text, cursor_print(index, query, made, listed))
+          and written.progress.is_placed_by(listed) {
         succeeds and result.cursor == written
       }
     }
@@ -139,12 +141,10 @@ pub fn Search.new(index: Index, query: Query) -> Search fails Problem {
 
   claim if query.live
       and query.after is some(text)
-      and index.catalog.choices(query.chosen) returns made {
+      and index.catalog.choices(query.chosen) returns made
+      and Sponsors.new(query.sponsored) returns listed {
     every written: Seen {
-      if written.is_written_as(
-        text,
-        cursor_print(index, query, made, Sponsors.new(query.sponsored)),
-      ) {
+      if written.is_written_as(text, cursor_print(index, query, made, listed)) {
         succeeds and result.seen == written
       }
     }

@@ -8,7 +8,22 @@ pub const unsponsored = Int.max_value()
 // A Set keeps each id where it first came, so a list's repeats leave no trace.
 pub type Sponsors { ids: Set<Int> }
 
-pub fn Sponsors.new(listed: [Int]) -> Sponsors { Sponsors { ids: Set.of(listed) } }
+pub fn Sponsors.new(listed: [Int]) -> Sponsors {
+  claim result.follow(listed)
+
+  Sponsors { ids: Set.of(listed) }
+}
+
+// Says that just a list's ids have places, which are in the order that it first names them.
+pub spec fn Sponsors.follow(self, listed: [Int]) -> Bool {
+  (every id: Int { @has(id) == listed.has(id) }) and every a: Int {
+    every b: Int {
+      if listed.find(a) is some(i) and listed.find(b) is some(j) and i < j {
+        @place_of(a) < @place_of(b)
+      }
+    }
+  }
+}
 
 pub inline fn Sponsors.is_empty(self) -> Bool { @ids.is_empty() }
 

@@ -34,6 +34,7 @@ pub fn Search.scan(self, thread: Int) -> Findings {
       }
     }
 
+    invariant every part in parts { @is_true(part) }
     invariant every part in parts { @lists_no_others(part) }
     invariant every each in share[..done] {
       every lane: Lane { @are_listed(each, lane, parts) }

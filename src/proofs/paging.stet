@@ -39,6 +39,7 @@ spec fn Search.is_followed_by(self, page: Page, after: Cursor) -> Bool {
 spec fn Search.leads_on(self, page: Page, left: [Int], after: Cursor) -> Bool {
   page.next is some(text)
     and after.is_written_as(text, @fingerprint)
+    and after.progress.is_placed_by(@sponsors)
     and after.left == page.leaves(left).size
     and @is_followed_by(page, after)
 }
@@ -64,19 +65,23 @@ proof fn writes_what_it_left(prepared: Search, page: Page, left: [Int]) {
 
 proof fn reads_its_cursor(index: Index, query: Query, next: Query, after: Cursor) {
   require next.chosen == query.chosen, next.prices == query.prices, next.order == query.order
-  require not query.live, not next.live
+  require next.sponsored == query.sponsored, not query.live, not next.live
   claim if Search.new(index, query) returns prepared
       and next.after is some(text)
-      and after.is_written_as(text, prepared.fingerprint) {
+      and after.is_written_as(text, prepared.fingerprint)
+      and after.progress.is_placed_by(prepared.sponsors) {
     not is_refused(index, next)
       and if Search.new(index, next) returns later {
-        later.cursor == after and later.demands == prepared.demands
+        later.cursor == after
+          and later.demands == prepared.demands
+          and identical(later.sponsors, prepared.sponsors)
       }
   }
 
   if Search.new(index, query) returns prepared
       and next.after is some(text)
-      and after.is_written_as(text, prepared.fingerprint) {
+      and after.is_written_as(text, prepared.fingerprint)
+      and after.progress.is_placed_by(prepared.sponsors) {
     if index.catalog.choices(query.chosen) returns choices {
       prove cursor_print(index, next, choices, prepared.sponsors) == prepared.fingerprint
     }
@@ -85,7 +90,7 @@ proof fn reads_its_cursor(index: Index, query: Query, next: Query, after: Cursor
 
 proof fn resumes(a: Search, b: Search, page: Page, left: [Int]) {
   require identical(a.index, b.index), a.demands == b.demands, a.query.order == b.query.order
-  require a.has_left(left), a.seen is none, b.seen is none
+  require identical(a.sponsors, b.sponsors), a.has_left(left), a.seen is none, b.seen is none
   require b.cursor is some(after)
     and after.left == page.leaves(left).size
     and a.is_followed_by(page, after)

@@ -300,6 +300,7 @@ proof fn counts_split_hotels(prepared: Search, joined: [Part], total: Int) {
 proof fn ignores_threads(a: Search, b: Search, page: Page) {
   require identical(a.index, b.index),
     a.demands == b.demands,
+    identical(a.sponsors, b.sponsors),
     identical(a.cursor, b.cursor),
     a.seen == b.seen,
     a.fingerprint == b.fingerprint
