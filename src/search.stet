@@ -1,7 +1,7 @@
 // Splits a search among threads, and merges what they find into a page.
 
-part thread, merge, answer, promises, paging, live_paging, choosing
-part proofs/search, proofs/counts, proofs/paging, proofs/live_paging
+part thread, merge, answer, promises, paging, live_paging, choosing, sponsoring
+part proofs/search, proofs/counts, proofs/paging, proofs/live_paging, proofs/sponsoring
 
 import parallel
 import splitmix
