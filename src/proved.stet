@@ -90,7 +90,4 @@ proof fn last_page_has_the_rest(matches: [Candidate], page: [Candidate], before:
 
   counts_no_more(page, matches, other => is_waiting(before, other) and page.has(other))
   prove page.size <= matches.count(other => is_waiting(before, other) and page.has(other))
-  prove count_waiting(matches, before)
-    == matches.count(other => is_waiting(before, other) and page.has(other))
-      + matches.count(other => is_waiting(before, other) and not page.has(other))
 }

@@ -77,15 +77,6 @@ proof fn reads_its_cursor(index: Index, query: Query, next: Query, after: Cursor
           and identical(later.sponsors, prepared.sponsors)
       }
   }
-
-  if Search.new(index, query) returns prepared
-      and next.after is some(text)
-      and after.is_written_as(text, prepared.fingerprint)
-      and after.progress.is_placed_by(prepared.sponsors) {
-    if index.catalog.choices(query.chosen) returns choices {
-      prove cursor_print(index, next, choices, prepared.sponsors) == prepared.fingerprint
-    }
-  }
 }
 
 proof fn resumes(a: Search, b: Search, page: Page, left: [Int]) {

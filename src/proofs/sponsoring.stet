@@ -37,8 +37,6 @@ proof fn have_one_tally(first: Search, second: Search, filter: Filter, a: Int, b
   require first.asks_the_same_as(second), first.is_tally(filter, a), second.is_tally(filter, b)
   claim a == b
 
-  unfold first.is_tally(filter, a)
-  unfold second.is_tally(filter, b)
   prove every id: Int { first.is_split_match(id) == second.is_split_match(id) }
   prove every id: Int {
     first.is_split_counted(id, filter) == second.is_split_counted(id, filter)
