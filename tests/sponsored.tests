@@ -89,3 +89,9 @@ test "sponsored hotels take their chain's places first, and wait if it has none 
   expect all_pages(index, Query { ..query, sponsored: [2, 1, 5], page_size: 3 }).map(ids)
     == [[2, 5, 3], [1, 4]]
 }
+
+test "a list may be far longer than the index, and makes a cursor no longer" {
+  strangers = List.filled_by(100_000, k => (k + 1) << 40) + [Int.min_value(), Int.max_value()]
+  pages = all_pages(start(), Query { ..sponsoring(strangers + [5, 3, 4]), page_size: 2 })
+  expect pages.map(ids) == [[5, 3], [4, 1], [2]] and pages[0].next?.size == 43
+}
