@@ -1,5 +1,5 @@
 # hotelsearch
-A Stet package that searches millions of room offers on several threads. One pass returns a ranked page of hotels, the number that each filter would find, and a cursor for the next page. Each hotel shows its cheapest qualifying offer, and a page has only so many hotels from any one chain. Offers can change in batches, even while visitors are paging.
+A Stet package that searches millions of room offers on several threads. One pass returns a ranked page of hotels, the number that each filter would find, and a cursor for the next page. Each hotel shows its cheapest qualifying offer, and a page has only so many hotels from any one chain. A query can put sponsored hotels first. Offers can change in batches, even while visitors are paging.
 
 Add it to a project with `stet add PATH travel/hotelsearch`, and then:
 
@@ -53,6 +53,7 @@ A filter is a name that you put on hotels, on offers or on both, and there can b
 | `chain_limit` | 3 | The most from one chain on a page. Hotels with no chain have no limit |
 | `threads` | 16 | The most threads to split the search among. They share the machine's cores, and a small index uses fewer |
 | `live` | `false` | Asks for live paging, whose cursors outlast changes to the offers |
+| `sponsored` | `[]` | The ids of hotels to put first, in that order |
 
 The three counts have the type `Count`, so check one from a visitor with `Count.of(n)`, and a price with `Price.of(n)`.
 
@@ -60,7 +61,14 @@ A hotel that its chain's limit keeps off a page comes on a later one. So a page 
 
 An ordinary cursor has 43 characters, and 32 more for each chain that has filled its places on a page. That's at most 235 by default, but can be 8,000 for a page of 250 with one hotel from each chain, which is too long for many servers' URLs.
 
-`search` fails with `:wrong_cursor` if the offers, choices, prices or order aren't those that an ordinary cursor was made for, or if it's damaged. Start again from the first page then. Any process that indexed the same groups, hotels and offers accepts it, in whatever order the hotels and offers were added. It isn't signed, so a visitor could forge one, but only to move around their own results.
+`search` fails with `:wrong_cursor` if the offers, choices, prices, order or sponsored list aren't those that an ordinary cursor was made for, or if it's damaged. Start again from the first page then. Any process that indexed the same groups, hotels and offers accepts it, in whatever order the hotels and offers were added. It isn't signed, so a visitor could forge one, but only to move around their own results.
+
+## Sponsored hotels
+`Query { sponsored: [5, 3] }` shows hotel 5, then hotel 3, and then the others in the query's `order`. The list can be of any length, and changes no total, count or price.
+
+- An id is passed over if its hotel doesn't match, has no offers or isn't in the index. A repeated id counts at its first place.
+- `page_size` and `chain_limit` still hold. Sponsored hotels take the places first, and those that don't fit lead the next page. So by default, the fourth of one chain is on page 2.
+- An ordinary cursor needs the same ids in the same order, repeats aside. A live cursor works with any list, and each live page goes by its own.
 
 ## Changing offers
 `apply` returns a new index, and the old one answers as before. They share most of their memory.
@@ -114,7 +122,7 @@ Hotels are sorted by city, or whichever of their filters has the most alternativ
 
 1. It rules out most hotels without reading an offer. For that it has a bit for each hotel and filter, and rough positions of prices (src/outlook.stet). Those alone count the simplest searches.
 2. For the hotels that are left, it notes which offers fail no choice and which fail only one, 64 at a time (src/marks.stet), and counts every filter from that.
-3. It keeps the page that its own shards would make (src/shortlist.stet).
+3. It keeps the page that its own shards would make (src/shortlist.stet). A hotel's rank starts with its place among the sponsored ones (src/ranking.stet).
 
 A hotel with over 8,192 offers is split, perhaps among shards, and the merge puts it together again (src/parts.stet).
 
@@ -133,6 +141,7 @@ A batch reads back the hotels that it names, and packs them into a new shard (sr
 The slowest pages take about 1.5 ms on 4 cores. They're those that ask something of offers, and nothing of hotels. Ten times as many hotels take ten times as long, and 530 MB. src/bench times single searches of a site with another shape.
 
 - Add each hotel's offers together if you can. In a random order, indexing takes four times as long and twice the memory.
+- With a `sponsored` list, every hotel that matches is looked up in it. On src/bench, where 250,000 match, that makes a 0.7 ms page take 1.5 ms. The list is also read for each page, and a page with a million ids takes 50 ms.
 - Leave `Layout` as it is. A low `offers_per_hotel` makes searches far slower, since each part of a split hotel is scanned by itself.
 - Thousands of filters cost little on hotels. On offers, each can take a bit of every offer in the shard, unless it's in an `any_of` or `one_of` group of which no offer has two. With 3,000 `all_of` filters on 5 million offers, the index takes 2 GB, and a page up to 190 ms.
 - `finish` holds all the split hotels' offers at once, in 40 bytes each. If every hotel is split, 5 million offers peak at 290 MB.
@@ -158,12 +167,14 @@ The proofs cover the calls that return, so they don't rule out a panic. They sta
 
 **Proved of `search`, for any index and layout, whether fresh or changed:**
 - A page has the best hotels that match and that its cursor hasn't passed, in order, and is as full as the limits allow. The first page is empty only if nothing matches.
+- Sponsored hotels count as the best, so on every page they're above all the others, in the order that they were first listed.
+- Sponsoring changes no total, no count and no hotel's offer or price (src/sponsoring.stet).
 - No page has more than `page_size` hotels, more than `chain_limit` from one chain, or a hotel twice.
 - Each hotel shows its cheapest qualifying offer, and `total` counts it once, even if it's split among shards.
 - An offer qualifies just if its price is in the range and it has what was chosen in each group, by that group's `kind`.
 - A filter's count is the `total` that you get by choosing it (src/choosing.stet).
 - Ordinary paging skips and repeats no hotel, even if the limits change between pages. A page has a cursor just if hotels are left, and it leads to just those (src/paging.stet).
-- A live page has no hotel that the query's `after` names, and has a cursor just if it leaves a match that hasn't been shown. Any index with the same groups accepts that cursor, and reads from it just the hotels shown so far. So live paging repeats no hotel, and by its last page has shown all that then match (src/live_paging.stet).
+- A live page has no hotel that the query's `after` names, and has a cursor just if it leaves a match that hasn't been shown. Any index with the same groups accepts that cursor, with any sponsored list, and reads from it just the hotels shown so far. So live paging repeats no hotel, and by its last page has shown all that then match (src/live_paging.stet).
 - The number of threads changes no hit, total, count or cursor.
 
 So the summaries, pivots, price bands and shortlists never change any of those.
@@ -172,12 +183,12 @@ So the summaries, pivots, price bands and shortlists never change any of those.
 
 | | Proved | Only tested |
 |-|-|-|
-| Cursors | One that a search wrote is accepted by the same search, and reads back. | That a wrong or damaged one is refused. That one from another process or an earlier version is accepted. That a fresh build from the same groups counts as having the same groups. How long one is. |
+| Cursors | One that a search wrote is accepted by the same search, and reads back. | That a wrong or damaged one is refused. That one from another process or an earlier version is accepted, and an ordinary one whose sponsored list differs only in repeats. That a fresh build from the same groups counts as having the same groups. How long one is. |
 | Building an index | A hotel or an offer that's refused adds nothing. Sorting loses no offer. An id or a price reads back from its packed form, and a filter from the column that it was put in. | That the index as a whole has the offers and filters it was given, which takes the journal's pages, the shorthand's codes and the choice of columns. That the lower id wins a tie between offers. |
 | Applying a batch | The new index has the same groups, and all that's proved of `search` holds for the offers that it has. | That those are the right hotels and offers, so that it answers as a fresh index does and accepts its ordinary cursors. Which change is refused, and why. |
 | Reading a query | A first page is refused only if a filter's name isn't found. | That each name is found, as the right filter in the group that it was declared in. |
 
-The tests compare pages and counts with a plain search (tests/plain.stet), on random sites of many shapes, in tiny shards and full ones. src/packing.tests reads every offer back from an index. test/millions.sh compares the first pages and some counts on real threads and 5 million offers. test/load.sh checks that the load above gives the same hits, counts and cursors as it did before the package was tuned.
+The tests compare pages and counts with a plain search (tests/plain.stet), on random sites of many shapes, in tiny shards and full ones. src/packing.tests reads every offer back from an index. test/millions.sh compares the first pages and some counts on real threads and 5 million offers. test/load.sh checks that the load above, which sponsors nothing, gives the same hits, counts and cursors as it did before the package was tuned.
 
 Random batches are compared with the plain site and with fresh indexes, and test/batches.sh compares 1,000 batches on 5 million offers with a fresh index. `apply` only reads its index, so the compiler doesn't let it change the old one's answers.
 
