@@ -163,28 +163,28 @@ The slowest pages take about 1.5 ms on 4 cores. They're those that ask something
 - If most hotels change, build afresh. A batch that names every hotel takes 0.7 s and peaks at 160 MB. One that reprices all 5 million offers takes 0.8 s, and 450 MB with its own list.
 
 ## What's proved, and what's tested
-The proofs cover the calls that return, so they don't rule out a panic. They start from the offers that an index holds, and from the numbers that it finds for the filters' names. src/rules.stet says what it means for an offer to qualify, and src/answer.stet what a page has to be.
+The proofs cover the calls that return, so they don't rule out a panic. They start from what an index holds. That it holds just what you gave it, and takes each name for the right filter, is only tested. src/rules.stet says what it means for an offer to qualify, and src/answer.stet what a page has to be.
 
-**Proved of `search`, for any index and layout, whether fresh or changed:**
-- A page has the best hotels that match and that its cursor hasn't passed, in order, and is as full as the limits allow. The first page is empty only if nothing matches.
+**Proved of `search`, for any index, whether fresh or changed:**
+- A page has the best hotels that match and that earlier pages haven't shown, in order, and is as full as the limits allow. The first page is empty only if nothing matches.
 - Sponsored hotels count as the best, so on every page they're above all the others, in the order that they were first listed.
 - Sponsoring changes no total, no count and no hotel's offer or price (src/sponsoring.stet).
 - No page has more than `page_size` hotels, more than `chain_limit` from one chain, or a hotel twice.
-- Each hotel shows its cheapest qualifying offer, and `total` counts it once, even if it's split among shards.
+- Each hotel shows the price of its cheapest qualifying offer, and `total` counts it once, even if it's split among shards. That `hit.offer` is that offer's id is only tested.
 - An offer qualifies just if its price is in the range and it has what was chosen in each group, by that group's `kind`.
 - A filter's count is the `total` that you get by choosing it (src/choosing.stet).
-- Ordinary paging skips and repeats no hotel, even if the limits change between pages. A page has a cursor just if hotels are left, and it leads to just those (src/paging.stet).
-- A live page has no hotel that the query's `after` names, and has a cursor just if it leaves a match that hasn't been shown. Any index with the same groups accepts that cursor, with any sponsored list, and reads from it just the hotels shown so far. So live paging repeats no hotel, and by its last page has shown all that then match (src/live_paging.stet).
+- Ordinary paging through one index skips and repeats no hotel, even if the limits change between pages. A page has a cursor just if hotels are left, and it leads to just those (src/paging.stet).
+- Live paging repeats no hotel, and by its last page has shown all that then match, even if batches are applied or the sponsored list changes between pages. A page has a cursor just if it leaves a match that hasn't been shown (src/live_paging.stet).
 - The number of threads changes no hit, total, count or cursor.
 
-So the summaries, pivots, price bands and shortlists never change any of those.
+So none of the shortcuts under "How it works" changes any of those.
 
 **Proved in part:**
 
 | | Proved | Only tested |
 |-|-|-|
-| Cursors | One that a search wrote is accepted by the same search, and reads back. | That a wrong or damaged one is refused. That one from another process or an earlier version is accepted, and an ordinary one whose sponsored list differs only in repeats. That a fresh build from the same groups counts as having the same groups. How long one is. |
-| Building an index | A hotel or an offer that's refused adds nothing. Sorting loses no offer. An id or a price reads back from its packed form, and a filter from the column that it was put in. | That the index as a whole has the offers and filters it was given, which takes the journal's pages, the shorthand's codes and the choice of columns. That the lower id wins a tie between offers. |
+| Cursors | One that a search wrote is accepted by the same search, and reads back. | That a wrong or damaged one is refused, such as an ordinary one once the offers or the sponsored list have changed. That one is accepted if that list differs only in repeats. That either kind of paging carries on rightly in an index that was built separately, as by another process or a later version. How long one is. |
+| Building an index | A hotel or an offer that's refused adds nothing. Sorting loses no offer. An id or a price reads back from its packed form, and a filter from the column that it was put in. | That the index as a whole has the hotels, offers and filters that it was given, whatever its `Layout`. That the lower id wins a tie between offers. |
 | Applying a batch | The new index has the same groups, and all that's proved of `search` holds for the offers that it has. | That those are the right hotels and offers, so that it answers as a fresh index does and accepts its ordinary cursors. Which change is refused, and why. |
 | Reading a query | A first page is refused only if a filter's name isn't found. | That each name is found, as the right filter in the group that it was declared in. |
 
