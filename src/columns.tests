@@ -1,4 +1,8 @@
+import random
 import ./catalog { Group }
+import ./changes { Change }
+import ./index { Builder, Index, Offer }
+import ./shard { Hotel }
 
 // Filters 0 to 5 are terms, and the rest are dates, which need two columns of codes.
 fn sample() -> Catalog {
@@ -68,4 +72,60 @@ test "every code is kept when its column changes to flags, whatever the group's 
 
   expect offers
     == List.filled_by(size, filter => if filter == 0 { u64(0b11) } else { u64(1) << filter })
+}
+
+fn Column.bytes(self) -> Int {
+  match @cells {
+    :flags(blocks) => blocks.size * 8 * flags_per_column
+    :codes(blocks) => blocks.size * block_size
+  }
+}
+
+fn bytes_in_columns(index: Index) -> Int {
+  index.shards.sum(shard => shard.sections[0].on_offers.sum(filters => filters.column.bytes()))
+}
+
+// Takes the filters of each hotel and each offer. The hotels have equally many offers.
+fn index_with(group: Group, hotels: [List<Text>], offers: [List<Text>]) -> Index {
+  var builder = Builder.new([group])
+  for id, filters in hotels { builder.add_hotel(Hotel { id }, filters) }
+  for id, filters in offers {
+    builder.add_offer(Offer { id, hotel: id * hotels.size / offers.size, price: 0 }, filters)
+  }
+
+  builder.finish()
+}
+
+test "a few second filters never double the columns, wherever they are and however they come" (
+  seed: u64,
+) {
+  var rng = random.new(seed)
+  names = List.filled_by([17, 100, 252, 365, 1000][rng.below(5)], n => "{n}")
+  group = Group { kind: if rng.chance(0.5) { :any_of } else { :one_of }, filters: names }
+  per_hotel = [10, 30, 60][rng.below(3)]
+  var offers = List<List<Text>>.filled_by(6000, _ => [names[rng.below(names.size)]])
+  var hotels = List.filled(offers.size / per_hotel, List<Text>())
+  plain = index_with(group, hotels, offers)
+
+  // One hotel in 100 gets one, or else one offer in 1,000. They're scattered, or side by side.
+  (on_hotels, is_scattered) = (rng.chance(0.5), rng.chance(0.5))
+  (count, one_in) = if on_hotels { (hotels.size, 100) } else { (offers.size, 1000) }
+  var rewritten = copy plain, changed = copy plain
+  for k in 0..count / one_in {
+    id = if is_scattered { rng.below(count) } else { k }
+    edit filters = if on_hotels { hotels[id] } else { offers[id] }
+    owner = if on_hotels { none } else { some(id / per_hotel) }
+    rewritten = rewritten.apply(setting(filters, id, owner))
+    filters.push(names[rng.below(names.size)])
+    changed = changed.apply(setting(filters, id, owner))
+  }
+
+  expect bytes_in_columns(index_with(group, hotels, offers)) <= 2 * bytes_in_columns(plain)
+  expect bytes_in_columns(changed) <= 2 * bytes_in_columns(rewritten)
+}
+
+// Sets the filters of an owner's offer, or of a hotel if there's no owner.
+fn setting(filters: [Text], id: Int, owner: Int?) -> List<Change> {
+  hotel = owner else return [:replace_hotel(Hotel { id }, filters)]
+  [:remove_offer(hotel, id), :add_offer(Offer { id, hotel, price: 0 }, filters)]
 }
