@@ -4,6 +4,7 @@ part proofs/columns
 
 import masks
 import ./catalog { Catalog, Filter }
+import ./extras { Extra, Extras }
 import ./lanes { Lane, is_rising }
 import ./pieces { Pieces, Place, Seat, are_seated, block_size, each_offer }
 
@@ -14,17 +15,22 @@ pub type Column {
   pub readonly size: Int where 1 <= it <= codes_per_column,
   cells: Cells,
 }
-  claim @cells is :codes(_) or @size <= flags_per_column
+  claim @cells is :codes(_, _) or @size <= flags_per_column
   claim @first + @size <= Filter.max_value()
 
 type Cells =
   | flags(List<[u64; flags_per_column]>)  // For each block, the offers that have each filter.
-  // For each offer, the slot of the only filter that it has, or `no_code`.
-  | codes(List<[u8; block_size]>)
+  // For each offer, the slot of one filter that it has, or `no_code`. Any others are extras.
+  | codes(List<[u8; block_size]>, Extras)
 
 const flags_per_column = 4
 const codes_per_column = 63 * flags_per_column
 const no_code: u8 = 255
+
+// Flags are quicker to search than many extras, but they take a word for each filter in each block,
+// which is up to 31 times what codes take. So a column changes to them only once it has an extra
+// for every so many of those words.
+const words_per_extra = 128
 
 pub type Slot = Int where 0 <= it < codes_per_column
 
@@ -48,9 +54,10 @@ pub fn Column.filters(self) -> List<Filter> {
 pub spec fn Column.has(self, slot: Int, offer: Int) -> Bool {
   offer >= 0 and match @cells {
     :flags(blocks) => has_bit(blocks.get(offer / block_size)?.get(slot) else 0, offer % block_size)
-    :codes(blocks) => slot != no_code
-      and blocks.get(offer / block_size) is some(codes)
-      and codes[offer % block_size] == slot
+    :codes(blocks, extras) => extras.has(slot, offer / block_size, offer % block_size)
+      or (slot != no_code
+        and blocks.get(offer / block_size) is some(codes)
+        and codes[offer % block_size] == slot)
   }
 }
 
@@ -61,7 +68,7 @@ pub inline fn Column.prefetch(self, places: [Place]) {
     :flags(blocks) => {
       for place in places { blocks[place.block()].prefetch(0) }
     }
-    :codes(blocks) => {
+    :codes(blocks, _) => {
       for place in places { blocks[place.block()].prefetch(0) }
     }
   }
@@ -81,12 +88,15 @@ pub inline fn Column.find_offers(self, slot: Slot, places: [Place], edit found: 
     :flags(blocks) => {
       for at, place in places { found[at] |= blocks[place.block()][slot] }
     }
-    :codes(blocks) => {
+    :codes(blocks, extras) => {
       code = u8(slot)
       for at, place in places {
         codes = blocks[place.block()]
         found[at] |= masks.bitmask_x64(k => codes[k] == code)
       }
+
+      if extras.is_empty() { return }
+      for at, place in places { found[at] |= extras.offers_with(code, place.block()) }
     }
   }
 }
@@ -114,12 +124,21 @@ pub inline fn Column.find_hotels(self, pieces: Pieces, edit found: SeatsBySlot) 
 
       for k in 0..flags_per_column { found[k] = seats[k] }
     }
-    :codes(blocks) => {
+    :codes(blocks, extras) => {
       found[..@size].fill(0)
       for at, place in places {
         invariant every slot in 0..@size { @are_seats(found[slot], slot, pieces, at) }
 
-        add_seat(place.seat_bit(), blocks[place.block()], offers[at], edit found)
+        codes = blocks[place.block()][..]
+        prove every slot in 0..@size {
+          @is_on(slot, place, offers[at])
+            == (has_code(codes, offers[at], block_size, slot)
+              or has_extra(extras.in_block(place.block()), offers[at], slot))
+        }
+
+        add_seat(place.seat_bit(), codes, offers[at], edit found)
+        if extras.is_empty() { continue }
+        add_seat_to_extras(place.seat_bit(), extras.in_block(place.block()), offers[at], edit found)
       }
     }
   }
@@ -161,6 +180,18 @@ inline fn add_seat(seat: u64, codes: [u8], offers: u64, edit found: SeatsBySlot)
   }
 }
 
+// Adds a seat to the slot of each extra that has one of some offers.
+inline fn add_seat_to_extras(seat: u64, extras: [Extra], offers: u64, edit found: SeatsBySlot) {
+  claim every slot in 0..256 {
+    found[slot]
+      == if has_extra(extras, offers, slot) { (old found)[slot] | seat } else { (old found)[slot] }
+  }
+
+  for extra in extras {
+    if extra.offers & offers != 0 { found[extra.slot] |= seat }
+  }
+}
+
 // Visits each of some offers in a block, once with each filter that it has here.
 pub inline fn Column.each_filter(self, block: Size, offers: u64, visit: fn(Size, Filter)) {
   match @cells {
@@ -169,15 +200,21 @@ pub inline fn Column.each_filter(self, block: Size, offers: u64, visit: fn(Size,
         each_offer(block, flags & offers, offer => visit(offer, @first + u32(slot)))
       }
     }
-    :codes(blocks) => each_offer(block, offers, offer => {
-      code = blocks[block][offer % block_size]
-      if code != no_code { visit(offer, @first + code) }
-    })
+    :codes(blocks, extras) => {
+      each_offer(block, offers, offer => {
+        code = blocks[block][offer % block_size]
+        if code != no_code { visit(offer, @first + code) }
+      })
+
+      for extra in extras.in_block(block) {
+        each_offer(block, extra.offers & offers, offer => visit(offer, @first + extra.slot))
+      }
+    }
   }
 }
 
-// Gives a slot's filter to some of the offers in a block. It returns false, perhaps partway, if
-// another filter has taken an offer's one code.
+// Gives a slot's filter to some of the offers in a block. It returns false if that leaves the
+// column with too many extras.
 inline fn Column.try_add(edit self, slot: u8, block: Size, offers: u64) -> Bool {
   require slot < @size
 
@@ -185,7 +222,7 @@ inline fn Column.try_add(edit self, slot: u8, block: Size, offers: u64) -> Bool 
   claim every other: Slot {
     every offer: Size {
       if other == slot and has_bit(offers, offer - block_size * block) {
-        not result or @has(other, offer)
+        @has(other, offer)
       } else {
         @has(other, offer) == (old self).has(other, offer)
       }
@@ -194,30 +231,41 @@ inline fn Column.try_add(edit self, slot: u8, block: Size, offers: u64) -> Bool 
 
   match edit @cells {
     :flags(blocks) => blocks[block][slot] |= offers
-    :codes(blocks) => {
-      edit codes = blocks[block]
-      spec before = codes
-      var left = offers
-      while left != 0 {
-        invariant every bit in 0..block_size {
-          if has_bit(offers, bit) == has_bit(left, bit) {
-            codes[bit] == before[bit]
-          } else {
-            has_bit(offers, bit)
-              and codes[bit] == slot
-              and (before[bit] == no_code or before[bit] == slot)
-          }
-        }
-
-        edit code = codes[masks.first_set_bit(left)]
-        if code != no_code and code != slot { return false }
-        code = slot
-        left = masks.clear_first_set_bit(left)
+    :codes(blocks, extras) => {
+      taken = set_codes(slot, offers, edit blocks[block])
+      if taken != 0 {
+        extras.add(slot, block, taken)
+        return extras.size * words_per_extra <= @size * blocks.size
       }
     }
   }
 
   true
+}
+
+// Gives a code to some offers, apart from those that have another, which it returns.
+inline fn set_codes(slot: u8, offers: u64, edit codes: [u8; block_size]) -> u64 {
+  claim are_set(slot, offers, old codes, codes, result)
+
+  var left = offers, taken: u64 = 0
+  while left != 0 {
+    invariant every bit in 0..block_size {
+      if has_bit(left, bit) { has_bit(offers, bit) }
+    }
+
+    invariant are_set(slot, offers & ~left, old codes, codes, taken)
+
+    bit = masks.first_set_bit(left)
+    if codes[bit] == no_code or codes[bit] == slot {
+      codes[bit] = slot
+    } else {
+      taken |= u64(1) << bit
+    }
+
+    left = masks.clear_first_set_bit(left)
+  }
+
+  taken
 }
 
 // Fills a shard's columns, and makes each one when it's first needed.
@@ -255,7 +303,7 @@ pub fn ColumnWriter.add_one(edit self, offer: Size, filter: Filter) {
   @add(offer / block_size, u64(1) << (offer % block_size), filter)
 }
 
-// Returns false if the filter has no column, or another has taken an offer's one code there.
+// Returns false if the filter has no column, or its column has too many extras.
 inline fn ColumnWriter.try_add(edit self, block: Size, offers: u64, filter: Filter) -> Bool {
   edit column = @columns.get(@positions[filter]) else return false
   column.try_add(u8(filter - column.first), block, offers)
@@ -267,7 +315,8 @@ fn ColumnWriter.make_room(edit self, filter: Filter) {
   // In a large group of alternatives, such as dates, an offer probably has only one filter.
   group = @catalog.group_of(filter)
   if group.kind is not :all_of and group.size() > 16 {
-    @open(filter, codes_per_column, :codes(List.filled(@blocks, [no_code; block_size])))
+    blocks = List.filled(@blocks, [no_code; block_size])
+    @open(filter, codes_per_column, :codes(blocks, Extras.new()))
   } else {
     @open_flags(filter)
   }
@@ -279,7 +328,7 @@ fn ColumnWriter.open_flags(edit self, filter: Filter) {
 
 // Adds a column for the filter and its neighbors, with its group cut into columns of this width.
 fn ColumnWriter.open(edit self, filter: Filter, width: u32, take cells: Cells) {
-  require 1 <= width <= codes_per_column, cells is :codes(_) or width <= flags_per_column
+  require 1 <= width <= codes_per_column, cells is :codes(_, _) or width <= flags_per_column
 
   group = @catalog.group_of(filter)
   first = filter - (filter - group.start) % width
@@ -292,18 +341,18 @@ fn ColumnWriter.point_to(edit self, position: Size) {
   @positions[column.first..column.first + column.size].fill(u32(position))
 }
 
-// Replaces a column of codes with columns of flags, which let an offer have any of the filters.
+// Replaces a column of codes with columns of flags, which cost the same whatever the offers have.
 fn ColumnWriter.change_to_flags(edit self, position: Size) {
   coded = @columns.swap_remove(position)
   if position < @columns.size { @point_to(position) }
   for slot in 0..coded.size by flags_per_column { @open_flags(coded.first + u32(slot)) }
 
-  :codes(blocks) = coded.cells else panic("flags always have room")
-  for block, codes in blocks {
-    for k, code in codes {
-      if code == no_code { continue }
-      if not @try_add(block, u64(1) << k, coded.first + code) { panic("each filter has flags now") }
-    }
+  for block in 0..@blocks {
+    coded.each_filter(block, u64.max_value(), (offer, filter) => {
+      if not @try_add(block, u64(1) << (offer % block_size), filter) {
+        panic("each filter has flags now")
+      }
+    })
   }
 }
 

@@ -14,27 +14,46 @@ fn sample() -> Catalog {
 
 data Cell { offer: Int where 0 <= it < 100, filter: Filter where it < 306 }
 
-fn columns_of(cells: [Cell]) -> List<Column> {
+fn columns_of(cells: [Cell], blocks: Size = 2) -> List<Column> {
   catalog = sample()
-  var writer = ColumnWriter.new(catalog, 2)
+  var writer = ColumnWriter.new(catalog, blocks)
   for cell in cells { writer.add_one(cell.offer, cell.filter) }
   writer.finish()
 }
 
-test "dates get codes, unless an offer has two of them" {
+test "dates get codes, unless they have many extras for their number of blocks" {
   one_each: List<Cell> = [Cell { offer: 0, filter: 305 }, Cell { offer: 1, filter: 304 }]
   expect columns_of(one_each + one_each).map(column => (column.first, column.size)) == [(258, 48)]
-  expect columns_of(one_each + [Cell { offer: 0, filter: 304 }])
-    .all(column => column.cells is :flags(_))
+
+  seconds = List.filled_by(10, k => Cell { offer: k % 2, filter: 290 + u32(k) })
+  expect columns_of(one_each + seconds, 100).all(column => column.cells is :codes(_, _))
+  expect columns_of(one_each + seconds, 10).all(column => column.cells is :flags(_))
+}
+
+test "columns find the offers and the hotels that have each filter" (cells: List<Cell>) {
+  expect_cells(columns_of(cells), cells)
+}
+
+// More blocks let a column keep more extras before it changes to flags.
+test "so do those whose offers often have several dates, or one twice" (given: List<Cell>) {
+  cells = given.map(cell => Cell { offer: cell.offer % 5 + 61, filter: cell.filter % 5 + 6 })
+  expect_cells(columns_of(cells + given + cells, each(2, 100)), cells + given)
 }
 
 // There are ten hotels, with ten offers each.
-test "columns find the offers and the hotels that have each filter" (cells: List<Cell>) {
+fn expect_cells(columns: [Column], cells: [Cell]) {
   var pieces = Pieces.new(), seats: SeatsBySlot = [0; 256]
   pieces.cut(List<Lane>.filled_by(10, lane => lane), lane => (u32(10 * lane), u32(10 * lane + 10)))
 
   var offers = Set<(Int, Int)>(), hotels = Set<(Int, Int)>()
-  for column in columns_of(cells) {
+  var visited = List<(Int, Int)>()
+  for column in columns {
+    for at, place in pieces.places() {
+      column.each_filter(place.block(), pieces.offers()[at], (offer, filter) => {
+        visited.push((offer, filter))
+      })
+    }
+
     column.find_hotels(pieces, edit seats)
     for slot in 0..column.size {
       var found = [u64(0); 2]
@@ -46,6 +65,7 @@ test "columns find the offers and the hotels that have each filter" (cells: List
 
   expect offers == Set.of(cells.map(cell => (Int(cell.offer), Int(cell.filter))))
   expect hotels == Set.of(cells.map(cell => (cell.offer / 10, Int(cell.filter))))
+  expect visited.sorted() == offers.keys().sorted()
 }
 
 fn bits_in(words: [u64]) -> List<Int> {
@@ -74,10 +94,12 @@ test "every code is kept when its column changes to flags, whatever the group's 
     == List.filled_by(size, filter => if filter == 0 { u64(0b11) } else { u64(1) << filter })
 }
 
+// An extra may bring a list for every block, and room for three more extras.
 fn Column.bytes(self) -> Int {
   match @cells {
     :flags(blocks) => blocks.size * 8 * flags_per_column
-    :codes(blocks) => blocks.size * block_size
+    :codes(blocks, extras) =>
+      blocks.size * (block_size + 24 * Int(not extras.is_empty())) + 64 * extras.size
   }
 }
 

@@ -1,6 +1,7 @@
-// Offers that have more than one of thousands of dates, on a site that's worked out by hand.
+// Offers that have more than one of thousands of dates.
 
-import hotelsearch { Change, Group, Hotel, Index, Offer, Page, Query, search }
+import hotelsearch { Change, Group, Hotel, Index, Offer, Page, PriceRange, Query, search }
+import random { Rng }
 import ./plain { Listing, Room, Site }
 import ./sites { index_of, shown }
 
@@ -57,4 +58,53 @@ test "a batch keeps an offer's own dates, and its cursors work on a fresh index"
   query = Query { chosen: ["6"], order: :lowest_price, page_size: 1 }
   second = search(index_of(site), Query { ..query, after: search(index, query).next })
   expect shown(second) == [(2, 130)] and second.next is none
+}
+
+const dates_in_use: List<Text> = ["0", "1", "2", "251", "252", "2999"]
+
+fn some_dates(edit rng: Rng, least: Size, chance_of_more: F64) -> List<Text> {
+  var names = Set<Text>()
+  while names.size < least or rng.chance(chance_of_more) {
+    names.add(dates_in_use[rng.below(dates_in_use.size)])
+  }
+
+  names.keys()
+}
+
+// These sites have enough offers for some columns to keep extras, while others change to flags.
+test "second dates, rare or common, give the plain answers and a fresh index's cursors" (
+  seed: u64,
+) {
+  var rng = random.new(seed), site = small_site()
+  chance = [0.02, 0.1, 0.4][rng.below(3)]
+  site.groups[0].kind = if rng.chance(0.5) { :any_of } else { :one_of }
+  site.listings = List.filled_by(6, hotel => Listing {
+    hotel: Hotel { id: hotel },
+    filters: some_dates(edit rng, 0, 0.2),
+    rooms: List.filled_by(rng.between(1, 100), id => Room {
+      offer: Offer { id, hotel, price: rng.below(100) },
+      filters: some_dates(edit rng, 1, chance),
+    }),
+  })
+
+  var index = index_of(site)
+  for _ in 0..2 {
+    changes: List<Change> = [
+      :replace_hotel(Hotel { id: rng.below(6) }, some_dates(edit rng, 0, 0.5)),
+      :add_offer(Offer { id: -1, hotel: rng.below(6), price: 50 }, some_dates(edit rng, 2, 0.5)),
+    ]
+
+    for change in changes { site.make(change) }
+    index = index.apply(changes)
+    query = Query {
+      chosen: some_dates(edit rng, 0, 0.5),
+      prices: if rng.chance(0.5) { PriceRange { min: 45, max: 55 } } else { PriceRange {} },
+      page_size: 4,
+    }
+
+    page = search(index, query)
+    expect page.hits == site.results(query).first_items(4)
+    for date in dates_in_use { expect page.count(date) == site.count(query, date) }
+    expect page == search(index_of(site), query)
+  }
 }

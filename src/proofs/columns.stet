@@ -23,6 +23,25 @@ spec fn has_code(codes: [u8], offers: u64, end: Int, code: Int) -> Bool {
   any bit in 0..min(end, codes.size) { has_bit(offers, bit) and codes[bit] == code }
 }
 
+spec fn has_extra(extras: [Extra], offers: u64, slot: Int) -> Bool {
+  any extra in extras { extra.slot == slot and extra.offers & offers != 0 }
+}
+
+// Says that some offers have been given a code, apart from those whose codes were taken.
+spec fn are_set(
+  slot: u8,
+  offers: u64,
+  before: [u8; block_size],
+  after: [u8; block_size],
+  taken: u64,
+) -> Bool {
+  every bit in 0..block_size {
+    has_bit(taken, bit) == (has_bit(offers, bit) and before[bit] != no_code and before[bit] != slot)
+      and after[bit]
+        == if has_bit(offers, bit) and not has_bit(taken, bit) { slot } else { before[bit] }
+  }
+}
+
 pub proof fn seats_are_hotels(
   column: Column,
   seats: u64,
