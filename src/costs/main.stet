@@ -3,10 +3,12 @@
 
 import cli
 import ./dates { Dates }
+import ./landmarks { Landmarks }
 
 // Compares costs on made-up travel sites.
 type Costs =
-  | dates(Dates)  // a few second dates, against none
+  | dates(Dates)          // a few second dates, against none
+  | landmarks(Landmarks)  // batches, against building afresh
 
 Costs is cli.Cli {}
 
@@ -14,6 +16,7 @@ fn main() -> u8 {
   costs = cli.read<Costs>("costs") catch e { return cli.report(e) }
   is_cheap = match costs {
     :dates(options) => options.compare()
+    :landmarks(options) => options.compare()
   }
 
   if is_cheap { return 0 }

@@ -1,0 +1,52 @@
+// Compares batches with building afresh, on a site whose hotels have many of thousands of filters.
+
+import hotelsearch { Builder, Change, Group, Hotel, Index }
+import random
+import ./large_sites { hotel_count, numbered, offer, priced, print_page, scatter }
+import ./meter
+
+pub data Landmarks {
+  one_in: Int where it >= 1 = 10,  // the large batch reprices one hotel in so many
+}
+
+// Says whether the large batch is faster than building afresh, and an ordinary one ten times so.
+pub fn Landmarks.compare(self) -> Bool {
+  names = numbered("landmark", 20_000)
+  by_hotel = List.filled_by(hotel_count, id => {
+    List<Text>.filled_by(50, k => names[scatter(50 * id + k) % names.size])
+  })
+
+  first = @build(names, by_hotel)
+  afresh = meter.time(3, () => { _ = @build(names, by_hotel) })
+
+  changes = List<Change>.filled_by(hotel_count.ceil_div(@one_in), k => {
+    :reprice_offer(k * @one_in, 100 * k * @one_in, 500)
+  })
+
+  large = meter.time(3, () => { _ = first.apply(changes) })
+  print_page("new", first.apply(changes), priced(0, 500), names)
+  print_page("old", first, priced(0, 500), names)
+
+  var index = first, rng = random.new(1)
+  ordinary = meter.time(200, () => { index = index.apply(ordinary_batch(edit rng)) })
+  Log.line("building afresh: {afresh}")
+  Log.line("repricing one hotel in {@one_in}: {large}")
+  Log.line("an ordinary batch: {ordinary}")
+  large.processor < afresh.processor and ordinary.processor * 10 < afresh.processor
+}
+
+// Reprices 1,000 offers at 100 scattered hotels.
+fn ordinary_batch(edit rng: random.Rng) -> List<Change> {
+  hotels = List.filled_by(100, _ => rng.below(hotel_count))
+  hotels.repeat(10).map(id => Change.reprice_offer(id, 100 * id + rng.below(100), rng.below(9000)))
+}
+
+fn Landmarks.build(self, names: [Text], by_hotel: [List<Text>]) -> Index {
+  var builder = Builder.new([Group { kind: :all_of, filters: names }])
+  for id, filters in by_hotel {
+    builder.add_hotel(Hotel { id }, filters)
+    for n in 100 * id..100 * id + 100 { builder.add_offer(offer(n)) }
+  }
+
+  builder.finish()
+}
