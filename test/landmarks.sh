@@ -7,3 +7,6 @@ stet build src/costs/main.stet -o tmp/landmarks
 pages=$(tmp/landmarks landmarks)
 test "$pages" = "new: 5000; 0 at 500, 10 at 500; [20, 24, 3] of 249406
 old: 0; ; [0, 0, 0] of 0"
+
+# slow/landmarks.sh tries more shapes.
+tmp/landmarks landmarks --on-offers --widening > /dev/null

@@ -1,19 +1,23 @@
 // Compares batches with building afresh, on a site whose hotels have many of thousands of filters.
 
-import hotelsearch { Builder, Change, Group, Hotel, Index }
+import hotelsearch { Builder, Change, Group, Hotel, Index, Kind }
 import random
 import ./large_sites { hotel_count, numbered, offer, priced, print_page, scatter }
 import ./meter
 
 pub data Landmarks {
+  landmarks: Int where it >= 1 = 20_000,
+  per_hotel: Size = 50,
+  widening: Bool,                  // make the landmarks an any_of group, instead of an all_of
+  on_offers: Bool,                 // give one offer in 10,000 a landmark too
   one_in: Int where it >= 1 = 10,  // the large batch reprices one hotel in so many
 }
 
 // Says whether the large batch is faster than building afresh, and an ordinary one ten times so.
 pub fn Landmarks.compare(self) -> Bool {
-  names = numbered("landmark", 20_000)
+  names = numbered("landmark", @landmarks)
   by_hotel = List.filled_by(hotel_count, id => {
-    List<Text>.filled_by(50, k => names[scatter(50 * id + k) % names.size])
+    List<Text>.filled_by(@per_hotel, k => names[scatter(@per_hotel * id + k) % names.size])
   })
 
   first = @build(names, by_hotel)
@@ -42,10 +46,14 @@ fn ordinary_batch(edit rng: random.Rng) -> List<Change> {
 }
 
 fn Landmarks.build(self, names: [Text], by_hotel: [List<Text>]) -> Index {
-  var builder = Builder.new([Group { kind: :all_of, filters: names }])
+  kind: Kind = if @widening { :any_of } else { :all_of }
+  var builder = Builder.new([Group { kind, filters: names }])
   for id, filters in by_hotel {
     builder.add_hotel(Hotel { id }, filters)
-    for n in 100 * id..100 * id + 100 { builder.add_offer(offer(n)) }
+    for n in 100 * id..100 * id + 100 {
+      own = if @on_offers and n % 10_000 == 0 { names[scatter(n) % names.size..][..1] } else { [] }
+      builder.add_offer(offer(n), own)
+    }
   }
 
   builder.finish()
