@@ -12,12 +12,13 @@ pub fn Index.apply(self, changes: [Change]) -> Index fails Refusal {
   var batch = Batch { index: self, changes }
   var outdated = HotelPrints.new(@shorthand)
 
-  // No change affects two hotels, so only one has to be unpacked at a time.
+  // No change affects two hotels, so only one's offers have to be unpacked at a time.
   positions = List<Size>.filled_by(changes.size, at => at).group_by(at => changes[at].hotel_id())
   ids = positions.keys()
   berths = stock.retire(Set.of(ids))
+  var hotel_filters = hotel_filters_in(@shards, berths.map((_, own) => own[0]))
   for id, own in positions {
-    batch.revise_hotel(@read_back(id, berths, edit outdated), own)
+    batch.revise_hotel(@read_back(id, berths, edit hotel_filters, edit outdated), own)
   }
 
   if batch.refusal is some(refusal) { fail refusal }
@@ -66,21 +67,23 @@ fn Batch.revise_hotel(edit self, take slot: Listing?, positions: [Size]) {
   }
 }
 
-// Returns a hotel as this index has it, if it does, and adds that to `prints`.
+// Returns a hotel as this index has it, if it does, and adds that to `prints`. Its filters are
+// taken out of `hotel_filters`, which has them by its first berth.
 fn Index.read_back(
   self,
   id: Int,
   berths: Map<Int, List<Berth>>,
+  edit hotel_filters: Map<Berth, List<Filter>>,
   edit prints: HotelPrints,
 ) -> Listing? {
   var loose = LooseOffers {}
   Profile { hotel, filters } = if berths.get(id) is some(own) {
+    shared = hotel_filters.swap_remove(own[0]) else panic("each first berth was read")
     for berth in own {
-      @shards[berth.shard].unpack(berth.lane, @shorthand, edit loose)
+      @shards[berth.shard].unpack(berth.lane, shared, @shorthand, edit loose)
     }
 
-    (shard, lane) = (@shards[own[0].shard], own[0].lane)
-    Profile { hotel: shard.hotels[lane], filters: shard.hotel_filters(lane) }
+    Profile { hotel: @shards[own[0].shard].hotels[own[0].lane], filters: shared }
   } else {
     try @vacant.get(id)
   }

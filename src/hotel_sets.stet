@@ -2,8 +2,8 @@
 
 part proofs/hotel_sets
 
-import ./catalog { Filter }
-import ./lanes { Lane, Lanes, count_lanes, counts_one_word, word_count }
+import ./catalog { Filter, Span }
+import ./lanes { Lane, Lanes, count_lanes, counts_one_word, each_lane, word_count }
 
 // Both kinds of filter are kept in the catalog's order.
 pub type HotelSets {
@@ -105,14 +105,28 @@ pub fn HotelSets.filters(self) -> List<Filter> {
   @widespread + @patches.map(patch => patch.filter)
 }
 
-// Visits the filters of one hotel.
-pub inline fn HotelSets.each_filter(self, lane: Lane, visit: fn(Filter)) {
+// Says that no filter here is outside a span. They're in order, so it reads only the ends.
+pub fn HotelSets.is_within(self, span: Span) -> Bool {
+  claim every filter: Filter {
+    every lane: Lane {
+      if result and @has(filter, lane) { span.has(filter) }
+    }
+  }
+
+  @widespread.first_items(1).all(filter => span.start <= filter)
+    and @patches.first_items(1).all(patch => span.start <= patch.filter)
+    and @end <= span.end
+}
+
+// Visits each of some hotels, once with each filter that it has.
+pub inline fn HotelSets.each_filter(self, among: Lanes, visit: fn(Lane, Filter)) {
   for at, filter in @widespread {
-    if @widespread_hotels[at].has(lane) { visit(filter) }
+    hotels = @widespread_hotels[at].within(among)
+    if not hotels.is_empty() { hotels.each(lane => visit(lane, filter)) }
   }
 
   for patch in @patches {
-    if (patch.word == lane / 64) & ((patch.hotels >> (lane % 64)) & 1 == 1) { visit(patch.filter) }
+    each_lane(patch.word, patch.hotels & among.words[patch.word], lane => visit(lane, patch.filter))
   }
 }
 

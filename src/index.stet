@@ -2,7 +2,7 @@
 
 part batches
 
-import ./catalog { Catalog, Group }
+import ./catalog { Catalog, Filter, Group }
 import ./changes { Change, Listing, revise }
 import ./district { District, Plot, district_count, settle }
 import ./fingerprint { Fingerprint }
@@ -15,7 +15,7 @@ import ./prices { Price }
 import ./problem { Problem, Refusal }
 import ./shard { Hotel, Shard }
 import ./shorthand { Shorthand }
-import ./stock { Berth, Stock, Zones, is_retired }
+import ./stock { Berth, Stock, Zones, hotel_filters_in, is_retired }
 
 // A room at a price. `hotel` is its hotel's id.
 pub data Offer { id: Int, hotel: Int, price: Price }

@@ -93,14 +93,17 @@ pub inline fn Lanes.without(self, other: Lanes) -> Lanes {
 
 // Visits the lanes in the set, lowest first.
 pub inline fn Lanes.each(self, visit: fn(Lane)) {
-  for k in 0..word_count {
-    var left = @words[k]
-    while left != 0 {
-      decreases left
+  for k in 0..word_count { each_lane(k, @words[k], visit) }
+}
 
-      visit(64 * k + masks.first_set_bit(left))
-      left = masks.clear_first_set_bit(left)
-    }
+// Visits the lanes in one word of a set.
+pub inline fn each_lane(word: Size, lanes: u64, visit: fn(Lane)) {
+  var left = lanes
+  while left != 0 {
+    decreases left
+
+    visit(64 * word + masks.first_set_bit(left))
+    left = masks.clear_first_set_bit(left)
   }
 }
 

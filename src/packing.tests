@@ -66,12 +66,13 @@ fn expect_rows(index: Index, given: [Row]) {
 fn expect_unpacked(index: Index, hotels: [(Hotel, List<Int>)], given: [Row]) {
   var rows = List<Row>()
   for shard in index.shards {
+    by_lane = shard.hotel_filters(shard.whole.union(shard.split))
     for lane, hotel in shard.hotels {
       (_, shared) = hotels.first_where(each => each.0 == hotel) else panic("it was added")
-      expect numbers_of(shard.hotel_filters(lane)) == Set.of(shared).keys().sorted()
+      expect numbers_of(by_lane[lane]) == Set.of(shared).keys().sorted()
 
       var loose = LooseOffers {}
-      shard.unpack(lane, index.shorthand, edit loose)
+      shard.unpack(lane, by_lane[lane], index.shorthand, edit loose)
       for offer in loose.offers {
         codes = offer.codes.le_bytes().filter(code => code != 0)
         short = codes.map(code => index.shorthand.filters[code])

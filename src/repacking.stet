@@ -7,7 +7,7 @@ import ./loose { LooseOffers, Sorter }
 import ./packing { Layout }
 import ./shard { Shard, ShardWriter, Strip }
 import ./shorthand { Shorthand }
-import ./stock { Berth }
+import ./stock { Berth, hotel_filters_in }
 
 // What's to go in one new shard.
 pub data Load { berths: List<Berth> = [], offer_count: Size = 0 }
@@ -59,13 +59,14 @@ fn Load.write(self, shards: [Frozen<Shard>], catalog: Catalog, shorthand: Shorth
 
   var writer = ShardWriter.new(catalog, shorthand, @offer_count)
   var loose = LooseOffers {}, sorter = Sorter.new()
+  by_berth = hotel_filters_in(shards, @berths)
   for berth in @berths {
     (shard, lane) = (shards[berth.shard], berth.lane)
+    hotel_filters = by_berth.get(berth) else panic("each berth was read")
     loose.offers.clear()
     loose.longhand.clear()
-    shard.unpack(lane, shorthand, edit loose)
+    shard.unpack(lane, hotel_filters, shorthand, edit loose)
     sorter.sort(edit loose.offers)
-    hotel_filters = shard.hotel_filters(lane)
     writer.add(Strip {
       hotel: shard.hotels[lane],
       home: shard.homes[lane],

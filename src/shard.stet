@@ -36,7 +36,7 @@ pub type Shard {
   pub readonly bands: Bands = Bands.new(),
   offer_ids: OfferIds,
   pub readonly homes: List<Filter> = [],  // What each lane was sorted by.
-  inherited: List<Inherited> = [],
+  inherited: Map<Filter, Inherited> = Map(),
 
   // These repeat what ranks each lane, so that most hotels are turned away by reading little.
   pub readonly scores: List<Int> = [],
@@ -52,7 +52,7 @@ pub data OfferFilters { column: Column, summary: Summary, first_layer: Layer? = 
 // A filter of some hotels, which is kept in a column as if each of their offers had it. `own` has,
 // by block, those of the offers that have it in their own right, and so keep it if the hotel
 // changes.
-data Inherited { filter: Filter, hotels: Lanes, own: Map<Size, u64> }
+data Inherited { hotels: Lanes, own: Map<Size, u64> }
 
 // Returns the position of the column that has a filter, if one does.
 pub inline fn Section.column_of(self, filter: Filter) -> Size? {
@@ -219,7 +219,7 @@ pub fn ShardWriter.finish(take self) -> Shard {
 
     // A filter such as "breakfast" may be on some whole hotels, and on single offers of others.
     // It's kept only with the offers, so that a scan doesn't count a hotel for both.
-    shard.inherited.push(hand_down(filter, hotels, shard.starts, edit offer_filters))
+    shard.inherited[filter] = hand_down(filter, hotels, shard.starts, edit offer_filters)
   }
 
   on_offers = with_summaries(offer_filters.finish(), shard.starts, @catalog)
@@ -238,7 +238,7 @@ fn hand_down(filter: Filter, hotels: Lanes, starts: [u32], edit writer: ColumnWr
     writer.add(block, offers, filter)
   }))
 
-  Inherited { filter, hotels, own }
+  Inherited { hotels, own }
 }
 
 fn with_summaries(take all: List<Column>, starts: [u32], catalog: Catalog) -> List<OfferFilters> {

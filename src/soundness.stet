@@ -155,7 +155,7 @@ spec fn Section.is_within(self, group: Span) -> Bool {
 fn Section.check_group(self, group: Span) -> Bool {
   claim if result { @is_within(group) }
 
-  @on_hotels.filters().all(filter => group.start <= filter < group.end)
+  @on_hotels.is_within(group)
     and @on_offers.all(
       each => group.start <= each.column.first
         and Int(each.column.first) + each.column.size <= group.end

@@ -3,7 +3,7 @@
 // A shard never changes, so versions share it. When a hotel changes, the new version retires its
 // lanes, which its searches then pass over, and has the hotel again in a new shard.
 
-import ./catalog { Catalog }
+import ./catalog { Catalog, Filter }
 import ./lanes { Lane, Lanes }
 import ./packing { Layout }
 import ./repacking { plan_loads, repack }
@@ -23,6 +23,21 @@ pub data Zones { due: Size = 0, settled: Size }
 
 // One lane of one shard.
 pub data Berth { shard: Size, lane: Lane }
+
+// Returns the filters of the hotel in each berth, and reads each shard only once.
+pub fn hotel_filters_in(shards: [Frozen<Shard>], berths: [Berth]) -> Map<Berth, List<Filter>> {
+  var wanted = Map<Size, Lanes>(), found = Map<Berth, List<Filter>>()
+  for berth in berths {
+    wanted.get_or_insert(berth.shard, Lanes.empty()).add(berth.lane)
+  }
+
+  for shard, lanes in wanted {
+    var by_lane = shards[shard].hotel_filters(lanes)
+    lanes.each(lane => { found[Berth { shard, lane }] = by_lane[lane].take() })
+  }
+
+  found
+}
 
 pub spec fn is_retired(retired: [Lanes], shard: Int, lane: Lane) -> Bool {
   retired.get(shard) is some(lanes) and lanes.has(lane)

@@ -59,7 +59,7 @@ test "a long run of batches keeps few spare shards and lanes, and each writes on
 test "repacking puts a city's hotels together again" {
   batch = List<Change>.filled_by(100, hotel => :reprice_offer(5 * hotel, 0, 1))
   homes = index_with(List.filled(600, 50)).apply(batch).shards.flat_map(shard => {
-    List.filled_by(shard.hotels.size, lane => shard.hotel_filters(lane)[0])
+    shard.hotel_filters(shard.whole.union(shard.split)).map(filters => filters[0])
   })
 
   expect homes.size == 612 and homes.is_sorted()
