@@ -8,9 +8,9 @@ import ./meter
 pub data Landmarks {
   landmarks: Int where it >= 1 = 20_000,
   per_hotel: Size = 50,
-  widening: Bool,                  // make the landmarks an any_of group, instead of an all_of
-  on_offers: Bool,                 // give one offer in 10,000 a landmark too
-  one_in: Int where it >= 1 = 10,  // the large batch reprices one hotel in so many
+  widening: Bool,  // make the landmarks an any_of group, instead of an all_of
+  on_offers: Bool,  // give one offer in 10,000 a landmark too
+  percent: Int where 0 <= it <= 100 = 10,  // the share of hotels that the large batch reprices
 }
 
 // Says whether the large batch is faster than building afresh, and an ordinary one ten times so.
@@ -23,10 +23,9 @@ pub fn Landmarks.compare(self) -> Bool {
   first = @build(names, by_hotel)
   afresh = meter.time(3, () => { _ = @build(names, by_hotel) })
 
-  changes = List<Change>.filled_by(hotel_count.ceil_div(@one_in), k => {
-    :reprice_offer(k * @one_in, 100 * k * @one_in, 500)
-  })
-
+  changes = List
+    .filled_by(hotel_count * @percent / 100, k => k * 100 / @percent)
+    .map(id => Change.reprice_offer(id, 100 * id, 500))
   large = meter.time(3, () => { _ = first.apply(changes) })
   print_page("new", first.apply(changes), priced(0, 500), names)
   print_page("old", first, priced(0, 500), names)
@@ -34,7 +33,7 @@ pub fn Landmarks.compare(self) -> Bool {
   var index = first, rng = random.new(1)
   ordinary = meter.time(200, () => { index = index.apply(ordinary_batch(edit rng)) })
   Log.line("building afresh: {afresh}")
-  Log.line("repricing one hotel in {@one_in}: {large}")
+  Log.line("repricing {@percent}% of the hotels: {large}")
   Log.line("an ordinary batch: {ordinary}")
   large.processor < afresh.processor and ordinary.processor * 10 < afresh.processor
 }

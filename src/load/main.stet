@@ -14,22 +14,26 @@ import ./site { Filters }
 data Load {
   hotels: Size = 50_000,
   searches: Size = 2000,
-  shuffled: Bool,     // add the offers in a random order, instead of a hotel at a time
-  batches: Size = 0,  // then apply this many batches, each repricing 1,000 offers at 100 hotels
+  shuffled: Bool,        // add the offers in a random order, instead of a hotel at a time
+  batches: Size = 0,     // then apply this many batches, each repricing 1,000 offers at 100 hotels
+  percent: Percent = 0,  // time a batch that reprices an offer at this share of the hotels
 }
+
+type Percent = Int where 0 <= it <= 100
 
 Load is cli.Cli {}
 
 fn main() -> u8 {
   load = cli.read<Load>("load") catch e { return cli.report(e) }
   filters = Filters {}
-  if load.batches > 0 and (load.shuffled or load.hotels == 0) {
-    Log.line("--batches needs some hotels, whose offers aren't shuffled")
+  if (load.batches > 0 or load.percent > 0) and (load.shuffled or load.hotels == 0) {
+    Log.line("a batch needs some hotels, whose offers aren't shuffled")
     return 2
   }
 
   var starts = List<Int>(), index = build(load, filters, Map(), edit starts)
   answer(load, filters, index)
+  if load.percent > 0 { time_large_batch(load, starts, index) }
   if load.batches == 0 { return 0 }
 
   answer(load, filters, apply_batches(load, starts, index))
@@ -62,6 +66,15 @@ fn apply_batches(load: Load, starts: [Int], take index: Index) -> Index {
   (mean, median, most) = (times.sum() / times.size, times[times.size / 2], times[times.size - 1])
   Log.line("a batch took {mean} us on average, {median} us at the median and {most} us at most")
   index
+}
+
+fn time_large_batch(load: Load, starts: [Int], index: Index) {
+  changes = List
+    .filled_by(load.hotels * load.percent / 100, k => k * 100 / load.percent)
+    .map(hotel => Change.reprice_offer(hotel, starts[hotel], 500))
+  start = Clock.monotonic()
+  _ = index.apply(changes)
+  Log.line("repriced {load.percent}% of the hotels in {(Clock.monotonic() - start).ms()} ms")
 }
 
 // Returns the prices that the batches end with, by the offer's id.
