@@ -2,6 +2,7 @@
 
 part proofs/columns
 
+import hint
 import masks
 import ./catalog { Catalog, Filter }
 import ./extras { Extra, Extras }
@@ -213,34 +214,44 @@ pub inline fn Column.each_filter(self, block: Size, offers: u64, visit: fn(Size,
   }
 }
 
-// Gives a slot's filter to some of the offers in a block. It returns false if that leaves the
-// column with too many extras.
-inline fn Column.try_add(edit self, slot: u8, block: Size, offers: u64) -> Bool {
+// Gives a slot's filter to some of the offers in a block, apart from those whose one code another
+// filter has taken, which it returns.
+inline fn Column.try_add(edit self, slot: u8, block: Size, offers: u64) -> u64 {
   require slot < @size
-
-  // No offer loses a filter, or gains one that it wasn't given.
-  claim every other: Slot {
-    every offer: Size {
-      if other == slot and has_bit(offers, offer - block_size * block) {
-        @has(other, offer)
-      } else {
-        @has(other, offer) == (old self).has(other, offer)
-      }
-    }
-  }
+  claim @has_gained(old self, slot, block, offers & ~result) and result & ~offers == 0
 
   match edit @cells {
-    :flags(blocks) => blocks[block][slot] |= offers
-    :codes(blocks, extras) => {
-      taken = set_codes(slot, offers, edit blocks[block])
-      if taken != 0 {
-        extras.add(slot, block, taken)
-        return extras.size * words_per_extra <= @size * blocks.size
-      }
+    :flags(blocks) => {
+      blocks[block][slot] |= offers
+      0
+    }
+    :codes(blocks, _) => set_codes(slot, offers, edit blocks[block])
+  }
+}
+
+// Gives a slot's filter to the offers that `try_add` returned.
+fn Column.add_extra(edit self, slot: u8, block: Size, offers: u64) {
+  claim @has_gained(old self, slot, block, offers)
+
+  match edit @cells {
+    :flags(_) => panic("flags always have room")
+    :codes(_, extras) => extras.add(slot, block, offers)
+  }
+}
+
+// Says that some offers in a block have a slot's filter, and that nothing else has changed.
+spec fn Column.has_gained(self, before: Column, slot: Int, block: Int, offers: u64) -> Bool {
+  every other: Slot {
+    every offer: Size {
+      @has(other, offer)
+        == (before.has(other, offer)
+          or (other == slot and has_bit(offers, offer - block_size * block)))
     }
   }
+}
 
-  true
+fn Column.is_crowded(self) -> Bool {
+  @cells is :codes(blocks, extras) and extras.size * words_per_extra > @size * blocks.size
 }
 
 // Gives a code to some offers, apart from those that have another, which it returns.
@@ -296,22 +307,33 @@ pub fn ColumnWriter.offers_with(self, filter: Filter, block: Size) -> u64 {
 
 // Gives a filter to some of the offers in a block.
 pub inline fn ColumnWriter.add(edit self, block: Size, offers: u64, filter: Filter) {
-  while not @try_add(block, offers, filter) { @make_room(filter) }
+  left_over = @try_add(block, offers, filter)
+  if left_over != 0 { @add_left_over(block, left_over, filter) }
 }
 
 pub fn ColumnWriter.add_one(edit self, offer: Size, filter: Filter) {
   @add(offer / block_size, u64(1) << (offer % block_size), filter)
 }
 
-// Returns false if the filter has no column, or its column has too many extras.
-inline fn ColumnWriter.try_add(edit self, block: Size, offers: u64, filter: Filter) -> Bool {
-  edit column = @columns.get(@positions[filter]) else return false
+// Returns the offers that are left over, which is all of them if the filter has no column.
+inline fn ColumnWriter.try_add(edit self, block: Size, offers: u64, filter: Filter) -> u64 {
+  edit column = @columns.get(@positions[filter]) else return offers
   column.try_add(u8(filter - column.first), block, offers)
 }
 
-fn ColumnWriter.make_room(edit self, filter: Filter) {
-  if @has_column(filter) { return @change_to_flags(@positions[filter]) }
+fn ColumnWriter.add_left_over(edit self, block: Size, offers: u64, filter: Filter) {
+  hint.no_inline()  // It's rare, and would take registers from the loop that fills a shard.
+  position = @positions[filter]
+  if edit @columns.get(position) is some(column) {
+    column.add_extra(u8(filter - column.first), block, offers)
+    if column.is_crowded() { @change_to_flags(position) }
+  } else {
+    @open_for(filter)
+    if @try_add(block, offers, filter) != 0 { panic("a new column has room") }
+  }
+}
 
+fn ColumnWriter.open_for(edit self, filter: Filter) {
   // In a large group of alternatives, such as dates, an offer probably has only one filter.
   group = @catalog.group_of(filter)
   if group.kind is not :all_of and group.size() > 16 {
@@ -349,7 +371,7 @@ fn ColumnWriter.change_to_flags(edit self, position: Size) {
 
   for block in 0..@blocks {
     coded.each_filter(block, u64.max_value(), (offer, filter) => {
-      if not @try_add(block, u64(1) << (offer % block_size), filter) {
+      if @try_add(block, u64(1) << (offer % block_size), filter) != 0 {
         panic("each filter has flags now")
       }
     })
