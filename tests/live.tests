@@ -2,6 +2,7 @@
 
 import hotelsearch { Hotel, Index, Layout, Offer, Page, PriceRange, Query, search }
 import random
+import splitmix
 import ./plain { Listing, Room, Site, take_page }
 import ./sites {
   all_pages, filter_names, five_hotels, index_of, random_batch, random_layout, random_query,
@@ -145,4 +146,10 @@ test "each page has the best unseen hotels, and a cursor just if it leaves any" 
   }
 
   expect Set.of(seen).size == seen.size and site.results(query).all(hit => seen.has(hit.hotel.id))
+}
+
+test "with ids that are 64-bit hashes, a cursor passes 8,000 characters at page 38" {
+  ids = List.filled_by(800, k => Int.wrap(splitmix.mix(u64(k))))
+  pages = all_pages(index_of(site_with(ids)), Query { order: :lowest_price, live: true })
+  expect pages.find_where(page => page.next is some(cursor) and cursor.size > 8000) == 38 - 1
 }

@@ -1,6 +1,6 @@
 // Checks that sponsored hotels come first, and that nothing else changes.
 
-import hotelsearch { Hotel, Index, Layout, Offer, Page, PriceRange, Query, search }
+import hotelsearch { Builder, Hotel, Index, Layout, Offer, Page, PriceRange, Query, search }
 import ./sites { all_pages, five_hotels, index_of, shown }
 
 // Each case runs with whole hotels, and with split ones.
@@ -94,4 +94,15 @@ test "a list may be far longer than the index, and makes a cursor no longer" {
   strangers = List.filled_by(100_000, k => (k + 1) << 40) + [Int.min_value(), Int.max_value()]
   pages = all_pages(start(), Query { ..sponsoring(strangers + [5, 3, 4]), page_size: 2 })
   expect pages.map(ids) == [[5, 3], [4, 1], [2]] and pages[0].next?.size == 43
+}
+
+test "sponsored hotels beyond their chain's limit come after a page's unsponsored ones" {
+  var builder = Builder.new([])
+  for id in 1..=9 {
+    builder.add_hotel(Hotel { id, chain: if id >= 5 { 1 } else { none } })
+    builder.add_offer(Offer { id, hotel: id, price: 100 })
+  }
+
+  query = Query { ..sponsoring([9, 8, 7, 6, 5]), page_size: 5, chain_limit: 3 }
+  expect all_pages(builder.finish(), query).map(ids) == [[9, 8, 7, 1, 2], [6, 5, 3, 4]]
 }
