@@ -1,17 +1,13 @@
 # Notes
 
 ## Open questions about the spec
-- **Does the chain limit apply to sponsored hotels?** The ticket doesn't say, so rule 4 stands. They take their chain's places first, and any beyond the limit wait for a later page, even though unsponsored hotels of other chains are shown before then.
-- **What does "choosing" a filter do when its group already has a choice?** Each group says: it narrows (`all_of`), widens (`any_of`) or replaces (`one_of`). A count is always the total after that click. So with "4 stars" chosen in an `any_of` group, "5 stars" counts the hotels with 4 or 5. Many sites show only the 5-star hotels there, but that isn't what choosing it would return.
-- **What happens to a hotel that the chain limit keeps off a page?** Paging may never skip one, so it waits for a later page. Counts therefore ignore the limit, and the last pages are short if only a few chains are left.
-- **How are hotels ranked?** The spec doesn't say. After its sponsored hotels, the query picks the caller's score or the price.
-- **How many filters can be on offers, and still be counted within a keystroke's pause?** There's no limit, but at 3,000 a page can take 190 ms (see the README). Keeping rare filters as lists of offers would help, and would mean a new kind of column, with its proofs.
+None.
 
 ## Rules that must always hold
 1. A hotel is counted once and shown once, however many offers it has and whichever shards they're in.
 2. A hotel shows the cheapest of its offers that passes every chosen filter.
 3. The number beside a filter is the number of hotels that I get if I choose it.
-4. No page has more hotels of one chain than the limit.
+4. No page has more hotels of one chain than the limit, sponsored or not.
 5. Paging to the end shows me every hotel that matches, once, and each page has the best that the limit allows. Sponsored hotels count as the best.
 6. The number of threads changes no page, count or cursor.
 7. After any batches, an index gives the same hits, totals and counts as one built afresh from the resulting hotels and offers, at any thread count.
@@ -20,10 +16,14 @@
 10. On every page, the sponsored hotels are above all the others, in the order that I listed them.
 11. Sponsoring changes no total, no count and no hotel's price.
 12. A query with no sponsored hotels gives the pages and cursors that it did before there were any, and as fast.
+13. A second date on one offer in 1,000, or a date on one hotel in 100, at most doubles my index's memory and a page's time. That holds in an `any_of` or a `one_of` group, and if batches bring them.
+14. Repricing 100 of 50,000 hotels averages under a tenth of the time of building afresh, even with thousands of filters on hotels. Repricing an offer at a tenth of them is faster than building afresh.
 
 ## Other rules
 - Unsponsored hotels that tie are ranked by the lower id. Of a hotel's offers at the same price, it shows the one with the lower id.
 - A hotel with no offers is never shown or counted.
+- With "4 stars" chosen in an `any_of` group, "5 stars" counts the hotels with 4 or 5, since that's what choosing it would return.
+- The total and the counts ignore the chain limit.
 - Choosing a filter that's already in force changes nothing, so its count is the total.
 - The total and the counts cover all the pages, and are the same on each page from one index.
 - `page_size`, `chain_limit` and `threads` may change between pages.

@@ -100,7 +100,7 @@ With `live: true`, any index with the same groups accepts the cursor, whatever i
 - A page has a cursor just if it leaves unseen hotels that match. If they've gone by the next page, that's empty.
 - `search` fails with `:wrong_cursor` if the cursor is damaged, or the choices, prices or order differ. Live and ordinary queries refuse each other's cursors.
 
-A live cursor lists every hotel that has been shown, so its size, and the time to read it, grow with each page. It has 11 characters, and for each hotel from 1.3 (for ids that are close together) to 13.3. Ten pages of twenty, with ids up to ten million, take about 810 at most. Many servers limit a URL to 8,000 characters, so send a deep cursor in the request's body, where you can also bound its size. With 50,000 hotels, numbered in a row, and nothing chosen:
+A live cursor lists every hotel that has been shown, so its size, and the time to read it, grow with each page. It has 11 characters, and for each hotel from 1.3 (for ids that are close together) to 13.3. Ten pages of twenty, with ids up to ten million, take about 810 at most. Many servers limit a URL to 8,000 characters. In pages of twenty, a cursor passes that at about page 38 if the ids are 64-bit hashes, and page 300 if they're in a row. So send a deep cursor in the request's body, where you can also bound its size. With 50,000 hotels, numbered in a row, and nothing chosen:
 
 | Page | 1 | 10 | 100 | 1,000 | 2,400 |
 |-|-:|-:|-:|-:|-:|
@@ -124,6 +124,8 @@ Hotels are sorted by city, or whichever of their filters has the most alternativ
 2. For the hotels that are left, it notes which offers fail no choice and which fail only one, 64 at a time (src/marks.stet), and counts every filter from that.
 3. It keeps the page that its own shards would make (src/shortlist.stet). A hotel's rank starts with its place among the sponsored ones (src/ranking.stet).
 
+In a large `any_of` or `one_of` group, such as dates, an offer has one byte for every 252 filters (src/columns.stet). A second filter among those, or its hotel's, goes in a list of extras (src/extras.stet). Only where a shard has many extras does it change to a bit for each offer and filter.
+
 A hotel with over 8,192 offers is split, perhaps among shards, and the merge puts it together again (src/parts.stet).
 
 A batch reads back the hotels that it names, and packs them into a new shard (src/batches.stet). The new index shares the other shards, and passes over those hotels' old places. Once about a sixteenth of the hotels have changed, the next eight batches each repack an eighth of the index (src/stock.stet).
@@ -143,7 +145,6 @@ The slowest pages take about 1.5 ms on 4 cores. They're those that ask something
 - Add each hotel's offers together if you can. In a random order, indexing takes four times as long and twice the memory.
 - With a `sponsored` list, every hotel that matches is looked up in it. On src/bench, where 250,000 match, that makes a 0.7 ms page take 1.5 ms. The list is also read for each page, and a page with a million ids takes 50 ms.
 - Leave `Layout` as it is. A low `offers_per_hotel` makes searches far slower, since each part of a split hotel is scanned by itself.
-- Thousands of filters cost little on hotels. On offers, each can take a bit of every offer in the shard, unless it's in an `any_of` or `one_of` group of which no offer has two. With 3,000 `all_of` filters on 5 million offers, the index takes 2 GB, and a page up to 190 ms.
 - `finish` holds all the split hotels' offers at once, in 40 bytes each. If every hotel is split, 5 million offers peak at 290 MB.
 
 `tmp/load --batches 1000` goes on to apply 1,000 batches, each repricing 1,000 offers at 100 scattered hotels, and then repeats the searches. These are from a slower day than the table above:
@@ -160,7 +161,32 @@ The slowest pages take about 1.5 ms on 4 cores. They're those that ask something
 - That peak includes holding both indexes during every batch. A single batch raised it by under 1 MB. About one in four repacks an eighth of the index, and the two indexes don't share that eighth.
 - Just before a repack, the quickest searches, such as for one small city, take about 1.6 times as long as on a fresh index.
 - A batch rewrites all the offers of each hotel that it names, and checks the list of all the hotels, so even one change takes 1 ms here. If it affects a hotel that has no offers, or is left with none, it copies the list of those too.
-- If most hotels change, build afresh. A batch that names every hotel takes 0.7 s and peaks at 160 MB. One that reprices all 5 million offers takes 0.8 s, and 450 MB with its own list.
+- On 4 cores, building afresh wins once a batch names about 25% of the hotels. On 1 core, it's about 15%. `tmp/load --percent 25` times such a batch. One that names every hotel takes 0.7 s and peaks at 160 MB. One that reprices all 5 million offers takes 0.8 s, and 450 MB with its own list.
+
+### Thousands of filters on offers
+`stet build src/costs/main.stet -o tmp/costs && tmp/costs dates` gives each of 5 million offers a date from one group. These are its peak memory, and the time for a page with just a range of prices, on 4 cores. They're much the same for `one_of` and `any_of`.
+
+| Dates in the group | 365 | 3,000 | 10,950 |
+|-|-:|-:|-:|
+| One on each offer | 56 MB, 2.7 ms | 123 MB, 25 ms | 343 MB, 81 ms |
+| A second on one offer in 1,000 | 59 MB, 2.9 ms | 143 MB, 25 ms | 418 MB, 83 ms |
+| A date on one hotel in 100 instead | 58 MB, 2.6 ms | 137 MB, 25 ms | 375 MB, 88 ms |
+
+- Second dates add as little if they come by batches.
+- If most offers have several of thousands of filters, each filter can take a bit of every offer. It always can in an `all_of` group. With 3,000 filters on 5 million offers, the index then takes 2 GB. A page there has taken 0.23 s with one filter chosen, and 1.3 s with all 3,000. On the machine of this table, those are about 0.08 s and 0.4 s.
+- Nothing limits `chosen`, so on such a site, bound how many filters a visitor may choose.
+
+### Thousands of filters on hotels
+`tmp/costs landmarks` gives each of 50,000 hotels up to 50 of 20,000 filters, and 100 offers.
+
+| | 4 cores | 1 core |
+|-|-:|-:|
+| Building afresh | 180 ms | 370 ms |
+| Repricing 1,000 offers at 100 scattered hotels, on average | 8 ms | 12 ms |
+| Repricing an offer at a tenth of the hotels | 65 ms | 100 ms |
+| The share of hotels at which building afresh wins | 20 to 25% | About 15% |
+
+A batch reads all the hotel filters of each shard that it touches, once. Here and on the site above, one that names over an eighth of the hotels repacks the whole index, which doubles its time or more. So can one that names over a sixteenth, if earlier batches have left changes to repack.
 
 ## What's proved, and what's tested
 The proofs cover the calls that return, so they don't rule out a panic. They start from what an index holds. That it holds just what you gave it, and takes each name for the right filter, is only tested. src/rules.stet says what it means for an offer to qualify, and src/answer.stet what a page has to be.
@@ -191,6 +217,8 @@ So none of the shortcuts under "How it works" changes any of those.
 The tests compare pages and counts with a plain search (tests/plain.stet), on random sites of many shapes, in tiny shards and full ones. src/packing.tests reads every offer back from an index. test/millions.sh compares the first pages and some counts on real threads and 5 million offers. test/load.sh checks that the load above, which sponsors nothing, gives the same hits, counts and cursors as it did before the package was tuned.
 
 Random batches are compared with the plain site and with fresh indexes, and test/batches.sh compares 1,000 batches on 5 million offers with a fresh index. `apply` only reads its index, so the compiler doesn't let it change the old one's answers.
+
+Time and memory are only tested. test/second_dates.sh checks that a few second dates at most double peak memory and a page's time, and test/landmarks.sh that batches beat building afresh. They go by processor time, which a busy machine disturbs less. The scripts in slow/ try more sizes and shapes, and are run by hand.
 
 **Checked at run time,** with a panic if it's false:
 - `finish` and `apply` check that a shard keeps each filter in one place, under its own group, and that a hotel is in two places only if it's split, with its cheaper offers first. The proofs rely on those.

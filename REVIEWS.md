@@ -1,4 +1,5 @@
 # Reviews
+The owner has settled items 1 to 5 below. Items 1 to 3 stay as built, 4 and 5 were fixed, and README.md has today's costs.
 
 ## 2027-01-08, at b680a0b: no bug found
 All of this ran from callers that aren't committed.
