@@ -99,6 +99,14 @@ pub simd fn summarize(columns: [Column], pivots: [Pivot], starts: [u32]) -> List
       columns[pivot.column].find_offers(pivot.slot, pieces.places(), edit passed)
       selected.select(pieces, k => passed[k])
 
+      // The selected offers are just those that have the pivot.
+      prove every lane: Lane {
+        every offer: Size {
+          selected.has(lane, offer)
+            == (pieces.has(lane, offer) and columns[pivot.column].has(pivot.slot, offer))
+        }
+      }
+
       spec before = summaries
       record(columns, selected, at + 1, word, edit summaries)
       proof records_layer(word, at + 1, before, summaries, columns, pivots, starts, selected, batch)
