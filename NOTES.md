@@ -17,7 +17,7 @@ None.
 11. Sponsoring changes no total, no count and no hotel's price.
 12. A query with no sponsored hotels gives the pages and cursors that it did before there were any, and as fast.
 13. A second date on one offer in 1,000, or a date on one hotel in 100, at most doubles my index's memory and a page's time. That holds in an `any_of` or a `one_of` group, and if batches bring them.
-14. Repricing 100 of 50,000 hotels averages under a tenth of the time of building afresh, even with thousands of filters on hotels. Repricing an offer at a tenth of them is faster than building afresh.
+14. Repricing 100 of 50,000 hotels averages under a tenth of the time of building afresh, even with thousands of filters on hotels. If those are only on hotels, repricing an offer at a tenth of the hotels is faster than building afresh.
 
 ## Other rules
 - Unsponsored hotels that tie are ranked by the lower id. Of a hotel's offers at the same price, it shows the one with the lower id.

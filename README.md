@@ -188,6 +188,8 @@ The slowest pages take about 1.5 ms on 4 cores. They're those that ask something
 
 A batch reads all the hotel filters of each shard that it touches, once. Here and on the site above, one that names over an eighth of the hotels repacks the whole index, which doubles its time or more. So can one that names over a sixteenth, if earlier batches have left changes to repack.
 
+Building afresh wins sooner if some offers have filters from the hotels' group. With 3,000 of them in an `any_of` group, it wins at just under a tenth of the hotels, on 4 cores.
+
 ## What's proved, and what's tested
 The proofs cover the calls that return, so they don't rule out a panic. They start from what an index holds. That it holds just what you gave it, and takes each name for the right filter, is only tested. src/rules.stet says what it means for an offer to qualify, and src/answer.stet what a page has to be.
 
