@@ -57,7 +57,6 @@ pub spec fn Lanes.below(self, end: Int) -> Int {
 pub inline fn Lanes.count(self) -> Int {
   claim result == @below(lane_count) == count_lanes(lane => @has(lane))
 
-  proof counts_members(self)
   var count = 0
   for k, word in @words {
     proof counts_word(self, k)

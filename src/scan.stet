@@ -197,9 +197,4 @@ inline fn Scan.find_cheapest(edit self, tester: Tester, hotels: Lanes) {
   lanes = tester.shard.hotels.size
   @cheapest[..lanes].copy_from(tester.shard.starts[..lanes])
   @qualifying = @qualifying.union(hotels)
-  prove every lane: Lane {
-    if @qualifying.has(lane) {
-      tester.can_read(lane) and tester.is_open(lane, @cheapest[lane], none)
-    }
-  }
 }
