@@ -2,7 +2,6 @@
 
 part proofs/columns
 
-import hint
 import masks
 import ./catalog { Catalog, Filter }
 import ./extras { Extra, Extras }
@@ -321,8 +320,8 @@ inline fn ColumnWriter.try_add(edit self, block: Size, offers: u64, filter: Filt
   column.try_add(u8(filter - column.first), block, offers)
 }
 
+// This is rare, and in line it would slow the loop that fills a shard.
 fn ColumnWriter.add_left_over(edit self, block: Size, offers: u64, filter: Filter) {
-  hint.no_inline()  // It's rare, and would take registers from the loop that fills a shard.
   position = @positions[filter]
   if edit @columns.get(position) is some(column) {
     column.add_extra(u8(filter - column.first), block, offers)
