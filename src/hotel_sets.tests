@@ -1,8 +1,4 @@
-fn lanes_of(members: [Lane]) -> Lanes {
-  var hotels = Lanes.empty()
-  for lane in members { hotels.add(lane) }
-  hotels
-}
+import ./lane_helpers { lanes_of }
 
 test "sets give back, and count, the hotels that were added" (
   members: List<List<Lane>>,

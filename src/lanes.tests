@@ -1,8 +1,4 @@
-fn lanes_of(members: [Lane]) -> Lanes {
-  var lanes = Lanes.empty()
-  for lane in members { lanes.add(lane) }
-  lanes
-}
+import ./lane_helpers { lanes_of }
 
 fn members_of(lanes: Lanes) -> List<Lane> {
   var members = List<Lane>()

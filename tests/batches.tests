@@ -1,25 +1,17 @@
 // Batches of changes that are small enough to work out by hand.
 
 import hotelsearch {
-  Builder, Change, Group, Hotel, Index, Layout, Offer, Page, Problem, Query, Refusal, search,
+  Builder, Change, Group, Hotel, Layout, Offer, Page, Problem, Query, Refusal, search,
 }
-import ./sites { five_hotels, index_of, shown }
-
-// Each test runs with whole hotels, and with split ones.
-fn start() -> Index {
-  index_of(five_hotels(), each(Layout {}, Layout { hotels_per_shard: 2, offers_per_hotel: 1 }))
-}
-
-fn by_price(index: Index, chosen: [Text] = []) -> Page {
-  search(index, Query { chosen, order: :lowest_price })
-}
+import ./helpers { by_price, each_index_of, index_of, shown }
+import ./small_sites { five_hotels }
 
 fn counts(page: Page) -> List<Int> {
   ["4 stars", "5 stars", "pool", "breakfast"].map(name => page.count(name))
 }
 
 test "a batch makes a new index, and the old one answers as before" {
-  before = start()
+  before = each_index_of(five_hotels())
   page = by_price(before.apply([
     :remove_offer(hotel: 1, id: 10),
     :reprice_offer(hotel: 5, id: 50, price: 90),
@@ -33,7 +25,7 @@ test "a batch makes a new index, and the old one answers as before" {
 }
 
 test "offers keep their own filters, an id names all its offers, and an emptied hotel stays known" {
-  first = start().apply([
+  first = each_index_of(five_hotels()).apply([
     :replace_hotel(Hotel { id: 3, score: 70 }, ["5 stars"]),
     :reprice_offer(hotel: 4, id: 40, price: 95),
   ])
@@ -50,7 +42,7 @@ test "offers keep their own filters, an id names all its offers, and an emptied 
 }
 
 test "one change that fails refuses the whole batch" {
-  index = start()
+  index = each_index_of(five_hotels())
   expect index.apply([
     :reprice_offer(hotel: 1, id: 10, price: 1),
     :remove_hotel(2),
@@ -74,7 +66,7 @@ test "a refusal names the first change that fails, whichever hotel it's about" {
   )
 
   sell_out = Change.remove_offer(hotel: 5, id: 50)
-  index = start()
+  index = each_index_of(five_hotels())
   _ = index.apply([sell_out, change, sell_out, :remove_hotel(9)]) catch refusal {
     expect refusal == Refusal { position: 1, problem }
     return
@@ -90,7 +82,7 @@ expect "{Refusal { position: 0, problem: :unknown_offer(1, 20) }}"
   == "the batch was refused at changes[0]: hotel 1 has no offer 20"
 
 test "an ordinary cursor is accepted just while the offers are the same" {
-  index = start()
+  index = each_index_of(five_hotels())
   var query = Query { order: :lowest_price, page_size: 2 }
   query.after = search(index, query).next
   dearer = index.apply([:reprice_offer(hotel: 5, id: 50, price: 171)])

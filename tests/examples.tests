@@ -1,26 +1,25 @@
 // Cases that are small enough to work out by hand.
 
-import hotelsearch { Group, Hotel, Layout, Offer, Page, PriceRange, Query, search }
+import hotelsearch { Group, Hotel, Layout, PriceRange, Query, search }
+import ./helpers { all_pages, ids, index_of }
 import ./plain { Listing, Room, Site }
-import ./sites { all_pages, groups, index_of }
-
-// Each room is a price and its filters. An offer's id is its position.
-fn listing(hotel: Hotel, rooms: [(Int, List<Text>)]) -> Listing {
-  offers = List.filled_by(rooms.size, id => {
-    Room { offer: Offer { id, hotel: hotel.id, price: rooms[id].0 }, filters: rooms[id].1 }
-  })
-
-  Listing { hotel, filters: [], rooms: offers }
-}
+import ./random_sites { groups }
+import ./small_sites { listing }
 
 fn site_of(listings: [Listing]) -> Site { Site { groups: groups(), listings } }
 
-fn ids(page: Page) -> List<Int> { page.hits.map(hit => hit.hotel.id) }
-
 fn two_hotels() -> Site {
   site_of([
-    listing(Hotel { id: 1 }, [(150, ["breakfast", "twin"]), (60, ["twin"]), (120, ["breakfast"])]),
-    listing(Hotel { id: 2 }, [(80, ["twin"]), (100, ["breakfast"]), (110, ["half board"])]),
+    listing(
+      Hotel { id: 1 },
+      [],
+      [(0, 150, ["breakfast", "twin"]), (1, 60, ["twin"]), (2, 120, ["breakfast"])],
+    ),
+    listing(
+      Hotel { id: 2 },
+      [],
+      [(0, 80, ["twin"]), (1, 100, ["breakfast"]), (2, 110, ["half board"])],
+    ),
   ])
 }
 
@@ -55,9 +54,9 @@ test "a count in an any_of group includes the hotels that are already shown" {
 
 test "a count in a one_of group is for that choice alone" {
   site = site_of([
-    listing(Hotel { id: 1 }, [(90, ["sea view"])]),
-    listing(Hotel { id: 2 }, [(90, ["sea view"]), (70, ["city view"])]),
-    listing(Hotel { id: 3 }, [(90, ["sea view"])]),
+    listing(Hotel { id: 1 }, [], [(0, 90, ["sea view"])]),
+    listing(Hotel { id: 2 }, [], [(0, 90, ["sea view"]), (1, 70, ["city view"])]),
+    listing(Hotel { id: 3 }, [], [(0, 90, ["sea view"])]),
   ])
 
   page = search(index_of(site), Query { chosen: ["sea view"] })
@@ -66,9 +65,7 @@ test "a count in a one_of group is for that choice alone" {
 
 test "there can be far more filters than bits in a word" {
   towns = List.filled_by(1000, town => "town {town}")
-  listings = List.filled_by(1000, id => {
-    Listing { ..listing(Hotel { id }, [(50, [])]), filters: [towns[id / 2]] }
-  })
+  listings = List.filled_by(1000, id => listing(Hotel { id }, [towns[id / 2]], [(0, 50, [])]))
 
   index = index_of(Site { groups: [Group { kind: :any_of, filters: towns }], listings })
   page = search(index, Query { chosen: ["town 400"] })
@@ -88,8 +85,8 @@ test "a hotel that spans shards counts once, and shows its cheapest qualifying o
 test "a hotel that spans shards counts once for each of hundreds of filters" {
   dates = List.filled_by(300, day => "day {day}")
   listings = [
-    listing(Hotel { id: 1 }, [(50, dates[..200]), (60, dates[100..])]),
-    listing(Hotel { id: 2 }, [(50, dates[150..]), (60, dates[250..])]),
+    listing(Hotel { id: 1 }, [], [(0, 50, dates[..200]), (1, 60, dates[100..])]),
+    listing(Hotel { id: 2 }, [], [(0, 50, dates[150..]), (1, 60, dates[250..])]),
   ]
 
   site = Site { groups: [Group { kind: :any_of, filters: dates }], listings }
@@ -103,15 +100,18 @@ test "a hotel that spans shards counts once for each of hundreds of filters" {
 test "a hotel with thousands of offers is split by the default layout" {
   rooms = List.filled_by(
     20_000,
-    i => (90_000 - i, if i % 9600 == 0 { List.filled(1, Text("twin")) } else { [] }),
+    i => (i, 90_000 - i, if i % 9600 == 0 { List.filled(1, Text("twin")) } else { [] }),
   )
-  page = search(index_of(site_of([listing(Hotel { id: 1 }, rooms)])), Query { chosen: ["twin"] })
+  page =
+    search(index_of(site_of([listing(Hotel { id: 1 }, [], rooms)])), Query { chosen: ["twin"] })
   expect page.hits.map(hit => hit.offer) == [19_200] and page.count("twin") == 1
 }
 
 // Each hotel has one room, and a lower id is cheaper.
 fn chain_site(chains: [Int?]) -> Site {
-  site_of(List.filled_by(chains.size, id => listing(Hotel { id, chain: chains[id] }, [(id, [])])))
+  site_of(
+    List.filled_by(chains.size, id => listing(Hotel { id, chain: chains[id] }, [], [(0, id, [])]))
+  )
 }
 
 test "a full chain gives way to worse hotels, and independent ones have no limit" {
@@ -135,9 +135,9 @@ test "a hotel that spans shards doesn't come back at a higher price" {
 test "the most extreme numbers are ranked and paged like any others" {
   (low, high) = (Int.min_value(), Int.max_value())
   index = index_of(site_of([
-    listing(Hotel { id: high, chain: low, score: low }, [(high, [])]),
-    listing(Hotel { id: low, chain: low, score: high }, [(high, [])]),
-    listing(Hotel { id: 0, chain: low }, [(0, [])]),
+    listing(Hotel { id: high, chain: low, score: low }, [], [(0, high, [])]),
+    listing(Hotel { id: low, chain: low, score: high }, [], [(0, high, [])]),
+    listing(Hotel { id: 0, chain: low }, [], [(0, 0, [])]),
   ]))
 
   query = Query { page_size: high, chain_limit: 1, threads: high }
@@ -191,8 +191,8 @@ test "a cursor is refused once the offers have changed" {
 
 test "a hotel's one qualifying offer is found, however many cheaper ones it has" {
   twin = each(0..40) * 37
-  var hotel = listing(Hotel { id: 1 }, List.filled_by(1500, price => (price, List<Text>())))
-  hotel.filters = ["city view"]
+  offers = List.filled_by(1500, price => (price, price, List<Text>()))
+  var hotel = listing(Hotel { id: 1 }, ["city view"], offers)
   hotel.rooms[twin].filters = ["twin", "breakfast"]
   page = search(index_of(site_of([hotel])), Query { chosen: ["sea view", "twin", "breakfast"] })
   expect page.total == 0 and page.count("city view") == 1
@@ -202,7 +202,7 @@ test "a hotel's one qualifying offer is found, however many cheaper ones it has"
 // filter that's given twice, and two offers that differ only in their filters.
 test "a cursor from an earlier version still works" {
   var site = two_hotels()
-  site.listings.push(Listing { hotel: Hotel { id: 3, chain: 5 }, filters: ["pool"], rooms: [] })
+  site.listings.push(listing(Hotel { id: 3, chain: 5 }, ["pool"], []))
   site.listings[0].rooms.push(Room {
     offer: site.listings[0].rooms[0].offer,
     filters: ["twin", "twin"],
@@ -221,9 +221,7 @@ test "a cursor from an earlier version still works" {
 // Each hotel has one room, with one id and one price, which is offered with each of the meals.
 fn one_room_site(meals: [Text]) -> Site {
   site_of(List.filled_by(2, id => {
-    rooms =
-      meals.map(meal => Room { offer: Offer { id: 7, hotel: id, price: 90 }, filters: [meal] })
-    Listing { hotel: Hotel { id }, filters: [], rooms }
+    listing(Hotel { id }, [], meals.map(meal => (7, 90, List.filled(1, meal))))
   }))
 }
 

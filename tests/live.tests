@@ -1,27 +1,17 @@
 // Checks live paging, while the offers change between pages.
 
-import hotelsearch { Hotel, Index, Layout, Offer, Page, PriceRange, Query, search }
+import hotelsearch { Hotel, Index, Offer, PriceRange, Query, search }
 import random
 import splitmix
-import ./plain { Listing, Room, Site, take_page }
-import ./sites {
-  all_pages, filter_names, five_hotels, index_of, random_batch, random_layout, random_query,
-  random_site, shown,
-}
-
-// Each of the small cases runs with whole hotels, and with split ones.
-fn start() -> Index {
-  index_of(five_hotels(), each(Layout {}, Layout { hotels_per_shard: 2, offers_per_hotel: 1 }))
-}
+import ./helpers { all_pages, each_index_of, ids, index_of, page_after, shown }
+import ./plain { Site, take_page }
+import ./random_sites { filter_names, random_batch, random_layout, random_query, random_site }
+import ./small_sites { five_hotels, listing }
 
 const in_pairs = Query { order: :lowest_price, page_size: 2, live: true }
 
-fn page_after(page: Page, index: Index, query: Query) -> Page {
-  search(index, Query { ..query, after: page.next else panic("that was the last page") })
-}
-
 test "a hotel that moves up still comes, and one that moves down doesn't come again" {
-  before = start()
+  before = each_index_of(five_hotels())
   first = search(before, in_pairs)
   expect shown(first) == [(1, 100), (2, 110)]
 
@@ -38,7 +28,8 @@ test "a hotel that moves up still comes, and one that moves down doesn't come ag
 }
 
 test "a hotel is known by its id, and a chain's limit goes by the chains as they are now" {
-  (before, query) = (start(), Query { ..in_pairs, chain_limit: 1 })
+  before = each_index_of(five_hotels())
+  query = Query { ..in_pairs, chain_limit: 1 }
   first = search(before, query)
   expect shown(first) == [(1, 100), (3, 120)]
 
@@ -59,16 +50,18 @@ test "a hotel is known by its id, and a chain's limit goes by the chains as they
 }
 
 test "a page is empty if all the hotels that were left have gone" {
-  (before, query) = (start(), Query { ..in_pairs, page_size: 4 })
+  before = each_index_of(five_hotels())
+  query = Query { ..in_pairs, page_size: 4 }
   first = search(before, query)
-  expect first.hits.map(hit => hit.hotel.id) == [1, 2, 3, 4]
+  expect ids(first) == [1, 2, 3, 4]
 
   second = page_after(first, before.apply([:remove_hotel(5)]), query)
   expect second.hits.is_empty() and second.total == 4 and second.next is none
 }
 
 test "a live cursor is refused for another query, and an ordinary one by a live query" {
-  (index, query) = (start(), Query { ..in_pairs, page_size: 4 })
+  index = each_index_of(five_hotels())
+  query = Query { ..in_pairs, page_size: 4 }
   other = match each(0..5) {
     0 => Query { ..query, chosen: ["pool"] }
     1 => Query { ..query, prices: PriceRange { min: 1 } }
@@ -91,38 +84,36 @@ test "a live cursor is refused by an index with other groups" {
     else => site.groups[1].filters.push("spa")
   }
 
-  expect page_after(search(start(), in_pairs), index_of(site), in_pairs) fails :wrong_cursor
+  first = search(each_index_of(five_hotels()), in_pairs)
+  expect page_after(first, index_of(site), in_pairs) fails :wrong_cursor
 }
 
 // Visitors hold such cursors, so this one has to stay good.
 test "a live cursor from another process works" {
-  index = start()
+  index = each_index_of(five_hotels())
   after = "8cxwDidJxXUBAQ"
   expect search(index, in_pairs).next == after
   expect shown(search(index, Query { ..in_pairs, after })) == [(3, 120), (4, 140)]
 }
 
-fn site_with(ids: [Int]) -> Site {
-  listings = ids.map(id => {
-    room = Room { offer: Offer { id: 0, hotel: id, price: id.floor_mod(97) }, filters: [] }
-    Listing { hotel: Hotel { id }, filters: [], rooms: [room] }
-  })
-
-  Site { groups: [], listings }
+// Each hotel has one offer, at a price that doesn't follow the order of the ids.
+fn index_with(hotels: [Int]) -> Index {
+  listings = hotels.map(id => listing(Hotel { id }, [], [(0, id.floor_mod(97), [])]))
+  index_of(Site { groups: [], listings })
 }
 
 test "ten pages of twenty leave a short cursor, and paging goes on to any depth" {
-  ids = List.filled_by(1001, k => 10_000 * k)
-  pages = all_pages(index_of(site_with(ids)), Query { order: :lowest_price, live: true })
+  hotels = List.filled_by(1001, k => 10_000 * k)
+  pages = all_pages(index_with(hotels), Query { order: :lowest_price, live: true })
   expect pages[9].next is some(cursor) and cursor.size <= 1200
-  expect pages.flat_map(page => page.hits.map(hit => hit.hotel.id)).sorted() == ids
+  expect pages.flat_map(ids).sorted() == hotels
 }
 
 test "the most extreme ids and limits are paged like any others" {
   (low, high) = (Int.min_value(), Int.max_value())
   query = Query { page_size: each(1, high), chain_limit: high, threads: high, live: true }
-  pages = all_pages(index_of(site_with([high, low, high - 1, -1])), query)
-  expect pages.flat_map(page => page.hits.map(hit => hit.hotel.id)) == [low, -1, high - 1, high]
+  pages = all_pages(index_with([high, low, high - 1, -1]), query)
+  expect pages.flat_map(ids) == [low, -1, high - 1, high]
 }
 
 test "each page has the best unseen hotels, and a cursor just if it leaves any" (seed: u64) {
@@ -137,7 +128,7 @@ test "each page has the best unseen hotels, and a cursor just if it leaves any" 
     expect (page.next is none) == unseen.is_empty()
     for name in filter_names() { expect page.count(name) == site.count(query, name) }
 
-    seen.append(page.hits.map(hit => hit.hotel.id))
+    seen.append(ids(page))
     query.after = page.next else break
     Query { page_size, chain_limit, threads, sponsored, .. } = random_query(edit rng)
     query = Query { ..query, page_size, chain_limit, threads, sponsored }
@@ -149,7 +140,7 @@ test "each page has the best unseen hotels, and a cursor just if it leaves any" 
 }
 
 test "with ids that are 64-bit hashes, a cursor passes 8,000 characters at page 38" {
-  ids = List.filled_by(800, k => Int.wrap(splitmix.mix(u64(k))))
-  pages = all_pages(index_of(site_with(ids)), Query { order: :lowest_price, live: true })
+  hotels = List.filled_by(800, k => Int.wrap(splitmix.mix(u64(k))))
+  pages = all_pages(index_with(hotels), Query { order: :lowest_price, live: true })
   expect pages.find_where(page => page.next is some(cursor) and cursor.size > 8000) == 38 - 1
 }

@@ -5,6 +5,7 @@ import hotelsearch {
 }
 import sim
 import tasks
+import ./helpers { ids }
 
 // Only hotel 1 has a pool.
 data Sample {
@@ -110,5 +111,5 @@ test "the findings of the same search are accepted, though it was prepared again
   index = Sample {}.index()
   query = Query { chosen: ["pool"] }
   page = Search.new(index, query).merge(findings_of(Sample {}.index(), query))
-  expect page.hits.map(hit => hit.hotel.id) == [1] and page.total == 1
+  expect ids(page) == [1] and page.total == 1
 }

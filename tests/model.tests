@@ -2,10 +2,10 @@
 
 import hotelsearch { Change, Group, Hotel, Index, Offer, Query, Refusal, search }
 import random
+import ./helpers { all_pages, index_of }
 import ./plain { Listing, Room, Site, take_page }
-import ./sites {
-  all_pages, filter_names, index_of, random_batch, random_change, random_layout, random_query,
-  random_site,
+import ./random_sites {
+  filter_names, random_batch, random_change, random_layout, random_query, random_site,
 }
 
 // Checks every page of a search.

@@ -4,10 +4,9 @@ import cores
 import hotelsearch { Builder, Index, Layout, Query, Search, search }
 import random
 import tasks
+import ./helpers { all_pages, ids, index_of }
 import ./plain { Site }
-import ./sites {
-  all_pages, filter_names, index_of, random_batch, random_layout, random_query, random_site,
-}
+import ./random_sites { filter_names, random_batch, random_layout, random_query, random_site }
 
 test "choosing a filter shows as many hotels as its count promised" (seed: u64) {
   var rng = random.new(seed)
@@ -35,7 +34,7 @@ test "no hotel is skipped or repeated, even if the limits change between pages" 
       expect page.hits.count(hit => hit.hotel.chain == chain) <= query.chain_limit
     }
 
-    seen.append(page.hits.map(hit => hit.hotel.id))
+    seen.append(ids(page))
     after = page.next else break
   }
 
@@ -50,9 +49,8 @@ test "sponsored hotels lead every page as listed, and change no offer, total or 
   sponsored = List.filled_by(rng.between(1, 20), _ => rng.between(-4, 30))
   (before, pages) = (all_pages(index, usual), all_pages(index, Query { ..usual, sponsored }))
   for page in pages {
-    ids = page.hits.map(hit => hit.hotel.id)
-    leaders = Set.of(sponsored).keys().filter(id => ids.has(id))
-    expect ids[..leaders.size] == leaders and page.total == before[0].total
+    leaders = Set.of(sponsored).keys().filter(id => ids(page).has(id))
+    expect ids(page)[..leaders.size] == leaders and page.total == before[0].total
     for name in filter_names() { expect page.count(name) == before[0].count(name) }
   }
 

@@ -1,13 +1,10 @@
 // Offers that have more than one of thousands of dates.
 
-import hotelsearch { Change, Group, Hotel, Index, Offer, Page, PriceRange, Query, search }
+import hotelsearch { Change, Group, Hotel, Offer, PriceRange, Query, search }
 import random { Rng }
+import ./helpers { by_price, index_of, shown }
 import ./plain { Listing, Room, Site }
-import ./sites { index_of, shown }
-
-fn room(id: Int, price: Size, filters: [Text]) -> Room {
-  Room { offer: Offer { id, hotel: id / 10, price }, filters }
-}
+import ./small_sites { listing }
 
 fn small_site() -> Site {
   Site {
@@ -16,23 +13,11 @@ fn small_site() -> Site {
       Group { kind: :all_of, filters: ["breakfast"] },
     ],
     listings: [
-      Listing {
-        hotel: Hotel { id: 1 },
-        filters: [],
-        rooms: [room(10, 100, ["5"]), room(11, 120, ["5", "6", "breakfast"])],
-      },
-      Listing {
-        hotel: Hotel { id: 2 },
-        filters: ["6"],
-        rooms: [room(20, 110, ["7"]), room(21, 130, ["breakfast", "6"])],
-      },
-      Listing { hotel: Hotel { id: 3 }, filters: [], rooms: [room(30, 90, ["5", "7", "2999"])] },
+      listing(Hotel { id: 1 }, [], [(10, 100, ["5"]), (11, 120, ["5", "6", "breakfast"])]),
+      listing(Hotel { id: 2 }, ["6"], [(20, 110, ["7"]), (21, 130, ["breakfast", "6"])]),
+      listing(Hotel { id: 3 }, [], [(30, 90, ["5", "7", "2999"])]),
     ],
   }
-}
-
-fn by_price(index: Index, chosen: [Text] = []) -> Page {
-  search(index, Query { chosen, order: :lowest_price })
 }
 
 test "an offer counts for each of its dates, and for its hotel's" {

@@ -4,8 +4,9 @@
 
 import hotelsearch { Change, Group, Hotel, Kind, Layout, Offer, Order, PriceRange, Query, search }
 import random { Rng }
+import ./helpers { all_pages, index_of }
 import ./plain { Listing, Room, Site, take_page }
-import ./sites { all_pages, index_of, random_sponsored }
+import ./random_sites { random_sponsored }
 
 // A group, the few of its filters that are in use, and how often a hotel or an offer has one.
 data Usage { group: Group, used: List<Text>, on_hotels: F64, on_offers: F64, has_second: F64 }

@@ -1,30 +1,31 @@
 // Checks that sponsored hotels come first, and that nothing else changes.
 
-import hotelsearch { Builder, Hotel, Index, Layout, Offer, Page, PriceRange, Query, search }
-import ./sites { all_pages, five_hotels, index_of, shown }
+import hotelsearch { Hotel, Offer, PriceRange, Query, search }
+import ./helpers { all_pages, each_index_of, ids, index_of, shown }
+import ./plain { Site }
+import ./small_sites { five_hotels, listing }
 
-// Each case runs with whole hotels, and with split ones.
-fn start() -> Index {
+// Here the scores and the prices put the hotels in different orders.
+fn rescored_hotels() -> Site {
   var site = five_hotels()
   for at, score in [70, 90, 80, 85, 50] { site.listings[at].hotel.score = score }
   site.listings[2].rooms.truncate(1)
   site.listings[3].rooms[1].offer.id = 41
   site.listings[4].hotel.chain = 8
-  index_of(site, each(Layout {}, Layout { hotels_per_shard: 2, offers_per_hotel: 1 }))
+  site
 }
 
 fn sponsoring(sponsored: [Int]) -> Query { Query { order: :lowest_price, sponsored } }
 
-fn ids(page: Page) -> List<Int> { page.hits.map(hit => hit.hotel.id) }
-
 test "a sponsored hotel comes first, and is counted like any other" {
-  page = search(start(), sponsoring([4]))
+  page = search(each_index_of(rescored_hotels()), sponsoring([4]))
   expect shown(page) == [(4, 140), (1, 100), (2, 110), (3, 120), (5, 170)] and page.total == 5
   expect ["4 stars", "5 stars", "pool", "breakfast"].map(name => page.count(name)) == [3, 2, 2, 3]
 }
 
 test "sponsored hotels are in the list's order, above even the highest score" {
-  (index, query) = (start(), sponsoring([5, 3]))
+  index = each_index_of(rescored_hotels())
+  query = sponsoring([5, 3])
   expect ids(search(index, query)) == [5, 3, 1, 2, 4]
   expect ids(search(index, Query { ..query, order: :highest_price })) == [5, 3, 4, 2, 1]
 
@@ -36,7 +37,8 @@ test "sponsored hotels are in the list's order, above even the highest score" {
 }
 
 test "a sponsored hotel has to match, and shows its cheapest qualifying offer" {
-  (index, query) = (start(), sponsoring([5, 4]))
+  index = each_index_of(rescored_hotels())
+  query = sponsoring([5, 4])
   fed = search(index, Query { ..query, chosen: ["breakfast"] })
   expect shown(fed) == [(4, 150), (2, 110), (1, 130)] and fed.total == 3
   cheap = search(index, Query { ..query, prices: PriceRange { min: 100, max: 135 } })
@@ -44,7 +46,8 @@ test "a sponsored hotel has to match, and shows its cheapest qualifying offer" {
 }
 
 test "an id is passed over if it's repeated, or its hotel is unknown or has no offers" {
-  (index, query) = (start(), sponsoring([99, 3, 2, 3]))
+  index = each_index_of(rescored_hotels())
+  query = sponsoring([99, 3, 2, 3])
   expect ids(search(index, query)) == [3, 2, 1, 4, 5]
 
   changed = index.apply([
@@ -57,7 +60,8 @@ test "an id is passed over if it's repeated, or its hotel is unknown or has no o
 }
 
 test "sponsored hotels that don't fit lead the next page, whose cursor needs the same list" {
-  (index, query) = (start(), Query { ..sponsoring([3, 2, 1]), page_size: 2 })
+  index = each_index_of(rescored_hotels())
+  query = Query { ..sponsoring([3, 2, 1]), page_size: 2 }
   pages = all_pages(index, query)
   expect pages.map(ids) == [[3, 2], [1, 4], [5]]
 
@@ -73,7 +77,8 @@ test "sponsored hotels that don't fit lead the next page, whose cursor needs the
 }
 
 test "each live page goes by its own list, and repeats no hotel" {
-  (index, query) = (start(), Query { order: :lowest_price, page_size: 2, live: true })
+  index = each_index_of(rescored_hotels())
+  query = Query { order: :lowest_price, page_size: 2, live: true }
   first = search(index, query)
   second = search(index, Query { ..query, after: first.next, sponsored: [4] })
   third = search(index, Query { ..query, after: second.next })
@@ -83,7 +88,7 @@ test "each live page goes by its own list, and repeats no hotel" {
 }
 
 test "sponsored hotels take their chain's places first, and wait if it has none left" {
-  index = start()
+  index = each_index_of(rescored_hotels())
   query = Query { order: :lowest_price, chain_limit: 1, live: each(false, true) }
   expect all_pages(index, Query { ..query, sponsored: [2] }).map(ids) == [[2, 3, 4, 5], [1]]
   expect all_pages(index, Query { ..query, sponsored: [2, 1, 5], page_size: 3 }).map(ids)
@@ -92,17 +97,20 @@ test "sponsored hotels take their chain's places first, and wait if it has none 
 
 test "a list may be far longer than the index, and makes a cursor no longer" {
   strangers = List.filled_by(100_000, k => (k + 1) << 40) + [Int.min_value(), Int.max_value()]
-  pages = all_pages(start(), Query { ..sponsoring(strangers + [5, 3, 4]), page_size: 2 })
+  pages = all_pages(each_index_of(rescored_hotels()), Query {
+    ..sponsoring(strangers + [5, 3, 4]),
+    page_size: 2,
+  })
+
   expect pages.map(ids) == [[5, 3], [4, 1], [2]] and pages[0].next?.size == 43
 }
 
 test "sponsored hotels beyond their chain's limit come after a page's unsponsored ones" {
-  var builder = Builder.new([])
-  for id in 1..=9 {
-    builder.add_hotel(Hotel { id, chain: if id >= 5 { 1 } else { none } })
-    builder.add_offer(Offer { id, hotel: id, price: 100 })
-  }
+  listings = List.filled_by(9, k => k + 1).map(id => {
+    listing(Hotel { id, chain: if id >= 5 { 1 } else { none } }, [], [(id, 100, [])])
+  })
 
+  index = index_of(Site { groups: [], listings })
   query = Query { ..sponsoring([9, 8, 7, 6, 5]), page_size: 5, chain_limit: 3 }
-  expect all_pages(builder.finish(), query).map(ids) == [[9, 8, 7, 1, 2], [6, 5, 3, 4]]
+  expect all_pages(index, query).map(ids) == [[9, 8, 7, 1, 2], [6, 5, 3, 4]]
 }

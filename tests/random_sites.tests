@@ -1,8 +1,6 @@
 // Makes small random sites and queries, in which ties and near misses are common.
 
-import hotelsearch {
-  Builder, Change, Group, Hotel, Index, Layout, Offer, Order, Page, PriceRange, Query, search,
-}
+import hotelsearch { Change, Group, Hotel, Layout, Offer, Order, PriceRange, Query }
 import random
 import ./plain { Listing, Room, Site }
 
@@ -112,61 +110,4 @@ pub fn random_layout(edit rng: random.Rng) -> Layout {
 
 fn some_filters(edit rng: random.Rng, chance: F64) -> List<Text> {
   filter_names().filter(_ => rng.chance(chance))
-}
-
-pub fn index_of(site: Site, layout: Layout = Layout {}) -> Index {
-  var builder = Builder.new(site.groups)
-  for listing in site.listings {
-    builder.add_hotel(listing.hotel, listing.filters)
-    for room in listing.rooms { builder.add_offer(room.offer, room.filters) }
-  }
-
-  builder.finish(layout)
-}
-
-pub fn all_pages(index: Index, query: Query) -> List<Page> {
-  var pages: List<Page> = [search(index, query)]
-  while pages[pages.size - 1].next is some(after) {
-    pages.push(search(index, Query { ..query, after }))
-  }
-
-  pages
-}
-
-// The site that the cases about changes start from.
-pub fn five_hotels() -> Site {
-  room_lists: List<List<(Int, Size, List<Text>)>> = [
-    [(10, 100, []), (11, 130, ["breakfast"])],
-    [(20, 110, ["breakfast"])],
-    [(30, 120, []), (31, 160, ["pool"])],
-    [(40, 140, []), (40, 150, ["breakfast"])],
-    [(50, 170, [])],
-  ]
-
-  hotels: List<(Hotel, List<Text>)> = [
-    (Hotel { id: 1, chain: 7, score: 90 }, ["4 stars", "pool"]),
-    (Hotel { id: 2, chain: 7, score: 80 }, ["5 stars"]),
-    (Hotel { id: 3, score: 70 }, ["4 stars", "pool"]),
-    (Hotel { id: 4, score: 60 }, ["5 stars"]),
-    (Hotel { id: 5, chain: 7, score: 50 }, ["4 stars"]),
-  ]
-
-  Site {
-    groups: [
-      Group { kind: :any_of, filters: ["4 stars", "5 stars"] },
-      Group { kind: :all_of, filters: ["pool", "breakfast"] },
-    ],
-    listings: hotels.map(((hotel, filters)) => Listing {
-      hotel,
-      filters,
-      rooms: room_lists[hotel.id - 1].map(((id, price, own)) => {
-        Room { offer: Offer { id, hotel: hotel.id, price }, filters: own }
-      }),
-    }),
-  }
-}
-
-// Returns each hotel's id, with the price that it shows.
-pub fn shown(page: Page) -> List<(Int, Int)> {
-  page.hits.map(hit => (hit.hotel.id, Int(hit.price)))
 }
