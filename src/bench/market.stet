@@ -2,6 +2,7 @@
 
 import hotelsearch { Group, Hotel, Offer, PriceRange, Query }
 import random
+import /share/workloads { numbered }
 import /tests/plain { Listing, Room }
 
 pub fn groups() -> List<Group> {
@@ -14,8 +15,6 @@ pub fn groups() -> List<Group> {
     Group { kind: :all_of, filters: numbered("term", 8) },
   ]
 }
-
-fn numbered(name: Str, count: Size) -> List<Text> { List.filled_by(count, n => "{name} {n}") }
 
 // Returns a hotel with `mean_offers` offers on average. One in 10,000 has 200 times as many.
 pub fn listing(id: Int, mean_offers: Int) -> Listing {

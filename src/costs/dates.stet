@@ -1,7 +1,8 @@
 // Compares a site whose offers have one date each with one where a few have a second.
 
 import hotelsearch { Builder, Change, Group, Hotel, Index, Offer, Query, search }
-import ./large_sites { hotel_count, numbered, offer, priced, print_page, scatter }
+import /share/workloads { numbered }
+import ./large_sites { hotel_count, offer, priced, print_page, scatter }
 import ./meter { Time }
 
 pub data Dates {

@@ -1,16 +1,17 @@
 // Compares batches with building afresh, on a site whose hotels have many of thousands of filters.
 
-import hotelsearch { Builder, Change, Group, Hotel, Index, Kind }
+import hotelsearch { Builder, Group, Hotel, Index, Kind, PriceRange }
 import random
-import ./large_sites { hotel_count, numbered, offer, priced, print_page, scatter }
+import /share/workloads { Percent, large_batch, numbered, ordinary_batch }
+import ./large_sites { hotel_count, offer, offer_starts, priced, print_page, scatter }
 import ./meter
 
 pub data Landmarks {
   landmarks: Int where it >= 1 = 20_000,
   per_hotel: Size = 50,
-  widening: Bool,  // make the landmarks an any_of group, instead of an all_of
-  on_offers: Bool,  // give one offer in 10,000 a landmark too
-  percent: Int where 0 <= it <= 100 = 10,  // the share of hotels that the large batch reprices
+  widening: Bool,         // make the landmarks an any_of group, instead of an all_of
+  on_offers: Bool,        // give one offer in 10,000 a landmark too
+  percent: Percent = 10,  // the share of hotels that the large batch reprices
 }
 
 // Says whether the large batch is faster than building afresh, and an ordinary one ten times so.
@@ -23,25 +24,21 @@ pub fn Landmarks.compare(self) -> Bool {
   first = @build(names, by_hotel)
   afresh = meter.time(3, () => { _ = @build(names, by_hotel) })
 
-  changes = List
-    .filled_by(hotel_count * @percent / 100, k => k * 100 / @percent)
-    .map(id => Change.reprice_offer(id, 100 * id, 500))
+  starts = offer_starts()
+  changes = large_batch(starts, @percent)
   large = meter.time(3, () => { _ = first.apply(changes) })
   print_page("new", first.apply(changes), priced(0, 500), names)
   print_page("old", first, priced(0, 500), names)
 
   var index = first, rng = random.new(1)
-  ordinary = meter.time(200, () => { index = index.apply(ordinary_batch(edit rng)) })
+  ordinary = meter.time(200, () => {
+    index = index.apply(ordinary_batch(edit rng, starts, PriceRange { max: 8999 }))
+  })
+
   Log.line("building afresh: {afresh}")
   Log.line("repricing {@percent}% of the hotels: {large}")
   Log.line("an ordinary batch: {ordinary}")
   large.processor < afresh.processor and ordinary.processor * 10 < afresh.processor
-}
-
-// Reprices 1,000 offers at 100 scattered hotels.
-fn ordinary_batch(edit rng: random.Rng) -> List<Change> {
-  hotels = List.filled_by(100, _ => rng.below(hotel_count))
-  hotels.repeat(10).map(id => Change.reprice_offer(id, 100 * id + rng.below(100), rng.below(9000)))
 }
 
 fn Landmarks.build(self, names: [Text], by_hotel: [List<Text>]) -> Index {

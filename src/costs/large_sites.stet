@@ -7,7 +7,8 @@ pub const hotel_count = 50_000
 // Hotel h has the offers from 100h to 100h + 99.
 pub fn offer(n: Int) -> Offer { Offer { id: n, hotel: n / 100, price: 1000 + n % 9973 } }
 
-pub fn numbered(name: Str, count: Size) -> List<Text> { List.filled_by(count, n => "{name} {n}") }
+// Returns each hotel's first offer, and then the number of offers.
+pub fn offer_starts() -> List<Int> { List.filled_by(hotel_count + 1, hotel => 100 * hotel) }
 
 // Scatters a site's filters.
 pub fn scatter(n: Int) -> Int { n * n % 1_000_003 }

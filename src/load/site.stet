@@ -2,6 +2,7 @@
 
 import hotelsearch { Group, Hotel, Order, PriceRange, Query }
 import random { Rng }
+import /share/workloads { numbered }
 
 pub data Filters {
   cities: List<Text> = numbered("city", 3000),
@@ -12,8 +13,6 @@ pub data Filters {
   meals: List<Text> = numbered("meals", 4),
   terms: List<Text> = numbered("term", 8),
 }
-
-fn numbered(name: Str, count: Size) -> List<Text> { List.filled_by(count, n => "{name} {n}") }
 
 pub fn Filters.groups(self) -> List<Group> {
   [
