@@ -1,15 +1,14 @@
-// Writes a search's progress as text that can go in a URL, and reads it back.
+// Writes an ordinary search's progress as a cursor's text, and reads it back.
 //
-// The text is base64 of 64-bit numbers: a checksum, the number of hotels left, the frontier, and
-// each chain that's held back with its rank. The checksum is seeded with the search's fingerprint.
-// A rank's place isn't written, since the search's sponsors give it again.
+// The bytes that are sealed are 64-bit numbers: the number of hotels left, the frontier, and each
+// chain that's held back with its rank. A rank's place isn't written, since the search's sponsors
+// give it again.
 
-import codec
-import xxh
 import ./fingerprint { Fingerprint }
 import ./limits { Count, Limits }
 import ./progress { Progress, after_page }
 import ./ranking { Candidate, Rank }
+import ./sealing { seal, sealed_in, unseal }
 import ./sponsors { Sponsors }
 
 // `left` is the number of hotels that are still to be shown.
@@ -51,35 +50,6 @@ pub spec fn Cursor.is_written_as(self, text: Str, search: Fingerprint) -> Bool {
   opaque
 
   sealed_in(text, search) is some(body) and spells(body, self)
-}
-
-// Puts a checksum before a cursor's bytes, and makes them text.
-pub fn seal(body: [u8], search: Fingerprint) -> Text {
-  claim sealed_in(result, search) is some(found) and found == body
-
-  bytes = concat([xxh.xxh64(body, search.value).le_bytes(), body])
-  proof codec.base64_round_trip(bytes, codec.base64_url_safe)
-  codec.base64_url(bytes)
-}
-
-pub fn unseal(text: Str, search: Fingerprint) -> List<u8>? {
-  claim if sealed_in(text, search) is some(body) { result is some(found) and found == body }
-
-  bytes = try codec.from_base64_exact(text, codec.base64_url_safe)
-  checksum = try bytes.le64(0)
-  body = bytes[8..]
-  if checksum != xxh.xxh64(body, search.value) { return none }
-  body
-}
-
-// The bytes after a text's checksum, if that's right for a search.
-pub spec fn sealed_in(text: Str, search: Fingerprint) -> List<u8>? {
-  bytes = try codec.base64_decoded_strict(text, codec.base64_url_safe)
-  if bytes.size < 8 or bytes.load_le64(0) != xxh.xxh64_spec(bytes[8..], search.value) {
-    return none
-  }
-
-  bytes[8..]
 }
 
 fn write_body(cursor: Cursor) -> List<u8> {

@@ -1,3 +1,6 @@
+import codec
+import xxh
+
 fn no_sponsors() -> Sponsors { Sponsors.new([]) }
 
 fn sample() -> Cursor {

@@ -4,8 +4,8 @@
 // order, each as its distance from the one before, in as few bytes as that takes.
 
 import leb128
-import ./cursor { seal, sealed_in, unseal }
 import ./fingerprint { Fingerprint }
+import ./sealing { seal, sealed_in, unseal }
 
 pub type Seen { pub readonly ids: List<Int> = [] }
   claim @ids.strictly_sorted((a, b) => a < b)
