@@ -14,12 +14,23 @@ spec fn Search.is_made_of(self, page: Page, shown: [Candidate]) -> Bool {
 }
 
 spec fn Search.has_right_cursor(self, page: Page, shown: [Candidate]) -> Bool {
-  if @seen is not none { return @has_right_live_cursor(page, shown) }
-  if cursor_after(@cursor, shown, page.total, @asked_limits()) returns next {
+  match @pager.history {
+    :ordinary(start) => @has_right_ordinary_cursor(start, page, shown)
+    :live(_) => @has_right_live_cursor(page, shown)
+  }
+}
+
+spec fn Search.has_right_ordinary_cursor(
+  self,
+  start: Cursor?,
+  page: Page,
+  shown: [Candidate],
+) -> Bool {
+  if cursor_after(start, shown, page.total, @asked_limits()) returns next {
     after = next else return page.next is none
     return page.next is some(text)
-      and after.is_written_as(text, @fingerprint)
-      and text == after.encode(@fingerprint)
+      and after.is_written_as(text, @pager.cursor_print)
+      and text == after.encode(@pager.cursor_print)
   }
 
   false
@@ -34,8 +45,8 @@ spec fn Search.has_right_live_cursor(self, page: Page, shown: [Candidate]) -> Bo
 }
 
 spec fn Search.is_text_of(self, after: Seen, text: Text) -> Bool {
-  if after.encode(@fingerprint) returns written {
-    return text == written and after.is_written_as(text, @fingerprint)
+  if after.encode(@pager.cursor_print) returns written {
+    return text == written and after.is_written_as(text, @pager.cursor_print)
   }
 
   false
@@ -164,16 +175,23 @@ spec fn Search.shows(self, page: [Candidate], hits: [Hit]) -> Bool {
 
 // Says that this is a hotel with the right offer and rank, and that no earlier page has shown it.
 spec fn Search.is_due(self, candidate: Candidate) -> Bool {
-  @is_cheapest(candidate.address)
-    and @describes(candidate)
-    and is_waiting(@cursor?.progress, candidate)
-    and not @has_seen(candidate.hotel.id)
+  @is_cheapest(candidate.address) and @describes(candidate) and match @pager.history {
+    :ordinary(start) => is_waiting(start?.progress, candidate)
+    :live(_) => not @has_seen(candidate.hotel.id)
+  }
 }
 
 // Says that this is a live search, whose cursor names a hotel.
-pub spec fn Search.has_seen(self, id: Int) -> Bool { @seen is some(shown) and shown.ids.has(id) }
+pub spec fn Search.has_seen(self, id: Int) -> Bool {
+  @pager.history is :live(shown) and shown.ids.has(id)
+}
 
-pub spec fn Search.is_first_page(self) -> Bool { @cursor is none and (@seen?.ids.size else 0) == 0 }
+pub spec fn Search.is_first_page(self) -> Bool {
+  match @pager.history {
+    :ordinary(start) => start is none
+    :live(shown) => shown.ids.size == 0
+  }
+}
 
 spec fn Search.describes(self, candidate: Candidate) -> Bool {
   @hotel_at(candidate.address) == candidate.hotel

@@ -57,7 +57,7 @@ pub proof fn live_cursor_names_the_seen(index: Index, query: Query, changed: Ind
       every after: Seen {
         if prepared.shows(shown, page.hits)
             and prepared.is_seen_after(shown, after)
-            and after.is_written_as(text, prepared.fingerprint) {
+            and after.is_written_as(text, prepared.pager.cursor_print) {
           prepared.hands_over(page, changed, next)
         }
       }

@@ -22,7 +22,7 @@ pub fn Search.merge(self, findings: [Findings]) -> Page {
   page = Page {
     hits,
     total: tally.total,
-    next: @next_after(shown, tally.total, has_more),
+    next: @pager.next_after(shown, @query.limits(), tally.total, has_more),
     counts: tally.counts(@demands),
     catalog: @index.catalog,
   }
@@ -30,15 +30,6 @@ pub fn Search.merge(self, findings: [Findings]) -> Page {
   prove @shows(shown, page.hits)
   prove if @are_all_findings(findings) { @is_made_of(page, shown) }
   page
-}
-
-fn Search.next_after(self, shown: [Candidate], total: Int, has_more: Bool) -> Text? {
-  if @seen is some(earlier) {
-    if not has_more { return none }
-    return earlier.plus(shown.map(candidate => candidate.hotel.id)).encode(@fingerprint)
-  }
-
-  cursor_after(@cursor, shown, total, @query.limits())?.encode(@fingerprint)
 }
 
 // Returns one part for each split hotel that any thread reported on.

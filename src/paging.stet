@@ -11,7 +11,7 @@ pub spec fn Search.has_left(self, ids: [Int]) -> Bool {
     and (every id: Int {
       if @is_left(id) { ids.has(id) }
     })
-    and if @cursor is some(start) { start.left == ids.size }
+    and if @pager.history is :ordinary(some(start)) { start.left == ids.size }
 }
 
 spec fn Search.is_left(self, id: Int) -> Bool {
@@ -73,7 +73,7 @@ pub proof fn cursor_leads_to_the_rest(index: Index, query: Query, left: [Int], n
       }
     } by {
       reads_its_cursor(index, query, next, after)
-      if Search.new(index, next) returns later { resumes(prepared, later, page, left) }
+      if Search.new(index, next) returns later { resumes(prepared, later, page, left, after) }
     }
   }
 }

@@ -6,18 +6,18 @@ part proofs/search, proofs/counts, proofs/paging, proofs/live_paging, proofs/spo
 import parallel
 import splitmix
 import xxh
-import ./catalog { Catalog, Choices, Filter }
+import ./catalog { Catalog, Filter }
 import ./counts { Subtotal, Tally, tally_size }
 import ./cursor { Cursor, cursor_after }
 import ./demands { Demands }
 import ./fingerprint { Fingerprint }
 import ./hotel_order { are_hotels_in_order, may_follow }
-import ./hotel_prints { fingerprint_of }
 import ./index { Index }
 import ./lanes { Lane, LaneList, Lanes, count_lanes, counts_one_lane, lane_count }
 import ./limits { Count, Limits, page_is_unique, stays_crowded_out, stays_fair }
 import ./marks { Tester }
 import ./outlook { Outlook }
+import ./pager { Pager, live_print, ordinary_print }
 import ./parts { Part, join }
 import ./prices { PriceRange }
 import ./problem { Problem }
@@ -80,13 +80,11 @@ pub type Search {
   query: read Query,
   demands: Demands,
   sponsors: Sponsors,
-  fingerprint: Fingerprint,  // Covers what a cursor depends on.
-  stamp: Fingerprint,        // Covers what a thread's findings depend on, which is more.
-  cursor: Cursor?,           // An ordinary search has this after its first page.
-  seen: Seen?,               // A live search always has this instead.
+  pager: Pager,
+  stamp: Fingerprint,  // Covers all that a thread's findings depend on.
 }
   claim @sponsors.follow(@query.sponsored)
-  claim if @cursor is some(start) { start.progress.is_placed_by(@sponsors) }
+  claim if @pager.history is :ordinary(some(start)) { start.progress.is_placed_by(@sponsors) }
 
 // What one thread found in its shards. The counts and the candidates leave out split hotels.
 pub type Findings {
@@ -116,8 +114,9 @@ pub fn Search.new(index: Index, query: Query) -> Search fails Problem {
     identical(result.index, index)
       and result.query == query
       and result.demands.prices == query.prices
-      and (result.cursor is none) == (query.after is none or query.live)
-      and (result.seen is not none) == query.live
+      and (result.pager.history is :live(_)) == query.live
+      and (result.pager.history is :ordinary(some(_)))
+        == (query.after is not none and not query.live)
       and (query.after is not none or result.is_first_page())
   }
 
@@ -132,84 +131,39 @@ pub fn Search.new(index: Index, query: Query) -> Search fails Problem {
       and Sponsors.new(query.sponsored) returns listed {
     every written: Cursor {
       if not query.live
-          and written.is_written_as(text, cursor_print(index, query, made, listed))
+          and written.is_written_as(text, ordinary_print(index.shares.current, query, made, listed))
           and written.progress.is_placed_by(listed) {
-        succeeds and result.cursor == written
+        succeeds and result.pager.history == :ordinary(written)
       }
     }
   }
 
   claim if query.live
       and query.after is some(text)
-      and index.catalog.choices(query.chosen) returns made
-      and Sponsors.new(query.sponsored) returns listed {
+      and index.catalog.choices(query.chosen) returns made {
     every written: Seen {
-      if written.is_written_as(text, cursor_print(index, query, made, listed)) {
-        succeeds and result.seen == written
+      if written.is_written_as(text, live_print(index, query, made)) {
+        succeeds and result.pager.history == :live(written)
       }
     }
   }
 
   choices = index.catalog.choices(query.chosen)
   sponsors = Sponsors.new(query.sponsored)
-  print = cursor_print(index, query, choices, sponsors)
-
-  var start: Cursor? = none, shown: Seen? = none
-  if query.live {
-    shown = if query.after is some(text) {
-      Seen.decode(text, print) else fail :wrong_cursor
-    } else {
-      Seen.new()
-    }
-  } else if query.after is some(text) {
-    former = with_query(fingerprint_of(index.shares.former), query, choices, sponsors)
-    start = Cursor.decode(text, print, sponsors)
-      else Cursor.decode(text, former, sponsors)
-      else fail :wrong_cursor
-  }
-
+  pager = Pager.new(index, query, choices, sponsors)
   demands = Demands.new(index.catalog, choices, query.prices)
-  stamp = stamp_of(print, index, query, sponsors)
-  Search { index, query, demands, sponsors, fingerprint: print, stamp, cursor: start, seen: shown }
+  stamp = stamp_of(pager.query_print, index, query)
+  Search { index, query, demands, sponsors, pager, stamp }
 }
 
-// A live cursor goes with the groups, and an ordinary one with the hotels and offers.
-fn cursor_print(index: Index, query: Query, choices: Choices, sponsors: Sponsors) -> Fingerprint {
-  site = if query.live { index.catalog.fingerprint } else { fingerprint_of(index.shares.current) }
-  with_query(site, query, choices, sponsors)
-}
-
-// The page's limits aren't part of this, so they may change from one page to the next. So may a
-// live query's sponsors.
-fn with_query(
-  site: Fingerprint,
-  query: Query,
-  choices: Choices,
-  sponsors: Sponsors,
-) -> Fingerprint {
-  var print = site
-  print.add(Int(query.order))
-  print.add(query.prices.min)
-  print.add(query.prices.max)
-  choices.add_to(edit print)
-  if not query.live { sponsors.add_to(edit print) }
-  print
-}
-
-// Adds what a search's fingerprint leaves out.
-fn stamp_of(print: Fingerprint, index: Index, query: Query, sponsors: Sponsors) -> Fingerprint {
-  var stamp = print
+// Adds what a pager's fingerprint may leave out.
+fn stamp_of(query_print: Fingerprint, index: Index, query: Query) -> Fingerprint {
+  var stamp = query_print
   stamp.add(Int.wrap(index.shares.current))
   stamp.add(Int.wrap(index.arrangement.value))
   for count in [query.page_size, query.chain_limit, query.threads] { stamp.add(count) }
   if query.after is some(text) { stamp.add(Int.wrap(xxh.xxh64(text))) }
-  if query.live { sponsors.add_to(edit stamp) }
   stamp
-}
-
-inline fn Search.was_shown(self, rank: Rank, chain: Int?) -> Bool {
-  (@cursor is some(start) and start.progress.has_shown(rank, chain))
-    or (@seen is some(shown) and shown.has(rank.hotel))
 }
 
 // Each thread has a tally and a shortlist to set up and merge, so more than eight are only worth

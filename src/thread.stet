@@ -232,7 +232,7 @@ inline fn Search.consider(self, address: Address, edit shortlist: Shortlist) {
 
   candidate = @candidate_at(address)
   (rank, chain) = (candidate.rank, candidate.hotel.chain)
-  if shortlist.has_room_for(rank, chain) and not @was_shown(rank, chain) {
+  if shortlist.has_room_for(rank, chain) and not @pager.has_shown(rank, chain) {
     shortlist.add(candidate)
   }
 }

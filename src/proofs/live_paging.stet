@@ -3,7 +3,7 @@
 part of search
 
 proof fn leaves_just_the_unseen(prepared: Search, page: Page, shown: [Candidate]) {
-  require prepared.seen is not none, prepared.cursor is none, prepared.is_made_of(page, shown)
+  require prepared.pager.history is :live(_), prepared.is_made_of(page, shown)
   claim prepared.takes_from_the_unseen(page)
 
   prove every offer: Address {
@@ -43,8 +43,8 @@ proof fn reads_its_live_cursor(
   require query.live, next.live, identical(changed.catalog, index.catalog)
   claim if Search.new(index, query) returns prepared
       and next.after is some(text)
-      and after.is_written_as(text, prepared.fingerprint) {
+      and after.is_written_as(text, prepared.pager.cursor_print) {
     not is_refused(changed, next)
-      and if Search.new(changed, next) returns later { later.seen == after }
+      and if Search.new(changed, next) returns later { later.pager.history == :live(after) }
   }
 }

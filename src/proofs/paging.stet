@@ -3,11 +3,13 @@
 part of search
 
 proof fn counts_down(prepared: Search, page: Page, left: [Int]) {
-  require prepared.is_answered_by(page), prepared.has_left(left), prepared.seen is none
+  require prepared.is_answered_by(page),
+    prepared.has_left(left),
+    prepared.pager.history is :ordinary(_)
   claim every hit in page.hits { left.has(hit.hotel.id) }
   claim (page.hits.size == 0) == (left.size == 0)
   claim page.leaves(left).size == left.size - page.hits.size
-  claim (prepared.cursor?.left else page.total) == left.size
+  claim prepared.pager.history is :ordinary(start) and (start?.left else page.total) == left.size
 
   answer_keeps_promises(prepared, page)
   prove every hit in page.hits { left.has(hit.hotel.id) }
@@ -16,7 +18,7 @@ proof fn counts_down(prepared: Search, page: Page, left: [Int]) {
     left.filter(id => page.hits.any(hit => hit.hotel.id == id)),
   )
   prove every ids: List<Int> {
-    if prepared.cursor is none and prepared.are_split_matches(ids) {
+    if prepared.is_first_page() and prepared.are_split_matches(ids) {
       range_list(0, prepared.index.shards.size).sum(number => prepared.whole_matches(number))
           + ids.size
         == left.size
@@ -38,7 +40,7 @@ spec fn Search.is_followed_by(self, page: Page, after: Cursor) -> Bool {
 
 spec fn Search.leads_on(self, page: Page, left: [Int], after: Cursor) -> Bool {
   page.next is some(text)
-    and after.is_written_as(text, @fingerprint)
+    and after.is_written_as(text, @pager.cursor_print)
     and after.progress.is_placed_by(@sponsors)
     and after.left == page.leaves(left).size
     and @is_followed_by(page, after)
@@ -46,7 +48,7 @@ spec fn Search.leads_on(self, page: Page, left: [Int], after: Cursor) -> Bool {
 
 proof fn writes_what_it_left(prepared: Search, page: Page, left: [Int]) {
   require prepared.is_answered_by(page), prepared.has_left(left), page.next is not none
-  require prepared.seen is none
+  require prepared.pager.history is :ordinary(_)
   claim any after: Cursor { prepared.leads_on(page, left, after) }
 
   counts_down(prepared, page, left)
@@ -55,9 +57,8 @@ proof fn writes_what_it_left(prepared: Search, page: Page, left: [Int]) {
       any after: Cursor { prepared.leads_on(page, left, after) }
     }
   } by {
-    if cursor_after(prepared.cursor, shown, page.total, prepared.asked_limits()) returns some(
-      written
-    ) {
+    if prepared.pager.history is :ordinary(start)
+        and cursor_after(start, shown, page.total, prepared.asked_limits()) returns some(written) {
       prove prepared.is_followed_by(page, written)
     }
   }
@@ -68,23 +69,21 @@ proof fn reads_its_cursor(index: Index, query: Query, next: Query, after: Cursor
   require next.sponsored == query.sponsored, not query.live, not next.live
   claim if Search.new(index, query) returns prepared
       and next.after is some(text)
-      and after.is_written_as(text, prepared.fingerprint)
+      and after.is_written_as(text, prepared.pager.cursor_print)
       and after.progress.is_placed_by(prepared.sponsors) {
     not is_refused(index, next)
       and if Search.new(index, next) returns later {
-        later.cursor == after
+        later.pager.history == :ordinary(after)
           and later.demands == prepared.demands
           and identical(later.sponsors, prepared.sponsors)
       }
   }
 }
 
-proof fn resumes(a: Search, b: Search, page: Page, left: [Int]) {
+proof fn resumes(a: Search, b: Search, page: Page, left: [Int], after: Cursor) {
   require identical(a.index, b.index), a.demands == b.demands, a.query.order == b.query.order
-  require identical(a.sponsors, b.sponsors), a.has_left(left), a.seen is none, b.seen is none
-  require b.cursor is some(after)
-    and after.left == page.leaves(left).size
-    and a.is_followed_by(page, after)
+  require identical(a.sponsors, b.sponsors), a.has_left(left), a.pager.history is :ordinary(_)
+  require a.leads_on(page, left, after), b.pager.history == :ordinary(after)
   claim b.has_left(page.leaves(left))
 
   prove every address: Address {

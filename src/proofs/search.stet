@@ -301,9 +301,7 @@ proof fn ignores_threads(a: Search, b: Search, page: Page) {
   require identical(a.index, b.index),
     a.demands == b.demands,
     identical(a.sponsors, b.sponsors),
-    identical(a.cursor, b.cursor),
-    a.seen == b.seen,
-    a.fingerprint == b.fingerprint
+    identical(a.pager, b.pager)
   require a.query.order == b.query.order,
     a.query.limits() == b.query.limits(),
     b.is_answered_by(page)
