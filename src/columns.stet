@@ -1,6 +1,6 @@
-// Records which of a shard's offers have each filter.
+// Records which of a shard's offers have each filter, and reads that for a search.
 
-part proofs/columns
+part column_writer, proofs/columns
 
 import masks
 import ./catalog { Catalog, Filter }
@@ -24,13 +24,11 @@ type Cells =
   | codes(List<[u8; block_size]>, Extras)
 
 const flags_per_column = 4
-const codes_per_column = 63 * flags_per_column
 const no_code: u8 = 255
 
-// Flags are quicker to search than many extras, but they take a word for each filter in each block,
-// which is up to 31 times what codes take. So a column changes to them only once it has an extra
-// for every so many of those words.
-const words_per_extra = 128
+// Every code is below `no_code`. Their number is rounded down, to 252, so that a column of codes
+// can be replaced by a whole number of columns of flags.
+const codes_per_column = 255 / flags_per_column * flags_per_column
 
 pub type Slot = Int where 0 <= it < codes_per_column
 
@@ -211,173 +209,4 @@ pub inline fn Column.each_filter(self, block: Size, offers: u64, visit: fn(Size,
       }
     }
   }
-}
-
-// Gives a slot's filter to some of the offers in a block, apart from those whose one code another
-// filter has taken, which it returns.
-inline fn Column.try_add(edit self, slot: u8, block: Size, offers: u64) -> u64 {
-  require slot < @size
-  claim @has_gained(old self, slot, block, offers & ~result) and result & ~offers == 0
-
-  match edit @cells {
-    :flags(blocks) => {
-      blocks[block][slot] |= offers
-      0
-    }
-    :codes(blocks, _) => set_codes(slot, offers, edit blocks[block])
-  }
-}
-
-// Gives a slot's filter to the offers that `try_add` returned.
-fn Column.add_extra(edit self, slot: u8, block: Size, offers: u64) {
-  claim @has_gained(old self, slot, block, offers)
-
-  match edit @cells {
-    :flags(_) => panic("flags always have room")
-    :codes(_, extras) => extras.add(slot, block, offers)
-  }
-}
-
-// Says that some offers in a block have a slot's filter, and that nothing else has changed.
-spec fn Column.has_gained(self, before: Column, slot: Int, block: Int, offers: u64) -> Bool {
-  every other: Slot {
-    every offer: Size {
-      @has(other, offer)
-        == (before.has(other, offer)
-          or (other == slot and has_bit(offers, offer - block_size * block)))
-    }
-  }
-}
-
-fn Column.is_crowded(self) -> Bool {
-  @cells is :codes(blocks, extras) and extras.size * words_per_extra > @size * blocks.size
-}
-
-// Gives a code to some offers, apart from those that have another, which it returns.
-inline fn set_codes(slot: u8, offers: u64, edit codes: [u8; block_size]) -> u64 {
-  claim are_set(slot, offers, old codes, codes, result)
-
-  var left = offers, taken: u64 = 0
-  while left != 0 {
-    invariant every bit in 0..block_size {
-      if has_bit(left, bit) { has_bit(offers, bit) }
-    }
-
-    invariant are_set(slot, offers & ~left, old codes, codes, taken)
-
-    bit = masks.first_set_bit(left)
-    if codes[bit] == no_code or codes[bit] == slot {
-      codes[bit] = slot
-    } else {
-      taken |= u64(1) << bit
-    }
-
-    left = masks.clear_first_set_bit(left)
-  }
-
-  taken
-}
-
-// Fills a shard's columns, and makes each one when it's first needed.
-pub type ColumnWriter {
-  catalog: read Catalog,
-  blocks: Size,
-  columns: List<Column> = [],
-  positions: List<u32>,  // For each filter, where its column is in `columns`, or else `no_column`.
-}
-
-const no_column = u32.max_value()
-
-pub fn ColumnWriter.new(catalog: Catalog, blocks: Size) -> ColumnWriter {
-  ColumnWriter { catalog, blocks, positions: List.filled(catalog.size(), no_column) }
-}
-
-pub inline fn ColumnWriter.has_column(self, filter: Filter) -> Bool {
-  @positions[filter] != no_column
-}
-
-// Returns the offers in a block that have been given a filter, which has to have a column.
-pub fn ColumnWriter.offers_with(self, filter: Filter, block: Size) -> u64 {
-  column = @columns[@positions[filter]]
-  var found = [u64(0)]
-  column.find_offers(filter - column.first, [Place.new(0, 0, u32(block * block_size))], edit found)
-  found[0]
-}
-
-// Gives a filter to some of the offers in a block.
-pub inline fn ColumnWriter.add(edit self, block: Size, offers: u64, filter: Filter) {
-  left_over = @try_add(block, offers, filter)
-  if left_over != 0 { @add_left_over(block, left_over, filter) }
-}
-
-pub fn ColumnWriter.add_one(edit self, offer: Size, filter: Filter) {
-  @add(offer / block_size, u64(1) << (offer % block_size), filter)
-}
-
-// Returns the offers that are left over, which is all of them if the filter has no column.
-inline fn ColumnWriter.try_add(edit self, block: Size, offers: u64, filter: Filter) -> u64 {
-  edit column = @columns.get(@positions[filter]) else return offers
-  column.try_add(u8(filter - column.first), block, offers)
-}
-
-// This is rare, and in line it would slow the loop that fills a shard.
-fn ColumnWriter.add_left_over(edit self, block: Size, offers: u64, filter: Filter) {
-  position = @positions[filter]
-  if edit @columns.get(position) is some(column) {
-    column.add_extra(u8(filter - column.first), block, offers)
-    if column.is_crowded() { @change_to_flags(position) }
-  } else {
-    @open_for(filter)
-    if @try_add(block, offers, filter) != 0 { panic("a new column has room") }
-  }
-}
-
-fn ColumnWriter.open_for(edit self, filter: Filter) {
-  // In a large group of alternatives, such as dates, an offer probably has only one filter.
-  group = @catalog.group_of(filter)
-  if group.kind is not :all_of and group.size() > 16 {
-    blocks = List.filled(@blocks, [no_code; block_size])
-    @open(filter, codes_per_column, :codes(blocks, Extras.new()))
-  } else {
-    @open_flags(filter)
-  }
-}
-
-fn ColumnWriter.open_flags(edit self, filter: Filter) {
-  @open(filter, flags_per_column, :flags(List.filled(@blocks, [0; flags_per_column])))
-}
-
-// Adds a column for the filter and its neighbors, with its group cut into columns of this width.
-fn ColumnWriter.open(edit self, filter: Filter, width: u32, take cells: Cells) {
-  require 1 <= width <= codes_per_column, cells is :codes(_, _) or width <= flags_per_column
-
-  group = @catalog.group_of(filter)
-  first = filter - (filter - group.start) % width
-  @columns.push(Column { first, size: min(width, group.end - first), cells })
-  @point_to(@columns.size - 1)
-}
-
-fn ColumnWriter.point_to(edit self, position: Size) {
-  column = @columns[position]
-  @positions[column.first..column.first + column.size].fill(u32(position))
-}
-
-// Replaces a column of codes with columns of flags, which cost the same whatever the offers have.
-fn ColumnWriter.change_to_flags(edit self, position: Size) {
-  coded = @columns.swap_remove(position)
-  if position < @columns.size { @point_to(position) }
-  for slot in 0..coded.size by flags_per_column { @open_flags(coded.first + u32(slot)) }
-
-  for block in 0..@blocks {
-    coded.each_filter(block, u64.max_value(), (offer, filter) => {
-      if @try_add(block, u64(1) << (offer % block_size), filter) != 0 {
-        panic("each filter has flags now")
-      }
-    })
-  }
-}
-
-// Returns the columns in the catalog's order.
-pub fn ColumnWriter.finish(take self) -> List<Column> {
-  (take @columns).sorted_by(column => column.first)
 }
