@@ -6,8 +6,8 @@ pub module
 import ./src/catalog
 import ./src/changes
 import ./src/index
+import ./src/layout
 import ./src/limits
-import ./src/packing
 import ./src/prices
 import ./src/problem
 import ./src/ranking
@@ -22,7 +22,7 @@ pub type Hotel = shard.Hotel
 pub type Price = prices.Price
 pub type Offer = index.Offer
 pub type Builder = index.Builder
-pub type Layout = packing.Layout
+pub type Layout = layout.Layout
 pub type Index = index.Index
 pub type Change = changes.Change
 pub type Query = searching.Query

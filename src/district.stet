@@ -20,6 +20,8 @@ pub data DraftHotel {
 
 pub const district_count = 32
 
+pub inline fn district_of(home: Filter) -> Size { home % district_count }
+
 // Says which district a hotel is in, and its position there.
 pub data Plot { district: Size where it < district_count, hotel: Size }
 
@@ -31,7 +33,7 @@ pub fn settle(
   edit districts: [District],
 ) -> Plot {
   home = catalog.home_among(filters) else 0
-  district = home % district_count
+  district = district_of(home)
   Plot { district, hotel: districts[district].add_hotel(hotel, home, filters) }
 }
 

@@ -1,5 +1,5 @@
 import ./index { Builder, Offer }
-import ./packing { Layout }
+import ./layout { Layout }
 import ./shard { Hotel }
 
 fn shards_of_one_hotel(offers_per_hotel: Size) -> List<Frozen<Shard>> {

@@ -9,8 +9,9 @@ import ./fingerprint { Fingerprint }
 import ./hotel_order { are_hotels_in_order, check_hotels }
 import ./hotel_prints { HotelPrints, Shares }
 import ./lanes { Lane, Lanes }
+import ./layout { Layout }
 import ./loose { LooseOffers }
-import ./packing { Layout, Packed, Profile, pack }
+import ./packing { Packed, Profile, pack }
 import ./prices { Price }
 import ./problem { Problem, Refusal }
 import ./shard { Hotel, Shard }

@@ -5,6 +5,7 @@ import random { Rng }
 import ./catalog { Group }
 import ./index { Builder, Index, Offer }
 import ./lanes { Lane }
+import ./layout { offers_per_shard }
 import ./pieces { Place, block_size }
 
 // An offer, with the numbers of its own filters and its hotel's. A filter's name is its number.

@@ -2,65 +2,60 @@
 
 import parallel
 import ./catalog { Catalog }
-import ./district { district_count }
+import ./district { district_of }
+import ./layout { Layout, Planner, ShardPlan }
 import ./loose { LooseOffers, Sorter }
-import ./packing { Layout }
 import ./shard { Shard, ShardWriter, Strip }
 import ./shorthand { Shorthand }
 import ./stock { Berth, hotel_filters_in }
 
-// What's to go in one new shard.
-pub data Load { berths: List<Berth> = [], offer_count: Size = 0 }
-
 // Puts some lanes in the order that a fresh index would have them, and shares the first of them
-// among `most` loads. It takes all of a hotel's lanes or none, even if that needs more loads.
-pub fn plan_loads(
+// among `most` new shards. It takes all of a hotel's lanes or none, even if that needs more.
+pub fn plan_repack(
   shards: [Frozen<Shard>],
   take berths: List<Berth>,
   most: Int,
   layout: Layout,
-) -> List<Load> {
+) -> List<ShardPlan<Berth>> {
   // The sorts are stable, so a split hotel's lanes stay together and in order.
   berths.sort_by_int(berth => shards[berth.shard].homes[berth.lane])
-  berths.sort_by_int(berth => shards[berth.shard].homes[berth.lane] % district_count)
+  berths.sort_by_int(berth => district_of(shards[berth.shard].homes[berth.lane]))
 
-  var loads = List<Load>(), latest: Int? = none
+  var planner = Planner<Berth> { layout }, latest: Int? = none
   for berth in berths {
     (shard, lane) = (shards[berth.shard], berth.lane)
-    if loads.last()?.is_full(layout) else true {
-      if loads.size >= most and latest != shard.hotels[lane].id { break }
-      loads.push(Load {})
-    }
-
-    edit load = loads[loads.size - 1]
-    load.berths.push(berth)
-    load.offer_count += shard.offer_count(lane)
+    has_enough = planner.plans.size >= most and planner.needs_new_shard()
+    if has_enough and latest != shard.hotels[lane].id { break }
+    planner.add(berth, shard.offer_count(lane))
     latest = shard.hotels[lane].id
   }
 
-  loads
+  take planner.plans
 }
 
 pub fn repack(
   shards: [Frozen<Shard>],
-  loads: [Load],
+  plans: [ShardPlan<Berth>],
   catalog: Catalog,
   shorthand: Shorthand,
 ) -> List<Shard> {
   claim every shard in result { shard.is_sound() }
 
-  parallel.map(loads, load => load.write(shards, catalog, shorthand))
+  parallel.map(plans, plan => write_shard(plan, shards, catalog, shorthand))
 }
 
-fn Load.is_full(self, layout: Layout) -> Bool { layout.is_full(@berths.size, @offer_count) }
-
-fn Load.write(self, shards: [Frozen<Shard>], catalog: Catalog, shorthand: Shorthand) -> Shard {
+fn write_shard(
+  plan: ShardPlan<Berth>,
+  shards: [Frozen<Shard>],
+  catalog: Catalog,
+  shorthand: Shorthand,
+) -> Shard {
   claim result.is_sound()
 
-  var writer = ShardWriter.new(catalog, shorthand, @offer_count)
+  var writer = ShardWriter.new(catalog, shorthand, plan.offer_count)
   var loose = LooseOffers {}, sorter = Sorter.new()
-  by_berth = hotel_filters_in(shards, @berths)
-  for berth in @berths {
+  by_berth = hotel_filters_in(shards, plan.sources)
+  for berth in plan.sources {
     (shard, lane) = (shards[berth.shard], berth.lane)
     hotel_filters = by_berth.get(berth) else panic("each berth was read")
     loose.offers.clear()

@@ -5,8 +5,8 @@
 
 import ./catalog { Catalog, Filter }
 import ./lanes { Lane, Lanes }
-import ./packing { Layout }
-import ./repacking { plan_loads, repack }
+import ./layout { Layout }
+import ./repacking { plan_repack, repack }
 import ./shard { Shard }
 import ./shorthand { Shorthand }
 
@@ -134,12 +134,12 @@ fn Stock.move_out(
     @current_in(shard).each(lane => berths.push(Berth { shard, lane }))
   }
 
-  loads = plan_loads(@shards, berths, most, layout)
-  for load in loads {
-    for berth in load.berths { @retired[berth.shard].add(berth.lane) }
+  plans = plan_repack(@shards, berths, most, layout)
+  for plan in plans {
+    for berth in plan.sources { @retired[berth.shard].add(berth.lane) }
   }
 
-  repack(@shards, loads, catalog, shorthand)
+  repack(@shards, plans, catalog, shorthand)
 }
 
 fn Stock.drop_empty(edit self) {
