@@ -15,10 +15,15 @@ pub fn Index.apply(self, changes: [Change]) -> Index fails Refusal {
   // No change affects two hotels, so only one's offers have to be unpacked at a time.
   positions = List<Size>.filled_by(changes.size, at => at).group_by(at => changes[at].hotel_id())
   ids = positions.keys()
-  berths = stock.retire(Set.of(ids))
-  var hotel_filters = hotel_filters_in(@shards, berths.map((_, own) => own[0]))
+  in_shards = stock.retire(Set.of(ids))
   for id, own in positions {
-    batch.revise_hotel(@read_back(id, berths, edit hotel_filters, edit outdated), own)
+    var listing: Listing? = none
+    if @read_back(id, in_shards) is some((profile, offers)) {
+      outdated.add(profile.hotel, profile.filters, offers)
+      listing = Listing.of(profile, offers)
+    }
+
+    batch.revise_hotel(listing, own)
   }
 
   if batch.refusal is some(refusal) { fail refusal }
@@ -67,30 +72,16 @@ fn Batch.revise_hotel(edit self, take slot: Listing?, positions: [Size]) {
   }
 }
 
-// Returns a hotel as this index has it, if it does, and adds that to `prints`. Its filters are
-// taken out of `hotel_filters`, which has them by its first berth.
-fn Index.read_back(
-  self,
-  id: Int,
-  berths: Map<Int, List<Berth>>,
-  edit hotel_filters: Map<Berth, List<Filter>>,
-  edit prints: HotelPrints,
-) -> Listing? {
+// Returns a hotel and its offers, cheapest first, if this index has it. `in_shards` has to have the
+// hotel if it has any offers.
+fn Index.read_back(self, id: Int, in_shards: Map<Int, StoredHotel>) -> (Profile, LooseOffers)? {
   var loose = LooseOffers {}
-  Profile { hotel, filters } = if berths.get(id) is some(own) {
-    shared = hotel_filters.swap_remove(own[0]) else panic("each first berth was read")
-    for berth in own {
-      @shards[berth.shard].unpack(berth.lane, shared, @shorthand, edit loose)
-    }
-
-    Profile { hotel: @shards[own[0].shard].hotels[own[0].lane], filters: shared }
-  } else {
-    try @vacant.get(id)
+  stored = in_shards.get(id) else return (try @vacant.get(id), loose)
+  for berth in stored.berths {
+    @shards[berth.shard].unpack(berth.lane, stored.profile.filters, @shorthand, edit loose)
   }
 
-  prints.add(hotel, filters, loose)
-  offers = loose.offers.group_by(offer => offer.id)
-  Listing { hotel, filters, offers, longhand: take loose.longhand }
+  (stored.profile, loose)
 }
 
 // Returns all the hotels with no offers, given the ids of those that changed, and the ones among

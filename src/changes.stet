@@ -2,7 +2,8 @@
 
 import ./catalog { Catalog, Filter }
 import ./index { Offer }
-import ./loose { LooseOffer }
+import ./loose { LooseOffer, LooseOffers }
+import ./packing { Profile }
 import ./prices { Price }
 import ./problem { Problem }
 import ./shard { Hotel }
@@ -32,6 +33,16 @@ pub data Listing {
   filters: List<Filter>,
   offers: Map<Int, List<LooseOffer>> = Map(),
   longhand: List<Filter> = [],
+}
+
+pub fn Listing.of(take profile: Profile, take loose: LooseOffers) -> Listing {
+  offers = loose.offers.group_by(offer => offer.id)
+  Listing {
+    hotel: profile.hotel,
+    filters: take profile.filters,
+    offers,
+    longhand: take loose.longhand,
+  }
 }
 
 // Makes a change. `slot` has the hotel that it's about, or none while there's no such hotel.

@@ -16,7 +16,7 @@ import ./prices { Price }
 import ./problem { Problem, Refusal }
 import ./shard { Hotel, Shard }
 import ./shorthand { Shorthand }
-import ./stock { Berth, Stock, Zones, hotel_filters_in, is_retired }
+import ./stock { Stock, StoredHotel, Zones, is_retired }
 
 // A room at a price. `hotel` is its hotel's id.
 pub data Offer { id: Int, hotel: Int, price: Price }

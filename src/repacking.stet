@@ -55,9 +55,8 @@ fn write_shard(
   var writer = ShardWriter.new(catalog, shorthand, plan.offer_count)
   var loose = LooseOffers {}, sorter = Sorter.new()
   by_berth = hotel_filters_in(shards, plan.sources)
-  for berth in plan.sources {
-    (shard, lane) = (shards[berth.shard], berth.lane)
-    hotel_filters = by_berth.get(berth) else panic("each berth was read")
+  for at, berth in plan.sources {
+    (shard, lane, hotel_filters) = (shards[berth.shard], berth.lane, by_berth[at])
     loose.offers.clear()
     loose.longhand.clear()
     shard.unpack(lane, hotel_filters, shorthand, edit loose)

@@ -6,8 +6,9 @@
 import ./catalog { Catalog, Filter }
 import ./lanes { Lane, Lanes }
 import ./layout { Layout }
+import ./packing { Profile }
 import ./repacking { plan_repack, repack }
-import ./shard { Shard }
+import ./shard { Hotel, Shard }
 import ./shorthand { Shorthand }
 
 pub type Stock {
@@ -24,16 +25,19 @@ pub data Zones { due: Size = 0, settled: Size }
 // One lane of one shard.
 pub data Berth { shard: Size, lane: Lane }
 
-// Returns the filters of the hotel in each berth, and reads each shard only once.
-pub fn hotel_filters_in(shards: [Frozen<Shard>], berths: [Berth]) -> Map<Berth, List<Filter>> {
-  var wanted = Map<Size, Lanes>(), found = Map<Berth, List<Filter>>()
-  for berth in berths {
-    wanted.get_or_insert(berth.shard, Lanes.empty()).add(berth.lane)
-  }
+// A hotel as an index has it. Its offers are in the berths, cheapest first.
+pub data StoredHotel { profile: Profile, berths: List<Berth> }
 
-  for shard, lanes in wanted {
+// Returns the filters of the hotel in each berth, in the same order, and reads each shard only
+// once. No berth may be there twice.
+pub fn hotel_filters_in(shards: [Frozen<Shard>], berths: [Berth]) -> List<List<Filter>> {
+  var found = List.filled(berths.size, List<Filter>())
+  by_shard = List<Size>.filled_by(berths.size, at => at).group_by(at => berths[at].shard)
+  for shard, positions in by_shard {
+    var lanes = Lanes.empty()
+    for at in positions { lanes.add(berths[at].lane) }
     var by_lane = shards[shard].hotel_filters(lanes)
-    lanes.each(lane => { found[Berth { shard, lane }] = by_lane[lane].take() })
+    for at in positions { found[at] = by_lane[berths[at].lane].take() }
   }
 
   found
@@ -77,14 +81,31 @@ fn Stock.insert(edit self, at: Size, take shards: List<Shard>) {
   }
 }
 
-// Retires the lanes of some hotels, and returns those of each one, cheapest first.
-pub fn Stock.retire(edit self, ids: Set<Int>) -> Map<Int, List<Berth>> {
-  var found = Map<Int, List<Berth>>()
+// Retires the lanes of some hotels, and returns the hotels that had any, by id.
+pub fn Stock.retire(edit self, ids: Set<Int>) -> Map<Int, StoredHotel> {
+  berths = @berths_of(ids)
+  for berth in berths { @retired[berth.shard].add(berth.lane) }
+
+  by_id = berths.group_by(berth => @hotel_in(berth).id)
+  var filters = hotel_filters_in(@shards, by_id.map((_, own) => own[0]))
+  var hotels = Map<Int, StoredHotel>()
+  for id, own in take by_id {
+    profile = Profile { hotel: @hotel_in(own[0]), filters: filters[hotels.size].take() }
+    hotels[id] = StoredHotel { profile, berths: own }
+  }
+
+  hotels
+}
+
+inline fn Stock.hotel_in(self, berth: Berth) -> Hotel { @shards[berth.shard].hotels[berth.lane] }
+
+// Returns the current lanes of some hotels, in order.
+fn Stock.berths_of(self, ids: Set<Int>) -> List<Berth> {
+  var found = List<Berth>()
   for number, shard in @shards {
     for lane, hotel in shard.hotels {
       if not ids.has(hotel.id) or @retired[number].has(lane) { continue }
-      @retired[number].add(lane)
-      found.get_or_insert(hotel.id, []).push(Berth { shard: number, lane })
+      found.push(Berth { shard: number, lane })
     }
   }
 
