@@ -191,18 +191,18 @@ A batch reads all the hotel filters of each shard that it touches, once. Here an
 Building afresh wins sooner if some offers have filters from the hotels' group. With 3,000 of them in an `any_of` group, it wins at just under a tenth of the hotels, on 4 cores.
 
 ## What's proved, and what's tested
-The proofs cover the calls that return, so they don't rule out a panic. They start from what an index holds. That it holds just what you gave it, and takes each name for the right filter, is only tested. src/rules.stet says what it means for an offer to qualify, and src/answer.stet what a page has to be.
+The proofs cover the calls that return, so they don't rule out a panic. They start from what an index holds. That it holds just what you gave it, and takes each name for the right filter, is only tested. src/promises/rules.stet says what it means for an offer to qualify, and src/promises/answer.stet what a page has to be.
 
 **Proved of `search`, for any index, whether fresh or changed:**
 - A page has the best hotels that match and that earlier pages haven't shown, in order, and is as full as the limits allow. The first page is empty only if nothing matches.
 - Sponsored hotels count as the best, so on every page they're above all the others, in the order that they were first listed.
-- Sponsoring changes no total, no count and no hotel's offer or price (src/sponsoring.stet).
+- Sponsoring changes no total, no count and no hotel's offer or price (src/promises/sponsoring.stet).
 - No page has more than `page_size` hotels, more than `chain_limit` from one chain, or a hotel twice.
 - Each hotel shows the price of its cheapest qualifying offer, and `total` counts it once, even if it's split among shards. That `hit.offer` is that offer's id is only tested.
 - An offer qualifies just if its price is in the range and it has what was chosen in each group, by that group's `kind`.
-- A filter's count is the `total` that you get by choosing it (src/choosing.stet).
-- Ordinary paging through one index skips and repeats no hotel, even if the limits change between pages. A page has a cursor just if hotels are left, and it leads to just those (src/paging.stet).
-- Live paging repeats no hotel, and by its last page has shown all that then match, even if batches are applied or the sponsored list changes between pages. A page has a cursor just if it leaves a match that hasn't been shown (src/live_paging.stet).
+- A filter's count is the `total` that you get by choosing it (src/promises/choosing.stet).
+- Ordinary paging through one index skips and repeats no hotel, even if the limits change between pages. A page has a cursor just if hotels are left, and it leads to just those (src/promises/paging.stet).
+- Live paging repeats no hotel, and by its last page has shown all that then match, even if batches are applied or the sponsored list changes between pages. A page has a cursor just if it leaves a match that hasn't been shown (src/promises/live_paging.stet).
 - The number of threads changes no hit, total, count or cursor.
 
 So none of the shortcuts under "How it works" changes any of those.

@@ -43,8 +43,7 @@ pub fn search(offers: Index, query: Query) -> Page fails Problem {
   claim if succeeds { result.has_no_hotel_twice() and result.is_in_order(query) }
 
   // It fails only if the query is refused. Otherwise the page is right for the index's offers.
-  // src/paging.stet, src/live_paging.stet and src/choosing.stet prove what follows for its cursor
-  // and its counts.
+  // The files in src/promises/ prove what follows for its cursor and its counts.
   claim if Search.new(offers, query) returns prepared {
     succeeds
       and prepared.is_answered_by(result)

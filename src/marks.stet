@@ -10,7 +10,7 @@ import ./lanes { Lane, LaneList, Lanes, is_rising, lane_count }
 import ./outlook { Outlook, hotel_passes }
 import ./pieces { Pieces, Place, all_if, are_seated, batch_size, block_size, ends_are_offers }
 import ./prices { is_among }
-import ./rules
+import ./promises/rules
 import ./shard { Shard }
 
 // Tests a shard's offers against the terms that their hotels don't settle.

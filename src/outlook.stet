@@ -6,7 +6,7 @@ import ./bands { Windows, windows_are_right }
 import ./catalog { Filter }
 import ./demands { Demands, Term }
 import ./lanes { Lane, Lanes }
-import ./rules { is_in_range, matches, passes, qualifies, would_match }
+import ./promises/rules { is_in_range, matches, passes, qualifies, would_match }
 import ./shard { Shard, has_layer_for_all, has_layer_for_pivot, is_only_in_its_column }
 import ./summary { Layer, all_offers }
 

@@ -9,7 +9,7 @@ import ./demands { Demands }
 import ./lanes { Lane, LaneList, Lanes, count_lanes, is_rising, lane_count }
 import ./marks { Marks, OfferByLane, Tester }
 import ./outlook { bound_is_right, near_hotels_decide, tests_decide }
-import ./rules { counts_for, is_first, matches }
+import ./promises/rules { counts_for, is_first, matches }
 import ./pieces { Pieces, Seat, batch_size, places_have_offers }
 import ./shard { Shard, has_its_own_filters, has_one_group, is_only_in_its_column }
 

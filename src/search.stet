@@ -1,6 +1,13 @@
 // Splits a search among threads, and merges what they find into a page.
 
-part thread, merge, answer, promises, paging, live_paging, choosing, sponsoring
+part thread
+part merge
+part promises/answer
+part promises/pages
+part promises/paging
+part promises/live_paging
+part promises/choosing
+part promises/sponsoring
 part proofs/search, proofs/counts, proofs/paging, proofs/live_paging, proofs/sponsoring
 
 import parallel
@@ -23,7 +30,7 @@ import ./prices { PriceRange }
 import ./problem { Problem }
 import ./progress { is_waiting }
 import ./ranking { Address, Candidate, Hit, Order, Rank, key_of }
-import ./rules
+import ./promises/rules
 import ./scan { Scan }
 import ./seen { Seen }
 import ./shard { Hotel, Shard }

@@ -3,10 +3,10 @@
 
 part proofs/rules
 
-import ./catalog { Catalog, Filter, Span }
-import ./demands { Demands, Term }
-import ./lanes { Lane }
-import ./shard { Shard }
+import ../catalog { Catalog, Filter, Span }
+import ../demands { Demands, Term }
+import ../lanes { Lane }
+import ../shard { Shard }
 
 // Says that an offer, or its hotel, has one of the filters that a term accepts.
 pub spec fn passes(shard: Shard, term: Term, lane: Lane, offer: Int) -> Bool {
