@@ -32,7 +32,7 @@ const codes_per_column = 255 / flags_per_column * flags_per_column
 
 pub type Slot = Int where 0 <= it < codes_per_column
 
-// For each slot, a set of a batch's hotels. There's an item for every byte, to save a test.
+// For each slot, a set of a cohort's hotels. There's an item for every byte, to save a test.
 pub type SeatsBySlot = [u64; 256]
 
 pub inline fn Column.slot_of(self, filter: Filter) -> Slot? {

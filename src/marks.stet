@@ -8,7 +8,7 @@ part proofs/marks
 import ./demands { Demands }
 import ./lanes { Lane, LaneList, Lanes, is_rising, lane_count }
 import ./outlook { Outlook, hotel_passes }
-import ./pieces { Pieces, Place, all_if, are_seated, batch_size, block_size, ends_are_offers }
+import ./pieces { Pieces, Place, all_if, are_seated, cohort_size, block_size, ends_are_offers }
 import ./prices { is_among }
 import ./promises/rules
 import ./shard { Shard }
@@ -81,18 +81,18 @@ pub fn Marks.new(demands: Demands) -> Marks {
   Marks { passed: List.filled(demands.terms.size, List<u64>()) }
 }
 
-// Marks the offers of a batch of hotels.
-pub simd fn Marks.note(edit self, tester: Tester, batch: [Lane]) {
-  proved require batch.size <= batch_size,
-    is_rising(batch),
-    every lane in batch { tester.can_read(lane) }
-  claim tester.are_open(@qualifying, batch, none)
+// Marks the offers of a cohort of hotels.
+pub simd fn Marks.note(edit self, tester: Tester, cohort: [Lane]) {
+  proved require cohort.size <= cohort_size,
+    is_rising(cohort),
+    every lane in cohort { tester.can_read(lane) }
+  claim tester.are_open(@qualifying, cohort, none)
     and @qualifying.is_tidy()
-    and @are_for(tester, batch)
+    and @are_for(tester, cohort)
 
   (starts, ends) = tester.outlook.offers_in(tester.shard)
   proof windows_have_the_range(tester, starts, ends)
-  @pieces.cut(batch, lane => (starts[lane], ends[lane]))
+  @pieces.cut(cohort, lane => (starts[lane], ends[lane]))
   @drop_failures(tester, :required)
   for test in tester.outlook.tests {
     if tester.demands.terms[test.term].is_condition() {
@@ -104,7 +104,7 @@ pub simd fn Marks.note(edit self, tester: Tester, batch: [Lane]) {
   @test_conditions(tester)
 
   flawless = @flawless[..@pieces.size]
-  proof flawless_are_open(self, tester, batch)
+  proof flawless_are_open(self, tester, cohort)
   @qualifying.select(@pieces, at => flawless[at])
 }
 
@@ -136,11 +136,16 @@ inline fn add_condition(passed: [u64], edit flawless: [u64], edit near: [u64]) {
 }
 
 // Chooses the marked offers that fail nothing, apart from a tested condition that's waived.
-pub inline fn Marks.relax(edit self, waived: Size, _tester: Tester, _batch: ProofOnly<List<Lane>>) {
-  proved require @are_for(_tester, _batch), _tester.is_tested_condition(waived)
-  claim _tester.are_open(@relaxed, _batch, waived)
+pub inline fn Marks.relax(
+  edit self,
+  waived: Size,
+  _tester: Tester,
+  _cohort: ProofOnly<List<Lane>>,
+) {
+  proved require @are_for(_tester, _cohort), _tester.is_tested_condition(waived)
+  claim _tester.are_open(@relaxed, _cohort, waived)
 
-  proof relaxed_are_open(self, _tester, _batch, waived)
+  proof relaxed_are_open(self, _tester, _cohort, waived)
   (flawless, near) = (@flawless[..@pieces.size], @near[..@pieces.size])
   passed = @passed[waived][..@pieces.size]
   @relaxed.select(@pieces, at => flawless[at] | (near[at] & ~passed[at]))

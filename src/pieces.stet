@@ -1,7 +1,7 @@
 // Lists the offers that a scan still has to look at.
 //
 // A shard's offers are in blocks of 64, and a piece is some of one hotel's offers in one block. A
-// scan takes a batch of hotels' pieces through one short loop after another. Those have no branch
+// scan takes many hotels' pieces through one short loop after another. Those have no branch
 // that depends on an offer, so the processor can wait for many blocks at once.
 
 import masks
@@ -9,9 +9,10 @@ import ./lanes { Lane, Lanes, is_rising, lane_count }
 
 pub const block_size = 64
 
-// A hotel's place in its batch, so that a u64 can be a set of the batch's hotels.
-pub const batch_size = 64
-pub type Seat = Int where 0 <= it < batch_size
+// A cohort is the hotels that a scan takes together. Each has a seat, which is its position among
+// them, so that a u64 can be a set of a cohort's hotels.
+pub const cohort_size = 64
+pub type Seat = Int where 0 <= it < cohort_size
 
 // Says where a piece is. It's one number, so that a hotel's can all be written in one step.
 pub type Place { seat_lane_block: u32 }
@@ -111,9 +112,9 @@ pub spec fn are_in_order(places: [Place]) -> Bool {
 
 pub spec fn Place.position(self) -> Int { @lane() * max_blocks + @block() }
 
-// Says that each piece has the seat that its lane has in a batch.
-pub spec fn are_seated(places: [Place], batch: [Lane]) -> Bool {
-  every place in places { batch.get(place.seat()) == place.lane() }
+// Says that each piece has the seat that its lane has in a cohort.
+pub spec fn are_seated(places: [Place], cohort: [Lane]) -> Bool {
+  every place in places { cohort.get(place.seat()) == place.lane() }
 }
 
 pub fn Pieces.new() -> Pieces { Pieces {} }
@@ -188,7 +189,7 @@ pub proof fn places_have_offers(pieces: Pieces) {
 // start and the end of a hotel's offers, of which there has to be at least one.
 pub inline fn Pieces.cut(edit self, lanes: [Lane], offers_of: fn(Lane) -> (u32, u32)) {
   claim if is_rising(lanes) { @is_tidy() }
-  claim if lanes.size <= batch_size { are_seated(@places(), lanes) }
+  claim if lanes.size <= cohort_size { are_seated(@places(), lanes) }
   claim @size >= lanes.size
   claim every lane: Lane {
     every offer: Size {
@@ -221,7 +222,7 @@ pub inline fn Pieces.cut(edit self, lanes: [Lane], offers_of: fn(Lane) -> (u32, 
     @make_room(size + last + usual_count)
     edit places = @all_places[size..size + last + usual_count]
     edit offers = @all_offers[size..size + last + usual_count]
-    write_pieces(Place.new(at % batch_size, lane, start), start, end, edit places, edit offers)
+    write_pieces(Place.new(at % cohort_size, lane, start), start, end, edit places, edit offers)
     prove every offer in start..end {
       @all_places[size + offer / block_size - start / block_size].block() == offer / block_size
     }
@@ -304,7 +305,7 @@ pub inline fn Pieces.cut_first(edit self, lanes: [Lane], offers_of: fn(Lane) -> 
     }
 
     (start, end) = offers_of(lane)
-    places[at] = Place.new(at % batch_size, lane, start)
+    places[at] = Place.new(at % cohort_size, lane, start)
     offers[at] = in_first_block(start, end)
   }
 }
@@ -406,7 +407,7 @@ spec fn are_sources(sources: [Int], end: Int, is_kept: fn(Int) -> Bool) -> Bool 
 }
 
 inline fn Pieces.make_room(edit self, size: Int) {
-  if @all_places.size < size { @grow_to(max(2 * size, usual_count * batch_size)) }
+  if @all_places.size < size { @grow_to(max(2 * size, usual_count * cohort_size)) }
 }
 
 fn Pieces.grow_to(edit self, size: Int) {

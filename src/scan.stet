@@ -10,7 +10,7 @@ import ./lanes { Lane, LaneList, Lanes, count_lanes, is_rising, lane_count }
 import ./marks { Marks, OfferByLane, Tester }
 import ./outlook { bound_is_right, near_hotels_decide, tests_decide }
 import ./promises/rules { counts_for, is_first, matches }
-import ./pieces { Pieces, Seat, batch_size, places_have_offers }
+import ./pieces { Pieces, Seat, cohort_size, places_have_offers }
 import ./shard { Shard, has_its_own_filters, has_one_group, is_only_in_its_column }
 
 // A thread uses one of these for shard after shard.
@@ -111,10 +111,10 @@ inline fn Scan.scan_marked(edit self, tester: Tester, marked: Lanes, edit counts
           }
     }
 
-    batch = @marked_lanes.all()[done..].first_items(batch_size)
-    done += batch.size
-    spec lanes = batch
-    @marks.note(tester, batch)
+    cohort = @marked_lanes.all()[done..].first_items(cohort_size)
+    done += cohort.size
+    spec lanes = cohort
+    @marks.note(tester, cohort)
     @take_results(tester, proof_only(lanes))
     @count_marked(tester, proof_only(lanes), edit counts)
   }
@@ -126,13 +126,13 @@ inline fn Scan.scan_marked(edit self, tester: Tester, marked: Lanes, edit counts
   }
 }
 
-inline fn Scan.take_results(edit self, _tester: Tester, _batch: ProofOnly<List<Lane>>) {
-  proved require _tester.are_open(@marks.qualifying, _batch, none),
+inline fn Scan.take_results(edit self, _tester: Tester, _cohort: ProofOnly<List<Lane>>) {
+  proved require _tester.are_open(@marks.qualifying, _cohort, none),
     @marks.qualifying.is_tidy(),
     @knows_cheapest(_tester)
   claim every lane: Lane {
     @qualifying.has(lane)
-      == ((old @qualifying).has(lane) or (_batch.has(lane) and _tester.has_open(lane, none)))
+      == ((old @qualifying).has(lane) or (_cohort.has(lane) and _tester.has_open(lane, none)))
   }
 
   claim @knows_cheapest(_tester)

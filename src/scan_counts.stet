@@ -2,21 +2,21 @@
 
 part of scan
 
-// Takes the counts from a batch's marks.
+// Takes the counts from a cohort's marks.
 inline fn Scan.count_marked(
   edit self,
   tester: Tester,
-  batch: ProofOnly<List<Lane>>,
+  cohort: ProofOnly<List<Lane>>,
   edit counts: [Int],
 ) {
-  proved require @marks.are_for(tester, batch),
+  proved require @marks.are_for(tester, cohort),
     @marks.qualifying.is_tidy(),
-    tester.are_open(@marks.qualifying, batch, none)
-  proved require are_groups(@marked_groups, tester), is_batch(batch, tester)
+    tester.are_open(@marks.qualifying, cohort, none)
+  proved require are_groups(@marked_groups, tester), is_cohort(cohort, tester)
   claim every filter, count in counts {
     count
       == (old counts)[filter]
-        + if is_in(@marked_groups, tester, filter) { count_in(batch, tester, filter) } else { 0 }
+        + if is_in(@marked_groups, tester, filter) { count_in(cohort, tester, filter) } else { 0 }
   }
 
   // A condition's columns have just been tested, so they're counted while the others are fetched.
@@ -27,23 +27,23 @@ inline fn Scan.count_marked(
     }
   }
 
-  qualifying = seats_of(@marks.qualifying, tester, batch)
+  qualifying = seats_of(@marks.qualifying, tester, cohort)
   for at, group in @marked_groups {
-    invariant @marks.are_for(tester, batch)
+    invariant @marks.are_for(tester, cohort)
     invariant every filter, count in counts {
       count
         == (old counts)[filter]
           + if relaxes(tester, filter) and is_in(@marked_groups[..at], tester, filter) {
-            count_in(batch, tester, filter)
+            count_in(cohort, tester, filter)
           } else {
             0
           }
     }
 
     proof takes_group(@marked_groups, at, tester)
-    @marks.relax(tester.demands.condition_of(group) else continue, tester, batch)
+    @marks.relax(tester.demands.condition_of(group) else continue, tester, cohort)
     left_out = if tester.demands.widens(group) { qualifying } else { 0 }
-    count_offer_filters(tester, group, @marks.relaxed, batch, left_out, edit @seats, edit counts)
+    count_offer_filters(tester, group, @marks.relaxed, cohort, left_out, edit @seats, edit counts)
   }
 
   for at, group in @marked_groups {
@@ -55,7 +55,7 @@ inline fn Scan.count_marked(
             tester,
             filter,
           ) {
-            count_in(batch, tester, filter)
+            count_in(cohort, tester, filter)
           } else {
             0
           }
@@ -63,13 +63,15 @@ inline fn Scan.count_marked(
 
     proof takes_group(@marked_groups, at, tester)
     if tester.demands.condition_of(group) is not none { continue }
-    count_offer_filters(tester, group, @marks.qualifying, batch, 0, edit @seats, edit counts)
+    count_offer_filters(tester, group, @marks.qualifying, cohort, 0, edit @seats, edit counts)
   }
 }
 
-inline fn seats_of(qualifying: Pieces, _tester: Tester, _batch: ProofOnly<List<Lane>>) -> u64 {
-  proved require qualifying.is_tidy(), _tester.are_open(qualifying, _batch, none), is_rising(_batch)
-  claim every seat: Seat { has_bit(result, seat) == is_taken(seat, _batch, _tester) }
+inline fn seats_of(qualifying: Pieces, _tester: Tester, _cohort: ProofOnly<List<Lane>>) -> u64 {
+  proved require qualifying.is_tidy(),
+    _tester.are_open(qualifying, _cohort, none),
+    is_rising(_cohort)
+  claim every seat: Seat { has_bit(result, seat) == is_taken(seat, _cohort, _tester) }
 
   proof places_have_offers(qualifying)
   var seats: u64 = 0
@@ -90,38 +92,38 @@ inline fn count_offer_filters(
   tester: Tester,
   group: Size,
   pieces: Pieces,
-  _batch: ProofOnly<List<Lane>>,
+  _cohort: ProofOnly<List<Lane>>,
   left_out: u64,
   edit scratch: SeatsBySlot,
   edit counts: [Int],
 ) {
-  proved require are_ready_to_count(tester, group, pieces, _batch, left_out)
+  proved require are_ready_to_count(tester, group, pieces, _cohort, left_out)
   claim every filter, count in counts {
     count
       == (old counts)[filter]
         + if tester.shard.is_on_offers(group, filter) {
-          count_in(_batch, tester, filter)
+          count_in(_cohort, tester, filter)
         } else {
           0
         }
   }
 
-  proof if pieces.size == 0 { counts_none(tester, group, _batch) }
+  proof if pieces.size == 0 { counts_none(tester, group, _cohort) }
   if pieces.size == 0 { return }
   for at, filters in tester.shard.sections[group].on_offers {
     invariant every filter, count in counts {
       count
         == (old counts)[filter]
-          + if is_before(at, group, tester, filter) { count_in(_batch, tester, filter) } else { 0 }
+          + if is_before(at, group, tester, filter) { count_in(_cohort, tester, filter) } else { 0 }
     }
 
     column = filters.column
     column.find_hotels(pieces, edit scratch)
     proof has_its_own_filters(tester.shard, group, at)
     prove every slot in 0..column.size {
-      (scratch[slot] & ~left_out).count_ones() == count_in(_batch, tester, column.first + slot)
+      (scratch[slot] & ~left_out).count_ones() == count_in(_cohort, tester, column.first + slot)
     } by {
-      counts_seats(tester, group, at, slot, pieces, _batch, left_out, scratch[slot])
+      counts_seats(tester, group, at, slot, pieces, _cohort, left_out, scratch[slot])
     }
 
     count_seats(scratch[..column.size], left_out, column.first, edit counts)

@@ -8,7 +8,7 @@ part proofs/summary
 
 import ./columns { Column, SeatsBySlot, Slot, seats_are_hotels }
 import ./lanes { Lane, Lanes }
-import ./pieces { Pieces, are_seated, batch_size }
+import ./pieces { Pieces, are_seated, cohort_size }
 
 pub type Summary { slots: Size, hotels: List<Lanes> }
 
@@ -81,16 +81,16 @@ pub simd fn summarize(columns: [Column], pivots: [Pivot], starts: [u32]) -> List
   })
 
   var pieces = Pieces.new(), selected = Pieces.new(), passed = List<u64>()
-  for word in 0..(starts.size - 1).ceil_div(batch_size) {
+  for word in 0..(starts.size - 1).ceil_div(cohort_size) {
     invariant have_reached(word, 0, summaries, columns, pivots, starts)
 
-    first = word * batch_size
-    batch = List<Lane>.filled_by(min(batch_size, starts.size - 1 - first), seat => first + seat)
-    pieces.cut(batch, lane => (starts[lane], starts[lane + 1]))
+    first = word * cohort_size
+    cohort = List<Lane>.filled_by(min(cohort_size, starts.size - 1 - first), seat => first + seat)
+    pieces.cut(cohort, lane => (starts[lane], starts[lane + 1]))
 
     spec unrecorded = summaries
     record(columns, pieces, all_offers, word, edit summaries)
-    proof records_layer(word, 0, unrecorded, summaries, columns, pivots, starts, pieces, batch)
+    proof records_layer(word, 0, unrecorded, summaries, columns, pivots, starts, pieces, cohort)
     for at, pivot in pivots {
       invariant have_reached(word, at + 1, summaries, columns, pivots, starts)
 
@@ -109,7 +109,17 @@ pub simd fn summarize(columns: [Column], pivots: [Pivot], starts: [u32]) -> List
 
       spec before = summaries
       record(columns, selected, at + 1, word, edit summaries)
-      proof records_layer(word, at + 1, before, summaries, columns, pivots, starts, selected, batch)
+      proof records_layer(
+        word,
+        at + 1,
+        before,
+        summaries,
+        columns,
+        pivots,
+        starts,
+        selected,
+        cohort,
+      )
     }
   }
 
@@ -145,7 +155,7 @@ inline fn Summary.set_word(edit self, layer: Layer, word: Size, seats: [u64]) {
   claim every slot in 0..@slots {
     every other: Layer {
       every lane: Lane {
-        (other == layer and lane / batch_size == word)
+        (other == layer and lane / cohort_size == word)
           or @has(other, slot, lane) == (old self).has(other, slot, lane)
       }
     }

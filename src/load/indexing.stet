@@ -33,11 +33,11 @@ pub fn build(hotels: Size, shuffled: Bool, filters: Filters, new_prices: Map<Int
   Built { index, starts }
 }
 
-// Makes up offers a batch at a time, so that only adding them is timed.
+// Makes up offers a few at a time, so that only adding them is timed.
 type Feed {
   filters: read Filters,
   new_prices: read Map<Int, Price>,  // These replace the prices that are made up.
-  batch: List<Room> =
+  rooms: List<Room> =
     List.filled(64, Room { offer: Offer { id: 0, hotel: 0, price: 0 }, filters: [] }),
   offers: Int = 0,
   spent: Duration = 0s,
@@ -45,16 +45,16 @@ type Feed {
 
 // Adds an offer to each of these hotels.
 fn Feed.add_offers(edit self, owners: [u32], edit builder: Builder, edit rng: Rng) {
-  for hotels in owners.chunks(@batch.size) {
+  for hotels in owners.chunks(@rooms.size) {
     for at, hotel in hotels {
-      @filters.of_offer(edit rng, edit @batch[at].filters)
+      @filters.of_offer(edit rng, edit @rooms[at].filters)
       price = rng.between(3000, 60_000)
-      @batch[at].offer = Offer { id: @offers, hotel, price: @new_prices.get(@offers) else price }
+      @rooms[at].offer = Offer { id: @offers, hotel, price: @new_prices.get(@offers) else price }
       @offers += 1
     }
 
     start = Clock.monotonic()
-    for room in @batch[..hotels.size] { builder.add_offer(room.offer, room.filters) }
+    for room in @rooms[..hotels.size] { builder.add_offer(room.offer, room.filters) }
     @spent += Clock.monotonic() - start
   }
 }

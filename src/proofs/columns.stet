@@ -1,4 +1,4 @@
-// Ties the seats that a column finds to the hotels of a batch.
+// Ties the seats that a column finds to the hotels of a cohort.
 
 part of columns
 
@@ -47,14 +47,14 @@ pub proof fn seats_are_hotels(
   seats: u64,
   slot: Int,
   pieces: Pieces,
-  batch: [Lane],
+  cohort: [Lane],
 ) {
   require column.are_seats(seats, slot, pieces, pieces.size),
-    are_seated(pieces.places(), batch),
-    is_rising(batch)
+    are_seated(pieces.places(), cohort),
+    is_rising(cohort)
   claim every seat: Seat {
     has_bit(seats, seat)
-      == (seat < batch.size
-        and any offer: Size { pieces.has(batch[seat], offer) and column.has(slot, offer) })
+      == (seat < cohort.size
+        and any offer: Size { pieces.has(cohort[seat], offer) and column.has(slot, offer) })
   }
 }

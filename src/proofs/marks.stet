@@ -1,4 +1,4 @@
-// Says what the marks on a batch's offers mean, and which offers they leave open.
+// Says what the marks on a cohort's offers mean, and which offers they leave open.
 
 part of marks
 
@@ -16,11 +16,11 @@ spec fn Tester.has_open_in(self, pieces: Pieces, lane: Lane, waived: Size?) -> B
   any offer: Size { pieces.has(lane, offer) and @is_open(lane, offer, waived) }
 }
 
-// Says that some pieces have just the open offers of a batch.
-pub spec fn Tester.are_open(self, pieces: Pieces, batch: [Lane], waived: Size?) -> Bool {
-  are_seated(pieces.places(), batch) and every lane: Lane {
+// Says that some pieces have just the open offers of a cohort.
+pub spec fn Tester.are_open(self, pieces: Pieces, cohort: [Lane], waived: Size?) -> Bool {
+  are_seated(pieces.places(), cohort) and every lane: Lane {
     every offer: Size {
-      pieces.has(lane, offer) == (batch.has(lane) and @is_open(lane, offer, waived))
+      pieces.has(lane, offer) == (cohort.has(lane) and @is_open(lane, offer, waived))
     }
   }
 }
@@ -137,12 +137,12 @@ spec fn Marks.know_conditions(self, tester: Tester, count: Int) -> Bool {
     }
 }
 
-pub spec fn Marks.are_for(self, tester: Tester, batch: [Lane]) -> Bool {
+pub spec fn Marks.are_for(self, tester: Tester, cohort: [Lane]) -> Bool {
   all = tester.outlook.tests.size
-  @know_conditions(tester, all) and are_seated(@pieces.places(), batch) and every lane: Lane {
+  @know_conditions(tester, all) and are_seated(@pieces.places(), cohort) and every lane: Lane {
     every offer: Size {
       @pieces.has(lane, offer)
-        == (batch.has(lane)
+        == (cohort.has(lane)
           and tester.is_in_range(lane, offer)
           and tester.passes_all(:required, all, lane, offer))
     }
@@ -175,8 +175,8 @@ proof fn windows_have_the_range(tester: Tester, starts: [u32], ends: [u32]) {
   }
 }
 
-proof fn flawless_are_open(marks: Marks, tester: Tester, batch: [Lane]) {
-  require marks.are_for(tester, batch)
+proof fn flawless_are_open(marks: Marks, tester: Tester, cohort: [Lane]) {
+  require marks.are_for(tester, cohort)
   claim every at in 0..marks.pieces.size {
     every lane: Lane {
       every offer: Size {
@@ -190,8 +190,8 @@ proof fn flawless_are_open(marks: Marks, tester: Tester, batch: [Lane]) {
   }
 }
 
-proof fn relaxed_are_open(marks: Marks, tester: Tester, batch: [Lane], waived: Size) {
-  require marks.are_for(tester, batch), tester.is_tested_condition(waived)
+proof fn relaxed_are_open(marks: Marks, tester: Tester, cohort: [Lane], waived: Size) {
+  require marks.are_for(tester, cohort), tester.is_tested_condition(waived)
   claim every at in 0..marks.pieces.size {
     every lane: Lane {
       every offer: Size {

@@ -2,8 +2,8 @@
 
 part of scan
 
-spec fn count_in(batch: [Lane], tester: Tester, filter: Int) -> Int {
-  batch.count(lane => counts_for(tester.shard, tester.demands, lane, filter))
+spec fn count_in(cohort: [Lane], tester: Tester, filter: Int) -> Int {
+  cohort.count(lane => counts_for(tester.shard, tester.demands, lane, filter))
 }
 
 spec fn count_all(tester: Tester, filter: Int) -> Int {
@@ -64,29 +64,29 @@ spec fn Scan.has_planned(self, tester: Tester, marked: Lanes, end: Int) -> Bool 
     }
 }
 
-spec fn is_batch(batch: [Lane], tester: Tester) -> Bool {
-  batch.size <= batch_size
-    and is_rising(batch)
-    and every lane in batch { tester.outlook.eligible.has(lane) }
+spec fn is_cohort(cohort: [Lane], tester: Tester) -> Bool {
+  cohort.size <= cohort_size
+    and is_rising(cohort)
+    and every lane in cohort { tester.outlook.eligible.has(lane) }
 }
 
 // Says that the hotel in a seat is already among the results.
-spec fn is_taken(seat: Seat, batch: [Lane], tester: Tester) -> Bool {
-  batch.get(seat) is some(lane) and tester.has_open(lane, none)
+spec fn is_taken(seat: Seat, cohort: [Lane], tester: Tester) -> Bool {
+  cohort.get(seat) is some(lane) and tester.has_open(lane, none)
 }
 
 spec fn are_ready_to_count(
   tester: Tester,
   group: Int,
   pieces: Pieces,
-  batch: [Lane],
+  cohort: [Lane],
   left_out: u64,
 ) -> Bool {
-  is_batch(batch, tester)
-    and tester.are_open(pieces, batch, tester.demands.relaxed_by(group))
+  is_cohort(cohort, tester)
+    and tester.are_open(pieces, cohort, tester.demands.relaxed_by(group))
     and every seat: Seat {
       has_bit(left_out, seat)
-        == (tester.demands.is_widened_by(group) and is_taken(seat, batch, tester))
+        == (tester.demands.is_widened_by(group) and is_taken(seat, cohort, tester))
     }
 }
 
@@ -125,11 +125,11 @@ proof fn needs_an_open_offer(tester: Tester, group: Size, filter: Size) {
   tests_decide(tester.outlook, tester.shard, tester.demands, tester.demands.relaxed_by(group))
 }
 
-proof fn counts_none(tester: Tester, group: Size, batch: [Lane]) {
-  require is_batch(batch, tester),
-    every lane in batch { not tester.has_open(lane, tester.demands.relaxed_by(group)) }
+proof fn counts_none(tester: Tester, group: Size, cohort: [Lane]) {
+  require is_cohort(cohort, tester),
+    every lane in cohort { not tester.has_open(lane, tester.demands.relaxed_by(group)) }
   claim every filter: Size {
-    if tester.shard.is_on_offers(group, filter) { count_in(batch, tester, filter) == 0 }
+    if tester.shard.is_on_offers(group, filter) { count_in(cohort, tester, filter) == 0 }
   } by {
     needs_an_open_offer(tester, group, filter)
   }
@@ -174,7 +174,7 @@ proof fn counts_seats(
   at: Size,
   slot: Size,
   pieces: Pieces,
-  batch: [Lane],
+  cohort: [Lane],
   left_out: u64,
   seats: u64,
 ) {
@@ -183,36 +183,36 @@ proof fn counts_seats(
   require group < tester.shard.sections.size,
     at < tester.shard.sections[group].on_offers.size,
     slot < column.size
-  require are_ready_to_count(tester, group, pieces, batch, left_out),
+  require are_ready_to_count(tester, group, pieces, cohort, left_out),
     column.are_seats(seats, slot, pieces, pieces.size)
 
-  claim (seats & ~left_out).count_ones() == count_in(batch, tester, column.first + slot)
+  claim (seats & ~left_out).count_ones() == count_in(cohort, tester, column.first + slot)
 
-  seats_are_hotels(column, seats, slot, pieces, batch)
+  seats_are_hotels(column, seats, slot, pieces, cohort)
   counts_by_column(tester, group, at, slot)
   tests_decide(tester.outlook, tester.shard, tester.demands, none)
-  prove every lane in batch {
+  prove every lane in cohort {
     tester.outlook.among.has(lane)
       and tester.has_open(lane, none) == matches(tester.shard, tester.demands, lane, none)
   }
 
-  counts_bits(seats & ~left_out, batch, tester, column.first + slot)
+  counts_bits(seats & ~left_out, cohort, tester, column.first + slot)
 }
 
-proof fn counts_bits(seats: u64, batch: [Lane], tester: Tester, filter: Size) {
-  require batch.size <= batch_size
+proof fn counts_bits(seats: u64, cohort: [Lane], tester: Tester, filter: Size) {
+  require cohort.size <= cohort_size
   require every seat: Seat {
     has_bit(seats, seat)
-      == (seat < batch.size and counts_for(tester.shard, tester.demands, batch[seat], filter))
+      == (seat < cohort.size and counts_for(tester.shard, tester.demands, cohort[seat], filter))
   }
 
-  claim seats.count_ones() == count_in(batch, tester, filter)
+  claim seats.count_ones() == count_in(cohort, tester, filter)
 
-  prove every end in 0..=batch.size {
-    count_ones(seats, end) == count_in(batch[..end], tester, filter)
+  prove every end in 0..=cohort.size {
+    count_ones(seats, end) == count_in(cohort[..end], tester, filter)
   }
 
-  counts_no_zeros(seats, batch.size, batch_size)
+  counts_no_zeros(seats, cohort.size, cohort_size)
 }
 
 proof fn counts_no_zeros(bits: u64, start: Size, end: Size) {

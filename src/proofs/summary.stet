@@ -14,7 +14,7 @@ spec fn have_reached(
   summaries.size == columns.size and every at, column in columns {
     every layer in 0..=pivots.size {
       summaries[at].records_up_to(
-        batch_size * (word + Int(layer < next)),
+        cohort_size * (word + Int(layer < next)),
         layer,
         column,
         pivot_of(layer, columns, pivots),
@@ -40,7 +40,7 @@ spec fn is_recorded(
             and column.are_seats(seats, slot, pieces, pieces.size))
           and every other: Layer {
             every lane: Lane {
-              (other == layer and lane / batch_size == word)
+              (other == layer and lane / cohort_size == word)
                 or after.has(other, slot, lane) == before.has(other, slot, lane)
             }
           }
@@ -57,7 +57,7 @@ proof fn records_layer(
   pivots: [Pivot],
   starts: [u32],
   pieces: Pieces,
-  batch: [Lane],
+  cohort: [Lane],
 ) {
   spec pivot = pivot_of(layer, columns, pivots)
 
@@ -66,10 +66,10 @@ proof fn records_layer(
     is_recorded(word, layer, before[at], after[at], column, pieces)
   }
 
-  require batch.size == min(batch_size, starts.size - 1 - word * batch_size)
-  require are_seated(pieces.places(), batch),
-    every seat, lane in batch { lane == word * batch_size + seat }
-  require every lane in batch {
+  require cohort.size == min(cohort_size, starts.size - 1 - word * cohort_size)
+  require are_seated(pieces.places(), cohort),
+    every seat, lane in cohort { lane == word * cohort_size + seat }
+  require every lane in cohort {
     every offer: Size {
       pieces.has(lane, offer) == is_in_layer(offer, lane, pivot, starts)
     }
@@ -80,7 +80,7 @@ proof fn records_layer(
   prove every at, column in columns {
     every slot in 0..column.size {
       every lane: Lane {
-        if lane / batch_size == word and lane + 1 < starts.size {
+        if lane / cohort_size == word and lane + 1 < starts.size {
           after[at].has(layer, slot, lane) == any offer: Size {
             is_in_layer(offer, lane, pivot, starts) and column.has(slot, offer)
           }
@@ -93,8 +93,8 @@ proof fn records_layer(
       after[at].hotels[layer * column.size + slot].words[word],
       slot,
       pieces,
-      batch,
+      cohort,
     )
-    prove batch[lane % batch_size] == lane
+    prove cohort[lane % cohort_size] == lane
   }
 }
