@@ -1,7 +1,7 @@
 // Writes an ordinary search's progress as a cursor's text, and reads it back.
 //
 // The bytes that are sealed are 64-bit numbers: the number of hotels left, the frontier, and each
-// chain that's held back with its rank. A rank's place isn't written, since the search's sponsors
+// chain that's held back with its rank. A rank's billing isn't written, since the search's sponsors
 // give it again.
 
 import ./fingerprint { Fingerprint }
@@ -35,9 +35,9 @@ pub fn Cursor.encode(self, search: Fingerprint) -> Text {
 
 // Returns none if the text is damaged, or was written for another search.
 pub fn Cursor.decode(text: Str, search: Fingerprint, sponsors: Sponsors) -> Cursor? {
-  claim if result is some(cursor) { cursor.progress.is_placed_by(sponsors) }
+  claim if result is some(cursor) { cursor.progress.is_billed_by(sponsors) }
   claim every cursor: Cursor {
-    if cursor.is_written_as(text, search) and cursor.progress.is_placed_by(sponsors) {
+    if cursor.is_written_as(text, search) and cursor.progress.is_billed_by(sponsors) {
       result == cursor
     }
   }
@@ -67,9 +67,9 @@ fn write_body(cursor: Cursor) -> List<u8> {
 }
 
 fn read_body(body: [u8], sponsors: Sponsors) -> Cursor? {
-  claim if result is some(cursor) { cursor.progress.is_placed_by(sponsors) }
+  claim if result is some(cursor) { cursor.progress.is_billed_by(sponsors) }
   claim every cursor: Cursor {
-    if spells(body, cursor) and cursor.progress.is_placed_by(sponsors) { result == cursor }
+    if spells(body, cursor) and cursor.progress.is_billed_by(sponsors) { result == cursor }
   }
 
   if body.size % entry_size != 0 { return none }
@@ -77,7 +77,7 @@ fn read_body(body: [u8], sponsors: Sponsors) -> Cursor? {
   var progress = Progress { frontier }
   for k in 0..body.size / entry_size - 1 {
     invariant every cursor: Cursor {
-      if spells(body, cursor) and cursor.progress.is_placed_by(sponsors) {
+      if spells(body, cursor) and cursor.progress.is_billed_by(sponsors) {
         progress.held_back.entry_list() == cursor.progress.held_back.entry_list()[..k]
       }
     }
@@ -128,5 +128,5 @@ fn put_entry(edit body: List<u8>, number: Int, rank: Rank) {
 fn entry_at(body: [u8], at: Size, sponsors: Sponsors) -> (Int, Rank)? {
   (number, key, hotel) = (try body.le64(at), try body.le64(at + 8), try body.le64(at + 16))
   id = Int.wrap(hotel)
-  (Int.wrap(number), Rank { place: sponsors.place_of(id), key: Int.wrap(key), hotel: id })
+  (Int.wrap(number), Rank { billing: sponsors.billing_of(id), key: Int.wrap(key), hotel: id })
 }

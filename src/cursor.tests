@@ -13,8 +13,8 @@ test "a cursor reads back" (drawn: Cursor, search: Fingerprint) {
   edit progress = cursor.progress
   hotels = progress.held_back.map((_, mark) => mark.hotel) + [progress.frontier.hotel]
   sponsors = Sponsors.new(hotels[..each(0, hotels.size / 2, hotels.size)])
-  progress.frontier.place = sponsors.place_of(progress.frontier.hotel)
-  for _, edit mark in progress.held_back { mark.place = sponsors.place_of(mark.hotel) }
+  progress.frontier.billing = sponsors.billing_of(progress.frontier.hotel)
+  for _, edit mark in progress.held_back { mark.billing = sponsors.billing_of(mark.hotel) }
   expect Cursor.decode(cursor.encode(search), search, sponsors) == cursor
 }
 

@@ -1,7 +1,7 @@
 // Holds offers, in about eight bytes each, from when they're added until they're packed into
 // shards.
 //
-// A run is some offers that were added to one hotel in a row. It starts with the place of that
+// A run is some offers that were added to one hotel in a row. It starts with a bookmark for that
 // hotel's run before it, and ends with a zero byte. Each offer in it has four parts:
 // - A byte with the widths of the next two parts, and the form of the last.
 // - How far its id is from the one after the last offer's.
@@ -18,19 +18,20 @@ pub type Journal {
   full_pages: List<List<u8>> = [],
   page: List<u8> = [],
   used: Size = 0,
-  open_run: Place = nowhere,
+  open_run: Bookmark = nowhere,
   next_id: Int = 0,
 }
 
 // Leads to one hotel's offers.
-pub type Trail { pub readonly offer_count: Size = 0, latest_run: Place = nowhere }
+pub type Trail { pub readonly offer_count: Size = 0, latest_run: Bookmark = nowhere }
 
-data Place { page: u32, at: u32 }
+// Says where a run starts.
+data Bookmark { page: u32, at: u32 }
 
 // No run is here, since page 0 is the empty one that a journal starts with.
-const nowhere = Place { page: 0, at: 0 }
+const nowhere = Bookmark { page: 0, at: 0 }
 
-const place_size = 8
+const bookmark_size = 8
 const largest_page = 1 << 17
 const no_filter = Filter.max_value()
 
@@ -135,16 +136,16 @@ inline fn read_head(bytes: [u8], next_id: Int) -> (Head, Size) {
 
 fn Journal.start_run(edit self, edit trail: Trail, room: Size) {
   var at = @used + 1
-  if @page.size - at < place_size + room {
-    size = max(min(16 * @page.size, largest_page), place_size + room)
+  if @page.size - at < bookmark_size + room {
+    size = max(min(16 * @page.size, largest_page), bookmark_size + room)
     @full_pages.push(replace(edit @page, List.filled(size, 0)))
     at = 0
   }
 
   @page.store_le32(at, trail.latest_run.page)
   @page.store_le32(at + 4, trail.latest_run.at)
-  trail.latest_run = Place { page: u32(@full_pages.size), at: u32(at) }
-  (@open_run, @used, @next_id) = (trail.latest_run, at + place_size, 0)
+  trail.latest_run = Bookmark { page: u32(@full_pages.size), at: u32(at) }
+  (@open_run, @used, @next_id) = (trail.latest_run, at + bookmark_size, 0)
 }
 
 // Sets `loose` to a hotel's offers, in the order that they were added.
@@ -154,8 +155,8 @@ pub fn Journal.read(self, trail: Trail, edit loose: LooseOffers) {
   var runs = List<[u8]>(), run = trail.latest_run
   while run != nowhere {
     page = @page_of(run)
-    runs.push(page[run.at + place_size..])
-    run = Place { page: page.load_le32(run.at), at: page.load_le32(run.at + 4) }
+    runs.push(page[run.at + bookmark_size..])
+    run = Bookmark { page: page.load_le32(run.at), at: page.load_le32(run.at + 4) }
   }
 
   for bytes in reverse runs { read_run(bytes, edit loose) }
@@ -167,7 +168,7 @@ pub inline fn Journal.prefetch(self, trail: Trail) {
   for line in 0..12 { page.prefetch(trail.latest_run.at + 64 * line) }
 }
 
-inline fn Journal.page_of(self, run: Place) -> [u8] {
+inline fn Journal.page_of(self, run: Bookmark) -> [u8] {
   if run.page < @full_pages.size { @full_pages[run.page] } else { @page }
 }
 

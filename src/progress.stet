@@ -20,8 +20,8 @@ inline fn Progress.mark_of(self, chain: Int?) -> Rank {
   if chain is some(id) and @held_back.get(id) is some(mark) { mark } else { @frontier }
 }
 
-pub spec fn Progress.is_placed_by(self, sponsors: Sponsors) -> Bool {
-  @frontier.is_placed_by(sponsors) and every _, mark in @held_back { mark.is_placed_by(sponsors) }
+pub spec fn Progress.is_billed_by(self, sponsors: Sponsors) -> Bool {
+  @frontier.is_billed_by(sponsors) and every _, mark in @held_back { mark.is_billed_by(sponsors) }
 }
 
 // Says that no page has shown a candidate yet. `progress` is none before the first page.
@@ -44,9 +44,9 @@ pub fn after_page(earlier: Progress?, page: [Candidate], limits: Limits) -> Prog
 
   claim every sponsors: Sponsors {
     if limits.allow(page)
-        and (earlier?.is_placed_by(sponsors) else true)
-        and page.all(shown => shown.rank.is_placed_by(sponsors)) {
-      result.is_placed_by(sponsors)
+        and (earlier?.is_billed_by(sponsors) else true)
+        and page.all(shown => shown.rank.is_billed_by(sponsors)) {
+      result.is_billed_by(sponsors)
     }
   }
 

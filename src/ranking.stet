@@ -11,17 +11,18 @@ pub type Order = best_score | lowest_price | highest_price
 // A hotel, with its cheapest offer that passes every chosen filter. `offer` is that offer's id.
 pub data Hit { hotel: Hotel, offer: Int, price: Price }
 
-// Where a hotel is in the order. An earlier place among the sponsors comes first, then a lower key,
-// and then a lower hotel id. Scores can take every key, so no key could stand for a place.
-pub data Rank { place: Int = unsponsored, key: Int, hotel: Int }
+// Where a hotel is in the order. A lower billing, which is its position among the sponsors, comes
+// first, then a lower key, and then a lower hotel id. Scores can take every key, so no key could
+// stand for a billing.
+pub data Rank { billing: Int = unsponsored, key: Int, hotel: Int }
 
 pub inline fn Rank.is_before(self, other: Rank) -> Bool {
-  if @place != other.place { return @place < other.place }
+  if @billing != other.billing { return @billing < other.billing }
   @key < other.key or (@key == other.key and @hotel < other.hotel)
 }
 
-pub spec fn Rank.is_placed_by(self, sponsors: Sponsors) -> Bool {
-  @place == sponsors.place_of(@hotel)
+pub spec fn Rank.is_billed_by(self, sponsors: Sponsors) -> Bool {
+  @billing == sponsors.billing_of(@hotel)
 }
 
 // Returns the key of a hotel that shows this offer. It reads only what the order needs.

@@ -91,7 +91,7 @@ pub type Search {
   stamp: Fingerprint,  // Covers all that a thread's findings depend on.
 }
   claim @sponsors.follow(@query.sponsored)
-  claim if @pager.history is :ordinary(some(start)) { start.progress.is_placed_by(@sponsors) }
+  claim if @pager.history is :ordinary(some(start)) { start.progress.is_billed_by(@sponsors) }
 
 // What one thread found in its shards. The counts and the candidates leave out split hotels.
 pub type Findings {
@@ -139,7 +139,7 @@ pub fn Search.new(index: Index, query: Query) -> Search fails Problem {
     every written: Cursor {
       if not query.live
           and written.is_written_as(text, ordinary_print(index.shares.current, query, made, listed))
-          and written.progress.is_placed_by(listed) {
+          and written.progress.is_billed_by(listed) {
         succeeds and result.pager.history == :ordinary(written)
       }
     }

@@ -225,7 +225,7 @@ pub fn ShardWriter.finish(take self) -> Shard {
   on_offers = with_summaries(offer_filters.finish(), shard.starts, @catalog)
   shard.sections = sections_of(on_hotels, on_offers, @catalog)
 
-  if not check_places(shard.sections) { panic("a shard has a filter in two places") }
+  if not check_locations(shard.sections) { panic("a shard has a filter in two places") }
   shard
 }
 

@@ -54,7 +54,7 @@ test "a filter that's on both hotels and offers is kept only with the offers" {
 
 test "a filter that's in two places is noticed" {
   sections = sample().sections
-  expect check_places(sections) and not check_places(sections + [sections[each(0, 1)]])
+  expect check_locations(sections) and not check_locations(sections + [sections[each(0, 1)]])
 }
 
 test "so is one that's in another group's section" {

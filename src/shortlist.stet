@@ -46,11 +46,11 @@ pub fn Shortlist.new(limits: Limits) -> Shortlist { Shortlist { limits } }
 // No hotel with a higher key than this can get onto the page, unless it's sponsored.
 pub inline fn Shortlist.highest_key(self) -> Int {
   claim every other: Candidate {
-    if other.rank.place == unsponsored and other.rank.key > result { @covers(other) }
+    if other.rank.billing == unsponsored and other.rank.key > result { @covers(other) }
   }
 
   bar = @bar else return Int.max_value()
-  if bar.place == unsponsored { bar.key } else { Int.min_value() }
+  if bar.billing == unsponsored { bar.key } else { Int.min_value() }
 }
 
 // Returns false if a candidate can't get onto the page, whatever is added later.

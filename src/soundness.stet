@@ -6,7 +6,7 @@ pub spec fn Shard.is_sound(self) -> Bool {
   @has_sound_lanes()
     and @bands.describe(@prices, @starts)
     and has_sound_summaries(@sections, @starts)
-    and has_one_place_each(@sections)
+    and has_one_location_each(@sections)
 }
 
 // Each hotel's offers come cheapest first, and its score and lowest price are repeated correctly.
@@ -55,8 +55,8 @@ pub spec fn Section.keeps(self, filter: Filter, column: Size?) -> Bool {
   }
 }
 
-// No filter is in two places, where a hotel could be counted for it twice.
-pub spec fn has_one_place_each(sections: [Section]) -> Bool {
+// No filter is in two locations, where a hotel could be counted for it twice.
+pub spec fn has_one_location_each(sections: [Section]) -> Bool {
   opaque
 
   every a, first in sections {
@@ -72,56 +72,59 @@ pub spec fn has_one_place_each(sections: [Section]) -> Bool {
   }
 }
 
-fn check_places(sections: [Section]) -> Bool {
-  claim if result { has_one_place_each(sections) }
+fn check_locations(sections: [Section]) -> Bool {
+  claim if result { has_one_location_each(sections) }
 
-  var places = Map<Filter, (Size, Size?)>()
+  var locations = Map<Filter, (Size, Size?)>()
   for group, section in sections {
-    if not note_place(section.on_hotels.filters(), (group, none), edit places) { return false }
+    if not note_location(section.on_hotels.filters(), (group, none), edit locations) {
+      return false
+    }
+
     for at, filters in section.on_offers {
       invariant every done in 0..group {
-        are_noted(sections[done], done, sections[done].on_offers.size, places)
+        are_noted(sections[done], done, sections[done].on_offers.size, locations)
       }
 
-      invariant are_noted(section, group, at, places)
+      invariant are_noted(section, group, at, locations)
 
-      if not note_place(filters.column.filters(), (group, at), edit places) { return false }
+      if not note_location(filters.column.filters(), (group, at), edit locations) { return false }
     }
   }
 
   true
 }
 
-// Says that `places` has the filters of a section's hotels, and of its first few columns.
+// Says that `locations` has the filters of a section's hotels, and of its first few columns.
 spec fn are_noted(
   section: Section,
   group: Int,
   count: Int,
-  places: Map<Filter, (Size, Size?)>,
+  locations: Map<Filter, (Size, Size?)>,
 ) -> Bool {
   every filter: Filter {
     every column: Size? {
       if section.keeps(filter, column) and (column is none or column is some(at) and at < count) {
-        places.get(filter) is some(place) and place.0 == group and place.1 == column
+        locations.get(filter) is some(location) and location.0 == group and location.1 == column
       }
     }
   }
 }
 
-// Returns false if one of the filters already has another place.
-fn note_place(
+// Returns false if one of the filters already has another location.
+fn note_location(
   filters: [Filter],
-  place: (Size, Size?),
-  edit places: Map<Filter, (Size, Size?)>,
+  location: (Size, Size?),
+  edit locations: Map<Filter, (Size, Size?)>,
 ) -> Bool {
   claim if result {
-    every filter in filters { places.get(filter) == place }
+    every filter in filters { locations.get(filter) == location }
   }
 
-  claim every filter, noted in old places { places.get(filter) == noted }
+  claim every filter, noted in old locations { locations.get(filter) == noted }
 
   for filter in filters {
-    if places.get_or_insert(filter, place) != place { return false }
+    if locations.get_or_insert(filter, location) != location { return false }
   }
 
   true
@@ -209,7 +212,7 @@ pub proof fn has_layer_for_pivot(shard: Shard, group: Size, at: Size, slot: Size
 }
 
 pub proof fn is_only_in_its_column(shard: Shard, group: Size, at: Size, slot: Size) {
-  require has_one_place_each(shard.sections),
+  require has_one_location_each(shard.sections),
     group < shard.sections.size,
     at < shard.sections[group].on_offers.size
 
@@ -228,7 +231,7 @@ pub proof fn is_only_in_its_column(shard: Shard, group: Size, at: Size, slot: Si
     }
   }
 
-  unfold has_one_place_each(shard.sections)
+  unfold has_one_location_each(shard.sections)
   filter = Filter(column.first + slot)
   prove shard.sections[group].keeps(filter, at)
   prove every section in shard.sections { not section.keeps(filter, none) }
@@ -240,7 +243,7 @@ pub spec fn Shard.is_on_offers(self, group: Int, filter: Int) -> Bool {
 }
 
 pub proof fn has_one_group(shard: Shard, group: Size, filter: Size) {
-  require has_one_place_each(shard.sections)
+  require has_one_location_each(shard.sections)
   claim if shard.is_on_offers(group, filter) { shard.group_of(filter) == group }
   claim every lane: Lane {
     if shard.hotel_has(group, filter, lane) {
@@ -265,7 +268,7 @@ pub proof fn has_its_own_filters(shard: Shard, group: Size, at: Size) {
   spec section = shard.sections[group]
   spec column = section.on_offers[at].column
 
-  require has_one_place_each(shard.sections),
+  require has_one_location_each(shard.sections),
     group < shard.sections.size,
     at < section.on_offers.size
 

@@ -1,8 +1,8 @@
-// Looks up where a hotel is in a query's list of sponsored ones.
+// Looks up a hotel's billing, which is its position in a query's list of sponsored ones.
 
 import ./fingerprint { Fingerprint }
 
-// The place of every hotel that isn't on the list, which is after all those that are.
+// The billing of every hotel that isn't on the list, which is after all those that are.
 pub const unsponsored = Int.max_value()
 
 // A Set keeps each id where it first came, so a list's repeats leave no trace.
@@ -14,12 +14,12 @@ pub fn Sponsors.new(listed: [Int]) -> Sponsors {
   Sponsors { ids: Set.of(listed) }
 }
 
-// Says that just a list's ids have places, which are in the order that it first names them.
+// Says that just a list's ids are sponsored, and are billed in the order that it first names them.
 pub spec fn Sponsors.follow(self, listed: [Int]) -> Bool {
   (every id: Int { @has(id) == listed.has(id) }) and every a: Int {
     every b: Int {
       if listed.find(a) is some(i) and listed.find(b) is some(j) and i < j {
-        @place_of(a) < @place_of(b)
+        @billing_of(a) < @billing_of(b)
       }
     }
   }
@@ -27,9 +27,9 @@ pub spec fn Sponsors.follow(self, listed: [Int]) -> Bool {
 
 pub inline fn Sponsors.is_empty(self) -> Bool { @ids.is_empty() }
 
-pub inline fn Sponsors.has(self, hotel: Int) -> Bool { @place_of(hotel) != unsponsored }
+pub inline fn Sponsors.has(self, hotel: Int) -> Bool { @billing_of(hotel) != unsponsored }
 
-pub inline fn Sponsors.place_of(self, hotel: Int) -> Int { @ids.position(hotel) else unsponsored }
+pub inline fn Sponsors.billing_of(self, hotel: Int) -> Int { @ids.position(hotel) else unsponsored }
 
 // An empty list adds nothing, so that cursors from before there were sponsors stay good.
 pub fn Sponsors.add_to(self, edit print: Fingerprint) {

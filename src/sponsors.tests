@@ -6,7 +6,7 @@ fn print_of(listed: [Int]) -> Fingerprint {
 
 test "a repeated id counts at its first place only" {
   sponsors = Sponsors.new([99, 3, 3, 2, 99])
-  expect [99, 3, 2, 0].map(id => sponsors.place_of(id)) == [0, 1, 2, unsponsored]
+  expect [99, 3, 2, 0].map(id => sponsors.billing_of(id)) == [0, 1, 2, unsponsored]
   expect sponsors.has(2) and not sponsors.has(0)
 }
 

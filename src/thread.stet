@@ -287,6 +287,6 @@ inline fn Search.candidate_at(self, address: Address) -> Candidate {
   shard = @index.shards[address.shard]
   hotel = shard.hotels[address.lane]
   key = key_of(shard, address.lane, address.offer, @query.order)
-  rank = Rank { place: @sponsors.place_of(hotel.id), key, hotel: hotel.id }
+  rank = Rank { billing: @sponsors.billing_of(hotel.id), key, hotel: hotel.id }
   Candidate { rank, hotel, address }
 }

@@ -196,7 +196,7 @@ pub spec fn Search.is_first_page(self) -> Bool {
 spec fn Search.describes(self, candidate: Candidate) -> Bool {
   @hotel_at(candidate.address) == candidate.hotel
     and candidate.rank.hotel == candidate.hotel.id
-    and candidate.rank.is_placed_by(@sponsors)
+    and candidate.rank.is_billed_by(@sponsors)
     and candidate.rank.key == match @query.order {
       :best_score => -1 - candidate.hotel.score
       :lowest_price => @price_at(candidate.address)

@@ -41,7 +41,7 @@ spec fn Search.is_followed_by(self, page: Page, after: Cursor) -> Bool {
 spec fn Search.leads_on(self, page: Page, left: [Int], after: Cursor) -> Bool {
   page.next is some(text)
     and after.is_written_as(text, @pager.cursor_print)
-    and after.progress.is_placed_by(@sponsors)
+    and after.progress.is_billed_by(@sponsors)
     and after.left == page.leaves(left).size
     and @is_followed_by(page, after)
 }
@@ -70,7 +70,7 @@ proof fn reads_its_cursor(index: Index, query: Query, next: Query, after: Cursor
   claim if Search.new(index, query) returns prepared
       and next.after is some(text)
       and after.is_written_as(text, prepared.pager.cursor_print)
-      and after.progress.is_placed_by(prepared.sponsors) {
+      and after.progress.is_billed_by(prepared.sponsors) {
     not is_refused(index, next)
       and if Search.new(index, next) returns later {
         later.pager.history == :ordinary(after)
