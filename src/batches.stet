@@ -47,16 +47,16 @@ type Batch {
 }
 
 // Makes the changes at some positions, which are all those that are about one hotel.
-fn Batch.revise_hotel(edit self, take slot: Listing?, positions: [Size]) {
+fn Batch.revise_hotel(edit self, take current: Listing?, positions: [Size]) {
   for position in positions {
     if @refusal is some(earlier) and earlier.position < position { return }
-    revise(edit slot, @changes[position], @index.catalog) catch problem {
+    revise(edit current, @changes[position], @index.catalog) catch problem {
       @refusal = Refusal { position, problem }
       return
     }
   }
 
-  listing = slot else return
+  listing = current else return
   plot = settle(listing.hotel, listing.filters, @index.catalog, edit @districts)
   edit district = @districts[plot.district]
   edit trail = district.hotels[plot.hotel].trail

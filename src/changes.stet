@@ -45,16 +45,16 @@ pub fn Listing.of(take profile: Profile, take loose: LooseOffers) -> Listing {
   }
 }
 
-// Makes a change. `slot` has the hotel that it's about, or none while there's no such hotel.
-pub fn revise(edit slot: Listing?, change: Change, catalog: Catalog) fails Problem {
-  if edit slot is some(listing) {
+// Makes a change. `current` has the hotel that it's about, or none while there's no such hotel.
+pub fn revise(edit current: Listing?, change: Change, catalog: Catalog) fails Problem {
+  if edit current is some(listing) {
     match change {
       :add_hotel(hotel, _) => fail :duplicate_hotel(hotel.id)
       :replace_hotel(hotel, filters) => {
         listing.filters = distinct(catalog.numbers_of(filters))
         listing.hotel = hotel
       }
-      :remove_hotel(_) => slot = none
+      :remove_hotel(_) => current = none
       :add_offer(offer, filters) => listing.add(offer, distinct(catalog.numbers_of(filters)))
       :reprice_offer(hotel, id, price) => {
         edit named = listing.offers.get(id) else fail :unknown_offer(hotel, id)
@@ -66,7 +66,7 @@ pub fn revise(edit slot: Listing?, change: Change, catalog: Catalog) fails Probl
     }
   } else {
     :add_hotel(hotel, filters) = change else fail :unknown_hotel(change.hotel_id())
-    slot = Listing { hotel, filters: distinct(catalog.numbers_of(filters)) }
+    current = Listing { hotel, filters: distinct(catalog.numbers_of(filters)) }
   }
 }
 

@@ -205,27 +205,27 @@ inline fn read_run(bytes: [u8], edit loose: LooseOffers) {
 const low_bytes: List<u64> = List.filled_by(9, count => u64((i128(1) << (8 * count)) - 1))
 
 // A number takes 0, 2, 4 or 8 bytes.
-type Width = u8 where it < 4
+type ByteWidth = u8 where it < 4
 
 const mask_of: [u64; 4] = [0, 0xffff, 0xffff_ffff, u64.max_value()]
 
-inline fn size_of(width: Width) -> Size { (1 << Int(width)) & 14 }
+inline fn size_of(width: ByteWidth) -> Size { (1 << Int(width)) & 14 }
 
-inline fn width_of(number: u64) -> Width {
+inline fn width_of(number: u64) -> ByteWidth {
   u8(number > mask_of[0]) + u8(number > mask_of[1]) + u8(number > mask_of[2])
 }
 
-inline fn number_at(bytes: [u8], at: Size, width: Width) -> u64 {
+inline fn number_at(bytes: [u8], at: Size, width: ByteWidth) -> u64 {
   bytes.load_le64(at) & mask_of[width]
 }
 
-spec fn spells(bytes: [u8], at: Size, width: Width, number: u64) -> Bool {
+spec fn spells(bytes: [u8], at: Size, width: ByteWidth, number: u64) -> Bool {
   at + 8 <= bytes.size
     and number <= mask_of[width]
     and every k in at..at + size_of(width) { bytes[k] == u8.wrap(number >> (8 * (k - at))) }
 }
 
-proof fn reads_back(bytes: [u8], at: Size, width: Width, number: u64) {
+proof fn reads_back(bytes: [u8], at: Size, width: ByteWidth, number: u64) {
   require spells(bytes, at, width, number)
   claim number_at(bytes, at, width) == number
 }

@@ -101,12 +101,12 @@ fn Sorter.sort_by_price(edit self, edit offers: List<LooseOffer>) {
 }
 
 // The number of a key's low bits that hold its position.
-type Shift = Int where 0 <= it < 63
+type PositionBits = Int where 0 <= it < 63
 
-inline fn key_at(offers: [LooseOffer], at: Size, shift: Shift) -> Int {
+inline fn key_at(offers: [LooseOffer], at: Size, shift: PositionBits) -> Int {
   claim if at < 1 << shift { is_key(result, offers, at, shift) }
 
   (offers[at].price << shift) | at
 }
 
-inline fn position_in(key: Int, shift: Shift) -> Int { key & ((1 << shift) - 1) }
+inline fn position_in(key: Int, shift: PositionBits) -> Int { key & ((1 << shift) - 1) }

@@ -2,34 +2,34 @@
 
 import splitmix
 
-// This is a perfect hash table, so a lookup has one slot to try, and no branch to mispredict. Half
-// of a name's hash picks a bucket, and the other half a slot. Each bucket has an offset, which
-// moves its names to slots that no other name has.
+// This is a perfect hash table, so a lookup has one row to try, and no branch to mispredict. Half
+// of a name's hash picks a bucket, and the other half a row. Each bucket has an offset, which
+// moves its names to rows that no other name has.
 pub type Names {
   texts: List<Text>,
   offsets: List<u8>,
-  slots: List<Slot>,
+  rows: List<Entry>,
   unplaced: Map<Text, u32> = Map(),  // The names in the rare bucket that no offset suits.
-} where offsets.size == slots.size and slots.size > 0
+} where offsets.size == rows.size and rows.size > 0
 
-data Slot { key: Key, number: u32 }
+data Entry { key: Key, number: u32 }
 
 // Two names of up to `key_bytes` are equal if their keys are. A longer name's key is just a hash.
 pub type Key { front: u64, back: u64, size: Int }
 
 pub const key_bytes = 16
 pub const no_key = Key { front: 0, back: 0, size: -1 }
-const vacant = Slot { key: no_key, number: 0 }
+const vacant = Entry { key: no_key, number: 0 }
 const scrambler: u64 = 0xbf58_476d_1ce4_e5b9
 
 // Numbers the names by their positions. Of equal names, the first is the one that's found.
 pub fn Names.of(take texts: List<Text>) -> Names {
   capacity = 1 << (texts.size * 5 / 4).bit_width()
-  var entries = List.filled_by(texts.size, at => Slot { key: key_of(texts[at]), number: u32(at) })
+  var entries = List.filled_by(texts.size, at => Entry { key: key_of(texts[at]), number: u32(at) })
   var names = Names {
     texts,
     offsets: List.filled(capacity, 0),
-    slots: List.filled(capacity, vacant),
+    rows: List.filled(capacity, vacant),
   }
 
   entries.sort_by_int(entry => names.bucket_of(entry.key))
@@ -45,20 +45,20 @@ pub fn Names.of(take texts: List<Text>) -> Names {
   names
 }
 
-// Returns false, and places none of the bucket's names, if no offset gives each a vacant slot.
-fn Names.place(edit self, bucket: [Slot]) -> Bool {
+// Returns false, and places none of the bucket's names, if no offset gives each a vacant row.
+fn Names.place(edit self, bucket: [Entry]) -> Bool {
   for offset in 0..256 {
     @offsets[@bucket_of(bucket[0].key)] = u8(offset)
     var placed = 0
     for entry in bucket {
-      at = @slot_of(entry.key)
-      if @slots[at] != vacant { break }
-      @slots[at] = entry
+      at = @row_of(entry.key)
+      if @rows[at] != vacant { break }
+      @rows[at] = entry
       placed += 1
     }
 
     if placed == bucket.size { return true }
-    for entry in bucket[..placed] { @slots[@slot_of(entry.key)] = vacant }
+    for entry in bucket[..placed] { @rows[@row_of(entry.key)] = vacant }
   }
 
   false
@@ -69,8 +69,8 @@ pub fn Names.size(self) -> Size { @texts.size }
 pub inline fn Names.find(self, name: Str) -> u32? {
   if name.size <= key_bytes {
     key = key_of(name)
-    slot = @slots[@slot_of(key)]
-    if slot.key == key { return slot.number }
+    entry = @rows[@row_of(key)]
+    if entry.key == key { return entry.number }
   }
 
   @find_unusual(name)
@@ -78,14 +78,14 @@ pub inline fn Names.find(self, name: Str) -> u32? {
 
 fn Names.find_unusual(self, name: Str) -> u32? {
   key = key_of(name)
-  slot = @slots[@slot_of(key)]
-  if slot.key == key and @texts[slot.number] == name { slot.number } else { @unplaced.get(name) }
+  entry = @rows[@row_of(key)]
+  if entry.key == key and @texts[entry.number] == name { entry.number } else { @unplaced.get(name) }
 }
 
-inline fn Names.bucket_of(self, key: Key) -> Size { Int(key.hash() >> 32) & (@slots.size - 1) }
+inline fn Names.bucket_of(self, key: Key) -> Size { Int(key.hash() >> 32) & (@rows.size - 1) }
 
-inline fn Names.slot_of(self, key: Key) -> Size {
-  (Int.wrap(key.hash()) ^ @offsets[@bucket_of(key)]) & (@slots.size - 1)
+inline fn Names.row_of(self, key: Key) -> Size {
+  (Int.wrap(key.hash()) ^ @offsets[@bucket_of(key)]) & (@rows.size - 1)
 }
 
 inline fn Key.hash(self) -> u64 {

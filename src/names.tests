@@ -18,7 +18,7 @@ test "names of any size are told apart by any one byte, and by their sizes" {
   for number, text in texts { expect names.find(text) == u32(number) }
 }
 
-test "thousands of similar names are found, nearly all of them in their slots" {
+test "thousands of similar names are found, nearly all of them in their rows" {
   prefix = each("", "city ", "a longer name with ")
   suffix = each("", " in the middle")
   names = Names.of(List.filled_by(3270, number => "{prefix}{number}{suffix}"))

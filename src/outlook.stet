@@ -18,7 +18,7 @@ pub type Outlook {
   pub readonly tests: List<Test> = [],
   pub readonly tests_prices: Bool = false,  // Some of the shard's prices are outside the range.
   pub readonly windows: Windows = Windows.new(),  // These are found only if so.
-  pivot: Pivot? = none,
+  pivot: PivotTest? = none,
   passed_by_hotel: List<Lanes>,  // For each term, the hotels that pass it by their own filters.
 }
 
@@ -33,7 +33,7 @@ pub data Test {
 }
 
 // A test whose one filter has a layer in the summaries.
-data Pivot { term: Size, filter: Filter, layer: Layer }
+data PivotTest { term: Size, filter: Filter, layer: Layer }
 
 pub fn Outlook.new(demands: Demands) -> Outlook {
   Outlook { passed_by_hotel: List.filled(demands.terms.size, Lanes.empty()) }
@@ -116,7 +116,7 @@ inline fn Outlook.choose_pivot(edit self, shard: Shard, demands: Demands) {
     slot = filter - section.on_offers[at].column.first
     proof has_layer_for_pivot(shard, term.group.number, at, slot)
     if section.on_offers[at].first_layer is some(first) {
-      @pivot = Pivot { term: test.term, filter, layer: first + slot }
+      @pivot = PivotTest { term: test.term, filter, layer: first + slot }
     }
   }
 }

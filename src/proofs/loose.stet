@@ -2,19 +2,19 @@
 
 part of loose
 
-spec fn is_key(key: Int, offers: [LooseOffer], at: Int, shift: Shift) -> Bool {
+spec fn is_key(key: Int, offers: [LooseOffer], at: Int, shift: PositionBits) -> Bool {
   0 <= key <= Int.max_value()
     and position_in(key, shift) == at
     and offers.get(at)?.price == key >> shift
 }
 
-spec fn offer_of(key: Int, offers: [LooseOffer], shift: Shift) -> LooseOffer {
+spec fn offer_of(key: Int, offers: [LooseOffer], shift: PositionBits) -> LooseOffer {
   offers.get(key & ((1 << shift) - 1)) else LooseOffer { id: 0, price: 0 }
 }
 
 proof fn sorts_by_keys(
   offers: [LooseOffer],
-  shift: Shift,
+  shift: PositionBits,
   unsorted: [Int],
   keys: [Int],
   sorted: [LooseOffer],
