@@ -22,6 +22,8 @@ pub fn cursor_after(
   total: Int,
   limits: Limits,
 ) -> Cursor? {
+  claim terminates
+
   if page.is_empty() { return none }
   left = try Count.of((earlier?.left else total) - page.size)
   Cursor { left, progress: after_page(earlier?.progress, page, limits) }

@@ -51,6 +51,7 @@ pub fn Limits.fill_page(self, ranked: [Candidate]) -> List<Candidate> {
   // The limits never hold back the best candidate, so paging can't stall.
   claim result.first() == ranked.first()
   claim is_ranked(ranked) and @is_page_of(result, ranked)
+  claim terminates
 
   proof ranked_by_neighbors(ranked)
   var page = List<Candidate>(), taken = Map<Int, Int>()

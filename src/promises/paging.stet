@@ -1,5 +1,5 @@
-// Proves that ordinary paging skips and repeats no hotel, by way of `search` and each cursor's
-// text.
+// Proves that ordinary paging ends, and skips and repeats no hotel, by way of `search` and each
+// cursor's text.
 
 part of search
 
@@ -25,6 +25,64 @@ pub spec fn Page.leaves(self, ids: [Int]) -> [Int] {
 pub spec fn is_refused(index: Index, query: Query) -> Bool {
   if Search.new(index, query) fails _ { return true }
   false
+}
+
+// Says that a visitor got these pages by ordinary paging, and followed each cursor to the next. The
+// limits and the threads may change on the way.
+pub spec fn is_visit(index: Index, queries: [Query], pages: [Page]) -> Bool {
+  pages.size == queries.size and every at, query in queries {
+    not query.live
+      and is_result(index, query, pages[at])
+      and (at == 0 or query.goes_on_from(queries[at - 1], pages[at - 1]))
+  }
+}
+
+spec fn is_result(index: Index, query: Query, page: Page) -> Bool {
+  if search(index, query) returns found { return identical(found, page) }
+  false
+}
+
+spec fn Query.goes_on_from(self, earlier: Query, page: Page) -> Bool {
+  page.next is not none
+    and @after == page.next
+    and @chosen == earlier.chosen
+    and @prices == earlier.prices
+    and @order == earlier.order
+    and @sponsored == earlier.sponsored
+}
+
+pub spec fn times_shown(pages: [Page], id: Int) -> Int {
+  pages.sum(page => page.hits.count(hit => hit.hotel.id == id))
+}
+
+// Paging ends, since there can't be more pages than hotels. By the last page, it has shown each
+// hotel that was left once, and no other.
+pub proof fn paging_ends_with_each_once(
+  index: Index,
+  queries: [Query],
+  pages: [Page],
+  left: [Int],
+) {
+  require pages.size > 0, is_visit(index, queries, pages)
+  claim if Search.new(index, queries[0]) returns prepared and prepared.has_left(left) {
+    pages.size <= max(left.size, 1)
+      and if pages[pages.size - 1].next is none {
+        every id: Int { times_shown(pages, id) == Int(left.has(id)) }
+      }
+  }
+
+  decreases pages.size
+
+  if Search.new(index, queries[0]) returns prepared and prepared.has_left(left) {
+    page_takes_from_the_rest(index, queries[0], left)
+    counts_down(prepared, pages[0], left)
+    answer_keeps_promises(prepared, pages[0])
+    shows_each_once(pages[0], left)
+    if pages.size > 1 {
+      cursor_leads_to_the_rest(index, queries[0], left, queries[1])
+      paging_ends_with_each_once(index, queries[1..], pages[1..], pages[0].leaves(left))
+    }
+  }
 }
 
 // A page has only hotels that were left, and at least one of them. It has a cursor just if it

@@ -99,7 +99,7 @@ proof fn chain_stays_full(earlier: [Candidate], later: [Candidate], rank: Rank, 
   counts_no_more(earlier, later, shown => shown.hotel.chain == chain and shown.rank.is_before(rank))
 }
 
-pub proof fn counts_no_more(few: [Candidate], many: [Candidate], counts: fn(Candidate) -> Bool) {
+proof fn counts_no_more(few: [Candidate], many: [Candidate], counts: fn(Candidate) -> Bool) {
   require is_ranked(few),
     every each in few {
       if counts(each) { many.has(each) }

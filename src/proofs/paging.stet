@@ -28,6 +28,13 @@ proof fn counts_down(prepared: Search, page: Page, left: [Int]) {
   }
 }
 
+proof fn shows_each_once(page: Page, left: [Int]) {
+  require page.has_no_hotel_twice(), every hit in page.hits { left.has(hit.hotel.id) }
+  claim every id: Int {
+    page.hits.count(hit => hit.hotel.id == id) + Int(page.leaves(left).has(id)) == Int(left.has(id))
+  }
+}
+
 // Says that a cursor has passed a page's hotels, and no others that were due.
 spec fn Search.is_followed_by(self, page: Page, after: Cursor) -> Bool {
   every other: Candidate {
