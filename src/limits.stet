@@ -43,15 +43,11 @@ pub spec fn Limits.is_page_of(self, page: [Candidate], candidates: [Candidate]) 
 // Takes candidates in order until the page is full, and passes over any whose chain is.
 pub fn Limits.fill_page(self, ranked: [Candidate]) -> List<Candidate> {
   require every at in 1..ranked.size { ranked[at - 1].rank.is_before(ranked[at].rank) }
-  claim result.size <= @page_size
-  claim every chain: Int {
-    result.count(shown => shown.hotel.chain == chain) <= @chain_limit
-  }
+  claim is_ranked(ranked) and @is_page_of(result, ranked)
+  claim terminates
 
   // The limits never hold back the best candidate, so paging can't stall.
   claim result.first() == ranked.first()
-  claim is_ranked(ranked) and @is_page_of(result, ranked)
-  claim terminates
 
   proof ranked_by_neighbors(ranked)
   var page = List<Candidate>(), taken = Map<Int, Int>()

@@ -325,14 +325,7 @@ proof fn has_one_answer(prepared: Search, a: Page, b: Page) {
   require prepared.is_answered_by(a), prepared.is_answered_by(b)
   claim a.hits == b.hits and a.total == b.total and a.next == b.next
 
-  prove every x: List<Int> {
-    every y: List<Int> {
-      if prepared.are_split_matches(x) and prepared.are_split_matches(y) { x.size == y.size }
-    }
-  } by {
-    have_one_list(prepared, x, y)
-  }
-
+  have_one_total(prepared, prepared, a.total, b.total)
   prove every x: List<Candidate> {
     every y: List<Candidate> {
       if prepared.is_next_page(x) and prepared.is_next_page(y) { x == y }
@@ -352,7 +345,20 @@ proof fn has_one_answer(prepared: Search, a: Page, b: Page) {
   }
 }
 
-proof fn have_one_list(prepared: Search, a: [Int], b: [Int]) {
-  require prepared.are_split_matches(a), prepared.are_split_matches(b)
+spec fn Search.asks_the_same_as(self, other: Search) -> Bool {
+  identical(@index, other.index) and @demands == other.demands
+}
+
+proof fn have_one_total(first: Search, second: Search, a: Int, b: Int) {
+  require first.asks_the_same_as(second), first.is_total(a), second.is_total(b)
   claim a == b
+
+  prove every id: Int { first.is_split_match(id) == second.is_split_match(id) }
+  prove every x: List<Int> {
+    every y: List<Int> {
+      if first.are_split_matches(x) and second.are_split_matches(y) { x.size == y.size }
+    }
+  } by {
+    have_one_size(x, y)
+  }
 }

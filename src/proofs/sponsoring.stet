@@ -1,24 +1,6 @@
-// Shows that a total, a count and a hotel's offer depend only on the index and the demands.
+// Shows that a count and a hotel's offer depend only on the index and the demands.
 
 part of search
-
-spec fn Search.asks_the_same_as(self, other: Search) -> Bool {
-  identical(@index, other.index) and @demands == other.demands
-}
-
-proof fn have_one_total(first: Search, second: Search, a: Int, b: Int) {
-  require first.asks_the_same_as(second), first.is_total(a), second.is_total(b)
-  claim a == b
-
-  prove every id: Int { first.is_split_match(id) == second.is_split_match(id) }
-  prove every x: List<Int> {
-    every y: List<Int> {
-      if first.are_split_matches(x) and second.are_split_matches(y) { x.size == y.size }
-    }
-  } by {
-    have_one_size(x, y)
-  }
-}
 
 proof fn have_the_same_counts(first: Search, second: Search, a: Page, b: Page) {
   require first.asks_the_same_as(second), a.total == b.total
