@@ -65,7 +65,8 @@ fn ColumnWriter.open_and_add(edit self, block: Size, offers: u64, filter: Filter
     @open(filter, flags_per_column, :flags(@no_flags()))
   }
 
-  @add(block, offers, filter)
+  edit column = @columns[@positions[filter]]
+  _ = column.add(u8(filter - column.first), block, offers)  // No offer has a code here yet.
 }
 
 fn ColumnWriter.no_flags(self) -> List<[u64; flags_per_column]> {
