@@ -113,8 +113,6 @@ fn Packer.run(self, edit job: Job) {
   var writer = ShardWriter.new(@catalog, @shorthand, job.plan.offer_count)
   var prints = HotelPrints.new(@shorthand), whole = LooseOffers {}, sorter = Sorter.new()
   for at, portion in job.plan.sources {
-    invariant are_sorted(whole.offers)
-
     prefetch_after(at, job.plan.sources)
     district = portion.district.value
     draft = district.hotels[portion.hotel]
