@@ -1,7 +1,8 @@
 # hotelsearch
-A Stet package that searches millions of room offers on several threads. One pass returns a ranked page of hotels, the number that each filter would find, and a cursor for the next page. Each hotel shows its cheapest qualifying offer, and a page has only so many hotels from any one chain. A query can put sponsored hotels first. Offers can change in batches, even while visitors are paging.
+hotelsearch is a Stet package for a travel site's results page. It searches millions of room offers on several threads, and returns a ranked page of hotels, the number of hotels that each filter would find, and a cursor for the next page. Each hotel shows its cheapest qualifying offer, and a page has only so many hotels from any one chain. A query can put sponsored hotels first. Offers can change in batches, even while visitors are paging.
 
-Add it to a project with `stet add PATH travel/hotelsearch`, and then:
+## A first search
+In your project, run `stet add PATH travel/hotelsearch`, where PATH is this package's folder. Then put this in src/main.stet:
 
 ```stet
 import travel/hotelsearch { Builder, Group, Hotel, Offer, Query, search }
@@ -29,7 +30,44 @@ fn main() {
 }
 ```
 
-That shows hotel 1 from 110, and then hotel 2 from 240. There's a longer demo, which `stet build demo/main.stet -o tmp/demo && tmp/demo` runs.
+`stet run src/main.stet` prints both pages:
+
+```text
+hotel 1 from 110
+2 in all, 1 with a pool
+hotel 2 from 240
+2 in all, 1 with a pool
+```
+
+For a longer demo, run `stet run demo/main.stet` in this package's folder.
+
+## What's proved, and what's only tested
+The compiler proves these of every search that returns a page, for the offers that its index holds:
+
+- An offer qualifies just if its price is in the range and it has what was chosen in each group of filters.
+- Each hotel shows the price of its cheapest qualifying offer, and the total counts it once.
+- A filter's count is the total that you get by choosing it.
+- A page has the best hotels that match and that earlier pages haven't shown, in order, and is as full as its limits allow. The first page is empty only if nothing matches.
+- No page has more hotels than you asked for, more than the limit from one chain, or a hotel twice.
+- Sponsored hotels are above all the others on a page, in the order that they were first listed. Sponsoring changes no total, no count and no hotel's offer or price.
+- Ordinary paging through one index comes to an end, and by then has shown each matching hotel once, even if the limits change between pages. A page has a cursor just if hotels are left, and the same search accepts that cursor.
+- Live paging, which carries on while offers or sponsors change, repeats no hotel. By its last page it has shown all that then match, and a page has a cursor just if it leaves one that hasn't been shown.
+- The number of threads changes no hotel, total, count or cursor.
+
+It also proves that a hotel or an offer that the builder refuses adds nothing, that a batch leaves the groups of filters as they were, and that a first page is refused only if a filter's name isn't found. A batch can only read the index that it's applied to, so it can't change that one's answers.
+
+These are only tested:
+
+- An index holds just the hotels, offers and filters that you gave it, and takes each name for the right filter in the right group.
+- A hit has the id of the offer whose price it shows, and the lower id wins a tie between offers.
+- After batches, an index answers as a fresh one does, and accepts its cursors. A batch that's refused names the right change, and the right reason.
+- A cursor that's damaged, or is for another search, is refused. One still works in another process, in a later version, or if the sponsored list differs only in repeats.
+- Cursors are no longer than this page says.
+- A few second dates on offers at most double memory and a page's time, and small batches beat building afresh. The other costs below were just measured.
+
+The tests compare the package's answers with a slow, obvious search, on random sites of many shapes and on one with 5 million offers.
+
+The proofs don't rule out a panic. They rely on a few checks that run on every call, such as that a new index has no hotel or filter in two places by mistake, and that a page's hotels are sorted. Those panic if they fail, and so does an overflow or a list index that's out of range.
 
 ## Filters
 A filter is a name that you put on hotels, on offers or on both, and there can be any number of them. One offer has to satisfy all the choices, with its own filters and its hotel's. Cities, dates and party sizes can be filters too.
@@ -40,7 +78,7 @@ A filter is a name that you put on hotels, on offers or on both, and there can b
 | `:any_of` | Widens it | 4 stars or 5 stars |
 | `:one_of` | Replaces the first | The city |
 
-`page.count(name)` is the `total` that you'd get by adding `name` to the end of `chosen`.
+`page.count(name)` is the `total` that you'd get by adding `name` to the end of `chosen`. So with "4 stars" chosen, "5 stars" counts the hotels with either, and a filter that's already in force counts the total.
 
 ## Queries
 | Field | Default | Meaning |
@@ -55,7 +93,7 @@ A filter is a name that you put on hotels, on offers or on both, and there can b
 | `live` | `false` | Asks for live paging, whose cursors outlast changes to the offers |
 | `sponsored` | `[]` | The ids of hotels to put first, in that order |
 
-The three counts have the type `Count`, so check one from a visitor with `Count.of(n)`, and a price with `Price.of(n)`.
+`page_size`, `chain_limit` and `threads` may change between pages. They have the type `Count`, so check one from a visitor with `Count.of(n)`, and a price with `Price.of(n)`.
 
 A hotel that its chain's limit keeps off a page comes on a later one. So a page can be short without being the last, and only `next` tells you when to stop.
 
@@ -100,12 +138,7 @@ With `live: true`, any index with the same groups accepts the cursor, whatever i
 - A page has a cursor just if it leaves unseen hotels that match. If they've gone by the next page, that's empty.
 - `search` fails with `:wrong_cursor` if the cursor is damaged, or the choices, prices or order differ. Live and ordinary queries refuse each other's cursors.
 
-A live cursor lists every hotel that has been shown, so its size, and the time to read it, grow with each page. It has 11 characters, and for each hotel from 1.3 (for ids that are close together) to 13.3. Ten pages of twenty, with ids up to ten million, take about 810 at most. Many servers limit a URL to 8,000 characters. In pages of twenty, a cursor passes that at about page 38 if the ids are 64-bit hashes, and page 300 if they're in a row. So send a deep cursor in the request's body, where you can also bound its size. With 50,000 hotels, numbered in a row, and nothing chosen:
-
-| Page | 1 | 10 | 100 | 1,000 | 2,400 |
-|-|-:|-:|-:|-:|-:|
-| Its cursor's characters | 59 | 431 | 2,690 | 26,678 | 64,011 |
-| Its time | 0.16 ms | 0.16 ms | 0.2 ms | 0.55 ms | 0.9 ms |
+A live cursor lists every hotel that has been shown, so its size, and the time to read it, grow with each page. It has 11 characters, and for each hotel from 1.3 (for ids that are close together) to 13.3. Ten pages of twenty, with ids up to ten million, take about 810 at most. Many servers limit a URL to 8,000 characters. In pages of twenty, a cursor passes that at about page 38 if the ids are 64-bit hashes, and page 300 if they're in a row. So send a deep cursor in the request's body, where you can also bound its size.
 
 ## In a server
 Inside a request, `search` gets only one core. To use them all, `import cores` and run the threads yourself:
@@ -117,115 +150,47 @@ page = prepared.merge(cores.map(prepared.threads(), thread => prepared.scan(thre
 
 `merge` panics unless it gets each thread's findings, in order, from the same query on the same index.
 
-## How it works
-Hotels are sorted by city, or whichever of their filters has the most alternatives, and cut into shards of up to 1,024 (src/packing.stet). In a shard, each hotel's offers are side by side, cheapest first (src/shard.stet). A thread makes one pass over each of its shards (src/scan.stet):
-
-1. It rules out most hotels without reading an offer. For that it has a bit for each hotel and filter, and rough positions of prices (src/outlook.stet). Those alone count the simplest searches.
-2. For the hotels that are left, it notes which offers fail no choice and which fail only one, 64 at a time (src/marks.stet), and counts every filter from that.
-3. It keeps the page that its own shards would make (src/shortlist.stet). A hotel's rank starts with its place among the sponsored ones (src/ranking.stet).
-
-In a large `any_of` or `one_of` group, such as dates, an offer has one byte for every 252 filters (src/columns.stet). A second filter among those, or its hotel's, goes in a list of extras (src/extras.stet). Only where a shard has many extras does it change to a bit for each offer and filter.
-
-A hotel with over 8,192 offers is split, perhaps among shards, and the merge puts it together again (src/parts.stet).
-
-A batch reads back the hotels that it names, and packs them into a new shard (src/batches.stet). The new index shares the other shards, and passes over those hotels' old places. Once about a sixteenth of the hotels have changed, the next eight batches each repack an eighth of the index (src/stock.stet).
-
 ## Speed and memory
-`stet build src/load/main.stet -o tmp/load && tmp/load` indexes 5 million offers at 50,000 hotels, and answers 2,000 varied searches (2,446 pages), each counting 3,241 filters. On a shared 4-core Xeon, whose times vary by a third:
+Unless it says otherwise, each figure here was measured on 2027-01-08, on one shared machine with 4 cores, whose times vary by a third or more. Memory is the whole process's peak. Each site has about 5 million offers. A small batch reprices 1,000 of them, at 100 scattered hotels.
 
-| | 4 cores | 1 core |
-|-|-:|-:|
-| Adding the offers | 170 ms | 170 ms |
-| `finish` | 80 ms | 220 ms |
-| A page, on average | 0.2 ms | 0.55 ms |
-| Peak memory | 67 MB | 59 MB |
+### An ordinary site
+This has 50,000 hotels and 3,241 filters, including 3,000 cities and 180 dates. `stet build src/load/main.stet -o tmp/load && tmp/load --batches 1000` measures it.
 
-The slowest pages take about 1.5 ms on 4 cores. They're those that ask something of offers, and nothing of hotels. Ten times as many hotels take ten times as long, and 530 MB. src/bench times single searches of a site with another shape.
+| What | Cost |
+|-|-:|
+| Building the index | 0.4 s |
+| A page with all its counts, on average | 0.25 ms |
+| The same on one core | 0.75 ms |
+| Memory | 73 MB |
+| A small batch, on average | 11 ms |
+| The slowest of 1,000 small batches | 90 ms |
+| A batch that reprices one offer at every hotel | 0.9 s and 165 MB |
 
-- Add each hotel's offers together if you can. In a random order, indexing takes four times as long and twice the memory.
-- With a `sponsored` list, every hotel that matches is looked up in it. On src/bench, where 250,000 match, that makes a 0.7 ms page take 1.5 ms. The list is also read for each page, and a page with a million ids takes 50 ms.
-- Leave `Layout` as it is. A low `offers_per_hotel` makes searches far slower, since each part of a split hotel is scanned by itself.
-- `finish` holds all the split hotels' offers at once, in 40 bytes each. If every hotel is split, 5 million offers peak at 290 MB.
+- With ten times as many hotels, it takes about ten times as long to build or search, and 560 MB.
+- Add each hotel's offers together if you can. In a random order, building takes nearly three times as long, and twice the memory.
+- Leave `Layout` as it is. A hotel with over 8,192 offers is split into parts, which take more memory to build and are far slower to search. A lower `offers_per_hotel` splits more hotels.
+- Gather changes into batches. A batch rewrites all the offers of each hotel that it names, and even one change goes through the list of all the hotels.
+- Build afresh once a batch would name about a quarter of the hotels, or 15% on one core. `tmp/load --percent 25` times such a batch.
+- Leave some memory spare for batches. Some also rewrite an eighth of the index, to keep searches fast. One that names over an eighth of the hotels rewrites it all, and so can one that names over a sixteenth.
 
-`tmp/load --batches 1000` goes on to apply 1,000 batches, each repricing 1,000 offers at 100 scattered hotels, and then repeats the searches. These are from a slower day than the table above:
-
-| | 4 cores | 1 core |
-|-|-:|-:|
-| Building afresh | 350 ms | 570 ms |
-| A batch, on average | 8.7 ms | 15 ms |
-| The median batch | 5.7 ms | 6 ms |
-| The slowest batch | 37 ms | 70 ms |
-| A page, before and after the batches | 0.20 and 0.20 ms | 0.69 and 0.66 ms |
-| Peak memory, before and after | 70 and 87 MB | 60 and 75 MB |
-
-- That peak includes holding both indexes during every batch. A single batch raised it by under 1 MB. About one in four repacks an eighth of the index, and the two indexes don't share that eighth.
-- Just before a repack, the quickest searches, such as for one small city, take about 1.6 times as long as on a fresh index.
-- A batch rewrites all the offers of each hotel that it names, and checks the list of all the hotels, so even one change takes 1 ms here. If it affects a hotel that has no offers, or is left with none, it copies the list of those too.
-- On 4 cores, building afresh wins once a batch names about 25% of the hotels. On 1 core, it's about 15%. `tmp/load --percent 25` times such a batch. One that names every hotel takes 0.7 s and peaks at 160 MB. One that reprices all 5 million offers takes 0.8 s, and 450 MB with its own list.
+### Sponsored hotels
+The site in src/bench has 250,000 hotels. When they all match, a page takes 0.6 ms with none sponsored, 1.3 ms with ten, and 40 ms with a list of a million ids.
 
 ### Thousands of filters on offers
-`stet build src/costs/main.stet -o tmp/costs && tmp/costs dates` gives each of 5 million offers a date from one group. These are its peak memory, and the time for a page with just a range of prices, on 4 cores. They're much the same for `one_of` and `any_of`.
+These sites have 50,000 hotels with 100 offers each. In the first, each offer has one date from a `one_of` group, and the page has just a range of prices. `stet build src/costs/main.stet -o tmp/costs && tmp/costs dates --dates 3000` measures it.
 
 | Dates in the group | 365 | 3,000 | 10,950 |
 |-|-:|-:|-:|
-| One on each offer | 56 MB, 2.7 ms | 123 MB, 25 ms | 343 MB, 81 ms |
-| A second on one offer in 1,000 | 59 MB, 2.9 ms | 143 MB, 25 ms | 418 MB, 83 ms |
-| A date on one hotel in 100 instead | 58 MB, 2.6 ms | 137 MB, 25 ms | 375 MB, 88 ms |
+| One on each offer | 56 MB, 4 ms | 124 MB, 32 ms | 342 MB, 120 ms |
+| A second on one offer in 1,000 | 60 MB, 4 ms | 146 MB, 32 ms | 416 MB, 125 ms |
 
-- Second dates add as little if they come by batches.
-- If most offers have several of thousands of filters, each filter can take a bit of every offer. It always can in an `all_of` group. With 3,000 filters on 5 million offers, the index then takes 2 GB. A page there has taken 0.23 s with one filter chosen, and 1.3 s with all 3,000. On the machine of this table, those are about 0.08 s and 0.4 s.
+The second site has two of 3,000 `any_of` filters on every offer. As the package's owner measured it, that takes 227 MB, and a page takes 36 ms with one filter chosen and 0.41 s with all of them.
+
 - Nothing limits `chosen`, so on such a site, bound how many filters a visitor may choose.
+- At worst, each filter takes a bit of every offer, and the second site then needs 2.1 GB. That happens if the group is `all_of`, or if most offers' filters are near each other in the group's list, as consecutive dates are.
 
 ### Thousands of filters on hotels
-`tmp/costs landmarks` gives each of 50,000 hotels up to 50 of 20,000 filters, and 100 offers.
+`tmp/costs landmarks` gives each of 50,000 hotels 100 offers, and up to 50 of 20,000 filters. There, building takes 0.4 s, a small batch takes 20 ms, and repricing an offer at a tenth of the hotels takes 0.14 s. Building afresh wins at about a quarter of the hotels. It can win at just under a tenth if some offers also have filters from the hotels' large `any_of` group.
 
-| | 4 cores | 1 core |
-|-|-:|-:|
-| Building afresh | 180 ms | 370 ms |
-| Repricing 1,000 offers at 100 scattered hotels, on average | 8 ms | 12 ms |
-| Repricing an offer at a tenth of the hotels | 65 ms | 100 ms |
-| The share of hotels at which building afresh wins | 20 to 25% | About 15% |
-
-A batch reads all the hotel filters of each shard that it touches, once. Here and on the site above, one that names over an eighth of the hotels repacks the whole index, which doubles its time or more. So can one that names over a sixteenth, if earlier batches have left changes to repack.
-
-Building afresh wins sooner if some offers have filters from the hotels' group. With 3,000 of them in an `any_of` group, it wins at just under a tenth of the hotels, on 4 cores.
-
-## What's proved, and what's tested
-The proofs cover the calls that return, so they don't rule out a panic. They start from what an index holds. That it holds just what you gave it, and takes each name for the right filter, is only tested. src/promises/rules.stet says what it means for an offer to qualify, and src/promises/answer.stet what a page has to be.
-
-**Proved of `search`, for any index, whether fresh or changed:**
-- A page has the best hotels that match and that earlier pages haven't shown, in order, and is as full as the limits allow. The first page is empty only if nothing matches.
-- Sponsored hotels count as the best, so on every page they're above all the others, in the order that they were first listed.
-- Sponsoring changes no total, no count and no hotel's offer or price (src/promises/sponsoring.stet).
-- No page has more than `page_size` hotels, more than `chain_limit` from one chain, or a hotel twice.
-- Each hotel shows the price of its cheapest qualifying offer, and `total` counts it once, even if it's split among shards. That `hit.offer` is that offer's id is only tested.
-- An offer qualifies just if its price is in the range and it has what was chosen in each group, by that group's `kind`.
-- A filter's count is the `total` that you get by choosing it (src/promises/choosing.stet).
-- Ordinary paging through one index skips and repeats no hotel, even if the limits change between pages. A page has a cursor just if hotels are left, and it leads to just those (src/promises/paging.stet).
-- Live paging repeats no hotel, and by its last page has shown all that then match, even if batches are applied or the sponsored list changes between pages. A page has a cursor just if it leaves a match that hasn't been shown (src/promises/live_paging.stet).
-- The number of threads changes no hit, total, count or cursor.
-
-So none of the shortcuts under "How it works" changes any of those.
-
-**Proved in part:**
-
-| | Proved | Only tested |
-|-|-|-|
-| Cursors | One that a search wrote is accepted by the same search, and reads back. | That a wrong or damaged one is refused, such as an ordinary one once the offers or the sponsored list have changed. That one is accepted if that list differs only in repeats. That either kind of paging carries on rightly in an index that was built separately, as by another process or a later version. How long one is. |
-| Building an index | A hotel or an offer that's refused adds nothing. Sorting loses no offer. An id or a price reads back from its packed form, and a filter from the column that it was put in. | That the index as a whole has the hotels, offers and filters that it was given, whatever its `Layout`. That the lower id wins a tie between offers. |
-| Applying a batch | The new index has the same groups, and all that's proved of `search` holds for the offers that it has. | That those are the right hotels and offers, so that it answers as a fresh index does and accepts its ordinary cursors. Which change is refused, and why. |
-| Reading a query | A first page is refused only if a filter's name isn't found. | That each name is found, as the right filter in the group that it was declared in. |
-
-The tests compare pages and counts with a plain search (tests/plain.stet), on random sites of many shapes, in tiny shards and full ones. src/packing.tests reads every offer back from an index. test/millions.sh compares the first pages and some counts on real threads and 5 million offers. test/load.sh checks that the load above, which sponsors nothing, gives the same hits, counts and cursors as it did before the package was tuned.
-
-Random batches are compared with the plain site and with fresh indexes, and test/batches.sh compares 1,000 batches on 5 million offers with a fresh index. `apply` only reads its index, so the compiler doesn't let it change the old one's answers.
-
-Time and memory are only tested. test/second_dates.sh checks that a few second dates at most double peak memory and a page's time, and test/landmarks.sh that batches beat building afresh. They go by processor time, which a busy machine disturbs less. The scripts in slow/ try more sizes and shapes, and are run by hand.
-
-**Checked at run time,** with a panic if it's false:
-- `finish` and `apply` check that a shard keeps each filter in one place, under its own group, and that a hotel is in two places only if it's split, with its cheaper offers first. The proofs rely on those.
-- Every page is filled from candidates that are in order, with no rank twice.
-- `merge` gets one result for each thread, in order, from the same search. It tells searches apart by a 64-bit hash.
-- List indexes, sums and other bounds that the compiler couldn't prove.
-
-Most lemmas are in src/proofs/. `stet doc FILE --code` prints a file without its proofs.
+## Working on the package
+[src/README.md](src/README.md) says how it works, and where the code, the proofs and the tests are.
