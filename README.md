@@ -62,7 +62,7 @@ These are only tested:
 - A hit has the id of the offer whose price it shows, and the lower id wins a tie between offers.
 - After batches, an index answers as a fresh one does, and accepts its cursors. A batch that's refused names the right change, and the right reason.
 - A cursor that's damaged, or is for another search, is refused. One still works in another process, in a later version, or if the sponsored list differs only in repeats.
-- Cursors are no longer than this page says.
+- An ordinary cursor grows only with the chains that fill their places on a page, and a live one is still short after ten pages.
 - A few second dates on offers at most double memory and a page's time, and small batches beat building afresh. The other costs below were just measured.
 
 The tests compare the package's answers with a slow, obvious search, on random sites of many shapes and on one with 5 million offers.

@@ -79,15 +79,13 @@ fn sort_split_hotels(districts: [District], layout: Layout) -> Map<Int, LooseOff
   all = parallel.map(plots, plot => {
     var loose = LooseOffers {}, sorter = Sorter.new()
     district = districts[plot.district]
-    district.journal.read(district.hotels[plot.hotel].trail, edit loose)
+    draft = district.hotels[plot.hotel]
+    district.journal.read(draft.trail, edit loose)
     sorter.sort(edit loose.offers)
-    loose
+    (draft.hotel.id, loose)
   })
 
-  for at, loose in take all {
-    split[districts[plots[at].district].hotels[plots[at].hotel].hotel.id] = loose
-  }
-
+  for (id, loose) in take all { split[id] = loose }
   split
 }
 

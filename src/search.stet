@@ -1,13 +1,8 @@
 // Splits a search among threads, and merges what they find into a page.
 
-part thread
-part merge
-part promises/answer
-part promises/pages
-part promises/paging
-part promises/live_paging
-part promises/choosing
-part promises/sponsoring
+part thread, merge
+part promises/answer, promises/pages, promises/paging, promises/live_paging
+part promises/choosing, promises/sponsoring
 part proofs/search, proofs/counts, proofs/paging, proofs/live_paging, proofs/sponsoring
 
 import parallel
@@ -29,8 +24,8 @@ import ./parts { Part, join }
 import ./prices { PriceRange }
 import ./problem { Problem }
 import ./progress { is_waiting }
-import ./ranking { Address, Candidate, Hit, Order, Rank, key_of }
 import ./promises/rules
+import ./ranking { Address, Candidate, Hit, Order, Rank, key_of }
 import ./scan { Scan }
 import ./seen { Seen }
 import ./shard { Hotel, Shard }

@@ -97,11 +97,8 @@ test "sponsored hotels take their chain's places first, and wait if it has none 
 
 test "a list may be far longer than the index, and makes a cursor no longer" {
   strangers = List.filled_by(100_000, k => (k + 1) << 40) + [Int.min_value(), Int.max_value()]
-  pages = all_pages(each_index_of(rescored_hotels()), Query {
-    ..sponsoring(strangers + [5, 3, 4]),
-    page_size: 2,
-  })
-
+  index = each_index_of(rescored_hotels())
+  pages = all_pages(index, Query { ..sponsoring(strangers + [5, 3, 4]), page_size: 2 })
   expect pages.map(ids) == [[5, 3], [4, 1], [2]] and pages[0].next?.size == 43
 }
 
